@@ -1,0 +1,48 @@
+# Notes
+
+## Open questions for the owner
+1. **Should a guest who is booked, but hasn't come yet, use up a family's turn?** The brief counts
+   empty nights "since its last guest", so today a wait only starts again once a guest has slept
+   there. The family at the front can therefore be offered several students for different weeks,
+   if they're all placed before the first one arrives. The coordinator is warned before making such
+   an offer. The other choice has a cost too: a short stay that's months away would send a family
+   to the back while its room is still empty.
+2. **Should declining, or not answering, cost a family anything?** The brief doesn't say. Today it
+   costs nothing, so a family that never answers stays at the front until the office disables it.
+3. **Does any family have two rooms?** The brief says "its room", so an account has one room, for
+   one student at a time.
+
+## Rules that must always hold
+Who may see and do what:
+- **A visitor** can only sign in, or choose a password by a mailed link. Nobody joins uninvited.
+- **A family** sets its own dates, diets and contact details, and answers its own offers. It sees
+  why it was chosen or skipped each time. It sees how long others have waited, but never who they
+  are. It sees a student's name and notes only while it has their offer, or has accepted it.
+- **A coordinator** sees everything, enters students, makes and withdraws offers, cancels or
+  shortens stays, and invites or disables families. A coordinator can't choose the family, answer
+  for one, or make its room available.
+- **An admin** is a coordinator who also gives out roles.
+
+Turns:
+- An offer goes to the suitable family with the most waiting nights. Those are the nights since its
+  last guest when its room was available but empty.
+- A family that's skipped keeps all its waiting nights. Nothing that anyone does takes one away.
+  Only a night with a guest starts the count again.
+- Nobody can add or remove an available night that has already passed.
+- The reasons for each offer are saved with it, and are never rewritten.
+
+Offers:
+- No offer includes a night when the room is unavailable or taken.
+- A student has only one open offer at a time, and none once a family has accepted them.
+- An offer that has expired can't be accepted, whatever the screen shows.
+- An offer that was declined, withdrawn, canceled or left to expire never comes back.
+- A student's dates and diets can't change behind the back of the family that has their offer.
+
+## Other rules that a user would notice
+- Dates are Guatemala's. A night has the date of its evening, and has passed at midnight. The day
+  that a student leaves isn't one of their nights, so another can arrive that day.
+- A family is suitable if it cooks for all of the student's diets, its room is available and free
+  on all of their nights, and it hasn't already declined or missed the same offer.
+- An open offer holds its nights, so they count as taken.
+- A tie goes to the family with fewer nights already offered or booked, and then to the one that
+  joined first.
