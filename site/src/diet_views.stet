@@ -1,0 +1,25 @@
+// Showing and choosing diets.
+import editing { Draft }
+import messages { translate }
+import ../../share/diets { Diet }
+
+pub fn diet_name(diet: Diet) -> Text {
+  match diet {
+    :vegetarian => translate("Vegetarian")
+    :vegan => translate("Vegan")
+    :gluten_free => translate("Gluten-free")
+    :dairy_free => translate("Dairy-free")
+    :nut_free => translate("Nut-free")
+    :halal => translate("Halal")
+    :kosher => translate("Kosher")
+  }
+}
+
+pub view DietChoices(legend: Str, edit chosen: Draft<List<Diet>>) {
+  <fieldset class="diet-choices">
+    <legend>{legend}</legend>
+    for diet in Diet.all {
+      <label><input type="checkbox" value={diet} checked={edit @chosen}/>{diet_name(diet)}</label>
+    }
+  </fieldset>
+}
