@@ -6,6 +6,7 @@ import server/saved_state
 import server/store
 import ../share/diets { Diet }
 import ./roles { Role }
+import ./room { Room }
 
 // A form shows the message that follows each `where`.
 pub type UserName = Text
@@ -16,7 +17,7 @@ pub type Address = Text where it.char_count() <= 200, "Keep the address to 200 c
 
 // `number` counts the families in the order that they joined. One that has left isn't active, and
 // keeps its row for the sake of its history.
-pub data Family { number: Int, is_active: Bool = true, diets: List<Diet> = [] }
+pub data Family { number: Int, is_active: Bool = true, diets: List<Diet> = [], room: Room = Room() }
 
 pub data Contact { phone: Phone = "", address: Address = "" }
 

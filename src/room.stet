@@ -1,0 +1,101 @@
+// A family's room: when it's available, what it's held for, and how long it has waited.
+import server/store
+import ../share/nights { Night, Stay }
+
+// The nights of an offer that's open or accepted.
+pub data Hold { stay: Stay, is_accepted: Bool }
+
+pub type Room {
+  pub readonly available: Set<Night> = Set(),
+  pub readonly holds: Map<Text, Hold> = Map(),  // by offer id
+}
+  // No offer includes a night when the room is unavailable.
+  claim @holds.all((_, hold) => {
+    every night in hold.stay.arrival..hold.stay.departure { @available.has(night) }
+  })
+  // No night is in two offers.
+  // allow(slow-guard): Only the office adds holds, and a room gets a few dozen in a year.
+  claim @holds.all((id, hold) => {
+    @holds.all((other_id, other) => id == other_id or hold.stay.is_apart_from(other.stay))
+  })
+
+pub Room is store.Row
+
+pub fn Room.new() -> Room { Room {} }
+
+pub fn Room.is_taken(self, night: Night) -> Bool { @holds.any((_, hold) => hold.stay.has(night)) }
+
+pub fn Room.has_guest(self, night: Night) -> Bool {
+  @holds.any((_, hold) => hold.is_accepted and hold.stay.has(night))
+}
+
+pub fn Room.is_free_for(self, stay: Stay) -> Bool {
+  claim result == every night: Night {
+    if stay.has(night) { @available.has(night) and not @is_taken(night) }
+  }
+
+  for night in stay.arrival..stay.departure {
+    if not @available.has(night) or @is_taken(night) { return false }
+  }
+
+  true
+}
+
+// The available but empty nights since the last guest.
+pub fn Room.waiting_nights(self, tonight: Night) -> Set<Night> {
+  claim every night: Night {
+    result.has(night)
+      == (@available.has(night) and night < tonight and every later: Night {
+        if night <= later < tonight { not @has_guest(later) }
+      })
+  }
+
+  last_guest = @last_guest_night(tonight)
+  @available.filter(night => night < tonight and (last_guest else night - 1) < night)
+}
+
+// The latest night that has passed with a guest in the room.
+pub fn Room.last_guest_night(self, tonight: Night) -> Night? {
+  claim if result is some(last) { last < tonight and @has_guest(last) }
+  claim every night: Night {
+    if night < tonight and @has_guest(night) { result is some(last) and night <= last }
+  }
+
+  begun = @holds.values().filter(hold => hold.is_accepted and hold.stay.arrival < tonight)
+  latest = try begun.max_by(hold => hold.stay.departure)
+  min(latest.stay.departure, tonight) - 1
+}
+
+// How many nights from tonight on are offered or booked.
+pub fn Room.promised_nights(self, tonight: Night) -> Int {
+  @holds.values().sum(hold => max(0, hold.stay.departure - max(hold.stay.arrival, tonight)))
+}
+
+// ## Changes
+
+pub fn Room.open(edit self, span: Stay) {
+  claim every night: Night {
+    @available.has(night) == ((old @available).has(night) or span.has(night))
+  }
+
+  claim identical(@holds, old @holds)
+
+  for night in span.arrival..span.departure { @available.add(night) }
+}
+
+// Any of the nights that are taken stay available.
+pub fn Room.close(edit self, span: Stay) {
+  @available = @available.filter(night => not span.has(night) or @is_taken(night))
+}
+
+// Holds the room for an offer, in place of whatever it held for it. If the nights aren't all free,
+// this returns false and changes nothing.
+pub fn Room.hold(edit self, offer_id: Str, hold: Hold) -> Bool {
+  var changed = copy self
+  changed.release(offer_id)
+  if not changed.is_free_for(hold.stay) { return false }
+  @holds[offer_id] = hold
+  true
+}
+
+pub fn Room.release(edit self, offer_id: Str) { _ = @holds.swap_remove(offer_id) }
