@@ -46,3 +46,4 @@ Offers:
 - An open offer holds its nights, so they count as taken.
 - A tie goes to the family with fewer nights already offered or booked, and then to the one that
   joined first.
+- Dates can be entered up to a year ahead.

@@ -25,6 +25,8 @@ pub fn Stay.has(self, night: Int) -> Bool { @arrival <= night < @departure }
 
 pub fn Stay.length(self) -> Int { @departure - @arrival }
 
+pub fn Stay.nights(self) -> List<Night> { List.filled_by(@length(), i => Night(@arrival + i)) }
+
 pub fn Stay.is_apart_from(self, other: Stay) -> Bool {
   claim result == every night: Night { not (@has(night) and other.has(night)) }
 

@@ -15,6 +15,7 @@
 .shell > header { border-bottom: 4px solid; border-image: var(--weave) 0 0 4 / 0 0 4px }
 .brand svg { color: var(--maize) }
 .account-link { flex-wrap: nowrap; color: inherit; text-decoration: none }
+.fields { display: grid; gap: 1rem; align-items: start; grid-template-columns: repeat(auto-fit, minmax(9rem, 1fr)) }
 .short-form { max-width: 38rem }
 
 .porch { max-width: 27rem; padding-top: 12vh }

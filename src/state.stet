@@ -5,6 +5,7 @@ import server/private_rows { Private }
 import server/saved_state
 import server/store
 import ../share/diets { Diet }
+import ../share/nights { tonight_at }
 import ./roles { Role }
 import ./room { Room }
 
@@ -29,6 +30,8 @@ pub type State {
 }
 
 pub State is store.Tables
+
+pub fn State.room_of(self, family_id: Str) -> Room { @families.get(family_id)?.room else Room() }
 
 pub const database = saved_state.Database<State>.new()
 
@@ -69,6 +72,27 @@ pub State is saved_state.Stored {
     })
 
     tx.guard_rule("only a family sets its diets", own_diets)
+
+    own_nights = families.all_changes(before.families, (id, _, _) => {
+      id == tx.user_id or before.room_of(id).available.has_all(after.room_of(id).available)
+    })
+
+    tx.guard_rule("only a family makes its room available", own_nights)
+
+    tonight = tonight_at(tx.now)
+    past_is_fixed = families.all_changes(before.families, (id, _, _) => {
+      (was, now) = (before.room_of(id).available, after.room_of(id).available)
+      was.all(night => night >= tonight or now.has(night))
+        and now.all(night => night >= tonight or was.has(night))
+    })
+
+    tx.guard_rule("a night that has passed isn't opened or closed", past_is_fixed)
+
+    waits_are_kept = families.all_changes(before.families, (id, _, _) => {
+      after.room_of(id).waiting_nights(tonight).has_all(before.room_of(id).waiting_nights(tonight))
+    })
+
+    tx.guard_rule("no change takes away a waiting night", waits_are_kept)
 
     own_contact = contacts.all_changes(before.contacts, (id, _, now) => {
       id == tx.user_id and now?.owner == id

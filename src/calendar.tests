@@ -1,0 +1,75 @@
+import test_tabs { css }
+import server/scenarios { TestClient, move_clock }
+import ./account { joined }
+import ./main { play }
+
+with scenarios
+
+// A scene starts on March 1, at 3 in the morning in Guatemala. `day` may be past the month's end.
+pub fn march(day: Int) -> Date {
+  (Date.of(2027, 3, 1) else never).plus_days(day - 1) else never
+}
+
+pub fn mark(family: TestClient, first: Int, last: Int, to: Availability) {
+  family.send(Server.calendar.set_nights(march(first), march(last), to))
+}
+
+// The days of this month that are of this kind.
+pub fn days_that_are(family: TestClient, kind: NightKind) -> List<Int> {
+  shown = family.send(Server.calendar.mine(0))
+  shown.months[0].days.filter(day => day.kind == kind).map(day => Int(date_of(day.night).day))
+}
+
+test "a family opens a run of nights, and then taps to change single ones" with test_tabs {
+  play(() => {
+    ana = joined("ana")
+    tab = ana.open_tab("/calendar")
+    tab.type("First night", "2027-03-05")
+    tab.type("Last night", "2027-03-08")
+    tab.click("Save these nights")
+    tab.click("Mar 6: Available")
+    tab.click("Mar 31: Not available")
+    expect days_that_are(ana, :available) == [5, 7, 8, 31]
+    expect tab.texts(css("button.night-available")) == ["5", "7", "8", "31"]
+  })
+}
+
+test "each month starts under its own weekday" with test_tabs {
+  play(() => {
+    tab = joined("ana").open_tab("/calendar")
+    expect tab.texts(css(".month h2")) == ["March 2027", "April 2027"]
+
+    // March starts on a Monday, and April on a Thursday.
+    expect tab.count(css(".month > span")) == 3
+    tab.click("Earlier months")
+    expect tab.texts(css(".month h2")) == ["February 2027", "March 2027"]
+    expect tab.count(css(".month button")) == 28 + 31
+    expect tab.is_disabled("Feb 28: Not available") and not tab.is_disabled("Mar 1: Not available")
+  })
+}
+
+test "tonight can be changed until midnight in Guatemala, and then counts as waited" {
+  play(() => {
+    ana = joined("ana")
+    move_clock(20h)
+    mark(ana, 1, 2, :available)
+    expect days_that_are(ana, :waited).is_empty()
+    move_clock(1h)
+    expect mark(ana, 1, 2, each(:available, :unavailable)) fails e
+      and e.message == "That date has already passed."
+    expect days_that_are(ana, :waited) == [1] and days_that_are(ana, :available) == [2]
+  })
+}
+
+test "dates that are backward or too far off are refused" {
+  play(() => {
+    ana = joined("ana")
+    expect mark(ana, 5, 4, :available) fails e
+      and e.message == "The last night can't be before the first."
+    mark(ana, 1, 367, :available)
+    for last in [march(368), Date.of(9999, 12, 31) else never] {
+      expect ana.send(Server.calendar.set_nights(march(1), last, :available)) fails e
+        and e.message == "Choose a date within a year from today."
+    }
+  })
+}
