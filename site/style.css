@@ -25,6 +25,8 @@
   color: inherit; font: 600 1.6rem var(--font-heading); text-decoration: none;
 }
 
+.notes { white-space: pre-line; overflow-wrap: anywhere }
+.diets { display: inline-flex; flex-wrap: wrap; gap: .25rem }
 .diet-choices { display: grid; grid-template-columns: repeat(auto-fill, minmax(8.5rem, 1fr)) }
 
 .sign-in { width: 100%; max-width: 24rem; margin-inline: auto }

@@ -1,10 +1,10 @@
 // Who may see and do what. Queries and mutations get their rows from these functions, and don't
 // test the user themselves. An export that takes `Staff` is only for the office.
 import calls
-import server/backend { User }
+import server/backend { Staff, User }
 import server/private_rows
 import ./roles
-import ./state { Contact, Family, State }
+import ./state { Contact, Family, State, Student }
 
 pub fn own_family(db: State, user: User) -> Family {
   if roles.with_rank(user.role) is :family and db.families.get(user.id) is some(family) {
@@ -17,4 +17,9 @@ pub fn own_family(db: State, user: User) -> Family {
 pub fn own_contact(db: State, user: User) -> Contact {
   stored = db.contacts.get(user.id) else return Contact {}
   stored.read(private_rows.read_as(user.id)) else panic("a contact is saved under its owner's id")
+}
+
+pub fn student(db: State, _: Staff, id: Str) -> Student {
+  stored = db.students.get(id) else fail calls.not_found("That student has been removed.")
+  stored.read(private_rows.read_as(state.office)) else panic("the office owns every student")
 }

@@ -5,7 +5,7 @@ import server/private_rows { Private }
 import server/saved_state
 import server/store
 import ../share/diets { Diet }
-import ../share/nights { tonight_at }
+import ../share/nights { Stay, tonight_at }
 import ./roles { Role }
 import ./room { Room }
 
@@ -15,6 +15,7 @@ pub type UserName = Text
 
 pub type Phone = Text where it.char_count() <= 30, "Keep the phone number to 30 characters."
 pub type Address = Text where it.char_count() <= 200, "Keep the address to 200 characters."
+pub type Notes = Text where it.char_count() <= 500, "Keep the notes to 500 characters."
 
 // `number` counts the families in the order that they joined. One that has left isn't active, and
 // keeps its row for the sake of its history.
@@ -22,16 +23,30 @@ pub data Family { number: Int, is_active: Bool = true, diets: List<Diet> = [], r
 
 pub data Contact { phone: Phone = "", address: Address = "" }
 
+// All that decides which families suit a student.
+pub data Needs { stay: Stay, diets: List<Diet> }
+
+pub data Student { name: UserName, notes: Notes, needs: Needs }
+
+// The owner of the students' rows.
+pub const office = "office"
+
 pub type State {
   // These three are by account id.
   pub names: store.Table<Text, UserName> = store.Table(),
   pub families: store.Table<Text, Family> = store.Table(),
   pub contacts: store.Table<Text, Private<Contact>> = store.Table(),
+
+  pub students: store.Table<Text, Private<Student>> = store.Table(),
 }
 
 pub State is store.Tables
 
 pub fn State.room_of(self, family_id: Str) -> Room { @families.get(family_id)?.room else Room() }
+
+pub fn State.put_student(edit self, id: Str, take student: Student) {
+  @students.put(id, Private(office, student))
+}
 
 pub const database = saved_state.Database<State>.new()
 
@@ -54,7 +69,7 @@ pub State is saved_state.Stored {
   // This runs after every change, whichever mutation, job or sign-up made it. If a rule is broken,
   // nothing is saved.
   fn rules(before: State, after: State, edit tx: saved_state.Tx) {
-    State { names, families, contacts } = after
+    State { names, families, contacts, students } = after
     is_office = tx.role >= Role.coordinator.rank()
 
     own_name = names.all_changes(before.names, (id, _, _) => id == tx.user_id)
@@ -99,5 +114,8 @@ pub State is saved_state.Stored {
     })
 
     tx.guard_rule("only a family sets its contact details", own_contact)
+
+    students_by_office = students.all_changes(before.students, (_, _, _) => is_office)
+    tx.guard_rule("only the office enters students", students_by_office)
   }
 }

@@ -74,3 +74,13 @@ test "no change takes away a waiting night" {
   expect broken_by("office", db => edit_room(edit db, "ana", it => _ = it.hold("x", guest(8, 9))))
     == "no change takes away a waiting night"
 }
+
+fn student_for(arrival: Int, departure: Int) -> Student {
+  Student { name: "Maya", notes: "", needs: Needs { stay: span(arrival, departure), diets: [] } }
+}
+
+test "only the office enters students" {
+  expect broken_by("office", db => db.put_student("tom", student_for(12, 15))) == ""
+  expect broken_by("ana", db => db.put_student("tom", student_for(12, 15)))
+    == "only the office enters students"
+}

@@ -11,6 +11,8 @@ import ./home_screen
 import ./people_screen
 import ./reset_screens
 import ./sign_in { SignInForm }
+import ./student_screen
+import ./students_screen
 
 const config = site.Config {}
 
@@ -19,7 +21,7 @@ view Start() at "/" in Shell {
   live is_staff = await Server.account.is_staff()
 
   task move_on {
-    router.replace(if @is_staff { "/people" } else { "/home" })
+    router.replace(if @is_staff { "/students" } else { "/home" })
   }
 }
 

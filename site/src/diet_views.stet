@@ -23,3 +23,10 @@ pub view DietChoices(legend: Str, edit chosen: Draft<List<Diet>>) {
     }
   </fieldset>
 }
+
+pub view DietBadges(chosen: [Diet]) {
+  <span class="diets">
+    if chosen.is_empty() { <span class="muted">{translate("Ordinary meals")}</span> }
+    for diet in chosen { <span class="badge">{diet_name(diet)}</span> }
+  </span>
+}

@@ -61,6 +61,7 @@ view Brand() {
 }
 
 view OfficeLinks() {
+  <NavLink section="students"><Icon name={icons.backpack}/>{translate("Students")}</NavLink>
   <NavLink section="people"><Icon name={icons.users}/>{translate("People")}</NavLink>
 }
 

@@ -1,0 +1,51 @@
+// One student, as the office sees them.
+import calls
+import messages { translate }
+import router
+import widgets/dialog
+import ../../share/nights { Stay }
+import ../../src/students { Entry }
+import ./diet_views { DietBadges }
+import ./layout { Heading, Shell }
+import ./student_forms { StudentEditor }
+import ./words { say, stay_text }
+
+view StudentScreen(id: Text) at "/students/{id}" in Shell {
+  live entry = await Server.students.one(id)
+  live details = @entry.details
+  live stay = Stay {
+    arrival: @details.arrival.day_number(),
+    departure: @details.departure.day_number(),
+  }
+
+  var is_editing = false
+
+  <Heading title={@details.name} detail={stay_text(@stay)}>
+    <button on.click={@is_editing = true}>{translate("Edit")}</button>
+    <RemoveButton entry={@entry}/>
+  </Heading>
+  <div class="row">
+    <DietBadges chosen={@details.diets}/>
+    <p class="notes">{@details.notes}</p>
+  </div>
+  if @is_editing {
+    <StudentEditor entry={@entry} on.close={@is_editing = false}/>
+  }
+}
+
+view RemoveButton(entry: Entry) {
+  live decision = calls.deciding_on(entry)
+
+  <button
+    class="ghost"
+    on.click={
+      question = say(:ask_remove(entry.details.name))
+      if await dialog.confirm(question, accept: translate("Yes, remove"), is_destructive: true) {
+        await Server.students.remove(@decision.seen)
+        router.push("/students")
+      }
+    }
+  >
+    {translate("Remove")}
+  </button>
+}

@@ -1,0 +1,95 @@
+// The arriving students, whom the office enters.
+import calls { Edit, Seen }
+import fields
+import time { Date }
+import server/backend { Now, Staff, Tx }
+import ../share/diets { Diet }
+import ../share/nights { Night, Stay, date_of, tonight_at }
+import ./access
+import ./dates
+import ./state { Needs, Notes, State, Student, UserName }
+
+// A student as the form has them.
+pub data Details { name: UserName, arrival: Date, departure: Date, diets: List<Diet>, notes: Notes }
+
+pub data Entry { key id: Text, details: Details }
+
+pub data Listed { key id: Text, name: Text, arrival: Date, nights: Int, diets: List<Diet> }
+
+pub Listed is fields.Fields
+
+// Gives the students who have left, or else all the others.
+export query list(staff: Staff, db: State, now: Now, have_left: Bool) -> List<Listed> {
+  tonight = tonight_at(now)
+  var listed = List<Listed>()
+  for id in db.students.all().keys() {
+    Student { name, needs, .. } = access.student(db, staff, id)
+    if (needs.stay.departure < tonight) != have_left { continue }
+    listed.push(Listed {
+      id,
+      name,
+      arrival: date_of(needs.stay.arrival),
+      nights: needs.stay.length(),
+      diets: needs.diets,
+    })
+  }
+
+  listed
+}
+
+export query one(staff: Staff, db: State, id: Text) -> Entry {
+  Entry { id, details: details_of(access.student(db, staff, id)) }
+}
+
+export mutation add(_: Staff, edit db: State, edit tx: Tx, details: Details) -> Text {
+  id = tx.new_id()
+  db.put_student(id, student_from(details, upcoming_stay(details, tonight_at(tx.now))))
+  id
+}
+
+export mutation update(
+  staff: Staff,
+  edit db: State,
+  now: Now,
+  id: Text,
+  change: Edit<Details>,
+) -> Details {
+  saved = access.student(db, staff, id)
+  was = details_of(saved)
+  details = change.over(was)
+
+  // A name or a note can still be corrected after the student has arrived.
+  has_same_dates = (details.arrival, details.departure) == (was.arrival, was.departure)
+  stay = if has_same_dates { saved.needs.stay } else { upcoming_stay(details, tonight_at(now)) }
+  student = student_from(details, stay)
+  db.put_student(id, student)
+  details_of(student)
+}
+
+export mutation remove(staff: Staff, edit db: State, seen: Seen<Entry>) {
+  id = seen.value.id
+  seen.check_unchanged(Entry { id, details: details_of(access.student(db, staff, id)) })
+  db.students.remove(id)
+}
+
+fn upcoming_stay(details: Details, tonight: Night) -> Stay {
+  arrival = dates.upcoming(details.arrival, tonight, "arrival")
+  departure = dates.upcoming(details.departure, tonight, "departure")
+  if arrival < departure { return Stay { arrival, departure } }
+  fail calls.invalid("They have to leave after the day that they arrive.", field: "departure")
+}
+
+fn student_from(details: Details, stay: Stay) -> Student {
+  needs = Needs { stay, diets: diets.in_order(details.diets) }
+  Student { name: details.name, notes: details.notes, needs }
+}
+
+fn details_of(student: Student) -> Details {
+  Details {
+    name: student.name,
+    arrival: date_of(student.needs.stay.arrival),
+    departure: date_of(student.needs.stay.departure),
+    diets: student.needs.diets,
+    notes: student.notes,
+  }
+}

@@ -1,0 +1,80 @@
+import test_tabs { css }
+import server/scenarios { TestClient, move_clock }
+import ./account { joined, signed_in }
+import ./calendar { march }
+import ./main { play }
+
+with scenarios
+
+// The dates are days of March. Returns the student's id.
+pub fn enroll(office: TestClient, name: Str, from: Int, to: Int, needs: List<Diet> = []) -> Text {
+  details = Details { name, arrival: march(from), departure: march(to), diets: needs, notes: "" }
+  office.send(Server.students.add(details))
+}
+
+pub fn change_student(office: TestClient, id: Str, change: fn(edit Details)) {
+  was = office.send(Server.students.one(id)).details
+  var changed = copy was
+  change(edit changed)
+  _ = office.send(Server.students.update(id, Edit.of(was, changed)))
+}
+
+test "the coordinator adds a student, corrects a mistake, edits them and removes them"
+    with test_tabs {
+  play(() => {
+    tab = signed_in("admin").open_tab("/")
+    tab.click("Add a student")
+    tab.type("Name", "Maya")
+    tab.type("Arrives on", "2027-03-07")
+    tab.type("Leaves on", "2027-03-07")
+    tab.click("Vegan")
+    tab.click("Save")
+    expect tab.is_visible("They have to leave after the day that they arrive.")
+    tab.type("Leaves on", "2027-03-14")
+    tab.click("Save")
+    expect tab.is_visible("Mar 7 – Mar 14, 2027 · 7 nights") and tab.is_visible("Vegan")
+
+    tab.click("Edit")
+    tab.type("Leaves on", "2027-03-08")
+    tab.click("Save")
+    expect tab.is_visible("Mar 7 – Mar 8, 2027 · 1 night")
+
+    tab.click("Remove")
+    tab.click("Yes, remove")
+    expect tab.is_visible("There are no students here yet.")
+  })
+}
+
+test "students are listed by arrival, and move to the past the day after they leave"
+    with test_tabs {
+  play(() => {
+    office = signed_in("admin")
+    _ = [enroll(office, "Maya", 9, 12), enroll(office, "Tom", 2, 3), enroll(office, "Ida", 1, 2)]
+    move_clock(48h)
+    tab = office.open_tab("/students")
+    expect tab.texts(css(".row-link")) == ["Tom", "Maya"]
+    tab.click("Past")
+    expect tab.texts(css(".row-link")) == ["Ida"]
+  })
+}
+
+test "nobody can be given a date that has passed, but their name can still be corrected" {
+  play(() => {
+    office = signed_in("admin")
+    maya = enroll(office, "Mya", 1, 9)
+    move_clock(48h)
+    expect enroll(office, "Tom", 2, 9) fails e and e.message == "That date has already passed."
+    expect change_student(office, maya, it => it.arrival = march(2)) fails e
+      and e.field == "arrival"
+    change_student(office, maya, it => it.name = "Maya")
+    expect office.send(Server.students.one(maya)).details.name == "Maya"
+  })
+}
+
+test "a family can't read or add students" {
+  play(() => {
+    (maya, ana) = (enroll(signed_in("admin"), "Maya", 1, 9), joined("ana"))
+    expect ana.send(Server.students.one(maya)) fails e and e.kind is :forbidden
+    expect enroll(ana, "Tom", 1, 9) fails e and e.kind is :forbidden
+  })
+}
