@@ -38,7 +38,7 @@ export mutation set_nights(
   match to {
     :available => family.room.open(span)
     :unavailable => {
-      if family.room.holds.any((_, hold) => not hold.stay.is_apart_from(span)) {
+      if family.room.is_taken_during(span) {
         fail calls.invalid(
           "You have an offer or a guest on those dates. Decline the offer, or call the office."
         )

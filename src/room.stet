@@ -29,16 +29,18 @@ pub fn Room.has_guest(self, night: Night) -> Bool {
   @holds.any((_, hold) => hold.is_accepted and hold.stay.has(night))
 }
 
-pub fn Room.is_free_for(self, stay: Stay) -> Bool {
+pub fn Room.is_available_for(self, stay: Stay) -> Bool {
   claim result == every night: Night {
-    if stay.has(night) { @available.has(night) and not @is_taken(night) }
+    if stay.has(night) { @available.has(night) }
   }
 
-  for night in stay.arrival..stay.departure {
-    if not @available.has(night) or @is_taken(night) { return false }
-  }
+  every night in stay.arrival..stay.departure { @available.has(night) }
+}
 
-  true
+pub fn Room.is_taken_during(self, stay: Stay) -> Bool {
+  claim result == any night: Night { stay.has(night) and @is_taken(night) }
+
+  @holds.any((_, hold) => not hold.stay.is_apart_from(stay))
 }
 
 // The available but empty nights since the last guest.
@@ -91,9 +93,8 @@ pub fn Room.close(edit self, span: Stay) {
 // Holds the room for an offer, in place of whatever it held for it. If the nights aren't all free,
 // this returns false and changes nothing.
 pub fn Room.hold(edit self, offer_id: Str, hold: Hold) -> Bool {
-  var changed = copy self
-  changed.release(offer_id)
-  if not changed.is_free_for(hold.stay) { return false }
+  is_free = @holds.all((id, other) => id == offer_id or other.stay.is_apart_from(hold.stay))
+  if not (is_free and @is_available_for(hold.stay)) { return false }
   @holds[offer_id] = hold
   true
 }

@@ -1,0 +1,87 @@
+// Whose turn it is. The families stand in a line, longest wait first, and a student goes to the
+// first of them that's suitable.
+import ../share/diets { Diet }
+import ../share/nights { Night }
+import ./state { Family, Needs }
+
+// Why a family doesn't suit a student. The last two are about an earlier offer of that student.
+pub type Obstacle = cannot_cook(List<Diet>) | unavailable | taken | declined | missed
+
+// All that decides where a family stands.
+pub data Standing { waiting_nights: Int, promised_nights: Int, number: Int }
+
+pub data Place { family_id: Text, standing: Standing, obstacles: List<Obstacle> }
+
+// `pass` is there if the family has already let this student go.
+pub data Candidate { id: Text, family: Family, pass: Obstacle? = none }
+
+pub fn Standing.new(family: Family, tonight: Night) -> Standing {
+  Standing {
+    waiting_nights: family.room.waiting_nights(tonight).size,
+    promised_nights: family.room.promised_nights(tonight),
+    number: family.number,
+  }
+}
+
+// The lowest is at the front of the line.
+pub fn Standing.order(self) -> (Int, Int, Int) { (-@waiting_nights, @promised_nights, @number) }
+
+pub fn line_up(candidates: [Candidate], needs: Needs, tonight: Night) -> List<Place> {
+  places = candidates.map(candidate => Place {
+    family_id: candidate.id,
+    standing: Standing(candidate.family, tonight),
+    obstacles: obstacles(candidate, needs),
+  })
+
+  places.sorted_by(place => place.standing.order())
+}
+
+pub fn chosen(line: [Place]) -> Place? { line.first_where(place => place.obstacles.is_empty()) }
+
+fn obstacles(candidate: Candidate, needs: Needs) -> List<Obstacle> {
+  claim result.is_empty() == is_suitable(candidate, needs)
+
+  Family { diets: cooked, room, .. } = candidate.family
+  var found = List<Obstacle>()
+  uncooked = needs.diets.filter(diet => not cooked.has(diet))
+  if not uncooked.is_empty() { found.push(:cannot_cook(uncooked)) }
+  if not room.is_available_for(needs.stay) { found.push(:unavailable) }
+  if room.is_taken_during(needs.stay) { found.push(:taken) }
+  if candidate.pass is some(pass) { found.push(pass) }
+  found
+}
+
+// ## What's proved
+
+spec fn is_suitable(candidate: Candidate, needs: Needs) -> Bool {
+  room = candidate.family.room
+  candidate.pass is none
+    and every diet in needs.diets { candidate.family.diets.has(diet) }
+    and every night: Night {
+      if needs.stay.has(night) { room.available.has(night) and not room.is_taken(night) }
+    }
+}
+
+spec fn wait_of(candidate: Candidate, tonight: Night) -> Int {
+  candidate.family.room.waiting_nights(tonight).size
+}
+
+pub proof fn the_choice_is_fair(candidates: [Candidate], needs: Needs, tonight: Night) {
+  spec choice = chosen(line_up(candidates, needs, tonight))
+
+  // The family that's chosen is suitable, and its wait is its own.
+  claim if choice is some(place) {
+    any candidate in candidates {
+      candidate.id == place.family_id
+        and is_suitable(candidate, needs)
+        and wait_of(candidate, tonight) == place.standing.waiting_nights
+    }
+  }
+
+  // No suitable family is passed over for one that has waited less, or for nobody.
+  claim every candidate in candidates {
+    if is_suitable(candidate, needs) {
+      choice is some(place) and wait_of(candidate, tonight) <= place.standing.waiting_nights
+    }
+  }
+}

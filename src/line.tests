@@ -1,0 +1,40 @@
+import ./room { guest, room_open, span }
+
+const tonight = 100
+
+// A family whose room has been available for `waited` nights, and is until night 200.
+fn waiting(id: Str, number: Int, waited: Int, cooked: List<Diet> = []) -> Candidate {
+  Candidate { id, family: Family { number, diets: cooked, room: room_open(tonight - waited, 200) } }
+}
+
+fn line_for(candidates: [Candidate], needed: List<Diet> = []) -> List<Place> {
+  line_up(candidates, Needs { stay: span(110, 117), diets: needed }, tonight)
+}
+
+test "the longest wait is at the front, whatever order the families come in" {
+  line = line_for([waiting("ana", 1, 3), waiting("bea", 2, 12), waiting("cruz", 3, 9)])
+  expect line.map(place => place.family_id) == ["bea", "cruz", "ana"]
+  expect chosen(line)?.family_id == "bea"
+}
+
+test "a tie goes to the family with fewer nights to come, and then to the one that joined first" {
+  var booked = waiting("ana", 1, 5)
+  expect booked.family.room.hold("a", guest(150, 152))
+  line = line_for([booked, waiting("cruz", 3, 5), waiting("bea", 2, 5)])
+  expect line.map(place => place.family_id) == ["bea", "cruz", "ana"]
+}
+
+test "a family is skipped for every reason that applies, and stays at the front" {
+  var ana = waiting("ana", 1, 30, cooked: [:vegan])
+  expect ana.family.room.hold("a", guest(105, 111))
+  ana.family.room.close(span(116, 117))
+  line = line_for([ana, waiting("bea", 2, 0, cooked: [:vegan, :halal])], needed: [:vegan, :halal])
+  expect line[0].obstacles == [:cannot_cook([:halal]), :unavailable, :taken]
+  expect line[0].standing.waiting_nights == 30
+  expect chosen(line)?.family_id == "bea"
+}
+
+test "nobody is chosen if nobody is suitable" {
+  expect chosen(line_for([])) is none
+  expect chosen(line_for([Candidate { ..waiting("ana", 1, 3), pass: :declined }])) is none
+}
