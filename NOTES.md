@@ -47,3 +47,7 @@ Offers:
 - A tie goes to the family with fewer nights already offered or booked, and then to the one that
   joined first.
 - Dates can be entered up to a year ahead.
+- A family has up to 72 hours to answer, as the coordinator chooses, but never past the midnight
+  of the student's first night.
+- A family that declined or missed a student is back in line for them if their dates or diets
+  change, or if the coordinator asks it again. Withdrawing an offer doesn't skip the family.

@@ -3,6 +3,7 @@
 import calls
 import server/backend { Staff, User }
 import server/private_rows
+import ./offers { Offer }
 import ./roles
 import ./state { Contact, Family, State, Student }
 
@@ -22,4 +23,8 @@ pub fn own_contact(db: State, user: User) -> Contact {
 pub fn student(db: State, _: Staff, id: Str) -> Student {
   stored = db.students.get(id) else fail calls.not_found("That student has been removed.")
   stored.read(private_rows.read_as(state.office)) else panic("the office owns every student")
+}
+
+pub fn offer(db: State, _: Staff, id: Str) -> Offer {
+  db.offers.get(id) else fail calls.not_found()
 }

@@ -1,11 +1,14 @@
 // The server's routes.
 import server/backend
 import server/http
+import server/jobs
 import ./account
 import ./account_mail
 import ./calendar
 import ./home
+import ./offers
 import ./people
+import ./placing
 import ./reset
 import ./state { database }
 import ./students
@@ -23,11 +26,15 @@ pub fn add(edit router: backend.Router) {
   calendar.add_routes(edit router)
   home.add_routes(edit router)
   people.add_routes(edit router)
+  placing.add_routes(edit router)
   reset.add_routes(edit router)
   students.add_routes(edit router)
   backend.add_sign_out(edit router, database)
   router.background(() => account_mail.send_codes(database))
   router.background(() => account_mail.send_links(database))
+  router.background(
+    () => jobs.when_due(database, db => db.offers.times(it => it.expiry), offers.expire)
+  )
 }
 
 // Says who sent each request.

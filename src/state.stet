@@ -6,6 +6,8 @@ import server/saved_state
 import server/store
 import ../share/diets { Diet }
 import ../share/nights { Stay, tonight_at }
+import ./line { Place }
+import ./offers { Offer, OfferIndexes }
 import ./roles { Role }
 import ./room { Room }
 
@@ -38,6 +40,10 @@ pub type State {
   pub contacts: store.Table<Text, Private<Contact>> = store.Table(),
 
   pub students: store.Table<Text, Private<Student>> = store.Table(),
+  pub offers: store.Table<Text, Offer, store.InMemory, OfferIndexes> = store.Table(),
+
+  // By offer id: the line as it stood when that offer was made.
+  pub lines: store.Table<Text, List<Place>> = store.Table(),
 }
 
 pub State is store.Tables
@@ -69,7 +75,7 @@ pub State is saved_state.Stored {
   // This runs after every change, whichever mutation, job or sign-up made it. If a rule is broken,
   // nothing is saved.
   fn rules(before: State, after: State, edit tx: saved_state.Tx) {
-    State { names, families, contacts, students } = after
+    State { names, families, contacts, students, offers: _, lines: _ } = after
     is_office = tx.role >= Role.coordinator.rank()
 
     own_name = names.all_changes(before.names, (id, _, _) => id == tx.user_id)

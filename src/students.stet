@@ -7,6 +7,7 @@ import ../share/diets { Diet }
 import ../share/nights { Night, Stay, date_of, tonight_at }
 import ./access
 import ./dates
+import ./offers
 import ./state { Needs, Notes, State, Student, UserName }
 
 // A student as the form has them.
@@ -62,6 +63,7 @@ export mutation update(
   has_same_dates = (details.arrival, details.departure) == (was.arrival, was.departure)
   stay = if has_same_dates { saved.needs.stay } else { upcoming_stay(details, tonight_at(now)) }
   student = student_from(details, stay)
+  if student.needs != saved.needs { check_unplaced(db, id) }
   db.put_student(id, student)
   details_of(student)
 }
@@ -69,7 +71,16 @@ export mutation update(
 export mutation remove(staff: Staff, edit db: State, seen: Seen<Entry>) {
   id = seen.value.id
   seen.check_unchanged(Entry { id, details: details_of(access.student(db, staff, id)) })
+  check_unplaced(db, id)
   db.students.remove(id)
+}
+
+fn check_unplaced(db: State, id: Str) {
+  if offers.has_standing_offer(db, id) {
+    fail calls.invalid(
+      "A family is counting on this student. Withdraw the offer or cancel the stay first."
+    )
+  }
 }
 
 fn upcoming_stay(details: Details, tonight: Night) -> Stay {

@@ -1,0 +1,105 @@
+// An offer of one student to one family, and how it's saved.
+import calls
+import server/backend { Tx }
+import server/store
+import ../share/nights { Night }
+import ./line { Candidate, Obstacle, Place }
+import ./room { Hold }
+import ./state { Needs, State }
+
+// The office withdraws an offer that's open, and cancels one that was accepted.
+pub type Status = open | accepted | declined | expired | withdrawn | canceled
+
+pub data Offer {
+  student_id: Text,
+  family_id: Text,
+  needs: Needs,
+  made_by: Text,
+  made_at: Moment,
+  expires_at: Moment,
+  status: Status = :open,
+  may_repeat: Bool = false,  // The office has put this family back in line for the student.
+}
+
+pub data OfferIndexes {
+  student: store.Index<Text>,
+  standing: store.Index<Text>,  // by student, for just the offers that stand
+  expiry: store.Due,
+}
+
+pub OfferIndexes is store.Indexes<Text, Offer> {
+  fn add_keys(edit self, _id: Text, offer: Offer) {
+    @student.add(offer.student_id)
+    if offer.stands() { @standing.add(offer.student_id) }
+    if offer.status is :open { @expiry.add(offer.expires_at) }
+  }
+}
+
+pub fn Offer.stands(self) -> Bool { @status is :open | :accepted }
+
+// The job that marks an offer as expired may be late, so people are shown this and held to it.
+pub fn Offer.status_at(self, now: Moment) -> Status {
+  if @status is :open and now >= @expires_at { :expired } else { @status }
+}
+
+pub fn Offer.hold(self) -> Hold? {
+  if @stands() {
+    Hold { stay: @needs.stay, is_accepted: @status is :accepted }
+  } else {
+    none
+  }
+}
+
+pub fn check_open(offer: Offer, now: Moment) {
+  claim succeeds == (offer.status is :open and now < offer.expires_at)
+
+  match offer.status_at(now) {
+    :open => {}
+    :accepted => fail calls.invalid("This offer has already been accepted.")
+    :declined => fail calls.invalid("This offer has already been declined.")
+    :expired => fail calls.invalid("This offer has expired.")
+    :withdrawn | :canceled => fail calls.invalid("The office has taken this offer back.")
+  }
+}
+
+pub fn has_standing_offer(db: State, student_id: Str) -> Bool {
+  db.offers.count_by(it => it.standing, student_id) > 0
+}
+
+// Every active family's place in line for this student.
+pub fn line_for(db: State, student_id: Str, needs: Needs, tonight: Night) -> List<Place> {
+  earlier = db.offers.all_with_key(it => it.student, student_id).values()
+  active = db.families.all().to_list().filter(((_, family)) => family.is_active)
+  candidates =
+    active.map(((id, family)) => Candidate { id, family, pass: pass_by(id, needs, earlier) })
+  line.line_up(candidates, needs, tonight)
+}
+
+// A family that let a student go is asked again if their dates or diets have changed.
+fn pass_by(family_id: Str, needs: Needs, earlier: [Offer]) -> Obstacle? {
+  last = try earlier.last_where(offer => offer.family_id == family_id and offer.needs == needs)
+  match last.status {
+    :declined if not last.may_repeat => :declined
+    :expired if not last.may_repeat => :missed
+    else => none
+  }
+}
+
+// Saves an offer, and holds or releases its nights to match.
+pub fn save(edit db: State, id: Str, take offer: Offer) {
+  var family = db.families.get(offer.family_id) else panic("a family is never removed")
+  if offer.hold() is some(hold) {
+    if not family.room.hold(id, hold) { panic("an offer is only made for free nights") }
+  } else {
+    family.room.release(id)
+  }
+
+  db.families.put(offer.family_id, family)
+  db.offers.put(id, offer)
+}
+
+pub fn expire(edit db: State, edit _tx: Tx, id: Str) {
+  if db.offers.get(id) is some(offer) and offer.status is :open {
+    save(edit db, id, Offer { ..offer, status: :expired })
+  }
+}

@@ -1,0 +1,145 @@
+// How the office finds a student a family.
+import calls { Seen }
+import server/backend { Now, Staff, Tx }
+import ../share/nights { Night, Stay, midnight_of, tonight_at }
+import ./access
+import ./account { name_of }
+import ./line { Obstacle, Place }
+import ./offers { Offer, Status }
+import ./state { Needs, State }
+
+// The offer that the coordinator is about to make. It's sent back only to be compared, so they
+// can't use it to choose another family.
+pub data Proposal { student_id: Text, family_id: Text, needs: Needs }
+
+pub data NamedPlace {
+  key family_id: Text,
+  name: Text,
+  waiting_nights: Int,
+  promised_nights: Int,
+  obstacles: List<Obstacle>,
+}
+
+pub data MadeOffer {
+  key id: Text,
+  family_id: Text,
+  family_name: Text,
+  stay: Stay,
+  status: Status,
+  made_at: Moment,
+  expires_at: Moment,
+  line: List<NamedPlace>,
+}
+
+// Where things stand for a student.
+pub type Step = propose(Proposal) | nobody_suits | arrival_passed | made(MadeOffer)
+
+// `line` is today's, or the one that the standing offer was made from.
+pub data Placement { tonight: Night, step: Step, line: List<NamedPlace>, earlier: List<MadeOffer> }
+
+pub type HoursToAnswer = Int where 1 <= it <= 72, "Give the family from 1 to 72 hours."
+
+export query of_student(staff: Staff, db: State, now: Now, id: Text) -> Placement {
+  (needs, tonight) = (access.student(db, staff, id).needs, tonight_at(now))
+  made = db.offers.all_with_key(it => it.student, id).reversed().to_list()
+  earlier = made
+    .filter(((_, offer)) => not offer.stands())
+    .map(((key, offer)) => shown(db, key, offer, now))
+  if made.first_where(((_, offer)) => offer.stands()) is some((offer_id, offer)) {
+    current = shown(db, offer_id, offer, now)
+    return Placement { tonight, line: current.line, step: :made(current), earlier }
+  }
+
+  if needs.stay.arrival < tonight {
+    return Placement { tonight, step: :arrival_passed, line: [], earlier }
+  }
+
+  places = offers.line_for(db, id, needs, tonight)
+  step: Step = match line.chosen(places) {
+    some(place) => :propose(Proposal { student_id: id, family_id: place.family_id, needs })
+    none => :nobody_suits
+  }
+
+  Placement { tonight, step, line: named(db, places), earlier }
+}
+
+// Returns the offer's id.
+export mutation make_offer(
+  staff: Staff,
+  edit db: State,
+  edit tx: Tx,
+  seen: Seen<Proposal>,
+  hours: HoursToAnswer,
+) -> Text {
+  student_id = seen.value.student_id
+  (needs, tonight) = (access.student(db, staff, student_id).needs, tonight_at(tx.now))
+  if offers.has_standing_offer(db, student_id) {
+    fail calls.invalid("This student already has an open offer or a family.")
+  }
+
+  if needs.stay.arrival < tonight {
+    fail calls.invalid("This student's arrival has passed. Change their dates first.")
+  }
+
+  places = offers.line_for(db, student_id, needs, tonight)
+  family_id =
+    line.chosen(places)?.family_id else fail calls.invalid("No family is suitable any more.")
+  seen.check_unchanged(
+    Proposal { student_id, family_id, needs },
+    message: "The student or the line has changed. Check whose turn it is, and press again.",
+  )
+
+  // No offer stays open past its first night, so nobody accepts a night that has gone.
+  expires_at = min(tx.now + 1h * hours, midnight_of(needs.stay.arrival))
+  id = tx.new_id()
+  db.lines.insert(id, places)
+  offers.save(edit db, id, Offer {
+    student_id,
+    family_id,
+    needs,
+    made_by: tx.user_id,
+    made_at: tx.now,
+    expires_at,
+  })
+
+  id
+}
+
+export mutation withdraw(staff: Staff, edit db: State, edit tx: Tx, id: Text) {
+  offer = access.offer(db, staff, id)
+  offers.check_open(offer, tx.now)
+  offers.save(edit db, id, Offer { ..offer, status: :withdrawn })
+}
+
+// Puts a family that declined or missed this student back in line for them, at its usual place.
+export mutation ask_again(_: Staff, edit db: State, student_id: Text, family_id: Text) {
+  made = db.offers.all_with_key(it => it.student, student_id).keys()
+  for id in made {
+    if db.offers.get(id) is some(offer) and offer.family_id == family_id and not offer.stands() {
+      db.offers.put(id, Offer { ..offer, may_repeat: true })
+    }
+  }
+}
+
+fn shown(db: State, id: Str, offer: Offer, now: Moment) -> MadeOffer {
+  MadeOffer {
+    id,
+    family_id: offer.family_id,
+    family_name: name_of(db, offer.family_id),
+    stay: offer.needs.stay,
+    status: offer.status_at(now),
+    made_at: offer.made_at,
+    expires_at: offer.expires_at,
+    line: named(db, db.lines.get(id) else panic("each offer is saved with its line")),
+  }
+}
+
+fn named(db: State, places: [Place]) -> List<NamedPlace> {
+  places.map(place => NamedPlace {
+    family_id: place.family_id,
+    name: name_of(db, place.family_id),
+    waiting_nights: place.standing.waiting_nights,
+    promised_nights: place.standing.promised_nights,
+    obstacles: place.obstacles,
+  })
+}

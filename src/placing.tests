@@ -1,0 +1,112 @@
+import tasks
+import server/scenarios { kill, move_clock, start, wait }
+import ./calendar { days_that_are, march, mark }
+import ./main { play }
+import ./people { invited }
+import ./school { School, offer, open_school, proposal, waited }
+import ./students { change_student, enroll }
+
+with scenarios
+
+test "the longest wait gets the offer, and a family that's skipped keeps its nights" {
+  play(() => {
+    School { office, ana, bea, ana_id, .. } = open_school()
+    _ = offer(office, enroll(office, "Maya", 10, 13, needs: [:vegan]))
+    expect days_that_are(bea, :offered) == [10, 11, 12] and days_that_are(ana, :offered).is_empty()
+    expect waited(ana) == [1, 2, 3, 4, 5]
+    expect proposal(office, enroll(office, "Tom", 20, 22))?.family_id == ana_id
+  })
+}
+
+test "one night that's unavailable or taken is enough to skip a family" {
+  play(() => {
+    School { office, ana, ana_id, bea_id, .. } = open_school()
+    mark(ana, 12, 12, :unavailable)
+    expect proposal(office, enroll(office, "Ida", 10, 12))?.family_id == ana_id
+    maya = enroll(office, "Maya", 10, 13)
+    expect proposal(office, maya)?.family_id == bea_id
+    _ = offer(office, maya)
+    expect office.send(Server.placing.of_student(enroll(office, "Tom", 12, 15))).step
+      is :nobody_suits
+  })
+}
+
+test "the coordinator can't choose the family, even from a screen that's out of date" {
+  play(() => {
+    School { office, ana, bea_id, .. } = open_school()
+    seen = proposal(office, enroll(office, "Maya", 10, 13)) else never
+    favorite = Seen.of(Proposal { ..seen, family_id: bea_id })
+    expect office.send(Server.placing.make_offer(favorite, 24)) fails e
+      and e.code == "changed_elsewhere"
+    mark(ana, 11, 11, :unavailable)
+    expect office.send(Server.placing.make_offer(Seen.of(seen), 24)) fails e
+      and e.code == "changed_elsewhere"
+  })
+}
+
+test "of two coordinators who offer the same student or the same nights at once, one succeeds" {
+  is_same_student = each(true, false)
+  play(() => {
+    (office, (colleague, _)) = (open_school().office, invited("cruz", :coordinator))
+    maya = enroll(office, "Maya", 10, 13)
+    other = if is_same_student { copy maya } else { enroll(office, "Tom", 12, 15) }
+    seen = [maya, other].map(id => Seen.of(proposal(office, id) else never))
+    staff = [office, colleague]
+    simulate(only: [], () => {
+      replies = tasks.map_index(2, i => staff[i].post_call(Server.placing.make_offer(seen[i], 24)))
+      expect replies.count(reply => reply.status() == 200) == 1
+      expect replies.count(
+        reply => reply.contains(
+          if is_same_student { "already has an open offer" } else { "the line has changed" }
+        )
+      ) == 1
+    })
+  })
+}
+
+test "an offer holds its nights and its student's details until it's withdrawn" {
+  play(() => {
+    School { office, ana, ana_id, .. } = open_school()
+    maya = enroll(office, "Maya", 10, 13)
+    id = offer(office, maya)
+    expect mark(ana, 12, 20, :unavailable) fails e and e.message.contains("an offer or a guest")
+    expect change_student(office, maya, it => it.departure = march(14)) fails e
+      and e.kind is :invalid
+    expect change_student(office, maya, it => it.diets = [:vegan]) fails e and e.kind is :invalid
+    removing = Server.students.remove(Seen.of(office.send(Server.students.one(maya))))
+    expect office.send(removing) fails e and e.message.contains("Withdraw the offer")
+
+    office.send(Server.placing.withdraw(id))
+    expect proposal(office, maya)?.family_id == ana_id
+    mark(ana, 12, 20, :unavailable)
+    office.send(removing)
+  })
+}
+
+test "an offer expires while the server is down, and the family can be asked again" {
+  play(() => {
+    School { office, ana, ana_id, bea_id, .. } = open_school()
+    maya = enroll(office, "Maya", 10, 13)
+    _ = offer(office, maya)
+    kill()
+    wait(25h)
+    start([])
+    wait(1s)
+    expect proposal(office, maya)?.family_id == bea_id
+    expect days_that_are(ana, :offered).is_empty() and waited(ana) == [1, 2, 3, 4, 5, 6]
+    office.send(Server.placing.ask_again(maya, ana_id))
+    expect proposal(office, maya)?.family_id == ana_id
+  })
+}
+
+test "a student whose first night has passed can't be offered" {
+  play(() => {
+    office = open_school().office
+    maya = enroll(office, "Maya", 6, 13)
+    seen = Seen.of(proposal(office, maya) else never)
+    move_clock(21h)
+    expect office.send(Server.placing.of_student(maya)).step is :arrival_passed
+    expect office.send(Server.placing.make_offer(seen, 24)) fails e
+      and e.message.contains("arrival has passed")
+  })
+}
