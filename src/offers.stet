@@ -50,6 +50,16 @@ pub fn Offer.hold(self) -> Hold? {
   }
 }
 
+// Only the day of leaving may change, and only to an earlier one.
+pub fn Offer.keeps_terms_of(self, earlier: Offer) -> Bool {
+  @student_id == earlier.student_id
+    and @family_id == earlier.family_id
+    and @expires_at == earlier.expires_at
+    and @needs.diets == earlier.needs.diets
+    and @needs.stay.arrival == earlier.needs.stay.arrival
+    and @needs.stay.departure <= earlier.needs.stay.departure
+}
+
 pub fn check_open(offer: Offer, now: Moment) {
   claim succeeds == (offer.status is :open and now < offer.expires_at)
 

@@ -5,9 +5,9 @@ import server/private_rows { Private }
 import server/saved_state
 import server/store
 import ../share/diets { Diet }
-import ../share/nights { Stay, tonight_at }
+import ../share/nights { Night, Stay, tonight_at }
 import ./line { Place }
-import ./offers { Offer, OfferIndexes }
+import ./offers { Offer, OfferIndexes, Status }
 import ./roles { Role }
 import ./room { Room }
 
@@ -75,7 +75,7 @@ pub State is saved_state.Stored {
   // This runs after every change, whichever mutation, job or sign-up made it. If a rule is broken,
   // nothing is saved.
   fn rules(before: State, after: State, edit tx: saved_state.Tx) {
-    State { names, families, contacts, students, offers: _, lines: _ } = after
+    State { names, families, contacts, students, offers: made, lines } = after
     is_office = tx.role >= Role.coordinator.rank()
 
     own_name = names.all_changes(before.names, (id, _, _) => id == tx.user_id)
@@ -123,5 +123,113 @@ pub State is saved_state.Stored {
 
     students_by_office = students.all_changes(before.students, (_, _, _) => is_office)
     tx.guard_rule("only the office enters students", students_by_office)
+
+    offers_by_office = made.all_changes(before.offers, (_, was, now) => {
+      was is not none or (is_office and now?.status == :open)
+    })
+
+    tx.guard_rule("only the office makes an offer, and it starts out open", offers_by_office)
+
+    goes_in_turn = made.all_changes(before.offers, (id, was, now) => {
+      was is not none or (now is some(offer) and is_in_turn(before, offer, lines.get(id), tonight))
+    })
+
+    tx.guard_rule("an offer goes to the first suitable family in line", goes_in_turn)
+
+    lines_are_fixed = lines.all_old_rows(before.lines, _ => false)
+    tx.guard_rule("the reasons for an offer are never rewritten", lines_are_fixed)
+
+    terms_are_kept = made.all_changes(before.offers, (_, was, now) => {
+      earlier = was else return true
+      now is some(later) and later.keeps_terms_of(earlier)
+    })
+
+    tx.guard_rule("an offer's terms don't change", terms_are_kept)
+
+    steps_are_allowed = made.all_changes(before.offers, (_, was, now) => {
+      (some(earlier), some(later)) = (was, now) else return true
+      earlier.status == later.status
+        or may_step(
+          earlier.status,
+          later.status,
+          is_office,
+          is_its_family: earlier.family_id == tx.user_id,
+        )
+    })
+
+    tx.guard_rule(
+      "only its family answers an offer, and one that's over stays over",
+      steps_are_allowed,
+    )
+
+    accepted_in_time = made.all_changes(before.offers, (_, was, now) => {
+      earlier = was else return true
+      earlier.status is :accepted or now?.status != :accepted or tx.now < earlier.expires_at
+    })
+
+    tx.guard_rule("an expired offer isn't accepted", accepted_in_time)
+
+    reader = private_rows.read_as(office)
+    matches_student = made.all_changes(before.offers, (_, _, now) => {
+      offer = now else return true
+      not offer.stands()
+        or (students.get(offer.student_id) is some(student)
+          and student.read(reader)?.needs == offer.needs)
+    })
+
+    matches_offer = students.all_changes(before.students, (id, _, now) => {
+      standing = made.all_with_key(it => it.standing, id).values()
+      standing.all(offer => now is some(student) and student.read(reader)?.needs == offer.needs)
+    })
+
+    tx.guard_rule(
+      "an offer that stands has its student's dates and diets",
+      matches_student and matches_offer,
+    )
   }
+
+  // These are true of all the rows, so a new release also tests the ones that it starts with.
+  fn invariants(before: State, after: State, edit checks: saved_state.Checks) {
+    one_offer_each = after.offers.all_new_values(
+      before.offers,
+      offer => (offer.student_id, offer.stands()),
+      ((student_id, stands)) => not stands
+        or after.offers.count_by(it => it.standing, student_id) <= 1,
+    )
+    checks.guard_rule("a student has only one open or accepted offer", one_offer_each)
+
+    // A Room only holds nights that are available, and never holds one twice. These two make that
+    // true of the offers.
+    offers_are_held = after.offers.all_changes(before.offers, (id, _, now) => {
+      offer = now else return true
+      after.room_of(offer.family_id).holds.get(id) == offer.hold()
+    })
+
+    checks.guard_rule("an offer holds its nights for just as long as it stands", offers_are_held)
+
+    holds_are_offered = after.families.all_changes(before.families, (family_id, _, _) => {
+      (was, now) = (before.room_of(family_id).holds, after.room_of(family_id).holds)
+      (was.keys() + now.keys()).all(id => {
+        was.get(id) == now.get(id)
+          or (after.offers.get(id) is some(offer)
+            and offer.family_id == family_id
+            and offer.hold() == now.get(id))
+      })
+    })
+
+    checks.guard_rule("a room's holds only change with its offers", holds_are_offered)
+  }
+}
+
+fn is_in_turn(before: State, offer: Offer, saved_line: List<Place>?, tonight: Night) -> Bool {
+  places = offers.line_for(before, offer.student_id, offer.needs, tonight)
+  saved_line == places and line.chosen(places)?.family_id == offer.family_id
+}
+
+table may_step(from: Status, to: Status, is_office: Bool, is_its_family: Bool) -> Bool {
+  :open     | :accepted or :declined | _    | true => true
+  :open     | :withdrawn             | true | _    => true
+  :open     | :expired               | _    | _    => true
+  :accepted | :canceled              | true | _    => true
+  _         | _                      | _    | _    => false
 }

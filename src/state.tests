@@ -6,12 +6,40 @@ import ./room { guest, room_open, span }
 // Every change is made during night 10.
 const change_time = Moment.epoch() + 24h * 10 + 18h
 
-// Ana's room is available from night 1 to night 29, and Bea's never is.
+// Ana's room is available from night 1 to night 29, and Bea's never is. Ana has an open
+// offer of Maya, which lasts for another hour, and has declined Ida.
 fn sample_state() -> State {
   var sample = State {}
   sample.families.insert("ana", Family { number: 1, room: room_open(1, 30) })
   sample.families.insert("bea", Family { number: 2 })
+  force_offer(edit sample, "maya", offer_of("maya", 20, 25))
+  force_offer(edit sample, "ida", Offer { ..offer_of("ida", 12, 15), status: :declined })
   sample
+}
+
+fn offer_of(student_id: Str, arrival: Night, departure: Night) -> Offer {
+  needs = student_for(arrival, departure).needs
+  Offer {
+    student_id,
+    family_id: "ana",
+    needs,
+    made_by: "office",
+    made_at: change_time,
+    expires_at: change_time + 1h,
+  }
+}
+
+// Saves an offer with its student and its line, without any of `make_offer`'s checks.
+fn force_offer(edit db: State, id: Str, offer: Offer) {
+  db.put_student(offer.student_id, Student { name: "Maya", notes: "", needs: offer.needs })
+  db.lines.put(id, offers.line_for(db, offer.student_id, offer.needs, 10))
+  offers.save(edit db, id, offer)
+}
+
+fn change_offer(edit db: State, id: Str, change: fn(edit Offer)) {
+  var offer = db.offers.get(id) else panic("it's in the sample")
+  change(edit offer)
+  offers.save(edit db, id, offer)
 }
 
 fn edit_room(edit db: State, family_id: Str, change: fn(edit Room)) {
@@ -19,11 +47,16 @@ fn edit_room(edit db: State, family_id: Str, change: fn(edit Room)) {
 }
 
 // Returns the name of the first rule that this edit breaks, or "" if it's allowed.
-fn broken_by(user_id: Str, make_edit: fn(edit State)) -> Text {
-  role = if user_id == "office" { Role.coordinator } else { Role.family }
+fn broken_by(user_id: Str, later: Duration = 0s, make_edit: fn(edit State)) -> Text {
   before = sample_state()
-  var after = copy before, tx = saved_state.fake_tx(user_id, change_time, role.rank())
+  var after = copy before
   make_edit(edit after)
+  first_broken(user_id, change_time + later, before, after)
+}
+
+fn first_broken(user_id: Str, at: Moment, before: State, after: State) -> Text {
+  role = if user_id == "office" { Role.coordinator } else { Role.family }
+  var tx = saved_state.fake_tx(user_id, at, role.rank())
   saved_state.run_rules(before, after, edit tx)
   if tx.broken_rule is some(rule) { "{rule.text()}" } else { "" }
 }
@@ -83,4 +116,84 @@ test "only the office enters students" {
   expect broken_by("office", db => db.put_student("tom", student_for(12, 15))) == ""
   expect broken_by("ana", db => db.put_student("tom", student_for(12, 15)))
     == "only the office enters students"
+}
+
+test "only the office makes an offer, and it starts out open" {
+  rule = "only the office makes an offer, and it starts out open"
+  tom = offer_of("tom", 12, 15)
+  expect broken_by("office", db => force_offer(edit db, "tom", tom)) == ""
+  expect broken_by("ana", db => offers.save(edit db, "tom", tom)) == rule
+  expect broken_by("office", db => force_offer(edit db, "tom", Offer { ..tom, status: :accepted }))
+    == rule
+}
+
+test "an offer goes to the first suitable family in line" {
+  expect broken_by("office", db => force_offer(edit db, "again", offer_of("ida", 12, 15)))
+    == "an offer goes to the first suitable family in line"
+}
+
+test "the reasons for an offer are never rewritten" {
+  expect broken_by("office", db => db.lines.put("maya", []))
+    == "the reasons for an offer are never rewritten"
+}
+
+test "an offer's terms don't change" {
+  rule = "an offer's terms don't change"
+  expect broken_by("office", db => change_offer(edit db, "maya", it => it.expires_at += 1h)) == rule
+  expect broken_by(
+    "office",
+    db => change_offer(edit db, "maya", it => it.needs.stay = span(20, 26)),
+  ) == rule
+  expect broken_by("office", db => db.offers.remove("ida")) == rule
+}
+
+test "only its family answers an offer, and one that's over stays over" {
+  rule = "only its family answers an offer, and one that's over stays over"
+  answer = each(Status.accepted, Status.declined)
+  expect broken_by("ana", db => change_offer(edit db, "maya", it => it.status = answer)) == ""
+  expect broken_by(
+    each("bea", "office"),
+    db => change_offer(edit db, "maya", it => it.status = answer),
+  ) == rule
+  expect broken_by("ana", db => change_offer(edit db, "ida", it => it.status = :accepted)) == rule
+  expect broken_by("office", db => change_offer(edit db, "ida", it => it.status = :open)) == rule
+}
+
+test "an expired offer isn't accepted" {
+  expect broken_by(
+    "ana",
+    later: 1h - 1ms,
+    db => change_offer(edit db, "maya", it => it.status = :accepted),
+  ) == ""
+  expect broken_by(
+    "ana",
+    later: 1h,
+    db => change_offer(edit db, "maya", it => it.status = :accepted),
+  ) == "an expired offer isn't accepted"
+}
+
+test "an offer that stands has its student's dates and diets" {
+  rule = "an offer that stands has its student's dates and diets"
+  expect broken_by("office", db => db.put_student("maya", student_for(20, 26))) == rule
+  expect broken_by("office", db => db.students.remove("maya")) == rule
+  expect broken_by(
+    "office",
+    db => change_offer(edit db, "maya", it => it.needs.stay = span(20, 24)),
+  ) == rule
+}
+
+test "a student has only one open or accepted offer" {
+  var db = sample_state()
+  edit_room(edit db, "bea", it => it.open(span(10, 30)))
+  before = copy db
+  force_offer(edit db, "again", Offer { ..offer_of("maya", 20, 25), family_id: "bea" })
+  expect first_broken("office", change_time, before, db)
+    == "a student has only one open or accepted offer"
+}
+
+test "the offers and the rooms' holds agree" {
+  expect broken_by("ana", db => _ = db.offers.update("maya", it => it.status = :declined))
+    == "an offer holds its nights for just as long as it stands"
+  expect broken_by("ana", db => edit_room(edit db, "ana", it => it.release("maya")))
+    == "a room's holds only change with its offers"
 }
