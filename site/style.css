@@ -16,6 +16,9 @@
 .brand svg { color: var(--maize) }
 .account-link { flex-wrap: nowrap; color: inherit; text-decoration: none }
 .fields { display: grid; gap: 1rem; align-items: start; grid-template-columns: repeat(auto-fit, minmax(9rem, 1fr)) }
+.form-row { align-items: end }
+.spotlight { border-inline-start: 5px solid var(--primary) }
+.spotlight h2 { font-size: 1.4rem }
 .short-form { max-width: 38rem }
 
 .porch { max-width: 27rem; padding-top: 12vh }

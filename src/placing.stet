@@ -1,7 +1,7 @@
 // How the office finds a student a family.
 import calls { Seen }
 import server/backend { Now, Staff, Tx }
-import ../share/nights { Night, Stay, midnight_of, tonight_at }
+import ../share/nights { Stay, midnight_of, tonight_at }
 import ./access
 import ./account { name_of }
 import ./line { Obstacle, Place }
@@ -35,7 +35,7 @@ pub data MadeOffer {
 pub type Step = propose(Proposal) | nobody_suits | arrival_passed | made(MadeOffer)
 
 // `line` is today's, or the one that the standing offer was made from.
-pub data Placement { tonight: Night, step: Step, line: List<NamedPlace>, earlier: List<MadeOffer> }
+pub data Placement { step: Step, line: List<NamedPlace>, earlier: List<MadeOffer> }
 
 pub type HoursToAnswer = Int where 1 <= it <= 72, "Give the family from 1 to 72 hours."
 
@@ -47,11 +47,11 @@ export query of_student(staff: Staff, db: State, now: Now, id: Text) -> Placemen
     .map(((key, offer)) => shown(db, key, offer, now))
   if made.first_where(((_, offer)) => offer.stands()) is some((offer_id, offer)) {
     current = shown(db, offer_id, offer, now)
-    return Placement { tonight, line: current.line, step: :made(current), earlier }
+    return Placement { line: current.line, step: :made(current), earlier }
   }
 
   if needs.stay.arrival < tonight {
-    return Placement { tonight, step: :arrival_passed, line: [], earlier }
+    return Placement { step: :arrival_passed, line: [], earlier }
   }
 
   places = offers.line_for(db, id, needs, tonight)
@@ -60,7 +60,7 @@ export query of_student(staff: Staff, db: State, now: Now, id: Text) -> Placemen
     none => :nobody_suits
   }
 
-  Placement { tonight, step, line: named(db, places), earlier }
+  Placement { step, line: named(db, places), earlier }
 }
 
 // Returns the offer's id.

@@ -1,4 +1,5 @@
 import tasks
+import test_tabs { css }
 import server/scenarios { kill, move_clock, start, wait }
 import ./calendar { days_that_are, march, mark }
 import ./main { play }
@@ -108,5 +109,48 @@ test "a student whose first night has passed can't be offered" {
     expect office.send(Server.placing.of_student(maya)).step is :arrival_passed
     expect office.send(Server.placing.make_offer(seen, 24)) fails e
       and e.message.contains("arrival has passed")
+  })
+}
+
+// ## Through the page
+
+test "the coordinator sees each family's wait and why it's skipped, then offers and withdraws"
+    with test_tabs {
+  play(() => {
+    office = open_school().office
+    tab = office.open_tab("/students/{enroll(office, "Maya", 10, 13, needs: [:vegan])}")
+    expect tab.texts(css(".line strong")) == ["ana", "bea"]
+    expect tab.texts(css(".line .count")) == ["5 nights", "3 nights"]
+    expect tab.texts(css(".line small"))
+      == ["Not on the menu: Vegan.", "The first suitable family."]
+    expect tab.attribute(css(".chosen .bar"), "style")?.contains("60%") == true
+    expect tab.is_visible("Next in turn: bea") and tab.count(css(".alert")) == 0
+
+    tab.type("Time to answer", "48 hours")
+    tab.click("Make the offer")
+    expect tab.is_visible("The answer is due by Mar 8, 2027, 3:00 AM, Guatemala time.")
+    tab.click("Withdraw the offer")
+    tab.click("Yes, withdraw")
+    expect tab.is_visible("Withdrawn by the office") and tab.is_visible("Next in turn: bea")
+  })
+}
+
+test "the coordinator is warned before one family gets a second student" with test_tabs {
+  play(() => {
+    office = open_school().office
+    _ = offer(office, enroll(office, "Maya", 10, 13))
+    tab = office.open_tab("/students/{enroll(office, "Tom", 20, 22)}")
+    expect tab.has_text(css(".alert"), "It already has 3 nights offered or booked.")
+  })
+}
+
+test "an offer is made once, whatever the network does" with test_tabs {
+  play(() => {
+    office = open_school().office
+    tab = office.open_tab("/students/{enroll(office, "Maya", 10, 13)}")
+    tab.set_network(each(:lost_request(1), :lost_reply(1), :repeat(5s)))
+    tab.click("Make the offer")
+    wait(45s)
+    expect tab.is_visible("Waiting for an answer") and scenarios.stored_rows("offers").size == 1
   })
 }

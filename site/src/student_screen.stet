@@ -4,14 +4,18 @@ import messages { translate }
 import router
 import widgets/dialog
 import ../../share/nights { Stay }
+import ../../src/placing { Placement }
 import ../../src/students { Entry }
 import ./diet_views { DietBadges }
 import ./layout { Heading, Shell }
+import ./line_views { Line, TieNote }
+import ./placement_views { AskAgainButtons, EarlierOffers, NextStep }
 import ./student_forms { StudentEditor }
 import ./words { say, stay_text }
 
 view StudentScreen(id: Text) at "/students/{id}" in Shell {
   live entry = await Server.students.one(id)
+  live placement = await Server.placing.of_student(id)
   live details = @entry.details
   live stay = Stay {
     arrival: @details.arrival.day_number(),
@@ -28,9 +32,26 @@ view StudentScreen(id: Text) at "/students/{id}" in Shell {
     <DietBadges chosen={@details.diets}/>
     <p class="notes">{@details.notes}</p>
   </div>
+  <NextStep placement={@placement}/>
+  if not @placement.line.is_empty() { <LineSection student_id={id} placement={@placement}/> }
+  if not @placement.earlier.is_empty() { <EarlierOffers earlier={@placement.earlier}/> }
   if @is_editing {
     <StudentEditor entry={@entry} on.close={@is_editing = false}/>
   }
+}
+
+view LineSection(student_id: Str, placement: Placement) {
+  <section>
+    if placement.step is :made(_) {
+      <h2>{translate("The line when the offer was made")}</h2>
+      <Line places={placement.line}/>
+    } else {
+      <h2>{translate("The line today")}</h2>
+      <Line places={placement.line}/>
+      <AskAgainButtons student_id={student_id} line={placement.line}/>
+    }
+    <TieNote/>
+  </section>
 }
 
 view RemoveButton(entry: Entry) {

@@ -1,0 +1,64 @@
+// Draws the line of families, and says why one doesn't suit a student.
+import locale
+import messages { translate }
+import ../../src/line { Obstacle }
+import ../../src/placing { NamedPlace }
+import ./diet_views { diet_name }
+import ./words { say }
+
+fn obstacle_text(obstacle: Obstacle) -> Text {
+  match obstacle {
+    :cannot_cook(diets) => say(:cannot_cook(locale.list(diets.map(diet_name))))
+    :unavailable => translate("The room isn't available on all of those nights.")
+    :taken => translate("Another student has the room on some of those nights.")
+    :declined => translate("This offer was already declined.")
+    :missed => translate("This offer already expired unanswered.")
+  }
+}
+
+pub fn obstacles_text(obstacles: [Obstacle]) -> Text { obstacles.map(obstacle_text).join(" ") }
+
+pub view WaitBar(nights: Int, longest: Int) {
+  <span class="wait">
+    <span class="track">
+      <span class="bar" style.width="{100 * nights / max(longest, 1)}%"></span>
+    </span>
+    <span class="count">{say(:nights(nights))}</span>
+  </span>
+}
+
+pub view Line(places: [NamedPlace]) {
+  live longest = places.first()?.waiting_nights else 0
+  live chosen = places.find_where(place => place.obstacles.is_empty())
+
+  <ol class="line">
+    for i, place in places {
+      <li class.chosen={@chosen == i} class.unsuitable={not place.obstacles.is_empty()}>
+        <span class="position">"{i + 1}"</span>
+        <div>
+          <strong>{place.name}</strong>
+          <small>
+            if @chosen == i {
+              "{translate("The first suitable family.")}"
+            } else if place.obstacles.is_empty() {
+              "{translate("Suitable.")}"
+            } else {
+              "{obstacles_text(place.obstacles)}"
+            }
+          </small>
+        </div>
+        <WaitBar nights={place.waiting_nights} longest={@longest}/>
+      </li>
+    }
+  </ol>
+}
+
+pub view TieNote() {
+  <p class="muted">
+    <small>
+      {translate(
+        "A tie goes to the family with fewer nights already offered or booked, and then to the one that joined first."
+      )}
+    </small>
+  </p>
+}

@@ -1,0 +1,24 @@
+// What the office's and the families' screens both show of an offer.
+import locale
+import messages { translate }
+import ../../share/nights { on_school_clock }
+import ../../src/offers { Status }
+import ./words { say }
+
+pub view StatusBadge(status: Status) {
+  match status {
+    :open => <span class="badge primary">{translate("Waiting for an answer")}</span>
+    :accepted => <span class="badge success">{translate("Accepted")}</span>
+    :declined => <span class="badge">{translate("Declined")}</span>
+    :expired => <span class="badge warning">{translate("Expired")}</span>
+    :withdrawn => <span class="badge">{translate("Withdrawn by the office")}</span>
+    :canceled => <span class="badge danger">{translate("Canceled by the office")}</span>
+  }
+}
+
+// This is in the school's time, wherever the reader is.
+pub fn school_time(moment: Moment) -> Text {
+  locale.date_time(on_school_clock(moment), zone: "UTC")
+}
+
+pub view Deadline(at: Moment) { <p>{say(:answer_by(school_time(at)))}</p> }

@@ -1,0 +1,111 @@
+// What the office can do next for a student, and what it has tried already.
+import calls
+import messages { translate }
+import widgets/dialog
+import ../../src/placing { HoursToAnswer, MadeOffer, NamedPlace, Placement, Proposal }
+import ./line_views { Line }
+import ./offer_views { Deadline, StatusBadge, school_time }
+import ./words { say }
+
+pub view NextStep(placement: Placement) {
+  match placement.step {
+    :propose(proposal) => {
+      place = placement.line.first_where(it => it.family_id == proposal.family_id) else return
+      <OfferForm proposal={proposal} place={place}/>
+    }
+    :made(offer) => <StandingOffer offer={offer}/>
+    :nobody_suits => <p class="alert warning">
+      {translate(
+        "No family is suitable. Ask one to open its room or to cook this food, or change the dates."
+      )}
+    </p>
+    :arrival_passed => <p class="alert warning">
+      {translate("This student's arrival has passed. Change their dates first.")}
+    </p>
+  }
+}
+
+view OfferForm(proposal: Proposal, place: NamedPlace) {
+  live decision = calls.deciding_on(proposal)
+
+  <form
+    class="card spotlight"
+    on.submit={_ = await Server.placing.make_offer(@decision.seen, form)}
+  >
+    <hgroup>
+      <h2>{say(:next_is(place.name))}</h2>
+      <p>{say(:has_waited(place.waiting_nights))}</p>
+    </hgroup>
+    if place.promised_nights > 0 and place.waiting_nights > 0 {
+      <p class="alert warning">{say(:already_promised(place.promised_nights))}</p>
+    }
+    <div class="row form-row">
+      <label>
+        {translate("Time to answer")}
+        <select name="hours" value="24">
+          for hours in [2, 6, 24, 48, 72] { <option value="{hours}">{say(:hours(hours))}</option> }
+        </select>
+      </label>
+      <button class="primary">{translate("Make the offer")}</button>
+    </div>
+  </form>
+}
+
+view StandingOffer(offer: MadeOffer) {
+  <div class="card stack spotlight">
+    <div class="row"><h2>{offer.family_name}</h2><StatusBadge status={offer.status}/></div>
+    if offer.status is :open {
+      <Deadline at={offer.expires_at}/>
+      <div class="row"><WithdrawButton offer={offer}/></div>
+    }
+  </div>
+}
+
+view WithdrawButton(offer: MadeOffer) {
+  <button
+    on.click={
+      id = offer.id  // Another offer may have taken its place by the time that they answer.
+      if await dialog.confirm(
+        say(:ask_withdraw(offer.family_name)),
+        accept: translate("Yes, withdraw"),
+      ) {
+        await Server.placing.withdraw(id)
+      }
+    }
+  >
+    {translate("Withdraw the offer")}
+  </button>
+}
+
+// A button for each family that's out of line because it declined or missed this student.
+pub view AskAgainButtons(student_id: Str, line: [NamedPlace]) {
+  live passed = line.filter(place => place.obstacles.any(it => it is :declined | :missed))
+
+  if not @passed.is_empty() {
+    <div class="row">
+      for place in @passed {
+        <button on.click={await Server.placing.ask_again(student_id, place.family_id)}>
+          {say(:put_back(place.name))}
+        </button>
+      }
+    </div>
+  }
+}
+
+pub view EarlierOffers(earlier: [MadeOffer]) {
+  <section>
+    <h2>{translate("Earlier offers")}</h2>
+    for offer in earlier {
+      <details>
+        <summary>
+          <span class="row">
+            {offer.family_name}
+            <StatusBadge status={offer.status}/>
+            <small class="muted">{school_time(offer.made_at)}</small>
+          </span>
+        </summary>
+        <Line places={offer.line}/>
+      </details>
+    }
+  </section>
+}
