@@ -28,6 +28,15 @@
   color: inherit; font: 600 1.6rem var(--font-heading); text-decoration: none;
 }
 
+.sky {
+  display: grid; gap: .7rem; padding: 1.5rem; border-radius: calc(var(--radius) * 1.5);
+  background: linear-gradient(160deg, #1d1850, #43399b); color: #eeeaff;
+}
+.sky h2 { color: #fff; font-size: 2rem }
+.moons { display: flex; flex-wrap: wrap; gap: .3rem; color: #f2c14e }
+.moons:empty { display: none }
+.moons svg { width: 1.4rem; height: 1.4rem; fill: currentColor }
+
 .notes { white-space: pre-line; overflow-wrap: anywhere }
 .diets { display: inline-flex; flex-wrap: wrap; gap: .25rem }
 .diet-choices { display: grid; grid-template-columns: repeat(auto-fill, minmax(8.5rem, 1fr)) }

@@ -28,3 +28,20 @@ pub fn student(db: State, _: Staff, id: Str) -> Student {
 pub fn offer(db: State, _: Staff, id: Str) -> Offer {
   db.offers.get(id) else fail calls.not_found()
 }
+
+// Another family's offer looks the same as one that doesn't exist.
+pub fn offer_to(db: State, family_id: Str, id: Str) -> Offer {
+  if db.offers.get(id) is some(found) and found.family_id == family_id { return found }
+  fail calls.not_found()
+}
+
+pub fn offered_student(db: State, user: User, made: Offer, now: Moment) -> Student? {
+  claim if result is not none {
+    made.family_id == user.id
+      and (made.status is :accepted or (made.status is :open and now < made.expires_at))
+  }
+
+  if made.family_id != user.id or made.status_at(now) is not :open | :accepted { return none }
+  stored = try db.students.get(made.student_id)
+  stored.read(private_rows.read_as(state.office))
+}

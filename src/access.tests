@@ -1,9 +1,13 @@
 import server/access_test { Customer }
-import server/scenarios { anonymous }
+import server/scenarios { TestClient, anonymous }
 import server/two_worlds
 import ./account { joined, signed_in }
+import ./calendar { mark }
+import ./hosting { accept_offer }
 import ./main { play }
 import ./people { invited }
+import ./school
+import ./students { enroll }
 
 // This fails if a user can see or change what's another's, or use what's only for staff. It finds
 // each export by itself. What the app is meant to share is listed here.
@@ -12,6 +16,7 @@ test "each route keeps users apart" with scenarios {
   access_test.run(play, set_up_users, [
     :shared("/_calls/account/join"),
     :shared("/_calls/reset/*"),
+    :shared_reply("/_calls/hosting/my_wait"),  // It has every family's wait, but not their names.
   ])
 }
 
@@ -44,6 +49,7 @@ fn set_up_users(name: Str) -> Customer {
   expect signed_out.post("/_calls/sign_out", "").status() == 204
   ((clerk, _), (leaver, leaver_id)) =
     (invited("clerk-{name}", :coordinator), invited("left-{name}", :coordinator))
+  take_turns(admin, user, name)
   Customer {
     people: [user],
     staff: [copy admin, copy clerk],  // They may see every user's data.
@@ -51,4 +57,18 @@ fn set_up_users(name: Str) -> Customer {
     refused: [(signed_out, "/_calls/account/my_name"), (clerk, only_for_admins)],
     leavers: [(leaver, admin.new_call(Server.people.set_disabled(leaver_id, true)))],
   }
+}
+
+// Leaves the family with offers that are accepted, declined and open. The two families have
+// different dates, so that neither is offered the other's students.
+fn take_turns(office: TestClient, family: TestClient, name: Str) {
+  day = if name == access_test.names[0] { 10 } else { 20 }
+  mark(family, day, day + 8, :available)
+  mark(family, day + 8, day + 8, :unavailable)
+  _ = school.offer(office, enroll(office, "{name}'s guest", day, day + 3))
+  accept_offer(family)
+  family.send(
+    Server.hosting.decline(school.offer(office, enroll(office, "{name}'s pass", day + 3, day + 5)))
+  )
+  _ = school.offer(office, enroll(office, "{name}'s student", day + 5, day + 7))
 }

@@ -18,7 +18,12 @@ import ./routes
 import ./state { database }
 
 // Only these functions can look inside a private row. This doesn't cover a copy of one.
-claim never uses private_rows.read_as except [access.own_contact, access.student, state.State.rules]
+claim never uses private_rows.read_as except [
+  access.own_contact,
+  access.student,
+  access.offered_student,
+  state.State.rules,
+]
 
 fn main() {
   system.private_file_modes()  // so that this machine's other users can't read what it saves

@@ -79,9 +79,8 @@ pub fn has_standing_offer(db: State, student_id: Str) -> Bool {
 // Every active family's place in line for this student.
 pub fn line_for(db: State, student_id: Str, needs: Needs, tonight: Night) -> List<Place> {
   earlier = db.offers.all_with_key(it => it.student, student_id).values()
-  active = db.families.all().to_list().filter(((_, family)) => family.is_active)
-  candidates =
-    active.map(((id, family)) => Candidate { id, family, pass: pass_by(id, needs, earlier) })
+  candidates = db.active_families()
+    .map(((id, family)) => Candidate { id, family, pass: pass_by(id, needs, earlier) })
   line.line_up(candidates, needs, tonight)
 }
 

@@ -6,6 +6,7 @@ import ./account
 import ./account_mail
 import ./calendar
 import ./home
+import ./hosting
 import ./offers
 import ./people
 import ./placing
@@ -25,6 +26,7 @@ pub fn add(edit router: backend.Router) {
   account.add_routes(edit router)
   calendar.add_routes(edit router)
   home.add_routes(edit router)
+  hosting.add_routes(edit router)
   people.add_routes(edit router)
   placing.add_routes(edit router)
   reset.add_routes(edit router)

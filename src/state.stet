@@ -50,6 +50,10 @@ pub State is store.Tables
 
 pub fn State.room_of(self, family_id: Str) -> Room { @families.get(family_id)?.room else Room() }
 
+pub fn State.active_families(self) -> List<(Text, Family)> {
+  @families.all().to_list().filter(((_, family)) => family.is_active)
+}
+
 pub fn State.put_student(edit self, id: Str, take student: Student) {
   @students.put(id, Private(office, student))
 }

@@ -13,6 +13,7 @@ import ./reset_screens
 import ./sign_in { SignInForm }
 import ./student_screen
 import ./students_screen
+import ./turn_screen
 
 const config = site.Config {}
 
@@ -21,7 +22,7 @@ view Start() at "/" in Shell {
   live is_staff = await Server.account.is_staff()
 
   task move_on {
-    router.replace(if @is_staff { "/students" } else { "/home" })
+    router.replace(if @is_staff { "/students" } else { "/turn" })
   }
 }
 

@@ -66,6 +66,7 @@ view OfficeLinks() {
 }
 
 view FamilyLinks() {
+  <NavLink section="turn"><Icon name={icons.moon}/>{translate("Our turn")}</NavLink>
   <NavLink section="calendar"><Icon name={icons.calendar_days}/>{translate("Our dates")}</NavLink>
   <NavLink section="home"><Icon name={icons.cooking_pot}/>{translate("Our home")}</NavLink>
 }

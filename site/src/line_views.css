@@ -3,6 +3,8 @@
   display: grid; grid-template-columns: 1.6rem minmax(0, 3fr) minmax(0, 2fr); align-items: center;
   gap: .2rem .8rem; margin: 0; padding: .55rem .8rem; border-radius: var(--radius);
 }
+.nameless li { grid-template-columns: 1.2rem 7rem minmax(0, 1fr); gap: .5rem; padding: .35rem .5rem }
+.nameless .wait { min-width: 0 }
 .line small { display: block; color: var(--muted-foreground) }
 .position { color: var(--muted-foreground); font: 1.2rem var(--font-heading) }
 .chosen { background: color-mix(in srgb, var(--jade) 16%, var(--background)) }
@@ -16,6 +18,6 @@
 .count { min-width: 4.8rem; text-align: end; font-variant-numeric: tabular-nums }
 
 @media (max-width: 40rem) {
-  .line li { grid-template-columns: 1.6rem minmax(0, 1fr) }
-  .line .wait { grid-column: 2 }
+  .line:not(.nameless) li { grid-template-columns: 1.6rem minmax(0, 1fr) }
+  .line:not(.nameless) .wait { grid-column: 2 }
 }

@@ -53,6 +53,23 @@ pub view Line(places: [NamedPlace]) {
   </ol>
 }
 
+// The line as a family sees it. `own` is that family's position.
+pub view NamelessLine(waits: [Int], own: Int) {
+  <ol class="line nameless">
+    for i, nights in waits key i {
+      <li class.chosen={i == own}>
+        <span class="position">"{i + 1}"</span>
+        if i == own {
+          <strong class="who">{translate("You")}</strong>
+        } else {
+          <span class="who muted">{translate("Another family")}</span>
+        }
+        <WaitBar nights={nights} longest={waits[0]}/>
+      </li>
+    }
+  </ol>
+}
+
 pub view TieNote() {
   <p class="muted">
     <small>

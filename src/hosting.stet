@@ -1,0 +1,74 @@
+// A family's own wait, and its answers to offers.
+import calls { Seen }
+import server/backend { Now, Tx, User }
+import ../share/nights { Night, tonight_at }
+import ./access
+import ./line { Standing }
+import ./offers { Offer }
+import ./state { Needs, State }
+
+// A student who is offered to the family, or whom it has accepted.
+pub data Guest { key offer_id: Text, name: Text, notes: Text, needs: Needs, answer_by: Moment }
+
+// `booked` leaves out those who left before today. Both lists are in order of arrival.
+pub data Guests { tonight: Night, offered: List<Guest> = [], booked: List<Guest> = [] }
+
+pub data Wait {
+  nights: Int,
+  last_guest_night: Night?,
+  free_nights: Int,  // from tonight on
+  line: List<Int>,   // how long each family has waited, from the front
+  families_ahead: Int,
+}
+
+export query my_wait(user: User, db: State, now: Now) -> Wait {
+  (family, tonight) = (access.own_family(db, user), tonight_at(now))
+  (room, mine) = (family.room, Standing(family, tonight))
+  everyone = db.active_families().map(((_, other)) => Standing(other, tonight))
+  Wait {
+    nights: mine.waiting_nights,
+    last_guest_night: room.last_guest_night(tonight),
+    free_nights: room.available.count(night => night >= tonight and not room.is_taken(night)),
+    line: everyone.sorted_by(it => it.order()).map(it => it.waiting_nights),
+    families_ahead: everyone.count(it => it.order() < mine.order()),
+  }
+}
+
+export query my_guests(user: User, db: State, now: Now) -> Guests {
+  var guests = Guests { tonight: tonight_at(now) }
+  for id, hold in access.own_family(db, user).room.holds {
+    if hold.stay.departure < guests.tonight { continue }
+    guest = guest_of(db, user, id, now) else continue
+    if hold.is_accepted { guests.booked.push(guest) } else { guests.offered.push(guest) }
+  }
+
+  guests.offered.sort_by(guest => guest.needs.stay.arrival)
+  guests.booked.sort_by(guest => guest.needs.stay.arrival)
+  guests
+}
+
+export mutation accept(user: User, edit db: State, edit tx: Tx, seen: Seen<Guest>) {
+  id = seen.value.offer_id
+  offer = access.offer_to(db, tx.user_id, id)
+  offers.check_open(offer, tx.now)
+  seen.check_unchanged(guest_of(db, user, id, tx.now) else fail calls.not_found())
+  offers.save(edit db, id, Offer { ..offer, status: :accepted })
+}
+
+export mutation decline(_: User, edit db: State, edit tx: Tx, id: Text) {
+  offer = access.offer_to(db, tx.user_id, id)
+  offers.check_open(offer, tx.now)
+  offers.save(edit db, id, Offer { ..offer, status: :declined })
+}
+
+fn guest_of(db: State, user: User, offer_id: Str, now: Moment) -> Guest? {
+  offer = access.offer_to(db, user.id, offer_id)
+  student = try access.offered_student(db, user, offer, now)
+  Guest {
+    offer_id,
+    name: student.name,
+    notes: student.notes,
+    needs: offer.needs,
+    answer_by: offer.expires_at,
+  }
+}

@@ -1,0 +1,161 @@
+import tasks
+import test_tabs { css }
+import server/scenarios { TestClient, anonymous, becomes_true, kill, move_clock, start, wait }
+import ./calendar { days_that_are }
+import ./main { play }
+import ./people { invited }
+import ./school { School, offer, open_school, proposal, waited }
+import ./students { change_student, enroll }
+import ./placing
+
+with scenarios
+
+// The family's first open offer, as its screen would have it.
+pub fn on_screen(family: TestClient) -> Seen<Guest> {
+  Seen.of(family.send(Server.hosting.my_guests()).offered[0])
+}
+
+pub fn accept_offer(family: TestClient) { family.send(Server.hosting.accept(on_screen(family))) }
+
+test "a family that has had a guest goes to the back, and starts to wait again" {
+  play(() => {
+    School { office, ana, bea_id, .. } = open_school()
+    _ = offer(office, enroll(office, "Maya", 7, 9))
+    accept_offer(ana)
+    expect waited(ana).size == 5
+    move_clock(24h * 5)
+    expect waited(ana) == [9, 10] and days_that_are(ana, :guest) == [7, 8]
+    expect days_that_are(ana, :spent) == [1, 2, 3, 4, 5, 6]
+    expect proposal(office, enroll(office, "Tom", 20, 22))?.family_id == bea_id
+    expect ana.send(Server.hosting.my_guests()).booked.is_empty()
+  })
+}
+
+test "a family that declines keeps its nights, and isn't asked again unless the dates change" {
+  play(() => {
+    School { office, ana, ana_id, bea_id, .. } = open_school()
+    maya = enroll(office, "Maya", 10, 13)
+    ana.send(Server.hosting.decline(offer(office, maya)))
+    expect waited(ana).size == 5 and proposal(office, maya)?.family_id == bea_id
+    change_student(office, maya, it => it.departure = calendar.march(12))
+    expect proposal(office, maya)?.family_id == ana_id
+  })
+}
+
+test "an old screen can't accept an offer that has expired, even once it's been made afresh" {
+  play(() => {
+    School { office, ana, ana_id, .. } = open_school()
+    maya = enroll(office, "Maya", 10, 13)
+    _ = offer(office, maya)
+    accepting = Server.hosting.accept(on_screen(ana))
+    move_clock(24h)
+    expect ana.send(accepting) fails e and e.message == "This offer has expired."
+    expect ana.send(Server.hosting.my_guests()).offered.is_empty()
+    wait(2m)
+    office.send(Server.placing.ask_again(maya, ana_id))
+    _ = offer(office, maya)
+    expect ana.send(accepting) fails e and e.message == "This offer has expired."
+    accept_offer(ana)
+  })
+}
+
+test "an offer for tonight expires at midnight, though it was made for a day" {
+  play(() => {
+    School { office, ana, .. } = open_school()
+    _ = offer(office, enroll(office, "Maya", 6, 9))
+    expect "{on_screen(ana).value.answer_by}" == "2027-03-07T06:00:00.000Z"
+  })
+}
+
+test "nobody else can answer a family's offer" {
+  play(() => {
+    School { office, ana, bea, .. } = open_school()
+    id = offer(office, enroll(office, "Maya", 10, 13))
+    for call in [Server.hosting.accept(on_screen(ana)), Server.hosting.decline(id)] {
+      expect bea.send(call) fails e and e.kind is :not_found
+      expect office.send(call) fails e and e.kind is :not_found
+      expect anonymous().send(call) fails e and e.kind is :signed_out
+    }
+  })
+}
+
+test "if a family accepts just as the office withdraws, one of them succeeds" {
+  play(() => {
+    School { office, ana, .. } = open_school()
+    id = offer(office, enroll(office, "Maya", 10, 13))
+    both = [
+      ana.new_call(Server.hosting.accept(on_screen(ana))),
+      office.new_call(Server.placing.withdraw(id)),
+    ]
+    simulate(only: [], () => {
+      worked = tasks.map_index(2, i => both[i].send().status() == 200)
+      expect worked[0] != worked[1]
+      expect days_that_are(ana, :guest).size == if worked[0] { 3 } else { 0 }
+    })
+  })
+}
+
+test "an acceptance is saved once, even if the server crashes or its disk fails" {
+  play(() => {
+    School { office, ana, .. } = open_school()
+    _ = offer(office, enroll(office, "Maya", 10, 13))
+    (same_call, accepting) =
+      (ana.with_header("idempotency-key", "k1"), Server.hosting.accept(on_screen(ana)))
+    _ = simulate(() => same_call.post_call(accepting))
+    same_call.send(accepting)
+    kill()
+    start([])
+    expect days_that_are(ana, :guest) == [10, 11, 12]
+  })
+}
+
+// ## Through the page
+
+test "a family sees its wait and its place, and nobody's name" with test_tabs {
+  play(() => {
+    tab = open_school().bea.open_tab("/")
+    expect tab.is_visible("3 waiting nights") and tab.count(css(".moons svg")) == 3
+    expect tab.is_visible("You're number 2 of 2.")
+    expect tab.texts(css(".line .who")) == ["Another family", "You"]
+    expect tab.texts(css(".line .count")) == ["5 nights", "3 nights"]
+    expect not tab.is_visible("Add dates")
+    newcomer = invited("cruz").0.open_tab("/")
+    expect newcomer.is_visible("Add dates") and newcomer.is_visible("You're number 3 of 3.")
+  })
+}
+
+test "offers appear on a family's screen, where it accepts one and declines another"
+    with test_tabs {
+  play(() => {
+    School { office, ana, .. } = open_school()
+    tab = ana.open_tab("/")
+    _ = [
+      offer(office, enroll(office, "Tom", 20, 22)),
+      offer(office, enroll(office, "Maya", 10, 13)),
+    ]
+    wait(3s)
+    expect tab.texts(css("article h2")) == ["Will you host Maya?", "Will you host Tom?"]
+    tab.set_network(:lost_reply(1))
+    tab.click("Accept Maya")
+    wait(45s)
+    tab.click("Decline Tom")
+    tab.click("Yes, decline")
+    expect tab.count(css("article")) == 0 and tab.texts(css(".guest strong")) == ["Maya"]
+    expect tab.is_visible("Mar 10 – Mar 13, 2027 · 3 nights") and tab.is_visible("Booked")
+  })
+}
+
+test "a family whose answer arrives too late is told so" with test_tabs {
+  play(() => {
+    School { office, ana, .. } = open_school()
+    _ = offer(office, enroll(office, "Maya", 10, 13))
+    move_clock(24h - 4s)
+    tab = ana.open_tab("/")
+    tab.set_network(:offline)
+    tab.click("Accept Maya")
+    wait(5s)
+    tab.set_network(:ok)
+    expect becomes_true(10s, () => tab.is_visible("This offer has expired."))
+    expect days_that_are(ana, :guest).is_empty()
+  })
+}
