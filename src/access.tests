@@ -1,13 +1,14 @@
 import server/access_test { Customer }
-import server/scenarios { TestClient, anonymous }
+import server/scenarios { TestClient, anonymous, checkpoint }
 import server/two_worlds
-import ./account { joined, signed_in }
+import ./account { joined, mailed_code, signed_in }
 import ./calendar { mark }
 import ./hosting { accept_offer }
 import ./main { play }
 import ./people { invited }
 import ./school
-import ./students { enroll }
+import ./students { details_for, enroll }
+import ./reset
 
 // This fails if a user can see or change what's another's, or use what's only for staff. It finds
 // each export by itself. What the app is meant to share is listed here.
@@ -17,12 +18,12 @@ test "each route keeps users apart" with scenarios {
     :shared("/_calls/account/join"),
     :shared("/_calls/reset/*"),
     :shared_reply("/_calls/hosting/my_wait"),  // It has every family's wait, but not their names.
+    :shared_reply("/_calls/history/mine"),     // It has every offer's dates, but nobody's name.
   ])
 }
 
-// The test above lets a `:shared` route send anything. This one plays a scene twice, changing only
-// a secret, and fails if any route then sends an outsider something different. Copy it for each
-// thing that your app hides, such as a private title or a bid.
+// The test above lets a `:shared` route send anything. These play a scene twice, changing only
+// a secret, and fail if any route then sends an outsider something different.
 test "only staff can tell what a member's email address is" with scenarios {
   set_time_limit(5m)
   two_worlds.run(play, worlds => {
@@ -33,6 +34,38 @@ test "only staff can tell what a member's email address is" with scenarios {
       () => admin.post_call(Server.people.invite("Ann", "ann@example.com", :family)),
       () => admin.post_call(Server.people.invite("Ann", "amy@example.com", :family)),
     )
+  })
+}
+
+test "a family can't tell who a student is once it has declined them, or if it was never asked"
+    with scenarios {
+  set_time_limit(5m)
+  two_worlds.run(play, worlds => {
+    school.School { office, ana, bea, .. } = school.open_school()
+    _ = worlds.secretly_either(
+      owner: office,
+      outsiders: [copy ana, bea],
+      () => office.post_call(Server.students.add(details_for("Maya", 10, 13))),
+      () => office.post_call(Server.students.add(details_for("Mira", 10, 13))),
+    )
+    student_id = office.send(Server.students.list(false))[0].id
+    ana.send(Server.hosting.decline(school.offer(office, student_id)))
+  })
+}
+
+test "a family can't tell the name of the one that was chosen" with scenarios {
+  set_time_limit(5m)
+  two_worlds.run(play, worlds => {
+    (office, bea, since) = (signed_in("admin"), joined("bea"), checkpoint())
+    _ = worlds.secretly_either(
+      owner: office,
+      outsiders: [bea],
+      () => office.post_call(Server.people.invite("Ana", "ana@example.com", :family)),
+      () => office.post_call(Server.people.invite("Ada", "ana@example.com", :family)),
+    )
+    anonymous().send(Server.reset.set_password(mailed_code("ana", since), "a-password"))
+    mark(signed_in("ana"), 1, 31, :available)
+    _ = school.offer(office, enroll(office, "Maya", 10, 13))
   })
 }
 

@@ -1,7 +1,7 @@
 // Whose turn it is. The families stand in a line, longest wait first, and a student goes to the
 // first of them that's suitable.
 import ../share/diets { Diet }
-import ../share/nights { Night }
+import ../share/nights { Night, Stay }
 import ./state { Family, Needs }
 
 // Why a family doesn't suit a student. The last two are about an earlier offer of that student.
@@ -11,6 +11,9 @@ pub type Obstacle = cannot_cook(List<Diet>) | unavailable | taken | declined | m
 pub data Standing { waiting_nights: Int, promised_nights: Int, number: Int }
 
 pub data Place { family_id: Text, standing: Standing, obstacles: List<Obstacle> }
+
+// The line as it stood when an offer was made, and the nights that were offered.
+pub data Round { stay: Stay, places: List<Place> }
 
 // `pass` is there if the family has already let this student go.
 pub data Candidate { id: Text, family: Family, pass: Obstacle? = none }

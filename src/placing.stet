@@ -4,7 +4,7 @@ import server/backend { Now, Staff, Tx }
 import ../share/nights { Stay, midnight_of, tonight_at }
 import ./access
 import ./account { name_of }
-import ./line { Obstacle, Place }
+import ./line { Obstacle, Place, Round }
 import ./offers { Offer, Status }
 import ./state { Needs, State }
 
@@ -92,7 +92,7 @@ export mutation make_offer(
   // No offer stays open past its first night, so nobody accepts a night that has gone.
   expires_at = min(tx.now + 1h * hours, midnight_of(needs.stay.arrival))
   id = tx.new_id()
-  db.lines.insert(id, places)
+  db.rounds.insert(id, Round { stay: needs.stay, places })
   offers.save(edit db, id, Offer {
     student_id,
     family_id,
@@ -130,7 +130,7 @@ fn shown(db: State, id: Str, offer: Offer, now: Moment) -> MadeOffer {
     status: offer.status_at(now),
     made_at: offer.made_at,
     expires_at: offer.expires_at,
-    line: named(db, db.lines.get(id) else panic("each offer is saved with its line")),
+    line: named(db, db.rounds.get(id)?.places else panic("each offer is saved with its round")),
   }
 }
 

@@ -6,7 +6,7 @@ import server/saved_state
 import server/store
 import ../share/diets { Diet }
 import ../share/nights { Night, Stay, tonight_at }
-import ./line { Place }
+import ./line { Round }
 import ./offers { Offer, OfferIndexes, Status }
 import ./roles { Role }
 import ./room { Room }
@@ -41,9 +41,7 @@ pub type State {
 
   pub students: store.Table<Text, Private<Student>> = store.Table(),
   pub offers: store.Table<Text, Offer, store.InMemory, OfferIndexes> = store.Table(),
-
-  // By offer id: the line as it stood when that offer was made.
-  pub lines: store.Table<Text, List<Place>> = store.Table(),
+  pub rounds: store.Table<Text, Round> = store.Table(),  // by offer id
 }
 
 pub State is store.Tables
@@ -79,7 +77,7 @@ pub State is saved_state.Stored {
   // This runs after every change, whichever mutation, job or sign-up made it. If a rule is broken,
   // nothing is saved.
   fn rules(before: State, after: State, edit tx: saved_state.Tx) {
-    State { names, families, contacts, students, offers: made, lines } = after
+    State { names, families, contacts, students, offers: made, rounds } = after
     is_office = tx.role >= Role.coordinator.rank()
 
     own_name = names.all_changes(before.names, (id, _, _) => id == tx.user_id)
@@ -135,13 +133,13 @@ pub State is saved_state.Stored {
     tx.guard_rule("only the office makes an offer, and it starts out open", offers_by_office)
 
     goes_in_turn = made.all_changes(before.offers, (id, was, now) => {
-      was is not none or (now is some(offer) and is_in_turn(before, offer, lines.get(id), tonight))
+      was is not none or (now is some(offer) and is_in_turn(before, offer, rounds.get(id), tonight))
     })
 
     tx.guard_rule("an offer goes to the first suitable family in line", goes_in_turn)
 
-    lines_are_fixed = lines.all_old_rows(before.lines, _ => false)
-    tx.guard_rule("the reasons for an offer are never rewritten", lines_are_fixed)
+    rounds_are_fixed = rounds.all_old_rows(before.rounds, _ => false)
+    tx.guard_rule("the reasons for an offer are never rewritten", rounds_are_fixed)
 
     terms_are_kept = made.all_changes(before.offers, (_, was, now) => {
       earlier = was else return true
@@ -225,9 +223,10 @@ pub State is saved_state.Stored {
   }
 }
 
-fn is_in_turn(before: State, offer: Offer, saved_line: List<Place>?, tonight: Night) -> Bool {
+fn is_in_turn(before: State, offer: Offer, saved: Round?, tonight: Night) -> Bool {
   places = offers.line_for(before, offer.student_id, offer.needs, tonight)
-  saved_line == places and line.chosen(places)?.family_id == offer.family_id
+  saved == Round { stay: offer.needs.stay, places }
+    and line.chosen(places)?.family_id == offer.family_id
 }
 
 table may_step(from: Status, to: Status, is_office: Bool, is_its_family: Bool) -> Bool {

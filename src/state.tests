@@ -32,7 +32,8 @@ fn offer_of(student_id: Str, arrival: Night, departure: Night) -> Offer {
 // Saves an offer with its student and its line, without any of `make_offer`'s checks.
 fn force_offer(edit db: State, id: Str, offer: Offer) {
   db.put_student(offer.student_id, Student { name: "Maya", notes: "", needs: offer.needs })
-  db.lines.put(id, offers.line_for(db, offer.student_id, offer.needs, 10))
+  places = offers.line_for(db, offer.student_id, offer.needs, 10)
+  db.rounds.put(id, Round { stay: offer.needs.stay, places })
   offers.save(edit db, id, offer)
 }
 
@@ -133,7 +134,7 @@ test "an offer goes to the first suitable family in line" {
 }
 
 test "the reasons for an offer are never rewritten" {
-  expect broken_by("office", db => db.lines.put("maya", []))
+  expect broken_by("office", db => _ = db.rounds.update("maya", it => it.places.reverse()))
     == "the reasons for an offer are never rewritten"
 }
 

@@ -6,10 +6,14 @@ import ./main { play }
 
 with scenarios
 
-// The dates are days of March. Returns the student's id.
+// The dates are days of March.
+pub fn details_for(name: Str, from: Int, to: Int, needs: List<Diet> = []) -> Details {
+  Details { name, arrival: march(from), departure: march(to), diets: needs, notes: "" }
+}
+
+// Returns the student's id.
 pub fn enroll(office: TestClient, name: Str, from: Int, to: Int, needs: List<Diet> = []) -> Text {
-  details = Details { name, arrival: march(from), departure: march(to), diets: needs, notes: "" }
-  office.send(Server.students.add(details))
+  office.send(Server.students.add(details_for(name, from, to, needs)))
 }
 
 pub fn change_student(office: TestClient, id: Str, change: fn(edit Details)) {

@@ -68,6 +68,7 @@ view OfficeLinks() {
 view FamilyLinks() {
   <NavLink section="turn"><Icon name={icons.moon}/>{translate("Our turn")}</NavLink>
   <NavLink section="calendar"><Icon name={icons.calendar_days}/>{translate("Our dates")}</NavLink>
+  <NavLink section="history"><Icon name={icons.scroll_text}/>{translate("History")}</NavLink>
   <NavLink section="home"><Icon name={icons.cooking_pot}/>{translate("Our home")}</NavLink>
 }
 

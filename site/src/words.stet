@@ -3,23 +3,30 @@ import locale
 import messages
 import ../../share/nights { Night, Stay, date_of }
 
-pub table Say                           | text: Literal? {
-  nights(count: Int)                    | `{count, plural, one {# night} other {# nights}}`
-  ask_remove(name: Text)                | `Remove {name} from the list?`
-  hours(count: Int)                     | `{count, plural, one {# hour} other {# hours}}`
-  cannot_cook(diets: Text)              | `Not on the menu: {diets}.`
-  answer_by(deadline: Text)             | `The answer is due by {deadline}, Guatemala time.`
-  next_is(name: Text)                   | `Next in turn: {name}`
-  has_waited(count: Int)                | `This family has waited {count, plural, one {# empty night} other {# empty nights}}, and no suitable family has waited more.`
-  already_promised(count: Int)          | `It already has {count, plural, one {# night} other {# nights}} offered or booked. Its wait only starts again when that guest comes, so if this offer can wait until then, it may go to another family.`
-  ask_withdraw(name: Text)              | `Withdraw the offer to {name}?`
-  put_back(name: Text)                  | `Put {name} back in line`
-  waiting_nights(count: Int)            | `{count, plural, one {# waiting night} other {# waiting nights}}`
-  place_in_line(place: Int, total: Int) | `You're number {place} of {total}.`
-  since_guest(date: Text)               | `These are the nights when your room was available but empty, since a guest last slept there on {date}.`
-  will_you_host(name: Text)             | `Will you host {name}?`
-  is_booked(name: Text)                 | `{name} is booked with you.`
-  ask_decline(name: Text)               | `Decline to host {name}?`
+pub table Say                                    | text: Literal? {
+  nights(count: Int)                             | `{count, plural, one {# night} other {# nights}}`
+  ask_remove(name: Text)                         | `Remove {name} from the list?`
+  hours(count: Int)                              | `{count, plural, one {# hour} other {# hours}}`
+  cannot_cook(diets: Text)                       | `Not on the menu: {diets}.`
+  answer_by(deadline: Text)                      | `The answer is due by {deadline}, Guatemala time.`
+  next_is(name: Text)                            | `Next in turn: {name}`
+  has_waited(count: Int)                         | `This family has waited {count, plural, one {# empty night} other {# empty nights}}, and no suitable family has waited more.`
+  already_promised(count: Int)                   | `It already has {count, plural, one {# night} other {# nights}} offered or booked. Its wait only starts again when that guest comes, so if this offer can wait until then, it may go to another family.`
+  ask_withdraw(name: Text)                       | `Withdraw the offer to {name}?`
+  put_back(name: Text)                           | `Put {name} back in line`
+  waiting_nights(count: Int)                     | `{count, plural, one {# waiting night} other {# waiting nights}}`
+  place_in_line(place: Int, total: Int)          | `You're number {place} of {total}.`
+  since_guest(date: Text)                        | `These are the nights when your room was available but empty, since a guest last slept there on {date}.`
+  will_you_host(name: Text)                      | `Will you host {name}?`
+  is_booked(name: Text)                          | `{name} is booked with you.`
+  ask_decline(name: Text)                        | `Decline to host {name}?`
+  was_chosen(count: Int)                         | `You were chosen. You had {count, plural, one {# waiting night} other {# waiting nights}}, and no suitable family had more.`
+  was_skipped(reasons: Text, count: Int)         | `{reasons} {count, plural, =0 {You kept your place in line.} one {You kept your waiting night.} other {You kept your # waiting nights.}}`
+  waited_less(theirs: Int, yours: Int)           | `It went to a family with {theirs, plural, one {# waiting night} other {# waiting nights}}. You had {yours}.`
+  tied_with_more_promised(count: Int)            | `Another family also had {count, plural, one {# waiting night} other {# waiting nights}}, and it had fewer nights offered or booked.`
+  tied_but_joined_later(count: Int)              | `Another family also had {count, plural, one {# waiting night} other {# waiting nights}}, and it joined the school first.`
+  also_unsuitable(reasons: Text)                 | `You wouldn't have been suitable either. {reasons}`
+  offered_at(time: Text, place: Int, total: Int) | `Offered on {time}. You were number {place} of {total}.`
 }
 
 pub Say is translated

@@ -1,0 +1,62 @@
+// Tells a family why it was chosen or skipped for each student.
+import messages { translate }
+import ../../src/history { History, Turn }
+import ./layout { Heading, Shell }
+import ./line_views { obstacles_text }
+import ./offer_views { StatusBadge, school_time }
+import ./words { say, stay_text }
+
+view HistoryScreen(before: Text? = none) at "/history" in Shell {
+  live shown = await Server.history.mine(before)
+
+  <Heading
+    title={translate("History")}
+    detail={translate(
+      "Every offer that the office has made, and why it did or didn't come to you."
+    )}
+  />
+  <Turns shown={@shown}/>
+}
+
+pub view Turns(shown: History) {
+  if shown.turns.is_empty() {
+    <p class="empty">{translate("There are no offers to show.")}</p>
+  }
+  <ul class="list turns">
+    for turn in shown.turns { <TurnRow turn={turn}/> }
+  </ul>
+  if shown.next is some(next) { <a href="?before={next}">{translate("Older offers")}</a> }
+}
+
+view TurnRow(turn: Turn) {
+  <li>
+    <div>
+      <div class="row">
+        <strong>{stay_text(turn.stay)}</strong>
+        match turn.outcome {
+          :chosen(status) => <StatusBadge status={status}/>
+          :skipped => <span class="badge warning">{translate("Skipped")}</span>
+          else => <span class="badge">{translate("Not your turn yet")}</span>
+        }
+      </div>
+      <p>{explanation(turn)}</p>
+      if turn.outcome is not :skipped and not turn.obstacles.is_empty() {
+        <p>{say(:also_unsuitable(obstacles_text(turn.obstacles)))}</p>
+      }
+      <small>
+        {say(:offered_at(school_time(turn.made_at), turn.families_ahead + 1, turn.family_count))}
+      </small>
+    </div>
+  </li>
+}
+
+fn explanation(turn: Turn) -> Text {
+  nights = turn.waiting_nights
+  say(match turn.outcome {
+    :chosen(_) => :was_chosen(nights)
+    :skipped => :was_skipped(obstacles_text(turn.obstacles), nights)
+    :waited_less(theirs) => :waited_less(theirs, nights)
+    :tied_with_more_promised => :tied_with_more_promised(nights)
+    :tied_but_joined_later => :tied_but_joined_later(nights)
+  })
+}

@@ -1,0 +1,70 @@
+// Why a family was chosen or skipped, for each offer that the office has made.
+import server/backend { Now, User }
+import ../share/nights { Stay }
+import ./access
+import ./line { Obstacle, Place, Round }
+import ./offers { Status }
+import ./state { State }
+
+pub type Outcome =
+  | chosen(Status)
+  | skipped  // It was ahead of the family that was chosen, but wasn't suitable.
+  | waited_less(than: Int)
+  | tied_with_more_promised
+  | tied_but_joined_later
+
+pub data Turn {
+  key offer_id: Text,
+  made_at: Moment,
+  stay: Stay,
+  waiting_nights: Int,
+  families_ahead: Int,
+  family_count: Int,
+  outcome: Outcome,
+  obstacles: List<Obstacle>,
+}
+
+// `next` is what to pass as `before` for the following page, if there is one.
+pub data History { turns: List<Turn>, next: Text? }
+
+const page_size = 20
+
+export query mine(user: User, db: State, now: Now, before: Text?) -> History {
+  _ = access.own_family(db, user)
+  of_family(db, user.id, now, before)
+}
+
+// Gives the newest first.
+pub fn of_family(db: State, family_id: Str, now: Moment, before: Text?) -> History {
+  page = db.rounds.all()
+    .reversed()
+    .page(before else "", page_size, (id, round) => turn_in(db, id, round, family_id, now))
+  History { turns: page.items, next: page.next }
+}
+
+// This is none if the family wasn't in line at the time.
+fn turn_in(db: State, offer_id: Str, round: Round, family_id: Str, now: Moment) -> Turn? {
+  position = try round.places.find_where(place => place.family_id == family_id)
+  own = round.places[position]
+  offer = db.offers.get(offer_id) else panic("each round is saved with its offer")
+  winner = line.chosen(round.places) else panic("a round is only saved if someone was chosen")
+  Turn {
+    offer_id,
+    made_at: offer.made_at,
+    stay: round.stay,
+    waiting_nights: own.standing.waiting_nights,
+    families_ahead: position,
+    family_count: round.places.size,
+    outcome: outcome_for(own, winner, offer.status_at(now)),
+    obstacles: own.obstacles,
+  }
+}
+
+fn outcome_for(own: Place, winner: Place, status: Status) -> Outcome {
+  (ours, theirs) = (own.standing, winner.standing)
+  if own.family_id == winner.family_id { return :chosen(status) }
+  if ours.order() < theirs.order() { return :skipped }
+  if ours.waiting_nights < theirs.waiting_nights { return :waited_less(theirs.waiting_nights) }
+  if ours.promised_nights > theirs.promised_nights { return :tied_with_more_promised }
+  :tied_but_joined_later
+}

@@ -1,0 +1,67 @@
+import test_tabs { css }
+import server/scenarios { TestClient, move_clock }
+import ./calendar { mark }
+import ./home { set_diets }
+import ./main { play }
+import ./people { invited }
+import ./placing
+import ./school { School, offer, open_school }
+import ./students { enroll }
+
+with scenarios, test_tabs
+
+fn reasons_shown_to(family: TestClient) -> List<Text> {
+  family.open_tab("/history").texts(css(".turns p"))
+}
+
+test "each family is told why, as things stood when the offer was made" {
+  play(() => {
+    School { office, ana, bea, .. } = open_school()
+    _ = offer(office, enroll(office, "Maya", 10, 13, needs: [:vegan]))
+    _ = offer(office, enroll(office, "Tom", 12, 15))
+    set_diets(ana, [:vegan])
+    move_clock(48h)
+    expect reasons_shown_to(ana) == [
+      "You were chosen. You had 5 waiting nights, and no suitable family had more.",
+      "Not on the menu: Vegan. You kept your 5 waiting nights.",
+    ]
+    expect reasons_shown_to(bea) == [
+      "It went to a family with 5 waiting nights. You had 3.",
+      "You wouldn't have been suitable either. Another student has the room on some of those nights.",
+      "You were chosen. You had 3 waiting nights, and no suitable family had more.",
+    ]
+    tab = ana.open_tab("/history")
+    expect tab.texts(css(".turns .badge")) == ["Expired", "Skipped"]
+    expect tab.texts(css(".turns small"))[0]
+      == "Offered on Mar 6, 2027, 3:00 AM. You were number 1 of 2."
+    expect invited("cruz").0.open_tab("/history").is_visible("There are no offers to show.")
+  })
+}
+
+test "a family that loses a tie is told how it was settled" {
+  play(() => {
+    office = open_school().office
+    (cruz, dora) = (invited("cruz").0, invited("dora").0)
+    for family in [copy cruz, copy dora] { mark(family, 40, 60, :available) }
+    _ = offer(office, enroll(office, "Maya", 40, 43))
+    _ = offer(office, enroll(office, "Tom", 50, 53))
+    expect reasons_shown_to(dora)[1]
+      == "Another family also had 0 waiting nights, and it joined the school first."
+    expect reasons_shown_to(cruz)[0]
+      == "Another family also had 0 waiting nights, and it had fewer nights offered or booked."
+  })
+}
+
+test "older offers are on the next page" {
+  play(() => {
+    School { office, ana, .. } = open_school()
+    for day in 7..=27 {
+      office.send(Server.placing.withdraw(offer(office, enroll(office, "Maya", day, 28))))
+    }
+
+    tab = ana.open_tab("/history")
+    expect tab.count(css(".turns li")) == 20
+    tab.click("Older offers")
+    expect tab.texts(css(".turns strong")) == ["Mar 7 – Mar 28, 2027 · 21 nights"]
+  })
+}
