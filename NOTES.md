@@ -51,3 +51,8 @@ Offers:
   of the student's first night.
 - A family that declined or missed a student is back in line for them if their dates or diets
   change, or if the coordinator asks it again. Withdrawing an offer doesn't skip the family.
+- Only the office can undo an acceptance, up to the day that the student leaves. A canceled stay
+  counts as if it had never been booked. One that's shortened counts up to its new last night,
+  which may be in the past.
+- A stay can't be made longer. The extra nights are entered as a new student, and go by turns.
+- A student can be removed unless they have an open or accepted offer. Families keep their history.

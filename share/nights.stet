@@ -23,6 +23,9 @@ pub data Stay { arrival: Night, departure: Night } where arrival < departure
 
 pub fn Stay.has(self, night: Int) -> Bool { @arrival <= night < @departure }
 
+// A stay isn't over until the day of leaving has passed too.
+pub fn Stay.is_over(self, tonight: Night) -> Bool { @departure < tonight }
+
 pub fn Stay.length(self) -> Int { @departure - @arrival }
 
 pub fn Stay.nights(self) -> List<Night> { List.filled_by(@length(), i => Night(@arrival + i)) }

@@ -37,7 +37,7 @@ export query my_wait(user: User, db: State, now: Now) -> Wait {
 export query my_guests(user: User, db: State, now: Now) -> Guests {
   var guests = Guests { tonight: tonight_at(now) }
   for id, hold in access.own_family(db, user).room.holds {
-    if hold.stay.departure < guests.tonight { continue }
+    if hold.stay.is_over(guests.tonight) { continue }
     guest = guest_of(db, user, id, now) else continue
     if hold.is_accepted { guests.booked.push(guest) } else { guests.offered.push(guest) }
   }

@@ -26,6 +26,7 @@ pub data MadeOffer {
   family_name: Text,
   stay: Stay,
   status: Status,
+  is_over: Bool,
   made_at: Moment,
   expires_at: Moment,
   line: List<NamedPlace>,
@@ -128,6 +129,7 @@ fn shown(db: State, id: Str, offer: Offer, now: Moment) -> MadeOffer {
     family_name: name_of(db, offer.family_id),
     stay: offer.needs.stay,
     status: offer.status_at(now),
+    is_over: offer.needs.stay.is_over(tonight_at(now)),
     made_at: offer.made_at,
     expires_at: offer.expires_at,
     line: named(db, db.rounds.get(id)?.places else panic("each offer is saved with its round")),

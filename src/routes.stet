@@ -13,6 +13,7 @@ import ./people
 import ./placing
 import ./reset
 import ./state { database }
+import ./stays
 import ./students
 
 // To keep one user from filling the server, add `calls_per_tenant` (`stet doc OVERLOAD`).
@@ -32,6 +33,7 @@ pub fn add(edit router: backend.Router) {
   people.add_routes(edit router)
   placing.add_routes(edit router)
   reset.add_routes(edit router)
+  stays.add_routes(edit router)
   students.add_routes(edit router)
   backend.add_sign_out(edit router, database)
   router.background(() => account_mail.send_codes(database))

@@ -25,7 +25,7 @@ export query list(staff: Staff, db: State, now: Now, have_left: Bool) -> List<Li
   var listed = List<Listed>()
   for id in db.students.all().keys() {
     Student { name, needs, .. } = access.student(db, staff, id)
-    if (needs.stay.departure < tonight) != have_left { continue }
+    if needs.stay.is_over(tonight) != have_left { continue }
     listed.push(Listed {
       id,
       name,

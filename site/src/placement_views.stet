@@ -3,8 +3,10 @@ import calls
 import messages { translate }
 import widgets/dialog
 import ../../src/placing { HoursToAnswer, MadeOffer, NamedPlace, Placement, Proposal }
+import ../../src/stays { Booking }
 import ./line_views { Line }
 import ./offer_views { Deadline, StatusBadge, school_time }
+import ./stay_forms { StayButtons }
 import ./words { say }
 
 pub view NextStep(placement: Placement) {
@@ -57,6 +59,8 @@ view StandingOffer(offer: MadeOffer) {
     if offer.status is :open {
       <Deadline at={offer.expires_at}/>
       <div class="row"><WithdrawButton offer={offer}/></div>
+    } else if offer.status is :accepted and not offer.is_over {
+      <StayButtons booking={Booking { offer_id: offer.id, stay: offer.stay }}/>
     }
   </div>
 }

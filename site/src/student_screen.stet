@@ -26,7 +26,7 @@ view StudentScreen(id: Text) at "/students/{id}" in Shell {
 
   <Heading title={@details.name} detail={stay_text(@stay)}>
     <button on.click={@is_editing = true}>{translate("Edit")}</button>
-    <RemoveButton entry={@entry}/>
+    if @placement.step is not :made(_) { <RemoveButton entry={@entry}/> }
   </Heading>
   <div class="row">
     <DietBadges chosen={@details.diets}/>

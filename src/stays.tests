@@ -1,0 +1,60 @@
+import test_tabs { css }
+import server/scenarios { move_clock }
+import ./calendar { days_that_are, march }
+import ./hosting { accept_offer }
+import ./main { play }
+import ./school { School, offer, open_school, waited }
+import ./students { enroll }
+
+with scenarios
+
+// Ana accepts Maya for March 7 to 14. Returns the student's id too.
+fn book_maya(everyone: School) -> (Booking, Text) {
+  maya = enroll(everyone.office, "Maya", 7, 14)
+  offer_id = offer(everyone.office, maya)
+  accept_offer(everyone.ana)
+  stay = Stay { arrival: march(7).day_number(), departure: march(14).day_number() }
+  (Booking { offer_id, stay }, maya)
+}
+
+test "a family whose student never came gets its waiting nights back" with test_tabs {
+  play(() => {
+    everyone = open_school()
+    (booking, maya) = book_maya(everyone)
+    move_clock(48h)
+    expect waited(everyone.ana).is_empty()
+    expect everyone.ana.send(Server.stays.cancel(Seen.of(booking))) fails e and e.kind is :forbidden
+
+    tab = everyone.office.open_tab("/students/{maya}")
+    tab.click("Cancel the stay")
+    tab.click("Yes, cancel it")
+    expect tab.is_visible("Canceled by the office")
+      and waited(everyone.ana) == [1, 2, 3, 4, 5, 6, 7]
+    expect everyone.office.send(Server.stays.shorten(Seen.of(booking), march(9), false)) fails e
+      and e.message == "This stay isn't booked."
+  })
+}
+
+test "a student who moves out frees the room, and is listed again for the nights to come"
+    with test_tabs {
+  play(() => {
+    everyone = open_school()
+    (booking, maya) = book_maya(everyone)
+    move_clock(24h * 4)
+    tab = everyone.office.open_tab("/students/{maya}")
+    tab.click("Leaving early")
+    tab.type("Leaves on", each("2027-03-07", "2027-03-14"))
+    tab.click("Save")
+    expect tab.is_visible("Choose a day after they arrive, and before they were due to leave.")
+    tab.type("Leaves on", "2027-03-09")
+    tab.click(css("[name=is_moving]"))
+    tab.click("Save")
+
+    expect days_that_are(everyone.ana, :guest) == [7, 8] and waited(everyone.ana) == [9]
+    listed = everyone.office.send(Server.students.list(false))
+    expect listed.map(it => (it.arrival, it.nights)) == [(march(10), 4)]
+    expect everyone.office.send(Server.stays.cancel(Seen.of(booking))) fails e
+      and e.message == "This stay is over, so it can't be changed."
+    expect not tab.is_visible("Leaving early")
+  })
+}
