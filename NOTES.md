@@ -56,3 +56,5 @@ Offers:
   which may be in the past.
 - A stay can't be made longer. The extra nights are entered as a new student, and go by turns.
 - A student can be removed unless they have an open or accepted offer. Families keep their history.
+- A family that's disabled, or given an office role, leaves the line. Its open offers are withdrawn
+  and its free nights are closed. It keeps its accepted guests and the nights that it has waited.

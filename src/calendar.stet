@@ -83,7 +83,7 @@ pub fn days_of(room: Room, tonight: Night, span: Stay) -> List<Day> {
       has_passed: night < tonight,
       is_taken: room.is_taken(night),
     ),
-    may_change: dates.is_upcoming(night, tonight) and not room.is_taken(night),
+    may_change: dates.all_upcoming(tonight).has(night) and not room.is_taken(night),
   })
 }
 

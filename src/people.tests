@@ -32,9 +32,10 @@ test "an admin invites someone as staff, demotes them, and disables them"
 
     ann = signed_in("ann")
     expect ann.send(Server.people.list()).size == 2
-    office.click("Make ann@example.com family")
+    office.click("Change to Family ann@example.com")
     expect ann.send(Server.people.list()) fails e and e.kind is :forbidden
     office.click("Disable ann@example.com")
+    office.click("Yes, go on")
     expect ann.send(Server.people.list()) fails e and e.kind is :signed_out
   })
 }

@@ -1,76 +1,134 @@
-// The staff's list of accounts. For anyone else the query is refused, and they get the error page.
+// The office's list of accounts. For anyone else the query is refused, and they get the error page.
+import avatar { Avatar }
+import messages { translate }
+import widgets/dialog
+import widgets/toasts
 import ../../src/account
 import ../../src/people { Person }
 import ../../src/roles { Role }
-import ./layout { Field, Shell }
+import ./layout { Field, Heading, Shell }
+import ./words { say }
+
+fn role_name(role: Role) -> Text {
+  match role {
+    :family => translate("Family")
+    :coordinator => translate("Coordinator")
+    :admin => translate("Admin")
+  }
+}
 
 view PeopleScreen() at "/people" in Shell {
   live everyone = await Server.people.list()
   live is_admin = await Server.account.is_admin()
 
-  <title>"People"</title>
-  <h1>"People"</h1>
-  <ul class="list">
+  <Heading
+    title={translate("People")}
+    detail={translate("Each person that you invite is mailed a link to choose a password.")}
+  />
+  <InvitationForm is_admin={@is_admin}/>
+  <ul class="list people">
     for person in @everyone { <PersonRow person={person} is_admin={@is_admin}/> }
   </ul>
-  <h2>"Invite someone"</h2>
+}
+
+view InvitationForm(is_admin: Bool) {
   <form
     class="card"
     on.submit={
       await Server.people.invite(form)
       form.reset()
+      toasts.show(translate("The invitation is on its way."), kind: :success)
     }
   >
-    <Field label="Their name" name="name" required autocomplete="off"/>
-    <Field label="Their email" name="email" type="email" required autocomplete="off"/>
-    <label>
-      "Their role"
-      <select name="role">
-        for role in Role.all.filter(it => @is_admin or it is :family) key role {
-          <option value={role}>{role.name}</option>
-        }
-      </select>
-    </label>
-    if @is_admin {
-      <p class="muted">"An admin can demote or disable any other admin, including you."</p>
+    <div class="fields">
+      <Field label={translate("Their name")} name="name" required autocomplete="off"/>
+      <Field
+        label={translate("Their email")}
+        name="email"
+        type="email"
+        required
+        autocomplete="off"
+      />
+      <label>
+        {translate("Their role")}
+        <select name="role">
+          for role in Role.all.filter(it => is_admin or it is :family) key role {
+            <option value={role}>{role_name(role)}</option>
+          }
+        </select>
+      </label>
+    </div>
+    if is_admin {
+      <p class="muted">
+        {translate("An admin can demote or disable any other admin, including you.")}
+      </p>
     }
-    <button class="primary">"Invite"</button>
+    <footer><button class="primary">{translate("Invite")}</button></footer>
   </form>
 }
 
 view PersonRow(person: Person, is_admin: Bool) {
   <li tabindex="-1">
+    <Avatar name={person.name}/>
     <div>
-      "{person.name} ({person.email})"
-      <small>
-        {person.role.name}
-        if person.is_invited { ", invited" }
-      </small>
+      <span class="row">
+        {person.name}
+        if person.is_invited { <span class="badge warning">{translate("Invited")}</span> }
+        if person.is_disabled { <span class="badge danger">{translate("Disabled")}</span> }
+      </span>
+      <small>"{role_name(person.role)} · {person.email}"</small>
     </div>
-    if person.may_change {
-      for role in Role.all.filter(it => is_admin and it != person.role) key role {
-        <button
-          aria-label="Make {person.email} {role.name}"
-          on.click={await Server.people.set_role(person.id, role)}
-        >
-          "Make {role.name}"
-        </button>
-      }
-      verb = if person.is_disabled { "Enable" } else { "Disable" }
-      <button
-        aria-label="{verb} {person.email}"
-        on.click={await Server.people.set_disabled(person.id, not person.is_disabled)}
-      >
-        {verb}
-      </button>
-      if person.is_invited {
-        <button
-          aria-label="Delete {person.email}"
-          on.click={await Server.people.withdraw(person.id)}
-        >
-          "Delete"
-        </button>
-      }
-    }
+    if person.may_change { <PersonButtons person={person} is_admin={is_admin}/> }
   </li>
+}
+
+view PersonButtons(person: Person, is_admin: Bool) {
+  <span class="row">
+    for role in Role.all.filter(it => is_admin and it != person.role) key role {
+      <PersonButton
+        label={say(:make_role(role_name(role)))}
+        person={person}
+        on.click={if await may_leave_line(person) { await Server.people.set_role(person.id, role) }}
+      />
+    }
+    if person.is_disabled {
+      <PersonButton
+        label={translate("Enable")}
+        person={person}
+        on.click={await Server.people.set_disabled(person.id, false)}
+      />
+    } else {
+      <PersonButton
+        label={translate("Disable")}
+        person={person}
+        on.click={
+          if await may_leave_line(person) { await Server.people.set_disabled(person.id, true) }
+        }
+      />
+    }
+    if person.is_invited {
+      <PersonButton
+        label={translate("Delete")}
+        person={person}
+        on.click={await Server.people.withdraw(person.id)}
+      />
+    }
+  </span>
+}
+
+view PersonButton(label: Str, person: Person, ...button) {
+  <button class="small ghost" aria-label="{label} {person.email}" ...>{label}</button>
+}
+
+// Asks first if a change would take a family out of the line.
+fn may_leave_line(person: Person) -> Bool {
+  if person.role is not :family or person.is_disabled { return true }
+  await dialog.confirm(
+    say(:ask_retire(person.name)),
+    detail: translate(
+      "Its open offers will be withdrawn, and its free nights closed. Guests that it has accepted stay booked."
+    ),
+    accept: translate("Yes, go on"),
+    is_destructive: true,
+  )
 }

@@ -27,6 +27,8 @@ pub table Say                                    | text: Literal? {
   tied_but_joined_later(count: Int)              | `Another family also had {count, plural, one {# waiting night} other {# waiting nights}}, and it joined the school first.`
   also_unsuitable(reasons: Text)                 | `You wouldn't have been suitable either. {reasons}`
   offered_at(time: Text, place: Int, total: Int) | `Offered on {time}. You were number {place} of {total}.`
+  make_role(role: Text)                          | `Change to {role}`
+  ask_retire(name: Text)                         | `Take {name} out of the line?`
 }
 
 pub Say is translated

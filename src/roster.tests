@@ -1,0 +1,45 @@
+import test_tabs
+import server/scenarios { move_clock }
+import ./account { signed_in }
+import ./calendar { days_that_are }
+import ./hosting { accept_offer }
+import ./main { play }
+import ./people
+import ./placing
+import ./school { School, offer, open_school, waited }
+import ./students { enroll }
+
+with scenarios
+
+test "a disabled family leaves the line and stops waiting, but keeps its guests and its nights"
+    with test_tabs {
+  play(() => {
+    School { office, ana, ana_id, .. } = open_school()
+    _ = offer(office, enroll(office, "Maya", 20, 22))
+    accept_offer(ana)
+    tom = enroll(office, "Tom", 10, 13)
+    _ = offer(office, tom)
+
+    tab = office.open_tab("/people")
+    tab.click("Disable ana@example.com")
+    tab.click("Yes, go on")
+    placement = office.send(Server.placing.of_student(tom))
+    expect placement.line.map(it => it.name) == ["bea"]
+      and placement.earlier[0].status is :withdrawn
+
+    move_clock(72h)
+    office.send(Server.people.set_disabled(ana_id, false))
+    returned = signed_in("ana")
+    expect waited(returned) == [1, 2, 3, 4, 5] and days_that_are(returned, :guest) == [20, 21]
+    expect office.send(Server.placing.of_student(tom)).line.size == 2
+  })
+}
+
+test "a family that becomes a coordinator can't be offered students" {
+  play(() => {
+    School { office, ana_id, .. } = open_school()
+    office.send(Server.people.set_role(ana_id, :coordinator))
+    placement = office.send(Server.placing.of_student(enroll(office, "Tom", 10, 13)))
+    expect placement.line.map(it => it.name) == ["bea"]
+  })
+}
