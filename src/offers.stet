@@ -76,6 +76,10 @@ pub fn has_standing_offer(db: State, student_id: Str) -> Bool {
   db.offers.count_by(it => it.standing, student_id) > 0
 }
 
+pub fn standing_offer(db: State, student_id: Str) -> Offer? {
+  db.offers.all_with_key(it => it.standing, student_id).values().first()
+}
+
 // Every active family's place in line for this student.
 pub fn line_for(db: State, student_id: Str, needs: Needs, tonight: Night) -> List<Place> {
   earlier = db.offers.all_with_key(it => it.student, student_id).values()

@@ -6,8 +6,9 @@ import server/backend { Now, Staff, Tx }
 import ../share/diets { Diet }
 import ../share/nights { Night, Stay, date_of, tonight_at }
 import ./access
+import ./account
 import ./dates
-import ./offers
+import ./offers { Status }
 import ./state { Needs, Notes, State, Student, UserName }
 
 // A student as the form has them.
@@ -15,7 +16,18 @@ pub data Details { name: UserName, arrival: Date, departure: Date, diets: List<D
 
 pub data Entry { key id: Text, details: Details }
 
-pub data Listed { key id: Text, name: Text, arrival: Date, nights: Int, diets: List<Diet> }
+pub type Stage = unplaced | offered | booked | staying | left
+
+// `family` is the name of the one that has their offer, if any does.
+pub data Listed {
+  key id: Text,
+  name: Text,
+  arrival: Date,
+  nights: Int,
+  diets: List<Diet>,
+  stage: Stage,
+  family: Text,
+}
 
 pub Listed is fields.Fields
 
@@ -26,16 +38,28 @@ export query list(staff: Staff, db: State, now: Now, have_left: Bool) -> List<Li
   for id in db.students.all().keys() {
     Student { name, needs, .. } = access.student(db, staff, id)
     if needs.stay.is_over(tonight) != have_left { continue }
+    offer = offers.standing_offer(db, id)
     listed.push(Listed {
       id,
       name,
       arrival: date_of(needs.stay.arrival),
       nights: needs.stay.length(),
       diets: needs.diets,
+      stage: stage_of(offer?.status_at(now), needs.stay, tonight),
+      family: offer.map(it => account.name_of(db, it.family_id)) else "",
     })
   }
 
   listed
+}
+
+fn stage_of(status: Status?, stay: Stay, tonight: Night) -> Stage {
+  match status {
+    some(:open) => :offered
+    some(:accepted) if tonight < stay.arrival => :booked
+    some(:accepted) => if stay.is_over(tonight) { :left } else { :staying }
+    else => :unplaced
+  }
 }
 
 export query one(staff: Staff, db: State, id: Text) -> Entry {

@@ -2,7 +2,9 @@ import test_tabs { css }
 import server/scenarios { TestClient, move_clock }
 import ./account { joined, signed_in }
 import ./calendar { march }
+import ./hosting { accept_offer }
 import ./main { play }
+import ./school { School, offer, open_school }
 
 with scenarios
 
@@ -80,5 +82,24 @@ test "a family can't read or add students" {
     (maya, ana) = (enroll(signed_in("admin"), "Maya", 1, 9), joined("ana"))
     expect ana.send(Server.students.one(maya)) fails e and e.kind is :forbidden
     expect enroll(ana, "Tom", 1, 9) fails e and e.kind is :forbidden
+  })
+}
+
+test "the list shows how far each student has got, and with which family" with test_tabs {
+  play(() => {
+    School { office, ana, .. } = open_school()
+    for (name, from) in [("Ida", 6), ("Jon", 8), ("Kim", 10)] {
+      _ = offer(office, enroll(office, name, from, from + 2))
+      accept_offer(ana)
+    }
+
+    _ = offer(office, enroll(office, "Maya", 12, 15, needs: [:vegan]))
+    ana.send(Server.hosting.decline(offer(office, enroll(office, "Tom", 20, 22))))
+    tab = office.open_tab("/students")
+    expect tab.texts(css(".stats dd")) == ["1", "1", "2", "1"]
+    expect tab.texts(css("tbody td:nth-child(2)"))
+      == ["Staying", "Booked", "Booked", "Waiting for an answer", "No family yet"]
+    expect tab.texts(css("tbody td:nth-child(4)")) == ["2", "2", "2", "3", "2"]
+    expect tab.texts(css("tbody td:nth-child(6)")) == ["ana", "ana", "ana", "bea", ""]
   })
 }
