@@ -20,6 +20,15 @@ pub fn own_contact(db: State, user: User) -> Contact {
   stored.read(private_rows.read_as(user.id)) else panic("a contact is saved under its owner's id")
 }
 
+pub fn family(db: State, _: Staff, id: Str) -> Family {
+  db.families.get(id) else fail calls.not_found()
+}
+
+pub fn contact(db: State, _: Staff, family_id: Str) -> Contact {
+  stored = db.contacts.get(family_id) else return Contact {}
+  stored.read(private_rows.read_as(family_id)) else panic("a contact is saved under its owner's id")
+}
+
 pub fn student(db: State, _: Staff, id: Str) -> Student {
   stored = db.students.get(id) else fail calls.not_found("That student has been removed.")
   stored.read(private_rows.read_as(state.office)) else panic("the office owns every student")

@@ -20,6 +20,7 @@ import ./state { database }
 // Only these functions can look inside a private row. This doesn't cover a copy of one.
 claim never uses private_rows.read_as except [
   access.own_contact,
+  access.contact,
   access.student,
   access.offered_student,
   state.State.rules,

@@ -5,6 +5,7 @@ import server/jobs
 import ./account
 import ./account_mail
 import ./calendar
+import ./families
 import ./history
 import ./home
 import ./hosting
@@ -27,6 +28,7 @@ pub fn config() -> http.Config {
 pub fn add(edit router: backend.Router) {
   account.add_routes(edit router)
   calendar.add_routes(edit router)
+  families.add_routes(edit router)
   history.add_routes(edit router)
   home.add_routes(edit router)
   hosting.add_routes(edit router)

@@ -7,6 +7,7 @@ import ../../src/account
 import ./layout { Porch, Shell }
 import ./account_screen
 import ./calendar_screen
+import ./families_screens
 import ./history_screen
 import ./home_screen
 import ./people_screen

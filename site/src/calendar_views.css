@@ -24,3 +24,7 @@ button.night:enabled:hover { border-color: var(--foreground) }
 .legend { display: flex; flex-wrap: wrap; gap: .4rem 1.2rem; margin: 0; padding: 0; font-size: .85rem }
 .legend li { display: flex; align-items: center; gap: .4rem; margin: 0 }
 .legend .night { width: 1.3rem; height: 1.3rem; justify-content: center; border-radius: 5px }
+
+.strip { display: inline-flex; gap: 1px; vertical-align: middle }
+.strip .night { width: 7px; height: 1.3rem; border-radius: 2px }
+.strip .night:nth-child(7n) { margin-inline-end: 3px }

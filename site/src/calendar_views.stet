@@ -4,7 +4,7 @@ import locale
 import messages { translate }
 import ../../share/nights { Night, date_of }
 import ../../src/calendar { Calendar, Day, Month, MonthOffset, NightKind }
-import ./words { short_date }
+import ./words { say, short_date }
 
 fn kind_name(kind: NightKind) -> Text {
   match kind {
@@ -55,7 +55,7 @@ pub view Months(
         />
       }
     </div>
-    <Legend/>
+    <Legend kinds={NightKind.all}/>
   </div>
 }
 
@@ -92,6 +92,17 @@ view MonthGrid(month: Month, tonight: Night, is_editable: Bool, on.pick: Day) {
   </div>
 }
 
+// A few weeks of nights, small enough for a table's row.
+pub view NightStrip(days: [Day]) {
+  live free = days.count(day => day.kind is :available)
+
+  <span class="strip" role="img" aria-label={say(:free_nights(@free, days.size))}>
+    for day in days {
+      <span class="night night-{day.kind.name}" title={day_label(day)}></span>
+    }
+  </span>
+}
+
 // Each kind has a shape as well as a color.
 view KindIcon(kind: NightKind) {
   match kind {
@@ -103,9 +114,9 @@ view KindIcon(kind: NightKind) {
   }
 }
 
-pub view Legend() {
+pub view Legend(kinds: [NightKind]) {
   <ul class="legend">
-    for kind in NightKind.all {
+    for kind in kinds {
       <li><span class="night night-{kind.name}"><KindIcon kind={kind}/></span>{kind_name(kind)}</li>
     }
   </ul>

@@ -62,6 +62,7 @@ view Brand() {
 
 view OfficeLinks() {
   <NavLink section="students"><Icon name={icons.backpack}/>{translate("Students")}</NavLink>
+  <NavLink section="families"><Icon name={icons.house}/>{translate("Families")}</NavLink>
   <NavLink section="people"><Icon name={icons.users}/>{translate("People")}</NavLink>
 }
 

@@ -6,6 +6,7 @@
 .nameless li { grid-template-columns: 1.2rem 7rem minmax(0, 1fr); gap: .5rem; padding: .35rem .5rem }
 .nameless .wait { min-width: 0 }
 .line small { display: block; color: var(--muted-foreground) }
+.line a:not(:hover) { color: inherit; text-decoration: none }
 .position { color: var(--muted-foreground); font: 1.2rem var(--font-heading) }
 .chosen { background: color-mix(in srgb, var(--jade) 16%, var(--background)) }
 .line .chosen small { color: inherit }

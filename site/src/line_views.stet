@@ -36,7 +36,7 @@ pub view Line(places: [NamedPlace]) {
       <li class.chosen={@chosen == i} class.unsuitable={not place.obstacles.is_empty()}>
         <span class="position">"{i + 1}"</span>
         <div>
-          <strong>{place.name}</strong>
+          <a href="/families/{place.family_id}"><strong>{place.name}</strong></a>
           <small>
             if @chosen == i {
               "{translate("The first suitable family.")}"

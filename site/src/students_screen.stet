@@ -42,7 +42,9 @@ view StudentsScreen(edit past: Bool = false) at "/students" in Shell {
 view Totals(listed: [Listed]) {
   <dl class="stats">
     for stage in Stage.all if stage is not :left {
-      <div><dt>{stage_name(stage)}</dt><dd>"{listed.count(student => student.stage == stage)}"</dd></div>
+      <div>
+        <dt>{stage_name(stage)}</dt><dd>"{listed.count(student => student.stage == stage)}"</dd>
+      </div>
     }
   </dl>
 }
@@ -58,7 +60,12 @@ fn stage_name(stage: Stage) -> Text {
 }
 
 view StageBadge(stage: Stage) {
-  <span class="badge" class.warning={stage is :unplaced} class.primary={stage is :offered} class.success={stage is :booked | :staying}>
+  <span
+    class="badge"
+    class.warning={stage is :unplaced}
+    class.primary={stage is :offered}
+    class.success={stage is :booked | :staying}
+  >
     {stage_name(stage)}
   </span>
 }

@@ -29,6 +29,7 @@ pub table Say                                    | text: Literal? {
   offered_at(time: Text, place: Int, total: Int) | `Offered on {time}. You were number {place} of {total}.`
   make_role(role: Text)                          | `Change to {role}`
   ask_retire(name: Text)                         | `Take {name} out of the line?`
+  free_nights(count: Int, total: Int)            | `{count} of the next {total} nights {count, plural, one {is} other {are}} free`
 }
 
 pub Say is translated
