@@ -16,8 +16,15 @@
 .brand svg { color: var(--maize) }
 .account-link { flex-wrap: nowrap; color: inherit; text-decoration: none }
 .fields { display: grid; gap: 1rem; align-items: start; grid-template-columns: repeat(auto-fit, minmax(9rem, 1fr)) }
+:is(.card, .sky, .row, .porch) > p { margin-block: 0 }
+.list small { white-space: normal }
+.list small.notes { white-space: pre-line }
+.turns li { padding-block: .9rem }
+.turns .row { row-gap: .1rem; margin-bottom: .25rem }
+.facts { column-gap: 1.5rem }
+.facts > span { display: inline-flex; align-items: center; gap: .4rem }
 .form-row { align-items: end }
-.spotlight { border-inline-start: 5px solid var(--primary) }
+.spotlight { margin-block: .5rem; border-inline-start: 5px solid var(--primary) }
 .spotlight h2 { font-size: 1.4rem }
 .short-form { max-width: 38rem }
 

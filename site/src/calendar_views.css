@@ -26,5 +26,5 @@ button.night:enabled:hover { border-color: var(--foreground) }
 .legend .night { width: 1.3rem; height: 1.3rem; justify-content: center; border-radius: 5px }
 
 .strip { display: inline-flex; gap: 1px; vertical-align: middle }
-.strip .night { width: 7px; height: 1.3rem; border-radius: 2px }
+.strip .night { width: 7px; height: 1.3rem; border-style: solid; border-radius: 2px }
 .strip .night:nth-child(7n) { margin-inline-end: 3px }

@@ -86,7 +86,7 @@ pub view Heading(title: Str, detail: Str, children: view()) {
   <title>{title}</title>
   <header>
     <hgroup><h1>{title}</h1><p>{detail}</p></hgroup>
-    children()
+    <div class="row">children()</div>
   </header>
 }
 

@@ -1,4 +1,4 @@
-.line { display: grid; gap: 2px; margin: 0; padding: 0 }
+.line { display: grid; gap: 2px; margin: 0 0 .75rem; padding: 0 }
 .line li {
   display: grid; grid-template-columns: 1.6rem minmax(0, 3fr) minmax(0, 2fr); align-items: center;
   gap: .2rem .8rem; margin: 0; padding: .55rem .8rem; border-radius: var(--radius);
@@ -15,7 +15,7 @@
 
 .wait { display: flex; flex: 1; align-items: center; gap: .6rem; min-width: 10rem }
 .track { flex: 1; border-radius: 1rem; background: color-mix(in srgb, var(--foreground) 7%, transparent) }
-.bar { display: block; height: .6rem; border-radius: inherit; background: var(--bar, var(--maize)) }
+.bar { display: block; height: .6rem; border-radius: inherit; background: var(--maize) }
 .count { min-width: 4.8rem; text-align: end; font-variant-numeric: tabular-nums }
 
 @media (max-width: 40rem) {

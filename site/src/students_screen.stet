@@ -1,5 +1,6 @@
 // The office's list of students.
 import icons { Icon }
+import locale
 import messages { translate }
 import extra/data_table
 import widgets/tabs
@@ -89,6 +90,7 @@ view StudentTable(listed: List<Listed>, order: Str) {
     view cell(student, field) {
       match field {
         "name" => <a class="row-link" href="/students/{student.id}">{student.name}</a>
+        "arrival" => "{locale.date(student.arrival)}"
         "stage" => <StageBadge stage={student.stage}/>
         "diets" => <DietBadges chosen={student.diets}/>
         else => "{@table.cell_text(student, field)}"
