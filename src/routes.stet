@@ -9,6 +9,7 @@ import ./families
 import ./history
 import ./home
 import ./hosting
+import ./notices
 import ./offers
 import ./people
 import ./placing
@@ -40,6 +41,7 @@ pub fn add(edit router: backend.Router) {
   backend.add_sign_out(edit router, database)
   router.background(() => account_mail.send_codes(database))
   router.background(() => account_mail.send_links(database))
+  router.background(() => notices.send_all())
   router.background(
     () => jobs.when_due(database, db => db.offers.times(it => it.expiry), offers.expire)
   )

@@ -7,6 +7,7 @@ import server/store
 import ../share/diets { Diet }
 import ../share/nights { Night, Stay, tonight_at }
 import ./line { Round }
+import ./notices
 import ./offers { Offer, OfferIndexes, Status }
 import ./roles { Role }
 import ./room { Room }
@@ -73,6 +74,10 @@ pub State is saved_state.Stored {
   keeps_members = true
   keeps_jobs = true
   staff_role = Role.coordinator.rank()  // The lowest rank for an export that takes `Staff`.
+
+  fn add_to_change(before: State, edit after: State, edit tx: saved_state.Tx) {
+    notices.queue(before, after, edit tx)
+  }
 
   // This runs after every change, whichever mutation, job or sign-up made it. If a rule is broken,
   // nothing is saved.

@@ -1,0 +1,106 @@
+// Mails people when an offer changes, since a family that doesn't look in time would miss its turn.
+// Each mail is in Spanish and English, and leaves out who the student is.
+import json { Json }
+import smtp
+import zone
+import server/backend { Tx }
+import server/jobs
+import server/mail
+import ../share/nights { date_of, on_school_clock }
+import ./account { name_of }
+import ./account_mail
+import ./mail_settings { Mailer }
+import ./offers { Offer, Status }
+import ./state { State, database }
+
+table News  | is_for_family: Bool | subject: Str {
+  offered   | true                | "Tienen una oferta / You have an offer"
+  withdrawn | true                | "Oferta retirada / Offer withdrawn"
+  shortened | true                | "Estadía acortada / Stay shortened"
+  canceled  | true                | "Estadía cancelada / Stay canceled"
+  accepted  | false               | "Oferta aceptada / Offer accepted"
+  declined  | false               | "Oferta rechazada / Offer declined"
+  expired   | false               | "Oferta vencida / Offer expired"
+}
+
+table news_of(status: Status) -> News {
+  :open      => :offered
+  :accepted  => :accepted
+  :declined  => :declined
+  :expired   => :expired
+  :withdrawn => :withdrawn
+  :canceled  => :canceled
+}
+
+data Notice { offer_id: Text, news: News }
+Notice is Json { is_saved = true }
+
+data Outbox {}
+
+Outbox is jobs.Queue {
+  name = "notices"
+  Value = Notice
+}
+
+// Queues a mail for each offer that a change has moved on.
+pub fn queue(before: State, after: State, edit tx: Tx) {
+  _ = after.offers.all_changes(before.offers, (offer_id, was, now) => {
+    if now is some(offer) and news_between(was, offer) is some(news) {
+      Outbox {}.add(edit tx, offer.family_id, Notice { offer_id, news })
+    }
+
+    true
+  })
+}
+
+fn news_between(was: Offer?, now: Offer) -> News? {
+  if was?.status != now.status { return news_of(now.status) }
+  if was?.needs != now.needs { :shortened } else { none }
+}
+
+// Sends them until the server stops. account_mail logs what's wrong with the settings.
+pub fn send_all() {
+  (mailer, site_url) = account_mail.read_settings() catch _ { return }
+  Outbox {}.run_calls(database, :one_peer, job => send(mailer, site_url, job.value))
+}
+
+// If this fails, it's called again later.
+fn send(mailer: Mailer, site_url: Href, notice: Notice) {
+  offer = database.state().offers.get(notice.offer_id) else panic("an offer is never removed")
+  if notice.news is :offered and offer.status is not :open { return }
+
+  reader_id = if notice.news.is_for_family { offer.family_id } else { offer.made_by }
+  address = address_of(reader_id) else return
+  message = smtp.Mail {
+    sender: smtp.Mailbox { name: "", address: mailer.sender },
+    to: [smtp.Mailbox { name: "", address }],
+    subject: notice.news.subject,
+    text: text_of(offer, notice.news, site_url),
+  }
+
+  with mail.Transport = mailer.relay { jobs.require_sent(mail.try_send("", message)) }
+}
+
+// Someone who has left isn't mailed.
+fn address_of(account_id: Str) -> smtp.Address? {
+  member = try database.members().get(account_id)
+  if member.disabled { none } else { smtp.Address.parse_international(member.name) }
+}
+
+fn text_of(offer: Offer, news: News, site_url: Href) -> Text {
+  stay = offer.needs.stay
+  var text = "{news.subject}\n\n{name_of(database.state(), offer.family_id)}\n"
+  text += "Llegada / Arrives: {date_of(stay.arrival)}\nSalida / Leaves: {date_of(stay.departure)}\n"
+  if news is :offered {
+    deadline = zone.format("%Y-%m-%d %H:%M", on_school_clock(offer.expires_at))
+    text += "Responder antes de / Answer by: {deadline} (Guatemala)\n"
+  }
+
+  link: Href = if news.is_for_family {
+    "{site_url}/turn"
+  } else {
+    "{site_url}/students/{offer.student_id}"
+  }
+
+  "{text}\n{link}\n"
+}

@@ -1,0 +1,33 @@
+import server/scenarios { Checkpoint, checkpoint, move_clock, wait }
+import ./hosting { accept_offer }
+import ./main { play }
+import ./school { School, offer, open_school }
+import ./students { enroll }
+
+with scenarios
+
+fn mail_to(name: Str, since: Checkpoint) -> List<Text> {
+  since.outgoing_calls("MAIL {name}@example.com").map(sent => copy sent.body)
+}
+
+test "only the chosen family is mailed its offer, and the coordinator hears how each one ends" {
+  play(() => {
+    School { office, bea, .. } = open_school()
+    (maya, since) = (enroll(office, "Maya", 10, 13), checkpoint())
+    _ = offer(office, maya)
+    wait(5s)
+    [sent] = mail_to("ana", since) else panic("Ana gets one mail")
+    expect sent.contains("Arrives: 2027-03-10") and sent.contains("Leaves: 2027-03-13")
+    expect sent.contains("Answer by: 2027-03-07 03:00")
+      and sent.contains("https://app.example/turn")
+    expect not sent.contains("Maya") and mail_to("bea", since).is_empty()
+
+    move_clock(24h)
+    wait(5s)
+    _ = offer(office, maya)
+    accept_offer(bea)
+    wait(5s)
+    expect mail_to("admin", since).map(text => Text(text.lines()[0]))
+      == ["Oferta vencida / Offer expired", "Oferta aceptada / Offer accepted"]
+  })
+}
