@@ -15,7 +15,6 @@ import ./reset
 test "each route keeps users apart" with scenarios {
   set_time_limit(5m)
   access_test.run(play, set_up_users, [
-    :shared("/_calls/account/join"),
     :shared("/_calls/reset/*"),
     :shared_reply("/_calls/hosting/my_wait"),  // It has every family's wait, but not their names.
     :shared_reply("/_calls/history/mine"),     // It has every offer's dates, but nobody's name.
