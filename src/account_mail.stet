@@ -24,18 +24,24 @@ pub fn send_links<D: members.Database>(database: D) {
     password_reset.mail_codes(
       mailer.sender.as_str(),
       database,
-      code => link_text(site_url, code, "an hour"),
-      subject: "Reset your password",
-      invitation_text: code => link_text(site_url, code, "a week of being invited"),
-      invitation_subject: "You're invited",
+      code => link_text(site_url, code, "una hora", "an hour"),
+      subject: "Su contraseña / Your password",
+      invitation_text: code => link_text(site_url, code, "una semana desde la invitación", "a week of being invited"),
+      invitation_subject: "Invitación a Turnos de Hospedaje / Invitation to Host Family Turns",
     )
   }
 }
 
 // A browser doesn't send what follows the # to any server, so the code stays out of access logs.
-fn link_text(site_url: Href, code: Str, limit: Str) -> Text {
+fn link_text(site_url: Href, code: Str, spanish_limit: Str, limit: Str) -> Text {
   link: Href = "{site_url}/reset#{code}"
-  "{link}\n\nTo choose a password, open that link within {limit}. {closing}"
-}
+  """
+    {link}
 
-const closing = "If you didn't expect this email, ignore it.\n"
+    Para elegir una contraseña, abra ese enlace en menos de {spanish_limit}.
+    Si no esperaba este correo, ignórelo.
+
+    To choose a password, open that link within {limit}.
+    If you didn't expect this email, ignore it.
+    """
+}

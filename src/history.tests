@@ -65,3 +65,19 @@ test "older offers are on the next page" {
     expect tab.texts(css(".turns strong")) == ["Mar 7 – Mar 28, 2027 · 21 nights"]
   })
 }
+
+test "a family can read its reasons, and the server's refusals, in Spanish" {
+  play(() => {
+    School { office, ana, .. } = open_school()
+    _ = offer(office, enroll(office, "Maya", 10, 13, needs: [:vegan]))
+    tab = ana.open_tab("/account")
+    tab.click("Español")
+    tab.click("Historial")
+    expect tab.is_visible("No está en el menú: Vegana. Conservaron sus 5 noches de espera.")
+    tab.click("Calendario")
+    tab.type("Primera noche", "2027-03-01")
+    tab.type("Última noche", "2027-03-09")
+    tab.click("Guardar estas noches")
+    expect tab.is_visible("Esa fecha ya pasó.")
+  })
+}

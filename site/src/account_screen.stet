@@ -1,13 +1,15 @@
 // A user's own account.
+import messages { translate }
 import ../../src/account
-import ./layout { Field, Heading, Shell }
+import ./layout { Field, Heading, LanguageLink, Shell }
 
 view AccountScreen() at "/account" in Shell {
   live name = await Server.account.my_name()
   var is_changed = false
 
-  <Heading title="Your account" detail={@name}>
-    <button on.click={Server.sign_out("/")}>"Sign out"</button>
+  <Heading title={translate("Your account")} detail={@name}>
+    <LanguageLink/>
+    <button on.click={Server.sign_out("/")}>{translate("Sign out")}</button>
   </Heading>
   <form
     class="card short-form"
@@ -19,22 +21,22 @@ view AccountScreen() at "/account" in Shell {
     }
   >
     <Field
-      label="Current password"
+      label={translate("Current password")}
       name="old_password"
       type="password"
       required
       autocomplete="current-password"
     />
     <Field
-      label="New password"
+      label={translate("New password")}
       name="new_password"
       type="password"
       required
       autocomplete="new-password"
     />
-    <button class="primary">"Change password"</button>
+    <button class="primary">{translate("Change password")}</button>
     <p role="status">
-      if @is_changed { "Your password has been changed." }
+      if @is_changed { {translate("Your password has been changed.")} }
     </p>
   </form>
 }

@@ -1,6 +1,7 @@
 // What the screens share.
 import avatar { Avatar }
 import icons { Icon }
+import locale
 import messages { translate }
 import router
 import widgets/dialog
@@ -29,6 +30,7 @@ pub view Porch(children: view()) in Layout {
   <main class="flow narrow porch">
     <Brand/>
     children()
+    <LanguageLink/>
   </main>
 }
 
@@ -58,6 +60,14 @@ pub view Shell(children: view()) in Layout {
 
 view Brand() {
   <a class="brand" href="/"><Icon name={icons.moon_star}/>{translate("Host Family Turns")}</a>
+}
+
+pub view LanguageLink() {
+  if locale.language().starts_with("es") {
+    <a class="button ghost" href="?lang=en" lang="en"><Icon name={icons.languages}/>"English"</a>
+  } else {
+    <a class="button ghost" href="?lang=es" lang="es"><Icon name={icons.languages}/>"Español"</a>
+  }
 }
 
 view OfficeLinks() {
