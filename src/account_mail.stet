@@ -26,7 +26,12 @@ pub fn send_links<D: members.Database>(database: D) {
       database,
       code => link_text(site_url, code, "una hora", "an hour"),
       subject: "Su contraseña / Your password",
-      invitation_text: code => link_text(site_url, code, "una semana desde la invitación", "a week of being invited"),
+      invitation_text: code => link_text(
+        site_url,
+        code,
+        "una semana desde la invitación",
+        "a week of being invited",
+      ),
       invitation_subject: "Invitación a Turnos de Hospedaje / Invitation to Host Family Turns",
     )
   }

@@ -1,6 +1,8 @@
 // These tests break each rule in `State.rules` on purpose. The mutations never do, so nothing else
 // would notice if a rule were weakened or removed.
 
+import ../share/nights { Night }
+import ./offers { Status }
 import ./room { guest, room_open, span }
 
 // Every change is made during night 10.

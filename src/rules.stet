@@ -1,0 +1,145 @@
+// What each rule in `State.rules` and `State.invariants` tests. Each compares the State before a
+// change with the State after it. A row's `was` is none if it's new, and its `now` if it's gone.
+import server/private_rows { Reader }
+import ../share/nights { Night }
+import ./line { Round }
+import ./offers { Offer, Status }
+import ./state { State }
+
+// ## Families
+
+pub fn roster_is_kept_by_office(before: State, after: State, is_office: Bool) -> Bool {
+  after.families.all_changes(before.families, (_, was, now) => {
+    now is not none
+      and (is_office or (was?.is_active == now?.is_active and was?.number == now?.number))
+  })
+}
+
+pub fn diets_are_own(before: State, after: State, user_id: Str) -> Bool {
+  after.families.all_changes(before.families, (id, was, now) => {
+    id == user_id or was is none or was?.diets == now?.diets
+  })
+}
+
+pub fn contact_is_own(before: State, after: State, user_id: Str) -> Bool {
+  after.contacts.all_changes(before.contacts, (id, _, now) => id == user_id and now?.owner == id)
+}
+
+pub fn new_nights_are_own(before: State, after: State, user_id: Str) -> Bool {
+  after.families.all_changes(before.families, (id, _, _) => {
+    id == user_id or before.room_of(id).available.has_all(after.room_of(id).available)
+  })
+}
+
+pub fn past_is_fixed(before: State, after: State, tonight: Night) -> Bool {
+  after.families.all_changes(before.families, (id, _, _) => {
+    (was, now) = (before.room_of(id).available, after.room_of(id).available)
+    was.all(night => night >= tonight or now.has(night))
+      and now.all(night => night >= tonight or was.has(night))
+  })
+}
+
+pub fn waits_are_kept(before: State, after: State, tonight: Night) -> Bool {
+  after.families.all_changes(before.families, (id, _, _) => {
+    after.room_of(id).waiting_nights(tonight).has_all(before.room_of(id).waiting_nights(tonight))
+  })
+}
+
+// ## Offers
+
+pub fn offers_start_open(before: State, after: State, is_office: Bool) -> Bool {
+  after.offers.all_changes(before.offers, (_, was, now) => {
+    was is not none or (is_office and now?.status == :open)
+  })
+}
+
+pub fn offers_go_in_turn(before: State, after: State, tonight: Night) -> Bool {
+  after.offers.all_changes(before.offers, (id, was, now) => {
+    (none, some(offer)) = (was, now) else return true
+    places = offers.line_for(before, offer.student_id, offer.needs, tonight)
+    line.chosen(places)?.family_id == offer.family_id
+      and after.rounds.get(id) == Round { stay: offer.needs.stay, places }
+  })
+}
+
+pub fn terms_are_kept(before: State, after: State) -> Bool {
+  after.offers.all_changes(before.offers, (_, was, now) => {
+    earlier = was else return true
+    now is some(later) and later.keeps_terms_of(earlier)
+  })
+}
+
+pub fn steps_are_allowed(before: State, after: State, user_id: Str, is_office: Bool) -> Bool {
+  after.offers.all_changes(before.offers, (_, was, now) => {
+    (some(earlier), some(later)) = (was, now) else return true
+    earlier.status == later.status
+      or may_step(earlier.status, later.status, is_office, earlier.family_id == user_id)
+  })
+}
+
+table may_step(from: Status, to: Status, is_office: Bool, is_its_family: Bool) -> Bool {
+  :open     | :accepted or :declined | _    | true => true
+  :open     | :withdrawn             | true | _    => true
+  :open     | :expired               | _    | _    => true
+  :accepted | :canceled              | true | _    => true
+  _         | _                      | _    | _    => false
+}
+
+pub fn accepted_in_time(before: State, after: State, time: Moment) -> Bool {
+  after.offers.all_changes(before.offers, (_, was, now) => {
+    earlier = was else return true
+    earlier.status is :accepted or now?.status != :accepted or time < earlier.expires_at
+  })
+}
+
+pub fn offers_match_students(before: State, after: State, reader: Reader) -> Bool {
+  after.offers.all_changes(before.offers, (_, _, now) => {
+    offer = now else return true
+    not offer.stands() or matches_student(after, offer, reader)
+  })
+    and after.students.all_changes(before.students, (id, _, _) => {
+      offer = offers.standing_offer(after, id) else return true
+      matches_student(after, offer, reader)
+    })
+}
+
+fn matches_student(db: State, offer: Offer, reader: Reader) -> Bool {
+  db.students.get(offer.student_id) is some(student) and student.read(reader)?.needs == offer.needs
+}
+
+// ## Invariants
+
+pub fn one_offer_each(before: State, after: State) -> Bool {
+  after.offers.all_changes(before.offers, (_, was, now) => {
+    offer = now else return true
+    stood_already =
+      was is some(earlier) and earlier.stands() and earlier.student_id == offer.student_id
+    stood_already
+      or not offer.stands()
+      or after.offers.count_by(it => it.standing, offer.student_id) <= 1
+  })
+}
+
+// A Room only holds nights that are available, and never holds one twice. This rule and the next
+// make that true of the offers.
+pub fn offers_are_held(before: State, after: State) -> Bool {
+  after.offers.all_changes(before.offers, (id, was, now) => {
+    offer = now else return true
+    is_unchanged = was is some(earlier)
+      and earlier.family_id == offer.family_id
+      and earlier.hold() == offer.hold()
+    is_unchanged or after.room_of(offer.family_id).holds.get(id) == offer.hold()
+  })
+}
+
+pub fn holds_are_offered(before: State, after: State) -> Bool {
+  after.families.all_changes(before.families, (family_id, _, _) => {
+    (was, now) = (before.room_of(family_id).holds, after.room_of(family_id).holds)
+    (was.keys() + now.keys()).all(id => {
+      was.get(id) == now.get(id)
+        or (after.offers.get(id) is some(offer)
+          and offer.family_id == family_id
+          and offer.hold() == now.get(id))
+    })
+  })
+}
