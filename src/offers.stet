@@ -2,7 +2,7 @@
 import calls
 import server/backend { Tx }
 import server/store
-import ../share/nights { Night }
+import ../share/nights { Night, midnight_of }
 import ./line { Candidate, Obstacle, Place }
 import ./room { Hold }
 import ./state { Needs, State }
@@ -19,7 +19,7 @@ pub data Offer {
   expires_at: Moment,
   status: Status = :open,
   may_repeat: Bool = false,  // The office has put this family back in line for the student.
-}
+} where expires_at <= midnight_of(needs.stay.arrival)
 
 pub data OfferIndexes {
   student: store.Index<Text>,
@@ -98,9 +98,24 @@ fn pass_by(family_id: Str, needs: Needs, earlier: [Offer]) -> Obstacle? {
   }
 }
 
-// Saves an offer, and holds or releases its nights to match.
+pub fn add(edit db: State, id: Str, take offer: Offer) {
+  move_hold(edit db, id, offer, from: none)
+  db.offers.insert(id, offer)
+}
+
 pub fn save(edit db: State, id: Str, take offer: Offer) {
+  earlier = db.offers.get(id) else panic("an offer is never removed")
+  move_hold(edit db, id, offer, from: earlier.hold())
+  db.offers.put(id, offer)
+}
+
+// Holds or releases the family's room to match an offer that's about to be saved.
+fn move_hold(edit db: State, id: Str, offer: Offer, from: Hold?) {
   var family = db.families.get(offer.family_id) else panic("a family is never removed")
+  if family.room.holds.get(id) != from {
+    panic("the invariants keep a room in step with its offers")
+  }
+
   if offer.hold() is some(hold) {
     if not family.room.hold(id, hold) { panic("an offer is only made for free nights") }
   } else {
@@ -108,11 +123,21 @@ pub fn save(edit db: State, id: Str, take offer: Offer) {
   }
 
   db.families.put(offer.family_id, family)
-  db.offers.put(id, offer)
 }
 
 pub fn expire(edit db: State, edit _tx: Tx, id: Str) {
   if db.offers.get(id) is some(offer) and offer.status is :open {
     save(edit db, id, Offer { ..offer, status: :expired })
+  }
+}
+
+// The loops that edit offers keep this true, which is what the rules' proofs need to know of them.
+pub spec fn none_is_new_or_revived(before: State, after: State) -> Bool {
+  every id: Text {
+    if after.offers.row(id) is some(now) {
+      before.offers.row(id) is some(was)
+        and was.student_id == now.student_id
+        and (was.stands() or not now.stands())
+    }
   }
 }

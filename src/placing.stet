@@ -94,7 +94,7 @@ export mutation make_offer(
   expires_at = min(tx.now + 1h * hours, midnight_of(needs.stay.arrival))
   id = tx.new_id()
   db.rounds.insert(id, Round { stay: needs.stay, places })
-  offers.save(edit db, id, Offer {
+  offers.add(edit db, id, Offer {
     student_id,
     family_id,
     needs,
@@ -116,6 +116,8 @@ export mutation withdraw(staff: Staff, edit db: State, edit tx: Tx, id: Text) {
 export mutation ask_again(_: Staff, edit db: State, student_id: Text, family_id: Text) {
   made = db.offers.all_with_key(it => it.student, student_id).keys()
   for id in made {
+    invariant offers.none_is_new_or_revived(old db, db)
+
     if db.offers.get(id) is some(offer) and offer.family_id == family_id and not offer.stands() {
       db.offers.put(id, Offer { ..offer, may_repeat: true })
     }

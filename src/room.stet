@@ -87,6 +87,10 @@ pub fn Room.open(edit self, span: Stay) {
 
 // Any of the nights that are taken stay available.
 pub fn Room.close(edit self, span: Stay) {
+  claim every night: Night {
+    if not span.has(night) { @available.has(night) == (old @available).has(night) }
+  }
+
   @available = @available.filter(night => not span.has(night) or @is_taken(night))
 }
 
@@ -100,3 +104,12 @@ pub fn Room.hold(edit self, offer_id: Str, hold: Hold) -> Bool {
 }
 
 pub fn Room.release(edit self, offer_id: Str) { _ = @holds.swap_remove(offer_id) }
+
+pub proof fn losing_holds_keeps_the_wait(was: Room, now: Room, tonight: Night) {
+  require every night: Night {
+    if night < tonight { now.available.has(night) == was.available.has(night) }
+  }
+
+  require every offer_id, hold in now.holds { was.holds.get(offer_id) == hold }
+  claim now.waiting_nights(tonight).has_all(was.waiting_nights(tonight))
+}

@@ -4,6 +4,7 @@ import ../share/nights { Night, tonight_at }
 import ./dates
 import ./offers { Offer }
 import ./roles
+import ./room
 import ./state { Family, State }
 
 // Call this after any change to an account. A family takes turns for as long as its account is
@@ -24,14 +25,40 @@ pub fn follow_account(edit db: State, edit tx: Tx, id: Str) {
 
 // A family that can't sign in can't answer its offers, and shouldn't gather waiting nights.
 fn retire(edit db: State, id: Str, tonight: Night) {
+  claim every family_id: Text { keeps_wait(old db, db, family_id, tonight) }
+
   for offer_id in db.room_of(id).holds.keys() {
+    invariant offers.none_is_new_or_revived(old db, db)
+    invariant every family_id: Text { only_lost_holds(old db, db, family_id) }
+
     if db.offers.get(offer_id) is some(offer) and offer.status is :open {
       offers.save(edit db, offer_id, Offer { ..offer, status: :withdrawn })
     }
   }
 
-  var family = db.families.get(id) else return
-  family.is_active = false
-  family.room.close(dates.all_upcoming(tonight))
-  db.families.put(id, family)
+  _ = db.families.update(id, family => {
+    family.is_active = false
+    family.room.close(dates.all_upcoming(tonight))
+  })
+
+  prove every family_id: Text { keeps_wait(old db, db, family_id, tonight) } by {
+    room.losing_holds_keeps_the_wait((old db).room_of(family_id), db.room_of(family_id), tonight)
+  }
+}
+
+// ## For the proof that no change takes away a waiting night
+
+spec fn keeps_wait(before: State, after: State, family_id: Text, tonight: Night) -> Bool {
+  was = before.room_of(family_id).waiting_nights(tonight)
+  after.room_of(family_id).waiting_nights(tonight).has_all(was)
+}
+
+spec fn only_lost_holds(before: State, after: State, family_id: Text) -> Bool {
+  if after.families.row(family_id) is some(now) {
+    before.families.row(family_id) is some(was)
+      and identical(now.room.available, was.room.available)
+      and every offer_id, hold in now.room.holds { was.room.holds.get(offer_id) == hold }
+  } else {
+    before.families.row(family_id) is none
+  }
 }

@@ -88,46 +88,60 @@ pub State is saved_state.Stored {
     tonight = tonight_at(tx.now)
 
     own_name = is_office or names.all_changes(before.names, (id, _, _) => id == tx.user_id)
-    tx.guard_rule("only the office sets someone else's name", own_name)
+    kept_own_name = tx.keeps_rule("only the office sets someone else's name", own_name)
+    proved require kept_own_name
 
     roster = rules.roster_is_kept_by_office(before, after, is_office)
-    tx.guard_rule("only the office adds or retires a family", roster)
+    kept_roster = tx.keeps_rule("only the office adds or retires a family", roster)
+    proved require kept_roster
 
     own_diets = rules.diets_are_own(before, after, tx.user_id)
-    tx.guard_rule("only a family sets its diets", own_diets)
+    kept_own_diets = tx.keeps_rule("only a family sets its diets", own_diets)
+    proved require kept_own_diets
 
     own_contact = rules.contact_is_own(before, after, tx.user_id)
-    tx.guard_rule("only a family sets its contact details", own_contact)
+    kept_own_contact = tx.keeps_rule("only a family sets its contact details", own_contact)
+    proved require kept_own_contact
 
     own_nights = rules.new_nights_are_own(before, after, tx.user_id)
-    tx.guard_rule("only a family makes its room available", own_nights)
+    kept_own_nights = tx.keeps_rule("only a family makes its room available", own_nights)
+    proved require kept_own_nights
 
     past = rules.past_is_fixed(before, after, tonight)
-    tx.guard_rule("a night that has passed isn't opened or closed", past)
+    kept_past = tx.keeps_rule("a night that has passed isn't opened or closed", past)
+    proved require kept_past
 
     waits = rules.waits_are_kept(before, after, tonight)
-    tx.guard_rule("no change takes away a waiting night", waits)
+    kept_waits = tx.keeps_rule("no change takes away a waiting night", waits)
+    proved require kept_waits
 
     by_office = students.all_changes(before.students, (_, _, _) => is_office)
-    tx.guard_rule("only the office enters students", by_office)
+    kept_by_office = tx.keeps_rule("only the office enters students", by_office)
+    proved require kept_by_office
 
     starts = rules.offers_start_open(before, after, is_office)
-    tx.guard_rule("only the office makes an offer, and it starts out open", starts)
+    kept_starts = tx.keeps_rule("only the office makes an offer, and it starts out open", starts)
+    proved require kept_starts
 
     in_turn = rules.offers_go_in_turn(before, after, tonight)
     tx.guard_rule("an offer goes to the first suitable family in line", in_turn)
 
     reasons = rounds.all_old_rows(before.rounds, _ => false)
-    tx.guard_rule("the reasons for an offer are never rewritten", reasons)
+    kept_reasons = tx.keeps_rule("the reasons for an offer are never rewritten", reasons)
+    proved require kept_reasons
 
     terms = rules.terms_are_kept(before, after)
-    tx.guard_rule("an offer's terms don't change", terms)
+    kept_terms = tx.keeps_rule("an offer's terms don't change", terms)
+    proved require kept_terms
 
     steps = rules.steps_are_allowed(before, after, tx.user_id, is_office)
-    tx.guard_rule("only its family answers an offer, and one that's over stays over", steps)
+    kept_steps =
+      tx.keeps_rule("only its family answers an offer, and one that's over stays over", steps)
+    proved require kept_steps
 
     in_time = rules.accepted_in_time(before, after, tx.now)
-    tx.guard_rule("an expired offer isn't accepted", in_time)
+    kept_in_time = tx.keeps_rule("an expired offer isn't accepted", in_time)
+    proved require kept_in_time
 
     same_needs = rules.offers_match_students(before, after, private_rows.read_as(office))
     tx.guard_rule("an offer that stands has its student's dates and diets", same_needs)
@@ -136,10 +150,12 @@ pub State is saved_state.Stored {
   // These are true of all the rows, so a new release also tests the ones that it starts with.
   fn invariants(before: State, after: State, edit checks: saved_state.Checks) {
     one_each = rules.one_offer_each(before, after)
-    checks.guard_rule("a student has only one open or accepted offer", one_each)
+    kept_one_each = checks.keeps_rule("a student has only one open or accepted offer", one_each)
+    proved require kept_one_each
 
     held = rules.offers_are_held(before, after)
-    checks.guard_rule("an offer holds its nights for just as long as it stands", held)
+    kept_held = checks.keeps_rule("an offer holds its nights for just as long as it stands", held)
+    proved require kept_held
 
     offered = rules.holds_are_offered(before, after)
     checks.guard_rule("a room's holds only change with its offers", offered)

@@ -36,7 +36,7 @@ fn force_offer(edit db: State, id: Str, offer: Offer) {
   db.put_student(offer.student_id, Student { name: "Maya", notes: "", needs: offer.needs })
   places = offers.line_for(db, offer.student_id, offer.needs, 10)
   db.rounds.put(id, Round { stay: offer.needs.stay, places })
-  offers.save(edit db, id, offer)
+  offers.add(edit db, id, offer)
 }
 
 fn change_offer(edit db: State, id: Str, change: fn(edit Offer)) {
@@ -125,7 +125,7 @@ test "only the office makes an offer, and it starts out open" {
   rule = "only the office makes an offer, and it starts out open"
   tom = offer_of("tom", 12, 15)
   expect broken_by("office", db => force_offer(edit db, "tom", tom)) == ""
-  expect broken_by("ana", db => offers.save(edit db, "tom", tom)) == rule
+  expect broken_by("ana", db => offers.add(edit db, "tom", tom)) == rule
   expect broken_by("office", db => force_offer(edit db, "tom", Offer { ..tom, status: :accepted }))
     == rule
 }
