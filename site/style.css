@@ -13,7 +13,7 @@
 }
 
 .shell > header { border-bottom: 4px solid; border-image: var(--weave) 0 0 4 / 0 0 4px }
-.brand svg { color: var(--maize) }
+.brand svg { color: #f2c14e }
 .account-link { flex-wrap: nowrap; color: inherit; text-decoration: none }
 .fields { display: grid; gap: 1rem; align-items: start; grid-template-columns: repeat(auto-fit, minmax(9rem, 1fr)) }
 :is(.card, .sky, .row, .porch) > p { margin-block: 0 }
@@ -21,14 +21,15 @@
 .list small.notes { white-space: pre-line }
 .turns li { padding-block: .9rem }
 .turns .row { row-gap: .1rem; margin-bottom: .25rem }
+.people { align-items: start }
 .facts { column-gap: 1.5rem }
 .facts > span { display: inline-flex; align-items: center; gap: .4rem }
 .form-row { align-items: end }
-.spotlight { margin-block: .5rem; border-inline-start: 5px solid var(--primary) }
+.spotlight { margin-bottom: 1.25rem; border-inline-start: 5px solid var(--primary) }
 .spotlight h2 { font-size: 1.4rem }
 .short-form { max-width: 38rem }
 
-.porch { max-width: 27rem; padding-top: 12vh }
+.porch { max-width: 26rem; margin-inline: auto; padding: 8vh 1rem 2rem }
 .porch .brand {
   display: flex; align-items: center; gap: .6rem; padding-bottom: 1rem;
   background: var(--weave) bottom / 100% 6px no-repeat;
@@ -54,4 +55,3 @@
 .sign-in-again[open] { display: grid; gap: 1rem }
 .sign-in-again > .row { order: -1 }
 .sign-in-again::backdrop { background: var(--background) }
-fieldset[name=code] { display: contents }

@@ -32,9 +32,11 @@ test "an admin invites someone as staff, demotes them, and disables them"
 
     ann = signed_in("ann")
     expect ann.send(Server.people.list()).size == 2
-    office.click("Change to Family ann@example.com")
+    office.click("Edit ann@example.com")
+    office.click("Change to Family")
     expect ann.send(Server.people.list()) fails e and e.kind is :forbidden
-    office.click("Disable ann@example.com")
+    office.click("Edit ann@example.com")
+    office.click("Disable")
     office.click("Yes, go on")
     expect ann.send(Server.people.list()) fails e and e.kind is :signed_out
   })

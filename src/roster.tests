@@ -8,6 +8,7 @@ import ./people
 import ./placing
 import ./school { School, offer, open_school, waited }
 import ./students { enroll }
+import ./families
 
 with scenarios
 
@@ -21,7 +22,8 @@ test "a disabled family leaves the line and stops waiting, but keeps its guests 
     _ = offer(office, tom)
 
     tab = office.open_tab("/people")
-    tab.click("Disable ana@example.com")
+    tab.click("Edit ana@example.com")
+    tab.click("Disable")
     tab.click("Yes, go on")
     placement = office.send(Server.placing.of_student(tom))
     expect placement.line.map(it => it.name) == ["bea"]
@@ -41,5 +43,17 @@ test "a family that becomes a coordinator can't be offered students" {
     office.send(Server.people.set_role(ana_id, :coordinator))
     placement = office.send(Server.placing.of_student(enroll(office, "Tom", 10, 13)))
     expect placement.line.map(it => it.name) == ["bea"]
+  })
+}
+
+test "a family whose invitation is deleted leaves the line" with test_tabs {
+  play(() => {
+    office = signed_in("admin")
+    office.send(Server.people.invite("Cruz", "cruz@example.com", :family))
+    expect office.send(Server.families.list()).size == 1
+    tab = office.open_tab("/people")
+    tab.click("Edit cruz@example.com")
+    tab.click("Delete")
+    expect office.send(Server.families.list()).is_empty()
   })
 }

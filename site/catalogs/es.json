@@ -53,7 +53,7 @@
   "site/src/words.Say.tied_with_more_promised: Another family also had {count, plural, one {# waiting night} other {# waiting nights}}, and it had fewer nights offered or booked.": "Otra familia también tenía {count, plural, one {# noche} other {# noches}} de espera, y tenía menos noches ofrecidas o reservadas.",
   "site/src/words.Say.tied_but_joined_later: Another family also had {count, plural, one {# waiting night} other {# waiting nights}}, and it joined the school first.": "Otra familia también tenía {count, plural, one {# noche} other {# noches}} de espera, y se unió antes a la escuela.",
   "site/src/words.Say.also_unsuitable: You wouldn't have been suitable either. {reasons}": "Tampoco habrían sido compatibles. {reasons}",
-  "site/src/words.Say.offered_at: Offered on {time}. You were number {place} of {total}.": "Oferta del {time} · Estaban en el lugar {place} de {total}.",
+  "site/src/words.Say.offered_at: Offered on {time}. You were number {place} of {total}.": "Oferta del {time} · Lugar {place} de {total}",
   "site/src/words.Say.make_role: Change to {role}": "Cambiar a {role}",
   "site/src/words.Say.ask_retire: Take {name} out of the line?": "¿Sacar de la fila a {name}?",
   "site/src/words.Say.free_nights: {count} of the next {total} nights {count, plural, one {is} other {are}} free": "{count} de las próximas {total} noches {count, plural, one {está libre} other {están libres}}",

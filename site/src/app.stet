@@ -4,7 +4,7 @@ import messages { translate }
 import router
 import site
 import ../../src/account
-import ./layout { Porch, Shell }
+import ./layout { Layout, PorchFrame, Shell }
 import ./account_screen
 import ./calendar_screen
 import ./families_screens
@@ -30,15 +30,19 @@ view Start() at "/" in Shell {
 
 // This takes a screen's place if there's no such address, or if a query that the screen awaits is
 // refused.
-view ErrorPage(error: CallError) at else in Porch {
-  // If a session has just ended, the layout is already offering a sign-in.
-  if error.kind is :signed_out and not Server.session_ended {
-    <p class="muted">
-      {translate("Each student goes to the suitable family that has waited the most empty nights.")}
-    </p>
-    <SignInForm/>
-  } else {
-    <h1>{error.message}</h1>
-    <a href="/">{translate("Back to the start")}</a>
-  }
+view ErrorPage(error: CallError) at else in Layout {
+  <PorchFrame>
+    // If a session has just ended, the layout is already offering a sign-in.
+    if error.kind is :signed_out and not Server.session_ended {
+      <p class="muted">
+        {translate(
+          "Each student goes to the suitable family that has waited the most empty nights."
+        )}
+      </p>
+      <SignInForm/>
+    } else {
+      <h1>{error.message}</h1>
+      <a href="/">{translate("Back to the start")}</a>
+    }
+  </PorchFrame>
 }

@@ -26,12 +26,15 @@ pub view Layout(children: view()) {
 }
 
 // Goes around the screens that a visitor can see.
-pub view Porch(children: view()) in Layout {
-  <main class="flow narrow porch">
+pub view Porch(children: view()) in Layout { <main><PorchFrame>children()</PorchFrame></main> }
+
+// The error page draws this itself, since it may take the place of `Shell`.
+pub view PorchFrame(children: view()) {
+  <div class="stack porch">
     <Brand/>
     children()
     <LanguageLink/>
-  </main>
+  </div>
 }
 
 // Goes around the screens that need an account.

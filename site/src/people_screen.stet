@@ -1,7 +1,9 @@
 // The office's list of accounts. For anyone else the query is refused, and they get the error page.
 import avatar { Avatar }
+import icons { Icon }
 import messages { translate }
 import widgets/dialog
+import widgets/menus { MenuItem }
 import widgets/toasts
 import ../../src/account
 import ../../src/people { Person }
@@ -25,10 +27,12 @@ view PeopleScreen() at "/people" in Shell {
     title={translate("People")}
     detail={translate("Each person that you invite is mailed a link to choose a password.")}
   />
-  <InvitationForm is_admin={@is_admin}/>
-  <ul class="list people">
-    for person in @everyone { <PersonRow person={person} is_admin={@is_admin}/> }
-  </ul>
+  <div class="columns people">
+    <InvitationForm is_admin={@is_admin}/>
+    <ul class="list wide">
+      for person in @everyone { <PersonRow person={person} is_admin={@is_admin}/> }
+    </ul>
+  </div>
 }
 
 view InvitationForm(is_admin: Bool) {
@@ -40,7 +44,7 @@ view InvitationForm(is_admin: Bool) {
       toasts.show(translate("The invitation is on its way."), kind: :success)
     }
   >
-    <div class="fields">
+    <div class="stack">
       <Field label={translate("Their name")} name="name" required autocomplete="off"/>
       <Field
         label={translate("Their email")}
@@ -78,46 +82,37 @@ view PersonRow(person: Person, is_admin: Bool) {
       </span>
       <small>"{role_name(person.role)} · {person.email}"</small>
     </div>
-    if person.may_change { <PersonButtons person={person} is_admin={is_admin}/> }
+    if person.may_change { <PersonMenu person={person} is_admin={is_admin}/> }
   </li>
 }
 
-view PersonButtons(person: Person, is_admin: Bool) {
-  <span class="row">
+view PersonMenu(person: Person, is_admin: Bool) {
+  action set_role(role: Role) {
+    skip if running
+
+    if await may_leave_line(person) { await Server.people.set_role(person.id, role) }
+  }
+
+  action set_disabled(is_disabled: Bool) {
+    skip if running
+
+    if await may_leave_line(person) { await Server.people.set_disabled(person.id, is_disabled) }
+  }
+
+  <menus.Menu class="icon ghost" aria-label="{translate("Edit")} {person.email}">
+    view label() { <Icon name={icons.ellipsis}/> }
     for role in Role.all.filter(it => is_admin and it != person.role) key role {
-      <PersonButton
-        label={say(:make_role(role_name(role)))}
-        person={person}
-        on.click={if await may_leave_line(person) { await Server.people.set_role(person.id, role) }}
-      />
+      <MenuItem on.click={set_role(role)}>{say(:make_role(role_name(role)))}</MenuItem>
     }
     if person.is_disabled {
-      <PersonButton
-        label={translate("Enable")}
-        person={person}
-        on.click={await Server.people.set_disabled(person.id, false)}
-      />
+      <MenuItem on.click={set_disabled(false)}>{translate("Enable")}</MenuItem>
     } else {
-      <PersonButton
-        label={translate("Disable")}
-        person={person}
-        on.click={
-          if await may_leave_line(person) { await Server.people.set_disabled(person.id, true) }
-        }
-      />
+      <MenuItem on.click={set_disabled(true)}>{translate("Disable")}</MenuItem>
     }
     if person.is_invited {
-      <PersonButton
-        label={translate("Delete")}
-        person={person}
-        on.click={await Server.people.withdraw(person.id)}
-      />
+      <MenuItem on.click={Server.people.withdraw(person.id)}>{translate("Delete")}</MenuItem>
     }
-  </span>
-}
-
-view PersonButton(label: Str, person: Person, ...button) {
-  <button class="small ghost" aria-label="{label} {person.email}" ...>{label}</button>
+  </menus.Menu>
 }
 
 // Asks first if a change would take a family out of the line.
