@@ -30,6 +30,7 @@
 .short-form { max-width: 38rem }
 
 .porch { max-width: 26rem; margin-inline: auto; padding: 8vh 1rem 2rem }
+.shell .porch > :is(.brand, .button) { display: none }
 .porch .brand {
   display: flex; align-items: center; gap: .6rem; padding-bottom: 1rem;
   background: var(--weave) bottom / 100% 6px no-repeat;

@@ -21,3 +21,15 @@ test "a mailed link replaces a forgotten password, and works once" with scenario
     expect anonymous().send(Server.reset.set_password(code, "a-third-password")) fails _
   })
 }
+
+test "a link still works after its reader has switched to Spanish" with scenarios, test_tabs {
+  play(() => {
+    (_, since) = (joined("ann"), checkpoint())
+    anonymous().send(Server.reset.send_link("ann@example.com"))
+    tab = open_tab("/reset#{mailed_code("ann", since)}")
+    tab.click("Español")
+    tab.type("Contraseña", "another-password")
+    tab.click("Guardar contraseña")
+    expect tab.is_visible("Se guardó su contraseña.")
+  })
+}
