@@ -1,0 +1,83 @@
+#!/usr/bin/env python3
+"""Fills a year at a large school, through the built server. Equal families get equal shares."""
+import collections, datetime, json, os, re, subprocess, tempfile, time, urllib.request, uuid
+
+FAMILIES, WEEKS = 20, 50
+URL, PASSWORD = os.environ["URL"].rstrip("/"), "a-long-test-password"
+TOMORROW = datetime.datetime.now(datetime.timezone.utc).date() + datetime.timedelta(1)
+
+
+def day(offset):
+    return str(TOMORROW + datetime.timedelta(offset))
+
+
+def new_client():
+    opener = urllib.request.build_opener(
+        urllib.request.ProxyHandler({}), urllib.request.HTTPCookieProcessor())
+
+    def call(export, **arguments):
+        headers = {"content-type": "application/json", "origin": URL,
+                   "idempotency-key": str(uuid.uuid4())}
+        body = json.dumps(arguments).encode()
+        request = urllib.request.Request(f"{URL}/_calls/{export}", body, headers)
+        return json.load(opener.open(request, timeout=30))
+
+    return call
+
+
+def signed_in(name):
+    client = new_client()
+    client("account/sign_in", email=f"{name}@example.com", password=PASSWORD)
+    return client
+
+
+def logged(log, pattern, count):
+    """Waits until the log has that many matches, and returns the last."""
+    for _ in range(600):
+        with open(log) as file:
+            found = re.findall(pattern, file.read())
+        if len(found) >= count:
+            return found[-1]
+        time.sleep(0.05)
+    raise TimeoutError(pattern)
+
+
+def add_families(office, log):
+    for number in range(1, FAMILIES + 1):
+        name = f"family{number}"
+        office("people/invite", name=name, email=f"{name}@example.com", role="family")
+        code = logged(log, r"/reset#([\w.-]+)", number)
+        new_client()("reset/set_password", code=code, password=PASSWORD)
+        signed_in(name)("calendar/set_nights", first=day(0), last=day(364), to="available")
+
+
+def offer_students(office):
+    shares = collections.Counter()
+    for week in range(WEEKS):
+        details = {"name": "ñ" * 100, "notes": "ñ" * 500, "diets": [],
+                   "arrival": day(7 * week), "departure": day(7 * week + 7)}
+        for _ in range(FAMILIES // 2):
+            student = office("students/add", details=details)
+            proposal = office("placing/of_student", id=student)["step"]["propose"]
+            office("placing/make_offer", seen=proposal, hours=72)
+            shares[proposal["family_id"]] += 1
+    return shares
+
+
+with tempfile.TemporaryDirectory() as folder, open(f"{folder}/log", "w") as output:
+    settings = {"ADMIN_EMAIL": "admin@example.com", "ADMIN_PASSWORD": PASSWORD, "SMTP": "log"}
+    server = subprocess.Popen([os.environ["PROGRAM"]], cwd=folder, env=os.environ | settings,
+                              stdout=output, stderr=output)
+    try:
+        logged(output.name, "listening", 1)
+        office = signed_in("admin")
+        add_families(office, output.name)
+        shares = offer_students(office)
+        assert list(shares.values()) == [WEEKS // 2] * FAMILIES, shares
+        started = time.monotonic()
+        assert len(office("families/list")) == FAMILIES
+        assert len(office("students/list", have_left=False)) == sum(shares.values())
+        print(f"The office's two lists took {time.monotonic() - started:.3f} s.")
+    finally:
+        server.terminate()
+        server.wait()
