@@ -46,6 +46,8 @@ Offers:
 - An open offer holds its nights, so they count as taken.
 - A tie goes to the family with fewer nights already offered or booked, and then to the one that
   joined first.
+- No diet implies another, so a family ticks both vegan and vegetarian if it cooks both. Unticking
+  one doesn't undo an offer that it already has.
 - Dates can be entered up to a year ahead.
 - A family has up to 72 hours to answer, as the coordinator chooses, but never past the midnight
   of the student's first night.
