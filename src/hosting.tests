@@ -109,6 +109,18 @@ test "an acceptance is saved once, even if the server crashes or its disk fails"
   })
 }
 
+test "a family can't accept without having seen a note that was added since" {
+  play(() => {
+    School { office, ana, .. } = open_school()
+    maya = enroll(office, "Maya", 10, 13)
+    _ = offer(office, maya)
+    accepting = Server.hosting.accept(on_screen(ana))
+    change_student(office, maya, it => it.notes = "She's bringing her dog.")
+    expect ana.send(accepting) fails e and e.code == "changed_elsewhere"
+    accept_offer(ana)
+  })
+}
+
 // ## Through the page
 
 test "a family sees its wait and its place, and nobody's name" with test_tabs {
@@ -157,5 +169,16 @@ test "a family whose answer arrives too late is told so" with test_tabs {
     tab.set_network(:ok)
     expect becomes_true(10s, () => tab.is_visible("This offer has expired."))
     expect days_that_are(ana, :guest).is_empty()
+  })
+}
+
+test "a family whose guest arrives today, and fills its calendar, is asked for more dates"
+    with test_tabs {
+  play(() => {
+    School { office, ana, .. } = open_school()
+    _ = offer(office, enroll(office, "Maya", 6, 32))
+    accept_offer(ana)
+    tab = ana.open_tab("/")
+    expect tab.is_visible("Staying") and tab.is_visible("Add dates")
   })
 }

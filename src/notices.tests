@@ -6,7 +6,7 @@ import ./students { enroll }
 
 with scenarios
 
-fn mail_to(name: Str, since: Checkpoint) -> List<Text> {
+pub fn mail_to(name: Str, since: Checkpoint) -> List<Text> {
   since.outgoing_calls("MAIL {name}@example.com").map(sent => copy sent.body)
 }
 

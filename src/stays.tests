@@ -1,10 +1,12 @@
 import test_tabs { css }
-import server/scenarios { move_clock }
+import server/scenarios { checkpoint, move_clock, wait }
 import ./calendar { days_that_are, march }
 import ./hosting { accept_offer }
 import ./main { play }
+import ./notices { mail_to }
 import ./school { School, offer, open_school, waited }
 import ./students { enroll }
+import ./history
 
 with scenarios
 
@@ -56,5 +58,25 @@ test "a student who moves out frees the room, and is listed again for the nights
     expect everyone.office.send(Server.stays.cancel(Seen.of(booking))) fails e
       and e.message == "This stay is over, so it can't be changed."
     expect not tab.is_visible("Leaving early")
+  })
+}
+
+test "a family is mailed each change of plan, and its history keeps the dates that were offered" {
+  play(() => {
+    everyone = open_school()
+    (booking, _) = book_maya(everyone)
+    wait(5s)
+    since = checkpoint()
+    everyone.office.send(Server.stays.shorten(Seen.of(booking), march(9), false))
+    wait(5s)
+    expect everyone.office.send(Server.stays.cancel(Seen.of(booking))) fails e
+      and e.code == "changed_elsewhere"
+    var shorter = copy booking
+    shorter.stay.departure = march(9).day_number()
+    everyone.office.send(Server.stays.cancel(Seen.of(shorter)))
+    wait(5s)
+    expect mail_to("ana", since).map(text => Text(text.lines()[0]))
+      == ["Estadía acortada / Stay shortened", "Estadía cancelada / Stay canceled"]
+    expect everyone.ana.send(Server.history.mine(none)).turns[0].stay == booking.stay
   })
 }

@@ -68,9 +68,13 @@ view Brand() {
 // This keeps what follows the #, which is where an invitation has its code.
 pub view LanguageLink() {
   if locale.language().starts_with("es") {
-    <a class="button ghost" href="?lang=en#{router.fragment()}" lang="en"><Icon name={icons.languages}/>"English"</a>
+    <a class="button ghost" href="?lang=en#{router.fragment()}" lang="en">
+      <Icon name={icons.languages}/>"English"
+    </a>
   } else {
-    <a class="button ghost" href="?lang=es#{router.fragment()}" lang="es"><Icon name={icons.languages}/>"Español"</a>
+    <a class="button ghost" href="?lang=es#{router.fragment()}" lang="es">
+      <Icon name={icons.languages}/>"Español"
+    </a>
   }
 }
 
