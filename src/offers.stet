@@ -35,7 +35,12 @@ pub OfferIndexes is store.Indexes<Text, Offer> {
   }
 }
 
-pub fn Offer.stands(self) -> Bool { @status is :open | :accepted }
+pub fn Offer.stands(self) -> Bool {
+  // The rules and the code share this and `hold`, so only their claims would notice a mistake.
+  claim result == (@status is not :declined | :expired | :withdrawn | :canceled)
+
+  @status is :open | :accepted
+}
 
 // The job that marks an offer as expired may be late, so people are shown this and held to it.
 pub fn Offer.status_at(self, now: Moment) -> Status {
@@ -43,6 +48,9 @@ pub fn Offer.status_at(self, now: Moment) -> Status {
 }
 
 pub fn Offer.hold(self) -> Hold? {
+  claim (result?.stay == @needs.stay) == (@status is :open | :accepted)
+  claim (result?.is_accepted == true) == (@status is :accepted)
+
   if @stands() {
     Hold { stay: @needs.stay, is_accepted: @status is :accepted }
   } else {
