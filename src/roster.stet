@@ -25,8 +25,6 @@ pub fn follow_account(edit db: State, edit tx: Tx, id: Str) {
 
 // A family that can't sign in can't answer its offers, and shouldn't gather waiting nights.
 fn retire(edit db: State, id: Str, tonight: Night) {
-  claim every family_id: Text { keeps_wait(old db, db, family_id, tonight) }
-
   for offer_id in db.room_of(id).holds.keys() {
     invariant offers.none_is_new_or_revived(old db, db)
     invariant every family_id: Text { only_lost_holds(old db, db, family_id) }
@@ -41,6 +39,8 @@ fn retire(edit db: State, id: Str, tonight: Night) {
     family.room.close(dates.all_upcoming(tonight))
   })
 
+  // This is a step and not a claim, which would hide the rest of this function from the rules'
+  // proofs.
   prove every family_id: Text { keeps_wait(old db, db, family_id, tonight) } by {
     room.losing_holds_keeps_the_wait((old db).room_of(family_id), db.room_of(family_id), tonight)
   }
