@@ -1,7 +1,9 @@
 import tasks
 import test_tabs { css }
-import server/scenarios { kill, move_clock, start, wait }
+import server/scenarios { TestClient, kill, move_clock, start, wait }
 import ./calendar { days_that_are, march, mark }
+import ./home { set_diets }
+import ./hosting
 import ./main { play }
 import ./people { invited }
 import ./school { School, offer, open_school, proposal, waited }
@@ -97,6 +99,68 @@ test "an offer expires while the server is down, and the family can be asked aga
     expect days_that_are(ana, :offered).is_empty() and waited(ana) == [1, 2, 3, 4, 5, 6]
     office.send(Server.placing.ask_again(maya, ana_id))
     expect proposal(office, maya)?.family_id == ana_id
+  })
+}
+
+// The family that's next declines the student, or lets their offer expire.
+fn let_go(office: TestClient, family: TestClient, student_id: Str, how: Obstacle) {
+  id = offer(office, student_id)
+  if how is :declined {
+    family.send(Server.hosting.decline(id))
+  } else {
+    move_clock(24h)
+    wait(3s)
+  }
+}
+
+// Why each family would be skipped, from the front of the line.
+fn obstacles_for(office: TestClient, student_id: Str) -> List<List<Obstacle>> {
+  office.send(Server.placing.of_student(student_id)).line.map(place => place.obstacles)
+}
+
+test "a family that's asked again, and lets the student go again, is skipped for its last answer" {
+  (first, second) = (each(Obstacle.declined, :missed), each(Obstacle.declined, :missed))
+  play(() => {
+    School { office, ana, ana_id, bea_id, .. } = open_school()
+    maya = enroll(office, "Maya", 10, 13)
+    let_go(office, ana, maya, first)
+    office.send(Server.placing.ask_again(maya, ana_id))
+    let_go(office, ana, maya, second)
+    expect obstacles_for(office, maya) == [[second], []]
+    expect proposal(office, maya)?.family_id == bea_id
+  })
+}
+
+test "a family that let a student go is back in line if their diets change, but not their name" {
+  how = each(Obstacle.declined, :missed)
+  play(() => {
+    School { office, ana, ana_id, bea_id, .. } = open_school()
+    set_diets(ana, [:vegan])
+    maya = enroll(office, "Maya", 10, 13)
+    let_go(office, ana, maya, how)
+    change_student(office, maya, it => it.name = "Maia")
+    expect proposal(office, maya)?.family_id == bea_id
+    change_student(office, maya, it => it.diets = [:vegan])
+    expect proposal(office, maya)?.family_id == ana_id
+
+    // Changed back, it's the very offer that Ana let go.
+    change_student(office, maya, it => it.diets = [])
+    expect proposal(office, maya)?.family_id == bea_id
+  })
+}
+
+test "asking again puts back only the family that was named, and only for that student" {
+  play(() => {
+    School { office, ana, bea, bea_id, .. } = open_school()
+    (maya, tom) = (enroll(office, "Maya", 10, 13), enroll(office, "Tom", 10, 13))
+    for student in [copy maya, copy tom] {
+      let_go(office, ana, student, :declined)
+      let_go(office, bea, student, :declined)
+    }
+
+    office.send(Server.placing.ask_again(maya, bea_id))
+    expect obstacles_for(office, maya) == [[:declined], []]
+    expect obstacles_for(office, tom) == [[:declined], [:declined]]
   })
 }
 

@@ -61,6 +61,40 @@ test "a student who moves out frees the room, and is listed again for the nights
   })
 }
 
+test "a stay can be canceled or shortened until midnight on the day that the student leaves" {
+  (is_canceling, is_in_time) = (each(true, false), each(true, false))
+  play(() => {
+    everyone = open_school()
+    seen = Seen.of(book_maya(everyone).0)
+    move_clock(24h * 8 + if is_in_time { 20h + 55m } else { 21h })  // from 3 in the morning
+    changing = if is_canceling {
+      Server.stays.cancel(seen)
+    } else {
+      Server.stays.shorten(seen, march(12), false)
+    }
+
+    if is_in_time {
+      everyone.office.send(changing)
+      expect days_that_are(everyone.ana, :guest).size == if is_canceling { 0 } else { 5 }
+    } else {
+      expect everyone.office.send(changing) fails e
+        and e.message == "This stay is over, so it can't be changed."
+      expect days_that_are(everyone.ana, :guest).size == 7
+    }
+  })
+}
+
+test "a student can't move to another family on the day that they were due to leave" {
+  play(() => {
+    everyone = open_school()
+    seen = Seen.of(book_maya(everyone).0)
+    move_clock(24h * 8)
+    expect everyone.office.send(Server.stays.shorten(seen, march(12), true)) fails e
+      and e.message == "They have no nights left for another family."
+    expect days_that_are(everyone.ana, :guest).size == 7
+  })
+}
+
 test "a family is mailed each change of plan, and its history keeps the dates that were offered" {
   play(() => {
     everyone = open_school()
