@@ -59,6 +59,7 @@ Offers:
 - A stay can't be made longer. The extra nights are entered as a new student, and go by turns.
 - A student can be removed unless they have an open or accepted offer. Families keep their history.
 - A family that's disabled, or given an office role, leaves the line. Its open offers are withdrawn
-  and its free nights are closed. It keeps its accepted guests and the nights that it has waited.
+  and its free nights are closed, as are any to come that a canceled or shortened stay frees later.
+  It keeps its accepted guests and the nights that it has waited.
 - A family is mailed when it gets an offer, and when the office withdraws, shortens or cancels
   one. The coordinator who made an offer is mailed when it's accepted, declined or expires.

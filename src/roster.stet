@@ -46,6 +46,14 @@ fn retire(edit db: State, id: Str, tonight: Night) {
   }
 }
 
+// Call this after freeing some of a family's nights. If it has left the line, they're closed like
+// the rest, or it would gather waiting nights while nobody could be offered to it.
+pub fn close_freed_nights(edit db: State, id: Str, tonight: Night) {
+  _ = db.families.update(id, family => {
+    if not family.is_active { family.room.close(dates.all_upcoming(tonight)) }
+  })
+}
+
 // ## For the proof that no change takes away a waiting night
 
 spec fn keeps_wait(before: State, after: State, family_id: Text, tonight: Night) -> Bool {

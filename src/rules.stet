@@ -2,9 +2,10 @@
 // change with the State after it. A row's `was` is none if it's new, and its `now` if it's gone.
 import server/private_rows { Reader }
 import ../share/nights { Night }
+import ./dates
 import ./line { Round }
 import ./offers { Offer, Status }
-import ./state { State }
+import ./state { Family, State }
 
 // ## Families
 
@@ -42,6 +43,14 @@ pub fn past_is_fixed(before: State, after: State, tonight: Night) -> Bool {
 pub fn waits_are_kept(before: State, after: State, tonight: Night) -> Bool {
   after.families.all_changes(before.families, (id, _, _) => {
     after.room_of(id).waiting_nights(tonight).has_all(before.room_of(id).waiting_nights(tonight))
+  })
+}
+
+pub fn retired_rooms_are_closed(before: State, after: State, tonight: Night) -> Bool {
+  after.families.all_changes(before.families, (_, _, now) => {
+    Family { is_active, room, .. } = now else return true
+    upcoming = dates.all_upcoming(tonight)
+    is_active or room.available.all(night => not upcoming.has(night) or room.has_guest(night))
   })
 }
 

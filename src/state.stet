@@ -115,6 +115,9 @@ pub State is saved_state.Stored {
     kept_waits = tx.keeps_rule("no change takes away a waiting night", waits)
     proved require kept_waits
 
+    closed = rules.retired_rooms_are_closed(before, after, tonight)
+    tx.guard_rule("a family that has left the line has no free nights to come", closed)
+
     by_office = students.all_changes(before.students, (_, _, _) => is_office)
     kept_by_office = tx.keeps_rule("only the office enters students", by_office)
     proved require kept_by_office

@@ -111,6 +111,12 @@ test "no change takes away a waiting night" {
     == "no change takes away a waiting night"
 }
 
+test "a family that has left the line has no free nights to come" {
+  expect broken_by("office", db => _ = db.families.update("bea", it => it.is_active = false)) == ""
+  expect broken_by("office", db => _ = db.families.update("ana", it => it.is_active = false))
+    == "a family that has left the line has no free nights to come"
+}
+
 fn student_for(arrival: Int, departure: Int) -> Student {
   Student { name: "Maya", notes: "", needs: Needs { stay: span(arrival, departure), diets: [] } }
 }

@@ -5,6 +5,7 @@ import server/backend { Staff, Tx }
 import ../share/nights { Night, Stay, tonight_at }
 import ./access
 import ./offers { Offer }
+import ./roster
 import ./state { State }
 
 pub data Booking { offer_id: Text, stay: Stay }
@@ -12,8 +13,10 @@ pub data Booking { offer_id: Text, stay: Stay }
 // For a student who isn't coming, or never came. The family's wait is as if they'd never been
 // booked.
 export mutation cancel(staff: Staff, edit db: State, edit tx: Tx, seen: Seen<Booking>) {
-  offer = unfinished(db, staff, seen, tonight_at(tx.now))
+  tonight = tonight_at(tx.now)
+  offer = unfinished(db, staff, seen, tonight)
   offers.save(edit db, seen.value.offer_id, Offer { ..offer, status: :canceled })
+  roster.close_freed_nights(edit db, offer.family_id, tonight)
 }
 
 // If the student `is_moving` to another family, they're listed again for the nights that are left.
@@ -40,6 +43,7 @@ export mutation shorten(
   student.needs = offer.needs
   db.put_student(offer.student_id, student)
   offers.save(edit db, seen.value.offer_id, offer)
+  roster.close_freed_nights(edit db, offer.family_id, tonight)
 
   if is_moving {
     if tonight >= planned.departure {

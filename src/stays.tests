@@ -1,9 +1,11 @@
 import test_tabs { css }
 import server/scenarios { checkpoint, move_clock, wait }
+import ./account { signed_in }
 import ./calendar { days_that_are, march }
 import ./hosting { accept_offer }
 import ./main { play }
 import ./notices { mail_to }
+import ./people
 import ./school { School, offer, open_school, waited }
 import ./students { enroll }
 import ./history
@@ -92,6 +94,27 @@ test "a student can't move to another family on the day that they were due to le
     expect everyone.office.send(Server.stays.shorten(seen, march(12), true)) fails e
       and e.message == "They have no nights left for another family."
     expect days_that_are(everyone.ana, :guest).size == 7
+  })
+}
+
+test "a disabled family doesn't wait through the nights that a change of plan frees" {
+  is_canceling = each(true, false)
+  play(() => {
+    everyone = open_school()
+    (office, seen) = (everyone.office, Seen.of(book_maya(everyone).0))
+    office.send(Server.people.set_disabled(everyone.ana_id, true))
+    office.send(
+      if is_canceling {
+        Server.stays.cancel(seen)
+      } else {
+        Server.stays.shorten(seen, march(9), true)
+      }
+    )
+
+    move_clock(24h * 10)
+    office.send(Server.people.set_disabled(everyone.ana_id, false))
+    kept: List<Int> = if is_canceling { [1, 2, 3, 4, 5] } else { [] }
+    expect waited(signed_in("ana")) == kept
   })
 }
 
