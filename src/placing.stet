@@ -114,9 +114,22 @@ export mutation withdraw(staff: Staff, edit db: State, edit tx: Tx, id: Text) {
 
 // Puts a family that declined or missed this student back in line for them, at its usual place.
 export mutation ask_again(_: Staff, edit db: State, student_id: Text, family_id: Text) {
+  claim every id: Text {
+    if (old db).offers.row(id) is some(was) {
+      is_named = was.student_id == student_id and was.family_id == family_id
+      db.offers.row(id)?.may_repeat == (was.may_repeat or (is_named and not was.stands()))
+    }
+  }
+
   made = db.offers.all_with_key(it => it.student, student_id).keys()
-  for id in made {
+  for done, id in made {
     invariant offers.none_is_new_or_revived(old db, db)
+    invariant every other: Text {
+      if (old db).offers.row(other) is some(was) {
+        is_put_back = made[..done].has(other) and was.family_id == family_id and not was.stands()
+        db.offers.row(other) == Offer { ..was, may_repeat: was.may_repeat or is_put_back }
+      }
+    }
 
     if db.offers.get(id) is some(offer) and offer.family_id == family_id and not offer.stands() {
       db.offers.put(id, Offer { ..offer, may_repeat: true })

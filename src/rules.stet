@@ -101,6 +101,20 @@ pub fn accepted_in_time(before: State, after: State, time: Moment) -> Bool {
   })
 }
 
+pub fn stays_are_undone_in_time(
+  before: State,
+  after: State,
+  is_office: Bool,
+  tonight: Night,
+) -> Bool {
+  after.offers.all_changes(before.offers, (_, was, now) => {
+    (some(earlier), some(later)) = (was, now) else return true
+    is_undone = earlier.status is :accepted
+      and (later.status is not :accepted or later.needs.stay != earlier.needs.stay)
+    not is_undone or (is_office and tonight <= earlier.needs.stay.departure)
+  })
+}
+
 pub fn offers_match_students(before: State, after: State, reader: Reader) -> Bool {
   after.offers.all_changes(before.offers, (_, _, now) => {
     offer = now else return true

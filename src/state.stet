@@ -146,6 +146,10 @@ pub State is saved_state.Stored {
     kept_in_time = tx.keeps_rule("an expired offer isn't accepted", in_time)
     proved require kept_in_time
 
+    undone = rules.stays_are_undone_in_time(before, after, is_office, tonight)
+    kept_undone = tx.keeps_rule("only the office undoes a stay, up to the day of leaving", undone)
+    proved require kept_undone
+
     same_needs = rules.offers_match_students(before, after, private_rows.read_as(office))
     tx.guard_rule("an offer that stands has its student's dates and diets", same_needs)
   }

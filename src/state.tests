@@ -181,6 +181,23 @@ test "an expired offer isn't accepted" {
   ) == "an expired offer isn't accepted"
 }
 
+test "only the office undoes a stay, up to the day of leaving" {
+  rule = "only the office undoes a stay, up to the day of leaving"
+  var booked = sample_state()
+  change_offer(edit booked, "maya", it => it.status = :accepted)
+  var canceled = copy booked, shortened = copy booked
+  change_offer(edit canceled, "maya", it => it.status = :canceled)
+  change_offer(edit shortened, "maya", it => it.needs.stay = span(20, 24))
+  expect first_broken("ana", change_time, booked, shortened) == rule
+
+  shortened.put_student("maya", student_for(20, 24))
+  day_of_leaving = change_time + 24h * 15
+  for undone in [canceled, shortened] {
+    expect first_broken("office", day_of_leaving, booked, undone) == ""
+    expect first_broken("office", day_of_leaving + 24h, booked, undone) == rule
+  }
+}
+
 test "an offer that stands has its student's dates and diets" {
   rule = "an offer that stands has its student's dates and diets"
   expect broken_by("office", db => db.put_student("maya", student_for(20, 26))) == rule

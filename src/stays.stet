@@ -58,11 +58,16 @@ export mutation shorten(
 fn unfinished(db: State, staff: Staff, seen: Seen<Booking>, tonight: Night) -> Offer {
   offer_id = seen.value.offer_id
   offer = access.offer(db, staff, offer_id)
+  check_changeable(offer, tonight)
+  seen.check_unchanged(Booking { offer_id, stay: offer.needs.stay })
+  offer
+}
+
+fn check_changeable(offer: Offer, tonight: Night) {
+  claim succeeds == (offer.status is :accepted and tonight <= offer.needs.stay.departure)
+
   if offer.status is not :accepted { fail calls.invalid("This stay isn't booked.") }
   if offer.needs.stay.is_over(tonight) {
     fail calls.invalid("This stay is over, so it can't be changed.")
   }
-
-  seen.check_unchanged(Booking { offer_id, stay: offer.needs.stay })
-  offer
 }
