@@ -2,6 +2,7 @@
 // first of them that's suitable.
 import ../share/diets { Diet }
 import ../share/nights { Night, Stay }
+import ./fairness
 import ./state { Family, Needs }
 
 // Why a family doesn't suit a student. The last two are about an earlier offer of that student.
@@ -56,7 +57,7 @@ fn obstacles(candidate: Candidate, needs: Needs) -> List<Obstacle> {
 
 // ## What's proved
 
-spec fn is_suitable(candidate: Candidate, needs: Needs) -> Bool {
+pub spec fn is_suitable(candidate: Candidate, needs: Needs) -> Bool {
   room = candidate.family.room
   candidate.pass is none
     and every diet in needs.diets { candidate.family.diets.has(diet) }
@@ -72,12 +73,16 @@ spec fn wait_of(candidate: Candidate, tonight: Night) -> Int {
 pub proof fn the_choice_is_fair(candidates: [Candidate], needs: Needs, tonight: Night) {
   spec choice = chosen(line_up(candidates, needs, tonight))
 
-  // The family that's chosen is suitable, and its wait is its own.
+  // The family that's chosen is suitable, its wait is its own, and no suitable one goes before it.
   claim if choice is some(place) {
     any candidate in candidates {
       candidate.id == place.family_id
         and is_suitable(candidate, needs)
         and wait_of(candidate, tonight) == place.standing.waiting_nights
+        and every other in candidates {
+          not (is_suitable(other, needs)
+            and fairness.goes_before(other.family, candidate.family, tonight))
+        }
     }
   }
 

@@ -3,6 +3,7 @@ import calls
 import server/backend { Tx }
 import server/store
 import ../share/nights { Night, midnight_of }
+import ./fairness
 import ./line { Candidate, Obstacle, Place }
 import ./room { Hold }
 import ./state { Needs, State }
@@ -90,14 +91,36 @@ pub fn standing_offer(db: State, student_id: Str) -> Offer? {
 
 // Every active family's place in line for this student.
 pub fn line_for(db: State, student_id: Str, needs: Needs, tonight: Night) -> List<Place> {
+  claim if line.chosen(result) is some(place) {
+    fairness.is_in_turn(db, place.family_id, student_id, needs, tonight)
+  } else {
+    fairness.nobody_suits(db, student_id, needs)
+  }
+
   earlier = db.offers.all_with_key(it => it.student, student_id).values()
   candidates = db.active_families()
     .map(((id, family)) => Candidate { id, family, pass: pass_by(id, needs, earlier) })
+
+  // The choice among any candidates is fair, and these are exactly the active families.
+  proof line.the_choice_is_fair(candidates, needs, tonight)
+  prove every it in candidates {
+    line.is_suitable(it, needs) == fairness.suits(it.id, it.family, needs, earlier)
+  }
+
+  prove every it in candidates { db.families.row(it.id) is some(family) and identical(family, it.family) }
+  prove every (id, family) in db.families.entries() {
+    if family.is_active {
+      any it in candidates { it.id == id and identical(it.family, family) }
+    }
+  }
+
   line.line_up(candidates, needs, tonight)
 }
 
 // A family that let a student go is asked again if their dates or diets have changed.
 fn pass_by(family_id: Str, needs: Needs, earlier: [Offer]) -> Obstacle? {
+  claim (result is not none) == fairness.has_let_go(family_id, needs, earlier)
+
   last = try earlier.last_where(offer => offer.family_id == family_id and offer.needs == needs)
   match last.status {
     :declined if not last.may_repeat => :declined

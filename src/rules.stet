@@ -3,6 +3,7 @@
 import server/private_rows { Reader }
 import ../share/nights { Night }
 import ./dates
+import ./fairness
 import ./line { Round }
 import ./offers { Offer, Status }
 import ./state { Family, State }
@@ -63,6 +64,13 @@ pub fn offers_start_open(before: State, after: State, is_office: Bool) -> Bool {
 }
 
 pub fn offers_go_in_turn(before: State, after: State, tonight: Night) -> Bool {
+  after.offers.all_changes(before.offers, (_, was, now) => {
+    (none, some(offer)) = (was, now) else return true
+    fairness.is_in_turn(before, offer.family_id, offer.student_id, offer.needs, tonight)
+  })
+}
+
+pub fn lines_are_saved(before: State, after: State, tonight: Night) -> Bool {
   after.offers.all_changes(before.offers, (id, was, now) => {
     (none, some(offer)) = (was, now) else return true
     places = offers.line_for(before, offer.student_id, offer.needs, tonight)

@@ -127,7 +127,12 @@ pub State is saved_state.Stored {
     proved require kept_starts
 
     in_turn = rules.offers_go_in_turn(before, after, tonight)
-    tx.guard_rule("an offer goes to the first suitable family in line", in_turn)
+    kept_in_turn = tx.keeps_rule("an offer goes to the first suitable family in line", in_turn)
+    proved require kept_in_turn
+
+    lines = rules.lines_are_saved(before, after, tonight)
+    kept_lines = tx.keeps_rule("an offer is saved with the line as it stood", lines)
+    proved require kept_lines
 
     reasons = rounds.all_old_rows(before.rounds, _ => false)
     kept_reasons = tx.keeps_rule("the reasons for an offer are never rewritten", reasons)

@@ -141,6 +141,51 @@ test "an offer goes to the first suitable family in line" {
     == "an offer goes to the first suitable family in line"
 }
 
+// Returns the families that the rule about turns would let Tom be offered to. He's vegan, and stays
+// from night 12 to 15. Until `set_up` changes that, both suit him, and Ana has waited longer.
+fn in_turn_for_tom(set_up: fn(edit State)) -> List<Text> {
+  var before = sample_state(), tom = offer_of("tom", 12, 15)
+  tom.needs.diets = [:vegan]
+  edit_room(edit before, "bea", it => it.open(span(2, 30)))
+  ids: List<Text> = ["ana", "bea"]
+  for id in ids { _ = before.families.update(id, it => it.diets = [:vegan]) }
+  set_up(edit before)
+  ids.filter(family_id => {
+    var after = copy before
+    after.offers.insert("tom", Offer { ..tom, family_id })
+    rules.offers_go_in_turn(before, after, 10)
+  })
+}
+
+test "the rule about turns allows only the longest wait, and settles a tie" {
+  expect in_turn_for_tom(_ => {}) == ["ana"]
+  expect in_turn_for_tom(db => edit_room(edit db, "bea", it => it.open(span(1, 2)))) == ["bea"]
+  expect in_turn_for_tom(db => {
+    edit_room(edit db, "bea", it => it.open(span(1, 2)))
+    change_offer(edit db, "maya", it => it.status = :withdrawn)
+  }) == ["ana"]
+}
+
+test "the rule about turns passes over a family that doesn't suit" {
+  expect in_turn_for_tom(db => _ = db.families.update("ana", it => it.is_active = false)) == ["bea"]
+  expect in_turn_for_tom(db => _ = db.families.update("ana", it => it.diets = [:halal])) == ["bea"]
+  night = each(span(12, 13), span(14, 15))
+  expect in_turn_for_tom(db => edit_room(edit db, "ana", it => it.close(night))) == ["bea"]
+  expect in_turn_for_tom(
+    db => force_offer(edit db, "kim", offer_of("kim", night.arrival, night.departure))
+  ) == ["bea"]
+}
+
+test "an offer is saved with the line as it stood" {
+  rule = "an offer is saved with the line as it stood"
+  tom = offer_of("tom", 12, 15)
+  expect broken_by("office", db => offers.add(edit db, "tom", tom)) == rule
+  expect broken_by("office", db => {
+    force_offer(edit db, "tom", tom)
+    _ = db.rounds.update("tom", it => it.places.truncate(1))
+  }) == rule
+}
+
 test "the reasons for an offer are never rewritten" {
   expect broken_by("office", db => _ = db.rounds.update("maya", it => it.places.reverse()))
     == "the reasons for an offer are never rewritten"
