@@ -1,7 +1,8 @@
 // The brief's main rule, stated of the saved rows. It calls nothing in line.stet or offers.stet,
 // which pick the family, so that a slip there can't change the rule too. Keep it that way.
 import ../share/nights { Night }
-import ./offers { Offer }
+import ./line { Obstacle, Place }
+import ./offers { Offer, Status }
 import ./state { Family, Needs, State }
 
 // Whether this family suits the student, and no other that suits goes before it.
@@ -32,15 +33,16 @@ pub fn suits(family_id: Str, family: Family, needs: Needs, earlier: [Offer]) -> 
     and every night in stay.arrival..stay.departure {
       room.available.has(night) and not room.is_taken(night)
     }
-    and not has_let_go(family_id, needs, earlier)
+    and not has_let_go(family_id, needs, earlier, :declined)
+    and not has_let_go(family_id, needs, earlier, :expired)
 }
 
-// Whether the family declined or missed this same offer when it last had it, and hasn't been asked
-// again since.
-pub fn has_let_go(family_id: Str, needs: Needs, earlier: [Offer]) -> Bool {
+// Whether this same offer ended in that way when the family last had it, and the family hasn't been
+// asked again since.
+pub fn has_let_go(family_id: Str, needs: Needs, earlier: [Offer], ending: Status) -> Bool {
   any i in 0..earlier.size {
     is_same(earlier[i], family_id, needs)
-      and earlier[i].status is :declined | :expired
+      and earlier[i].status == ending
       and not earlier[i].may_repeat
       and every later in i + 1..earlier.size { not is_same(earlier[later], family_id, needs) }
   }
@@ -58,4 +60,41 @@ pub fn goes_before(ours: Family, theirs: Family, tonight: Night) -> Bool {
     (ours.room.promised_nights(tonight), theirs.room.promised_nights(tonight))
   if our_nights != their_nights { return our_nights < their_nights }
   ours.number < theirs.number
+}
+
+// ## The reasons that are saved with an offer
+
+// Whether this is an active family's place, with its real wait and just the obstacles that it has.
+pub spec fn is_true_place(
+  db: State,
+  place: Place,
+  student_id: Str,
+  needs: Needs,
+  tonight: Night,
+) -> Bool {
+  family = db.families.row(place.family_id) else return false
+  earlier = db.offers.all_with_key(it => it.student, student_id).values()
+  family.is_active
+    and place.standing.waiting_nights == family.room.waiting_nights(tonight).size
+    and place.standing.promised_nights == family.room.promised_nights(tonight)
+    and place.standing.number == family.number
+    and every obstacle: Obstacle {
+      place.obstacles.has(obstacle) == match obstacle {
+        :declined => has_let_go(place.family_id, needs, earlier, :declined)
+        :missed => has_let_go(place.family_id, needs, earlier, :expired)
+        else => is_obstacle_at_home(obstacle, family, needs)
+      }
+    }
+}
+
+pub spec fn is_obstacle_at_home(obstacle: Obstacle, family: Family, needs: Needs) -> Bool {
+  match obstacle {
+    :cannot_cook(named) =>
+      not named.is_empty() and named == needs.diets.filter(diet => not family.diets.has(diet))
+    :unavailable => any night: Night {
+      needs.stay.has(night) and not family.room.available.has(night)
+    }
+    :taken => any night: Night { needs.stay.has(night) and family.room.is_taken(night) }
+    :declined | :missed => false
+  }
 }

@@ -44,6 +44,16 @@ pub fn of_family(db: State, family_id: Str, now: Moment, before: Text?) -> Histo
 
 // This is none if the family wasn't in line at the time.
 fn turn_in(db: State, offer_id: Str, round: Round, family_id: Str, now: Moment) -> Turn? {
+  claim (result is none) == every place in round.places { place.family_id != family_id }
+  claim if result is some(turn) {
+    turn.offer_id == offer_id and is_true_turn(turn, round, family_id)
+  }
+
+  // No family is told that it was skipped without being told why.
+  claim if line.is_in_order(round.places) and result is some(turn) and turn.outcome is :skipped {
+    not turn.obstacles.is_empty()
+  }
+
   position = try round.places.find_where(place => place.family_id == family_id)
   own = round.places[position]
   offer = db.offers.get(offer_id) else panic("each round is saved with its offer")
@@ -67,4 +77,33 @@ fn outcome_for(own: Place, winner: Place, status: Status) -> Outcome {
   if ours.waiting_nights < theirs.waiting_nights { return :waited_less(theirs.waiting_nights) }
   if ours.promised_nights > theirs.promised_nights { return :tied_with_more_promised }
   :tied_but_joined_later
+}
+
+// ## What's proved
+
+// Whether this has the family's own place, and a true account of how it compares with the chosen
+// one.
+spec fn is_true_turn(turn: Turn, round: Round, family_id: Str) -> Bool {
+  own = round.places.get(turn.families_ahead) else return false
+  winner = line.chosen(round.places) else return false
+  own.family_id == family_id
+    and turn.stay == round.stay
+    and turn.family_count == round.places.size
+    and turn.waiting_nights == own.standing.waiting_nights
+    and turn.obstacles == own.obstacles
+    and is_true_outcome(turn.outcome, own, winner)
+}
+
+spec fn is_true_outcome(outcome: Outcome, own: Place, winner: Place) -> Bool {
+  (ours, theirs) = (own.standing, winner.standing)
+  is_tied = ours.waiting_nights == theirs.waiting_nights
+  if own.family_id == winner.family_id { return outcome is :chosen(_) }
+  match outcome {
+    :chosen(_) => false
+    :skipped => line.is_ahead(ours, theirs)
+    :waited_less(than) => than == theirs.waiting_nights and ours.waiting_nights < than
+    :tied_with_more_promised => is_tied and ours.promised_nights > theirs.promised_nights
+    :tied_but_joined_later =>
+      is_tied and ours.promised_nights == theirs.promised_nights and ours.number >= theirs.number
+  }
 }

@@ -44,6 +44,11 @@ pub fn chosen(line: [Place]) -> Place? { line.first_where(place => place.obstacl
 
 fn obstacles(candidate: Candidate, needs: Needs) -> List<Obstacle> {
   claim result.is_empty() == is_suitable(candidate, needs)
+  claim every obstacle: Obstacle {
+    result.has(obstacle)
+      == (candidate.pass == obstacle
+        or fairness.is_obstacle_at_home(obstacle, candidate.family, needs))
+  }
 
   Family { diets: cooked, room, .. } = candidate.family
   var found = List<Obstacle>()
@@ -64,6 +69,24 @@ pub spec fn is_suitable(candidate: Candidate, needs: Needs) -> Bool {
     and every night: Night {
       if needs.stay.has(night) { room.available.has(night) and not room.is_taken(night) }
     }
+}
+
+pub spec fn is_ahead(ours: Standing, theirs: Standing) -> Bool {
+  if ours.waiting_nights != theirs.waiting_nights {
+    return ours.waiting_nights > theirs.waiting_nights
+  }
+
+  if ours.promised_nights != theirs.promised_nights {
+    return ours.promised_nights < theirs.promised_nights
+  }
+
+  ours.number < theirs.number
+}
+
+pub spec fn is_in_order(line: [Place]) -> Bool {
+  every i in 0..line.size {
+    every later in i + 1..line.size { not is_ahead(line[later].standing, line[i].standing) }
+  }
 }
 
 spec fn wait_of(candidate: Candidate, tonight: Night) -> Int {

@@ -97,6 +97,19 @@ pub fn line_for(db: State, student_id: Str, needs: Needs, tonight: Night) -> Lis
     fairness.nobody_suits(db, student_id, needs)
   }
 
+  claim line.is_in_order(result)
+  claim every place in result {
+    fairness.is_true_place(db, place, student_id, needs, tonight)
+  }
+
+  claim every (id, family) in db.families.entries() {
+    if family.is_active {
+      any place in result { place.family_id == id }
+    }
+  }
+
+  claim result.size == db.families.entries().count(((_, family)) => family.is_active)
+
   earlier = db.offers.all_with_key(it => it.student, student_id).values()
   candidates = db.active_families()
     .map(((id, family)) => Candidate { id, family, pass: pass_by(id, needs, earlier) })
@@ -107,7 +120,10 @@ pub fn line_for(db: State, student_id: Str, needs: Needs, tonight: Night) -> Lis
     line.is_suitable(it, needs) == fairness.suits(it.id, it.family, needs, earlier)
   }
 
-  prove every it in candidates { db.families.row(it.id) is some(family) and identical(family, it.family) }
+  prove every it in candidates {
+    db.families.row(it.id) is some(family) and identical(family, it.family)
+  }
+
   prove every (id, family) in db.families.entries() {
     if family.is_active {
       any it in candidates { it.id == id and identical(it.family, family) }
@@ -119,7 +135,9 @@ pub fn line_for(db: State, student_id: Str, needs: Needs, tonight: Night) -> Lis
 
 // A family that let a student go is asked again if their dates or diets have changed.
 fn pass_by(family_id: Str, needs: Needs, earlier: [Offer]) -> Obstacle? {
-  claim (result is not none) == fairness.has_let_go(family_id, needs, earlier)
+  claim (result == :declined) == fairness.has_let_go(family_id, needs, earlier, :declined)
+  claim (result == :missed) == fairness.has_let_go(family_id, needs, earlier, :expired)
+  claim result is none | some(:declined | :missed)
 
   last = try earlier.last_where(offer => offer.family_id == family_id and offer.needs == needs)
   match last.status {

@@ -70,7 +70,23 @@ pub fn Room.last_guest_night(self, tonight: Night) -> Night? {
 
 // How many nights from tonight on are offered or booked.
 pub fn Room.promised_nights(self, tonight: Night) -> Int {
+  claim result
+    == @holds.values().sum(hold => count_from(tonight, hold.stay.arrival, hold.stay.departure))
+
+  prove every hold in @holds.values() {
+    count_from(tonight, hold.stay.arrival, hold.stay.departure)
+      == max(0, hold.stay.departure - max(hold.stay.arrival, tonight))
+  }
+
   @holds.values().sum(hold => max(0, hold.stay.departure - max(hold.stay.arrival, tonight)))
+}
+
+// Counts a stay's nights one at a time, leaving out those that have passed.
+spec fn count_from(tonight: Int, arrival: Int, departure: Int) -> Int {
+  claim result == max(0, departure - max(arrival, tonight))
+
+  if departure <= arrival { return 0 }
+  count_from(tonight, arrival + 1, departure) + if arrival >= tonight { 1 } else { 0 }
 }
 
 // ## Changes
