@@ -5,6 +5,7 @@ import ./dates
 import ./offers { Offer }
 import ./roles
 import ./room
+import ./rules
 import ./state { Family, State }
 
 // Call this after any change to an account. A family takes turns for as long as its account is
@@ -28,6 +29,7 @@ fn retire(edit db: State, id: Str, tonight: Night) {
   for offer_id in db.room_of(id).holds.keys() {
     invariant offers.none_is_new_or_revived(old db, db)
     invariant every family_id: Text { only_lost_holds(old db, db, family_id) }
+    invariant every family_id: Text { lost_holds_are_withdrawn(old db, db, family_id) }
 
     if db.offers.get(offer_id) is some(offer) and offer.status is :open {
       offers.save(edit db, offer_id, Offer { ..offer, status: :withdrawn })
@@ -39,11 +41,13 @@ fn retire(edit db: State, id: Str, tonight: Night) {
     family.room.close(dates.all_upcoming(tonight))
   })
 
-  // This is a step and not a claim, which would hide the rest of this function from the rules'
+  // These are steps and not claims, which would hide the rest of this function from the rules'
   // proofs.
   prove every family_id: Text { keeps_wait(old db, db, family_id, tonight) } by {
     room.losing_holds_keeps_the_wait((old db).room_of(family_id), db.room_of(family_id), tonight)
   }
+
+  prove every family_id: Text { rules.holds_follow_offers(old db, db, family_id) }
 }
 
 // Call this after freeing some of a family's nights. If it has left the line, they're closed like
@@ -68,5 +72,19 @@ spec fn only_lost_holds(before: State, after: State, family_id: Text) -> Bool {
       and every offer_id, hold in now.room.holds { was.room.holds.get(offer_id) == hold }
   } else {
     before.families.row(family_id) is none
+  }
+}
+
+// ## For the proof that a room's holds only change with its offers
+
+spec fn lost_holds_are_withdrawn(before: State, after: State, family_id: Text) -> Bool {
+  (some(was), some(now)) =
+    (before.families.row(family_id), after.families.row(family_id)) else return true
+  every id: Text {
+    if was.room.holds.has(id) and not now.room.holds.has(id) {
+      after.offers.row(id) is some(offer)
+        and offer.family_id == family_id
+        and offer.status is :withdrawn
+    }
   }
 }

@@ -6,6 +6,7 @@ import ./dates
 import ./fairness
 import ./line { Round }
 import ./offers { Offer, Status }
+import ./room { Hold }
 import ./state { Family, State }
 
 // ## Families
@@ -14,6 +15,12 @@ pub fn roster_is_kept_by_office(before: State, after: State, is_office: Bool) ->
   after.families.all_changes(before.families, (_, was, now) => {
     now is not none
       and (is_office or (was?.is_active == now?.is_active and was?.number == now?.number))
+  })
+}
+
+pub fn numbers_follow_joining(before: State, after: State) -> Bool {
+  after.families.all_changes(before.families, (_, was, now) => {
+    now?.number == (was?.number else (before.families.size() + 1))
   })
 }
 
@@ -76,6 +83,13 @@ pub fn lines_are_saved(before: State, after: State, tonight: Night) -> Bool {
     places = offers.line_for(before, offer.student_id, offer.needs, tonight)
     line.chosen(places)?.family_id == offer.family_id
       and after.rounds.get(id) == Round { stay: offer.needs.stay, places }
+  })
+}
+
+pub fn deadlines_are_near(before: State, after: State, time: Moment) -> Bool {
+  after.offers.all_changes(before.offers, (_, was, now) => {
+    (none, some(offer)) = (was, now) else return true
+    offer.expires_at <= time + 72h
   })
 }
 
@@ -164,13 +178,15 @@ pub fn offers_are_held(before: State, after: State) -> Bool {
 }
 
 pub fn holds_are_offered(before: State, after: State) -> Bool {
-  after.families.all_changes(before.families, (family_id, _, _) => {
-    (was, now) = (before.room_of(family_id).holds, after.room_of(family_id).holds)
-    (was.keys() + now.keys()).all(id => {
-      was.get(id) == now.get(id)
-        or (after.offers.get(id) is some(offer)
-          and offer.family_id == family_id
-          and offer.hold() == now.get(id))
-    })
-  })
+  after.families.all_changes(before.families, (id, _, _) => holds_follow_offers(before, after, id))
+}
+
+pub fn holds_follow_offers(before: State, after: State, family_id: Str) -> Bool {
+  (was, now) = (before.room_of(family_id).holds, after.room_of(family_id).holds)
+  was.all((id, _) => now.has(id) or is_offered(after, id, family_id, none))
+    and now.all((id, hold) => was.get(id) == hold or is_offered(after, id, family_id, hold))
+}
+
+fn is_offered(db: State, id: Str, family_id: Str, hold: Hold?) -> Bool {
+  db.offers.get(id) is some(offer) and offer.family_id == family_id and offer.hold() == hold
 }

@@ -95,6 +95,11 @@ pub State is saved_state.Stored {
     kept_roster = tx.keeps_rule("only the office adds or retires a family", roster)
     proved require kept_roster
 
+    numbers = rules.numbers_follow_joining(before, after)
+    kept_numbers =
+      tx.keeps_rule("the families stay numbered in the order that they joined", numbers)
+    proved require kept_numbers
+
     own_diets = rules.diets_are_own(before, after, tx.user_id)
     kept_own_diets = tx.keeps_rule("only a family sets its diets", own_diets)
     proved require kept_own_diets
@@ -138,6 +143,10 @@ pub State is saved_state.Stored {
     kept_reasons = tx.keeps_rule("the reasons for an offer are never rewritten", reasons)
     proved require kept_reasons
 
+    deadlines = rules.deadlines_are_near(before, after, tx.now)
+    kept_deadlines = tx.keeps_rule("no offer is open for more than 72 hours", deadlines)
+    proved require kept_deadlines
+
     terms = rules.terms_are_kept(before, after)
     kept_terms = tx.keeps_rule("an offer's terms don't change", terms)
     proved require kept_terms
@@ -170,6 +179,7 @@ pub State is saved_state.Stored {
     proved require kept_held
 
     offered = rules.holds_are_offered(before, after)
-    checks.guard_rule("a room's holds only change with its offers", offered)
+    kept_offered = checks.keeps_rule("a room's holds only change with its offers", offered)
+    proved require kept_offered
   }
 }

@@ -78,6 +78,12 @@ test "only the office adds or retires a family" {
   expect broken_by("office", db => db.families.remove("bea")) == rule
 }
 
+test "the families stay numbered in the order that they joined" {
+  rule = "the families stay numbered in the order that they joined"
+  expect broken_by("office", db => db.families.put("cruz", Family { number: each(2, 4) })) == rule
+  expect broken_by("office", db => db.families.put("bea", Family { number: 0 })) == rule
+}
+
 test "only a family sets its diets" {
   vegan = Family { number: 2, diets: [:vegan] }
   expect broken_by("bea", db => db.families.put("bea", vegan)) == ""
@@ -191,6 +197,14 @@ test "the reasons for an offer are never rewritten" {
     == "the reasons for an offer are never rewritten"
 }
 
+test "no offer is open for more than 72 hours" {
+  tom = Offer { ..offer_of("tom", 15, 18), expires_at: change_time + 72h }
+  expect broken_by("office", db => force_offer(edit db, "tom", tom)) == ""
+  longer = Offer { ..tom, expires_at: tom.expires_at + 1ms }
+  expect broken_by("office", db => force_offer(edit db, "tom", longer))
+    == "no offer is open for more than 72 hours"
+}
+
 test "an offer's terms don't change" {
   rule = "an offer's terms don't change"
   expect broken_by("office", db => change_offer(edit db, "maya", it => it.expires_at += 1h)) == rule
@@ -265,6 +279,9 @@ test "a student has only one open or accepted offer" {
 test "the offers and the rooms' holds agree" {
   expect broken_by("ana", db => _ = db.offers.update("maya", it => it.status = :declined))
     == "an offer holds its nights for just as long as it stands"
-  expect broken_by("ana", db => edit_room(edit db, "ana", it => it.release("maya")))
-    == "a room's holds only change with its offers"
+  rule = "a room's holds only change with its offers"
+  expect broken_by("ana", db => edit_room(edit db, "ana", it => it.release("maya"))) == rule
+  id = each("maya", "ida", "nobody")
+  expect broken_by("ana", db => edit_room(edit db, "ana", it => _ = it.hold(id, guest(12, 15))))
+    == rule
 }
