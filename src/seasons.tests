@@ -1,128 +1,301 @@
-// Plays generated seasons on the real server, and compares them with a tally that's kept as it
-// would be on paper: each morning, a family adds a mark for an empty night, or rubs them out for a
-// guest.
+// Plays generated seasons on the real server, and compares them with the ledger in ledger.tests.
+// Each request has to work if the ledger allows it, and to be refused if it doesn't.
 import calls { Seen }
 import server/scenarios { TestClient, move_clock, wait }
 import ../share/diets { Diet }
+import ../share/nights { Stay }
 import ./account { signed_in }
-import ./calendar { Availability, mark }
+import ./calendar { Availability, march, mark }
+import ./families
+import ./history { Turn }
 import ./home { set_diets }
-import ./hosting
+import ./hosting { Guest }
+import ./ledger { Host, Ledger, Reason, Wish, nights_from }
 import ./main { play }
+import ./offers { Status }
 import ./people { invited }
-import ./school { offer, proposal }
-import ./students { enroll }
+import ./placing
+import ./school { proposal }
+import ./stays { Booking }
+import ./students { change_student, enroll }
 
-type Answer = accept | decline | ignore
+// There are few of each, so that events often meet.
 type Who = Int where 0 <= it <= 2
+type Recent = Int where 0 <= it <= 1  // The latest student or offer, or the one before.
 type DaysAhead = Int where 0 <= it <= 3
 type Length = Int where 1 <= it <= 4
+type Menu = ordinary | vegan | vegan_and_halal
+type Answer = accept | decline | ignore_for_a_day | ignore_for_two_days
+type Ending = accept | decline | withdraw
 
 type Event =
   | night_passes
   | marks(Who, DaysAhead, Length, Availability)
-  | student(DaysAhead, Length, Bool, Answer)  // The Bool says whether they're vegan.
+  | cooks(Who, Menu)
+  | student(DaysAhead, Length, Menu, Answer)
+  | offered_again(Recent, Answer)
+  | asked_again(Recent, Who, Answer)
+  | new_dates(Recent, DaysAhead, Length)
+  | new_diets(Recent, Menu)
+  | offer_ends(Recent, Ending)  // from the screen that first showed it
+  | stay_canceled(Recent)
+  | stay_shortened(Recent, Length, Bool)  // The Bool says whether they're moving.
+  | leaves_or_returns(Who)
 
-// The nights are days of March.
-data Tally {
-  id: Text,
-  client: TestClient,
-  cooks_vegan: Bool,
-  marks: Int = 0,
-  closed: Set<Int> = Set(),
-  offered: Set<Int> = Set(),
-  booked: Set<Int> = Set(),
+// Each list is in the same order as the ledger's.
+data Season {
+  office: TestClient,
+  paper: Ledger = Ledger(),
+  clients: List<TestClient> = [],
+  family_ids: List<Text> = [],
+  student_ids: List<Text> = [],
+  screens: List<Guest> = [],  // each offer, as its family first saw it
 }
 
-data Season { office: TestClient, tallies: List<Tally>, today: Int = 1 }
+const family_names: [Str] = ["ana", "bea", "cruz"]
 
-test "the server agrees with a tally kept by hand" (events: [Event; 24]) with scenarios {
+test "the server agrees with a tally kept by hand" (events: [Event; 60]) with scenarios {
   set_time_limit(5m)
   play(() => {
-    tallies = [new_tally("ana", false), new_tally("bea", true), new_tally("cruz", true)]
-    var season = Season { office: signed_in("admin"), tallies }
+    var season = Season { office: signed_in("admin") }
+    for menu in Menu.all { season.add_family(menu) }
     for event in events {
-      match event {
-        :night_passes => season.pass_night()
-        :marks(who, ahead, length, to) => season.mark_nights(who, season.run(ahead, length), to)
-        :student(ahead, length, is_vegan, answer) =>
-          season.place(season.run(ahead, length), is_vegan, answer)
-      }
-
-      for tally in season.tallies {
-        expect tally.client.send(Server.hosting.my_wait()).nights == tally.marks
-      }
+      season.play_event(event)
+      season.check_waits()
+      season.check_lines()
     }
+
+    season.check_histories()
   })
 }
 
-fn new_tally(name: Str, cooks_vegan: Bool) -> Tally {
-  (client, id) = invited(name)
-  mark(client, 1, 40, :available)
-  if cooks_vegan { set_diets(client, [:vegan]) }
-  Tally { id, client, cooks_vegan }
-}
-
-fn Tally.is_taken(self, night: Int) -> Bool { @offered.has(night) or @booked.has(night) }
-
-fn Season.run(self, ahead: Int, length: Int) -> List<Int> {
-  List.filled_by(length, i => @today + ahead + i)
-}
-
-// Every offer lasts a day, so this also ends the ones that were ignored.
-fn Season.pass_night(edit self) {
-  night = @today
-  for edit tally in @tallies {
-    if tally.booked.swap_remove(night) {
-      tally.marks = 0
-    } else if not tally.closed.has(night) {
-      tally.marks += 1
-    }
-
-    tally.offered.clear()
+fn Menu.diets(self) -> List<Diet> {
+  match self {
+    :ordinary => []
+    :vegan => [:vegan]
+    :vegan_and_halal => [:vegan, :halal]
   }
+}
 
-  @today += 1
+fn Season.add_family(edit self, menu: Menu) {
+  (client, id) = invited(family_names[@clients.size])
+  mark(client, 1, 70, :available)
+  set_diets(client, menu.diets())
+  @clients.push(client)
+  @family_ids.push(id)
+  @paper.hosts.push(Host { open: Set.of(nights_from(1, 70)), cooks: menu.diets() })
+}
+
+// ## Events
+
+fn Season.play_event(edit self, event: Event) {
+  today = @paper.today
+  match event {
+    :night_passes => @pass_night()
+    :marks(who, ahead, length, to) => @mark_nights(who, nights_from(today + ahead, length), to)
+    :cooks(who, menu) => if @paper.hosts[who].is_active {
+      set_diets(@clients[who], menu.diets())
+      @paper.hosts[who].cooks = menu.diets()
+    }
+    :student(ahead, length, menu, answer) => {
+      wish = Wish { arrival: today + ahead, departure: today + ahead + length, diets: menu.diets() }
+      @student_ids.push(enroll(@office, "Maya", wish.arrival, wish.departure, needs: wish.diets))
+      @paper.wishes.push(wish)
+      @place(@student_ids.size - 1, answer)
+    }
+    :offered_again(recent, answer) => if @student(recent) is some(student) {
+      @place(student, answer)
+    }
+    :asked_again(recent, who, answer) => if @student(recent) is some(student) {
+      @office.send(Server.placing.ask_again(@student_ids[student], @family_ids[who]))
+      @paper.ask_again(student, who)
+      @place(student, answer)
+    }
+    :new_dates(recent, ahead, length) => if @student(recent) is some(student) {
+      arrival = today + ahead
+      @change_wish(student, Wish { ..@paper.wishes[student], arrival, departure: arrival + length })
+    }
+    :new_diets(recent, menu) => if @student(recent) is some(student) {
+      @change_wish(student, Wish { ..@paper.wishes[student], diets: menu.diets() })
+    }
+    :offer_ends(recent, ending) => if recent < @screens.size {
+      @end_offer(@screens.size - 1 - recent, ending)
+    }
+    :stay_canceled(recent) => if @stay(recent) is some(offer) { @cancel(offer) }
+    :stay_shortened(recent, length, is_moving) => if @stay(recent) is some(offer) {
+      @shorten(offer, length, is_moving)
+    }
+    :leaves_or_returns(who) => @swap_absence(who)
+  }
+}
+
+fn Season.student(self, recent: Recent) -> Int? {
+  if recent < @student_ids.size { @student_ids.size - 1 - recent } else { none }
+}
+
+// An offer that was accepted, though it may have been canceled since.
+fn Season.stay(self, recent: Recent) -> Int? {
+  List
+    .filled_by(@screens.size, offer => offer)
+    .filter(offer => @paper.slips[offer].status is :accepted | :canceled)
+    .reversed()
+    .get(recent)
+}
+
+// Returns `is_allowed`, once the server has agreed with it.
+fn works_if(is_allowed: Bool, request: fn() fails calls.CallError) -> Bool {
+  if is_allowed { request() } else { expect request() fails e and e.kind is :invalid }
+  is_allowed
+}
+
+fn Season.pass_night(edit self) {
+  @paper.pass_night()
   move_clock(24h)
   wait(3s)
+  if @paper.today % 28 != 0 { return }
+
+  // A sign-in only lasts for 30 days.
+  @office = signed_in("admin")
+  for who in @paper.queue() { @clients[who] = signed_in(family_names[who]) }
 }
 
 fn Season.mark_nights(edit self, who: Who, nights: [Int], to: Availability) {
-  edit tally = @tallies[who]
-  is_refused = mark(tally.client, nights[0], nights[nights.size - 1], to) fails _
-  expect is_refused == (to is :unavailable and nights.any(night => tally.is_taken(night)))
-  if to is :available {
-    tally.closed.remove_all(Set.of(nights))
-  } else if not is_refused {
-    tally.closed.extend(nights)
+  if not @paper.hosts[who].is_active { return }
+  is_allowed = to is :available or not nights.any(night => @paper.taken(who).has(night))
+  if works_if(is_allowed, () => mark(@clients[who], nights[0], nights[nights.size - 1], to)) {
+    edit open = @paper.hosts[who].open
+    if to is :available { open.extend(nights) } else { open.remove_all(Set.of(nights)) }
   }
 }
 
-fn Season.place(edit self, nights: [Int], is_vegan: Bool, answer: Answer) {
-  needs: List<Diet> = if is_vegan { [:vegan] } else { [] }
-  student = enroll(@office, "Maya", nights[0], nights[0] + nights.size, needs: needs)
-  suitable = @tallies.filter(tally => {
-    (tally.cooks_vegan or not is_vegan)
-      and not nights.any(night => tally.closed.has(night) or tally.is_taken(night))
-  })
+fn Season.place(edit self, student: Int, answer: Answer) {
+  @check_line(student)
+  who = @paper.next_for(student) else return
+  proposed = proposal(@office, @student_ids[student]) else panic("check_line saw it")
+  days = if answer is :ignore_for_two_days { 2 } else { 1 }
+  id = @office.send(Server.placing.make_offer(Seen.of(proposed), 24 * days))
+  @paper.offer(student, who, days)
 
-  in_turn = suitable.sorted_by(tally => (-tally.marks, tally.offered.size + tally.booked.size))
-  expect proposal(@office, student)?.family_id == in_turn.first()?.id
+  offered = @clients[who].send(Server.hosting.my_guests()).offered
+  @screens.push(offered.first_where(it => it.offer_id == id) else panic("it's on their screen"))
+  if answer is :accept { @end_offer(@screens.size - 1, :accept) }
+  if answer is :decline { @end_offer(@screens.size - 1, :decline) }
+}
 
-  who = @tallies.find_where(tally => in_turn.first()?.id == tally.id) else return
-  offer_id = offer(@office, student)
-  edit chosen = @tallies[who]
-  match answer {
-    :ignore => chosen.offered.extend(nights)
-    :decline => {
-      chosen.client.send(Server.hosting.decline(offer_id))
-      expect proposal(@office, student)?.family_id == in_turn.get(1)?.id
+fn Season.end_offer(edit self, offer: Int, ending: Ending) {
+  (slip, guest) = (@paper.slips[offer], @screens[offer])
+  if not @paper.hosts[slip.who].is_active { return }
+  (sender, call, status) = match ending {
+    :accept => (@clients[slip.who], Server.hosting.accept(Seen.of(guest)), Status.accepted)
+    :decline => (@clients[slip.who], Server.hosting.decline(guest.offer_id), Status.declined)
+    :withdraw => (@office, Server.placing.withdraw(guest.offer_id), Status.withdrawn)
+  }
+
+  if works_if(slip.status is :open, () => sender.send(call)) { @paper.settle(offer, status) }
+}
+
+fn Season.change_wish(edit self, student: Int, wish: Wish) {
+  is_allowed = wish == @paper.wishes[student] or not @paper.is_placed(student)
+  is_changed = works_if(is_allowed, () => change_student(@office, @student_ids[student], it => {
+    it.arrival = march(wish.arrival)
+    it.departure = march(wish.departure)
+    it.diets = wish.diets
+  }))
+
+  if is_changed { @paper.wishes[student] = wish }
+}
+
+fn Season.booking(self, offer: Int) -> Seen<Booking> {
+  wish = @paper.slips[offer].wish
+  stay = Stay {
+    arrival: march(wish.arrival).day_number(),
+    departure: march(wish.departure).day_number(),
+  }
+
+  Seen.of(Booking { offer_id: @screens[offer].offer_id, stay })
+}
+
+fn Season.cancel(edit self, offer: Int) {
+  if works_if(
+    @paper.may_be_undone(offer),
+    () => @office.send(Server.stays.cancel(@booking(offer))),
+  ) {
+    @paper.settle(offer, :canceled)
+  }
+}
+
+fn Season.shorten(edit self, offer: Int, length: Length, is_moving: Bool) {
+  planned = copy @paper.slips[offer].wish
+  leaves = planned.arrival + length
+  is_allowed = @paper.may_be_undone(offer)
+    and leaves < planned.departure
+    and (not is_moving or @paper.today < planned.departure)
+  shortening = Server.stays.shorten(@booking(offer), march(leaves), is_moving)
+  if not works_if(is_allowed, () => @office.send(shortening)) { return }
+  @paper.shorten(offer, leaves)
+
+  listed = @office.send(Server.students.list(false)).map(it => it.id)
+  @student_ids += listed.filter(id => not @student_ids.has(id))
+  if is_moving {
+    @paper.wishes.push(Wish { ..planned, arrival: max(leaves, @paper.today) })
+  }
+
+  expect @student_ids.size == @paper.wishes.size
+}
+
+// A family that's away comes back before another leaves, so that there's usually a line to compare.
+fn Season.swap_absence(edit self, leaver: Who) {
+  away = @paper.hosts.find_where(host => not host.is_active)
+  who = away else leaver
+  @office.send(Server.people.set_disabled(@family_ids[who], away is none))
+  @paper.set_active(who, away is not none)
+  if away is not none { @clients[who] = signed_in(family_names[who]) }
+}
+
+// ## Comparisons
+
+fn Season.check_waits(self) {
+  queue = @paper.queue()
+  for position, who in queue {
+    shown = @clients[who].send(Server.hosting.my_wait())
+    expect (shown.nights, shown.families_ahead) == (@paper.marks(who), position)
+    expect shown.line == queue.map(other => @paper.marks(other))
+  }
+}
+
+fn Season.check_lines(self) {
+  for student in max(0, @student_ids.size - 2)..@student_ids.size { @check_line(student) }
+}
+
+fn Season.check_line(self, student: Int) {
+  shown = @office.send(Server.placing.of_student(@student_ids[student]))
+  proposed: Text? = if shown.step is :propose(next) { next.family_id } else { none }
+  expect proposed == @paper.next_for(student).map(who => @family_ids[who])
+  expect (shown.step is :made(_)) == @paper.is_placed(student)
+  if @paper.may_be_offered(student) {
+    expect shown.line.map(place => (place.family_id, place.obstacles))
+      == @paper.queue().map(who => (@family_ids[who], @paper.obstacles(who, student)))
+  }
+}
+
+fn Season.check_histories(self) {
+  for who, host in @paper.hosts {
+    var told = List<Reason>(), before: Text? = none
+    loop {
+      page = if host.is_active {
+        @clients[who].send(Server.history.mine(before))
+      } else {
+        @office.send(Server.families.turns(@family_ids[who], before))
+      }
+
+      for turn in page.turns {
+        Turn { waiting_nights: marks, families_ahead, outcome, obstacles, .. } = turn
+        told.push(Reason { marks, families_ahead, outcome, obstacles })
+      }
+
+      before = page.next else break
     }
-    :accept => {
-      offered = chosen.client.send(Server.hosting.my_guests()).offered
-      guest = offered.first_where(it => it.offer_id == offer_id) else panic("it's on their screen")
-      chosen.client.send(Server.hosting.accept(Seen.of(guest)))
-      chosen.booked.extend(nights)
-    }
+
+    expect told == @paper.reasons_for(who)
   }
 }
