@@ -7,9 +7,14 @@
    if they're all placed before the first one arrives. The coordinator is warned before making such
    an offer. The other choice has a cost too: a short stay that's months away would send a family
    to the back while its room is still empty.
-2. **Should declining, or not answering, cost a family anything?** The brief doesn't say. Today it
+2. **Should a tie always favor the family that joined first?** Families whose guests leave on the
+   same day are tied, and the same one wins each time. If three equal families share two students
+   every week, the first hosts twice as many as either of the others (src/shares.tests). A school
+   whose students all come on one day of the week will see this. Settling a tie by the fewest nights
+   hosted in the past year should even it out.
+3. **Should declining, or not answering, cost a family anything?** The brief doesn't say. Today it
    costs nothing, so a family that never answers stays at the front until the office disables it.
-3. **Does any family have two rooms?** The brief says "its room", so an account has one room, for
+4. **Does any family have two rooms?** The brief says "its room", so an account has one room, for
    one student at a time.
 
 ## Rules that must always hold

@@ -1,5 +1,9 @@
 #!/usr/bin/env python3
-"""Fills a year at a large school, through the built server. Equal families get equal shares."""
+"""Books a large school's whole year in one sitting, through the built server.
+
+No night passes, so every wait is zero, and it's the rule for ties that spreads the offers evenly.
+src/shares.tests plays a year in which the nights do pass.
+"""
 import collections, datetime, json, os, re, subprocess, tempfile, time, urllib.request, uuid
 
 FAMILIES, WEEKS = 20, 50
@@ -72,7 +76,9 @@ with tempfile.TemporaryDirectory() as folder, open(f"{folder}/log", "w") as outp
         logged(output.name, "listening", 1)
         office = signed_in("admin")
         add_families(office, output.name)
+        started = time.monotonic()
         shares = offer_students(office)
+        print(f"{sum(shares.values())} offers took {time.monotonic() - started:.1f} s.")
         assert list(shares.values()) == [WEEKS // 2] * FAMILIES, shares
         started = time.monotonic()
         assert len(office("families/list")) == FAMILIES

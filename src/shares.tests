@@ -1,0 +1,57 @@
+// How the students are shared out over many weeks, among families that are all alike.
+import server/scenarios { move_clock }
+import ./account { signed_in }
+import ./calendar { mark }
+import ./hosting { accept_offer }
+import ./main { play }
+import ./people { invited }
+import ./school { offer, proposal }
+import ./students { enroll }
+
+with scenarios
+
+// `together` students arrive every `days_apart` days, and are placed on the day that they arrive.
+data Arrivals { times: Int, together: Int, days_apart: Int, nights: Int }
+
+// Returns the family that hosted each student, numbered from 0 in the order that they joined.
+fn hosts_for(family_count: Int, arrivals: Arrivals) -> List<Int> {
+  ids = List.filled_by(family_count, number => {
+    (family, id) = invited("family{number}")
+    mark(family, 1, 366, :available)
+    id
+  })
+
+  var hosts = List<Int>()
+  for time in 0..arrivals.times {
+    (office, today) = (signed_in("admin"), 1 + time * arrivals.days_apart)
+    for _ in 0..arrivals.together {
+      student = enroll(office, "Maya", today, today + arrivals.nights)
+      proposed = proposal(office, student) else panic("there are rooms to spare")
+      host = ids.find(proposed.family_id) else never
+      _ = offer(office, student)
+      accept_offer(signed_in("family{host}"))
+      hosts.push(host)
+    }
+
+    move_clock(24h * arrivals.days_apart)
+  }
+
+  hosts
+}
+
+// The rule for ties alone would give every student to the first three families.
+test "over a year, equal families take strict turns, and get equal shares" {
+  set_time_limit(5m)
+  play(() => {
+    hosts = hosts_for(20, Arrivals { times: 120, together: 1, days_apart: 3, nights: 7 })
+    expect hosts == List.filled_by(120, student => student % 20)
+  })
+}
+
+// This records what the rule for ties does today. NOTES.md asks the owner whether it should.
+test "if guests always leave on the same day, the family that joined first wins every tie" {
+  play(() => {
+    hosts = hosts_for(3, Arrivals { times: 12, together: 2, days_apart: 7, nights: 6 })
+    expect [0, 1, 2].map(family => hosts.count(it => it == family)) == [12, 6, 6]
+  })
+}
