@@ -1,27 +1,45 @@
-import server/access_test { Customer }
+import calls { Edit, Seen }
+import server/access_test { Customer, Exception }
 import server/scenarios { TestClient, anonymous, checkpoint }
 import server/two_worlds
 import ./account { joined, mailed_code, signed_in }
 import ./calendar { mark }
+import ./families
+import ./home { Home }
 import ./hosting { accept_offer }
 import ./main { play }
 import ./people { invited }
 import ./school
-import ./students { details_for, enroll }
+import ./students { Entry, details_for, enroll }
 import ./reset
 
-// This fails if a user can see or change what's another's, or use what's only for staff. It finds
-// each export by itself. What the app is meant to share is listed here.
-test "each route keeps users apart" with scenarios {
-  set_time_limit(5m)
-  access_test.run(play, set_up_users, [
+// What the app is meant to share.
+fn shared_routes() -> List<Exception> {
+  [
     :shared("/_calls/reset/*"),
     :shared_reply("/_calls/hosting/my_wait"),  // It has every family's wait, but not their names.
     :shared_reply("/_calls/history/mine"),     // It has every offer's dates, but nobody's name.
-  ])
+  ]
 }
 
-// The test above lets a `:shared` route send anything. These play a scene twice, changing only
+// This fails if a user can see or change what's another's, or use what's only for staff. It finds
+// each export by itself. It leaves make_offer to the next test.
+test "each route keeps users apart" with scenarios {
+  set_time_limit(5m)
+  access_test.run(
+    play,
+    set_up_with_answers,
+    shared_routes() + [:untested("/_calls/placing/make_offer")],
+  )
+}
+
+// An offer can only be made once, so a family can only try to make it if the set-up ends with it.
+test "each route keeps users apart, before any offer is answered" with scenarios {
+  set_time_limit(5m)
+  access_test.run(play, set_up_with_one_offer, shared_routes())
+}
+
+// The tests above let a `:shared` route send anything. These play a scene twice, changing only
 // a secret, and fail if any route then sends an outsider something different.
 test "only staff can tell what a member's email address is" with scenarios {
   set_time_limit(5m)
@@ -33,6 +51,7 @@ test "only staff can tell what a member's email address is" with scenarios {
       () => admin.post_call(Server.people.invite("Ann", "ann@example.com", :family)),
       () => admin.post_call(Server.people.invite("Ann", "amy@example.com", :family)),
     )
+    try_office_routes(admin, [bo, anonymous()])
   })
 }
 
@@ -49,6 +68,7 @@ test "a family can't tell who a student is once it has declined them, or if it w
     )
     student_id = office.send(Server.students.list(false))[0].id
     ana.send(Server.hosting.decline(school.offer(office, student_id)))
+    try_office_routes(office, [ana, bea])
   })
 }
 
@@ -65,7 +85,41 @@ test "a family can't tell the name of the one that was chosen" with scenarios {
     anonymous().send(Server.reset.set_password(mailed_code("ana", since), "a-password"))
     mark(signed_in("ana"), 1, 31, :available)
     _ = school.offer(office, enroll(office, "Maya", 10, 13))
+    try_office_routes(office, [bea])
   })
+}
+
+test "a family can't tell where another lives, or its phone number" with scenarios {
+  set_time_limit(5m)
+  two_worlds.run(play, worlds => {
+    (office, ana, bea) = (signed_in("admin"), joined("ana"), joined("bea"))
+    saved = ana.send(Server.home.mine())
+    here = Home { ..saved, phone: "5555 0101", address: "Calle del Arco 1" }
+    there = Home { ..saved, phone: "4444 0202", address: "Avenida Norte 22" }
+    _ = worlds.secretly_either(
+      owner: ana,
+      outsiders: [bea, anonymous()],
+      () => ana.post_call(Server.home.update(Edit.of(saved, here))),
+      () => ana.post_call(Server.home.update(Edit.of(saved, there))),
+    )
+    try_office_routes(office, [bea, anonymous()])
+  })
+}
+
+// two_worlds can't make up these routes' arguments, so the outsiders send the ones that would work
+// for the office. They guess that each student is Maya, which is only true in one of the worlds.
+fn try_office_routes(office: TestClient, outsiders: [TestClient]) {
+  for outsider in outsiders {
+    for family in office.send(Server.families.list()) {
+      expect outsider.send(Server.families.months(family.id, 0)) fails e
+        and e.kind is :forbidden | :signed_out
+    }
+
+    for student in office.send(Server.students.list(false)) {
+      guess = Entry { id: student.id, details: details_for("Maya", 10, 13) }
+      expect outsider.send(Server.students.remove(Seen.of(guess))) fails e and e.kind is :forbidden
+    }
+  }
 }
 
 // List what a lower role may use after `except`, so that a route that's added later is refused too.
@@ -76,12 +130,21 @@ const only_for_admins = """
 
 // This is called for each of two users, on one server. If the test can't make an export work, it
 // prints a line to add here, and a release waits for that.
-fn set_up_users(name: Str) -> Customer {
+fn set_up_users(
+  name: Str,
+  take_turns: fn(TestClient, TestClient, Int) fails calls.CallError,
+) -> Customer {
   (user, signed_out, admin) = (joined(name), joined("old-{name}"), signed_in("admin"))
   expect signed_out.post("/_calls/sign_out", "").status() == 204
   ((clerk, _), (leaver, leaver_id)) =
     (invited("clerk-{name}", :coordinator), invited("left-{name}", :coordinator))
-  take_turns(admin, user, name)
+
+  // The two families have different dates, so that neither is offered the other's students.
+  day = if name == access_test.names[0] { 10 } else { 20 }
+  mark(user, day, day + 8, :available)
+  mark(user, day + 8, day + 8, :unavailable)
+  take_turns(admin, user, day)
+  _ = school.offer(admin, enroll(admin, "{name}'s student", day + 5, day + 7))
   Customer {
     people: [user],
     staff: [copy admin, copy clerk],  // They may see every user's data.
@@ -94,16 +157,16 @@ fn set_up_users(name: Str) -> Customer {
   }
 }
 
-// Leaves the family with offers that are accepted, declined and open. The two families have
-// different dates, so that neither is offered the other's students.
-fn take_turns(office: TestClient, family: TestClient, name: Str) {
-  day = if name == access_test.names[0] { 10 } else { 20 }
-  mark(family, day, day + 8, :available)
-  mark(family, day + 8, day + 8, :unavailable)
-  _ = school.offer(office, enroll(office, "{name}'s guest", day, day + 3))
-  accept_offer(family)
-  family.send(
-    Server.hosting.decline(school.offer(office, enroll(office, "{name}'s pass", day + 3, day + 5)))
-  )
-  _ = school.offer(office, enroll(office, "{name}'s student", day + 5, day + 7))
+fn set_up_with_one_offer(name: Str) -> Customer {
+  set_up_users(name, (_, _, _) => {})
+}
+
+// Leaves the family with offers that are accepted and declined, besides the open one.
+fn set_up_with_answers(name: Str) -> Customer {
+  set_up_users(name, (office, family, day) => {
+    _ = school.offer(office, enroll(office, "{name}'s guest", day, day + 3))
+    accept_offer(family)
+    passed = school.offer(office, enroll(office, "{name}'s pass", day + 3, day + 5))
+    family.send(Server.hosting.decline(passed))
+  })
 }
