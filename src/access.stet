@@ -2,7 +2,7 @@
 // test the user themselves. An export that takes `Staff` is only for the office.
 import calls
 import server/backend { Staff, User }
-import server/private_rows
+import server/private_rows { Private }
 import ./offers { Offer }
 import ./roles
 import ./state { Contact, Family, State, Student }
@@ -48,6 +48,10 @@ pub fn offered_student(db: State, user: User, made: Offer, now: Moment) -> Stude
   claim if result is not none {
     made.family_id == user.id
       and (made.status is :accepted or (made.status is :open and now < made.expires_at))
+  }
+
+  claim if result is some(shown) {
+    db.students.row(made.student_id) == Private(state.office, shown)
   }
 
   if made.family_id != user.id or made.status_at(now) is not :open | :accepted { return none }

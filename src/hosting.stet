@@ -35,6 +35,11 @@ export query my_wait(user: User, db: State, now: Now) -> Wait {
 }
 
 export query my_guests(user: User, db: State, now: Now) -> Guests {
+  claim if succeeds {
+    every guest in result.offered { is_own_guest(db, user, guest, now) }
+      and every guest in result.booked { is_own_guest(db, user, guest, now) }
+  }
+
   var guests = Guests { tonight: tonight_at(now) }
   for id, hold in access.own_family(db, user).room.holds {
     if hold.stay.is_over(guests.tonight) { continue }
@@ -71,4 +76,14 @@ fn guest_of(db: State, user: User, offer_id: Str, now: Moment) -> Guest? {
     needs: offer.needs,
     answer_by: offer.expires_at,
   }
+}
+
+// Whether this is the student of an offer that the family has accepted, or can still accept.
+spec fn is_own_guest(db: State, user: User, guest: Guest, now: Moment) -> Bool {
+  offer = db.offers.row(guest.offer_id) else return false
+  student = access.offered_student(db, user, offer, now) else return false
+  offer.family_id == user.id
+    and (offer.status is :accepted or (offer.status is :open and now < offer.expires_at))
+    and guest.name == student.name
+    and guest.notes == student.notes
 }
