@@ -1,4 +1,3 @@
-import tasks
 import test_tabs { css }
 import server/scenarios { TestClient, anonymous, becomes_true, kill, move_clock, start, wait }
 import ./calendar { days_that_are }
@@ -76,22 +75,6 @@ test "nobody else can answer a family's offer" {
       expect office.send(call) fails e and e.kind is :not_found
       expect anonymous().send(call) fails e and e.kind is :signed_out
     }
-  })
-}
-
-test "if a family accepts just as the office withdraws, one of them succeeds" {
-  play(() => {
-    School { office, ana, .. } = open_school()
-    id = offer(office, enroll(office, "Maya", 10, 13))
-    both = [
-      ana.new_call(Server.hosting.accept(on_screen(ana))),
-      office.new_call(Server.placing.withdraw(id)),
-    ]
-    simulate(only: [], () => {
-      worked = tasks.map_index(2, i => both[i].send().status() == 200)
-      expect worked[0] != worked[1]
-      expect days_that_are(ana, :guest).size == if worked[0] { 3 } else { 0 }
-    })
   })
 }
 

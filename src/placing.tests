@@ -1,11 +1,9 @@
-import tasks
 import test_tabs { css }
 import server/scenarios { TestClient, kill, move_clock, start, wait }
 import ./calendar { days_that_are, march, mark }
 import ./home { set_diets }
 import ./hosting
 import ./main { play }
-import ./people { invited }
 import ./school { School, offer, open_school, proposal, waited }
 import ./students { change_student, enroll }
 
@@ -44,26 +42,6 @@ test "the coordinator can't choose the family, even from a screen that's out of 
     mark(ana, 11, 11, :unavailable)
     expect office.send(Server.placing.make_offer(Seen.of(seen), 24)) fails e
       and e.code == "changed_elsewhere"
-  })
-}
-
-test "of two coordinators who offer the same student or the same nights at once, one succeeds" {
-  is_same_student = each(true, false)
-  play(() => {
-    (office, (colleague, _)) = (open_school().office, invited("cruz", :coordinator))
-    maya = enroll(office, "Maya", 10, 13)
-    other = if is_same_student { copy maya } else { enroll(office, "Tom", 12, 15) }
-    seen = [maya, other].map(id => Seen.of(proposal(office, id) else never))
-    staff = [office, colleague]
-    simulate(only: [], () => {
-      replies = tasks.map_index(2, i => staff[i].post_call(Server.placing.make_offer(seen[i], 24)))
-      expect replies.count(reply => reply.status() == 200) == 1
-      expect replies.count(
-        reply => reply.contains(
-          if is_same_student { "already has an open offer" } else { "the line has changed" }
-        )
-      ) == 1
-    })
   })
 }
 

@@ -1,0 +1,114 @@
+// Requests that arrive together.
+import calls { Edit, Seen }
+import tasks
+import server/scenarios { Call, Reply, TestClient, move_clock, wait }
+import ./account { signed_in }
+import ./calendar { days_that_are, march }
+import ./hosting { on_screen }
+import ./main { play }
+import ./people { invited }
+import ./placing
+import ./school { School, offer, open_school, proposal }
+import ./students { details_for, enroll }
+
+with scenarios
+
+// A simulation tries only a few orders, however short its scene is. So each race is played with
+// every head start up to 9 ms, which is how long a request takes.
+fn race(first: Call, second: Call) -> List<Reply> {
+  head_start = 1ms * each(-9..=9)
+  (both, delays) = ([first, second], [-head_start, head_start])
+  simulate(only: [], () => tasks.map_index(2, i => {
+    if delays[i] > 0s { wait(delays[i]) }
+    both[i].send()
+  }))
+}
+
+// Expects one request to work, and the other to be refused in these words. Returns whether it was
+// the first that worked.
+fn first_wins(replies: [Reply], refusals: [Str]) -> Bool {
+  expect replies.count(reply => reply.status() == 200) == 1
+  loser = if replies[0].status() == 200 { 1 } else { 0 }
+  expect replies[loser].contains(refusals[loser])
+  loser == 1
+}
+
+fn offering(office: TestClient, student_id: Str) -> Call {
+  office.new_call(Server.placing.make_offer(Seen.of(proposal(office, student_id) else never), 24))
+}
+
+test "of two coordinators who offer the same student or the same nights at once, one succeeds" {
+  is_same_student = each(true, false)
+  play(() => {
+    (office, (colleague, _)) = (open_school().office, invited("cruz", :coordinator))
+    maya = enroll(office, "Maya", 10, 13)
+    other = if is_same_student { copy maya } else { enroll(office, "Tom", 12, 15) }
+    refusal = if is_same_student { "already has an open offer" } else { "the line has changed" }
+    _ = first_wins(race(offering(office, maya), offering(colleague, other)), [refusal, refusal])
+    expect scenarios.stored_rows("offers").size == 1
+  })
+}
+
+test "if a family accepts just as the office withdraws, one of them succeeds" {
+  play(() => {
+    School { office, ana, .. } = open_school()
+    id = offer(office, enroll(office, "Maya", 10, 13))
+    replies = race(
+      ana.new_call(Server.hosting.accept(on_screen(ana))),
+      office.new_call(Server.placing.withdraw(id)),
+    )
+    is_accepted = first_wins(replies, ["taken this offer back", "already been accepted"])
+    expect days_that_are(ana, :guest).size == if is_accepted { 3 } else { 0 }
+  })
+}
+
+test "if a family closes a night just as it's offered, one of them succeeds" {
+  play(() => {
+    School { office, ana, .. } = open_school()
+    closing = ana.new_call(Server.calendar.set_nights(march(12), march(12), :unavailable))
+    replies = race(offering(office, enroll(office, "Maya", 10, 13)), closing)
+    is_offered = first_wins(replies, ["the line has changed", "an offer or a guest"])
+    expect days_that_are(ana, if is_offered { :offered } else { :unavailable }).has(12)
+  })
+}
+
+test "if a student's diets change just as they're offered, one of those succeeds" {
+  play(() => {
+    School { office, ana, .. } = open_school()
+    maya = enroll(office, "Maya", 10, 13)
+    change = Edit.of(details_for("Maya", 10, 13), details_for("Maya", 10, 13, needs: [:vegan]))
+    replies = race(offering(office, maya), office.new_call(Server.students.update(maya, change)))
+    is_offered = first_wins(replies, ["the line has changed", "counting on this student"])
+    expect days_that_are(ana, :offered).size == if is_offered { 3 } else { 0 }
+  })
+}
+
+test "a family that opens nights just as it's disabled is left with none open" {
+  play(() => {
+    School { office, ana, ana_id, .. } = open_school()
+    opening = ana.new_call(Server.calendar.set_nights(march(10), march(13), :available))
+    replies = race(opening, office.new_call(Server.people.set_disabled(ana_id, true)))
+    expect replies[0].status() is 200 | 401 and replies[1].status() == 200
+    office.send(Server.people.set_disabled(ana_id, false))
+    expect days_that_are(signed_in("ana"), :available).is_empty()
+  })
+}
+
+test "an acceptance at the deadline either counts, or leaves the student for the next family" {
+  to_spare = 1ms * each(0..=18)
+  play(() => {
+    School { office, ana, bea_id, .. } = open_school()
+    maya = enroll(office, "Maya", 10, 13)
+    _ = offer(office, maya)
+    seen = on_screen(ana)
+    move_clock(24h - 5s)
+    wait(Duration.from_ms(seen.value.answer_by.ms() - scenarios.checkpoint().at) - to_spare)
+    reply = simulate(only: [], () => ana.post_call(Server.hosting.accept(seen)))
+    wait(3s)
+
+    is_accepted = reply.status() == 200
+    expect if is_accepted { to_spare > 0s } else { reply.contains("This offer has expired.") }
+    expect days_that_are(ana, :guest).size == if is_accepted { 3 } else { 0 }
+    expect proposal(office, maya)?.family_id == if is_accepted { none } else { some(bea_id) }
+  })
+}
