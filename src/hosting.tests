@@ -3,7 +3,7 @@ import server/scenarios { TestClient, anonymous, becomes_true, kill, move_clock,
 import ./calendar { days_that_are }
 import ./main { play }
 import ./people { invited }
-import ./school { School, offer, open_school, proposal, waited }
+import ./school { School, half_of_the_faults, offer, open_school, proposal, waited }
 import ./students { change_student, enroll }
 import ./placing
 
@@ -84,7 +84,7 @@ test "an acceptance is saved once, even if the server crashes or its disk fails"
     _ = offer(office, enroll(office, "Maya", 10, 13))
     (same_call, accepting) =
       (ana.with_header("idempotency-key", "k1"), Server.hosting.accept(on_screen(ana)))
-    _ = simulate(() => same_call.post_call(accepting))
+    _ = simulate(except: half_of_the_faults(), () => same_call.post_call(accepting))
     same_call.send(accepting)
     kill()
     start([])

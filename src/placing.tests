@@ -1,10 +1,12 @@
 import test_tabs { css }
-import server/scenarios { TestClient, kill, move_clock, start, wait }
+import server/scenarios { TestClient, becomes_true, checkpoint, kill, move_clock, start, wait }
 import ./calendar { days_that_are, march, mark }
+import ./history
 import ./home { set_diets }
 import ./hosting
 import ./main { play }
-import ./school { School, offer, open_school, proposal, waited }
+import ./notices { mail_to }
+import ./school { School, half_of_the_faults, offer, open_school, proposal, waited }
 import ./students { change_student, enroll }
 
 with scenarios
@@ -42,6 +44,21 @@ test "the coordinator can't choose the family, even from a screen that's out of 
     mark(ana, 11, 11, :unavailable)
     expect office.send(Server.placing.make_offer(Seen.of(seen), 24)) fails e
       and e.code == "changed_elsewhere"
+  })
+}
+
+test "an offer is saved whole, once, and mailed, even if the server crashes or its disk fails" {
+  play(() => {
+    School { office, ana, .. } = open_school()
+    seen = Seen.of(proposal(office, enroll(office, "Maya", 10, 13)) else never)
+    (same_call, offering) =
+      (office.with_header("idempotency-key", "k1"), Server.placing.make_offer(seen, 24))
+    since = checkpoint()
+    _ = simulate(except: half_of_the_faults(), () => same_call.post_call(offering))
+    id = same_call.send(offering)
+    expect ana.send(Server.history.mine(none)).turns.map(turn => turn.offer_id) == [id]
+    expect days_that_are(ana, :offered) == [10, 11, 12]
+    expect becomes_true(15m, () => not mail_to("ana", since).is_empty())
   })
 }
 

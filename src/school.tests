@@ -1,5 +1,6 @@
 // The small school that most scenes begin with.
 import calls { Seen }
+import sim { FaultKind }
 import server/scenarios { TestClient, move_clock }
 import ./account { signed_in }
 import ./calendar { days_that_are, mark }
@@ -32,3 +33,11 @@ pub fn offer(office: TestClient, student_id: Str) -> Text {
 }
 
 pub fn waited(family: TestClient) -> List<Int> { days_that_are(family, :waited) }
+
+// One simulation can't try every fault in a scene this long. Leaving out each half in turn does.
+pub fn half_of_the_faults() -> List<FaultKind> {
+  wants_stops = each(true, false)
+  FaultKind.all.filter(
+    kind => wants_stops == (kind is :crash | :process_crash | :power_loss | :torn_power_loss)
+  )
+}
