@@ -1,7 +1,9 @@
+import calls { Seen }
 import test_tabs { css }
-import server/scenarios { TestClient, move_clock }
+import server/scenarios { TestClient, move_clock, wait }
 import ./calendar { mark }
 import ./home { set_diets }
+import ./hosting
 import ./main { play }
 import ./people { invited }
 import ./placing
@@ -35,6 +37,30 @@ test "each family is told why, as things stood when the offer was made" {
     expect tab.texts(css(".turns small"))[0]
       == "Offered on Mar 6, 2027, 3:00 AM. You were number 1 of 2."
     expect invited("cruz").0.open_tab("/history").is_visible("There are no offers to show.")
+  })
+}
+
+test "a family reads each reason for a skip, even once the student has been removed" {
+  (obstacle, words) = each(
+    (Obstacle.unavailable, "The room isn't available on all of those nights."),
+    (:declined, "This offer was already declined."),
+    (:missed, "This offer already expired unanswered."),
+  )
+
+  play(() => {
+    School { office, ana, .. } = open_school()
+    maya = enroll(office, "Maya", 10, 13)
+    match obstacle {
+      :unavailable => mark(ana, 12, 12, :unavailable)
+      :declined => ana.send(Server.hosting.decline(offer(office, maya)))
+      else => _ = offer(office, maya)
+    }
+
+    move_clock(24h)
+    wait(3s)
+    office.send(Server.placing.withdraw(offer(office, maya)))
+    office.send(Server.students.remove(Seen.of(office.send(Server.students.one(maya)))))
+    expect reasons_shown_to(ana)[0] == "{words} You kept your 6 waiting nights."
   })
 }
 

@@ -1,6 +1,8 @@
 import server/scenarios { Checkpoint, checkpoint, move_clock, wait }
 import ./hosting { accept_offer }
 import ./main { play }
+import ./people { invited }
+import ./placing
 import ./school { School, offer, open_school }
 import ./students { enroll }
 
@@ -29,5 +31,26 @@ test "only the chosen family is mailed its offer, and the coordinator hears how 
     wait(5s)
     expect mail_to("admin", since).map(text => Text(text.lines()[0]))
       == ["Oferta vencida / Offer expired", "Oferta aceptada / Offer accepted"]
+  })
+}
+
+test "a withdrawal is mailed to the family, and an answer to the coordinator who made the offer" {
+  play(() => {
+    (School { office, ana, .. }, (cruz, _)) = (open_school(), invited("cruz", :coordinator))
+    maya = enroll(office, "Maya", 10, 13)
+    id = offer(cruz, maya)
+    wait(5s)
+    (since, is_declined) = (checkpoint(), each(true, false))
+    if is_declined {
+      ana.send(Server.hosting.decline(id))
+    } else {
+      office.send(Server.placing.withdraw(id))
+    }
+
+    wait(5s)
+    [sent] =
+      mail_to(if is_declined { "cruz" } else { "ana" }, since) else panic("they get one mail")
+    expect sent.contains(if is_declined { "Offer declined" } else { "Offer withdrawn" })
+    expect since.outgoing_calls("MAIL").size == 1 and not sent.contains("Maya")
   })
 }

@@ -194,6 +194,19 @@ test "the coordinator sees each family's wait and why it's skipped, then offers 
   })
 }
 
+test "the coordinator puts back one of two families that declined" with test_tabs {
+  play(() => {
+    School { office, ana, bea, .. } = open_school()
+    maya = enroll(office, "Maya", 10, 13)
+    for family in [ana, bea] { let_go(office, family, maya, :declined) }
+    tab = office.open_tab("/students/{maya}")
+    tab.click("Put bea back in line")
+    expect tab.texts(css(".line small"))
+      == ["This offer was already declined.", "The first suitable family."]
+    expect tab.is_visible("Next in turn: bea")
+  })
+}
+
 test "the coordinator is warned before one family gets a second student" with test_tabs {
   play(() => {
     office = open_school().office
