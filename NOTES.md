@@ -34,6 +34,7 @@ Turns:
 - A family that's skipped keeps all its waiting nights. Nothing that anyone does takes one away.
   Only a night with a guest starts the count again.
 - Nobody can add or remove an available night that has already passed.
+- A family that has left the line has no free nights to come.
 - The reasons for each offer are saved with it, and are never rewritten.
 
 Offers:
@@ -57,7 +58,8 @@ Offers:
 - A family has up to 72 hours to answer, as the coordinator chooses, but never past the midnight
   of the student's first night.
 - A family that declined or missed a student is back in line for them if their dates or diets
-  change, or if the coordinator asks it again. Withdrawing an offer doesn't skip the family.
+  change, or if the coordinator asks it again. Withdrawing an offer doesn't skip the family. What
+  counts is its last answer for the same dates and diets, so it's skipped again if they change back.
 - Only the office can undo an acceptance, up to the day that the student leaves. A canceled stay
   counts as if it had never been booked. One that's shortened counts up to its new last night,
   which may be in the past.
@@ -65,6 +67,8 @@ Offers:
 - A student can be removed unless they have an open or accepted offer. Families keep their history.
 - A family that's disabled, or given an office role, leaves the line. Its open offers are withdrawn
   and its free nights are closed, as are any to come that a canceled or shortened stay frees later.
-  It keeps its accepted guests and the nights that it has waited.
+  It keeps its accepted guests and the nights that it has waited. Freed nights that have already
+  passed count as waited, as for any family.
 - A family is mailed when it gets an offer, and when the office withdraws, shortens or cancels
   one. The coordinator who made an offer is mailed when it's accepted, declined or expires.
+- A sign-in lasts for 30 days.

@@ -8,21 +8,36 @@ Then sign in at http://127.0.0.1:8081, and invite the families and the coordinat
 
 ## What's proved, and what's only tested
 `stet prove --thorough` proves that no mutation or job can break these rules. The server also checks them at each change.
+- Each offer goes to the suitable family with the most waiting nights, and a tie is settled as NOTES.md says. A family that has left the line isn't suitable, and nor is one that declined or missed the same offer and hasn't been asked again.
+- No offer that's open or accepted includes a night when the room is unavailable, or is in another such offer.
 - No change takes a waiting night from any family, skipped or not, and none opens or closes a night that has passed.
 - A student has only one open or accepted offer.
-- An offer isn't accepted at or after its deadline, and one that's over stays over.
-- Only a family answers its offers, sets its diets and contact details, and opens its room. Only the office enters students and makes offers.
-- The line that was saved with an offer is never rewritten.
+- An offer's deadline is within 72 hours. It isn't accepted at or after that, and one that's over stays over.
+- Only a family answers its offers, sets its diets and contact details, and opens its room. Only the office enters students, makes offers, and cancels or shortens a stay. Nobody changes a stay after the day of leaving.
+- Each offer is saved with the line as it stood, which is never rewritten.
 
-These are proved of the functions that decide:
+These are proved of the functions that decide and answer:
 - A family's waiting nights are exactly its available nights that have passed, with no guest then or since.
-- Of the families that are lined up, the chosen one is suitable, no suitable one has waited longer, and someone is chosen if anyone suits. That each offer goes to that family is checked at each change. Finding who is active and who has already declined, and settling ties, are only tested.
-- A room is never held for a night that's unavailable or already held, and saving an offer holds its nights. That nothing else moves a hold, and that a student's dates and diets match their offer, are checked at each change.
+- A student's line has every active family, in order, with its real wait and exactly the obstacles that it has. Someone is chosen if anyone suits.
+- An entry in a family's history is true to the saved line, and never says "skipped" without a reason. Gathering the entries into pages for the right family, and the status beside "chosen", are only tested.
+- Asking again puts back the family that was named, for that student, and no other.
+- A family's list of guests only names students whose offer it has accepted, or can still accept. What it's sent for its name, wait, calendar, home and history, even a refusal, doesn't depend on any student's name or notes, or on anyone else's name, phone or address. That its mutations and its mail give nothing away is only tested.
 
-The rest is only tested: all that the screens and the mail say, when midnight is in Guatemala, who can read what, and that fair requests succeed. The tests include old screens, races, lost replies and crashes, and compare generated seasons with a tally kept by hand. Run them with `stet test --thorough --scripts`.
+The proofs take the word of Stet's store for how rows are kept and found. They also take it as given which night it is, and which families are active. When midnight is in Guatemala, and that disabling an account takes its family out of the line, are only tested.
+
+Two rules are checked at each change, but aren't proved:
+- A student's dates and diets match their open or accepted offer.
+- A family that has left the line has no free nights to come.
+
+The rest is only tested: all that the screens and the mail say, who can call the office's routes, and that fair requests succeed. Run the tests with `stet test --thorough --scripts`.
+- src/seasons.tests plays generated seasons, and compares the waits, lines, refusals and histories with a ledger that's kept by hand.
+- src/shares.tests plays a year at a school of 20 families. test/large_school.py books a year for as many through the built server, but no night passes there.
+- src/races.tests plays six races, each with 19 timings and a few orders for each. That's a sample of the possible orders.
+- Making an offer and accepting one are each tried with every single crash and disk fault that the simulator has.
+- src/access.tests tries each route as an outsider. The summary lists `make_offer` as untested by its first test, since the second one tries it.
 
 ## The code
-Start with src/room.stet, which counts the nights, and src/line.stet, which picks the family. src/state.stet has the saved data and lists the rules, and src/access.stet says who may see what. The page is in site/src/, and its Spanish in site/catalogs/es.json. After changing a saved type, run `stet accept`.
+Start with src/room.stet, which counts the nights, and src/line.stet, which picks the family. src/state.stet has the saved data and lists the rules, and src/access.stet says who may see what. src/fairness.stet states the main rule apart from the code that picks, and src/privacy.stet has the proof about what's hidden. The page is in site/src/, and its Spanish in site/catalogs/es.json. After changing a saved type, run `stet accept`.
 
 The page uses Stet's look, data table, dialogs, menus, tabs, toasts, avatars and icons. The calendar and the line's bars are drawn here, since there's no part for either. Deadlines don't use widgets/relative_time, since a family needs the exact hour.
 
