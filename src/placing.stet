@@ -6,6 +6,8 @@ import ./access
 import ./account { name_of }
 import ./line { Obstacle, Place, Round }
 import ./offers { Offer, Status }
+import ./room
+import ./roster
 import ./state { Needs, State }
 
 // The offer that the coordinator is about to make. It's sent back only to be compared, so they
@@ -102,6 +104,11 @@ export mutation make_offer(
     made_at: tx.now,
     expires_at,
   })
+
+  // An open offer isn't a guest, so it takes away nobody's waiting nights.
+  prove every other: Text { roster.keeps_wait(old db, db, other, tonight) } by {
+    room.no_new_guest_keeps_the_wait((old db).room_of(other), db.room_of(other), tonight)
+  }
 
   id
 }

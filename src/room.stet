@@ -121,11 +121,14 @@ pub fn Room.hold(edit self, offer_id: Str, hold: Hold) -> Bool {
 
 pub fn Room.release(edit self, offer_id: Str) { _ = @holds.swap_remove(offer_id) }
 
-pub proof fn losing_holds_keeps_the_wait(was: Room, now: Room, tonight: Night) {
+pub proof fn no_new_guest_keeps_the_wait(was: Room, now: Room, tonight: Night) {
   require every night: Night {
     if night < tonight { now.available.has(night) == was.available.has(night) }
   }
 
-  require every offer_id, hold in now.holds { was.holds.get(offer_id) == hold }
+  require every offer_id, hold in now.holds {
+    not hold.is_accepted or was.holds.get(offer_id) == hold
+  }
+
   claim now.waiting_nights(tonight).has_all(was.waiting_nights(tonight))
 }

@@ -44,7 +44,7 @@ fn retire(edit db: State, id: Str, tonight: Night) {
   // These are steps and not claims, which would hide the rest of this function from the rules'
   // proofs.
   prove every family_id: Text { keeps_wait(old db, db, family_id, tonight) } by {
-    room.losing_holds_keeps_the_wait((old db).room_of(family_id), db.room_of(family_id), tonight)
+    room.no_new_guest_keeps_the_wait((old db).room_of(family_id), db.room_of(family_id), tonight)
   }
 
   prove every family_id: Text { rules.holds_follow_offers(old db, db, family_id) }
@@ -60,7 +60,7 @@ pub fn close_freed_nights(edit db: State, id: Str, tonight: Night) {
 
 // ## For the proof that no change takes away a waiting night
 
-spec fn keeps_wait(before: State, after: State, family_id: Text, tonight: Night) -> Bool {
+pub spec fn keeps_wait(before: State, after: State, family_id: Text, tonight: Night) -> Bool {
   was = before.room_of(family_id).waiting_nights(tonight)
   after.room_of(family_id).waiting_nights(tonight).has_all(was)
 }
