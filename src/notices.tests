@@ -54,3 +54,15 @@ test "a withdrawal is mailed to the family, and an answer to the coordinator who
     expect since.outgoing_calls("MAIL").size == 1 and not sent.contains("Maya")
   })
 }
+
+test "a coordinator who has become a family isn't told which family answered their offer" {
+  play(() => {
+    (School { office, ana, .. }, (cruz, cruz_id)) = (open_school(), invited("cruz", :coordinator))
+    _ = offer(cruz, enroll(office, "Maya", 10, 13))
+    office.send(Server.people.set_role(cruz_id, :family))
+    since = checkpoint()
+    accept_offer(ana)
+    wait(5s)
+    expect mail_to("cruz", since).is_empty()
+  })
+}
