@@ -1,8 +1,10 @@
-import server/scenarios { Checkpoint, checkpoint, move_clock, wait }
+import calls
+import server/scenarios { Checkpoint, TestClient, checkpoint, move_clock, set_peer, wait }
 import ./hosting { accept_offer }
 import ./main { play }
 import ./people { invited }
 import ./placing
+import ./roles { Role }
 import ./school { School, offer, open_school }
 import ./students { enroll }
 
@@ -64,5 +66,50 @@ test "a coordinator who has become a family isn't told which family answered the
     accept_offer(ana)
     wait(5s)
     expect mail_to("cruz", since).is_empty()
+  })
+}
+
+// ## Who is mailed
+
+// What has become of someone's account by the time that their mail can be sent.
+data Account { role: Role, is_disabled: Bool }
+
+fn each_account() -> Account {
+  Account { role: each(Role.family, :coordinator, :admin), is_disabled: each(false, true) }
+}
+
+fn change_account(admin: TestClient, id: Str, to: Account) {
+  admin.send(Server.people.set_role(id, to.role))
+  admin.send(Server.people.set_disabled(id, to.is_disabled))
+}
+
+// Keeps the mail relay down during `changes`, and then gives the mail time to be tried again.
+fn hold_up_mail(changes: fn() fails calls.CallError) -> Checkpoint {
+  wait(5s)
+  set_peer("smtp", :down, optional: true)
+  changes()
+  since = checkpoint()
+  set_peer("smtp", :ok, optional: true)
+  wait(30m)
+  since
+}
+
+test "an answer is mailed to whoever made the offer only while they work in the office" {
+  (account, ending) = (each_account(), each(Status.accepted, :declined, :expired))
+  play(() => {
+    (School { office, ana, .. }, (cruz, cruz_id)) = (open_school(), invited("cruz", :coordinator))
+    id = offer(cruz, enroll(office, "Maya", 10, 13))
+    since = hold_up_mail(() => {
+      match ending {
+        :accepted => accept_offer(ana)
+        :declined => ana.send(Server.hosting.decline(id))
+        else => move_clock(24h)
+      }
+
+      change_account(office, cruz_id, account)
+    })
+
+    expected = if account.role is :family or account.is_disabled { 0 } else { 1 }
+    expect mail_to("cruz", since).size == expected and since.outgoing_calls("MAIL").size == expected
   })
 }
