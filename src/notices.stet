@@ -11,6 +11,7 @@ import ./account { name_of }
 import ./account_mail
 import ./mail_settings { Mailer }
 import ./offers { Offer, Status }
+import ./roles
 import ./state { State, database }
 
 table News  | is_for_family: Bool | subject: Str {
@@ -69,8 +70,7 @@ fn send(mailer: Mailer, site_url: Href, notice: Notice) {
   offer = database.state().offers.get(notice.offer_id) else panic("an offer is never removed")
   if notice.news is :offered and offer.status is not :open { return }
 
-  reader_id = if notice.news.is_for_family { offer.family_id } else { offer.made_by }
-  address = address_of(reader_id) else return
+  address = reader_of(offer, notice.news) else return
   message = smtp.Mail {
     sender: smtp.Mailbox { name: "", address: mailer.sender },
     to: [smtp.Mailbox { name: "", address }],
@@ -81,10 +81,13 @@ fn send(mailer: Mailer, site_url: Href, notice: Notice) {
   with mail.Transport = mailer.relay { jobs.require_sent(mail.try_send("", message)) }
 }
 
-// Someone who has left isn't mailed.
-fn address_of(account_id: Str) -> smtp.Address? {
-  member = try database.members().get(account_id)
-  if member.disabled { none } else { smtp.Address.parse_international(member.name) }
+// Someone who has left isn't mailed. An answer names its family, so only the office may read it.
+fn reader_of(offer: Offer, news: News) -> smtp.Address? {
+  member =
+    try database.members().get(if news.is_for_family { offer.family_id } else { offer.made_by })
+  is_office = roles.with_rank(member.role) is not :family
+  if member.disabled or not (news.is_for_family or is_office) { return none }
+  smtp.Address.parse_international(member.name)
 }
 
 fn text_of(offer: Offer, news: News, site_url: Href) -> Text {
