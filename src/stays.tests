@@ -137,3 +137,17 @@ test "a family is mailed each change of plan, and its history keeps the dates th
     expect everyone.ana.send(Server.history.mine(none)).turns[0].stay == booking.stay
   })
 }
+
+test "a disabled family is told that the guest it's expecting isn't coming" {
+  play(() => {
+    everyone = open_school()
+    seen = Seen.of(book_maya(everyone).0)
+    everyone.office.send(Server.people.set_disabled(everyone.ana_id, true))
+    wait(5s)
+    since = checkpoint()
+    everyone.office.send(Server.stays.cancel(seen))
+    wait(5s)
+    expect mail_to("ana", since).map(text => Text(text.lines()[0]))
+      == ["Estadía cancelada / Stay canceled"]
+  })
+}
