@@ -1,11 +1,13 @@
-import calls
+import calls { Seen }
 import server/scenarios { Checkpoint, TestClient, checkpoint, move_clock, set_peer, wait }
+import ./calendar { march }
 import ./hosting { accept_offer }
 import ./main { play }
 import ./people { invited }
 import ./placing
 import ./roles { Role }
 import ./school { School, offer, open_school }
+import ./stays { book_maya }
 import ./students { enroll }
 
 with scenarios
@@ -111,5 +113,22 @@ test "an answer is mailed to whoever made the offer only while they work in the 
 
     expected = if account.role is :family or account.is_disabled { 0 } else { 1 }
     expect mail_to("cruz", since).size == expected and since.outgoing_calls("MAIL").size == expected
+  })
+}
+
+test "a family is mailed whatever the office takes back, even if it has left the line" {
+  (account, news) = (each_account(), each(News.withdrawn, :shortened, :canceled))
+  play(() => {
+    everyone = open_school()
+    (office, booking) = (everyone.office, Seen.of(book_maya(everyone).0))
+    open_offer = offer(office, enroll(office, "Tom", 20, 22))
+    since = hold_up_mail(() => {
+      office.send(Server.placing.withdraw(open_offer))
+      change_account(office, everyone.ana_id, account)
+      if news is :shortened { office.send(Server.stays.shorten(booking, march(9), false)) }
+      if news is :canceled { office.send(Server.stays.cancel(booking)) }
+    })
+
+    expect mail_to("ana", since).count(text => text.starts_with(news.subject)) == 1
   })
 }

@@ -13,7 +13,7 @@ import ./history
 with scenarios
 
 // Ana accepts Maya for March 7 to 14. Returns the student's id too.
-fn book_maya(everyone: School) -> (Booking, Text) {
+pub fn book_maya(everyone: School) -> (Booking, Text) {
   maya = enroll(everyone.office, "Maya", 7, 14)
   offer_id = offer(everyone.office, maya)
   accept_offer(everyone.ana)
