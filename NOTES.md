@@ -70,6 +70,6 @@ Offers:
   It keeps its accepted guests and the nights that it has waited. Freed nights that have already
   passed count as waited, as for any family.
 - A family is mailed when it gets an offer, and when the office withdraws, shortens or cancels
-  one. The coordinator who made an offer is mailed when it's accepted, declined or expires, if
-  they still work in the office. If they don't, nobody is.
+  one, even if it has left the line. The coordinator who made an offer is mailed when it's accepted,
+  declined or expires, if they still work in the office. If they don't, nobody is.
 - A sign-in lasts for 30 days.

@@ -81,13 +81,13 @@ fn send(mailer: Mailer, site_url: Href, notice: Notice) {
   with mail.Transport = mailer.relay { jobs.require_sent(mail.try_send("", message)) }
 }
 
-// Someone who has left isn't mailed. An answer names its family, so only the office may read it.
+// A disabled family is still mailed, since it keeps its guests and can't sign in to look. An answer
+// names its family, so it only goes to someone who still works in the office.
 fn reader_of(offer: Offer, news: News) -> smtp.Address? {
-  member =
-    try database.members().get(if news.is_for_family { offer.family_id } else { offer.made_by })
-  is_office = roles.with_rank(member.role) is not :family
-  if member.disabled or not (news.is_for_family or is_office) { return none }
-  smtp.Address.parse_international(member.name)
+  account_id = if news.is_for_family { offer.family_id } else { offer.made_by }
+  member = try database.members().get(account_id)
+  is_office = not member.disabled and roles.with_rank(member.role) is not :family
+  if news.is_for_family or is_office { smtp.Address.parse_international(member.name) } else { none }
 }
 
 fn text_of(offer: Offer, news: News, site_url: Href) -> Text {
