@@ -1,5 +1,7 @@
 import calls { Seen }
-import server/scenarios { Checkpoint, TestClient, checkpoint, move_clock, set_peer, wait }
+import server/scenarios {
+  Checkpoint, TestClient, checkpoint, kill, move_clock, set_peer, start, wait,
+}
 import ./calendar { march }
 import ./hosting { accept_offer }
 import ./main { play }
@@ -130,5 +132,39 @@ test "a family is mailed whatever the office takes back, even if it has left the
     })
 
     expect mail_to("ana", since).count(text => text.starts_with(news.subject)) == 1
+  })
+}
+
+// ## Mail that's late
+
+fn subjects_to(name: Str, since: Checkpoint) -> List<Text> {
+  mail_to(name, since).map(text => Text(text.lines()[0]))
+}
+
+test "an offer that expired while the server was down isn't mailed" {
+  play(() => {
+    office = open_school().office
+    _ = offer(office, enroll(office, "Maya", 10, 13))
+    kill()
+    since = checkpoint()
+    wait(25h)
+    start([])
+    wait(1m)
+    expect subjects_to("ana", since).is_empty()
+  })
+}
+
+test "a family isn't told that an offer was withdrawn once it has been made again" {
+  play(() => {
+    office = open_school().office
+    maya = enroll(office, "Maya", 10, 13)
+    id = offer(office, maya)
+    since = hold_up_mail(() => {
+      office.send(Server.placing.withdraw(id))
+      wait(30m)
+      _ = offer(office, maya)
+    })
+
+    expect subjects_to("ana", since) == [News.offered.subject]
   })
 }
