@@ -2,6 +2,7 @@ import calls { Seen }
 import server/scenarios {
   Checkpoint, TestClient, checkpoint, kill, move_clock, set_peer, start, wait,
 }
+import ../share/nights { date_of }
 import ./calendar { march }
 import ./hosting { accept_offer }
 import ./main { play }
@@ -9,7 +10,7 @@ import ./people { invited }
 import ./placing
 import ./roles { Role }
 import ./school { School, offer, open_school }
-import ./stays { book_maya }
+import ./stays { Booking, book_maya }
 import ./students { enroll }
 
 with scenarios
@@ -166,5 +167,68 @@ test "a family isn't told that an offer was withdrawn once it has been made agai
     })
 
     expect subjects_to("ana", since) == [News.offered.subject]
+  })
+}
+
+// Where things stand between a family and a student.
+type Stage = apart | asked | booked
+
+table is_true_at(stage: Stage, news: News) -> Bool {
+  :asked           | :offered   => true
+  :booked          | :shortened => true
+  :apart           | :withdrawn => true
+  :apart or :asked | :canceled  => true
+  _                | _          => false
+}
+
+// Moves the student's offer on by each step that it can take, and returns what the step was.
+fn take_step(everyone: School, student_id: Str) -> News {
+  School { office, ana, ana_id, .. } = everyone
+  :made(made) = office.send(Server.placing.of_student(student_id)).step else {
+    office.send(Server.placing.ask_again(student_id, ana_id))
+    _ = offer(office, student_id)
+    return :offered
+  }
+
+  step = if made.status is :open {
+    each(News.accepted, :declined, :expired, :withdrawn)
+  } else {
+    each(News.shortened, :canceled)
+  }
+
+  booking = Seen.of(Booking { offer_id: made.id, stay: made.stay })
+  match step {
+    :accepted => accept_offer(ana)
+    :declined => ana.send(Server.hosting.decline(made.id))
+    :withdrawn => office.send(Server.placing.withdraw(made.id))
+    :shortened =>
+      office.send(Server.stays.shorten(booking, date_of(made.stay.departure - 1), false))
+    :canceled => office.send(Server.stays.cancel(booking))
+    else => move_clock(24h)
+  }
+
+  wait(3s)
+  step
+}
+
+test "however long a family's mail is held up, it's true when it arrives, and has the latest news" {
+  set_time_limit(2m)
+  play(() => {
+    everyone = open_school()
+    maya = enroll(everyone.office, "Maya", 15, 25)
+    var latest = News.offered
+    since = hold_up_mail(() => {
+      for _ in 0..each(1..=5) { latest = take_step(everyone, maya) }
+    })
+
+    stage: Stage = match latest {
+      :offered => :asked
+      :accepted | :shortened => :booked
+      else => :apart
+    }
+
+    told = News.all.filter(news => subjects_to("ana", since).has(news.subject))
+    expect told.filter(news => not is_true_at(stage, news)).is_empty()
+    expect told.has(latest) or not latest.is_for_family
   })
 }
