@@ -72,4 +72,5 @@ Offers:
 - A family is mailed when it gets an offer, and when the office withdraws, shortens or cancels
   one, even if it has left the line. The coordinator who made an offer is mailed when it's accepted,
   declined or expires, if they still work in the office. If they don't, nobody is.
+- A family's mail that has been held up is dropped if it's no longer true.
 - A sign-in lasts for 30 days.

@@ -68,7 +68,7 @@ pub fn send_all() {
 // If this fails, it's called again later.
 fn send(mailer: Mailer, site_url: Href, notice: Notice) {
   offer = database.state().offers.get(notice.offer_id) else panic("an offer is never removed")
-  if notice.news is :offered and offer.status is not :open { return }
+  if is_overtaken(database.state(), offer, notice.news, Clock.now()) { return }
 
   address = reader_of(offer, notice.news) else return
   message = smtp.Mail {
@@ -79,6 +79,19 @@ fn send(mailer: Mailer, site_url: Href, notice: Notice) {
   }
 
   with mail.Transport = mailer.relay { jobs.require_sent(mail.try_send("", message)) }
+}
+
+// Mail that has been held up goes out in any order, so old news could pass for the latest.
+fn is_overtaken(db: State, offer: Offer, news: News, now: Moment) -> Bool {
+  standing = offers.standing_offer(db, offer.student_id)
+  is_same_family = standing?.family_id == offer.family_id
+  match news {
+    :offered => offer.status_at(now) is not :open
+    :shortened => offer.status is not :accepted
+    :withdrawn => is_same_family
+    :canceled => is_same_family and standing?.status == :accepted
+    :accepted | :declined | :expired => false
+  }
 }
 
 // A disabled family is still mailed, since it keeps its guests and can't sign in to look. An answer

@@ -19,6 +19,10 @@ pub fn mail_to(name: Str, since: Checkpoint) -> List<Text> {
   since.outgoing_calls("MAIL {name}@example.com").map(sent => copy sent.body)
 }
 
+pub fn subjects_to(name: Str, since: Checkpoint) -> List<Text> {
+  mail_to(name, since).map(text => Text(text.lines()[0]))
+}
+
 test "only the chosen family is mailed its offer, and the coordinator hears how each one ends" {
   play(() => {
     School { office, bea, .. } = open_school()
@@ -36,7 +40,7 @@ test "only the chosen family is mailed its offer, and the coordinator hears how 
     _ = offer(office, maya)
     accept_offer(bea)
     wait(5s)
-    expect mail_to("admin", since).map(text => Text(text.lines()[0]))
+    expect subjects_to("admin", since)
       == ["Oferta vencida / Offer expired", "Oferta aceptada / Offer accepted"]
   })
 }
@@ -137,10 +141,6 @@ test "a family is mailed whatever the office takes back, even if it has left the
 }
 
 // ## Mail that's late
-
-fn subjects_to(name: Str, since: Checkpoint) -> List<Text> {
-  mail_to(name, since).map(text => Text(text.lines()[0]))
-}
 
 test "an offer that expired while the server was down isn't mailed" {
   play(() => {

@@ -4,7 +4,7 @@ import ./account { signed_in }
 import ./calendar { days_that_are, march }
 import ./hosting { accept_offer }
 import ./main { play }
-import ./notices { mail_to }
+import ./notices { subjects_to }
 import ./people
 import ./school { School, offer, open_school, waited }
 import ./students { enroll }
@@ -132,7 +132,7 @@ test "a family is mailed each change of plan, and its history keeps the dates th
     shorter.stay.departure = march(9).day_number()
     everyone.office.send(Server.stays.cancel(Seen.of(shorter)))
     wait(5s)
-    expect mail_to("ana", since).map(text => Text(text.lines()[0]))
+    expect subjects_to("ana", since)
       == ["Estadía acortada / Stay shortened", "Estadía cancelada / Stay canceled"]
     expect everyone.ana.send(Server.history.mine(none)).turns[0].stay == booking.stay
   })
@@ -147,7 +147,6 @@ test "a disabled family is told that the guest it's expecting isn't coming" {
     since = checkpoint()
     everyone.office.send(Server.stays.cancel(seen))
     wait(5s)
-    expect mail_to("ana", since).map(text => Text(text.lines()[0]))
-      == ["Estadía cancelada / Stay canceled"]
+    expect subjects_to("ana", since) == ["Estadía cancelada / Stay canceled"]
   })
 }
