@@ -94,6 +94,17 @@ test "a family that opens nights just as it's disabled is left with none open" {
   })
 }
 
+test "a family that opens nights just as it's given an office role is refused, or has them closed" {
+  play(() => {
+    School { office, ana, ana_id, .. } = open_school()
+    opening = ana.new_call(Server.calendar.set_nights(march(10), march(13), :available))
+    replies = race(opening, office.new_call(Server.people.set_role(ana_id, :coordinator)))
+    expect replies[0].status() is 200 | 403 and replies[1].status() == 200
+    office.send(Server.people.set_role(ana_id, :family))
+    expect days_that_are(ana, :available).is_empty()
+  })
+}
+
 test "an acceptance at the deadline either counts, or leaves the student for the next family" {
   to_spare = 1ms * each(0..=18)
   play(() => {
