@@ -40,6 +40,12 @@ pub fn new_nights_are_own(before: State, after: State, user_id: Str) -> Bool {
   })
 }
 
+pub fn rooms_open_in_line(before: State, after: State) -> Bool {
+  after.families.all_changes(before.families, (id, _, now) => {
+    now?.is_active == true or before.room_of(id).available.has_all(after.room_of(id).available)
+  })
+}
+
 pub fn past_is_fixed(before: State, after: State, tonight: Night) -> Bool {
   after.families.all_changes(before.families, (id, _, _) => {
     (was, now) = (before.room_of(id).available, after.room_of(id).available)

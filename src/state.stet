@@ -112,6 +112,10 @@ pub State is saved_state.Stored {
     kept_own_nights = tx.keeps_rule("only a family makes its room available", own_nights)
     proved require kept_own_nights
 
+    in_line = rules.rooms_open_in_line(before, after)
+    kept_in_line = tx.keeps_rule("a family that has left the line opens no nights", in_line)
+    proved require kept_in_line
+
     past = rules.past_is_fixed(before, after, tonight)
     kept_past = tx.keeps_rule("a night that has passed isn't opened or closed", past)
     proved require kept_past

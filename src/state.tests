@@ -106,6 +106,15 @@ test "only a family makes its room available" {
   ) == "only a family makes its room available"
 }
 
+test "a family that has left the line opens no nights" {
+  var before = sample_state()
+  before.families.put("bea", Family { number: 2, is_active: false })
+  var after = copy before
+  edit_room(edit after, "bea", it => it.open(span(10, 12)))
+  expect first_broken("bea", change_time, before, after)
+    == "a family that has left the line opens no nights"
+}
+
 test "a night that has passed isn't opened or closed" {
   rule = "a night that has passed isn't opened or closed"
   expect broken_by("bea", db => edit_room(edit db, "bea", it => it.open(span(9, 12)))) == rule
