@@ -6,7 +6,7 @@ import ./hosting { accept_offer }
 import ./main { play }
 import ./notices { subjects_to }
 import ./people
-import ./school { School, offer, open_school, waited }
+import ./school { School, offer, open_school, proposal, waited }
 import ./students { enroll }
 import ./history
 
@@ -60,6 +60,16 @@ test "a student who moves out frees the room, and is listed again for the nights
     expect everyone.office.send(Server.stays.cancel(Seen.of(booking))) fails e
       and e.message == "This stay is over, so it can't be changed."
     expect not tab.is_visible("Leaving early")
+  })
+}
+
+test "a student who is moving to another family isn't offered back to the same one" {
+  play(() => {
+    everyone = open_school()
+    (office, seen) = (everyone.office, Seen.of(book_maya(everyone).0))
+    office.send(Server.stays.shorten(seen, march(9), true))
+    moving = office.send(Server.students.list(false))[1].id
+    expect proposal(office, moving)?.family_id == everyone.bea_id
   })
 }
 
