@@ -95,6 +95,6 @@ pub spec fn is_obstacle_at_home(obstacle: Obstacle, family: Family, needs: Needs
       needs.stay.has(night) and not family.room.available.has(night)
     }
     :taken => any night: Night { needs.stay.has(night) and family.room.is_taken(night) }
-    :declined | :missed => false
+    :declined | :missed | :moved_out => false
   }
 }

@@ -24,12 +24,16 @@ pub data Slip {
 
 data Refusal { student: Int, who: Int, wish: Wish, how: Obstacle }
 
+// A family that the student has moved out of.
+data Move { student: Int, who: Int }
+
 pub type Ledger {
   pub hosts: List<Host> = [],
   pub wishes: List<Wish> = [],  // each student's
   pub readonly slips: List<Slip> = [],
   pub readonly today: Int = 1,
   refusals: List<Refusal> = [],
+  moves: List<Move> = [],
 }
 
 pub fn Ledger.new() -> Ledger { Ledger {} }
@@ -83,6 +87,7 @@ pub fn Ledger.obstacles(self, who: Int, student: Int) -> List<Obstacle> {
     }
   }
 
+  if @moves.has(Move { student, who }) { found.push(:moved_out) }
   found
 }
 
@@ -174,7 +179,16 @@ pub fn Ledger.shorten(edit self, offer: Int, departure: Int) {
   @close_if_gone(who)
 }
 
+// Lists the student of this offer again, for the nights that they have left.
+pub fn Ledger.move_out(edit self, offer: Int, wish: Wish) {
+  (slip, student) = (@slips[offer], @wishes.size)
+  earlier = @moves.filter(it => it.student == slip.student).map(it => Move { ..it, student })
+  @moves += earlier + [Move { student, who: slip.who }]
+  @wishes.push(wish)
+}
+
 pub fn Ledger.ask_again(edit self, student: Int, who: Int) {
+  @moves.retain(it => it != Move { student, who })
   @refusals.retain(it => it.student != student or it.who != who)
 }
 

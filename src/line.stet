@@ -5,8 +5,8 @@ import ../share/nights { Night, Stay }
 import ./fairness
 import ./state { Family, Needs }
 
-// Why a family doesn't suit a student. The last two are about an earlier offer of that student.
-pub type Obstacle = cannot_cook(List<Diet>) | unavailable | taken | declined | missed
+// Why a family doesn't suit a student. The last three are about an earlier offer of that student.
+pub type Obstacle = cannot_cook(List<Diet>) | unavailable | taken | declined | missed | moved_out
 
 // All that decides where a family stands.
 pub data Standing { waiting_nights: Int, promised_nights: Int, number: Int }

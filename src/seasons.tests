@@ -237,7 +237,7 @@ fn Season.shorten(edit self, offer: Int, length: Length, is_moving: Bool) {
   listed = @office.send(Server.students.list(false)).map(it => it.id)
   @student_ids += listed.filter(id => not @student_ids.has(id))
   if is_moving {
-    @paper.wishes.push(Wish { ..planned, arrival: max(leaves, @paper.today) })
+    @paper.move_out(offer, Wish { ..planned, arrival: max(leaves, @paper.today) })
   }
 
   expect @student_ids.size == @paper.wishes.size

@@ -190,6 +190,7 @@
   "text: Another student has the room on some of those nights.": "Otro estudiante tiene el cuarto algunas de esas noches.",
   "text: This offer was already declined.": "Esta oferta ya se había rechazado.",
   "text: This offer already expired unanswered.": "Esta oferta ya había vencido sin respuesta.",
+  "text: This student is moving out of this home.": "Este estudiante se muda de esta casa.",
   "text: A tie goes to the family with fewer nights already offered or booked, and then to the one that joined first.": "En un empate va primero la familia con menos noches ofrecidas o reservadas, y luego la que se unió antes.",
   "text: The first suitable family.": "La primera familia compatible.",
   "text: Suitable.": "Compatible.",

@@ -13,6 +13,7 @@ fn obstacle_text(obstacle: Obstacle) -> Text {
     :taken => translate("Another student has the room on some of those nights.")
     :declined => translate("This offer was already declined.")
     :missed => translate("This offer already expired unanswered.")
+    :moved_out => translate("This student is moving out of this home.")
   }
 }
 
