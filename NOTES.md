@@ -48,7 +48,8 @@ Offers:
 - Dates are Guatemala's. A night has the date of its evening, and has passed at midnight. The day
   that a student leaves isn't one of their nights, so another can arrive that day.
 - A family is suitable if it cooks for all of the student's diets, its room is available and free
-  on all of their nights, and it hasn't already declined or missed the same offer.
+  on all of their nights, it hasn't already declined or missed the same offer, and the student
+  hasn't moved out of it.
 - An open offer holds its nights, so they count as taken.
 - A tie goes to the family with fewer nights already offered or booked, and then to the one that
   joined first.
@@ -63,6 +64,8 @@ Offers:
 - Only the office can undo an acceptance, up to the day that the student leaves. A canceled stay
   counts as if it had never been booked. One that's shortened counts up to its new last night,
   which may be in the past.
+- A student who moves to another family is listed again for the nights that are left. They aren't
+  offered to a family that they've moved out of, unless the coordinator asks it again.
 - A stay can't be made longer. The extra nights are entered as a new student, and go by turns.
 - A student can be removed unless they have an open or accepted offer. Families keep their history.
 - A family that's disabled, or given an office role, leaves the line. Its open offers are withdrawn

@@ -8,7 +8,7 @@ Then sign in at http://127.0.0.1:8081, and invite the families and the coordinat
 
 ## What's proved, and what's only tested
 `stet prove --thorough` proves that no mutation or job can break these rules. The server also checks them at each change.
-- Each offer goes to the suitable family with the most waiting nights, and a tie is settled as NOTES.md says. A family that has left the line isn't suitable, and nor is one that declined or missed the same offer and hasn't been asked again.
+- Each offer goes to the suitable family with the most waiting nights, and a tie is settled as NOTES.md says. A family that has left the line isn't suitable, and nor is one that declined or missed the same offer, or that the student is recorded as moving out of, and hasn't been asked again. That a move is recorded is only tested.
 - No offer that's open or accepted includes a night when the room is unavailable, or is in another such offer.
 - No change takes a waiting night from any family, skipped or not, and none opens or closes a night that has passed.
 - A student has only one open or accepted offer.

@@ -15,20 +15,24 @@ pub fn is_in_turn(
 ) -> Bool {
   chosen = db.families.get(family_id) else return false
   earlier = db.offers.all_with_key(it => it.student, student_id).values()
-  suits(family_id, chosen, needs, earlier) and db.families.all().to_list().all(((id, other)) => {
-    not (suits(id, other, needs, earlier) and goes_before(other, chosen, tonight))
+  left = db.moved_out_of(student_id)
+  suits(family_id, chosen, needs, earlier, left) and db.families.all().to_list().all(((id, other)) => {
+    not (suits(id, other, needs, earlier, left) and goes_before(other, chosen, tonight))
   })
 }
 
 pub spec fn nobody_suits(db: State, student_id: Str, needs: Needs) -> Bool {
   earlier = db.offers.all_with_key(it => it.student, student_id).values()
-  every (id, family) in db.families.entries() { not suits(id, family, needs, earlier) }
+  left = db.moved_out_of(student_id)
+  every (id, family) in db.families.entries() { not suits(id, family, needs, earlier, left) }
 }
 
-// `earlier` is the student's offers so far, from the oldest.
-pub fn suits(family_id: Str, family: Family, needs: Needs, earlier: [Offer]) -> Bool {
+// `earlier` is the student's offers so far, from the oldest, and `left` is the families that they've
+// moved out of.
+pub fn suits(family_id: Str, family: Family, needs: Needs, earlier: [Offer], left: [Text]) -> Bool {
   (room, stay) = (family.room, needs.stay)
   family.is_active
+    and not left.any(id => id == family_id)
     and needs.diets.all(diet => family.diets.has(diet))
     and every night in stay.arrival..stay.departure {
       room.available.has(night) and not room.is_taken(night)
@@ -82,6 +86,7 @@ pub spec fn is_true_place(
       place.obstacles.has(obstacle) == match obstacle {
         :declined => has_let_go(place.family_id, needs, earlier, :declined)
         :missed => has_let_go(place.family_id, needs, earlier, :expired)
+        :moved_out => db.moved_out_of(student_id).has(place.family_id)
         else => is_obstacle_at_home(obstacle, family, needs)
       }
     }

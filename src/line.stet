@@ -16,8 +16,9 @@ pub data Place { family_id: Text, standing: Standing, obstacles: List<Obstacle> 
 // The line as it stood when an offer was made, and the nights that were offered.
 pub data Round { stay: Stay, places: List<Place> }
 
-// `pass` is there if the family has already let this student go.
-pub data Candidate { id: Text, family: Family, pass: Obstacle? = none }
+// `pass` is there if the family has already let this student go. `has_moved_out` says whether the
+// student is leaving its home.
+pub data Candidate { id: Text, family: Family, pass: Obstacle? = none, has_moved_out: Bool = false }
 
 pub fn Standing.new(family: Family, tonight: Night) -> Standing {
   Standing {
@@ -47,6 +48,7 @@ fn obstacles(candidate: Candidate, needs: Needs) -> List<Obstacle> {
   claim every obstacle: Obstacle {
     result.has(obstacle)
       == (candidate.pass == obstacle
+        or (obstacle is :moved_out and candidate.has_moved_out)
         or fairness.is_obstacle_at_home(obstacle, candidate.family, needs))
   }
 
@@ -57,6 +59,7 @@ fn obstacles(candidate: Candidate, needs: Needs) -> List<Obstacle> {
   if not room.is_available_for(needs.stay) { found.push(:unavailable) }
   if room.is_taken_during(needs.stay) { found.push(:taken) }
   if candidate.pass is some(pass) { found.push(pass) }
+  if candidate.has_moved_out { found.push(:moved_out) }
   found
 }
 
@@ -65,6 +68,7 @@ fn obstacles(candidate: Candidate, needs: Needs) -> List<Obstacle> {
 pub spec fn is_suitable(candidate: Candidate, needs: Needs) -> Bool {
   room = candidate.family.room
   candidate.pass is none
+    and not candidate.has_moved_out
     and every diet in needs.diets { candidate.family.diets.has(diet) }
     and every night: Night {
       if needs.stay.has(night) { room.available.has(night) and not room.is_taken(night) }

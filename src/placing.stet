@@ -119,12 +119,20 @@ export mutation withdraw(staff: Staff, edit db: State, edit tx: Tx, id: Text) {
   offers.save(edit db, id, Offer { ..offer, status: :withdrawn })
 }
 
-// Puts a family that declined or missed this student back in line for them, at its usual place.
+// Puts a family back in line for a student that it declined or missed, or who moved out of it.
 export mutation ask_again(_: Staff, edit db: State, student_id: Text, family_id: Text) {
   claim every id: Text {
     if (old db).offers.row(id) is some(was) {
       is_named = was.student_id == student_id and was.family_id == family_id
       db.offers.row(id)?.may_repeat == (was.may_repeat or (is_named and not was.stands()))
+    }
+  }
+
+  claim every student: Text {
+    every family: Text {
+      is_named = student == student_id and family == family_id
+      db.moved_out_of(student).has(family)
+        == ((old db).moved_out_of(student).has(family) and not is_named)
     }
   }
 
@@ -142,6 +150,8 @@ export mutation ask_again(_: Staff, edit db: State, student_id: Text, family_id:
       db.offers.put(id, Offer { ..offer, may_repeat: true })
     }
   }
+
+  _ = db.moves.update(student_id, left => left.retain(id => id != family_id))
 }
 
 fn shown(db: State, id: Str, offer: Offer, now: Moment) -> MadeOffer {

@@ -44,6 +44,9 @@ pub type State {
   pub students: store.Table<Text, Private<Student>> = store.Table(),
   pub offers: store.Table<Text, Offer, store.InMemory, OfferIndexes> = store.Table(),
   pub rounds: store.Table<Text, Round> = store.Table(),  // by offer id
+
+  // By student id, the families that they've moved out of and that haven't been asked again.
+  pub moves: store.Table<Text, List<Text>> = store.Table(),
 }
 
 pub State is store.Tables
@@ -53,6 +56,8 @@ pub fn State.room_of(self, family_id: Str) -> Room { @families.get(family_id)?.r
 pub fn State.active_families(self) -> List<(Text, Family)> {
   @families.all().to_list().filter(((_, family)) => family.is_active)
 }
+
+pub fn State.moved_out_of(self, student_id: Str) -> List<Text> { @moves.get(student_id) else [] }
 
 pub fn State.put_student(edit self, id: Str, take student: Student) {
   @students.put(id, Private(office, student))
@@ -83,7 +88,7 @@ pub State is saved_state.Stored {
   // This runs after every change, whichever mutation, job or sign-up made it. If a rule is broken,
   // nothing is saved.
   fn rules(before: State, after: State, edit tx: saved_state.Tx) {
-    State { names, families: _, contacts: _, students, offers: _, rounds } = after
+    State { names, families: _, contacts: _, students, offers: _, rounds, moves } = after
     is_office = tx.role >= Role.coordinator.rank()
     tonight = tonight_at(tx.now)
 
@@ -128,7 +133,8 @@ pub State is saved_state.Stored {
     tx.guard_rule("a family that has left the line has no free nights to come", closed)
 
     by_office = students.all_changes(before.students, (_, _, _) => is_office)
-    kept_by_office = tx.keeps_rule("only the office enters students", by_office)
+      and moves.all_changes(before.moves, (_, _, _) => is_office)
+    kept_by_office = tx.keeps_rule("only the office enters or moves students", by_office)
     proved require kept_by_office
 
     starts = rules.offers_start_open(before, after, is_office)

@@ -136,10 +136,12 @@ fn student_for(arrival: Int, departure: Int) -> Student {
   Student { name: "Maya", notes: "", needs: Needs { stay: span(arrival, departure), diets: [] } }
 }
 
-test "only the office enters students" {
+test "only the office enters or moves students" {
+  rule = "only the office enters or moves students"
   expect broken_by("office", db => db.put_student("tom", student_for(12, 15))) == ""
-  expect broken_by("ana", db => db.put_student("tom", student_for(12, 15)))
-    == "only the office enters students"
+  expect broken_by("ana", db => db.put_student("tom", student_for(12, 15))) == rule
+  expect broken_by("office", db => db.moves.put("ida", ["bea"])) == ""
+  expect broken_by("ana", db => db.moves.put("ida", ["bea"])) == rule
 }
 
 test "only the office makes an offer, and it starts out open" {
@@ -184,6 +186,7 @@ test "the rule about turns allows only the longest wait, and settles a tie" {
 test "the rule about turns passes over a family that doesn't suit" {
   expect in_turn_for_tom(db => _ = db.families.update("ana", it => it.is_active = false)) == ["bea"]
   expect in_turn_for_tom(db => _ = db.families.update("ana", it => it.diets = [:halal])) == ["bea"]
+  expect in_turn_for_tom(db => db.moves.put("tom", ["ana"])) == ["bea"]
   night = each(span(12, 13), span(14, 15))
   expect in_turn_for_tom(db => edit_room(edit db, "ana", it => it.close(night))) == ["bea"]
   expect in_turn_for_tom(

@@ -19,7 +19,8 @@ export mutation cancel(staff: Staff, edit db: State, edit tx: Tx, seen: Seen<Boo
   roster.close_freed_nights(edit db, offer.family_id, tonight)
 }
 
-// If the student `is_moving` to another family, they're listed again for the nights that are left.
+// If the student `is_moving` to another family, they're listed again for the nights that are left,
+// and aren't offered to any family that they've moved out of.
 export mutation shorten(
   staff: Staff,
   edit db: State,
@@ -51,7 +52,9 @@ export mutation shorten(
     }
 
     student.needs.stay = Stay { arrival: max(departure, tonight), departure: planned.departure }
-    db.put_student(tx.new_id(), student)
+    id = tx.new_id()
+    db.put_student(id, student)
+    db.moves.put(id, db.moved_out_of(offer.student_id) + [offer.family_id])
   }
 }
 

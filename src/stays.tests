@@ -73,6 +73,27 @@ test "a student who is moving to another family isn't offered back to the same o
   })
 }
 
+test "a student who moves twice is kept from both families, until the office asks one again"
+    with test_tabs {
+  play(() => {
+    everyone = open_school()
+    School { office, ana, bea, .. } = everyone
+    office.send(Server.stays.shorten(Seen.of(book_maya(everyone).0), march(9), true))
+    offer_id = offer(office, office.send(Server.students.list(false))[1].id)
+    expect ana.open_tab("/history").texts(css(".turns p"))[0]
+      == "This student is moving out of this home. You kept your 5 waiting nights."
+    accept_offer(bea)
+    stay = Stay { arrival: march(9).day_number(), departure: march(14).day_number() }
+    office.send(Server.stays.shorten(Seen.of(Booking { offer_id, stay }), march(11), true))
+
+    tab = office.open_tab("/students/{office.send(Server.students.list(false))[2].id}")
+    expect tab.texts(css(".line small"))
+      == List.filled(2, "This student is moving out of this home.")
+    tab.click("Put bea back in line")
+    expect tab.is_visible("Next in turn: bea")
+  })
+}
+
 test "a stay can be canceled or shortened until midnight on the day that the student leaves" {
   (is_canceling, is_in_time) = (each(true, false), each(true, false))
   play(() => {

@@ -97,6 +97,7 @@ export mutation remove(staff: Staff, edit db: State, seen: Seen<Entry>) {
   seen.check_unchanged(Entry { id, details: details_of(access.student(db, staff, id)) })
   check_unplaced(db, id)
   db.students.remove(id)
+  db.moves.remove(id)
 }
 
 fn check_unplaced(db: State, id: Str) {

@@ -81,9 +81,9 @@ view WithdrawButton(offer: MadeOffer) {
   </button>
 }
 
-// A button for each family that's out of line because it declined or missed this student.
+// A button for each family that's out of line because of an earlier offer of this student.
 pub view AskAgainButtons(student_id: Str, line: [NamedPlace]) {
-  live passed = line.filter(place => place.obstacles.any(it => it is :declined | :missed))
+  live passed = line.filter(place => place.obstacles.any(it => it is :declined | :missed | :moved_out))
 
   if not @passed.is_empty() {
     <div class="row">
