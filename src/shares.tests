@@ -48,10 +48,9 @@ test "over a year, equal families take strict turns, and get equal shares" {
   })
 }
 
-// This records what the rule for ties does today. NOTES.md asks the owner whether it should.
-test "if guests always leave on the same day, the family that joined first wins every tie" {
+test "if guests always leave on the same day, the family that joined first gets no more of them" {
   play(() => {
     hosts = hosts_for(3, Arrivals { times: 12, together: 2, days_apart: 7, nights: 6 })
-    expect [0, 1, 2].map(family => hosts.count(it => it == family)) == [12, 6, 6]
+    expect [0, 1, 2].map(family => hosts.count(it => it == family)) == [8, 8, 8]
   })
 }
