@@ -54,3 +54,14 @@ test "if guests always leave on the same day, the family that joined first gets 
     expect [0, 1, 2].map(family => hosts.count(it => it == family)) == [8, 8, 8]
   })
 }
+
+test "however many students come each week, no family gets two more than an equal one" {
+  set_time_limit(5m)
+  family_count = each(2..=5)
+  (together, nights) = (each(1..family_count), each(3, 7))
+  play(() => {
+    hosts = hosts_for(family_count, Arrivals { times: 9, together, days_apart: 7, nights })
+    shares = List.filled_by(family_count, family => hosts.count(it => it == family)).sorted()
+    expect shares[family_count - 1] - shares[0] <= 1
+  })
+}
