@@ -7,11 +7,9 @@
    if they're all placed before the first one arrives. The coordinator is warned before making such
    an offer. The other choice has a cost too: a short stay that's months away would send a family
    to the back while its room is still empty.
-2. **Should a tie always favor the family that joined first?** Families whose guests leave on the
-   same day are tied, and the same one wins each time. If three equal families share two students
-   every week, the first hosts twice as many as either of the others (src/shares.tests). A school
-   whose students all come on one day of the week will see this. Settling a tie by the fewest nights
-   hosted in the past year should even it out.
+2. **Is this the right way to settle a tie?** The brief doesn't say, and families whose guests leave
+   on the same day are tied every week. Today the nights hosted in the past year settle it, which
+   gives equal families equal shares. It also lets a new family win those ties until it catches up.
 3. **Should declining, or not answering, cost a family anything?** The brief doesn't say. Today it
    costs nothing, so a family that never answers stays at the front until the office disables it.
 4. **Does any family have two rooms?** The brief says "its room", so an account has one room, for
@@ -51,8 +49,8 @@ Offers:
   on all of their nights, it hasn't already declined or missed the same offer, and the student
   hasn't moved out of it.
 - An open offer holds its nights, so they count as taken.
-- A tie goes to the family with fewer nights already offered or booked, and then to the one that
-  joined first.
+- A tie goes to the family with fewer nights already offered or booked, then to the one that hosted
+  fewer of the last 365 nights, and then to the one that was invited first.
 - No diet implies another, so a family ticks both vegan and vegetarian if it cooks both. Unticking
   one doesn't undo an offer that it already has.
 - Dates can be entered up to a year ahead.

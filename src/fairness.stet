@@ -63,6 +63,8 @@ pub fn goes_before(ours: Family, theirs: Family, tonight: Night) -> Bool {
   (our_nights, their_nights) =
     (ours.room.promised_nights(tonight), theirs.room.promised_nights(tonight))
   if our_nights != their_nights { return our_nights < their_nights }
+  (we_hosted, they_hosted) = (ours.room.hosted_nights(tonight), theirs.room.hosted_nights(tonight))
+  if we_hosted != they_hosted { return we_hosted < they_hosted }
   ours.number < theirs.number
 }
 
@@ -81,6 +83,7 @@ pub spec fn is_true_place(
   family.is_active
     and place.standing.waiting_nights == family.room.waiting_nights(tonight).size
     and place.standing.promised_nights == family.room.promised_nights(tonight)
+    and place.standing.hosted_nights == family.room.hosted_nights(tonight)
     and place.standing.number == family.number
     and every obstacle: Obstacle {
       place.obstacles.has(obstacle) == match obstacle {

@@ -2,14 +2,13 @@
 import fields
 import server/backend { Now, Staff }
 import ../share/diets { Diet }
-import ../share/nights { Night, Stay, tonight_at }
+import ../share/nights { Stay, tonight_at }
 import ./access
 import ./account { name_of }
 import ./calendar { Calendar, Day, MonthOffset }
 import ./history { History }
 import ./home { Home }
 import ./line { Standing }
-import ./room { Room }
 import ./state { State }
 
 pub data Listed {
@@ -37,7 +36,7 @@ export query list(_: Staff, db: State, now: Now) -> List<Listed> {
       name: name_of(db, id),
       position: listed.size + 1,
       waiting_nights: family.room.waiting_nights(tonight).size,
-      hosted_nights: hosted_in_past_year(family.room, tonight),
+      hosted_nights: family.room.hosted_nights(tonight),
       diets: family.diets,
       next_weeks: calendar.days_of(family.room, tonight, Stay {
         arrival: tonight,
@@ -47,10 +46,6 @@ export query list(_: Staff, db: State, now: Now) -> List<Listed> {
   }
 
   listed
-}
-
-fn hosted_in_past_year(room: Room, tonight: Night) -> Int {
-  room.available.count(night => tonight - 365 <= night < tonight and room.has_guest(night))
 }
 
 export query profile(staff: Staff, db: State, now: Now, id: Text) -> Profile {

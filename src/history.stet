@@ -11,6 +11,7 @@ pub type Outcome =
   | skipped  // It was ahead of the family that was chosen, but wasn't suitable.
   | waited_less(than: Int)
   | tied_with_more_promised
+  | tied_with_more_hosted
   | tied_but_joined_later
 
 pub data Turn {
@@ -76,6 +77,7 @@ fn outcome_for(own: Place, winner: Place, status: Status) -> Outcome {
   if ours.order() < theirs.order() { return :skipped }
   if ours.waiting_nights < theirs.waiting_nights { return :waited_less(theirs.waiting_nights) }
   if ours.promised_nights > theirs.promised_nights { return :tied_with_more_promised }
+  if ours.hosted_nights > theirs.hosted_nights { return :tied_with_more_hosted }
   :tied_but_joined_later
 }
 
@@ -97,13 +99,15 @@ spec fn is_true_turn(turn: Turn, round: Round, family_id: Str) -> Bool {
 spec fn is_true_outcome(outcome: Outcome, own: Place, winner: Place) -> Bool {
   (ours, theirs) = (own.standing, winner.standing)
   is_tied = ours.waiting_nights == theirs.waiting_nights
+  is_still_tied = is_tied and ours.promised_nights == theirs.promised_nights
   if own.family_id == winner.family_id { return outcome is :chosen(_) }
   match outcome {
     :chosen(_) => false
     :skipped => line.is_ahead(ours, theirs)
     :waited_less(than) => than == theirs.waiting_nights and ours.waiting_nights < than
     :tied_with_more_promised => is_tied and ours.promised_nights > theirs.promised_nights
+    :tied_with_more_hosted => is_still_tied and ours.hosted_nights > theirs.hosted_nights
     :tied_but_joined_later =>
-      is_tied and ours.promised_nights == theirs.promised_nights and ours.number >= theirs.number
+      is_still_tied and ours.hosted_nights == theirs.hosted_nights and ours.number >= theirs.number
   }
 }

@@ -3,7 +3,7 @@ import test_tabs { css }
 import server/scenarios { TestClient, move_clock, wait }
 import ./calendar { mark }
 import ./home { set_diets }
-import ./hosting
+import ./hosting { accept_offer }
 import ./main { play }
 import ./people { invited }
 import ./placing
@@ -75,6 +75,21 @@ test "a family that loses a tie is told how it was settled" {
       == "Another family also had 0 waiting nights, and it joined the school first."
     expect reasons_shown_to(cruz)[0]
       == "Another family also had 0 waiting nights, and it had fewer nights offered or booked."
+  })
+}
+
+test "a family that loses a tie for having hosted more is told so" {
+  play(() => {
+    School { office, ana, bea, .. } = open_school()
+    for (family, arrival) in [(ana, 7), (copy bea, 6)] {
+      _ = offer(office, enroll(office, "Maya", arrival, 9))
+      accept_offer(family)
+    }
+
+    move_clock(24h * 4)
+    _ = offer(office, enroll(office, "Tom", 20, 22))
+    expect reasons_shown_to(bea)[0]
+      == "Another family also had 1 waiting night, and it had hosted fewer nights in the past year."
   })
 }
 

@@ -67,11 +67,16 @@ pub fn Ledger.marks(self, who: Int) -> Int {
 
 fn Ledger.promised(self, who: Int) -> Int { @taken(who).count(night => night >= @today) }
 
+// A season is shorter than a year, so every night with a guest counts.
+fn Ledger.hosted(self, who: Int) -> Int {
+  @nights_that_are(who, :accepted).count(night => night < @today)
+}
+
 pub fn Ledger.queue(self) -> List<Int> {
   List
     .filled_by(@hosts.size, who => who)
     .filter(who => @hosts[who].is_active)
-    .sorted_by(who => (-@marks(who), @promised(who), who))
+    .sorted_by(who => (-@marks(who), @promised(who), @hosted(who), who))
 }
 
 pub fn Ledger.obstacles(self, who: Int, student: Int) -> List<Obstacle> {
@@ -136,6 +141,8 @@ pub fn Ledger.offer(edit self, student: Int, chosen: Int, days: Int) {
       :waited_less(@marks(chosen))
     } else if @promised(who) != @promised(chosen) {
       :tied_with_more_promised
+    } else if @hosted(who) != @hosted(chosen) {
+      :tied_with_more_hosted
     } else {
       :tied_but_joined_later
     }

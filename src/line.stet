@@ -9,7 +9,7 @@ import ./state { Family, Needs }
 pub type Obstacle = cannot_cook(List<Diet>) | unavailable | taken | declined | missed | moved_out
 
 // All that decides where a family stands.
-pub data Standing { waiting_nights: Int, promised_nights: Int, number: Int }
+pub data Standing { waiting_nights: Int, promised_nights: Int, hosted_nights: Int = 0, number: Int }
 
 pub data Place { family_id: Text, standing: Standing, obstacles: List<Obstacle> }
 
@@ -24,12 +24,15 @@ pub fn Standing.new(family: Family, tonight: Night) -> Standing {
   Standing {
     waiting_nights: family.room.waiting_nights(tonight).size,
     promised_nights: family.room.promised_nights(tonight),
+    hosted_nights: family.room.hosted_nights(tonight),
     number: family.number,
   }
 }
 
 // The lowest is at the front of the line.
-pub fn Standing.order(self) -> (Int, Int, Int) { (-@waiting_nights, @promised_nights, @number) }
+pub fn Standing.order(self) -> (Int, Int, Int, Int) {
+  (-@waiting_nights, @promised_nights, @hosted_nights, @number)
+}
 
 pub fn line_up(candidates: [Candidate], needs: Needs, tonight: Night) -> List<Place> {
   places = candidates.map(candidate => Place {
@@ -83,6 +86,8 @@ pub spec fn is_ahead(ours: Standing, theirs: Standing) -> Bool {
   if ours.promised_nights != theirs.promised_nights {
     return ours.promised_nights < theirs.promised_nights
   }
+
+  if ours.hosted_nights != theirs.hosted_nights { return ours.hosted_nights < theirs.hosted_nights }
 
   ours.number < theirs.number
 }

@@ -24,6 +24,13 @@ test "a tie goes to the family with fewer nights to come, and then to the one th
   expect line.map(place => place.family_id) == ["bea", "cruz", "ana"]
 }
 
+test "of tied families with as many nights to come, the one that has hosted less goes first" {
+  var ana = waiting("ana", 1, 20), bea = waiting("bea", 2, 20), cruz = waiting("cruz", 3, 5)
+  expect ana.family.room.hold("a", guest(90, 95)) and bea.family.room.hold("b", guest(91, 95))
+  expect cruz.family.room.hold("c", guest(150, 151))
+  expect line_for([ana, bea, cruz]).map(place => place.family_id) == ["bea", "ana", "cruz"]
+}
+
 test "a family is skipped for every reason that applies, and stays at the front" {
   var ana = waiting("ana", 1, 30, cooked: [:vegan])
   expect ana.family.room.hold("a", guest(105, 111))

@@ -81,12 +81,29 @@ pub fn Room.promised_nights(self, tonight: Night) -> Int {
   @holds.values().sum(hold => max(0, hold.stay.departure - max(hold.stay.arrival, tonight)))
 }
 
-// Counts a stay's nights one at a time, leaving out those that have passed.
-spec fn count_from(tonight: Int, arrival: Int, departure: Int) -> Int {
-  claim result == max(0, departure - max(arrival, tonight))
+// How many of the last 365 nights had a guest.
+pub fn Room.hosted_nights(self, tonight: Night) -> Int {
+  claim result == @holds.values()
+    .filter(hold => hold.is_accepted)
+    .sum(hold => count_from(tonight - 365, hold.stay.arrival, min(hold.stay.departure, tonight)))
+
+  stays = @holds.values().filter(hold => hold.is_accepted)
+  prove every hold in stays {
+    count_from(tonight - 365, hold.stay.arrival, min(hold.stay.departure, tonight))
+      == max(0, min(hold.stay.departure, tonight) - max(hold.stay.arrival, tonight - 365))
+  }
+
+  stays.sum(
+    hold => max(0, min(hold.stay.departure, tonight) - max(hold.stay.arrival, tonight - 365))
+  )
+}
+
+// Counts a stay's nights one at a time, leaving out those before `first`.
+spec fn count_from(first: Int, arrival: Int, departure: Int) -> Int {
+  claim result == max(0, departure - max(arrival, first))
 
   if departure <= arrival { return 0 }
-  count_from(tonight, arrival + 1, departure) + if arrival >= tonight { 1 } else { 0 }
+  count_from(first, arrival + 1, departure) + if arrival >= first { 1 } else { 0 }
 }
 
 // ## Changes

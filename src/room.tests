@@ -42,6 +42,15 @@ test "an offer that nobody accepted doesn't end a wait" {
   expect waited(room, 5) == [1, 2, 3, 4]
 }
 
+test "the nights hosted are those of the last 365 that had a guest" {
+  var room = room_open(1, 500)
+  expect room.hold("a", guest(10, 20)) and room.hold("b", guest(375, 385))
+  expect room.hold("c", Hold { stay: span(30, 40), is_accepted: false })
+  expect [10, 11, 375, 378, 385, 750].map(tonight => room.hosted_nights(tonight))
+    == [0, 1, 10, 10, 10, 0]
+  expect room.hosted_nights(749) == 1
+}
+
 test "one student can arrive on the day that another leaves, and no sooner" {
   var room = room_open(1, 10)
   expect room.hold("a", guest(3, 6))

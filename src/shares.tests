@@ -39,7 +39,6 @@ fn hosts_for(family_count: Int, arrivals: Arrivals) -> List<Int> {
   hosts
 }
 
-// The rule for ties alone would give every student to the first three families.
 test "over a year, equal families take strict turns, and get equal shares" {
   set_time_limit(5m)
   play(() => {

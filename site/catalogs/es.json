@@ -51,6 +51,7 @@
   "site/src/words.Say.was_skipped: {reasons} {count, plural, =0 {You kept your place in line.} one {You kept your waiting night.} other {You kept your # waiting nights.}}": "{reasons} {count, plural, =0 {Conservaron su lugar en la fila.} one {Conservaron su noche de espera.} other {Conservaron sus # noches de espera.}}",
   "site/src/words.Say.waited_less: It went to a family with {theirs, plural, one {# waiting night} other {# waiting nights}}. You had {yours}.": "Le tocó a una familia con {theirs, plural, one {# noche} other {# noches}} de espera. Ustedes tenían {yours}.",
   "site/src/words.Say.tied_with_more_promised: Another family also had {count, plural, one {# waiting night} other {# waiting nights}}, and it had fewer nights offered or booked.": "Otra familia también tenía {count, plural, one {# noche} other {# noches}} de espera, y tenía menos noches ofrecidas o reservadas.",
+  "site/src/words.Say.tied_with_more_hosted: Another family also had {count, plural, one {# waiting night} other {# waiting nights}}, and it had hosted fewer nights in the past year.": "Otra familia también tenía {count, plural, one {# noche} other {# noches}} de espera, y había hospedado menos noches en el último año.",
   "site/src/words.Say.tied_but_joined_later: Another family also had {count, plural, one {# waiting night} other {# waiting nights}}, and it joined the school first.": "Otra familia también tenía {count, plural, one {# noche} other {# noches}} de espera, y se unió antes a la escuela.",
   "site/src/words.Say.also_unsuitable: You wouldn't have been suitable either. {reasons}": "Tampoco habrían sido compatibles. {reasons}",
   "site/src/words.Say.offered_at: Offered on {time}. You were number {place} of {total}.": "Oferta del {time} · Lugar {place} de {total}",
@@ -191,7 +192,7 @@
   "text: This offer was already declined.": "Esta oferta ya se había rechazado.",
   "text: This offer already expired unanswered.": "Esta oferta ya había vencido sin respuesta.",
   "text: This student is moving out of this home.": "Este estudiante se muda de esta casa.",
-  "text: A tie goes to the family with fewer nights already offered or booked, and then to the one that joined first.": "En un empate va primero la familia con menos noches ofrecidas o reservadas, y luego la que se unió antes.",
+  "text: A tie goes to the family with fewer nights already offered or booked, then to the one that hosted fewer in the past year, and then to the one that joined first.": "En un empate va primero la familia con menos noches ofrecidas o reservadas, luego la que hospedó menos noches en el último año, y luego la que se unió antes.",
   "text: The first suitable family.": "La primera familia compatible.",
   "text: Suitable.": "Compatible.",
   "text: You": "Ustedes",

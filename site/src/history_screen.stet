@@ -57,6 +57,7 @@ fn explanation(turn: Turn) -> Text {
     :skipped => :was_skipped(obstacles_text(turn.obstacles), nights)
     :waited_less(theirs) => :waited_less(theirs, nights)
     :tied_with_more_promised => :tied_with_more_promised(nights)
+    :tied_with_more_hosted => :tied_with_more_hosted(nights)
     :tied_but_joined_later => :tied_but_joined_later(nights)
   })
 }

@@ -75,7 +75,7 @@ pub view TieNote() {
   <p class="muted">
     <small>
       {translate(
-        "A tie goes to the family with fewer nights already offered or booked, and then to the one that joined first."
+        "A tie goes to the family with fewer nights already offered or booked, then to the one that hosted fewer in the past year, and then to the one that joined first."
       )}
     </small>
   </p>

@@ -24,6 +24,7 @@ pub table Say                                    | text: Literal? {
   was_skipped(reasons: Text, count: Int)         | `{reasons} {count, plural, =0 {You kept your place in line.} one {You kept your waiting night.} other {You kept your # waiting nights.}}`
   waited_less(theirs: Int, yours: Int)           | `It went to a family with {theirs, plural, one {# waiting night} other {# waiting nights}}. You had {yours}.`
   tied_with_more_promised(count: Int)            | `Another family also had {count, plural, one {# waiting night} other {# waiting nights}}, and it had fewer nights offered or booked.`
+  tied_with_more_hosted(count: Int)              | `Another family also had {count, plural, one {# waiting night} other {# waiting nights}}, and it had hosted fewer nights in the past year.`
   tied_but_joined_later(count: Int)              | `Another family also had {count, plural, one {# waiting night} other {# waiting nights}}, and it joined the school first.`
   also_unsuitable(reasons: Text)                 | `You wouldn't have been suitable either. {reasons}`
   offered_at(time: Text, place: Int, total: Int) | `Offered on {time}. You were number {place} of {total}.`
