@@ -12,8 +12,8 @@ Then sign in at http://127.0.0.1:8081, and invite the families and the coordinat
 - No offer that's open or accepted includes a night when the room is unavailable, or is in another such offer.
 - No change takes a waiting night from any family, skipped or not, and none opens or closes a night that has passed.
 - A student has only one open or accepted offer.
-- An offer's deadline is within 72 hours. It isn't accepted at or after that, and one that's over stays over.
-- Only a family answers its offers, sets its diets and contact details, and opens its room. Only the office enters students, makes offers, and cancels or shortens a stay. Nobody changes a stay after the day of leaving.
+- An offer's deadline is within 72 hours, and at least an hour away unless the first night passes sooner. It doesn't expire before that, and isn't accepted at or after it. One that's over stays over.
+- Only a family answers its offers, sets its diets and contact details, and opens its room. While it's in line nobody else closes its nights, and once it has left none are opened. Only the office enters students, makes offers, puts a family back in line, and cancels or shortens a stay. Nobody changes a stay after the day of leaving.
 - Each offer is saved with the line as it stood, which is never rewritten.
 
 These are proved of the functions that decide and answer:

@@ -59,14 +59,17 @@ pub fn Offer.hold(self) -> Hold? {
   }
 }
 
-// Only the day of leaving may change, and only to an earlier one.
+// Only an accepted stay's day of leaving may change, and only to an earlier one.
 pub fn Offer.keeps_terms_of(self, earlier: Offer) -> Bool {
   @student_id == earlier.student_id
     and @family_id == earlier.family_id
+    and @made_by == earlier.made_by
+    and @made_at == earlier.made_at
     and @expires_at == earlier.expires_at
     and @needs.diets == earlier.needs.diets
     and @needs.stay.arrival == earlier.needs.stay.arrival
     and @needs.stay.departure <= earlier.needs.stay.departure
+    and (earlier.status is :accepted or @needs.stay == earlier.needs.stay)
 }
 
 pub fn check_open(offer: Offer, now: Moment) {
@@ -175,8 +178,8 @@ fn move_hold(edit db: State, id: Str, offer: Offer, from: Hold?) {
   db.families.put(offer.family_id, family)
 }
 
-pub fn expire(edit db: State, edit _tx: Tx, id: Str) {
-  if db.offers.get(id) is some(offer) and offer.status is :open {
+pub fn expire(edit db: State, edit tx: Tx, id: Str) {
+  if db.offers.get(id) is some(offer) and offer.status is :open and tx.now >= offer.expires_at {
     save(edit db, id, Offer { ..offer, status: :expired })
   }
 }

@@ -121,8 +121,11 @@ pub fn Room.open(edit self, span: Stay) {
 // Any of the nights that are taken stay available.
 pub fn Room.close(edit self, span: Stay) {
   claim every night: Night {
-    if not span.has(night) { @available.has(night) == (old @available).has(night) }
+    @available.has(night)
+      == ((old @available).has(night) and (not span.has(night) or @is_taken(night)))
   }
+
+  claim identical(@holds, old @holds)
 
   @available = @available.filter(night => not span.has(night) or @is_taken(night))
 }

@@ -1,7 +1,7 @@
 // What each rule in `State.rules` and `State.invariants` tests. Each compares the State before a
 // change with the State after it. A row's `was` is none if it's new, and its `now` if it's gone.
 import server/private_rows { Reader }
-import ../share/nights { Night }
+import ../share/nights { Night, midnight_of, tonight_at }
 import ./dates
 import ./fairness
 import ./line { Round }
@@ -37,6 +37,12 @@ pub fn contact_is_own(before: State, after: State, user_id: Str) -> Bool {
 pub fn new_nights_are_own(before: State, after: State, user_id: Str) -> Bool {
   after.families.all_changes(before.families, (id, _, _) => {
     id == user_id or before.room_of(id).available.has_all(after.room_of(id).available)
+  })
+}
+
+pub fn closed_nights_are_own(before: State, after: State, user_id: Str) -> Bool {
+  after.families.all_changes(before.families, (id, _, now) => {
+    id == user_id or now?.is_active == false or after.room_of(id).available.has_all(before.room_of(id).available)
   })
 }
 
@@ -99,6 +105,14 @@ pub fn deadlines_are_near(before: State, after: State, time: Moment) -> Bool {
   })
 }
 
+pub fn deadlines_leave_time(before: State, after: State, time: Moment) -> Bool {
+  after.offers.all_changes(before.offers, (_, was, now) => {
+    (none, some(offer)) = (was, now) else return true
+    arrival = offer.needs.stay.arrival
+    tonight_at(time) <= arrival and offer.expires_at >= min(time + 1h, midnight_of(arrival))
+  })
+}
+
 pub fn terms_are_kept(before: State, after: State) -> Bool {
   after.offers.all_changes(before.offers, (_, was, now) => {
     earlier = was else return true
@@ -126,6 +140,19 @@ pub fn accepted_in_time(before: State, after: State, time: Moment) -> Bool {
   after.offers.all_changes(before.offers, (_, was, now) => {
     earlier = was else return true
     earlier.status is :accepted or now?.status != :accepted or time < earlier.expires_at
+  })
+}
+
+pub fn expired_when_due(before: State, after: State, time: Moment) -> Bool {
+  after.offers.all_changes(before.offers, (_, was, now) => {
+    earlier = was else return true
+    earlier.status is :expired or now?.status != :expired or time >= earlier.expires_at
+  })
+}
+
+pub fn office_asks_again(before: State, after: State, is_office: Bool) -> Bool {
+  after.offers.all_changes(before.offers, (_, was, now) => {
+    is_office or was?.may_repeat == now?.may_repeat
   })
 }
 

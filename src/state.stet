@@ -117,6 +117,11 @@ pub State is saved_state.Stored {
     kept_own_nights = tx.keeps_rule("only a family makes its room available", own_nights)
     proved require kept_own_nights
 
+    own_closing = rules.closed_nights_are_own(before, after, tx.user_id)
+    kept_own_closing =
+      tx.keeps_rule("only a family closes its nights while it's in line", own_closing)
+    proved require kept_own_closing
+
     in_line = rules.rooms_open_in_line(before, after)
     kept_in_line = tx.keeps_rule("a family that has left the line opens no nights", in_line)
     proved require kept_in_line
@@ -157,6 +162,11 @@ pub State is saved_state.Stored {
     kept_deadlines = tx.keeps_rule("no offer is open for more than 72 hours", deadlines)
     proved require kept_deadlines
 
+    time_left = rules.deadlines_leave_time(before, after, tx.now)
+    kept_time_left =
+      tx.keeps_rule("a family has an hour to answer, or until the first night passes", time_left)
+    proved require kept_time_left
+
     terms = rules.terms_are_kept(before, after)
     kept_terms = tx.keeps_rule("an offer's terms don't change", terms)
     proved require kept_terms
@@ -169,6 +179,14 @@ pub State is saved_state.Stored {
     in_time = rules.accepted_in_time(before, after, tx.now)
     kept_in_time = tx.keeps_rule("an expired offer isn't accepted", in_time)
     proved require kept_in_time
+
+    when_due = rules.expired_when_due(before, after, tx.now)
+    kept_when_due = tx.keeps_rule("an offer doesn't expire before its deadline", when_due)
+    proved require kept_when_due
+
+    asked_again = rules.office_asks_again(before, after, is_office)
+    kept_asked_again = tx.keeps_rule("only the office puts a family back in line", asked_again)
+    proved require kept_asked_again
 
     undone = rules.stays_are_undone_in_time(before, after, is_office, tonight)
     kept_undone = tx.keeps_rule("only the office undoes a stay, up to the day of leaving", undone)

@@ -106,6 +106,14 @@ test "only a family makes its room available" {
   ) == "only a family makes its room available"
 }
 
+test "only a family closes its nights while it's in line" {
+  expect broken_by("ana", db => edit_room(edit db, "ana", it => it.close(span(10, 12)))) == ""
+  expect broken_by(
+    each("bea", "office"),
+    db => edit_room(edit db, "ana", it => it.close(span(10, 12))),
+  ) == "only a family closes its nights while it's in line"
+}
+
 test "a family that has left the line opens no nights" {
   var before = sample_state()
   before.families.put("bea", Family { number: 2, is_active: false })
@@ -217,6 +225,12 @@ test "no offer is open for more than 72 hours" {
     == "no offer is open for more than 72 hours"
 }
 
+test "a family has an hour to answer, or until the first night passes" {
+  tom = Offer { ..offer_of("tom", 15, 18), expires_at: change_time + 1h - 1ms }
+  expect broken_by("office", db => force_offer(edit db, "tom", tom))
+    == "a family has an hour to answer, or until the first night passes"
+}
+
 test "an offer's terms don't change" {
   rule = "an offer's terms don't change"
   expect broken_by("office", db => change_offer(edit db, "maya", it => it.expires_at += 1h)) == rule
@@ -225,6 +239,17 @@ test "an offer's terms don't change" {
     db => change_offer(edit db, "maya", it => it.needs.stay = span(20, 26)),
   ) == rule
   expect broken_by("office", db => db.offers.remove("ida")) == rule
+  expect broken_by("office", db => change_offer(edit db, "maya", it => it.made_at -= 1h)) == rule
+  expect broken_by("office", db => change_offer(edit db, "maya", it => it.made_by = "bea")) == rule
+  id = each("maya", "ida")
+  expect broken_by(
+    "office",
+    db => change_offer(
+      edit db,
+      id,
+      it => it.needs.stay = span(it.needs.stay.arrival, it.needs.stay.departure - 1),
+    ),
+  ) == rule
 }
 
 test "only its family answers an offer, and one that's over stays over" {
@@ -252,6 +277,22 @@ test "an expired offer isn't accepted" {
   ) == "an expired offer isn't accepted"
 }
 
+test "an offer doesn't expire before its deadline" {
+  expect broken_by("", later: 1h, db => change_offer(edit db, "maya", it => it.status = :expired))
+    == ""
+  expect broken_by(
+    each("", "bea", "office"),
+    later: 1h - 1ms,
+    db => change_offer(edit db, "maya", it => it.status = :expired),
+  ) == "an offer doesn't expire before its deadline"
+}
+
+test "only the office puts a family back in line" {
+  expect broken_by("office", db => change_offer(edit db, "ida", it => it.may_repeat = true)) == ""
+  expect broken_by("ana", db => change_offer(edit db, "ida", it => it.may_repeat = true))
+    == "only the office puts a family back in line"
+}
+
 test "only the office undoes a stay, up to the day of leaving" {
   rule = "only the office undoes a stay, up to the day of leaving"
   var booked = sample_state()
@@ -273,10 +314,11 @@ test "an offer that stands has its student's dates and diets" {
   rule = "an offer that stands has its student's dates and diets"
   expect broken_by("office", db => db.put_student("maya", student_for(20, 26))) == rule
   expect broken_by("office", db => db.students.remove("maya")) == rule
-  expect broken_by(
-    "office",
-    db => change_offer(edit db, "maya", it => it.needs.stay = span(20, 24)),
-  ) == rule
+  var booked = sample_state()
+  change_offer(edit booked, "maya", it => it.status = :accepted)
+  var shortened = copy booked
+  change_offer(edit shortened, "maya", it => it.needs.stay = span(20, 24))
+  expect first_broken("office", change_time, booked, shortened) == rule
 }
 
 test "a student has only one open or accepted offer" {
