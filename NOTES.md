@@ -4,16 +4,30 @@
 1. **Should a guest who is booked, but hasn't come yet, use up a family's turn?** The brief counts
    empty nights "since its last guest", so today a wait only starts again once a guest has slept
    there. The family at the front can therefore be offered several students for different weeks,
-   if they're all placed before the first one arrives. The coordinator is warned before making such
-   an offer. The other choice has a cost too: a short stay that's months away would send a family
-   to the back while its room is still empty.
+   if they're all placed before the first one arrives. With six equal families and a student a week,
+   booked four weeks ahead, each family gets five in a row, and then none for about half a year. The
+   coordinator is warned before making such an offer. The other choice has a cost too: a short stay
+   that's months away would send a family to the back while its room is still empty.
 2. **Is this the right way to settle a tie?** The brief doesn't say, and families whose guests leave
    on the same day are tied every week. Today the nights hosted in the past year settle it, which
    gives equal families equal shares. It also lets a new family win those ties until it catches up.
 3. **Should declining, or not answering, cost a family anything?** The brief doesn't say. Today it
-   costs nothing, so a family that never answers stays at the front until the office disables it.
+   costs nothing, so a family that never answers stays at the front until the office disables it,
+   and each student waits for its offer to expire. A family can also gather nights that it could
+   never have been offered, by opening each one just before midnight.
 4. **Does any family have two rooms?** The brief says "its room", so an account has one room, for
    one student at a time.
+5. **Should the office be able to move a family forward or aside?** It can't name the family, but it
+   can disable the one in front, make the offer, and enable it again. That family loses its free
+   dates, and its history doesn't show the offer. The office can also cancel a stay that really took
+   place, up to the day of leaving, which gives that family its old wait and those nights too.
+   Today the office is trusted. It could be made to give a reason, which the families would see.
+6. **How late may the office record that a student never came?** After the day of leaving it can't,
+   so that family loses its wait for a guest who never paid.
+7. **Should a family be able to accept a student whose diet it has unticked since the offer?** Today
+   it can, with the diet shown on the offer. For an allergy, refusing might be safer.
+8. **Who should hear of an answer if the coordinator who made the offer has left?** Today nobody is
+   mailed, and a student who was declined just shows as having no family.
 
 ## Rules that must always hold
 Who may see and do what:
@@ -22,8 +36,8 @@ Who may see and do what:
   why it was chosen or skipped each time. It sees how long others have waited, but never who they
   are. It sees a student's name and notes only while it has their offer, or has accepted it.
 - **A coordinator** sees everything, enters students, makes and withdraws offers, cancels or
-  shortens stays, and invites or disables families. A coordinator can't choose the family, answer
-  for one, or make its room available.
+  shortens stays, and invites or disables families. A coordinator can't name the family (but see
+  question 5), answer for one, or make its room available.
 - **An admin** is a coordinator who also gives out roles.
 
 Turns:
@@ -38,7 +52,8 @@ Turns:
 Offers:
 - No offer includes a night when the room is unavailable or taken.
 - A student has only one open offer at a time, and none once a family has accepted them.
-- An offer that has expired can't be accepted, whatever the screen shows.
+- An offer doesn't expire before its deadline, and can't be accepted after it, whatever the screen
+  shows.
 - An offer that was declined, withdrawn, canceled or left to expire never comes back.
 - A student's dates and diets can't change behind the back of the family that has their offer.
 

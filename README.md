@@ -31,8 +31,9 @@ Two rules are checked at each change, but aren't proved:
 
 The rest is only tested: all that the screens and the mail say, who can call the office's routes, and that fair requests succeed. Run the tests with `stet test --thorough --scripts`.
 - src/seasons.tests plays generated seasons, and compares the waits, lines, refusals and histories with a ledger that's kept by hand.
-- src/shares.tests plays a year at a school of 20 families, and weekly intakes at small ones, and expects equal families to get equal shares. test/large_school.py books a year for as many through the built server, but no night passes there.
-- src/races.tests plays six races, each with 19 timings and a few orders for each. That's a sample of the possible orders.
+- src/shares.tests plays a year at a school of 20 families, and weekly intakes at small ones, and expects equal families to get equal shares. Each student there is placed on the day that they arrive. test/large_school.py books a year for as many through the built server, but no night passes there.
+- src/races.tests plays seven races, each with 19 timings and a few orders for each. That's a sample of the possible orders.
+- src/notices.tests holds up the mail while accounts and offers change, and checks who gets it and that it's still true.
 - Making an offer and accepting one are each tried with every single crash and disk fault that the simulator has.
 - src/access.tests tries each route as an outsider. The summary lists `make_offer` as untested by its first test, since the second one tries it.
 
