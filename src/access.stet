@@ -10,9 +10,7 @@ import ./state { Contact, Family, State, Student }
 // `user.role` is from when the request began, and the family may have left the line since.
 pub fn own_family(db: State, user: User) -> Family {
   is_family = roles.with_rank(user.role) is :family
-  if is_family and db.families.get(user.id) is some(family) and family.is_active {
-    return family
-  }
+  if is_family and db.families.get(user.id) is some(family) and family.is_active { return family }
 
   fail calls.forbidden("That's only for host families.")
 }

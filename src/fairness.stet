@@ -16,9 +16,10 @@ pub fn is_in_turn(
   chosen = db.families.get(family_id) else return false
   earlier = db.offers.all_with_key(it => it.student, student_id).values()
   left = db.moved_out_of(student_id)
-  suits(family_id, chosen, needs, earlier, left) and db.families.all().to_list().all(((id, other)) => {
-    not (suits(id, other, needs, earlier, left) and goes_before(other, chosen, tonight))
-  })
+  suits(family_id, chosen, needs, earlier, left)
+    and db.families.all().to_list().all(((id, other)) => {
+      not (suits(id, other, needs, earlier, left) and goes_before(other, chosen, tonight))
+    })
 }
 
 pub spec fn nobody_suits(db: State, student_id: Str, needs: Needs) -> Bool {
@@ -27,8 +28,8 @@ pub spec fn nobody_suits(db: State, student_id: Str, needs: Needs) -> Bool {
   every (id, family) in db.families.entries() { not suits(id, family, needs, earlier, left) }
 }
 
-// `earlier` is the student's offers so far, from the oldest, and `left` is the families that they've
-// moved out of.
+// `earlier` is the student's offers so far, from the oldest, and `left` is the families that
+// they've moved out of.
 pub fn suits(family_id: Str, family: Family, needs: Needs, earlier: [Offer], left: [Text]) -> Bool {
   (room, stay) = (family.room, needs.stay)
   family.is_active

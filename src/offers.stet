@@ -115,8 +115,12 @@ pub fn line_for(db: State, student_id: Str, needs: Needs, tonight: Night) -> Lis
 
   earlier = db.offers.all_with_key(it => it.student, student_id).values()
   left = db.moved_out_of(student_id)
-  candidates = db.active_families()
-    .map(((id, family)) => Candidate { id, family, pass: pass_by(id, needs, earlier), has_moved_out: left.has(id) })
+  candidates = db.active_families().map(((id, family)) => Candidate {
+    id,
+    family,
+    pass: pass_by(id, needs, earlier),
+    has_moved_out: left.has(id),
+  })
 
   // The choice among any candidates is fair, and these are exactly the active families.
   proof line.the_choice_is_fair(candidates, needs, tonight)

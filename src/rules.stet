@@ -42,7 +42,9 @@ pub fn new_nights_are_own(before: State, after: State, user_id: Str) -> Bool {
 
 pub fn closed_nights_are_own(before: State, after: State, user_id: Str) -> Bool {
   after.families.all_changes(before.families, (id, _, now) => {
-    id == user_id or now?.is_active == false or after.room_of(id).available.has_all(before.room_of(id).available)
+    id == user_id
+      or now?.is_active == false
+      or after.room_of(id).available.has_all(before.room_of(id).available)
   })
 }
 

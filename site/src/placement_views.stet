@@ -83,7 +83,8 @@ view WithdrawButton(offer: MadeOffer) {
 
 // A button for each family that's out of line because of an earlier offer of this student.
 pub view AskAgainButtons(student_id: Str, line: [NamedPlace]) {
-  live passed = line.filter(place => place.obstacles.any(it => it is :declined | :missed | :moved_out))
+  live passed =
+    line.filter(place => place.obstacles.any(it => it is :declined | :missed | :moved_out))
 
   if not @passed.is_empty() {
     <div class="row">
