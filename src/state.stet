@@ -57,7 +57,12 @@ pub fn State.active_families(self) -> List<(Text, Family)> {
   @families.all().to_list().filter(((_, family)) => family.is_active)
 }
 
-pub fn State.moved_out_of(self, student_id: Str) -> List<Text> { @moves.get(student_id) else [] }
+pub fn State.moved_out_of(self, student_id: Str) -> List<Text> {
+  // The rule about turns shares this with the code that picks.
+  claim result == (@moves.row(student_id) else [])
+
+  @moves.get(student_id) else []
+}
 
 pub fn State.put_student(edit self, id: Str, take student: Student) {
   @students.put(id, Private(office, student))
