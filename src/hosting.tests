@@ -3,7 +3,9 @@ import server/scenarios { TestClient, anonymous, becomes_true, kill, move_clock,
 import ./calendar { days_that_are }
 import ./main { play }
 import ./people { invited }
-import ./school { School, half_of_the_faults, offer, open_school, proposal, waited }
+import ./school {
+  School, Trio, april, half_of_the_faults, offer, open_school, open_trio, proposal, waited,
+}
 import ./students { change_student, enroll }
 import ./placing
 
@@ -163,5 +165,17 @@ test "a family whose guest arrives today, and fills its calendar, is asked for m
     accept_offer(ana)
     tab = ana.open_tab("/")
     expect tab.is_visible("Staying") and tab.is_visible("Add dates")
+  })
+}
+
+test "a family sees its guest through the day of leaving, and no longer" with test_tabs {
+  play(() => {
+    Trio { office, ana, .. } = open_trio()
+    _ = offer(office, enroll(office, "Maya", april(1), april(3)))
+    accept_offer(ana)
+    move_clock(24h * 3 + 20h + 55m)  // It's five to midnight on April 3.
+    expect ana.open_tab("/").texts(css(".guest strong")) == ["Maya"]
+    move_clock(5m)
+    expect ana.open_tab("/").count(css(".guest")) == 0
   })
 }

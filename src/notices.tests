@@ -3,13 +3,13 @@ import server/scenarios {
   Checkpoint, TestClient, checkpoint, kill, move_clock, set_peer, start, wait,
 }
 import ../share/nights { date_of }
-import ./calendar { march }
+import ./calendar { march, mark }
 import ./hosting { accept_offer }
 import ./main { play }
 import ./people { invited }
 import ./placing
 import ./roles { Role }
-import ./school { School, offer, open_school }
+import ./school { School, Trio, may, offer, open_school, open_trio }
 import ./stays { Booking, book_maya }
 import ./students { enroll }
 
@@ -167,6 +167,54 @@ test "a family isn't told that an offer was withdrawn once it has been made agai
     })
 
     expect subjects_to("ana", since) == [News.offered.subject]
+  })
+}
+
+fn cancel_stay(office: TestClient, student_id: Str) {
+  :made(made) = office.send(Server.placing.of_student(student_id)).step else panic("it's booked")
+  office.send(Server.stays.cancel(Seen.of(Booking { offer_id: made.id, stay: made.stay })))
+}
+
+test "a family hears that its stay was canceled, unless it has accepted that student again" {
+  (answer, expected) = each<(Status, List<Text>)>(
+    (Status.open, [News.canceled.subject, News.offered.subject]),
+    (:declined, [News.canceled.subject]),
+    (:accepted, []),
+  )
+
+  play(() => {
+    Trio { office, ana, bea, .. } = open_trio()
+    maya = enroll(office, "Maya", may(2), may(9))
+    _ = offer(office, maya)
+    accept_offer(ana)
+    since = hold_up_mail(() => {
+      cancel_stay(office, maya)
+      again = offer(office, maya)
+      if answer is :accepted { accept_offer(ana) }
+      if answer is :declined {
+        ana.send(Server.hosting.decline(again))
+        _ = offer(office, maya)
+        accept_offer(bea)
+      }
+    })
+
+    expect subjects_to("ana", since).sorted() == expected
+  })
+}
+
+test "a family hears that its offer was withdrawn, though the student has gone to another" {
+  play(() => {
+    Trio { office, ana, bea, .. } = open_trio()
+    maya = enroll(office, "Maya", may(2), may(9))
+    id = offer(office, maya)
+    since = hold_up_mail(() => {
+      office.send(Server.placing.withdraw(id))
+      mark(ana, may(2), may(2), :unavailable)
+      _ = offer(office, maya)
+      if each(true, false) { accept_offer(bea) }
+    })
+
+    expect subjects_to("ana", since) == [News.withdrawn.subject]
   })
 }
 

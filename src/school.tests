@@ -21,6 +21,32 @@ pub fn open_school() -> School {
   School { office: signed_in("admin"), ana, bea, ana_id, bea_id }
 }
 
+pub data Trio { office: TestClient, ana: TestClient, bea: TestClient, cruz: TestClient, ids: List<Text> }
+
+// It's March 31. Ana, Bea and Cruz have waited 30, 20 and 10 nights, and `ids` is in that order.
+// They've hosted nobody, cook for vegetarians, and are available all year.
+pub fn open_trio() -> Trio {
+  ids = [("ana", 1), ("bea", 11), ("cruz", 21)].map(((name, first)) => {
+    (family, id) = invited(name)
+    mark(family, first, 366, :available)
+    set_diets(family, [:vegetarian])
+    id
+  })
+
+  move_clock(24h * 30)
+  Trio {
+    office: signed_in("admin"),
+    ana: signed_in("ana"),
+    bea: signed_in("bea"),
+    cruz: signed_in("cruz"),
+    ids,
+  }
+}
+
+// These give a later date as a day of March, which is what the other helpers take.
+pub fn april(day: Int) -> Int { 31 + day }
+pub fn may(day: Int) -> Int { 61 + day }
+
 pub fn proposal(office: TestClient, student_id: Str) -> Proposal? {
   :propose(proposed) = office.send(Server.placing.of_student(student_id)).step else return none
   proposed
