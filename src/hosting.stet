@@ -1,6 +1,7 @@
 // A family's own wait, and its answers to offers.
 import calls { Seen }
 import server/backend { Now, Tx, User }
+import ../share/diets { Diet }
 import ../share/nights { Night, tonight_at }
 import ./access
 import ./line { Standing }
@@ -57,7 +58,19 @@ export mutation accept(user: User, edit db: State, edit tx: Tx, seen: Seen<Guest
   offer = access.offer_to(db, tx.user_id, id)
   offers.check_open(offer, tx.now)
   seen.check_unchanged(guest_of(db, user, id, tx.now) else fail calls.not_found())
+  check_cooks(access.own_family(db, user).diets, offer.needs.diets)
   offers.save(edit db, id, Offer { ..offer, status: :accepted })
+}
+
+// A family may have unticked a diet since it was offered the student.
+fn check_cooks(cooked: [Diet], needed: [Diet]) {
+  claim succeeds == every diet in needed { cooked.has(diet) }
+
+  unticked = needed.filter(diet => not cooked.has(diet))
+  if unticked.is_empty() { return }
+  names = unticked.map(diet => diet.name.replace("_", "-")).join(", ")
+  fail calls.invalid("To accept this student, first tick these diets under “Our home”: {names}.")
+    .with_code(diets.to_code(unticked))
 }
 
 export mutation decline(_: User, edit db: State, edit tx: Tx, id: Text) {

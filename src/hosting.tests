@@ -1,10 +1,11 @@
 import test_tabs { css }
 import server/scenarios { TestClient, anonymous, becomes_true, kill, move_clock, start, wait }
 import ./calendar { days_that_are }
+import ./home { set_diets }
 import ./main { play }
 import ./people { invited }
 import ./school {
-  School, Trio, april, half_of_the_faults, offer, open_school, open_trio, proposal, waited,
+  School, Trio, april, half_of_the_faults, may, offer, open_school, open_trio, proposal, waited,
 }
 import ./students { change_student, enroll }
 import ./placing
@@ -106,6 +107,34 @@ test "a family can't accept without having seen a note that was added since" {
   })
 }
 
+test "a family that has unticked a student's diet can't accept, but can tick it again or decline" {
+  play(() => {
+    Trio { office, ana, .. } = open_trio()
+    set_diets(ana, [:vegetarian, :nut_free, :halal])
+    id = offer(office, enroll(office, "Maya", may(2), may(9), needs: [
+      :vegetarian, :nut_free, :halal,
+    ]))
+    seen = on_screen(ana)
+    set_diets(ana, [:vegan, :halal])
+    expect ana.send(Server.hosting.accept(seen)) fails e
+      and e.message
+        == "To accept this student, first tick these diets under “Our home”: vegetarian, nut-free."
+    expect on_screen(ana).value == seen.value
+
+    is_declined = each(true, false)
+    if is_declined {
+      ana.send(Server.hosting.decline(id))
+    } else {
+      set_diets(ana, [:vegetarian, :nut_free, :halal])
+      ana.send(Server.hosting.accept(seen))
+      set_diets(ana, [])  // This doesn't affect a stay that has been accepted.
+    }
+
+    guests = ana.send(Server.hosting.my_guests())
+    expect guests.offered.is_empty() and guests.booked.size == if is_declined { 0 } else { 1 }
+  })
+}
+
 // ## Through the page
 
 test "a family sees its wait and its place, and nobody's name" with test_tabs {
@@ -177,5 +206,32 @@ test "a family sees its guest through the day of leaving, and no longer" with te
     expect ana.open_tab("/").texts(css(".guest strong")) == ["Maya"]
     move_clock(5m)
     expect ana.open_tab("/").count(css(".guest")) == 0
+  })
+}
+
+test "a family is told in its own language which diets to tick, and where" with test_tabs {
+  (language, button, refusal) = each(
+    (
+      "en",
+      "Accept Maya",
+      "To accept this student, first tick these diets under “Our home”: Vegetarian and Nut-free.",
+    ),
+    (
+      "es",
+      "Aceptar Maya",
+      "Para aceptar a este estudiante, primero marquen estas comidas en “Nuestra casa”: Vegetariana y Sin frutos secos.",
+    ),
+  )
+
+  play(() => {
+    Trio { office, ana, .. } = open_trio()
+    set_diets(ana, [:vegetarian, :nut_free, :halal])
+    _ = offer(office, enroll(office, "Maya", may(2), may(9), needs: [
+      :vegetarian, :nut_free, :halal,
+    ]))
+    set_diets(ana, [:halal])
+    tab = ana.open_tab("/turn?lang={language}")
+    tab.click(button)
+    expect tab.is_visible(refusal) and tab.is_visible(button)
   })
 }

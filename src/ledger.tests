@@ -109,6 +109,11 @@ pub fn Ledger.next_for(self, student: Int) -> Int? {
   @queue().first_where(who => @obstacles(who, student).is_empty())
 }
 
+pub fn Ledger.can_be_fed(self, offer: Int) -> Bool {
+  Slip { who, wish, .. } = @slips[offer]
+  wish.diets.all(diet => @hosts[who].cooks.has(diet))
+}
+
 pub fn Ledger.may_be_undone(self, offer: Int) -> Bool {
   @slips[offer].status is :accepted and @today <= @slips[offer].wish.departure
 }

@@ -4,6 +4,7 @@ import tasks
 import server/scenarios { Call, Reply, TestClient, move_clock, wait }
 import ./account { signed_in }
 import ./calendar { days_that_are, march }
+import ./home { Home }
 import ./hosting { on_screen }
 import ./main { play }
 import ./people { invited }
@@ -80,6 +81,19 @@ test "if a student's diets change just as they're offered, one of those succeeds
     replies = race(offering(office, maya), office.new_call(Server.students.update(maya, change)))
     is_offered = first_wins(replies, ["the line has changed", "counting on this student"])
     expect days_that_are(ana, :offered).size == if is_offered { 3 } else { 0 }
+  })
+}
+
+test "a family that accepts just as it unticks the diet is booked, or is told to tick it" {
+  play(() => {
+    School { office, bea, .. } = open_school()
+    _ = offer(office, enroll(office, "Maya", 10, 13, needs: [:vegan]))
+    saved = bea.send(Server.home.mine())
+    unticking = bea.new_call(Server.home.update(Edit.of(saved, Home { ..saved, diets: [] })))
+    replies = race(bea.new_call(Server.hosting.accept(on_screen(bea))), unticking)
+    is_accepted = replies[0].status() == 200
+    expect (is_accepted or replies[0].contains("first tick")) and replies[1].status() == 200
+    expect days_that_are(bea, if is_accepted { :guest } else { :offered }) == [10, 11, 12]
   })
 }
 

@@ -145,6 +145,15 @@ pub fn accepted_in_time(before: State, after: State, time: Moment) -> Bool {
   })
 }
 
+pub fn accepted_diets_are_cooked(before: State, after: State) -> Bool {
+  after.offers.all_changes(before.offers, (_, was, now) => {
+    offer = now else return true
+    if was?.status == :accepted or offer.status is not :accepted { return true }
+    after.families.get(offer.family_id) is some(family)
+      and offer.needs.diets.all(diet => family.diets.has(diet))
+  })
+}
+
 pub fn expired_when_due(before: State, after: State, time: Moment) -> Bool {
   after.offers.all_changes(before.offers, (_, was, now) => {
     earlier = was else return true

@@ -191,7 +191,8 @@ fn Season.end_offer(edit self, offer: Int, ending: Ending) {
     :withdraw => (@office, Server.placing.withdraw(guest.offer_id), Status.withdrawn)
   }
 
-  if works_if(slip.status is :open, () => sender.send(call)) { @paper.settle(offer, status) }
+  is_allowed = slip.status is :open and (ending is not :accept or @paper.can_be_fed(offer))
+  if works_if(is_allowed, () => sender.send(call)) { @paper.settle(offer, status) }
 }
 
 fn Season.change_wish(edit self, student: Int, wish: Wish) {

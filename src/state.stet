@@ -185,6 +185,10 @@ pub State is saved_state.Stored {
     kept_in_time = tx.keeps_rule("an expired offer isn't accepted", in_time)
     proved require kept_in_time
 
+    cooked = rules.accepted_diets_are_cooked(before, after)
+    kept_cooked = tx.keeps_rule("a family only accepts a student whose diets it cooks", cooked)
+    proved require kept_cooked
+
     when_due = rules.expired_when_due(before, after, tx.now)
     kept_when_due = tx.keeps_rule("an offer doesn't expire before its deadline", when_due)
     proved require kept_when_due

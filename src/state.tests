@@ -277,6 +277,18 @@ test "an expired offer isn't accepted" {
   ) == "an expired offer isn't accepted"
 }
 
+test "a family only accepts a student whose diets it cooks" {
+  var before = sample_state(), tom = offer_of("tom", 12, 15)
+  tom.needs.diets = [:vegan, :halal]
+  force_offer(edit before, "tom", tom)
+  cooked = each<List<Diet>>([], [:vegan], [:halal], [:vegan, :halal])
+  _ = before.families.update("ana", it => it.diets = cooked)
+  var after = copy before
+  change_offer(edit after, "tom", it => it.status = :accepted)
+  expect first_broken("ana", change_time, before, after)
+    == if cooked.size == 2 { "" } else { "a family only accepts a student whose diets it cooks" }
+}
+
 test "an offer doesn't expire before its deadline" {
   expect broken_by("", later: 1h, db => change_offer(edit db, "maya", it => it.status = :expired))
     == ""

@@ -46,6 +46,7 @@
   "site/src/words.Say.since_guest: These are the nights when your room was available but empty, since a guest last slept there on {date}.": "Son las noches en que su cuarto estuvo disponible pero vacío, desde la última noche con huésped, el {date}.",
   "site/src/words.Say.will_you_host: Will you host {name}?": "¿Pueden hospedar a {name}?",
   "site/src/words.Say.is_booked: {name} is booked with you.": "{name} se hospedará con ustedes.",
+  "site/src/words.Say.tick_diets: To accept this student, first tick these diets under “Our home”: {diets}.": "Para aceptar a este estudiante, primero marquen estas comidas en “Nuestra casa”: {diets}.",
   "site/src/words.Say.ask_decline: Decline to host {name}?": "¿Rechazar la oferta de hospedar a {name}?",
   "site/src/words.Say.was_chosen: You were chosen. You had {count, plural, one {# waiting night} other {# waiting nights}}, and no suitable family had more.": "Les tocó a ustedes. Tenían {count, plural, one {# noche} other {# noches}} de espera, y ninguna familia compatible tenía más.",
   "site/src/words.Say.was_skipped: {reasons} {count, plural, =0 {You kept your place in line.} one {You kept your waiting night.} other {You kept your # waiting nights.}}": "{reasons} {count, plural, =0 {Conservaron su lugar en la fila.} one {Conservaron su noche de espera.} other {Conservaron sus # noches de espera.}}",

@@ -1,7 +1,10 @@
 // Showing and choosing diets.
+import calls { CallError }
 import editing { Draft }
+import locale
 import messages { translate }
 import ../../share/diets { Diet }
+import ./words { say }
 
 pub fn diet_name(diet: Diet) -> Text {
   match diet {
@@ -13,6 +16,12 @@ pub fn diet_name(diet: Diet) -> Text {
     :halal => translate("Halal")
     :kosher => translate("Kosher")
   }
+}
+
+// The server names unticked diets in English. Any other refusal has been translated already.
+pub fn with_diets_translated(refusal: CallError) -> CallError {
+  unticked = diets.from_code(refusal.code else "") else return refusal
+  calls.invalid(say(:tick_diets(locale.list(unticked.map(diet_name)))))
 }
 
 pub view DietChoices(legend: Str, edit chosen: Draft<List<Diet>>) {

@@ -6,7 +6,7 @@ import widgets/dialog
 import widgets/toasts
 import ../../share/nights { Night }
 import ../../src/hosting { Guest, Wait }
-import ./diet_views { DietBadges }
+import ./diet_views { DietBadges, with_diets_translated }
 import ./layout { Heading, Shell }
 import ./line_views { NamelessLine, TieNote }
 import ./offer_views { Deadline }
@@ -90,7 +90,7 @@ view OfferCard(guest: Guest) {
         class="primary"
         aria-label="{translate("Accept")} {guest.name}"
         on.click={
-          await Server.hosting.accept(@decision.seen)
+          await Server.hosting.accept(@decision.seen) catch e { fail with_diets_translated(e) }
           toasts.show(say(:is_booked(guest.name)), kind: :success)
         }
       >

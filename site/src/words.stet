@@ -19,6 +19,7 @@ pub table Say                                    | text: Literal? {
   since_guest(date: Text)                        | `These are the nights when your room was available but empty, since a guest last slept there on {date}.`
   will_you_host(name: Text)                      | `Will you host {name}?`
   is_booked(name: Text)                          | `{name} is booked with you.`
+  tick_diets(diets: Text) | `To accept this student, first tick these diets under “Our home”: {diets}.`
   ask_decline(name: Text)                        | `Decline to host {name}?`
   was_chosen(count: Int)                         | `You were chosen. You had {count, plural, one {# waiting night} other {# waiting nights}}, and no suitable family had more.`
   was_skipped(reasons: Text, count: Int)         | `{reasons} {count, plural, =0 {You kept your place in line.} one {You kept your waiting night.} other {You kept your # waiting nights.}}`
