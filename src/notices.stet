@@ -6,6 +6,7 @@ import zone
 import server/backend { Tx }
 import server/jobs
 import server/mail
+import server/members { Member }
 import ../share/nights { date_of, on_school_clock }
 import ./account { name_of }
 import ./account_mail
@@ -33,7 +34,8 @@ table news_of(status: Status) -> News {
   :canceled  => :canceled
 }
 
-data Notice { offer_id: Text, news: News }
+// A notice has a `stand_in` if it's that account's copy of one for a maker who has left the office.
+data Notice { offer_id: Text, news: News, stand_in: Text? = none }
 Notice is Json { is_saved = true }
 
 data Outbox {}
@@ -62,15 +64,17 @@ fn news_between(was: Offer?, now: Offer) -> News? {
 // Sends them until the server stops. account_mail logs what's wrong with the settings.
 pub fn send_all() {
   (mailer, site_url) = account_mail.read_settings() catch _ { return }
-  Outbox {}.run_calls(database, :one_peer, job => send(mailer, site_url, job.value))
+  Outbox {}.run(database, :one_peer, job => send(mailer, site_url, job.value), pass_on)
 }
 
-// If this fails, it's called again later.
-fn send(mailer: Mailer, site_url: Href, notice: Notice) {
+// Returns the accounts that should get the notice in its reader's place. If this fails, it's called
+// again later.
+fn send(mailer: Mailer, site_url: Href, notice: Notice) -> List<Text> {
   offer = database.state().offers.get(notice.offer_id) else panic("an offer is never removed")
-  if is_overtaken(database.state(), offer, notice.news, Clock.now()) { return }
+  if is_overtaken(database.state(), offer, notice.news, Clock.now()) { return [] }
 
-  address = reader_of(offer, notice.news) else return
+  reader = reader_of(offer, notice) else return stand_ins_for(notice)
+  address = smtp.Address.parse_international(reader.name) else return []
   message = smtp.Mail {
     sender: smtp.Mailbox { name: "", address: mailer.sender },
     to: [smtp.Mailbox { name: "", address }],
@@ -79,6 +83,14 @@ fn send(mailer: Mailer, site_url: Href, notice: Notice) {
   }
 
   with mail.Transport = mailer.relay { jobs.require_sent(mail.try_send("", message)) }
+  []
+}
+
+// Each copy is a job of its own, so that one which fails doesn't lose or repeat the others.
+fn pass_on(edit _: State, edit tx: Tx, notice: Notice, stand_ins: List<Text>) {
+  for id in stand_ins {
+    Outbox {}.add(edit tx, id, Notice { ..notice, stand_in: id })
+  }
 }
 
 // Mail that has been held up goes out in any order, so old news could pass for the latest.
@@ -96,11 +108,20 @@ fn is_overtaken(db: State, offer: Offer, news: News, now: Moment) -> Bool {
 
 // A disabled family is still mailed, since it keeps its guests and can't sign in to look. An answer
 // names its family, so it only goes to someone who still works in the office.
-fn reader_of(offer: Offer, news: News) -> smtp.Address? {
-  account_id = if news.is_for_family { offer.family_id } else { offer.made_by }
-  member = try database.members().get(account_id)
-  is_office = not member.disabled and roles.with_rank(member.role) is not :family
-  if news.is_for_family or is_office { smtp.Address.parse_international(member.name) } else { none }
+fn reader_of(offer: Offer, notice: Notice) -> Member? {
+  if notice.news.is_for_family { return database.members().get(offer.family_id) }
+  member = try database.members().get(notice.stand_in else offer.made_by)
+  if works_in_office(member) { member } else { none }
+}
+
+// The whole office hears an answer in place of a maker who has left. A copy isn't passed on again.
+fn stand_ins_for(notice: Notice) -> List<Text> {
+  if notice.news.is_for_family or notice.stand_in is not none { return [] }
+  database.members().list().items.filter(works_in_office).map(member => member.id)
+}
+
+fn works_in_office(member: Member) -> Bool {
+  not member.disabled and roles.with_rank(member.role) is not :family
 }
 
 fn text_of(offer: Offer, news: News, site_url: Href) -> Text {

@@ -1,15 +1,16 @@
 import calls { Seen }
 import server/scenarios {
-  Checkpoint, TestClient, checkpoint, kill, move_clock, set_peer, start, wait,
+  Checkpoint, TestClient, becomes_true, checkpoint, kill, move_clock, set_peer, start, wait,
 }
 import ../share/nights { date_of }
 import ./calendar { march, mark }
-import ./hosting { accept_offer }
+import ./home { set_diets }
+import ./hosting { accept_offer, on_screen }
 import ./main { play }
 import ./people { invited }
 import ./placing
 import ./roles { Role }
-import ./school { School, Trio, may, offer, open_school, open_trio }
+import ./school { School, Trio, half_of_the_faults, may, offer, open_school, open_trio }
 import ./stays { Booking, book_maya }
 import ./students { enroll }
 
@@ -103,7 +104,7 @@ fn hold_up_mail(changes: fn() fails calls.CallError) -> Checkpoint {
   since
 }
 
-test "an answer is mailed to whoever made the offer only while they work in the office" {
+test "an answer is mailed to the offer's maker while they work in the office, or else to the rest" {
   (account, ending) = (each_account(), each(Status.accepted, :declined, :expired))
   play(() => {
     (School { office, ana, .. }, (cruz, cruz_id)) = (open_school(), invited("cruz", :coordinator))
@@ -118,8 +119,73 @@ test "an answer is mailed to whoever made the offer only while they work in the 
       change_account(office, cruz_id, account)
     })
 
+    reader = if account.role is :family or account.is_disabled { "admin" } else { "cruz" }
+    expect subjects_to(reader, since) == [news_of(ending).subject]
+    expect since.outgoing_calls("MAIL").size == 1
+  })
+}
+
+test "once an offer's maker is disabled, each enabled coordinator and admin hears it accepted" {
+  play(() => {
+    Trio { office, ana, .. } = open_trio()
+    (maker, maker_id) = invited("dora", :coordinator)
+    _ = [invited("eva", :coordinator), invited("fito", :admin)]
+    office.send(Server.people.set_disabled(invited("gil", :admin).1, true))
+    _ = offer(maker, enroll(office, "Maya", may(2), may(9), needs: [:vegetarian]))
+    office.send(Server.people.set_disabled(maker_id, true))
+    wait(5s)
+
+    since = checkpoint()
+    set_diets(ana, [])
+    expect accept_offer(ana) fails e and e.message.ends_with(": vegetarian.")
+    set_diets(ana, [:vegetarian])
+    accept_offer(ana)
+    wait(5s)
+    expect ana.send(Server.hosting.my_guests()).booked.size == 1
+    for name in ["admin", "eva", "fito"] {
+      expect subjects_to(name, since) == [News.accepted.subject]
+    }
+
+    expect since.outgoing_calls("MAIL").size == 3
+  })
+}
+
+test "someone who leaves the office while their copy of an answer is held up doesn't get it" {
+  account = each_account()
+  play(() => {
+    School { office, ana, .. } = open_school()
+    ((maker, maker_id), (_, eva_id)) = (invited("dora", :coordinator), invited("eva", :coordinator))
+    _ = offer(maker, enroll(office, "Maya", 10, 13))
+    office.send(Server.people.set_disabled(maker_id, true))
+    since = hold_up_mail(() => {
+      accept_offer(ana)
+      wait(1m)
+      change_account(office, eva_id, account)
+    })
+
     expected = if account.role is :family or account.is_disabled { 0 } else { 1 }
-    expect mail_to("cruz", since).size == expected and since.outgoing_calls("MAIL").size == expected
+    expect mail_to("eva", since).size == expected and mail_to("admin", since).size == 1
+  })
+}
+
+test "the whole office hears an answer, even if the server crashes or its disk fails" {
+  set_time_limit(5m)
+  play(() => {
+    School { office, ana, .. } = open_school()
+    ((maker, maker_id), _) = (invited("dora", :coordinator), invited("eva", :coordinator))
+    _ = offer(maker, enroll(office, "Maya", 10, 13))
+    office.send(Server.people.set_disabled(maker_id, true))
+    wait(5s)
+    since = checkpoint()
+    (same_call, accepting) =
+      (ana.with_header("idempotency-key", "k1"), Server.hosting.accept(on_screen(ana)))
+    simulate(except: half_of_the_faults(), () => {
+      _ = same_call.post_call(accepting)
+      wait(1s)
+    })
+
+    same_call.send(accepting)
+    expect becomes_true(30m, () => ["admin", "eva"].all(it => not mail_to(it, since).is_empty()))
   })
 }
 
