@@ -7,6 +7,10 @@ pub type Night = time.DayNumber
 // Guatemala has no daylight saving time.
 const behind_utc = 6h
 
+// A guest who arrives up to this many days after a student uses up a family's turn for that
+// student.
+pub const booked_turn_days = 28
+
 // What the school's clocks show, as if they were in UTC.
 pub fn on_school_clock(moment: Moment) -> Moment { moment - behind_utc }
 

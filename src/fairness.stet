@@ -18,7 +18,7 @@ pub fn is_in_turn(
   left = db.moved_out_of(student_id)
   suits(family_id, chosen, needs, earlier, left)
     and db.families.all().to_list().all(((id, other)) => {
-      not (suits(id, other, needs, earlier, left) and goes_before(other, chosen, tonight))
+      not (suits(id, other, needs, earlier, left) and goes_before(other, chosen, needs, tonight))
     })
 }
 
@@ -57,9 +57,21 @@ fn is_same(offer: Offer, family_id: Str, needs: Needs) -> Bool {
   offer.family_id == family_id and offer.needs == needs
 }
 
-pub fn goes_before(ours: Family, theirs: Family, tonight: Night) -> Bool {
+// A room has a hold for each offer that's open or accepted.
+pub fn is_turn_booked(family: Family, needs: Needs, tonight: Night) -> Bool {
+  family.room.holds.any((_, hold) => {
+    has_first_night_passed = hold.stay.arrival < tonight
+    not has_first_night_passed and hold.stay.arrival - needs.stay.arrival <= 28
+  })
+}
+
+fn counted_wait(family: Family, needs: Needs, tonight: Night) -> Int {
+  if is_turn_booked(family, needs, tonight) { 0 } else { family.room.waiting_nights(tonight).size }
+}
+
+pub fn goes_before(ours: Family, theirs: Family, needs: Needs, tonight: Night) -> Bool {
   (our_wait, their_wait) =
-    (ours.room.waiting_nights(tonight).size, theirs.room.waiting_nights(tonight).size)
+    (counted_wait(ours, needs, tonight), counted_wait(theirs, needs, tonight))
   if our_wait != their_wait { return our_wait > their_wait }
   (our_nights, their_nights) =
     (ours.room.promised_nights(tonight), theirs.room.promised_nights(tonight))
@@ -83,6 +95,7 @@ pub spec fn is_true_place(
   earlier = db.offers.all_with_key(it => it.student, student_id).values()
   family.is_active
     and place.standing.waiting_nights == family.room.waiting_nights(tonight).size
+    and place.standing.is_turn_booked == is_turn_booked(family, needs, tonight)
     and place.standing.promised_nights == family.room.promised_nights(tonight)
     and place.standing.hosted_nights == family.room.hosted_nights(tonight)
     and place.standing.number == family.number

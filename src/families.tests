@@ -1,6 +1,7 @@
 import calls { Edit }
 import test_tabs { css, role }
 import server/scenarios { move_clock }
+import ./calendar { mark }
 import ./hosting { accept_offer }
 import ./main { play }
 import ./school { School, offer, open_school }
@@ -10,12 +11,14 @@ with scenarios, test_tabs
 
 test "the office sees the families in line, with their waits, guests and free nights" {
   play(() => {
-    School { office, ana, .. } = open_school()
+    School { office, ana, bea, .. } = open_school()
+    mark(bea, 20, 20, :unavailable)  // so that Ana gets both
     for (from, to) in [(7, 9), (20, 24)] {
       _ = offer(office, enroll(office, "Maya", from, to))
       accept_offer(ana)
     }
 
+    mark(bea, 20, 20, :available)
     move_clock(24h * 4)
     tab = office.open_tab("/families")
     expect tab.texts(css(".row-link")) == ["bea", "ana"]

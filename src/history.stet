@@ -6,9 +6,11 @@ import ./line { Obstacle, Place, Round }
 import ./offers { Status }
 import ./state { State }
 
+// In a comparison with the family that was chosen, a booked turn counts as 0 nights.
 pub type Outcome =
-  | chosen(Status)
-  | skipped  // It was ahead of the family that was chosen, but wasn't suitable.
+  | chosen(Status)              // No suitable family had really waited more.
+  | chosen_over_booked(Status)  // Some had, but their turns were booked.
+  | skipped                     // It was ahead of the family that was chosen, but wasn't suitable.
   | waited_less(than: Int)
   | tied_with_more_promised
   | tied_with_more_hosted
@@ -19,6 +21,8 @@ pub data Turn {
   made_at: Moment,
   stay: Stay,
   waiting_nights: Int,
+  is_turn_booked: Bool,
+  is_winner_booked: Bool,  // whether the chosen family's turn was
   families_ahead: Int,
   family_count: Int,
   outcome: Outcome,
@@ -64,18 +68,25 @@ fn turn_in(db: State, offer_id: Str, round: Round, family_id: Str, now: Moment) 
     made_at: offer.made_at,
     stay: round.stay,
     waiting_nights: own.standing.waiting_nights,
+    is_turn_booked: own.standing.is_turn_booked,
+    is_winner_booked: winner.standing.is_turn_booked,
     families_ahead: position,
     family_count: round.places.size,
-    outcome: outcome_for(own, winner, offer.status_at(now)),
+    outcome: outcome_for(own, winner, round.places, offer.status_at(now)),
     obstacles: own.obstacles,
   }
 }
 
-fn outcome_for(own: Place, winner: Place, status: Status) -> Outcome {
+fn outcome_for(own: Place, winner: Place, places: [Place], status: Status) -> Outcome {
   (ours, theirs) = (own.standing, winner.standing)
-  if own.family_id == winner.family_id { return :chosen(status) }
+  if own.family_id == winner.family_id {
+    is_outwaited =
+      places.any(it => it.obstacles.is_empty() and it.standing.waiting_nights > ours.waiting_nights)
+    return if is_outwaited { :chosen_over_booked(status) } else { :chosen(status) }
+  }
+
   if ours.order() < theirs.order() { return :skipped }
-  if ours.waiting_nights < theirs.waiting_nights { return :waited_less(theirs.waiting_nights) }
+  if ours.counted_nights() < theirs.counted_nights() { return :waited_less(theirs.waiting_nights) }
   if ours.promised_nights > theirs.promised_nights { return :tied_with_more_promised }
   if ours.hosted_nights > theirs.hosted_nights { return :tied_with_more_hosted }
   :tied_but_joined_later
@@ -92,19 +103,29 @@ spec fn is_true_turn(turn: Turn, round: Round, family_id: Str) -> Bool {
     and turn.stay == round.stay
     and turn.family_count == round.places.size
     and turn.waiting_nights == own.standing.waiting_nights
+    and turn.is_turn_booked == own.standing.is_turn_booked
+    and turn.is_winner_booked == winner.standing.is_turn_booked
     and turn.obstacles == own.obstacles
-    and is_true_outcome(turn.outcome, own, winner)
+    and is_true_outcome(turn.outcome, own, winner, round.places)
 }
 
-spec fn is_true_outcome(outcome: Outcome, own: Place, winner: Place) -> Bool {
+spec fn is_true_outcome(outcome: Outcome, own: Place, winner: Place, places: [Place]) -> Bool {
   (ours, theirs) = (own.standing, winner.standing)
-  is_tied = ours.waiting_nights == theirs.waiting_nights
+  is_tied = line.stands_as(ours) == line.stands_as(theirs)
   is_still_tied = is_tied and ours.promised_nights == theirs.promised_nights
-  if own.family_id == winner.family_id { return outcome is :chosen(_) }
+  if own.family_id == winner.family_id {
+    none_had_more = every place in places {
+      if place.obstacles.is_empty() { place.standing.waiting_nights <= ours.waiting_nights }
+    }
+
+    return if none_had_more { outcome is :chosen(_) } else { outcome is :chosen_over_booked(_) }
+  }
+
   match outcome {
-    :chosen(_) => false
+    :chosen(_) | :chosen_over_booked(_) => false
     :skipped => line.is_ahead(ours, theirs)
-    :waited_less(than) => than == theirs.waiting_nights and ours.waiting_nights < than
+    :waited_less(than) =>
+      than == theirs.waiting_nights and line.stands_as(ours) < line.stands_as(theirs)
     :tied_with_more_promised => is_tied and ours.promised_nights > theirs.promised_nights
     :tied_with_more_hosted => is_still_tied and ours.hosted_nights > theirs.hosted_nights
     :tied_but_joined_later =>

@@ -6,14 +6,18 @@ import ./home { set_diets }
 import ./hosting { accept_offer }
 import ./main { play }
 import ./people { invited }
-import ./placing
-import ./school { School, offer, open_school }
+import ./placing { book }
+import ./school { School, Trio, may, offer, open_school, open_trio }
 import ./students { enroll }
 
 with scenarios, test_tabs
 
 fn reasons_shown_to(family: TestClient) -> List<Text> {
   family.open_tab("/history").texts(css(".turns p"))
+}
+
+fn booked_with(nights: Int) -> Text {
+  "Your turn was booked by another offer, so you counted as having waited 0 nights. You kept your {nights} waiting nights."
 }
 
 test "each family is told why, as things stood when the offer was made" {
@@ -28,7 +32,8 @@ test "each family is told why, as things stood when the offer was made" {
       "Not on the menu: Vegan. You kept your 5 waiting nights.",
     ]
     expect reasons_shown_to(bea) == [
-      "It went to a family with 5 waiting nights. You had 3.",
+      booked_with(3),
+      "It went to a family with 5 waiting nights.",
       "You wouldn't have been suitable either. Another student has the room on some of those nights.",
       "You were chosen. You had 3 waiting nights, and no suitable family had more.",
     ]
@@ -68,8 +73,8 @@ test "a family that loses a tie is told how it was settled" {
   play(() => {
     office = open_school().office
     (cruz, dora) = (invited("cruz").0, invited("dora").0)
-    for family in [copy cruz, copy dora] { mark(family, 40, 60, :available) }
-    _ = offer(office, enroll(office, "Maya", 40, 43))
+    for family in [copy cruz, copy dora] { mark(family, 40, 90, :available) }
+    _ = offer(office, enroll(office, "Maya", 80, 83))  // too late to book a turn for Tom
     _ = offer(office, enroll(office, "Tom", 50, 53))
     expect reasons_shown_to(dora)[1]
       == "Another family also had 0 waiting nights, and it joined the school first."
@@ -92,6 +97,90 @@ test "a family that loses a tie for having hosted more is told so" {
       == "Another family also had 1 waiting night, and it had hosted fewer nights in the past year."
   })
 }
+
+// ## Booked turns
+
+test "a family is told when its turn was booked, and never wrongly that nobody had waited more" {
+  play(() => {
+    Trio { office, ana, bea, cruz, .. } = open_trio()
+    book(office, ana, 2)
+    book(office, bea, 9, nights: 3)
+    book(office, cruz, 16)
+    book(office, bea, 23)
+    lost_tie = "Another family also counted as having waited 0 nights, and it had fewer nights offered or booked."
+    expect reasons_shown_to(ana) == [
+      booked_with(30),
+      lost_tie,
+      booked_with(30),
+      "It went to a family with 10 waiting nights.",
+      booked_with(30),
+      "It went to a family with 20 waiting nights.",
+      "You were chosen. You had 30 waiting nights, and no suitable family had more.",
+    ]
+    expect reasons_shown_to(bea) == [
+      booked_with(20),
+      "You were still chosen, since no suitable family stood ahead of you.",
+      booked_with(20),
+      "It went to a family with 10 waiting nights.",
+      "You were chosen. You had 20 waiting nights, and each suitable family with more had its turn booked.",
+      "It went to a family with 30 waiting nights. You had 20.",
+    ]
+    expect bea.open_tab("/history").texts(css(".turns .badge"))
+      == ["Accepted", "Turn booked", "Accepted", "Not your turn yet"]
+    expect ana.open_tab("/history?lang=es").texts(css(".turns p"))[0]
+      == "Su turno estaba reservado por otra oferta, así que se les contaron 0 noches de espera. Conservaron sus 30 noches de espera."
+  })
+}
+
+test "a family whose turn is booked is chosen if no other suits, and those keep their nights" {
+  play(() => {
+    Trio { office, ana, bea, cruz, .. } = open_trio()
+    book(office, ana, 2)
+    for family in [copy bea, copy cruz] { set_diets(family, []) }
+    _ = offer(office, enroll(office, "Tom", may(9), may(16), needs: [:vegetarian]))
+    expect reasons_shown_to(ana)[..2]
+      == [booked_with(30), "You were still chosen, since no suitable family stood ahead of you."]
+    expect reasons_shown_to(bea)[0]
+      == "Not on the menu: Vegetarian. You kept your 20 waiting nights."
+    expect reasons_shown_to(cruz)[0]
+      == "Not on the menu: Vegetarian. You kept your 10 waiting nights."
+  })
+}
+
+test "among booked turns, a family is told that it was skipped, or how it lost the tie" {
+  play(() => {
+    Trio { office, ana, bea, cruz, .. } = open_trio()
+    for (family, day) in [(copy ana, 2), (bea, 9), (copy cruz, 16)] { book(office, family, day) }
+    set_diets(ana, [])
+    _ = offer(office, enroll(office, "Tom", may(23), may(30), needs: [:vegetarian]))
+    expect reasons_shown_to(ana)[..2] == [booked_with(30), "Not on the menu: Vegetarian."]
+    expect reasons_shown_to(cruz)[..2] == [
+      booked_with(10),
+      "Another family also counted as having waited 0 nights, and it joined the school first.",
+    ]
+  })
+}
+
+test "a family with a guest isn't told that one whose turn was booked had no waiting nights either" {
+  (departure, reason) = each(
+    (12, "it had fewer nights offered or booked"),
+    (9, "it had hosted fewer nights in the past year"),
+  )
+  play(() => {
+    School { office, ana, bea, .. } = open_school()
+    for (family, from, to) in [(copy ana, 6, departure), (bea, 15, 17)] {
+      _ = offer(office, enroll(office, "Maya", from, to))
+      accept_offer(family)
+    }
+
+    move_clock(24h)
+    _ = offer(office, enroll(office, "Tom", 20, 22))
+    expect reasons_shown_to(ana)[0]
+      == "Another family also counted as having waited 0 nights, and {reason}."
+  })
+}
+
+// ## Pages and languages
 
 test "older offers are on the next page" {
   play(() => {

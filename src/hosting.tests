@@ -1,6 +1,6 @@
 import test_tabs { css }
 import server/scenarios { TestClient, anonymous, becomes_true, kill, move_clock, start, wait }
-import ./calendar { days_that_are }
+import ./calendar { days_that_are, mark }
 import ./home { set_diets }
 import ./main { play }
 import ./people { invited }
@@ -153,7 +153,8 @@ test "a family sees its wait and its place, and nobody's name" with test_tabs {
 test "offers appear on a family's screen, where it accepts one and declines another"
     with test_tabs {
   play(() => {
-    School { office, ana, .. } = open_school()
+    School { office, ana, bea, .. } = open_school()
+    mark(bea, 10, 10, :unavailable)  // so that Ana gets both
     tab = ana.open_tab("/")
     _ = [
       offer(office, enroll(office, "Tom", 20, 22)),

@@ -10,7 +10,14 @@ pub data Wish { arrival: Int, departure: Int, diets: List<Diet> }
 pub data Host { open: Set<Int>, cooks: List<Diet>, is_active: Bool = true }
 
 // What a family is told about an offer.
-pub data Reason { marks: Int, families_ahead: Int, outcome: Outcome, obstacles: List<Obstacle> }
+pub data Reason {
+  marks: Int,
+  is_turn_booked: Bool,
+  is_winner_booked: Bool,
+  families_ahead: Int,
+  outcome: Outcome,
+  obstacles: List<Obstacle>,
+}
 
 // An offer. It expires on the morning of the day that it's `due`.
 pub data Slip {
@@ -72,11 +79,23 @@ fn Ledger.hosted(self, who: Int) -> Int {
   @nights_that_are(who, :accepted).count(night => night < @today)
 }
 
-pub fn Ledger.queue(self) -> List<Int> {
+pub fn Ledger.is_turn_booked(self, who: Int, student: Int) -> Bool {
+  @slips
+    .filter(slip => slip.who == who and slip.status is :open | :accepted)
+    .map(slip => slip.wish.arrival)
+    .any(first_night => first_night >= @today and first_night <= @wishes[student].arrival + 28)
+}
+
+// The marks that count in a student's line, or with no student, all of them.
+fn Ledger.marks_for(self, who: Int, student: Int?) -> Int {
+  if student is some(them) and @is_turn_booked(who, them) { 0 } else { @marks(who) }
+}
+
+pub fn Ledger.queue(self, student: Int? = none) -> List<Int> {
   List
     .filled_by(@hosts.size, who => who)
     .filter(who => @hosts[who].is_active)
-    .sorted_by(who => (-@marks(who), @promised(who), @hosted(who), who))
+    .sorted_by(who => (-@marks_for(who, student), @promised(who), @hosted(who), who))
 }
 
 pub fn Ledger.obstacles(self, who: Int, student: Int) -> List<Obstacle> {
@@ -106,7 +125,7 @@ pub fn Ledger.may_be_offered(self, student: Int) -> Bool {
 
 pub fn Ledger.next_for(self, student: Int) -> Int? {
   if not @may_be_offered(student) { return none }
-  @queue().first_where(who => @obstacles(who, student).is_empty())
+  @queue(student).first_where(who => @obstacles(who, student).is_empty())
 }
 
 pub fn Ledger.can_be_fed(self, offer: Int) -> Bool {
@@ -122,7 +141,11 @@ pub fn Ledger.may_be_undone(self, offer: Int) -> Bool {
 pub fn Ledger.reasons_for(self, who: Int) -> List<Reason> {
   @slips.reversed().filter_map(slip => {
     reason = try slip.reasons.get(who)
-    if slip.who == who { Reason { ..reason, outcome: :chosen(slip.status) } } else { reason }
+    match reason.outcome {
+      :chosen(_) => Reason { ..reason, outcome: :chosen(slip.status) }
+      :chosen_over_booked(_) => Reason { ..reason, outcome: :chosen_over_booked(slip.status) }
+      else => reason
+    }
   })
 }
 
@@ -137,12 +160,17 @@ pub fn Ledger.pass_night(edit self) {
 
 pub fn Ledger.offer(edit self, student: Int, chosen: Int, days: Int) {
   var reasons = Map<Int, Reason>()
-  for families_ahead, who in @queue() {
+  suitable = @queue().filter(who => @obstacles(who, student).is_empty())
+  for families_ahead, who in @queue(student) {
     outcome: Outcome = if who == chosen {
-      :chosen(:open)
+      if @marks(suitable[0]) == @marks(chosen) {
+        :chosen(:open)
+      } else {
+        :chosen_over_booked(:open)
+      }
     } else if not reasons.has(chosen) {
       :skipped
-    } else if @marks(who) != @marks(chosen) {
+    } else if @marks_for(who, student) != @marks_for(chosen, student) {
       :waited_less(@marks(chosen))
     } else if @promised(who) != @promised(chosen) {
       :tied_with_more_promised
@@ -154,6 +182,8 @@ pub fn Ledger.offer(edit self, student: Int, chosen: Int, days: Int) {
 
     reasons[who] = Reason {
       marks: @marks(who),
+      is_turn_booked: @is_turn_booked(who, student),
+      is_winner_booked: @is_turn_booked(chosen, student),
       families_ahead,
       outcome,
       obstacles: @obstacles(who, student),

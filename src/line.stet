@@ -1,5 +1,5 @@
 // Whose turn it is. The families stand in a line, longest wait first, and a student goes to the
-// first of them that's suitable.
+// first of them that's suitable. One whose turn is booked stands as if it hadn't waited.
 import ../share/diets { Diet }
 import ../share/nights { Night, Stay }
 import ./fairness
@@ -8,8 +8,15 @@ import ./state { Family, Needs }
 // Why a family doesn't suit a student. The last three are about an earlier offer of that student.
 pub type Obstacle = cannot_cook(List<Diet>) | unavailable | taken | declined | missed | moved_out
 
-// All that decides where a family stands.
-pub data Standing { waiting_nights: Int, promised_nights: Int, hosted_nights: Int = 0, number: Int }
+// All that decides where a family stands. `waiting_nights` is its real wait, even if its turn is
+// booked.
+pub data Standing {
+  waiting_nights: Int,
+  is_turn_booked: Bool = false,
+  promised_nights: Int,
+  hosted_nights: Int = 0,
+  number: Int,
+}
 
 pub data Place { family_id: Text, standing: Standing, obstacles: List<Obstacle> }
 
@@ -20,24 +27,30 @@ pub data Round { stay: Stay, places: List<Place> }
 // student is leaving its home.
 pub data Candidate { id: Text, family: Family, pass: Obstacle? = none, has_moved_out: Bool = false }
 
-pub fn Standing.new(family: Family, tonight: Night) -> Standing {
+// A turn is only booked for a given student, so with no `arrival` this is the family's real place.
+pub fn Standing.new(family: Family, tonight: Night, arrival: Night? = none) -> Standing {
   Standing {
     waiting_nights: family.room.waiting_nights(tonight).size,
+    is_turn_booked: arrival is some(night) and family.room.is_turn_booked(night, tonight),
     promised_nights: family.room.promised_nights(tonight),
     hosted_nights: family.room.hosted_nights(tonight),
     number: family.number,
   }
 }
 
+pub fn Standing.counted_nights(self) -> Int {
+  if @is_turn_booked { 0 } else { @waiting_nights }
+}
+
 // The lowest is at the front of the line.
 pub fn Standing.order(self) -> (Int, Int, Int, Int) {
-  (-@waiting_nights, @promised_nights, @hosted_nights, @number)
+  (-@counted_nights(), @promised_nights, @hosted_nights, @number)
 }
 
 pub fn line_up(candidates: [Candidate], needs: Needs, tonight: Night) -> List<Place> {
   places = candidates.map(candidate => Place {
     family_id: candidate.id,
-    standing: Standing(candidate.family, tonight),
+    standing: Standing(candidate.family, tonight, arrival: needs.stay.arrival),
     obstacles: obstacles(candidate, needs),
   })
 
@@ -78,11 +91,13 @@ pub spec fn is_suitable(candidate: Candidate, needs: Needs) -> Bool {
     }
 }
 
-pub spec fn is_ahead(ours: Standing, theirs: Standing) -> Bool {
-  if ours.waiting_nights != theirs.waiting_nights {
-    return ours.waiting_nights > theirs.waiting_nights
-  }
+// How many nights a family stands as if it had waited.
+pub spec fn stands_as(standing: Standing) -> Int {
+  if standing.is_turn_booked { 0 } else { standing.waiting_nights }
+}
 
+pub spec fn is_ahead(ours: Standing, theirs: Standing) -> Bool {
+  if stands_as(ours) != stands_as(theirs) { return stands_as(ours) > stands_as(theirs) }
   if ours.promised_nights != theirs.promised_nights {
     return ours.promised_nights < theirs.promised_nights
   }
@@ -113,15 +128,18 @@ pub proof fn the_choice_is_fair(candidates: [Candidate], needs: Needs, tonight: 
         and wait_of(candidate, tonight) == place.standing.waiting_nights
         and every other in candidates {
           not (is_suitable(other, needs)
-            and fairness.goes_before(other.family, candidate.family, tonight))
+            and fairness.goes_before(other.family, candidate.family, needs, tonight))
         }
     }
   }
 
-  // No suitable family is passed over for one that has waited less, or for nobody.
+  // No suitable family is passed over for nobody. Unless its turn is booked, it isn't passed over
+  // for one that has waited less either.
   claim every candidate in candidates {
     if is_suitable(candidate, needs) {
-      choice is some(place) and wait_of(candidate, tonight) <= place.standing.waiting_nights
+      choice is some(place)
+        and (fairness.is_turn_booked(candidate.family, needs, tonight)
+          or wait_of(candidate, tonight) <= stands_as(place.standing))
     }
   }
 }

@@ -1,4 +1,4 @@
-import ./room { guest, room_open, span }
+import ./room { Hold, guest, room_open, span }
 
 const tonight = 100
 
@@ -31,14 +31,29 @@ test "of tied families with as many nights to come, the one that has hosted less
   expect line_for([ana, bea, cruz]).map(place => place.family_id) == ["bea", "ana", "cruz"]
 }
 
-test "a family is skipped for every reason that applies, and stays at the front" {
+test "a family is skipped for every reason that applies, and stays at the front unless it's booked" {
   var ana = waiting("ana", 1, 30, cooked: [:vegan])
-  expect ana.family.room.hold("a", guest(105, 111))
+  bea = waiting("bea", 2, 0, cooked: [:vegan, :halal])
   ana.family.room.close(span(116, 117))
-  line = line_for([ana, waiting("bea", 2, 0, cooked: [:vegan, :halal])], needed: [:vegan, :halal])
-  expect line[0].obstacles == [:cannot_cook([:halal]), :unavailable, :taken]
-  expect line[0].standing.waiting_nights == 30
+  expect line_for([ana, bea], needed: [:vegan, :halal])[0].obstacles
+    == [:cannot_cook([:halal]), :unavailable]
+
+  expect ana.family.room.hold("a", guest(105, 111))
+  line = line_for([ana, bea], needed: [:vegan, :halal])
+  expect line[1].obstacles == [:cannot_cook([:halal]), :unavailable, :taken]
+  expect line[1].standing.waiting_nights == 30
   expect chosen(line)?.family_id == "bea"
+}
+
+test "a turn is booked by a guest who arrives from tonight up to 28 days after the student" {
+  (arrival, is_turn_booked) = each((99, false), (100, true), (138, true), (139, false))
+  var ana = waiting("ana", 1, 30)
+  expect ana.family.room.hold("a", Hold {
+    ..guest(arrival, arrival + 3),
+    is_accepted: each(true, false),
+  })
+
+  expect line_for([ana])[0].standing.is_turn_booked == is_turn_booked
 }
 
 test "nobody is chosen if nobody is suitable" {

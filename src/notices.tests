@@ -194,6 +194,7 @@ test "a family is mailed whatever the office takes back, even if it has left the
   play(() => {
     everyone = open_school()
     (office, booking) = (everyone.office, Seen.of(book_maya(everyone).0))
+    mark(everyone.bea, 20, 20, :unavailable)  // so that Ana gets both
     open_offer = offer(office, enroll(office, "Tom", 20, 22))
     since = hold_up_mail(() => {
       office.send(Server.placing.withdraw(open_offer))

@@ -3,10 +3,12 @@ import server/scenarios { TestClient, becomes_true, checkpoint, kill, move_clock
 import ./calendar { days_that_are, march, mark }
 import ./history
 import ./home { set_diets }
-import ./hosting
+import ./hosting { accept_offer }
 import ./main { play }
 import ./notices { mail_to }
-import ./school { School, half_of_the_faults, offer, open_school, proposal, waited }
+import ./school {
+  School, Trio, half_of_the_faults, may, offer, open_school, open_trio, proposal, waited,
+}
 import ./students { change_student, enroll }
 
 with scenarios
@@ -171,6 +173,54 @@ test "a student whose first night has passed can't be offered" {
   })
 }
 
+// ## Booked turns
+
+// Enters a student for a week from this day of May, and returns who's next for them. Ana is 0.
+fn next_for(trio: Trio, day: Int) -> Int? {
+  student_id = enroll(trio.office, "Tom", may(day), may(day + 7))
+  trio.ids.find((try proposal(trio.office, student_id)).family_id)
+}
+
+// Offers a student who arrives on this day of May, and expects `family` to be able to accept them.
+pub fn book(office: TestClient, family: TestClient, day: Int, nights: Int = 7) {
+  _ = offer(office, enroll(office, "Maya", may(day), may(day + nights)))
+  accept_offer(family)
+}
+
+test "students who are placed on one day go round the families, which keep their waits" {
+  play(() => {
+    Trio { office, ana, bea, cruz, .. } = open_trio()
+    book(office, ana, 2)
+    book(office, bea, 9, nights: 3)
+    book(office, cruz, 16)
+    book(office, bea, 23)  // Every turn is booked, and Bea has the fewest nights to come.
+    waits = [ana, bea, cruz].map(family => family.send(Server.hosting.my_wait()))
+    expect waits.map(it => (it.nights, it.families_ahead)) == [(30, 0), (20, 1), (10, 2)]
+  })
+}
+
+test "a guest only uses up a turn if they arrive no later than 28 days after the student" {
+  play(() => {
+    trio = open_trio()
+    book(trio.office, trio.ana, 30)
+    expect [1, 2, 200].map(day => next_for(trio, day)) == [some(0), some(1), some(1)]
+  })
+}
+
+test "an open offer uses up a turn until it's declined" {
+  play(() => {
+    trio = open_trio()
+    Trio { office, ana, bea, .. } = trio
+    first = offer(office, enroll(office, "Maya", may(2), may(9)))
+    _ = offer(office, enroll(office, "Ida", may(9), may(16)))
+    expect bea.send(Server.hosting.my_guests()).offered.map(it => it.name) == ["Ida"]
+    ana.send(Server.hosting.decline(first))
+    book(office, ana, 16)
+    turn = ana.send(Server.history.mine(none)).turns[0]
+    expect turn.waiting_nights == 30 and not turn.is_turn_booked
+  })
+}
+
 // ## Through the page
 
 test "the coordinator sees each family's wait and why it's skipped, then offers and withdraws"
@@ -209,7 +259,8 @@ test "the coordinator puts back one of two families that declined" with test_tab
 
 test "the coordinator is warned before one family gets a second student" with test_tabs {
   play(() => {
-    office = open_school().office
+    School { office, bea, .. } = open_school()
+    mark(bea, 20, 20, :unavailable)
     _ = offer(office, enroll(office, "Maya", 10, 13))
     tab = office.open_tab("/students/{enroll(office, "Tom", 20, 22)}")
     expect tab.has_text(css(".alert"), "It already has 3 nights offered or booked.")

@@ -1,6 +1,6 @@
 // A family's room: when it's available, what it's held for, and how long it has waited.
 import server/store
-import ../share/nights { Night, Stay }
+import ../share/nights { Night, Stay, booked_turn_days }
 
 // The nights of an offer that's open or accepted.
 pub data Hold { stay: Stay, is_accepted: Bool }
@@ -66,6 +66,11 @@ pub fn Room.last_guest_night(self, tonight: Night) -> Night? {
   begun = @holds.values().filter(hold => hold.is_accepted and hold.stay.arrival < tonight)
   latest = try begun.max_by(hold => hold.stay.departure)
   min(latest.stay.departure, tonight) - 1
+}
+
+// Whether an offer uses up the family's turn for a student who arrives on `arrival`.
+pub fn Room.is_turn_booked(self, arrival: Night, tonight: Night) -> Bool {
+  @holds.any((_, hold) => tonight <= hold.stay.arrival <= arrival + booked_turn_days)
 }
 
 // How many nights from tonight on are offered or booked.

@@ -1,7 +1,7 @@
 import test_tabs
 import server/scenarios { move_clock }
 import ./account { signed_in }
-import ./calendar { days_that_are }
+import ./calendar { days_that_are, mark }
 import ./hosting { accept_offer }
 import ./main { play }
 import ./people
@@ -15,7 +15,8 @@ with scenarios
 test "a disabled family leaves the line and stops waiting, but keeps its guests and its nights"
     with test_tabs {
   play(() => {
-    School { office, ana, ana_id, .. } = open_school()
+    School { office, ana, bea, ana_id, .. } = open_school()
+    mark(bea, 10, 10, :unavailable)  // so that Ana gets both
     _ = offer(office, enroll(office, "Maya", 20, 22))
     accept_offer(ana)
     tom = enroll(office, "Tom", 10, 13)

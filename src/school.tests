@@ -21,7 +21,13 @@ pub fn open_school() -> School {
   School { office: signed_in("admin"), ana, bea, ana_id, bea_id }
 }
 
-pub data Trio { office: TestClient, ana: TestClient, bea: TestClient, cruz: TestClient, ids: List<Text> }
+pub data Trio {
+  office: TestClient,
+  ana: TestClient,
+  bea: TestClient,
+  cruz: TestClient,
+  ids: List<Text>,
+}
 
 // It's March 31. Ana, Bea and Cruz have waited 30, 20 and 10 nights, and `ids` is in that order.
 // They've hosted nobody, cook for vegetarians, and are available all year.

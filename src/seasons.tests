@@ -33,6 +33,7 @@ type Event =
   | marks(Who, DaysAhead, Length, Availability)
   | cooks(Who, Menu)
   | student(DaysAhead, Length, Menu, Answer)
+  | later_student(DaysAhead, Length, Menu, Answer)  // on either side of a booked turn's 28 days
   | offered_again(Recent, Answer)
   | asked_again(Recent, Who, Answer)
   | new_dates(Recent, DaysAhead, Length)
@@ -97,12 +98,9 @@ fn Season.play_event(edit self, event: Event) {
       set_diets(@clients[who], menu.diets())
       @paper.hosts[who].cooks = menu.diets()
     }
-    :student(ahead, length, menu, answer) => {
-      wish = Wish { arrival: today + ahead, departure: today + ahead + length, diets: menu.diets() }
-      @student_ids.push(enroll(@office, "Maya", wish.arrival, wish.departure, needs: wish.diets))
-      @paper.wishes.push(wish)
-      @place(@student_ids.size - 1, answer)
-    }
+    :student(ahead, length, menu, answer) => @add_student(today + ahead, length, menu, answer)
+    :later_student(ahead, length, menu, answer) =>
+      @add_student(today + 28 + ahead, length, menu, answer)
     :offered_again(recent, answer) => if @student(recent) is some(student) {
       @place(student, answer)
     }
@@ -166,6 +164,13 @@ fn Season.mark_nights(edit self, who: Who, nights: [Int], to: Availability) {
     edit open = @paper.hosts[who].open
     if to is :available { open.extend(nights) } else { open.remove_all(Set.of(nights)) }
   }
+}
+
+fn Season.add_student(edit self, arrival: Int, length: Length, menu: Menu, answer: Answer) {
+  wish = Wish { arrival, departure: arrival + length, diets: menu.diets() }
+  @student_ids.push(enroll(@office, "Maya", wish.arrival, wish.departure, needs: wish.diets))
+  @paper.wishes.push(wish)
+  @place(@student_ids.size - 1, answer)
 }
 
 fn Season.place(edit self, student: Int, answer: Answer) {
@@ -275,7 +280,7 @@ fn Season.check_line(self, student: Int) {
   expect (shown.step is :made(_)) == @paper.is_placed(student)
   if @paper.may_be_offered(student) {
     expect shown.line.map(place => (place.family_id, place.obstacles))
-      == @paper.queue().map(who => (@family_ids[who], @paper.obstacles(who, student)))
+      == @paper.queue(student).map(who => (@family_ids[who], @paper.obstacles(who, student)))
   }
 }
 
@@ -290,8 +295,24 @@ fn Season.check_histories(self) {
       }
 
       for turn in page.turns {
-        Turn { waiting_nights: marks, families_ahead, outcome, obstacles, .. } = turn
-        told.push(Reason { marks, families_ahead, outcome, obstacles })
+        Turn {
+          waiting_nights: marks,
+          is_turn_booked,
+          is_winner_booked,
+          families_ahead,
+          outcome,
+          obstacles,
+          ..,
+        } = turn
+
+        told.push(Reason {
+          marks,
+          is_turn_booked,
+          is_winner_booked,
+          families_ahead,
+          outcome,
+          obstacles,
+        })
       }
 
       before = page.next else break

@@ -5,13 +5,14 @@ import ./calendar { mark }
 import ./hosting { accept_offer }
 import ./main { play }
 import ./people { invited }
-import ./school { offer, proposal }
+import ./placing { book }
+import ./school { Trio, offer, open_trio, proposal }
 import ./students { enroll }
 
 with scenarios
 
-// `together` students arrive every `days_apart` days, and are placed on the day that they arrive.
-data Arrivals { times: Int, together: Int, days_apart: Int, nights: Int }
+// `together` students arrive every `days_apart` days, and are placed `notice` days before that.
+data Arrivals { times: Int, together: Int, days_apart: Int, nights: Int, notice: Int = 0 }
 
 // Returns the family that hosted each student, numbered from 0 in the order that they joined.
 fn hosts_for(family_count: Int, arrivals: Arrivals) -> List<Int> {
@@ -23,9 +24,9 @@ fn hosts_for(family_count: Int, arrivals: Arrivals) -> List<Int> {
 
   var hosts = List<Int>()
   for time in 0..arrivals.times {
-    (office, today) = (signed_in("admin"), 1 + time * arrivals.days_apart)
+    (office, day) = (signed_in("admin"), 1 + time * arrivals.days_apart + arrivals.notice)
     for _ in 0..arrivals.together {
-      student = enroll(office, "Maya", today, today + arrivals.nights)
+      student = enroll(office, "Maya", day, day + arrivals.nights)
       proposed = proposal(office, student) else panic("there are rooms to spare")
       host = ids.find(proposed.family_id) else never
       _ = offer(office, student)
@@ -62,5 +63,23 @@ test "however many students come each week, no family gets two more than an equa
     hosts = hosts_for(family_count, Arrivals { times: 9, together, days_apart: 7, nights })
     shares = List.filled_by(family_count, family => hosts.count(it => it == family)).sorted()
     expect shares[family_count - 1] - shares[0] <= 1
+  })
+}
+
+test "equal families still take strict turns if each student is booked weeks ahead" {
+  set_time_limit(2m)
+  notice = each(14, 28, 56)
+  play(() => {
+    hosts = hosts_for(6, Arrivals { times: 30, together: 1, days_apart: 7, nights: 6, notice })
+    expect hosts == List.filled_by(30, student => student % 6)
+  })
+}
+
+test "twelve students for twelve weeks, all placed on one day, are shared out equally" {
+  play(() => {
+    Trio { office, ana, bea, cruz, .. } = open_trio()
+    families = [ana, bea, cruz]
+    for week in 0..12 { book(office, families[week % 3], 2 + 7 * week) }
+    expect families.map(it => it.send(Server.hosting.my_guests()).booked.size) == [4, 4, 4]
   })
 }

@@ -167,10 +167,13 @@ test "an offer goes to the first suitable family in line" {
 }
 
 // Returns the families that the rule about turns would let Tom be offered to. He's vegan, and stays
-// from night 12 to 15. Until `set_up` changes that, both suit him, and Ana has waited longer.
+// from night 12 to 15. Until `set_up` changes that, both suit him, Ana has waited longer, and her
+// offer of Maya is for a night too late to book her turn.
 fn in_turn_for_tom(set_up: fn(edit State)) -> List<Text> {
   var before = sample_state(), tom = offer_of("tom", 12, 15)
   tom.needs.diets = [:vegan]
+  edit_room(edit before, "ana", it => it.open(span(30, 50)))
+  change_offer(edit before, "maya", it => it.needs.stay = span(41, 45))
   edit_room(edit before, "bea", it => it.open(span(2, 30)))
   ids: List<Text> = ["ana", "bea"]
   for id in ids { _ = before.families.update(id, it => it.diets = [:vegan]) }
@@ -191,15 +194,30 @@ test "the rule about turns allows only the longest wait, and settles a tie" {
   }) == ["ana"]
 }
 
+// This gives Bea more nights to come than Ana, so that she loses if both turns are booked.
+fn book_bea(edit db: State) {
+  force_offer(edit db, "jon", Offer { ..offer_of("jon", 15, 30), family_id: "bea" })
+}
+
+test "the rule about turns counts a booked turn as no wait" {
+  stay = each(span(10, 11), span(40, 45))
+  expect in_turn_for_tom(db => change_offer(edit db, "maya", it => it.needs.stay = stay)) == ["bea"]
+  expect in_turn_for_tom(db => {
+    change_offer(edit db, "maya", it => it.needs.stay = stay)
+    book_bea(edit db)
+  }) == ["ana"]
+}
+
 test "the rule about turns passes over a family that doesn't suit" {
   expect in_turn_for_tom(db => _ = db.families.update("ana", it => it.is_active = false)) == ["bea"]
   expect in_turn_for_tom(db => _ = db.families.update("ana", it => it.diets = [:halal])) == ["bea"]
   expect in_turn_for_tom(db => db.moves.put("tom", ["ana"])) == ["bea"]
   night = each(span(12, 13), span(14, 15))
   expect in_turn_for_tom(db => edit_room(edit db, "ana", it => it.close(night))) == ["bea"]
-  expect in_turn_for_tom(
-    db => force_offer(edit db, "kim", offer_of("kim", night.arrival, night.departure))
-  ) == ["bea"]
+  expect in_turn_for_tom(db => {
+    force_offer(edit db, "kim", offer_of("kim", night.arrival, night.departure))
+    book_bea(edit db)
+  }) == ["bea"]
 }
 
 test "an offer is saved with the line as it stood" {

@@ -1,7 +1,7 @@
 import test_tabs { css }
 import server/scenarios { checkpoint, move_clock, wait }
 import ./account { signed_in }
-import ./calendar { days_that_are, march }
+import ./calendar { days_that_are, march, mark }
 import ./hosting { accept_offer }
 import ./main { play }
 import ./notices { subjects_to }
@@ -70,6 +70,10 @@ test "a student who is moving to another family isn't offered back to the same o
     office.send(Server.stays.shorten(seen, march(9), true))
     moving = office.send(Server.students.list(false))[1].id
     expect proposal(office, moving)?.family_id == everyone.bea_id
+
+    // Ana's turn is booked, so she'd be behind Bea in any case.
+    mark(everyone.bea, 9, 9, :unavailable)
+    expect proposal(office, moving) is none
   })
 }
 
@@ -80,8 +84,11 @@ test "a student who moves twice is kept from both families, until the office ask
     School { office, ana, bea, .. } = everyone
     office.send(Server.stays.shorten(Seen.of(book_maya(everyone).0), march(9), true))
     offer_id = offer(office, office.send(Server.students.list(false))[1].id)
-    expect ana.open_tab("/history").texts(css(".turns p"))[0]
-      == "This student is moving out of this home. You kept your 5 waiting nights."
+    expect ana.open_tab("/history").texts(css(".turns p"))[..3] == [
+      "Your turn was booked by another offer, so you counted as having waited 0 nights. You kept your 5 waiting nights.",
+      "It went to a family with 3 waiting nights.",
+      "You wouldn't have been suitable either. This student is moving out of this home.",
+    ]
     accept_offer(bea)
     stay = Stay { arrival: march(9).day_number(), departure: march(14).day_number() }
     office.send(Server.stays.shorten(Seen.of(Booking { offer_id, stay }), march(11), true))

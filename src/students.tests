@@ -1,7 +1,7 @@
 import test_tabs { css }
 import server/scenarios { TestClient, move_clock }
 import ./account { joined, signed_in }
-import ./calendar { march }
+import ./calendar { march, mark }
 import ./hosting { accept_offer }
 import ./main { play }
 import ./school { School, offer, open_school }
@@ -87,7 +87,8 @@ test "a family can't read or add students" {
 
 test "the list shows how far each student has got, and with which family" with test_tabs {
   play(() => {
-    School { office, ana, .. } = open_school()
+    School { office, ana, bea, .. } = open_school()
+    for day in [8, 10, 20] { mark(bea, day, day, :unavailable) }  // so that Ana gets those
     for (name, from) in [("Ida", 6), ("Jon", 8), ("Kim", 10)] {
       _ = offer(office, enroll(office, name, from, from + 2))
       accept_offer(ana)

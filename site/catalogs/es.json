@@ -49,6 +49,9 @@
   "site/src/words.Say.tick_diets: To accept this student, first tick these diets under “Our home”: {diets}.": "Para aceptar a este estudiante, primero marquen estas comidas en “Nuestra casa”: {diets}.",
   "site/src/words.Say.ask_decline: Decline to host {name}?": "¿Rechazar la oferta de hospedar a {name}?",
   "site/src/words.Say.was_chosen: You were chosen. You had {count, plural, one {# waiting night} other {# waiting nights}}, and no suitable family had more.": "Les tocó a ustedes. Tenían {count, plural, one {# noche} other {# noches}} de espera, y ninguna familia compatible tenía más.",
+  "site/src/words.Say.was_chosen_over_booked: You were chosen. You had {count, plural, one {# waiting night} other {# waiting nights}}, and each suitable family with more had its turn booked.": "Les tocó a ustedes. Tenían {count, plural, one {# noche} other {# noches}} de espera, y cada familia compatible con más noches tenía su turno reservado.",
+  "site/src/words.Say.turn_was_booked: Your turn was booked by another offer, so you counted as having waited 0 nights. {count, plural, =0 {You had no waiting nights yet.} one {You kept your waiting night.} other {You kept your # waiting nights.}}": "Su turno estaba reservado por otra oferta, así que se les contaron 0 noches de espera. {count, plural, =0 {Aún no tenían noches de espera.} one {Conservaron su noche de espera.} other {Conservaron sus # noches de espera.}}",
+  "site/src/words.Say.went_to: It went to a family with {count, plural, one {# waiting night} other {# waiting nights}}.": "Le tocó a una familia con {count, plural, one {# noche} other {# noches}} de espera.",
   "site/src/words.Say.was_skipped: {reasons} {count, plural, =0 {You kept your place in line.} one {You kept your waiting night.} other {You kept your # waiting nights.}}": "{reasons} {count, plural, =0 {Conservaron su lugar en la fila.} one {Conservaron su noche de espera.} other {Conservaron sus # noches de espera.}}",
   "site/src/words.Say.waited_less: It went to a family with {theirs, plural, one {# waiting night} other {# waiting nights}}. You had {yours}.": "Le tocó a una familia con {theirs, plural, one {# noche} other {# noches}} de espera. Ustedes tenían {yours}.",
   "site/src/words.Say.tied_with_more_promised: Another family also had {count, plural, one {# waiting night} other {# waiting nights}}, and it had fewer nights offered or booked.": "Otra familia también tenía {count, plural, one {# noche} other {# noches}} de espera, y tenía menos noches ofrecidas o reservadas.",
@@ -174,6 +177,11 @@
   "text: Every offer that the office has made, and why it did or didn't come to you.": "Cada oferta que ha hecho la oficina, y por qué les tocó o no a ustedes.",
   "text: Skipped": "Pasó a otra familia",
   "text: Not your turn yet": "Aún no era su turno",
+  "text: Turn booked": "Turno reservado",
+  "text: You were still chosen, since no suitable family stood ahead of you.": "Aun así les tocó a ustedes, porque ninguna familia compatible iba antes en la fila.",
+  "text: Another family also counted as having waited 0 nights, and it had fewer nights offered or booked.": "A otra familia también se le contaron 0 noches de espera, y tenía menos noches ofrecidas o reservadas.",
+  "text: Another family also counted as having waited 0 nights, and it had hosted fewer nights in the past year.": "A otra familia también se le contaron 0 noches de espera, y había hospedado menos noches en el último año.",
+  "text: Another family also counted as having waited 0 nights, and it joined the school first.": "A otra familia también se le contaron 0 noches de espera, y se unió antes a la escuela.",
   "text: There are no offers to show.": "No hay ofertas que mostrar.",
   "text: Older offers": "Ofertas más antiguas",
   "text: Our home": "Nuestra casa",

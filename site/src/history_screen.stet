@@ -34,11 +34,13 @@ view TurnRow(turn: Turn) {
       <div class="row">
         <strong>{stay_text(turn.stay)}</strong>
         match turn.outcome {
-          :chosen(status) => <StatusBadge status={status}/>
+          :chosen(status) | :chosen_over_booked(status) => <StatusBadge status={status}/>
           :skipped => <span class="badge warning">{translate("Skipped")}</span>
+          _ if turn.is_turn_booked => <span class="badge">{translate("Turn booked")}</span>
           else => <span class="badge">{translate("Not your turn yet")}</span>
         }
       </div>
+      if turn.is_turn_booked { <p>{say(:turn_was_booked(turn.waiting_nights))}</p> }
       <p>{explanation(turn)}</p>
       if turn.outcome is not :skipped and not turn.obstacles.is_empty() {
         <p>{say(:also_unsuitable(obstacles_text(turn.obstacles)))}</p>
@@ -51,13 +53,37 @@ view TurnRow(turn: Turn) {
 }
 
 fn explanation(turn: Turn) -> Text {
+  if explanation_with_booking(turn) is some(text) { return text }
   nights = turn.waiting_nights
   say(match turn.outcome {
     :chosen(_) => :was_chosen(nights)
+    :chosen_over_booked(_) => :was_chosen_over_booked(nights)
     :skipped => :was_skipped(obstacles_text(turn.obstacles), nights)
     :waited_less(theirs) => :waited_less(theirs, nights)
     :tied_with_more_promised => :tied_with_more_promised(nights)
     :tied_with_more_hosted => :tied_with_more_hosted(nights)
     :tied_but_joined_later => :tied_but_joined_later(nights)
   })
+}
+
+// The usual sentences compare real waits, which isn't what was done if this family's turn was
+// booked, or if it tied with one whose turn was.
+fn explanation_with_booking(turn: Turn) -> Text? {
+  if not (turn.is_turn_booked or turn.is_winner_booked) { return none }
+  match turn.outcome {
+    :tied_with_more_promised => translate(
+      "Another family also counted as having waited 0 nights, and it had fewer nights offered or booked."
+    )
+    :tied_with_more_hosted => translate(
+      "Another family also counted as having waited 0 nights, and it had hosted fewer nights in the past year."
+    )
+    :tied_but_joined_later => translate(
+      "Another family also counted as having waited 0 nights, and it joined the school first."
+    )
+    _ if not turn.is_turn_booked => none
+    :chosen(_) | :chosen_over_booked(_) =>
+      translate("You were still chosen, since no suitable family stood ahead of you.")
+    :skipped => obstacles_text(turn.obstacles)
+    :waited_less(theirs) => say(:went_to(theirs))
+  }
 }

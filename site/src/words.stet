@@ -19,9 +19,12 @@ pub table Say                                    | text: Literal? {
   since_guest(date: Text)                        | `These are the nights when your room was available but empty, since a guest last slept there on {date}.`
   will_you_host(name: Text)                      | `Will you host {name}?`
   is_booked(name: Text)                          | `{name} is booked with you.`
-  tick_diets(diets: Text) | `To accept this student, first tick these diets under “Our home”: {diets}.`
+  tick_diets(diets: Text)                        | `To accept this student, first tick these diets under “Our home”: {diets}.`
   ask_decline(name: Text)                        | `Decline to host {name}?`
   was_chosen(count: Int)                         | `You were chosen. You had {count, plural, one {# waiting night} other {# waiting nights}}, and no suitable family had more.`
+  was_chosen_over_booked(count: Int)             | `You were chosen. You had {count, plural, one {# waiting night} other {# waiting nights}}, and each suitable family with more had its turn booked.`
+  turn_was_booked(count: Int)                    | `Your turn was booked by another offer, so you counted as having waited 0 nights. {count, plural, =0 {You had no waiting nights yet.} one {You kept your waiting night.} other {You kept your # waiting nights.}}`
+  went_to(count: Int)                            | `It went to a family with {count, plural, one {# waiting night} other {# waiting nights}}.`
   was_skipped(reasons: Text, count: Int)         | `{reasons} {count, plural, =0 {You kept your place in line.} one {You kept your waiting night.} other {You kept your # waiting nights.}}`
   waited_less(theirs: Int, yours: Int)           | `It went to a family with {theirs, plural, one {# waiting night} other {# waiting nights}}. You had {yours}.`
   tied_with_more_promised(count: Int)            | `Another family also had {count, plural, one {# waiting night} other {# waiting nights}}, and it had fewer nights offered or booked.`
