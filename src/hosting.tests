@@ -172,6 +172,27 @@ test "offers appear on a family's screen, where it accepts one and declines anot
   })
 }
 
+test "a family's page keeps its real place, and explains booked turns until the first night passes"
+    with test_tabs {
+  play(() => {
+    Trio { office, ana, bea, .. } = open_trio()
+    _ = offer(office, enroll(office, "Maya", april(1), april(8)))
+    tab = ana.open_tab("/")
+    expect tab.has_text(
+      css(".alert"),
+      "unless they arrive more than 28 days before your next guest",
+    )
+    expect tab.is_visible("30 waiting nights") and tab.is_visible("You're number 1 of 3.")
+    expect bea.open_tab("/").count(css(".alert")) == 0
+
+    accept_offer(ana)
+    move_clock(24h + 20h + 55m)  // It's five to midnight on April 1.
+    expect ana.open_tab("/turn?lang=es").has_text(css(".alert"), "su turno está reservado")
+    move_clock(5m)
+    expect ana.open_tab("/").count(css(".alert")) == 0
+  })
+}
+
 test "a family whose answer arrives too late is told so" with test_tabs {
   play(() => {
     School { office, ana, .. } = open_school()

@@ -18,7 +18,7 @@ pub data NamedPlace {
   key family_id: Text,
   name: Text,
   waiting_nights: Int,
-  promised_nights: Int,
+  is_turn_booked: Bool,
   obstacles: List<Obstacle>,
 }
 
@@ -173,7 +173,7 @@ fn named(db: State, places: [Place]) -> List<NamedPlace> {
     family_id: place.family_id,
     name: name_of(db, place.family_id),
     waiting_nights: place.standing.waiting_nights,
-    promised_nights: place.standing.promised_nights,
+    is_turn_booked: place.standing.is_turn_booked,
     obstacles: place.obstacles,
   })
 }

@@ -257,13 +257,39 @@ test "the coordinator puts back one of two families that declined" with test_tab
   })
 }
 
-test "the coordinator is warned before one family gets a second student" with test_tabs {
+test "the coordinator sees whose turn is booked, each real wait, and truly why a family is next"
+    with test_tabs {
   play(() => {
-    School { office, bea, .. } = open_school()
-    mark(bea, 20, 20, :unavailable)
-    _ = offer(office, enroll(office, "Maya", 10, 13))
-    tab = office.open_tab("/students/{enroll(office, "Tom", 20, 22)}")
-    expect tab.has_text(css(".alert"), "It already has 3 nights offered or booked.")
+    Trio { office, ana, bea, cruz, .. } = open_trio()
+    booked = "Turn booked, so its wait counts as 0 nights for this student."
+    book(office, ana, 2)
+    tab = office.open_tab("/students/{enroll(office, "Tom", may(23), may(30))}")
+    expect tab.texts(css(".line strong")) == ["bea", "cruz", "ana"]
+    expect tab.texts(css(".line .count")) == ["20 nights", "10 nights", "30 nights"]
+    expect tab.texts(css(".line small"))
+      == ["The first suitable family.", "Suitable.", "Suitable.", booked]
+    expect tab.attribute(css(".chosen .bar"), "style")?.contains("66%") == true
+    expect tab.is_visible(
+      "This family has waited 20 empty nights. Each suitable family that has waited more has its turn booked."
+    )
+
+    mark(ana, may(23), may(23), :unavailable)
+    tab.reload()
+    expect tab.is_visible(
+      "This family has waited 20 empty nights, and no suitable family has waited more."
+    )
+
+    book(office, bea, 9, nights: 3)
+    book(office, cruz, 16)
+    tab.reload()
+    expect tab.is_visible("Next in turn: bea") and tab.count(css(".alert")) == 0
+    expect tab.is_visible(
+      "This family has waited 20 empty nights. Its turn is booked, but no suitable family stands ahead of it."
+    )
+
+    tab.click("Make the offer")
+    expect tab.is_visible("The line when the offer was made")
+    expect tab.texts(css(".line small")).count(text => text == booked) == 3
   })
 }
 

@@ -94,8 +94,11 @@ test "a student who moves twice is kept from both families, until the office ask
     office.send(Server.stays.shorten(Seen.of(Booking { offer_id, stay }), march(11), true))
 
     tab = office.open_tab("/students/{office.send(Server.students.list(false))[2].id}")
-    expect tab.texts(css(".line small"))
-      == List.filled(2, "This student is moving out of this home.")
+    each_family: List<Text> = [
+      "This student is moving out of this home.",
+      "Turn booked, so its wait counts as 0 nights for this student.",
+    ]
+    expect tab.texts(css(".line small")) == each_family + each_family
     tab.click("Put bea back in line")
     expect tab.is_visible("Next in turn: bea")
   })

@@ -38,11 +38,13 @@
   "site/src/words.Say.answer_by: The answer is due by {deadline}, Guatemala time.": "Hay que responder antes del {deadline}, hora de Guatemala.",
   "site/src/words.Say.next_is: Next in turn: {name}": "Le toca a: {name}",
   "site/src/words.Say.has_waited: This family has waited {count, plural, one {# empty night} other {# empty nights}}, and no suitable family has waited more.": "Esta familia ha esperado {count, plural, one {# noche vacía} other {# noches vacías}}, y ninguna familia compatible ha esperado más.",
-  "site/src/words.Say.already_promised: It already has {count, plural, one {# night} other {# nights}} offered or booked. Its wait only starts again when that guest comes, so if this offer can wait until then, it may go to another family.": "Ya tiene {count, plural, one {# noche ofrecida o reservada} other {# noches ofrecidas o reservadas}}. Su espera solo vuelve a cero cuando llega ese huésped, así que si esta oferta puede esperar hasta entonces, quizá le toque a otra familia.",
+  "site/src/words.Say.has_waited_less_than_booked: This family has waited {count, plural, one {# empty night} other {# empty nights}}. Each suitable family that has waited more has its turn booked.": "Esta familia ha esperado {count, plural, one {# noche vacía} other {# noches vacías}}. Cada familia compatible que ha esperado más tiene su turno reservado.",
+  "site/src/words.Say.has_waited_but_booked: This family has waited {count, plural, one {# empty night} other {# empty nights}}. Its turn is booked, but no suitable family stands ahead of it.": "Esta familia ha esperado {count, plural, one {# noche vacía} other {# noches vacías}}. Su turno está reservado, pero ninguna familia compatible va antes en la fila.",
   "site/src/words.Say.ask_withdraw: Withdraw the offer to {name}?": "¿Retirar la oferta a {name}?",
   "site/src/words.Say.put_back: Put {name} back in line": "Volver a poner en la fila a {name}",
   "site/src/words.Say.waiting_nights: {count, plural, one {# waiting night} other {# waiting nights}}": "{count, plural, one {# noche de espera} other {# noches de espera}}",
   "site/src/words.Say.place_in_line: You're number {place} of {total}.": "Están en el lugar {place} de {total}.",
+  "site/src/words.Say.booked_turn_rule: You have an offer or a guest coming, so your turn is booked. You count as having waited 0 nights for any other student, unless they arrive more than {days} days before your next guest. You can still be chosen, and you keep your waiting nights and the place shown here.": "Tienen una oferta o un huésped por llegar, así que su turno está reservado. Se les cuentan 0 noches de espera para cualquier otro estudiante, salvo que llegue más de {days} días antes que su próximo huésped. Aún les puede tocar, y conservan sus noches de espera y el lugar que se ve aquí.",
   "site/src/words.Say.since_guest: These are the nights when your room was available but empty, since a guest last slept there on {date}.": "Son las noches en que su cuarto estuvo disponible pero vacío, desde la última noche con huésped, el {date}.",
   "site/src/words.Say.will_you_host: Will you host {name}?": "¿Pueden hospedar a {name}?",
   "site/src/words.Say.is_booked: {name} is booked with you.": "{name} se hospedará con ustedes.",
@@ -135,7 +137,7 @@
   "text: New password": "Contraseña nueva",
   "text: Change password": "Cambiar contraseña",
   "text: Your password has been changed.": "Se cambió su contraseña.",
-  "text: Each student goes to the suitable family that has waited the most empty nights.": "Cada estudiante va con la familia compatible que ha esperado más noches con el cuarto vacío.",
+  "text: Each student goes to the suitable family that has waited the most empty nights. A booked guest uses up a turn.": "Cada estudiante va con la familia compatible que ha esperado más noches con el cuarto vacío. Un huésped con reserva gasta un turno.",
   "text: Back to the start": "Volver al inicio",
   "text: Our dates": "Calendario",
   "text: Tap a night to change it. Each available night that passes empty moves you up the line.": "Toquen una noche para cambiarla. Cada noche disponible que pasa vacía cuenta para su turno.",
@@ -204,6 +206,7 @@
   "text: A tie goes to the family with fewer nights already offered or booked, then to the one that hosted fewer in the past year, and then to the one that joined first.": "En un empate va primero la familia con menos noches ofrecidas o reservadas, luego la que hospedó menos noches en el último año, y luego la que se unió antes.",
   "text: The first suitable family.": "La primera familia compatible.",
   "text: Suitable.": "Compatible.",
+  "text: Turn booked, so its wait counts as 0 nights for this student.": "Turno reservado: su espera cuenta como 0 noches para este estudiante.",
   "text: You": "Ustedes",
   "text: Another family": "Otra familia",
   "text: Waiting for an answer": "Esperando respuesta",

@@ -36,7 +36,7 @@ view ErrorPage(error: CallError) at else in Layout {
     if error.kind is :signed_out and not Server.session_ended {
       <p class="muted">
         {translate(
-          "Each student goes to the suitable family that has waited the most empty nights."
+          "Each student goes to the suitable family that has waited the most empty nights. A booked guest uses up a turn."
         )}
       </p>
       <SignInForm/>

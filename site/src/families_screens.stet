@@ -17,7 +17,7 @@ view FamiliesScreen() at "/families" in Shell {
   <Heading
     title={translate("Families")}
     detail={translate(
-      "Each student goes to the suitable family that has waited the most empty nights."
+      "Each student goes to the suitable family that has waited the most empty nights. A booked guest uses up a turn."
     )}
   >
     <a class="button" href="/people">{translate("Invite a family")}</a>

@@ -29,7 +29,7 @@ pub view WaitBar(nights: Int, longest: Int) {
 }
 
 pub view Line(places: [NamedPlace]) {
-  live longest = places.first()?.waiting_nights else 0
+  live longest = places.map(place => place.waiting_nights).max() else 0
   live chosen = places.find_where(place => place.obstacles.is_empty())
 
   <ol class="line">
@@ -47,6 +47,9 @@ pub view Line(places: [NamedPlace]) {
               "{obstacles_text(place.obstacles)}"
             }
           </small>
+          if place.is_turn_booked {
+            <small>{translate("Turn booked, so its wait counts as 0 nights for this student.")}</small>
+          }
         </div>
         <WaitBar nights={place.waiting_nights} longest={@longest}/>
       </li>

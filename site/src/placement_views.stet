@@ -13,7 +13,7 @@ pub view NextStep(placement: Placement) {
   match placement.step {
     :propose(proposal) => {
       place = placement.line.first_where(it => it.family_id == proposal.family_id) else return
-      <OfferForm proposal={proposal} place={place}/>
+      <OfferForm proposal={proposal} place={place} line={placement.line}/>
     }
     :made(offer) => <StandingOffer offer={offer}/>
     :nobody_suits => <p class="alert warning">
@@ -27,7 +27,14 @@ pub view NextStep(placement: Placement) {
   }
 }
 
-view OfferForm(proposal: Proposal, place: NamedPlace) {
+fn why_next(place: NamedPlace, line: [NamedPlace]) -> Text {
+  nights = place.waiting_nights
+  if place.is_turn_booked { return say(:has_waited_but_booked(nights)) }
+  is_outwaited = line.any(it => it.obstacles.is_empty() and it.waiting_nights > nights)
+  say(if is_outwaited { :has_waited_less_than_booked(nights) } else { :has_waited(nights) })
+}
+
+view OfferForm(proposal: Proposal, place: NamedPlace, line: [NamedPlace]) {
   live decision = calls.deciding_on(proposal)
 
   <form
@@ -36,11 +43,8 @@ view OfferForm(proposal: Proposal, place: NamedPlace) {
   >
     <hgroup>
       <h2>{say(:next_is(place.name))}</h2>
-      <p>{say(:has_waited(place.waiting_nights))}</p>
+      <p>{why_next(place, line)}</p>
     </hgroup>
-    if place.promised_nights > 0 and place.waiting_nights > 0 {
-      <p class="alert warning">{say(:already_promised(place.promised_nights))}</p>
-    }
     <div class="row form-row">
       <label>
         {translate("Time to answer")}

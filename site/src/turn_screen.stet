@@ -4,7 +4,7 @@ import icons { Icon }
 import messages { translate }
 import widgets/dialog
 import widgets/toasts
-import ../../share/nights { Night }
+import ../../share/nights { Night, booked_turn_days }
 import ../../src/hosting { Guest, Wait }
 import ./diet_views { DietBadges, with_diets_translated }
 import ./layout { Heading, Shell }
@@ -15,11 +15,13 @@ import ./words { say, short_date, stay_text }
 view TurnScreen() at "/turn" in Shell {
   live wait = await Server.hosting.my_wait()
   live guests = await Server.hosting.my_guests()
+  live is_expecting =
+    (@guests.offered + @guests.booked).any(guest => guest.needs.stay.arrival >= @guests.tonight)
 
   <Heading
     title={translate("Our turn")}
     detail={translate(
-      "Each student goes to the suitable family that has waited the most empty nights."
+      "Each student goes to the suitable family that has waited the most empty nights. A booked guest uses up a turn."
     )}
   />
   for guest in @guests.offered { <OfferCard guest={guest}/> }
@@ -50,6 +52,7 @@ view TurnScreen() at "/turn" in Shell {
         <p>{say(:place_in_line(@wait.families_ahead + 1, @wait.line.size))}</p>
       </hgroup>
       <NamelessLine waits={@wait.line} own={@wait.families_ahead}/>
+      if @is_expecting { <p class="alert">{say(:booked_turn_rule(booked_turn_days))}</p> }
       <TieNote/>
     </div>
   </div>
