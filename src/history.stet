@@ -16,10 +16,11 @@ pub type Outcome =
   | tied_with_more_hosted
   | tied_but_joined_later
 
-pub data Turn {
-  key offer_id: Text,
-  made_at: Moment,
-  stay: Stay,
+// `reason` is none if the office had taken the family out of the line.
+pub data Turn { key offer_id: Text, made_at: Moment, stay: Stay, reason: Reason? }
+
+// Where a family stood in line, and what came of it.
+pub data Reason {
   waiting_nights: Int,
   is_turn_booked: Bool,
   is_winner_booked: Bool,  // whether the chosen family's turn was
@@ -47,32 +48,44 @@ pub fn of_family(db: State, family_id: Str, now: Moment, before: Text?) -> Histo
   History { turns: page.items, next: page.next }
 }
 
-// This is none if the family wasn't in line at the time.
+// This is none if the family hadn't joined yet, or was out before rounds began to record that.
 fn turn_in(db: State, offer_id: Str, round: Round, family_id: Str, now: Moment) -> Turn? {
-  claim (result is none) == every place in round.places { place.family_id != family_id }
+  spec was_in_line = any place in round.places { place.family_id == family_id }
+  claim (result is not none) == (was_in_line or round.taken_out.has(family_id))
   claim if result is some(turn) {
-    turn.offer_id == offer_id and is_true_turn(turn, round, family_id)
+    turn.offer_id == offer_id
+      and turn.stay == round.stay
+      and if turn.reason is some(reason) {
+        is_true_reason(reason, round, family_id)
+      } else {
+        not was_in_line
+      }
   }
 
   // No family is told that it was skipped without being told why.
-  claim if line.is_in_order(round.places) and result is some(turn) and turn.outcome is :skipped {
-    not turn.obstacles.is_empty()
+  claim if line.is_in_order(round.places)
+      and result?.reason is some(reason)
+      and reason.outcome is :skipped {
+    not reason.obstacles.is_empty()
   }
 
-  position = try round.places.find_where(place => place.family_id == family_id)
-  own = round.places[position]
+  position = round.places.find_where(place => place.family_id == family_id)
+  if position is none and not round.taken_out.has(family_id) { return none }
   offer = db.offers.get(offer_id) else panic("each round is saved with its offer")
+  reason = position.map(it => reason_at(round, it, offer.status_at(now)))
+  Turn { offer_id, made_at: offer.made_at, stay: round.stay, reason }
+}
+
+fn reason_at(round: Round, position: Int, status: Status) -> Reason {
+  own = round.places[position]
   winner = line.chosen(round.places) else panic("a round is only saved if someone was chosen")
-  Turn {
-    offer_id,
-    made_at: offer.made_at,
-    stay: round.stay,
+  Reason {
     waiting_nights: own.standing.waiting_nights,
     is_turn_booked: own.standing.is_turn_booked,
     is_winner_booked: winner.standing.is_turn_booked,
     families_ahead: position,
     family_count: round.places.size,
-    outcome: outcome_for(own, winner, round.places, offer.status_at(now)),
+    outcome: outcome_for(own, winner, round.places, status),
     obstacles: own.obstacles,
   }
 }
@@ -96,17 +109,16 @@ fn outcome_for(own: Place, winner: Place, places: [Place], status: Status) -> Ou
 
 // Whether this has the family's own place, and a true account of how it compares with the chosen
 // one.
-spec fn is_true_turn(turn: Turn, round: Round, family_id: Str) -> Bool {
-  own = round.places.get(turn.families_ahead) else return false
+spec fn is_true_reason(reason: Reason, round: Round, family_id: Str) -> Bool {
+  own = round.places.get(reason.families_ahead) else return false
   winner = line.chosen(round.places) else return false
   own.family_id == family_id
-    and turn.stay == round.stay
-    and turn.family_count == round.places.size
-    and turn.waiting_nights == own.standing.waiting_nights
-    and turn.is_turn_booked == own.standing.is_turn_booked
-    and turn.is_winner_booked == winner.standing.is_turn_booked
-    and turn.obstacles == own.obstacles
-    and is_true_outcome(turn.outcome, own, winner, round.places)
+    and reason.family_count == round.places.size
+    and reason.waiting_nights == own.standing.waiting_nights
+    and reason.is_turn_booked == own.standing.is_turn_booked
+    and reason.is_winner_booked == winner.standing.is_turn_booked
+    and reason.obstacles == own.obstacles
+    and is_true_outcome(reason.outcome, own, winner, round.places)
 }
 
 spec fn is_true_outcome(outcome: Outcome, own: Place, winner: Place, places: [Place]) -> Bool {

@@ -1,6 +1,7 @@
 import calls { Seen }
 import test_tabs { css }
 import server/scenarios { TestClient, move_clock, wait }
+import ./account { signed_in }
 import ./calendar { mark }
 import ./home { set_diets }
 import ./hosting { accept_offer }
@@ -9,6 +10,7 @@ import ./people { invited }
 import ./placing { book }
 import ./school { School, Trio, may, offer, open_school, open_trio }
 import ./students { enroll }
+import ./families
 
 with scenarios, test_tabs
 
@@ -177,6 +179,57 @@ test "a family with a guest isn't told that one whose turn was booked had no wai
     _ = offer(office, enroll(office, "Tom", 20, 22))
     expect reasons_shown_to(ana)[0]
       == "Another family also counted as having waited 0 nights, and {reason}."
+  })
+}
+
+// ## Out of the line
+
+test "a family learns of an offer that was made while the office had taken it out of the line" {
+  is_disabled = each(true, false)
+  play(() => {
+    Trio { office, bea, ids, .. } = open_trio()
+    office.send(
+      if is_disabled {
+        Server.people.set_disabled(ids[0], true)
+      } else {
+        Server.people.set_role(ids[0], :coordinator)
+      }
+    )
+    book(office, bea, 2)
+    office.send(Server.people.set_disabled(ids[0], false))
+    office.send(Server.people.set_role(ids[0], :family))
+
+    ana = signed_in("ana")
+    for tab in [ana.open_tab("/history"), office.open_tab("/families/{ids[0]}")] {
+      expect tab.texts(css(".turns :is(strong, .badge, p, small)")) == [
+        "May 2 – May 9, 2027 · 7 nights",
+        "Out of the line",
+        "The office had taken you out of the line when it made this offer.",
+        "Offered on Mar 31, 2027, 3:00 AM.",
+      ]
+    }
+
+    expect ana.open_tab("/history?lang=es")
+      .is_visible("La oficina los había sacado de la fila cuando hizo esta oferta.")
+    reply = ana.post_call(Server.history.mine(none))
+    expect not (reply.contains("Maya") or reply.contains(`"bea"`) or reply.contains(ids[1]))
+  })
+}
+
+test "a family isn't told of offers from before it joined, even once it has been taken out" {
+  play(() => {
+    Trio { office, ana, .. } = open_trio()
+    (dora, dora_id) = invited("dora", :coordinator)
+    book(office, ana, 2)
+    office.send(Server.people.set_role(dora_id, :family))
+    (eva, eva_id) = invited("eva")
+    for family in [dora, eva] {
+      expect family.send(Server.history.mine(none)).turns.is_empty()
+    }
+
+    office.send(Server.people.set_disabled(eva_id, true))
+    later = offer(office, enroll(office, "Tom", may(9), may(16)))
+    expect office.send(Server.families.turns(eva_id, none)).turns.map(it => it.offer_id) == [later]
   })
 }
 

@@ -137,9 +137,9 @@ pub fn Ledger.may_be_undone(self, offer: Int) -> Bool {
   @slips[offer].status is :accepted and @today <= @slips[offer].wish.departure
 }
 
-// From the newest.
-pub fn Ledger.reasons_for(self, who: Int) -> List<Reason> {
-  @slips.reversed().filter_map(slip => {
+// From the newest. Every family joins before the first offer, so one that has no reason was out.
+pub fn Ledger.reasons_for(self, who: Int) -> List<Reason?> {
+  @slips.reversed().map(slip => {
     reason = try slip.reasons.get(who)
     match reason.outcome {
       :chosen(_) => Reason { ..reason, outcome: :chosen(slip.status) }

@@ -20,8 +20,9 @@ pub data Standing {
 
 pub data Place { family_id: Text, standing: Standing, obstacles: List<Obstacle> }
 
-// The line as it stood when an offer was made, and the nights that were offered.
-pub data Round { stay: Stay, places: List<Place> }
+// The line as it stood when an offer was made, the nights that were offered, and the ids of the
+// families that the office had taken out of the line.
+pub data Round { stay: Stay, places: List<Place>, taken_out: List<Text> = [] }
 
 // `pass` is there if the family has already let this student go. `has_moved_out` says whether the
 // student is leaving its home.

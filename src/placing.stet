@@ -95,7 +95,7 @@ export mutation make_offer(
   // No offer stays open past its first night, so nobody accepts a night that has gone.
   expires_at = min(tx.now + 1h * hours, midnight_of(needs.stay.arrival))
   id = tx.new_id()
-  db.rounds.insert(id, Round { stay: needs.stay, places })
+  db.rounds.insert(id, Round { stay: needs.stay, places, taken_out: db.taken_out() })
   offers.add(edit db, id, Offer {
     student_id,
     family_id,

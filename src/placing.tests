@@ -216,8 +216,8 @@ test "an open offer uses up a turn until it's declined" {
     expect bea.send(Server.hosting.my_guests()).offered.map(it => it.name) == ["Ida"]
     ana.send(Server.hosting.decline(first))
     book(office, ana, 16)
-    turn = ana.send(Server.history.mine(none)).turns[0]
-    expect turn.waiting_nights == 30 and not turn.is_turn_booked
+    reason = ana.send(Server.history.mine(none)).turns[0].reason
+    expect reason?.waiting_nights == 30 and reason?.is_turn_booked == false
   })
 }
 

@@ -96,7 +96,8 @@ pub fn lines_are_saved(before: State, after: State, tonight: Night) -> Bool {
     (none, some(offer)) = (was, now) else return true
     places = offers.line_for(before, offer.student_id, offer.needs, tonight)
     line.chosen(places)?.family_id == offer.family_id
-      and after.rounds.get(id) == Round { stay: offer.needs.stay, places }
+      and after.rounds.get(id)
+        == Round { stay: offer.needs.stay, places, taken_out: before.taken_out() }
   })
 }
 

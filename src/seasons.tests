@@ -7,7 +7,7 @@ import ../share/nights { Stay }
 import ./account { signed_in }
 import ./calendar { Availability, march, mark }
 import ./families
-import ./history { Turn }
+import ./history
 import ./home { set_diets }
 import ./hosting { Guest }
 import ./ledger { Host, Ledger, Reason, Wish, nights_from }
@@ -286,7 +286,7 @@ fn Season.check_line(self, student: Int) {
 
 fn Season.check_histories(self) {
   for who, host in @paper.hosts {
-    var told = List<Reason>(), before: Text? = none
+    var told = List<Reason?>(), before: Text? = none
     loop {
       page = if host.is_active {
         @clients[who].send(Server.history.mine(before))
@@ -294,30 +294,21 @@ fn Season.check_histories(self) {
         @office.send(Server.families.turns(@family_ids[who], before))
       }
 
-      for turn in page.turns {
-        Turn {
-          waiting_nights: marks,
-          is_turn_booked,
-          is_winner_booked,
-          families_ahead,
-          outcome,
-          obstacles,
-          ..,
-        } = turn
-
-        told.push(Reason {
-          marks,
-          is_turn_booked,
-          is_winner_booked,
-          families_ahead,
-          outcome,
-          obstacles,
-        })
-      }
-
+      told += page.turns.map(turn => turn.reason.map(on_paper))
       before = page.next else break
     }
 
     expect told == @paper.reasons_for(who)
+  }
+}
+
+fn on_paper(reason: history.Reason) -> Reason {
+  Reason {
+    marks: reason.waiting_nights,
+    is_turn_booked: reason.is_turn_booked,
+    is_winner_booked: reason.is_winner_booked,
+    families_ahead: reason.families_ahead,
+    outcome: reason.outcome,
+    obstacles: reason.obstacles,
   }
 }

@@ -57,6 +57,14 @@ pub fn State.active_families(self) -> List<(Text, Family)> {
   @families.all().to_list().filter(((_, family)) => family.is_active)
 }
 
+// The ids of the families that aren't in line.
+pub fn State.taken_out(self) -> List<Text> {
+  // The rule about saved lines shares this with the code that saves them.
+  claim every id: Text { result.has(id) == (@families.row(id)?.is_active == false) }
+
+  @families.all().to_list().filter(((_, family)) => not family.is_active).map(((id, _)) => id)
+}
+
 pub fn State.moved_out_of(self, student_id: Str) -> List<Text> {
   // The rule about turns shares this with the code that picks.
   claim result == (@moves.row(student_id) else [])

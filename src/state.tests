@@ -35,7 +35,7 @@ fn offer_of(student_id: Str, arrival: Night, departure: Night) -> Offer {
 fn force_offer(edit db: State, id: Str, offer: Offer) {
   db.put_student(offer.student_id, Student { name: "Maya", notes: "", needs: offer.needs })
   places = offers.line_for(db, offer.student_id, offer.needs, 10)
-  db.rounds.put(id, Round { stay: offer.needs.stay, places })
+  db.rounds.put(id, Round { stay: offer.needs.stay, places, taken_out: db.taken_out() })
   offers.add(edit db, id, offer)
 }
 
@@ -228,6 +228,17 @@ test "an offer is saved with the line as it stood" {
     force_offer(edit db, "tom", tom)
     _ = db.rounds.update("tom", it => it.places.truncate(1))
   }) == rule
+}
+
+test "an offer is saved with just the families that were out of the line" {
+  var before = sample_state()
+  before.families.put("bea", Family { number: 2, is_active: false })
+  var after = copy before
+  force_offer(edit after, "tom", offer_of("tom", 12, 15))
+  expect first_broken("office", change_time, before, after) == ""
+  _ = after.rounds.update("tom", it => it.taken_out = each<List<Text>>([], ["ana", "bea"]))
+  expect first_broken("office", change_time, before, after)
+    == "an offer is saved with the line as it stood"
 }
 
 test "the reasons for an offer are never rewritten" {

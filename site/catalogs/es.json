@@ -61,6 +61,7 @@
   "site/src/words.Say.tied_but_joined_later: Another family also had {count, plural, one {# waiting night} other {# waiting nights}}, and it joined the school first.": "Otra familia también tenía {count, plural, one {# noche} other {# noches}} de espera, y se unió antes a la escuela.",
   "site/src/words.Say.also_unsuitable: You wouldn't have been suitable either. {reasons}": "Tampoco habrían sido compatibles. {reasons}",
   "site/src/words.Say.offered_at: Offered on {time}. You were number {place} of {total}.": "Oferta del {time} · Lugar {place} de {total}",
+  "site/src/words.Say.offered_on: Offered on {time}.": "Oferta del {time}",
   "site/src/words.Say.make_role: Change to {role}": "Cambiar a {role}",
   "site/src/words.Say.ask_retire: Take {name} out of the line?": "¿Sacar de la fila a {name}?",
   "site/src/words.Say.free_nights: {count} of the next {total} nights {count, plural, one {is} other {are}} free": "{count} de las próximas {total} noches {count, plural, one {está libre} other {están libres}}",
@@ -180,6 +181,8 @@
   "text: Skipped": "Pasó a otra familia",
   "text: Not your turn yet": "Aún no era su turno",
   "text: Turn booked": "Turno reservado",
+  "text: Out of the line": "Fuera de la fila",
+  "text: The office had taken you out of the line when it made this offer.": "La oficina los había sacado de la fila cuando hizo esta oferta.",
   "text: You were still chosen, since no suitable family stood ahead of you.": "Aun así les tocó a ustedes, porque ninguna familia compatible iba antes en la fila.",
   "text: Another family also counted as having waited 0 nights, and it had fewer nights offered or booked.": "A otra familia también se le contaron 0 noches de espera, y tenía menos noches ofrecidas o reservadas.",
   "text: Another family also counted as having waited 0 nights, and it had hosted fewer nights in the past year.": "A otra familia también se le contaron 0 noches de espera, y había hospedado menos noches en el último año.",

@@ -1,6 +1,6 @@
 // Tells a family why it was chosen or skipped for each student.
 import messages { translate }
-import ../../src/history { History, Turn }
+import ../../src/history { History, Reason, Turn }
 import ./layout { Heading, Shell }
 import ./line_views { obstacles_text }
 import ./offer_views { StatusBadge, school_time }
@@ -23,42 +23,63 @@ pub view Turns(shown: History) {
     <p class="empty">{translate("There are no offers to show.")}</p>
   }
   <ul class="list turns">
-    for turn in shown.turns { <TurnRow turn={turn}/> }
+    for turn in shown.turns {
+      if turn.reason is some(reason) {
+        <TurnRow turn={turn} reason={reason}/>
+      } else {
+        <TakenOutRow turn={turn}/>
+      }
+    }
   </ul>
   if shown.next is some(next) { <a href="?before={next}">{translate("Older offers")}</a> }
 }
 
-view TurnRow(turn: Turn) {
+view TurnRow(turn: Turn, reason: Reason) {
   <li>
     <div>
       <div class="row">
         <strong>{stay_text(turn.stay)}</strong>
-        match turn.outcome {
+        match reason.outcome {
           :chosen(status) | :chosen_over_booked(status) => <StatusBadge status={status}/>
           :skipped => <span class="badge warning">{translate("Skipped")}</span>
-          _ if turn.is_turn_booked => <span class="badge">{translate("Turn booked")}</span>
+          _ if reason.is_turn_booked => <span class="badge">{translate("Turn booked")}</span>
           else => <span class="badge">{translate("Not your turn yet")}</span>
         }
       </div>
-      if turn.is_turn_booked { <p>{say(:turn_was_booked(turn.waiting_nights))}</p> }
-      <p>{explanation(turn)}</p>
-      if turn.outcome is not :skipped and not turn.obstacles.is_empty() {
-        <p>{say(:also_unsuitable(obstacles_text(turn.obstacles)))}</p>
+      if reason.is_turn_booked { <p>{say(:turn_was_booked(reason.waiting_nights))}</p> }
+      <p>{explanation(reason)}</p>
+      if reason.outcome is not :skipped and not reason.obstacles.is_empty() {
+        <p>{say(:also_unsuitable(obstacles_text(reason.obstacles)))}</p>
       }
       <small>
-        {say(:offered_at(school_time(turn.made_at), turn.families_ahead + 1, turn.family_count))}
+        {say(
+          :offered_at(school_time(turn.made_at), reason.families_ahead + 1, reason.family_count)
+        )}
       </small>
     </div>
   </li>
 }
 
-fn explanation(turn: Turn) -> Text {
-  if explanation_with_booking(turn) is some(text) { return text }
-  nights = turn.waiting_nights
-  say(match turn.outcome {
+view TakenOutRow(turn: Turn) {
+  <li>
+    <div>
+      <div class="row">
+        <strong>{stay_text(turn.stay)}</strong>
+        <span class="badge warning">{translate("Out of the line")}</span>
+      </div>
+      <p>{translate("The office had taken you out of the line when it made this offer.")}</p>
+      <small>{say(:offered_on(school_time(turn.made_at)))}</small>
+    </div>
+  </li>
+}
+
+fn explanation(reason: Reason) -> Text {
+  if explanation_with_booking(reason) is some(text) { return text }
+  nights = reason.waiting_nights
+  say(match reason.outcome {
     :chosen(_) => :was_chosen(nights)
     :chosen_over_booked(_) => :was_chosen_over_booked(nights)
-    :skipped => :was_skipped(obstacles_text(turn.obstacles), nights)
+    :skipped => :was_skipped(obstacles_text(reason.obstacles), nights)
     :waited_less(theirs) => :waited_less(theirs, nights)
     :tied_with_more_promised => :tied_with_more_promised(nights)
     :tied_with_more_hosted => :tied_with_more_hosted(nights)
@@ -68,9 +89,9 @@ fn explanation(turn: Turn) -> Text {
 
 // The usual sentences compare real waits, which isn't what was done if this family's turn was
 // booked, or if it tied with one whose turn was.
-fn explanation_with_booking(turn: Turn) -> Text? {
-  if not (turn.is_turn_booked or turn.is_winner_booked) { return none }
-  match turn.outcome {
+fn explanation_with_booking(reason: Reason) -> Text? {
+  if not (reason.is_turn_booked or reason.is_winner_booked) { return none }
+  match reason.outcome {
     :tied_with_more_promised => translate(
       "Another family also counted as having waited 0 nights, and it had fewer nights offered or booked."
     )
@@ -80,10 +101,10 @@ fn explanation_with_booking(turn: Turn) -> Text? {
     :tied_but_joined_later => translate(
       "Another family also counted as having waited 0 nights, and it joined the school first."
     )
-    _ if not turn.is_turn_booked => none
+    _ if not reason.is_turn_booked => none
     :chosen(_) | :chosen_over_booked(_) =>
       translate("You were still chosen, since no suitable family stood ahead of you.")
-    :skipped => obstacles_text(turn.obstacles)
+    :skipped => obstacles_text(reason.obstacles)
     :waited_less(theirs) => say(:went_to(theirs))
   }
 }

@@ -48,7 +48,9 @@ pub view Line(places: [NamedPlace]) {
             }
           </small>
           if place.is_turn_booked {
-            <small>{translate("Turn booked, so its wait counts as 0 nights for this student.")}</small>
+            <small>
+              {translate("Turn booked, so its wait counts as 0 nights for this student.")}
+            </small>
           }
         </div>
         <WaitBar nights={place.waiting_nights} longest={@longest}/>

@@ -52,7 +52,9 @@ view TurnScreen() at "/turn" in Shell {
         <p>{say(:place_in_line(@wait.families_ahead + 1, @wait.line.size))}</p>
       </hgroup>
       <NamelessLine waits={@wait.line} own={@wait.families_ahead}/>
-      if @is_expecting { <p class="alert">{say(:booked_turn_rule(booked_turn_days))}</p> }
+      if @is_expecting {
+        <p class="alert">{say(:booked_turn_rule(booked_turn_days))}</p>
+      }
       <TieNote/>
     </div>
   </div>

@@ -11,13 +11,13 @@ pub table Say                                    | text: Literal? {
   answer_by(deadline: Text)                      | `The answer is due by {deadline}, Guatemala time.`
   next_is(name: Text)                            | `Next in turn: {name}`
   has_waited(count: Int)                         | `This family has waited {count, plural, one {# empty night} other {# empty nights}}, and no suitable family has waited more.`
-  has_waited_less_than_booked(count: Int) | `This family has waited {count, plural, one {# empty night} other {# empty nights}}. Each suitable family that has waited more has its turn booked.`
-  has_waited_but_booked(count: Int) | `This family has waited {count, plural, one {# empty night} other {# empty nights}}. Its turn is booked, but no suitable family stands ahead of it.`
+  has_waited_less_than_booked(count: Int)        | `This family has waited {count, plural, one {# empty night} other {# empty nights}}. Each suitable family that has waited more has its turn booked.`
+  has_waited_but_booked(count: Int)              | `This family has waited {count, plural, one {# empty night} other {# empty nights}}. Its turn is booked, but no suitable family stands ahead of it.`
   ask_withdraw(name: Text)                       | `Withdraw the offer to {name}?`
   put_back(name: Text)                           | `Put {name} back in line`
   waiting_nights(count: Int)                     | `{count, plural, one {# waiting night} other {# waiting nights}}`
   place_in_line(place: Int, total: Int)          | `You're number {place} of {total}.`
-  booked_turn_rule(days: Int) | `You have an offer or a guest coming, so your turn is booked. You count as having waited 0 nights for any other student, unless they arrive more than {days} days before your next guest. You can still be chosen, and you keep your waiting nights and the place shown here.`
+  booked_turn_rule(days: Int)                    | `You have an offer or a guest coming, so your turn is booked. You count as having waited 0 nights for any other student, unless they arrive more than {days} days before your next guest. You can still be chosen, and you keep your waiting nights and the place shown here.`
   since_guest(date: Text)                        | `These are the nights when your room was available but empty, since a guest last slept there on {date}.`
   will_you_host(name: Text)                      | `Will you host {name}?`
   is_booked(name: Text)                          | `{name} is booked with you.`
@@ -34,6 +34,7 @@ pub table Say                                    | text: Literal? {
   tied_but_joined_later(count: Int)              | `Another family also had {count, plural, one {# waiting night} other {# waiting nights}}, and it joined the school first.`
   also_unsuitable(reasons: Text)                 | `You wouldn't have been suitable either. {reasons}`
   offered_at(time: Text, place: Int, total: Int) | `Offered on {time}. You were number {place} of {total}.`
+  offered_on(time: Text)                         | `Offered on {time}.`
   make_role(role: Text)                          | `Change to {role}`
   ask_retire(name: Text)                         | `Take {name} out of the line?`
   free_nights(count: Int, total: Int)            | `{count} of the next {total} nights {count, plural, one {is} other {are}} free`
