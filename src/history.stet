@@ -69,6 +69,19 @@ fn turn_in(db: State, offer_id: Str, round: Round, family_id: Str, now: Moment) 
     not reason.obstacles.is_empty()
   }
 
+  // A family that's told that all those with more nights had booked turns is told the truth. By
+  // `line_for`'s claims, a line is saved in order, and each wait is the size of a set.
+  claim if line.is_in_order(round.places)
+      and result?.reason is some(reason)
+      and reason.waiting_nights >= 0
+      and reason.outcome is :chosen_over_booked(_) {
+    every place in round.places {
+      if place.obstacles.is_empty() and place.standing.waiting_nights > reason.waiting_nights {
+        place.standing.is_turn_booked
+      }
+    }
+  }
+
   position = round.places.find_where(place => place.family_id == family_id)
   if position is none and not round.taken_out.has(family_id) { return none }
   offer = db.offers.get(offer_id) else panic("each round is saved with its offer")

@@ -6,6 +6,7 @@ import ../share/nights { Night, tonight_at }
 import ./access
 import ./line { Standing }
 import ./offers { Offer }
+import ./room { Hold }
 import ./state { Needs, State }
 
 // A student who is offered to the family, or whom it has accepted.
@@ -41,8 +42,25 @@ export query my_guests(user: User, db: State, now: Now) -> Guests {
       and every guest in result.booked { is_own_guest(db, user, guest, now) }
   }
 
+  // A guest is listed through the day of leaving.
+  claim if succeeds {
+    every id, hold in db.room_of(user.id).holds {
+      if is_due_to_show(db, user, id, hold, now) {
+        result.booked.any(guest => guest.offer_id == id)
+      }
+    }
+  }
+
   var guests = Guests { tonight: tonight_at(now) }
-  for id, hold in access.own_family(db, user).room.holds {
+  holds = access.own_family(db, user).room.holds
+  for id, hold in holds {
+    invariant guests.tonight == tonight_at(now)
+    invariant every other, held in holds {
+      if not _rest.has(other) and is_due_to_show(db, user, other, held, now) {
+        guests.booked.any(it => it.offer_id == other)
+      }
+    }
+
     if hold.stay.is_over(guests.tonight) { continue }
     guest = guest_of(db, user, id, now) else continue
     if hold.is_accepted { guests.booked.push(guest) } else { guests.offered.push(guest) }
@@ -99,4 +117,12 @@ spec fn is_own_guest(db: State, user: User, guest: Guest, now: Moment) -> Bool {
     and (offer.status is :accepted or (offer.status is :open and now < offer.expires_at))
     and guest.name == student.name
     and guest.notes == student.notes
+}
+
+// Whether this is an accepted stay whose day of leaving hasn't passed, and whose student is saved.
+spec fn is_due_to_show(db: State, user: User, offer_id: Str, hold: Hold, now: Moment) -> Bool {
+  offer = db.offers.row(offer_id) else return false
+  hold.is_accepted
+    and tonight_at(now) <= hold.stay.departure
+    and access.offered_student(db, user, offer, now) is not none
 }

@@ -143,4 +143,11 @@ pub proof fn the_choice_is_fair(candidates: [Candidate], needs: Needs, tonight: 
           or wait_of(candidate, tonight) <= stands_as(place.standing))
     }
   }
+
+  // A family whose turn is booked gets no more students while one that suits has nobody to come.
+  claim if choice is some(place) and place.standing.is_turn_booked {
+    every candidate in candidates {
+      if is_suitable(candidate, needs) { candidate.family.room.promised_nights(tonight) > 0 }
+    }
+  }
 }

@@ -70,6 +70,8 @@ pub fn Room.last_guest_night(self, tonight: Night) -> Night? {
 
 // Whether an offer uses up the family's turn for a student who arrives on `arrival`.
 pub fn Room.is_turn_booked(self, arrival: Night, tonight: Night) -> Bool {
+  claim if result { @promised_nights(tonight) > 0 }
+
   @holds.any((_, hold) => tonight <= hold.stay.arrival <= arrival + booked_turn_days)
 }
 
