@@ -1,6 +1,6 @@
 # Host Family Turns
 
-A Spanish school's app that offers each arriving student to the suitable host family that has waited through the most empty nights. Families mark their dates and diets, answer offers, and see why they were chosen or skipped each time. The coordinator enters students and makes the offers, but the app picks the family. It's in Spanish and English, and fits a phone. NOTES.md has its rules and the open questions.
+A Spanish school's app that offers each arriving student to the suitable host family that has waited through the most empty nights. A booked guest uses up a turn, so students who are placed ahead of time go round the families too. Families mark their dates and diets, answer offers, and see why they were chosen or skipped each time. The coordinator enters students and makes the offers, but the app picks the family. It's in Spanish and English, and fits a phone. NOTES.md has its rules.
 
     ADMIN_EMAIL=you@example.com ADMIN_PASSWORD=… stet run --watch    # needs Node 22.15 or later
 
@@ -8,20 +8,21 @@ Then sign in at http://127.0.0.1:8081, and invite the families and the coordinat
 
 ## What's proved, and what's only tested
 `stet prove --thorough` proves that no mutation or job can break these rules. The server also checks them at each change.
-- Each offer goes to the suitable family with the most waiting nights, and a tie is settled as NOTES.md says. A family that has left the line isn't suitable, and nor is one that declined or missed the same offer, or that the student is recorded as moving out of, and hasn't been asked again. That a move is recorded is only tested.
+- Each offer goes to the suitable family with the most waiting nights, where a booked turn counts as 0. NOTES.md says when a turn is booked, and how a tie is settled. A family that has left the line isn't suitable, and nor is one that declined or missed the same offer, or that the student is recorded as moving out of, and hasn't been asked again. That a move is recorded is only tested.
 - No offer that's open or accepted includes a night when the room is unavailable, or is in another such offer.
 - No change takes a waiting night from any family, skipped or not, and none opens or closes a night that has passed.
 - A student has only one open or accepted offer.
 - An offer's deadline is within 72 hours, and at least an hour away unless the first night passes sooner. It doesn't expire before that, and isn't accepted at or after it. One that's over stays over.
+- No family accepts a student unless it has all of their diets ticked at that moment.
 - Only a family answers its offers, sets its diets and contact details, and opens its room. While it's in line nobody else closes its nights, and once it has left none are opened. Only the office enters students, makes offers, puts a family back in line, and cancels or shortens a stay. Nobody changes a stay after the day of leaving.
-- Each offer is saved with the line as it stood, which is never rewritten.
+- Each offer is saved with the line as it stood and the families that were out of it, and those are never rewritten.
 
 These are proved of the functions that decide and answer:
 - A family's waiting nights are exactly its available nights that have passed, with no guest then or since.
-- A student's line has every active family, in order, with its real wait and exactly the obstacles that it has. Someone is chosen if anyone suits.
-- An entry in a family's history is true to the saved line, and never says "skipped" without a reason. Gathering the entries into pages for the right family, and the status beside "chosen", are only tested.
+- A student's line has every active family, in order, with its real wait, whether its turn is booked, and exactly the obstacles that it has. Someone is chosen if anyone suits. A family whose turn is booked isn't chosen while a suitable one has no nights offered or booked.
+- An entry in a family's history is true to the saved line, and never says "skipped" without a reason, or that no suitable family had waited more when one had. There's an entry for just the offers that were saved with the family in line or out of it. Gathering the entries into pages for the right family, choosing the sentence for each, and the status beside "chosen", are only tested.
 - Asking again puts back the family that was named, for that student, and no other.
-- A family's list of guests only names students whose offer it has accepted, or can still accept. What it's sent for its name, wait, calendar, home and history, even a refusal, doesn't depend on any student's name or notes, or on anyone else's name, phone or address. That its mutations and its mail give nothing away is only tested.
+- A family's list of guests only names students whose offer it has accepted, or can still accept. It lists each accepted guest through the day of leaving, given that their student hasn't been removed, which is checked as below. That it lists open offers, and drops a guest after that day, is only tested. What it's sent for its name, wait, calendar, home and history, even a refusal, doesn't depend on any student's name or notes, or on anyone else's name, phone or address. That its mutations and its mail give nothing away is only tested.
 
 The proofs take the word of Stet's store for how rows are kept and found. They also take it as given which night it is, and which families are active. When midnight is in Guatemala, and that disabling an account takes its family out of the line, are only tested.
 
@@ -31,10 +32,10 @@ Two rules are checked at each change, but aren't proved:
 
 The rest is only tested: all that the screens and the mail say, who can call the office's routes, and that fair requests succeed. Run the tests with `stet test --thorough --scripts`.
 - src/seasons.tests plays generated seasons, and compares the waits, lines, refusals and histories with a ledger that's kept by hand.
-- src/shares.tests plays a year at a school of 20 families, and weekly intakes at small ones, and expects equal families to get equal shares. Each student there is placed on the day that they arrive. test/large_school.py books a year for as many through the built server, but no night passes there.
-- src/races.tests plays seven races, each with 19 timings and a few orders for each. That's a sample of the possible orders.
+- src/shares.tests plays a year at a school of 20 families, and weekly intakes at small ones, and expects equal families to get equal shares. Most students there are placed on the day that they arrive, and some up to eight weeks ahead, or twelve on one day. test/large_school.py books a year for as many through the built server, but no night passes there.
+- src/races.tests plays eight races, each with 19 timings and a few orders for each. That's a sample of the possible orders.
 - src/notices.tests holds up the mail while accounts and offers change, and checks who gets it and that it's still true.
-- Making an offer and accepting one are each tried with every single crash and disk fault that the simulator has.
+- Making an offer, accepting one, and mailing the whole office an answer are each tried with every single crash and disk fault that the simulator has.
 - src/access.tests tries each route as an outsider. The summary lists `make_offer` as untested by its first test, since the second one tries it.
 
 ## The code
