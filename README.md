@@ -35,7 +35,7 @@ The rest is only tested: all that the screens and the mail say, who can call the
 - src/shares.tests plays a year at a school of 20 families, and weekly intakes at small ones, and expects equal families to get equal shares. Most students there are placed on the day that they arrive, and some up to eight weeks ahead, or twelve on one day. test/large_school.py books a year for as many through the built server, but no night passes there.
 - src/races.tests plays eight races, each with 19 timings and a few orders for each. That's a sample of the possible orders.
 - src/notices.tests holds up the mail while accounts and offers change, and checks who gets it and that it's still true.
-- Making an offer, accepting one, and mailing the whole office an answer are each tried with every single crash and disk fault that the simulator has.
+- Making an offer and accepting one are each tried with every single crash and disk fault that the simulator has. Mailing an answer to the whole office is tried with most of them.
 - src/access.tests tries each route as an outsider. The summary lists `make_offer` as untested by its first test, since the second one tries it.
 
 ## The code
