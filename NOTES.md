@@ -3,12 +3,13 @@
 ## Rules that must always hold
 Who may see and do what:
 - **A visitor** can only sign in, or choose a password by a mailed link. Nobody joins uninvited.
-- **A family** sets its own dates, diets and contact details, and answers its own offers. It sees
-  why it was chosen or skipped each time. It sees how long others have waited, but never who they
-  are. It sees a student's name and notes only while it has their offer, or has accepted it.
-- **A coordinator** sees everything, enters students, makes and withdraws offers, cancels or
-  shortens stays, and invites or disables families. A coordinator can't name the family, answer for
-  one, or make its room available.
+- **A family** sets its own dates, diets and contact details, and answers its own offers and
+  requests. It sees why it was chosen or skipped each time. It sees how long others have waited, but
+  never who they are, or their requests. It sees a student's name and notes only while it has their
+  offer, or has accepted it.
+- **A coordinator** sees everything, enters students, makes and withdraws offers and requests,
+  cancels or shortens stays, and invites or disables families. A coordinator can't name the family,
+  answer for one, or make its room available.
 - **An admin** is a coordinator who also gives out roles.
 
 Turns:
@@ -32,6 +33,16 @@ Offers:
 - An offer that was declined, withdrawn, canceled or left to expire never comes back.
 - A student's dates and diets can't change behind the back of the family that has their offer.
 
+Staying longer:
+- A *request* asks a student's own family for extra nights, and doesn't go by turns. A stay gets
+  longer only when that family accepts an open request before the deadline, and only by the nights
+  that it was shown.
+- No request or longer stay includes a night when the room is unavailable, or is taken by another
+  student.
+- A stay has only one open request at a time. It's answered by the same rules as an offer.
+- A student never has two homes offered, requested or booked for one night, counting all of their
+  linked listings.
+
 ## Other rules that a user would notice
 - Dates are Guatemala's. A night has the date of its evening, and has passed at midnight. The day
   that a student leaves isn't one of their nights, so another can arrive that day.
@@ -39,7 +50,8 @@ Offers:
 - A family is suitable if it cooks for all of the student's diets, its room is available and free
   on all of their nights, it hasn't already declined or missed the same offer, and the student
   hasn't moved out of it.
-- An open offer holds its nights, so they count as taken.
+- An open offer or request holds its nights, so they count as taken, and as offered in a tie. A
+  request doesn't book a turn, and nor do the nights that it adds to a stay.
 - A family whose turn is booked is still suitable. The office's line for that student, and the
   family's history, chosen or not, say that its turn was booked and give its real wait.
 - A family's own page, and the office's list of families, show real waits and places. The family's
@@ -53,7 +65,7 @@ Offers:
   Unticking a diet doesn't affect a stay that's already accepted.
 - Dates can be entered up to a year ahead. A night counts however late it was opened.
 - A family has up to 72 hours to answer, as the coordinator chooses, but never past the midnight
-  of the student's first night.
+  of the student's first night, or of a request's first extra night.
 - Declining, or not answering, costs a family no waiting night and no place in line.
 - A family that declined or missed a student is back in line for them if their dates or diets
   change, or if the coordinator asks it again. Withdrawing an offer doesn't skip the family. What
@@ -63,19 +75,39 @@ Offers:
   new last night, which may be in the past.
 - A student who moves to another family is listed again for the nights that are left. They aren't
   offered to a family that they've moved out of, unless the coordinator asks it again.
-- A stay can't be made longer. The extra nights are entered as a new student, and go by turns.
+- The office can ask for a later day of leaving, within a year, up to and including the present one.
+  It's refused, with every reason, unless the family is in line, cooks the student's diets, and has
+  its room available and free on all the extra nights.
+- An accepted request makes the same stay end later. That can be lengthened again, and is shortened
+  or canceled as a whole. The request is still listed as accepted after that.
+- A request that's declined, expires or is withdrawn frees its nights, costs the family nothing, and
+  can be made again. Shortening or canceling the stay withdraws an open one.
+- On the same days, if no request is open, the office can list the student again for the extra
+  nights. That listing goes by turns, and counts as a move out of the present family.
+- Listings that come from one student, in that way or by a move, are linked, even once one of them is
+  removed. Moves from before the app linked them aren't, and nor is a student who's entered afresh.
+  Their dates may overlap, but an offer or request for a night that another of them holds is refused.
+  That names the other's family and dates, including any extra nights that are being requested.
+  Each listing has its own name, diets and notes, so correcting one leaves the others.
+- The office sends a booked student their family's phone and address, and "Our home" says so.
 - A student can be removed unless they have an open or accepted offer. Families keep their history.
-- A family that's disabled, or given an office role, leaves the line. Its open offers are withdrawn
-  and its free nights are closed, as are any to come that a canceled or shortened stay frees later.
-  It keeps its accepted guests and the nights that it has waited. Freed nights that have already
-  passed count as waited, as for any family.
+- A family that's disabled, or given an office role, leaves the line. Its open offers and requests
+  are withdrawn and its free nights are closed, as are any to come that a canceled or shortened stay
+  frees later. It keeps its accepted guests and the nights that it has waited. Freed nights that have
+  already passed count as waited, as for any family.
 - A family's history lists each offer that was made while it was out of the line, with the dates,
   and says that the office had taken it out. It leaves out offers from before it was invited as a
   family or became one, and those from before the app began to record who was out.
+- A family's history also lists its own requests, with the extra nights and what came of each. The
+  entry for the first offer keeps its dates. An entry that names a diet links to "Our home", except
+  where the office reads it.
 - Otherwise the office is trusted. It gives no reason for disabling a family or canceling a stay.
 - A family is mailed when it gets an offer, and when the office withdraws, shortens or cancels
   one, even if it has left the line. The coordinator who made an offer is mailed when it's accepted,
   declined or expires. If they no longer work in the office when that mail is due to go, every
   enabled coordinator and admin gets it, including one who hasn't yet chosen a password.
-- A family's mail that has been held up is dropped if it's no longer true.
+- Requests are mailed as offers are, and the mail says that it's about staying longer.
+- A family's mail that has been held up is dropped if it's no longer true. That includes a
+  shortening once the stay ends later again, and a request's withdrawal once a newer one is open or
+  accepted.
 - A sign-in lasts for 30 days.
