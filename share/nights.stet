@@ -1,4 +1,5 @@
 // Nights and runs of nights, by the school's calendar.
+import json { Json }
 import time { Date }
 
 // A night is the day number of its evening.
@@ -24,6 +25,7 @@ pub fn midnight_of(night: Night) -> Moment { date_of(night).start_of_day() + 24h
 
 // The nights from `arrival` up to `departure`, which isn't one of them.
 pub data Stay { arrival: Night, departure: Night } where arrival < departure
+pub Stay is Json
 
 pub fn Stay.has(self, night: Int) -> Bool { @arrival <= night < @departure }
 

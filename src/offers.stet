@@ -20,11 +20,13 @@ pub data Offer {
   expires_at: Moment,
   status: Status = :open,
   may_repeat: Bool = false,  // The office has put this family back in line for the student.
+  link: Text? = none,        // The student's first listing, if this is for a later one.
 } where expires_at <= midnight_of(needs.stay.arrival)
 
 pub data OfferIndexes {
   student: store.Index<Text>,
   standing: store.Index<Text>,  // by student, for just the offers that stand
+  homes: store.Index<Text>,     // the same, by the student's first listing
   expiry: store.Due,
 }
 
@@ -32,9 +34,12 @@ pub OfferIndexes is store.Indexes<Text, Offer> {
   fn add_keys(edit self, _id: Text, offer: Offer) {
     @student.add(offer.student_id)
     if offer.stands() { @standing.add(offer.student_id) }
+    if offer.stands() { @homes.add(offer.first_listing()) }
     if offer.status is :open { @expiry.add(offer.expires_at) }
   }
 }
+
+pub fn Offer.first_listing(self) -> Text { @link else @student_id }
 
 pub fn Offer.stands(self) -> Bool {
   // The rules and the code share this and `hold`, so only their claims would notice a mistake.
@@ -62,6 +67,7 @@ pub fn Offer.hold(self) -> Hold? {
 // Only an accepted stay's day of leaving may change, and only to an earlier one.
 pub fn Offer.keeps_terms_of(self, earlier: Offer) -> Bool {
   @student_id == earlier.student_id
+    and @link == earlier.link
     and @family_id == earlier.family_id
     and @made_by == earlier.made_by
     and @made_at == earlier.made_at

@@ -5,6 +5,7 @@ import ../share/nights { Stay, midnight_of, tonight_at }
 import ./access
 import ./account { name_of }
 import ./line { Obstacle, Place, Round }
+import ./listings
 import ./offers { Offer, Status }
 import ./room
 import ./roster
@@ -84,6 +85,7 @@ export mutation make_offer(
     fail calls.invalid("This student's arrival has passed. Change their dates first.")
   }
 
+  listings.check_unhindered(listings.other_homes(db, student_id, needs.stay))
   places = offers.line_for(db, student_id, needs, tonight)
   family_id =
     line.chosen(places)?.family_id else fail calls.invalid("No family is suitable any more.")
@@ -103,6 +105,7 @@ export mutation make_offer(
     made_by: tx.user_id,
     made_at: tx.now,
     expires_at,
+    link: db.links.get(student_id),
   })
 
   // An open offer isn't a guest, so it takes away nobody's waiting nights.

@@ -76,6 +76,19 @@ pub fn retired_rooms_are_closed(before: State, after: State, tonight: Night) -> 
   })
 }
 
+// ## Students
+
+// A link comes and goes with its listing, and each new offer has its listing's.
+pub fn links_are_kept(before: State, after: State) -> Bool {
+  after.links.all_changes(before.links, (id, _, now) => {
+    if now is none { not after.students.has(id) } else { not before.students.has(id) }
+  })
+    and after.offers.all_changes(before.offers, (_, was, now) => {
+      (none, some(offer)) = (was, now) else return true
+      offer.link == after.links.get(offer.student_id)
+    })
+}
+
 // ## Offers
 
 pub fn offers_start_open(before: State, after: State, is_office: Bool) -> Bool {
@@ -207,6 +220,16 @@ pub fn one_offer_each(before: State, after: State) -> Bool {
     stood_already
       or not offer.stands()
       or after.offers.count_by(it => it.standing, offer.student_id) <= 1
+  })
+}
+
+pub fn one_home_a_night(before: State, after: State) -> Bool {
+  after.offers.all_changes(before.offers, (id, _, now) => {
+    offer = now else return true
+    homes = after.offers.all_with_key(it => it.homes, offer.first_listing()).to_list()
+    not offer.stands() or homes.all(((other_id, other)) => {
+      other_id == id or other.needs.stay.is_apart_from(offer.needs.stay)
+    })
   })
 }
 

@@ -1,12 +1,16 @@
 // The small school that most scenes begin with.
 import calls { Seen }
 import sim { FaultKind }
-import server/scenarios { TestClient, move_clock }
+import server/scenarios { TestClient, move_clock, wait }
+import ../share/nights { Stay }
 import ./account { signed_in }
-import ./calendar { days_that_are, mark }
+import ./calendar { days_that_are, march, mark }
 import ./home { set_diets }
+import ./hosting { accept_offer }
 import ./people { invited }
 import ./placing { Proposal }
+import ./stays { Booking }
+import ./students { Details, details_for }
 
 pub data School { office: TestClient, ana: TestClient, bea: TestClient, ana_id: Text, bea_id: Text }
 
@@ -52,6 +56,38 @@ pub fn open_trio() -> Trio {
 // These give a later date as a day of March, which is what the other helpers take.
 pub fn april(day: Int) -> Int { 31 + day }
 pub fn may(day: Int) -> Int { 61 + day }
+
+pub data Visit {
+  office: TestClient,
+  ana: TestClient,
+  bea: TestClient,
+  cruz: TestClient,
+  ids: List<Text>,
+  maya: Text,
+}
+
+// It's April 5 at 10:00. Maya, a vegetarian, is staying with Ana from April 1 to April 8. Ana, Bea
+// and Cruz have waited 0, 25 and 15 nights.
+pub fn open_visit() -> Visit {
+  Trio { office, ana, bea, cruz, ids } = open_trio()
+  details = details_for("Maya", april(1), april(8), needs: [:vegetarian])
+  maya = office.send(Server.students.add(Details { ..details, notes: "Allergic to cats." }))
+  _ = offer(office, maya)
+  accept_offer(ana)
+  move_clock(24h * 5 + 7h)
+  wait(3s)
+  Visit { office, ana, bea, cruz, ids, maya }
+}
+
+pub fn april_stay(from: Int, to: Int) -> Stay {
+  Stay { arrival: march(april(from)).day_number(), departure: march(april(to)).day_number() }
+}
+
+// The student's stay, as the office's screen would have it.
+pub fn booking_of(office: TestClient, student_id: Str) -> Seen<Booking> {
+  :made(made) = office.send(Server.placing.of_student(student_id)).step else panic("it's booked")
+  Seen.of(Booking { offer_id: made.id, stay: made.stay })
+}
 
 pub fn proposal(office: TestClient, student_id: Str) -> Proposal? {
   :propose(proposed) = office.send(Server.placing.of_student(student_id)).step else return none

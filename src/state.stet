@@ -47,9 +47,18 @@ pub type State {
 
   // By student id, the families that they've moved out of and that haven't been asked again.
   pub moves: store.Table<Text, List<Text>> = store.Table(),
+
+  // By the id of a student who was listed again, the id of their first listing.
+  pub links: store.Table<Text, Text, store.InMemory, LinkIndexes> = store.Table(),
 }
 
 pub State is store.Tables
+
+pub data LinkIndexes { first: store.Index<Text> }
+
+pub LinkIndexes is store.Indexes<Text, Text> {
+  fn add_keys(edit self, _id: Text, first: Text) { @first.add(first) }
+}
 
 pub fn State.room_of(self, family_id: Str) -> Room { @families.get(family_id)?.room else Room() }
 
@@ -70,6 +79,11 @@ pub fn State.moved_out_of(self, student_id: Str) -> List<Text> {
   claim result == (@moves.row(student_id) else [])
 
   @moves.get(student_id) else []
+}
+
+// All of one student's listings have this in common, even once that one has been removed.
+pub fn State.first_listing_of(self, student_id: Str) -> Text {
+  @links.get(student_id) else student_id
 }
 
 pub fn State.put_student(edit self, id: Str, take student: Student) {
@@ -101,7 +115,7 @@ pub State is saved_state.Stored {
   // This runs after every change, whichever mutation, job or sign-up made it. If a rule is broken,
   // nothing is saved.
   fn rules(before: State, after: State, edit tx: saved_state.Tx) {
-    State { names, families: _, contacts: _, students, offers: _, rounds, moves } = after
+    State { names, families: _, contacts: _, students, offers: _, rounds, moves, links } = after
     is_office = tx.role >= Role.coordinator.rank()
     tonight = tonight_at(tx.now)
 
@@ -152,8 +166,13 @@ pub State is saved_state.Stored {
 
     by_office = students.all_changes(before.students, (_, _, _) => is_office)
       and moves.all_changes(before.moves, (_, _, _) => is_office)
+      and links.all_changes(before.links, (_, _, _) => is_office)
     kept_by_office = tx.keeps_rule("only the office enters or moves students", by_office)
     proved require kept_by_office
+
+    linked = rules.links_are_kept(before, after)
+    kept_linked = tx.keeps_rule("a listing and its offers stay linked to the first one", linked)
+    proved require kept_linked
 
     starts = rules.offers_start_open(before, after, is_office)
     kept_starts = tx.keeps_rule("only the office makes an offer, and it starts out open", starts)
@@ -218,6 +237,9 @@ pub State is saved_state.Stored {
     one_each = rules.one_offer_each(before, after)
     kept_one_each = checks.keeps_rule("a student has only one open or accepted offer", one_each)
     proved require kept_one_each
+
+    one_home = rules.one_home_a_night(before, after)
+    checks.guard_rule("a student never has two homes for one night", one_home)
 
     held = rules.offers_are_held(before, after)
     kept_held = checks.keeps_rule("an offer holds its nights for just as long as it stands", held)

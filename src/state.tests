@@ -150,6 +150,41 @@ test "only the office enters or moves students" {
   expect broken_by("ana", db => db.put_student("tom", student_for(12, 15))) == rule
   expect broken_by("office", db => db.moves.put("ida", ["bea"])) == ""
   expect broken_by("ana", db => db.moves.put("ida", ["bea"])) == rule
+  expect broken_by("ana", db => db.links.put("tom", "maya")) == rule
+}
+
+// Lists Maya again as Tom, and offers him to Bea.
+fn relist_maya(edit db: State, arrival: Night, departure: Night, link: Text? = "maya") {
+  db.links.put("tom", "maya")
+  force_offer(edit db, "tom", Offer {
+    ..offer_of("tom", arrival, departure),
+    family_id: "bea",
+    link,
+  })
+}
+
+// Returns the rule that an edit by the office breaks, when Bea is the only one to suit Tom.
+fn broken_with_bea_open(make_edit: fn(edit State)) -> Text {
+  var before = sample_state()
+  edit_room(edit before, "bea", it => it.open(span(10, 40)))
+  var after = copy before
+  make_edit(edit after)
+  first_broken("office", change_time, before, after)
+}
+
+test "a listing and its offers stay linked to the first one" {
+  rule = "a listing and its offers stay linked to the first one"
+  expect broken_with_bea_open(db => relist_maya(edit db, 25, 35)) == ""
+  expect broken_with_bea_open(db => relist_maya(edit db, 25, 35, link: none)) == rule
+  expect broken_by("office", db => db.links.put("ida", "maya")) == rule
+  var linked = sample_state()
+  linked.links.put("ida", "maya")
+  expect first_broken("office", change_time, linked, sample_state()) == rule
+}
+
+test "a student never has two homes for one night" {
+  expect broken_with_bea_open(db => relist_maya(edit db, 24, 35))
+    == "a student never has two homes for one night"
 }
 
 test "only the office makes an offer, and it starts out open" {

@@ -4,6 +4,7 @@ import time { Date }
 import server/backend { Staff, Tx }
 import ../share/nights { Night, Stay, tonight_at }
 import ./access
+import ./listings
 import ./offers { Offer }
 import ./roster
 import ./state { State }
@@ -52,9 +53,7 @@ export mutation shorten(
     }
 
     student.needs.stay = Stay { arrival: max(departure, tonight), departure: planned.departure }
-    id = tx.new_id()
-    db.put_student(id, student)
-    db.moves.put(id, db.moved_out_of(offer.student_id) + [offer.family_id])
+    _ = listings.add_move(edit db, edit tx, offer, student)
   }
 }
 

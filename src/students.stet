@@ -8,6 +8,7 @@ import ../share/nights { Night, Stay, date_of, tonight_at }
 import ./access
 import ./account
 import ./dates
+import ./listings
 import ./offers { Status }
 import ./state { Needs, Notes, State, Student, UserName }
 
@@ -36,21 +37,34 @@ export query list(staff: Staff, db: State, now: Now, have_left: Bool) -> List<Li
   tonight = tonight_at(now)
   var listed = List<Listed>()
   for id in db.students.all().keys() {
-    Student { name, needs, .. } = access.student(db, staff, id)
-    if needs.stay.is_over(tonight) != have_left { continue }
-    offer = offers.standing_offer(db, id)
-    listed.push(Listed {
-      id,
-      name,
-      arrival: date_of(needs.stay.arrival),
-      nights: needs.stay.length(),
-      diets: needs.diets,
-      stage: stage_of(offer?.status_at(now), needs.stay, tonight),
-      family: offer.map(it => account.name_of(db, it.family_id)) else "",
-    })
+    student = access.student(db, staff, id)
+    if student.needs.stay.is_over(tonight) == have_left {
+      listed.push(as_listed(db, id, student, now))
+    }
   }
 
   listed
+}
+
+// Gives the student's other listings, in order of arrival.
+export query linked(staff: Staff, db: State, now: Now, id: Text) -> List<Listed> {
+  listings.others(db, id)
+    .map(other => as_listed(db, other, access.student(db, staff, other), now))
+    .sorted_by(it => it.arrival)
+}
+
+fn as_listed(db: State, id: Str, student: Student, now: Moment) -> Listed {
+  Student { name, needs, .. } = student
+  offer = offers.standing_offer(db, id)
+  Listed {
+    id,
+    name,
+    arrival: date_of(needs.stay.arrival),
+    nights: needs.stay.length(),
+    diets: needs.diets,
+    stage: stage_of(offer?.status_at(now), needs.stay, tonight_at(now)),
+    family: offer.map(it => account.name_of(db, it.family_id)) else "",
+  }
 }
 
 fn stage_of(status: Status?, stay: Stay, tonight: Night) -> Stage {
@@ -98,6 +112,7 @@ export mutation remove(staff: Staff, edit db: State, seen: Seen<Entry>) {
   check_unplaced(db, id)
   db.students.remove(id)
   db.moves.remove(id)
+  db.links.remove(id)
 }
 
 fn check_unplaced(db: State, id: Str) {

@@ -65,6 +65,7 @@
   "site/src/words.Say.make_role: Change to {role}": "Cambiar a {role}",
   "site/src/words.Say.ask_retire: Take {name} out of the line?": "¿Sacar de la fila a {name}?",
   "site/src/words.Say.free_nights: {count} of the next {total} nights {count, plural, one {is} other {are}} free": "{count} de las próximas {total} noches {count, plural, one {está libre} other {están libres}}",
+  "site/src/words.Say.has_other_home: Another listing of this student is offered, requested or booked with {family}: {dates}.": "Otra ficha de este estudiante tiene una oferta, una solicitud o una reserva con {family}: {dates}.",
   "document: Host Family Turns": "Turnos de Hospedaje",
   "text: This isn't valid.": "Esto no es válido.",
   "text: Enter a whole number.": "Escriba un número entero.",
@@ -349,5 +350,6 @@
   "text: You don't have enough storage left for that.": "No le queda suficiente espacio para eso.",
   "text: You have an offer or a guest on those dates. Decline the offer, or call the office.": "Tienen una oferta o un huésped en esas fechas. Rechacen la oferta o llamen a la oficina.",
   "text: You sign in with your organization's account, so you can't add another way to sign in.": "Usted entra con la cuenta de su organización, así que no puede agregar otra forma de entrar.",
-  "text: The student or the line has changed. Check whose turn it is, and press again.": "El estudiante o la fila cambió. Revise a quién le toca y presione de nuevo."
+  "text: The student or the line has changed. Check whose turn it is, and press again.": "El estudiante o la fila cambió. Revise a quién le toca y presione de nuevo.",
+  "text: This student's other listings": "Otras fichas de este estudiante"
 }

@@ -1,9 +1,11 @@
 // What the office's and the families' screens both show of an offer.
+import calls { CallError }
 import locale
 import messages { translate }
+import ../../share/hindrances { Hindrance }
 import ../../share/nights { on_school_clock }
 import ../../src/offers { Status }
-import ./words { say }
+import ./words { say, stay_text }
 
 pub view StatusBadge(status: Status) {
   match status {
@@ -22,3 +24,15 @@ pub fn school_time(moment: Moment) -> Text {
 }
 
 pub view Deadline(at: Moment) { <p>{say(:answer_by(school_time(at)))}</p> }
+
+// The server gives these reasons in English. Any other refusal has been translated already.
+pub fn with_reasons_translated(refusal: CallError) -> CallError {
+  found = hindrances.from_code(refusal.code else "") else return refusal
+  calls.invalid(found.map(hindrance_text).join(" "))
+}
+
+fn hindrance_text(hindrance: Hindrance) -> Text {
+  match hindrance {
+    :elsewhere(family, stay) => say(:has_other_home(family, stay_text(stay)))
+  }
+}

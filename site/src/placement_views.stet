@@ -5,7 +5,7 @@ import widgets/dialog
 import ../../src/placing { HoursToAnswer, MadeOffer, NamedPlace, Placement, Proposal }
 import ../../src/stays { Booking }
 import ./line_views { Line }
-import ./offer_views { Deadline, StatusBadge, school_time }
+import ./offer_views { Deadline, StatusBadge, school_time, with_reasons_translated }
 import ./stay_forms { StayButtons }
 import ./words { say }
 
@@ -39,7 +39,9 @@ view OfferForm(proposal: Proposal, place: NamedPlace, line: [NamedPlace]) {
 
   <form
     class="card spotlight"
-    on.submit={_ = await Server.placing.make_offer(@decision.seen, form)}
+    on.submit={_ = await Server.placing.make_offer(@decision.seen, form) catch e {
+      fail with_reasons_translated(e)
+    }}
   >
     <hgroup>
       <h2>{say(:next_is(place.name))}</h2>

@@ -5,17 +5,19 @@ import router
 import widgets/dialog
 import ../../share/nights { Stay }
 import ../../src/placing { Placement }
-import ../../src/students { Entry }
+import ../../src/students { Entry, Listed }
 import ./diet_views { DietBadges }
 import ./layout { Heading, Shell }
 import ./line_views { Line, TieNote }
 import ./placement_views { AskAgainButtons, EarlierOffers, NextStep }
 import ./student_forms { StudentEditor }
+import ./students_screen { StageBadge }
 import ./words { say, stay_text }
 
 view StudentScreen(id: Text) at "/students/{id}" in Shell {
   live entry = await Server.students.one(id)
   live placement = await Server.placing.of_student(id)
+  live linked = await Server.students.linked(id)
   live details = @entry.details
   live stay = Stay {
     arrival: @details.arrival.day_number(),
@@ -33,11 +35,32 @@ view StudentScreen(id: Text) at "/students/{id}" in Shell {
     <p class="notes">{@details.notes}</p>
   </div>
   <NextStep placement={@placement}/>
+  if not @linked.is_empty() { <OtherListings linked={@linked}/> }
   if not @placement.line.is_empty() { <LineSection student_id={id} placement={@placement}/> }
   if not @placement.earlier.is_empty() { <EarlierOffers earlier={@placement.earlier}/> }
   if @is_editing {
     <StudentEditor entry={@entry} on.close={@is_editing = false}/>
   }
+}
+
+view OtherListings(linked: [Listed]) {
+  <section>
+    <h2>{translate("This student's other listings")}</h2>
+    <ul class="list listings">
+      for other in linked {
+        arrival = other.arrival.day_number()
+        <li>
+          <div>
+            <a href="/students/{other.id}">
+              {stay_text(Stay { arrival, departure: arrival + other.nights })}
+            </a>
+            <small>{other.family}</small>
+          </div>
+          <StageBadge stage={other.stage}/>
+        </li>
+      }
+    </ul>
+  </section>
 }
 
 view LineSection(student_id: Str, placement: Placement) {

@@ -60,7 +60,7 @@ fn stage_name(stage: Stage) -> Text {
   }
 }
 
-view StageBadge(stage: Stage) {
+pub view StageBadge(stage: Stage) {
   <span
     class="badge"
     class.warning={stage is :unplaced}

@@ -38,6 +38,7 @@ pub table Say                                    | text: Literal? {
   make_role(role: Text)                          | `Change to {role}`
   ask_retire(name: Text)                         | `Take {name} out of the line?`
   free_nights(count: Int, total: Int)            | `{count} of the next {total} nights {count, plural, one {is} other {are}} free`
+  has_other_home(family: Text, dates: Text)      | `Another listing of this student is offered, requested or booked with {family}: {dates}.`
 }
 
 pub Say is translated

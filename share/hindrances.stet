@@ -1,0 +1,20 @@
+// Why the office can't ask a family to host a student.
+import json { Json }
+import ./nights { Stay }
+
+pub type Hindrance =
+  | elsewhere(family: Text, stay: Stay)  // Another listing of the student has some of the nights.
+
+pub Hindrance is Json
+
+// The code of a refusal for these reasons. A catalog can't translate the dates in a message, so the
+// page reads them back from this.
+pub fn to_code(found: List<Hindrance>) -> Text { "hindered:" + json.encode(found) }
+
+pub fn from_code(code: Str) -> List<Hindrance>? {
+  json.try_decode<List<Hindrance>>(try code.strip_prefix("hindered:"))
+}
+
+test "the reasons are read back from a refusal's code" (found: List<Hindrance>) {
+  expect from_code(to_code(found)) == found and from_code("changed_elsewhere") is none
+}

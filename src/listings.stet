@@ -1,0 +1,46 @@
+// A student who changes families has a listing for each stay. This keeps them linked, so that the
+// student never has two homes for one night.
+import calls
+import server/backend { Tx }
+import server/private_rows { Private }
+import ../share/hindrances { Hindrance }
+import ../share/nights { Stay, date_of }
+import ./account { name_of }
+import ./offers { Offer }
+import ./state { State, Student }
+
+// Lists the student of a stay again, as one who is moving out of its family. Returns the new id.
+pub fn add_move(edit db: State, edit tx: Tx, from: Offer, take student: Student) -> Text {
+  id = tx.new_id()
+  db.students.insert(id, Private(state.office, student))
+  db.moves.put(id, db.moved_out_of(from.student_id) + [from.family_id])
+  db.links.insert(id, db.first_listing_of(from.student_id))
+  id
+}
+
+// The ids of the student's other listings.
+pub fn others(db: State, student_id: Str) -> List<Text> {
+  first = db.first_listing_of(student_id)
+  linked = db.links.all_with_key(it => it.first, first).keys()
+  ([first] + linked).filter(id => id != student_id and db.students.has(id))
+}
+
+// The homes that the student already has on any of these nights.
+pub fn other_homes(db: State, student_id: Str, stay: Stay) -> List<Hindrance> {
+  db.offers
+    .all_with_key(it => it.homes, db.first_listing_of(student_id))
+    .values()
+    .filter(offer => not offer.needs.stay.is_apart_from(stay))
+    .map(offer => Hindrance.elsewhere(name_of(db, offer.family_id), offer.needs.stay))
+}
+
+pub fn check_unhindered(found: List<Hindrance>) {
+  if found.is_empty() { return }
+  fail calls.invalid(found.map(in_english).join(" ")).with_code(hindrances.to_code(found))
+}
+
+fn in_english(hindrance: Hindrance) -> Text {
+  match hindrance {
+    :elsewhere(family, stay) => "Another listing of this student is offered, requested or booked with {family}: {date_of(stay.arrival)} – {date_of(stay.departure)}."
+  }
+}

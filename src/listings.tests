@@ -1,0 +1,89 @@
+import calls { Seen }
+import test_tabs { css }
+import server/scenarios { TestClient }
+import ./calendar { march }
+import ./hosting { accept_offer }
+import ./main { play }
+import ./placing
+import ./school { Visit, april, booking_of, offer, open_visit, proposal }
+import ./stays
+import ./students { change_student }
+
+with scenarios
+
+fn linked_to(office: TestClient, student_id: Str) -> List<Text> {
+  office.send(Server.students.linked(student_id)).map(it => it.id)
+}
+
+// Shortens the stay to that day of April as a move, and returns the new listing's id.
+pub fn move_on(office: TestClient, student_id: Str, day: Int) -> Text {
+  office.send(Server.stays.shorten(booking_of(office, student_id), march(april(day)), true))
+  linked_to(office, student_id).max() else panic("they're listed again")
+}
+
+test "the listings of a student who moves twice all link to each other" with test_tabs {
+  play(() => {
+    Visit { office, bea, maya, .. } = open_visit()
+    expect not office.open_tab("/students/{maya}").is_visible("This student's other listings")
+    second = move_on(office, maya, 6)
+    _ = offer(office, second)
+    accept_offer(bea)
+    third = move_on(office, second, 7)
+    expect linked_to(office, maya) == [second, third] and linked_to(office, second) == [maya, third]
+
+    tab = office.open_tab("/students/{third}")
+    expect tab.texts(css(".listings small")) == ["ana", "bea"]
+    expect tab.texts(css(".listings .badge")) == ["Staying", "Booked"]
+    tab.click("Apr 6 – Apr 7, 2027 · 1 night")
+    expect tab.address() == "/students/{second}"
+    expect tab.texts(css(".listings a"))
+      == ["Apr 1 – Apr 6, 2027 · 5 nights", "Apr 7 – Apr 8, 2027 · 1 night"]
+  })
+}
+
+test "a listing isn't offered for a night that another has, and the refusal names that one"
+    with test_tabs {
+  (language, button, refusal) = each(
+    (
+      "en",
+      "Make the offer",
+      "Another listing of this student is offered, requested or booked with ana: Apr 1 – Apr 6, 2027 · 5 nights.",
+    ),
+    (
+      "es",
+      "Hacer la oferta",
+      "Otra ficha de este estudiante tiene una oferta, una solicitud o una reserva con ana: 1 abr – 6 abr 2027 · 5 noches.",
+    ),
+  )
+
+  play(() => {
+    Visit { office, maya, .. } = open_visit()
+    second = move_on(office, maya, 6)
+    change_student(office, second, it => it.arrival = march(april(5)))
+    tab = office.open_tab("/students/{second}?lang={language}")
+    tab.click(button)
+    expect tab.texts(css(".form-error")) == [refusal]
+    change_student(office, second, it => it.arrival = march(april(6)))
+    _ = offer(office, second)
+  })
+}
+
+test "later listings stay linked and apart once the first has been removed" {
+  play(() => {
+    Visit { office, bea, maya, .. } = open_visit()
+    second = move_on(office, maya, 6)
+    _ = offer(office, second)
+    accept_offer(bea)
+    third = move_on(office, second, 7)
+    office.send(Server.stays.cancel(booking_of(office, maya)))
+    office.send(Server.students.remove(Seen.of(office.send(Server.students.one(maya)))))
+    expect linked_to(office, third) == [second]
+
+    change_student(office, third, it => it.arrival = march(april(6)))
+    expect office.send(
+      Server.placing.make_offer(Seen.of(proposal(office, third) else never), 24)
+    ) fails e and e.message.ends_with("booked with bea: 2027-04-06 – 2027-04-07.")
+    office.send(Server.students.remove(Seen.of(office.send(Server.students.one(third)))))
+    expect linked_to(office, second).is_empty()
+  })
+}
