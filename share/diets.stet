@@ -1,8 +1,15 @@
+import json { Json }
+
 // What a student may need, and a family may cook for, besides ordinary meals.
 pub type Diet = vegetarian | vegan | gluten_free | dairy_free | nut_free | halal | kosher
+pub Diet is Json
 
 // Puts diets in one order, each once, so that two lists of the same diets are equal.
 pub fn in_order(diets: [Diet]) -> List<Diet> { Diet.all.filter(diet => diets.has(diet)) }
+
+pub fn in_english(diets: [Diet]) -> Text {
+  diets.map(diet => diet.name.replace("_", "-")).join(", ")
+}
 
 // The code of a refusal that names these diets. A catalog can't translate the values in a message,
 // so the page reads them back from this.

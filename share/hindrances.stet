@@ -1,8 +1,13 @@
 // Why the office can't ask a family to host a student.
 import json { Json }
+import ./diets { Diet }
 import ./nights { Stay }
 
 pub type Hindrance =
+  | out_of_line
+  | cannot_cook(List<Diet>)
+  | unavailable
+  | taken
   | elsewhere(family: Text, stay: Stay)  // Another listing of the student has some of the nights.
 
 pub Hindrance is Json

@@ -47,14 +47,18 @@ pub fn offer_to(db: State, family_id: Str, id: Str) -> Offer {
 pub fn offered_student(db: State, user: User, made: Offer, now: Moment) -> Student? {
   claim if result is not none {
     made.family_id == user.id
-      and (made.status is :accepted or (made.status is :open and now < made.expires_at))
+      and ((made.status is :accepted and made.lengthens is none)
+        or (made.status is :open and now < made.expires_at))
   }
 
   claim if result is some(shown) {
     db.students.row(made.student_id) == Private(state.office, shown)
   }
 
-  if made.family_id != user.id or made.status_at(now) is not :open | :accepted { return none }
+  if made.family_id != user.id or not made.stands() or made.status_at(now) is :expired {
+    return none
+  }
+
   stored = try db.students.get(made.student_id)
   stored.read(private_rows.read_as(state.office))
 }

@@ -57,11 +57,13 @@ fn is_same(offer: Offer, family_id: Str, needs: Needs) -> Bool {
   offer.family_id == family_id and offer.needs == needs
 }
 
-// A room has a hold for each offer that's open or accepted.
+// A room has a hold for each offer that's open or accepted, and for each open request.
 pub fn is_turn_booked(family: Family, needs: Needs, tonight: Night) -> Bool {
   family.room.holds.any((_, hold) => {
     has_first_night_passed = hold.stay.arrival < tonight
-    not has_first_night_passed and hold.stay.arrival - needs.stay.arrival <= 28
+    not hold.is_request
+      and not has_first_night_passed
+      and hold.stay.arrival - needs.stay.arrival <= 28
   })
 }
 

@@ -1,19 +1,25 @@
-// A family's own wait, and its answers to offers.
+// A family's own wait, and its answers to offers and requests.
 import calls { Seen }
 import server/backend { Now, Tx, User }
 import ../share/diets { Diet }
-import ../share/nights { Night, tonight_at }
+import ../share/nights { Night, Stay, tonight_at }
 import ./access
 import ./line { Standing }
 import ./offers { Offer }
 import ./room { Hold }
 import ./state { Needs, State }
 
-// A student who is offered to the family, or whom it has accepted.
+// A student who is offered to the family, or whom it has accepted. In a request, `needs` has
+// just the extra nights.
 pub data Guest { key offer_id: Text, name: Text, notes: Text, needs: Needs, answer_by: Moment }
 
-// `booked` leaves out those who left before today. Both lists are in order of arrival.
-pub data Guests { tonight: Night, offered: List<Guest> = [], booked: List<Guest> = [] }
+// `booked` leaves out those who left before today. The lists are in order of arrival.
+pub data Guests {
+  tonight: Night,
+  offered: List<Guest> = [],
+  requested: List<Guest> = [],
+  booked: List<Guest> = [],
+}
 
 pub data Wait {
   nights: Int,
@@ -39,6 +45,7 @@ export query my_wait(user: User, db: State, now: Now) -> Wait {
 export query my_guests(user: User, db: State, now: Now) -> Guests {
   claim if succeeds {
     every guest in result.offered { is_own_guest(db, user, guest, now) }
+      and every guest in result.requested { is_own_guest(db, user, guest, now) }
       and every guest in result.booked { is_own_guest(db, user, guest, now) }
   }
 
@@ -63,10 +70,17 @@ export query my_guests(user: User, db: State, now: Now) -> Guests {
 
     if hold.stay.is_over(guests.tonight) { continue }
     guest = guest_of(db, user, id, now) else continue
-    if hold.is_accepted { guests.booked.push(guest) } else { guests.offered.push(guest) }
+    if hold.is_accepted {
+      guests.booked.push(guest)
+    } else if hold.is_request {
+      guests.requested.push(guest)
+    } else {
+      guests.offered.push(guest)
+    }
   }
 
   guests.offered.sort_by(guest => guest.needs.stay.arrival)
+  guests.requested.sort_by(guest => guest.needs.stay.arrival)
   guests.booked.sort_by(guest => guest.needs.stay.arrival)
   guests
 }
@@ -78,6 +92,16 @@ export mutation accept(user: User, edit db: State, edit tx: Tx, seen: Seen<Guest
   seen.check_unchanged(guest_of(db, user, id, tx.now) else fail calls.not_found())
   check_cooks(access.own_family(db, user).diets, offer.needs.diets)
   offers.save(edit db, id, Offer { ..offer, status: :accepted })
+  if offer.lengthens is some(stay_id) { lengthen(edit db, user, stay_id, offer.needs.stay, tx.now) }
+}
+
+fn lengthen(edit db: State, user: User, offer_id: Str, extra: Stay, now: Moment) {
+  var offer = access.offer_to(db, user.id, offer_id)
+  var student = access.offered_student(db, user, offer, now) else panic("the stay stands")
+  offer.needs.stay.departure = extra.departure
+  student.needs = offer.needs
+  db.put_student(offer.student_id, student)
+  offers.save(edit db, offer_id, offer)
 }
 
 // A family may have unticked a diet since it was offered the student.
@@ -86,7 +110,7 @@ fn check_cooks(cooked: [Diet], needed: [Diet]) {
 
   unticked = needed.filter(diet => not cooked.has(diet))
   if unticked.is_empty() { return }
-  names = unticked.map(diet => diet.name.replace("_", "-")).join(", ")
+  names = diets.in_english(unticked)
   fail calls.invalid("To accept this student, first tick these diets under “Our home”: {names}.")
     .with_code(diets.to_code(unticked))
 }

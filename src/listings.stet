@@ -3,6 +3,7 @@
 import calls
 import server/backend { Tx }
 import server/private_rows { Private }
+import ../share/diets
 import ../share/hindrances { Hindrance }
 import ../share/nights { Stay, date_of }
 import ./account { name_of }
@@ -27,11 +28,20 @@ pub fn others(db: State, student_id: Str) -> List<Text> {
 
 // The homes that the student already has on any of these nights.
 pub fn other_homes(db: State, student_id: Str, stay: Stay) -> List<Hindrance> {
-  db.offers
-    .all_with_key(it => it.homes, db.first_listing_of(student_id))
-    .values()
-    .filter(offer => not offer.needs.stay.is_apart_from(stay))
-    .map(offer => Hindrance.elsewhere(name_of(db, offer.family_id), offer.needs.stay))
+  var found = List<Hindrance>()
+  for offer in db.offers.all_with_key(it => it.homes, db.first_listing_of(student_id)).values() {
+    if offer.needs.stay.is_apart_from(stay) { continue }
+    found.push_unique(:elsewhere(name_of(db, offer.family_id), held_by(db, offer.student_id)))
+  }
+
+  found
+}
+
+// The nights of a listing's standing offer, with those of any open request.
+fn held_by(db: State, student_id: Str) -> Stay {
+  stay = offers.standing_offer(db, student_id)?.needs.stay else panic("a request is for a stay")
+  (_, request) = offers.open_request(db, student_id) else return stay
+  Stay { ..stay, departure: request.needs.stay.departure }
 }
 
 pub fn check_unhindered(found: List<Hindrance>) {
@@ -41,6 +51,10 @@ pub fn check_unhindered(found: List<Hindrance>) {
 
 fn in_english(hindrance: Hindrance) -> Text {
   match hindrance {
+    :out_of_line => "This family is out of the line."
+    :cannot_cook(uncooked) => "Not on the menu: {diets.in_english(uncooked)}."
+    :unavailable => "The room isn't available on all of those nights."
+    :taken => "The room is taken on some of those nights."
     :elsewhere(family, stay) => "Another listing of this student is offered, requested or booked with {family}: {date_of(stay.arrival)} – {date_of(stay.departure)}."
   }
 }

@@ -58,7 +58,11 @@ pub fn queue(before: State, after: State, edit tx: Tx) {
 
 fn news_between(was: Offer?, now: Offer) -> News? {
   if was?.status != now.status { return news_of(now.status) }
-  if was?.needs != now.needs { :shortened } else { none }
+  if was is some(earlier) and now.needs.stay.departure < earlier.needs.stay.departure {
+    :shortened
+  } else {
+    none
+  }
 }
 
 // Sends them until the server stops. account_mail logs what's wrong with the settings.

@@ -1,8 +1,9 @@
-// An offer of one student to one family, and how it's saved.
+// An offer of one student to one family, and how it's saved. A request to stay longer is an offer
+// of just the extra nights, to the student's own family.
 import calls
 import server/backend { Tx }
 import server/store
-import ../share/nights { Night, midnight_of }
+import ../share/nights { Night, Stay, midnight_of }
 import ./fairness
 import ./line { Candidate, Obstacle, Place }
 import ./room { Hold }
@@ -21,19 +22,29 @@ pub data Offer {
   status: Status = :open,
   may_repeat: Bool = false,  // The office has put this family back in line for the student.
   link: Text? = none,        // The student's first listing, if this is for a later one.
+  lengthens: Text? = none,   // In a request, the id of the offer whose stay would end later.
 } where expires_at <= midnight_of(needs.stay.arrival)
 
+// The first four are by student, and keep the requests apart from the other offers.
 pub data OfferIndexes {
   student: store.Index<Text>,
-  standing: store.Index<Text>,  // by student, for just the offers that stand
-  homes: store.Index<Text>,     // the same, by the student's first listing
+  standing: store.Index<Text>,
+  requests: store.Index<Text>,
+  open_requests: store.Index<Text>,
+  homes: store.Index<Text>,  // all that stand, by the student's first listing
   expiry: store.Due,
 }
 
 pub OfferIndexes is store.Indexes<Text, Offer> {
   fn add_keys(edit self, _id: Text, offer: Offer) {
-    @student.add(offer.student_id)
-    if offer.stands() { @standing.add(offer.student_id) }
+    if offer.is_request() {
+      @requests.add(offer.student_id)
+      if offer.stands() { @open_requests.add(offer.student_id) }
+    } else {
+      @student.add(offer.student_id)
+      if offer.stands() { @standing.add(offer.student_id) }
+    }
+
     if offer.stands() { @homes.add(offer.first_listing()) }
     if offer.status is :open { @expiry.add(offer.expires_at) }
   }
@@ -41,11 +52,16 @@ pub OfferIndexes is store.Indexes<Text, Offer> {
 
 pub fn Offer.first_listing(self) -> Text { @link else @student_id }
 
+pub fn Offer.is_request(self) -> Bool { @lengthens is not none }
+
+// An accepted request doesn't stand, since its nights have become part of the stay.
 pub fn Offer.stands(self) -> Bool {
   // The rules and the code share this and `hold`, so only their claims would notice a mistake.
-  claim result == (@status is not :declined | :expired | :withdrawn | :canceled)
+  claim result
+    == (@status is not :declined | :expired | :withdrawn | :canceled
+      and (@lengthens is none or @status is :open))
 
-  @status is :open | :accepted
+  @status is :open or (@status is :accepted and not @is_request())
 }
 
 // The job that marks an offer as expired may be late, so people are shown this and held to it.
@@ -54,40 +70,51 @@ pub fn Offer.status_at(self, now: Moment) -> Status {
 }
 
 pub fn Offer.hold(self) -> Hold? {
-  claim (result?.stay == @needs.stay) == (@status is :open | :accepted)
-  claim (result?.is_accepted == true) == (@status is :accepted)
+  claim (result?.stay == @needs.stay) == @stands()
+  claim (result?.is_accepted == true) == (@status is :accepted and @lengthens is none)
+  claim (result?.is_request == true) == (@status is :open and @lengthens is not none)
 
   if @stands() {
-    Hold { stay: @needs.stay, is_accepted: @status is :accepted }
+    Hold { stay: @needs.stay, is_accepted: @status is :accepted, is_request: @is_request() }
   } else {
     none
   }
 }
 
-// Only an accepted stay's day of leaving may change, and only to an earlier one.
+// Only an accepted stay's day of leaving may change.
 pub fn Offer.keeps_terms_of(self, earlier: Offer) -> Bool {
   @student_id == earlier.student_id
     and @link == earlier.link
+    and @lengthens == earlier.lengthens
     and @family_id == earlier.family_id
     and @made_by == earlier.made_by
     and @made_at == earlier.made_at
     and @expires_at == earlier.expires_at
     and @needs.diets == earlier.needs.diets
     and @needs.stay.arrival == earlier.needs.stay.arrival
-    and @needs.stay.departure <= earlier.needs.stay.departure
-    and (earlier.status is :accepted or @needs.stay == earlier.needs.stay)
+    and ((earlier.status is :accepted and not earlier.is_request())
+      or @needs.stay == earlier.needs.stay)
 }
 
 pub fn check_open(offer: Offer, now: Moment) {
   claim succeeds == (offer.status is :open and now < offer.expires_at)
 
-  match offer.status_at(now) {
-    :open => {}
-    :accepted => fail calls.invalid("This offer has already been accepted.")
-    :declined => fail calls.invalid("This offer has already been declined.")
-    :expired => fail calls.invalid("This offer has expired.")
-    :withdrawn | :canceled => fail calls.invalid("The office has taken this offer back.")
+  match (offer.status_at(now), offer.is_request()) {
+    (:open, _) => {}
+    (:accepted, false) => fail calls.invalid("This offer has already been accepted.")
+    (:declined, false) => fail calls.invalid("This offer has already been declined.")
+    (:expired, false) => fail calls.invalid("This offer has expired.")
+    (:withdrawn | :canceled, false) => fail calls.invalid("The office has taken this offer back.")
+    (:accepted, true) => fail calls.invalid("This request has already been accepted.")
+    (:declined, true) => fail calls.invalid("This request has already been declined.")
+    (:expired, true) => fail calls.invalid("This request has expired.")
+    (:withdrawn | :canceled, true) => fail calls.invalid("The office has taken this request back.")
   }
+}
+
+// No offer stays open past its first night, so nobody accepts a night that has gone.
+pub fn deadline(now: Moment, hours: Int, stay: Stay) -> Moment {
+  min(now + 1h * hours, midnight_of(stay.arrival))
 }
 
 pub fn has_standing_offer(db: State, student_id: Str) -> Bool {
@@ -96,6 +123,10 @@ pub fn has_standing_offer(db: State, student_id: Str) -> Bool {
 
 pub fn standing_offer(db: State, student_id: Str) -> Offer? {
   db.offers.all_with_key(it => it.standing, student_id).values().first()
+}
+
+pub fn open_request(db: State, student_id: Str) -> (Text, Offer)? {
+  db.offers.all_with_key(it => it.open_requests, student_id).to_list().first()
 }
 
 // Every active family's place in line for this student.

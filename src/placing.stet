@@ -1,7 +1,7 @@
 // How the office finds a student a family.
 import calls { Seen }
 import server/backend { Now, Staff, Tx }
-import ../share/nights { Stay, midnight_of, tonight_at }
+import ../share/nights { Stay, tonight_at }
 import ./access
 import ./account { name_of }
 import ./line { Obstacle, Place, Round }
@@ -94,8 +94,6 @@ export mutation make_offer(
     message: "The student or the line has changed. Check whose turn it is, and press again.",
   )
 
-  // No offer stays open past its first night, so nobody accepts a night that has gone.
-  expires_at = min(tx.now + 1h * hours, midnight_of(needs.stay.arrival))
   id = tx.new_id()
   db.rounds.insert(id, Round { stay: needs.stay, places, taken_out: db.taken_out() })
   offers.add(edit db, id, Offer {
@@ -104,7 +102,7 @@ export mutation make_offer(
     needs,
     made_by: tx.user_id,
     made_at: tx.now,
-    expires_at,
+    expires_at: offers.deadline(tx.now, hours, needs.stay),
     link: db.links.get(student_id),
   })
 
@@ -116,6 +114,7 @@ export mutation make_offer(
   id
 }
 
+// This withdraws a request too.
 export mutation withdraw(staff: Staff, edit db: State, edit tx: Tx, id: Text) {
   offer = access.offer(db, staff, id)
   offers.check_open(offer, tx.now)
@@ -126,7 +125,8 @@ export mutation withdraw(staff: Staff, edit db: State, edit tx: Tx, id: Text) {
 export mutation ask_again(_: Staff, edit db: State, student_id: Text, family_id: Text) {
   claim every id: Text {
     if (old db).offers.row(id) is some(was) {
-      is_named = was.student_id == student_id and was.family_id == family_id
+      is_named =
+        was.student_id == student_id and was.family_id == family_id and not was.is_request()
       db.offers.row(id)?.may_repeat == (was.may_repeat or (is_named and not was.stands()))
     }
   }

@@ -2,8 +2,8 @@
 import server/store
 import ../share/nights { Night, Stay, booked_turn_days }
 
-// The nights of an offer that's open or accepted.
-pub data Hold { stay: Stay, is_accepted: Bool }
+// The nights of an offer that's open or accepted, or the extra nights of an open request.
+pub data Hold { stay: Stay, is_accepted: Bool, is_request: Bool = false }
 
 pub type Room {
   pub readonly available: Set<Night> = Set(),
@@ -72,7 +72,9 @@ pub fn Room.last_guest_night(self, tonight: Night) -> Night? {
 pub fn Room.is_turn_booked(self, arrival: Night, tonight: Night) -> Bool {
   claim if result { @promised_nights(tonight) > 0 }
 
-  @holds.any((_, hold) => tonight <= hold.stay.arrival <= arrival + booked_turn_days)
+  @holds.any(
+    (_, hold) => not hold.is_request and tonight <= hold.stay.arrival <= arrival + booked_turn_days
+  )
 }
 
 // How many nights from tonight on are offered or booked.

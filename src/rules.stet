@@ -89,7 +89,29 @@ pub fn links_are_kept(before: State, after: State) -> Bool {
     })
 }
 
+// All that a family can do to a student is give them the dates of a request that it accepts.
+pub fn students_only_stay_longer(before: State, after: State, reader: Reader) -> Bool {
+  after.students.all_changes(before.students, (id, was, now) => {
+    (some(stored), some(changed)) = (was, now) else return false
+    (some(earlier), some(later)) = (stored.read(reader), changed.read(reader)) else return false
+    later.name == earlier.name
+      and later.notes == earlier.notes
+      and accepted_requests(before, after, id)
+        .any(request => { later.needs.stay.departure == request.needs.stay.departure })
+  })
+}
+
+// The student's requests that this change accepts, as they were before it.
+fn accepted_requests(before: State, after: State, student_id: Str) -> List<Offer> {
+  before.offers
+    .all_with_key(it => it.open_requests, student_id)
+    .to_list()
+    .filter(((id, _)) => after.offers.get(id)?.status == :accepted)
+    .map(((_, request)) => request)
+}
+
 // ## Offers
+// These cover requests too, except that a request doesn't go by turns.
 
 pub fn offers_start_open(before: State, after: State, is_office: Bool) -> Bool {
   after.offers.all_changes(before.offers, (_, was, now) => {
@@ -100,13 +122,15 @@ pub fn offers_start_open(before: State, after: State, is_office: Bool) -> Bool {
 pub fn offers_go_in_turn(before: State, after: State, tonight: Night) -> Bool {
   after.offers.all_changes(before.offers, (_, was, now) => {
     (none, some(offer)) = (was, now) else return true
-    fairness.is_in_turn(before, offer.family_id, offer.student_id, offer.needs, tonight)
+    offer.is_request()
+      or fairness.is_in_turn(before, offer.family_id, offer.student_id, offer.needs, tonight)
   })
 }
 
 pub fn lines_are_saved(before: State, after: State, tonight: Night) -> Bool {
   after.offers.all_changes(before.offers, (id, was, now) => {
     (none, some(offer)) = (was, now) else return true
+    if offer.is_request() { return true }
     places = offers.line_for(before, offer.student_id, offer.needs, tonight)
     line.chosen(places)?.family_id == offer.family_id
       and after.rounds.get(id)
@@ -140,7 +164,8 @@ pub fn steps_are_allowed(before: State, after: State, user_id: Str, is_office: B
   after.offers.all_changes(before.offers, (_, was, now) => {
     (some(earlier), some(later)) = (was, now) else return true
     earlier.status == later.status
-      or may_step(earlier.status, later.status, is_office, earlier.family_id == user_id)
+      or (earlier.stands()
+        and may_step(earlier.status, later.status, is_office, earlier.family_id == user_id))
   })
 }
 
@@ -190,7 +215,8 @@ pub fn stays_are_undone_in_time(
   after.offers.all_changes(before.offers, (_, was, now) => {
     (some(earlier), some(later)) = (was, now) else return true
     is_undone = earlier.status is :accepted
-      and (later.status is not :accepted or later.needs.stay != earlier.needs.stay)
+      and (later.status is not :accepted
+        or later.needs.stay.departure < earlier.needs.stay.departure)
     not is_undone or (is_office and tonight <= earlier.needs.stay.departure)
   })
 }
@@ -198,7 +224,7 @@ pub fn stays_are_undone_in_time(
 pub fn offers_match_students(before: State, after: State, reader: Reader) -> Bool {
   after.offers.all_changes(before.offers, (_, _, now) => {
     offer = now else return true
-    not offer.stands() or matches_student(after, offer, reader)
+    not offer.stands() or offer.is_request() or matches_student(after, offer, reader)
   })
     and after.students.all_changes(before.students, (id, _, _) => {
       offer = offers.standing_offer(after, id) else return true
@@ -210,7 +236,55 @@ fn matches_student(db: State, offer: Offer, reader: Reader) -> Bool {
   db.students.get(offer.student_id) is some(student) and student.read(reader)?.needs == offer.needs
 }
 
+// ## Requests
+
+pub fn requests_go_to_able_families(before: State, after: State) -> Bool {
+  after.offers.all_changes(before.offers, (_, was, now) => {
+    (none, some(offer)) = (was, now) else return true
+    if not offer.is_request() { return true }
+    before.families.get(offer.family_id) is some(family)
+      and family.is_active
+      and offer.needs.diets.all(diet => family.diets.has(diet))
+  })
+}
+
+pub fn stays_grow_by_requests(before: State, after: State, user_id: Str, time: Moment) -> Bool {
+  after.offers.all_changes(before.offers, (id, was, now) => {
+    (some(earlier), some(later)) = (was, now) else return true
+    (from, to) = (earlier.needs.stay.departure, later.needs.stay.departure)
+    if later.lengthens is some(stay_id) and earlier.status is :open and later.status is :accepted {
+      return after.offers.get(stay_id)?.needs.stay.departure == to
+    }
+
+    to <= from or accepted_requests(before, after, earlier.student_id).any(request => {
+      request.lengthens == id
+        and earlier.family_id == user_id
+        and time < request.expires_at
+        and request.needs.stay.arrival == from
+        and request.needs.stay.departure == to
+    })
+  })
+}
+
 // ## Invariants
+
+pub fn requests_follow_stays(before: State, after: State) -> Bool {
+  after.offers.all_changes(before.offers, (_, _, now) => {
+    offer = now else return true
+    open = after.offers.all_with_key(it => it.open_requests, offer.student_id).values()
+    open.size <= 1 and open.all(request => follows_its_stay(after, request))
+  })
+}
+
+fn follows_its_stay(db: State, request: Offer) -> Bool {
+  booked = db.offers.get(request.lengthens else return false) else return false
+  booked.status is :accepted
+    and not booked.is_request()
+    and booked.student_id == request.student_id
+    and booked.family_id == request.family_id
+    and booked.needs.diets == request.needs.diets
+    and booked.needs.stay.departure == request.needs.stay.arrival
+}
 
 pub fn one_offer_each(before: State, after: State) -> Bool {
   after.offers.all_changes(before.offers, (_, was, now) => {
@@ -219,6 +293,7 @@ pub fn one_offer_each(before: State, after: State) -> Bool {
       was is some(earlier) and earlier.stands() and earlier.student_id == offer.student_id
     stood_already
       or not offer.stands()
+      or offer.is_request()
       or after.offers.count_by(it => it.standing, offer.student_id) <= 1
   })
 }

@@ -115,7 +115,7 @@ pub State is saved_state.Stored {
   // This runs after every change, whichever mutation, job or sign-up made it. If a rule is broken,
   // nothing is saved.
   fn rules(before: State, after: State, edit tx: saved_state.Tx) {
-    State { names, families: _, contacts: _, students, offers: _, rounds, moves, links } = after
+    State { names, families: _, contacts: _, students: _, offers: _, rounds, moves, links } = after
     is_office = tx.role >= Role.coordinator.rank()
     tonight = tonight_at(tx.now)
 
@@ -164,7 +164,8 @@ pub State is saved_state.Stored {
     closed = rules.retired_rooms_are_closed(before, after, tonight)
     tx.guard_rule("a family that has left the line has no free nights to come", closed)
 
-    by_office = students.all_changes(before.students, (_, _, _) => is_office)
+    by_office = (is_office
+        or rules.students_only_stay_longer(before, after, private_rows.read_as(office)))
       and moves.all_changes(before.moves, (_, _, _) => is_office)
       and links.all_changes(before.links, (_, _, _) => is_office)
     kept_by_office = tx.keeps_rule("only the office enters or moves students", by_office)
@@ -228,6 +229,15 @@ pub State is saved_state.Stored {
     kept_undone = tx.keeps_rule("only the office undoes a stay, up to the day of leaving", undone)
     proved require kept_undone
 
+    asked = rules.requests_go_to_able_families(before, after)
+    kept_asked =
+      tx.keeps_rule("a request goes to a family that's in line and cooks the diets", asked)
+    proved require kept_asked
+
+    longer = rules.stays_grow_by_requests(before, after, tx.user_id, tx.now)
+    kept_longer = tx.keeps_rule("a stay gets longer just when its family accepts a request", longer)
+    proved require kept_longer
+
     same_needs = rules.offers_match_students(before, after, private_rows.read_as(office))
     tx.guard_rule("an offer that stands has its student's dates and diets", same_needs)
   }
@@ -240,6 +250,9 @@ pub State is saved_state.Stored {
 
     one_home = rules.one_home_a_night(before, after)
     checks.guard_rule("a student never has two homes for one night", one_home)
+
+    follow = rules.requests_follow_stays(before, after)
+    checks.guard_rule("a stay has at most one open request, for the nights after it", follow)
 
     held = rules.offers_are_held(before, after)
     kept_held = checks.keeps_rule("an offer holds its nights for just as long as it stands", held)

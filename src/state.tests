@@ -415,3 +415,124 @@ test "the offers and the rooms' holds agree" {
   expect broken_by("ana", db => edit_room(edit db, "ana", it => _ = it.hold(id, guest(12, 15))))
     == rule
 }
+
+// ## Requests
+
+// The sample, once Ana has accepted Maya for nights 20 to 24.
+fn booked_state() -> State {
+  var booked = sample_state()
+  change_offer(edit booked, "maya", it => it.status = :accepted)
+  booked
+}
+
+fn request_for(arrival: Night, departure: Night) -> Offer {
+  Offer { ..offer_of("maya", arrival, departure), lengthens: "maya" }
+}
+
+fn broken_from(
+  before: State,
+  user_id: Str,
+  later: Duration = 0s,
+  make_edit: fn(edit State),
+) -> Text {
+  var after = copy before
+  make_edit(edit after)
+  first_broken(user_id, change_time + later, before, after)
+}
+
+fn requested_state() -> State {
+  var requested = booked_state()
+  offers.add(edit requested, "more", request_for(25, 28))
+  requested
+}
+
+// Makes Maya's stay end on that day, and gives the request that status.
+fn lengthen(edit db: State, departure: Night, status: Status = :accepted) {
+  change_offer(edit db, "more", it => it.status = status)
+  change_offer(edit db, "maya", it => it.needs.stay = span(20, departure))
+  db.put_student("maya", student_for(20, departure))
+}
+
+test "a request goes to a family that's in line and cooks the diets" {
+  var before = booked_state(), request = request_for(25, 28)
+  expect broken_from(before, "office", db => offers.add(edit db, "more", request)) == ""
+  if each(true, false) {
+    request.needs.diets = [:vegan]
+  } else {
+    _ = before.families.update("ana", it => it.is_active = false)
+  }
+
+  expect broken_from(before, "office", db => {
+    offers.add(edit db, "more", request)
+    _ = db.families.update("ana", it => it.is_active = true)
+  }) == "a request goes to a family that's in line and cooks the diets"
+}
+
+test "a stay gets longer just when its family accepts a request" {
+  (rule, before) = ("a stay gets longer just when its family accepts a request", requested_state())
+  expect broken_from(before, "ana", db => lengthen(edit db, 28)) == ""
+  expect broken_from(before, "office", db => lengthen(edit db, 28, status: :withdrawn)) == rule
+  expect broken_from(
+    before,
+    "ana",
+    db => change_offer(edit db, "more", it => it.status = :accepted),
+  ) == rule
+  expect broken_from(before, "ana", db => {
+    lengthen(edit db, 28)
+    change_offer(edit db, "maya", it => it.needs.stay = span(20, each(27, 29)))
+  }) == rule
+
+  expect broken_from(before, "ana", later: 1h, db => lengthen(edit db, 28))
+    == "an expired offer isn't accepted"
+}
+
+test "a family that accepts a request changes nothing else about the student" {
+  longer = student_for(20, 28)
+  changed = each(
+    Student { ..longer, name: "Mia" },
+    Student { ..longer, notes: "Loud." },
+    student_for(20, 29),
+  )
+  expect broken_from(requested_state(), "ana", db => {
+    lengthen(edit db, 28)
+    db.put_student("maya", changed)
+  }) == "only the office enters or moves students"
+}
+
+test "an accepted request never changes" {
+  var before = requested_state()
+  lengthen(edit before, 28)
+  expect broken_from(
+    before,
+    "office",
+    db => change_offer(edit db, "more", it => it.status = :canceled),
+  ) == "only its family answers an offer, and one that's over stays over"
+  expect broken_from(
+    before,
+    "office",
+    db => change_offer(edit db, "more", it => it.needs.stay = span(25, 27)),
+  ) == "an offer's terms don't change"
+}
+
+test "a stay has at most one open request, for the nights after it" {
+  rule = "a stay has at most one open request, for the nights after it"
+  expect broken_from(
+    requested_state(),
+    "office",
+    db => offers.add(edit db, "again", request_for(28, 29)),
+  ) == rule
+  expect broken_from(
+    requested_state(),
+    "office",
+    db => change_offer(edit db, "maya", it => it.status = :canceled),
+  ) == rule
+  expect broken_from(
+    sample_state(),
+    "office",
+    db => offers.add(edit db, "more", request_for(25, 28)),
+  ) == rule
+  var before = booked_state()
+  edit_room(edit before, "bea", it => it.open(span(10, 30)))
+  stray = each(request_for(26, 28), Offer { ..request_for(25, 28), family_id: "bea" })
+  expect broken_from(before, "office", db => offers.add(edit db, "more", stray)) == rule
+}

@@ -2,12 +2,15 @@
 import calls { Seen }
 import time { Date }
 import server/backend { Staff, Tx }
+import ../share/hindrances { Hindrance }
 import ../share/nights { Night, Stay, tonight_at }
 import ./access
+import ./dates
 import ./listings
 import ./offers { Offer }
+import ./placing { HoursToAnswer }
 import ./roster
-import ./state { State }
+import ./state { Family, Needs, State }
 
 pub data Booking { offer_id: Text, stay: Stay }
 
@@ -16,6 +19,7 @@ pub data Booking { offer_id: Text, stay: Stay }
 export mutation cancel(staff: Staff, edit db: State, edit tx: Tx, seen: Seen<Booking>) {
   tonight = tonight_at(tx.now)
   offer = unfinished(db, staff, seen, tonight)
+  withdraw_request(edit db, offer.student_id)
   offers.save(edit db, seen.value.offer_id, Offer { ..offer, status: :canceled })
   roster.close_freed_nights(edit db, offer.family_id, tonight)
 }
@@ -44,6 +48,7 @@ export mutation shorten(
   offer.needs.stay = Stay { arrival: planned.arrival, departure }
   student.needs = offer.needs
   db.put_student(offer.student_id, student)
+  withdraw_request(edit db, offer.student_id)
   offers.save(edit db, seen.value.offer_id, offer)
   roster.close_freed_nights(edit db, offer.family_id, tonight)
 
@@ -57,6 +62,68 @@ export mutation shorten(
   }
 }
 
+fn withdraw_request(edit db: State, student_id: Str) {
+  (id, request) = offers.open_request(db, student_id) else return
+  offers.save(edit db, id, Offer { ..request, status: :withdrawn })
+}
+
+// Asks the student's own family to host them until `leaves`. Returns the request's id.
+export mutation ask_longer(
+  staff: Staff,
+  edit db: State,
+  edit tx: Tx,
+  seen: Seen<Booking>,
+  leaves: Date,
+  hours: HoursToAnswer,
+) -> Text {
+  tonight = tonight_at(tx.now)
+  offer = unfinished(db, staff, seen, tonight)
+  needs = extra_needs(db, offer, leaves, tonight)
+  listings.check_unhindered(
+    hindrances_at(access.family(db, staff, offer.family_id), needs)
+      + listings.other_homes(db, offer.student_id, needs.stay)
+  )
+
+  id = tx.new_id()
+  offers.add(edit db, id, Offer {
+    student_id: offer.student_id,
+    family_id: offer.family_id,
+    needs,
+    made_by: tx.user_id,
+    made_at: tx.now,
+    expires_at: offers.deadline(tx.now, hours, needs.stay),
+    link: db.links.get(offer.student_id),
+    lengthens: seen.value.offer_id,
+  })
+
+  id
+}
+
+// What the student needs from the end of this stay until `leaves`.
+fn extra_needs(db: State, offer: Offer, leaves: Date, tonight: Night) -> Needs {
+  if db.offers.count_by(it => it.open_requests, offer.student_id) > 0 {
+    fail calls.invalid("This stay already has an open request.")
+  }
+
+  arrival = offer.needs.stay.departure
+  if leaves.day_number() <= arrival {
+    fail calls.invalid("Choose a day after they're due to leave.", field: "leaves")
+  }
+
+  departure = dates.upcoming(leaves, tonight, "leaves")
+  Needs { ..offer.needs, stay: Stay { arrival, departure } }
+}
+
+fn hindrances_at(family: Family, needs: Needs) -> List<Hindrance> {
+  var found = List<Hindrance>()
+  if not family.is_active { found.push(:out_of_line) }
+  uncooked = needs.diets.filter(diet => not family.diets.has(diet))
+  if not uncooked.is_empty() { found.push(:cannot_cook(uncooked)) }
+  if not family.room.is_available_for(needs.stay) { found.push(:unavailable) }
+  if family.room.is_taken_during(needs.stay) { found.push(:taken) }
+  found
+}
+
 fn unfinished(db: State, staff: Staff, seen: Seen<Booking>, tonight: Night) -> Offer {
   offer_id = seen.value.offer_id
   offer = access.offer(db, staff, offer_id)
@@ -66,9 +133,15 @@ fn unfinished(db: State, staff: Staff, seen: Seen<Booking>, tonight: Night) -> O
 }
 
 fn check_changeable(offer: Offer, tonight: Night) {
-  claim succeeds == (offer.status is :accepted and tonight <= offer.needs.stay.departure)
+  claim succeeds
+    == (offer.status is :accepted
+      and offer.lengthens is none
+      and tonight <= offer.needs.stay.departure)
 
-  if offer.status is not :accepted { fail calls.invalid("This stay isn't booked.") }
+  if offer.status is not :accepted or offer.is_request() {
+    fail calls.invalid("This stay isn't booked.")
+  }
+
   if offer.needs.stay.is_over(tonight) {
     fail calls.invalid("This stay is over, so it can't be changed.")
   }

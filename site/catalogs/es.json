@@ -351,5 +351,13 @@
   "text: You have an offer or a guest on those dates. Decline the offer, or call the office.": "Tienen una oferta o un huésped en esas fechas. Rechacen la oferta o llamen a la oficina.",
   "text: You sign in with your organization's account, so you can't add another way to sign in.": "Usted entra con la cuenta de su organización, así que no puede agregar otra forma de entrar.",
   "text: The student or the line has changed. Check whose turn it is, and press again.": "El estudiante o la fila cambió. Revise a quién le toca y presione de nuevo.",
-  "text: This student's other listings": "Otras fichas de este estudiante"
+  "text: This student's other listings": "Otras fichas de este estudiante",
+  "text: This request has already been accepted.": "Esta solicitud ya fue aceptada.",
+  "text: This request has already been declined.": "Esta solicitud ya fue rechazada.",
+  "text: This request has expired.": "Esta solicitud ya venció.",
+  "text: The office has taken this request back.": "La oficina retiró esta solicitud.",
+  "text: This family is out of the line.": "Esta familia está fuera de la fila.",
+  "text: The room is taken on some of those nights.": "El cuarto está ocupado algunas de esas noches.",
+  "text: This stay already has an open request.": "Esta estadía ya tiene una solicitud abierta.",
+  "text: Choose a day after they're due to leave.": "Elija un día después de la salida prevista."
 }

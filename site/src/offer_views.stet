@@ -5,6 +5,7 @@ import messages { translate }
 import ../../share/hindrances { Hindrance }
 import ../../share/nights { on_school_clock }
 import ../../src/offers { Status }
+import ./diet_views { diet_name }
 import ./words { say, stay_text }
 
 pub view StatusBadge(status: Status) {
@@ -33,6 +34,10 @@ pub fn with_reasons_translated(refusal: CallError) -> CallError {
 
 fn hindrance_text(hindrance: Hindrance) -> Text {
   match hindrance {
+    :out_of_line => translate("This family is out of the line.")
+    :cannot_cook(diets) => say(:cannot_cook(locale.list(diets.map(diet_name))))
+    :unavailable => translate("The room isn't available on all of those nights.")
+    :taken => translate("The room is taken on some of those nights.")
     :elsewhere(family, stay) => say(:has_other_home(family, stay_text(stay)))
   }
 }

@@ -1,0 +1,225 @@
+// Requests to stay longer. Each scene begins with Maya at Ana's, from April 1 to April 8.
+import calls { Seen }
+import server/scenarios { TestClient, move_clock, wait }
+import ../share/nights { Stay }
+import ./account { signed_in }
+import ./calendar { days_that_are, march, mark }
+import ./history
+import ./home { set_diets }
+import ./hosting { Guest, accept_offer }
+import ./listings { move_on }
+import ./main { play }
+import ./people
+import ./placing
+import ./school { Visit, april, april_stay, booking_of, offer, open_visit, proposal }
+import ./stays { Booking }
+import ./students { enroll }
+
+with scenarios
+
+// Asks for that day of April as the new day of leaving, and returns the request's id.
+pub fn ask(office: TestClient, student_id: Str, day: Int, hours: Int = 24) -> Text {
+  office.send(Server.stays.ask_longer(booking_of(office, student_id), march(april(day)), hours))
+}
+
+// The family's first open request, as its screen would have it.
+pub fn request_on_screen(family: TestClient) -> Seen<Guest> {
+  Seen.of(family.send(Server.hosting.my_guests()).requested[0])
+}
+
+pub fn accept_request(family: TestClient) {
+  family.send(Server.hosting.accept(request_on_screen(family)))
+}
+
+pub fn stays_with(family: TestClient) -> List<Stay> {
+  family.send(Server.hosting.my_guests()).booked.map(guest => guest.needs.stay)
+}
+
+fn wait_of(family: TestClient) -> Int { family.send(Server.hosting.my_wait()).nights }
+
+const unavailable = "The room isn't available on all of those nights."
+const taken = "The room is taken on some of those nights."
+
+test "an accepted request makes the same stay end later" {
+  play(() => {
+    Visit { office, ana, bea, cruz, maya, .. } = open_visit()
+    expect [ana, bea, cruz].map(it => wait_of(it)) == [0, 25, 15]
+    _ = ask(office, maya, 15)
+    expect request_on_screen(ana).value.needs.stay == april_stay(8, 15)
+    accept_request(ana)
+    expect stays_with(ana) == [april_stay(1, 15)]
+    expect office.send(Server.students.list(false)).map(it => (it.arrival, it.nights))
+      == [(march(april(1)), 14)]
+    move_clock(24h * 12)
+    expect wait_of(ana) == 2 and wait_of(bea) == 37
+  })
+}
+
+test "an open request holds its nights, and one that's declined or missed costs nothing" {
+  play(() => {
+    Visit { office, ana, ids, maya, .. } = open_visit()
+    id = ask(office, maya, 15)
+    expect mark(ana, april(10), april(10), :unavailable) fails e and e.kind is :invalid
+    expect ask(office, maya, 10) fails e and e.message == "This stay already has an open request."
+    tom = enroll(office, "Tom", april(10), april(12))
+    expect proposal(office, tom)?.family_id == ids[1]
+    _ = offer(office, tom)
+    reason = ana.send(Server.history.mine(none)).turns[0].reason else never
+    expect reason.obstacles == [:taken] and not reason.is_turn_booked
+
+    ana.send(Server.hosting.decline(id))
+    expect stays_with(ana) == [april_stay(1, 8)]
+    mark(ana, april(10), april(10), :unavailable)
+    _ = ask(office, maya, 10)
+    move_clock(24h * 5)
+    wait(3s)
+    expect wait_of(ana) == 2 and days_that_are(ana, :waited) == [8, 9]
+  })
+}
+
+test "a request is refused if any extra night is unavailable or taken" {
+  is_closed = each(true, false)
+  play(() => {
+    Visit { office, ana, bea, cruz, maya, .. } = open_visit()
+    if is_closed {
+      mark(ana, april(12), april(12), :unavailable)
+    } else {
+      for other in [bea, cruz] { mark(other, april(12), april(12), :unavailable) }
+      _ = offer(office, enroll(office, "Tom", april(12), april(14)))
+      accept_offer(ana)
+    }
+
+    expect ask(office, maya, 13) fails e
+      and e.message == if is_closed { unavailable } else { taken }
+    expect ask(office, maya, 8) fails e and e.message == "Choose a day after they're due to leave."
+    expect ask(office, maya, 5 + 367) fails e
+      and e.message == "Choose a date within a year from today."
+    _ = ask(office, maya, 12)
+    accept_request(ana)
+    expect stays_with(ana)[0] == april_stay(1, 12)
+  })
+}
+
+test "a request on the day of leaving expires at midnight" {
+  play(() => {
+    Visit { office, ana, maya, .. } = open_visit()
+    move_clock(24h * 3 + 10h)
+    _ = ask(office, maya, 15, hours: 72)
+    seen = request_on_screen(ana)
+    expect "{seen.value.answer_by}" == "2027-04-09T06:00:00.000Z"
+    move_clock(Duration.from_ms(seen.value.answer_by.ms() - scenarios.checkpoint().at))
+    expect ana.send(Server.hosting.accept(seen)) fails e
+      and e.message == "This request has expired."
+    expect booking_of(office, maya).value.stay == april_stay(1, 8) and wait_of(ana) == 1
+    expect ask(office, maya, 15) fails e
+      and e.message == "This stay is over, so it can't be changed."
+  })
+}
+
+test "a student who has moved stays longer with the new family, and not the old one" {
+  play(() => {
+    Visit { office, ana, bea, maya, .. } = open_visit()
+    second = move_on(office, maya, 6)
+    _ = offer(office, second)
+    accept_offer(bea)
+    expect ask(office, maya, 7) fails e and e.message.ends_with("bea: 2027-04-06 – 2027-04-08.")
+    _ = ask(office, second, 15)
+    expect ask(office, maya, 10) fails e
+      and e.message
+        == "Another listing of this student is offered, requested or booked with bea: 2027-04-06 – 2027-04-15."
+    accept_request(bea)
+    expect stays_with(bea) == [april_stay(6, 15)] and stays_with(ana) == [april_stay(1, 6)]
+  })
+}
+
+pub type Undoing = withdrawing | shortening | canceling | disabling
+
+pub fn undo(visit: Visit, request_id: Str, how: Undoing) {
+  booking = booking_of(visit.office, visit.maya)
+  match how {
+    :withdrawing => visit.office.send(Server.placing.withdraw(request_id))
+    :shortening => visit.office.send(Server.stays.shorten(booking, march(april(7)), false))
+    :canceling => visit.office.send(Server.stays.cancel(booking))
+    :disabling => visit.office.send(Server.people.set_disabled(visit.ids[0], true))
+  }
+}
+
+test "a request is withdrawn by the office, a change of plan or the family's leaving the line" {
+  (how, kept, first_free) = each<(Undoing, List<Stay>, Int?)>(
+    (:withdrawing, [april_stay(1, 8)], 8),
+    (:shortening, [april_stay(1, 7)], 7),
+    (:canceling, [], 5),
+    (:disabling, [april_stay(1, 8)], none),
+  )
+
+  play(() => {
+    visit = open_visit()
+    id = ask(visit.office, visit.maya, 15)
+    accepting = Server.hosting.accept(request_on_screen(visit.ana))
+    undo(visit, id, how)
+    if how is :disabling {
+      expect visit.ana.send(accepting) fails e and e.kind is :signed_out
+      visit.office.send(Server.people.set_disabled(visit.ids[0], false))
+    }
+
+    ana = signed_in("ana")
+    expect ana.send(accepting) fails e and e.message == "The office has taken this request back."
+    expect stays_with(ana) == kept and days_that_are(ana, :offered).is_empty()
+    expect days_that_are(ana, :available).first() == first_free
+  })
+}
+
+test "only its own family answers a request, while it cooks the diets" {
+  play(() => {
+    Visit { office, ana, bea, maya, .. } = open_visit()
+    asking = Server.stays.ask_longer(booking_of(office, maya), march(april(15)), 24)
+    for family in [ana, bea] { expect family.send(asking) fails e and e.kind is :forbidden }
+    id = office.send(asking)
+    seen = request_on_screen(ana)
+    for call in [Server.hosting.accept(seen), Server.hosting.decline(id)] {
+      for other in [bea, office] { expect other.send(call) fails e and e.kind is :not_found }
+    }
+
+    expect bea.send(Server.hosting.my_guests()).requested.is_empty()
+    set_diets(ana, [])
+    expect ana.send(Server.hosting.accept(seen)) fails e and e.message.ends_with(": vegetarian.")
+    set_diets(ana, [:vegetarian])
+    ana.send(Server.hosting.accept(seen))
+    office.send(Server.stays.shorten(booking_of(office, maya), march(april(10)), false))
+    move_clock(24h * 7)
+    expect wait_of(ana) == 2
+  })
+}
+
+test "a longer stay can be lengthened again, and is only canceled as a whole" {
+  play(() => {
+    Visit { office, ana, maya, .. } = open_visit()
+    first = ask(office, maya, 10)
+    accept_request(ana)
+    _ = ask(office, maya, 15)
+    accept_request(ana)
+    expect stays_with(ana) == [april_stay(1, 15)]
+    part = Seen.of(Booking { offer_id: first, stay: april_stay(8, 10) })
+    expect office.send(Server.stays.cancel(part)) fails e and e.message == "This stay isn't booked."
+    office.send(Server.stays.cancel(booking_of(office, maya)))
+    expect days_that_are(ana, :guest).is_empty() and wait_of(ana) == 35
+  })
+}
+
+test "a request's nights count as offered in a tie, and it doesn't book a turn" {
+  play(() => {
+    Visit { office, ana, bea, cruz, ids, maya } = open_visit()
+    mark(cruz, april(20), april(20), :unavailable)
+    _ = offer(office, enroll(office, "Ida", april(10), april(15)))
+    accept_offer(bea)
+
+    // Bea's turn is booked, so she ties with Ana. She has 5 nights to come, and Ana has 3.
+    tom = enroll(office, "Tom", april(20), april(22))
+    expect proposal(office, tom)?.family_id == ids[0]
+    _ = ask(office, maya, 11)
+    expect proposal(office, tom)?.family_id == ids[1]
+    if each(true, false) { accept_request(ana) }
+    line = office.send(Server.placing.of_student(tom)).line
+    expect line.filter(place => place.is_turn_booked).map(place => place.name) == ["bea"]
+  })
+}
