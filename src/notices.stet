@@ -1,5 +1,5 @@
-// Mails people when an offer changes, since a family that doesn't look in time would miss its turn.
-// Each mail is in Spanish and English, and leaves out who the student is.
+// Mails people when an offer or a request changes, since a family that doesn't look in time would
+// miss its turn. Each mail is in Spanish and English, and leaves out who the student is.
 import json { Json }
 import smtp
 import zone
@@ -7,7 +7,7 @@ import server/backend { Tx }
 import server/jobs
 import server/mail
 import server/members { Member }
-import ../share/nights { date_of, on_school_clock }
+import ../share/nights { Night, date_of, on_school_clock }
 import ./account { name_of }
 import ./account_mail
 import ./mail_settings { Mailer }
@@ -25,6 +25,19 @@ table News  | is_for_family: Bool | subject: Str {
   expired   | false               | "Oferta vencida / Offer expired"
 }
 
+// A request is never shortened or canceled, since it's over once it has been accepted.
+table request_subject(news: News) -> Str {
+  :offered                              => "Solicitud para quedarse más tiempo / Request to stay longer"
+  :withdrawn or :shortened or :canceled => "Solicitud para quedarse más tiempo retirada / Request to stay longer withdrawn"
+  :accepted                             => "Solicitud para quedarse más tiempo aceptada / Request to stay longer accepted"
+  :declined                             => "Solicitud para quedarse más tiempo rechazada / Request to stay longer declined"
+  :expired                              => "Solicitud para quedarse más tiempo vencida / Request to stay longer expired"
+}
+
+fn subject_of(offer: Offer, news: News) -> Text {
+  if offer.is_request() { request_subject(news) } else { news.subject }
+}
+
 table news_of(status: Status) -> News {
   :open      => :offered
   :accepted  => :accepted
@@ -35,7 +48,8 @@ table news_of(status: Status) -> News {
 }
 
 // A notice has a `stand_in` if it's that account's copy of one for a maker who has left the office.
-data Notice { offer_id: Text, news: News, stand_in: Text? = none }
+// `departure` is the day of leaving when it was queued.
+data Notice { offer_id: Text, news: News, stand_in: Text? = none, departure: Night? = none }
 Notice is Json { is_saved = true }
 
 data Outbox {}
@@ -49,7 +63,11 @@ Outbox is jobs.Queue {
 pub fn queue(before: State, after: State, edit tx: Tx) {
   _ = after.offers.all_changes(before.offers, (offer_id, was, now) => {
     if now is some(offer) and news_between(was, offer) is some(news) {
-      Outbox {}.add(edit tx, offer.family_id, Notice { offer_id, news })
+      Outbox {}.add(edit tx, offer.family_id, Notice {
+        offer_id,
+        news,
+        departure: offer.needs.stay.departure,
+      })
     }
 
     true
@@ -75,14 +93,14 @@ pub fn send_all() {
 // again later.
 fn send(mailer: Mailer, site_url: Href, notice: Notice) -> List<Text> {
   offer = database.state().offers.get(notice.offer_id) else panic("an offer is never removed")
-  if is_overtaken(database.state(), offer, notice.news, Clock.now()) { return [] }
+  if is_overtaken(database.state(), offer, notice, Clock.now()) { return [] }
 
   reader = reader_of(offer, notice) else return stand_ins_for(notice)
   address = smtp.Address.parse_international(reader.name) else return []
   message = smtp.Mail {
     sender: smtp.Mailbox { name: "", address: mailer.sender },
     to: [smtp.Mailbox { name: "", address }],
-    subject: notice.news.subject,
+    subject: subject_of(offer, notice.news),
     text: text_of(offer, notice.news, site_url),
   }
 
@@ -98,16 +116,23 @@ fn pass_on(edit _: State, edit tx: Tx, notice: Notice, stand_ins: List<Text>) {
 }
 
 // Mail that has been held up goes out in any order, so old news could pass for the latest.
-fn is_overtaken(db: State, offer: Offer, news: News, now: Moment) -> Bool {
+fn is_overtaken(db: State, offer: Offer, notice: Notice, now: Moment) -> Bool {
   standing = offers.standing_offer(db, offer.student_id)
   is_same_family = standing?.family_id == offer.family_id
-  match news {
+  match notice.news {
     :offered => offer.status_at(now) is not :open
     :shortened => offer.status is not :accepted
+      or (notice.departure is some(night) and night < offer.needs.stay.departure)
+    :withdrawn if offer.is_request() => is_asked_again(db, notice.offer_id, offer)
     :withdrawn => is_same_family
     :canceled => is_same_family and standing?.status == :accepted
     :accepted | :declined | :expired => false
   }
+}
+
+fn is_asked_again(db: State, id: Text, request: Offer) -> Bool {
+  later = db.offers.all_with_key(it => it.requests, request.student_id).after(id).values()
+  later.any(it => it.lengthens == request.lengthens and it.status is :open | :accepted)
 }
 
 // A disabled family is still mailed, since it keeps its guests and can't sign in to look. An answer
@@ -130,8 +155,15 @@ fn works_in_office(member: Member) -> Bool {
 
 fn text_of(offer: Offer, news: News, site_url: Href) -> Text {
   stay = offer.needs.stay
-  var text = "{news.subject}\n\n{name_of(database.state(), offer.family_id)}\n"
-  text += "Llegada / Arrives: {date_of(stay.arrival)}\nSalida / Leaves: {date_of(stay.departure)}\n"
+  var text = "{subject_of(offer, news)}\n\n{name_of(database.state(), offer.family_id)}\n"
+  if offer.is_request() {
+    text += "Salida original / Original day of leaving: {date_of(stay.arrival)}\n"
+    text += "Salida solicitada / Day of leaving asked for: {date_of(stay.departure)}\n"
+    text += "Noches extra / Extra nights: {stay.length()}\n"
+  } else {
+    text += "Llegada / Arrives: {date_of(stay.arrival)}\nSalida / Leaves: {date_of(stay.departure)}\n"
+  }
+
   if news is :offered {
     deadline = zone.format("%Y-%m-%d %H:%M", on_school_clock(offer.expires_at))
     text += "Responder antes de / Answer by: {deadline} (Guatemala)\n"

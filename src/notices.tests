@@ -9,8 +9,12 @@ import ./hosting { accept_offer, on_screen }
 import ./main { play }
 import ./people { invited }
 import ./placing
+import ./requests { Undoing, accept_request, ask, undo }
 import ./roles { Role }
-import ./school { School, Trio, half_of_the_faults, may, offer, open_school, open_trio }
+import ./school {
+  School, Trio, Visit, april, booking_of, half_of_the_faults, may, offer, open_school, open_trio,
+  open_visit,
+}
 import ./stays { Booking, book_maya }
 import ./students { enroll }
 
@@ -345,5 +349,95 @@ test "however long a family's mail is held up, it's true when it arrives, and ha
     told = News.all.filter(news => subjects_to("ana", since).has(news.subject))
     expect told.filter(news => not is_true_at(stage, news)).is_empty()
     expect told.has(latest) or not latest.is_for_family
+  })
+}
+
+// ## Requests to stay longer
+
+test "a request is mailed to its family, and how it ends to the coordinator who asked" {
+  (ending, subject) = each(
+    (
+      Status.accepted,
+      "Solicitud para quedarse más tiempo aceptada / Request to stay longer accepted",
+    ),
+    (:declined, "Solicitud para quedarse más tiempo rechazada / Request to stay longer declined"),
+    (:expired, "Solicitud para quedarse más tiempo vencida / Request to stay longer expired"),
+  )
+
+  play(() => {
+    (Visit { ana, maya, .. }, (dora, _)) = (open_visit(), invited("dora", :coordinator))
+    move_clock(24h * 3 + 10h)  // It's 20:00 on the day of leaving.
+    since = checkpoint()
+    id = ask(dora, maya, 15, hours: 72)
+    wait(5s)
+    match ending {
+      :accepted => accept_request(ana)
+      :declined => ana.send(Server.hosting.decline(id))
+      else => move_clock(4h)
+    }
+
+    wait(5s)
+    [sent] = mail_to("ana", since) else panic("Ana gets one mail")
+    expect sent.lines() == [
+      "Solicitud para quedarse más tiempo / Request to stay longer",
+      "",
+      "ana",
+      "Salida original / Original day of leaving: 2027-04-08",
+      "Salida solicitada / Day of leaving asked for: 2027-04-15",
+      "Noches extra / Extra nights: 7",
+      "Responder antes de / Answer by: 2027-04-09 00:00 (Guatemala)",
+      "",
+      "https://app.example/turn",
+    ]
+    expect subjects_to("dora", since) == [subject] and since.outgoing_calls("MAIL").size == 2
+  })
+}
+
+test "a family is mailed that its request was withdrawn, however that came about" {
+  (how, also) = each<(Undoing, List<Text>)>(
+    (:withdrawing, []),
+    (:shortening, [News.shortened.subject]),
+    (:canceling, [News.canceled.subject]),
+    (:disabling, []),
+  )
+
+  play(() => {
+    visit = open_visit()
+    id = ask(visit.office, visit.maya, 15)
+    since = hold_up_mail(() => undo(visit, id, how))
+    expect subjects_to("ana", since).sorted()
+      == also + ["Solicitud para quedarse más tiempo retirada / Request to stay longer withdrawn"]
+  })
+}
+
+test "a request's withdrawal isn't mailed late if a newer one is open or accepted" {
+  (answer, expected) =
+    each<(Status, List<News>)>((:open, [:offered]), (:accepted, []), (:declined, [:withdrawn]))
+  play(() => {
+    Visit { office, ana, maya, .. } = open_visit()
+    _ = ask(office, maya, 9)
+    accept_request(ana)
+    id = ask(office, maya, 15)
+    since = hold_up_mail(() => {
+      office.send(Server.placing.withdraw(id))
+      again = ask(office, maya, 12)
+      if answer is :accepted { accept_request(ana) }
+      if answer is :declined { ana.send(Server.hosting.decline(again)) }
+    })
+
+    expect subjects_to("ana", since) == expected.map(news => Text(request_subject(news)))
+  })
+}
+
+test "a family isn't told that a stay was shortened once it has been lengthened again" {
+  play(() => {
+    Visit { office, ana, maya, .. } = open_visit()
+    since = hold_up_mail(() => {
+      office.send(Server.stays.shorten(booking_of(office, maya), march(april(7)), false))
+      _ = ask(office, maya, 15)
+      accept_request(ana)
+    })
+
+    expect subjects_to("ana", since).is_empty()
   })
 }
