@@ -1,9 +1,10 @@
-// Why a family was chosen or skipped, for each offer that the office has made.
+// Why a family was chosen or skipped, for each offer that the office has made, and what came of its
+// own requests to stay longer.
 import server/backend { Now, User }
 import ../share/nights { Stay }
 import ./access
 import ./line { Obstacle, Place, Round }
-import ./offers { Status }
+import ./offers { Offer, Status }
 import ./state { State }
 
 // In a comparison with the family that was chosen, a booked turn counts as 0 nights.
@@ -16,8 +17,15 @@ pub type Outcome =
   | tied_with_more_hosted
   | tied_but_joined_later
 
-// `reason` is none if the office had taken the family out of the line.
-pub data Turn { key offer_id: Text, made_at: Moment, stay: Stay, reason: Reason? }
+// A request has its extra nights and its status. Any other offer has a `reason`, unless the office
+// had taken the family out of the line.
+pub data Turn {
+  key offer_id: Text,
+  made_at: Moment,
+  stay: Stay,
+  reason: Reason?,
+  request: Status? = none,
+}
 
 // Where a family stood in line, and what came of it.
 pub data Reason {
@@ -42,14 +50,33 @@ export query mine(user: User, db: State, now: Now, before: Text?) -> History {
 
 // Gives the newest first.
 pub fn of_family(db: State, family_id: Str, now: Moment, before: Text?) -> History {
-  page = db.rounds.all()
-    .reversed()
-    .page(before else "", page_size, (id, round) => turn_in(db, id, round, family_id, now))
+  page = db.offers.all().reversed().page(before else "", page_size, (id, offer) => {
+    if offer.is_request() { return request_turn(id, offer, family_id, now) }
+    round = db.rounds.get(id) else panic("each offer is saved with its round")
+    turn_in(id, offer, round, family_id, now)
+  })
+
   History { turns: page.items, next: page.next }
 }
 
+fn request_turn(id: Str, request: Offer, family_id: Str, now: Moment) -> Turn? {
+  claim (result is not none) == (request.family_id == family_id)
+  claim if result is some(turn) {
+    turn.stay == request.needs.stay and turn.request == request.status_at(now)
+  }
+
+  if request.family_id != family_id { return none }
+  Turn {
+    offer_id: id,
+    made_at: request.made_at,
+    stay: request.needs.stay,
+    reason: none,
+    request: request.status_at(now),
+  }
+}
+
 // This is none if the family hadn't joined yet, or was out before rounds began to record that.
-fn turn_in(db: State, offer_id: Str, round: Round, family_id: Str, now: Moment) -> Turn? {
+fn turn_in(offer_id: Str, offer: Offer, round: Round, family_id: Str, now: Moment) -> Turn? {
   spec was_in_line = any place in round.places { place.family_id == family_id }
   claim (result is not none) == (was_in_line or round.taken_out.has(family_id))
   claim if result is some(turn) {
@@ -84,7 +111,6 @@ fn turn_in(db: State, offer_id: Str, round: Round, family_id: Str, now: Moment) 
 
   position = round.places.find_where(place => place.family_id == family_id)
   if position is none and not round.taken_out.has(family_id) { return none }
-  offer = db.offers.get(offer_id) else panic("each round is saved with its offer")
   reason = position.map(it => reason_at(round, it, offer.status_at(now)))
   Turn { offer_id, made_at: offer.made_at, stay: round.stay, reason }
 }

@@ -8,7 +8,8 @@ import ./hosting { accept_offer }
 import ./main { play }
 import ./people { invited }
 import ./placing { book }
-import ./school { School, Trio, may, offer, open_school, open_trio }
+import ./requests { accept_request, ask }
+import ./school { School, Trio, Visit, may, offer, open_school, open_trio, open_visit }
 import ./students { enroll }
 import ./families
 
@@ -262,5 +263,54 @@ test "a family can read its reasons, and the server's refusals, in Spanish" {
     tab.type("Última noche", "2027-03-09")
     tab.click("Guardar estas noches")
     expect tab.is_visible("Esa fecha ya pasó.")
+  })
+}
+
+test "a family's history lists each of its requests, and nobody else's gains anything" {
+  play(() => {
+    Visit { office, ana, bea, cruz, maya, .. } = open_visit()
+    others = [bea, cruz].map(it => it.send(Server.history.mine(none)))
+    ana.send(Server.hosting.decline(ask(office, maya, 20)))
+    office.send(Server.placing.withdraw(ask(office, maya, 9)))
+    _ = ask(office, maya, 10, hours: 1)
+    move_clock(1h)
+    wait(3s)
+    _ = ask(office, maya, 15)
+    accept_request(ana)
+    _ = ask(office, maya, 17)
+
+    tab = ana.open_tab("/history")
+    expect tab.texts(css(".turns strong")) == [
+      "Apr 15 – Apr 17, 2027 · 2 nights",
+      "Apr 8 – Apr 15, 2027 · 7 nights",
+      "Apr 8 – Apr 10, 2027 · 2 nights",
+      "Apr 8 – Apr 9, 2027 · 1 night",
+      "Apr 8 – Apr 20, 2027 · 12 nights",
+      "Apr 1 – Apr 8, 2027 · 7 nights",
+    ]
+    expect tab.texts(css(".turns .badge")) == [
+      "Waiting for an answer",
+      "Accepted",
+      "Expired",
+      "Withdrawn by the office",
+      "Declined",
+      "Accepted",
+    ]
+    expect tab.texts(css(".turns p"))[1]
+      == "The office asked if your guest could stay 7 extra nights."
+    expect tab.texts(css(".turns small"))[1] == "Requested on Apr 5, 2027, 11:00 AM."
+    expect [bea, cruz].map(it => it.send(Server.history.mine(none))) == others
+  })
+}
+
+test "requests fill the pages of their own family's history, and don't move another's" {
+  play(() => {
+    Visit { office, ana, bea, maya, .. } = open_visit()
+    was = bea.send(Server.history.mine(none))
+    for _ in 0..25 { ana.send(Server.hosting.decline(ask(office, maya, 15))) }
+    first = ana.send(Server.history.mine(none))
+    second = ana.send(Server.history.mine(first.next))
+    expect (first.turns.size, second.turns.size, second.next) == (20, 6, none)
+    expect bea.send(Server.history.mine(none)) == was
   })
 }

@@ -66,6 +66,8 @@
   "site/src/words.Say.ask_retire: Take {name} out of the line?": "¿Sacar de la fila a {name}?",
   "site/src/words.Say.free_nights: {count} of the next {total} nights {count, plural, one {is} other {are}} free": "{count} de las próximas {total} noches {count, plural, one {está libre} other {están libres}}",
   "site/src/words.Say.has_other_home: Another listing of this student is offered, requested or booked with {family}: {dates}.": "Otra ficha de este estudiante tiene una oferta, una solicitud o una reserva con {family}: {dates}.",
+  "site/src/words.Say.was_asked_longer: The office asked if your guest could stay {count, plural, one {# extra night} other {# extra nights}}.": "La oficina preguntó si su huésped podía quedarse {count, plural, one {# noche más} other {# noches más}}.",
+  "site/src/words.Say.requested_on: Requested on {time}.": "Solicitud del {time}",
   "document: Host Family Turns": "Turnos de Hospedaje",
   "text: This isn't valid.": "Esto no es válido.",
   "text: Enter a whole number.": "Escriba un número entero.",

@@ -1,6 +1,7 @@
 // Tells a family why it was chosen or skipped for each student.
 import messages { translate }
 import ../../src/history { History, Reason, Turn }
+import ../../src/offers { Status }
 import ./layout { Heading, Shell }
 import ./line_views { obstacles_text }
 import ./offer_views { StatusBadge, school_time }
@@ -24,7 +25,9 @@ pub view Turns(shown: History) {
   }
   <ul class="list turns">
     for turn in shown.turns {
-      if turn.reason is some(reason) {
+      if turn.request is some(status) {
+        <RequestRow turn={turn} status={status}/>
+      } else if turn.reason is some(reason) {
         <TurnRow turn={turn} reason={reason}/>
       } else {
         <TakenOutRow turn={turn}/>
@@ -56,6 +59,19 @@ view TurnRow(turn: Turn, reason: Reason) {
           :offered_at(school_time(turn.made_at), reason.families_ahead + 1, reason.family_count)
         )}
       </small>
+    </div>
+  </li>
+}
+
+view RequestRow(turn: Turn, status: Status) {
+  <li>
+    <div>
+      <div class="row">
+        <strong>{stay_text(turn.stay)}</strong>
+        <StatusBadge status={status}/>
+      </div>
+      <p>{say(:was_asked_longer(turn.stay.length()))}</p>
+      <small>{say(:requested_on(school_time(turn.made_at)))}</small>
     </div>
   </li>
 }

@@ -39,6 +39,8 @@ pub table Say                                    | text: Literal? {
   ask_retire(name: Text)                         | `Take {name} out of the line?`
   free_nights(count: Int, total: Int)            | `{count} of the next {total} nights {count, plural, one {is} other {are}} free`
   has_other_home(family: Text, dates: Text)      | `Another listing of this student is offered, requested or booked with {family}: {dates}.`
+  was_asked_longer(count: Int)                   | `The office asked if your guest could stay {count, plural, one {# extra night} other {# extra nights}}.`
+  requested_on(time: Text)                       | `Requested on {time}.`
 }
 
 pub Say is translated
