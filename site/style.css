@@ -47,7 +47,7 @@
 .moons svg { width: 1.4rem; height: 1.4rem; fill: currentColor }
 
 .notes { white-space: pre-line; overflow-wrap: anywhere }
-.diets { display: inline-flex; flex-wrap: wrap; gap: .25rem }
+.diets, .badges { display: inline-flex; flex-wrap: wrap; gap: .25rem }
 .diet-choices { display: grid; grid-template-columns: repeat(auto-fill, minmax(8.5rem, 1fr)) }
 
 .sign-in { width: 100%; max-width: 24rem; margin-inline: auto }

@@ -35,6 +35,16 @@ pub data MadeOffer {
   line: List<NamedPlace>,
 }
 
+// A request to stay longer. `stay` is its extra nights.
+pub data MadeRequest {
+  key id: Text,
+  family_name: Text,
+  stay: Stay,
+  status: Status,
+  made_at: Moment,
+  expires_at: Moment,
+}
+
 // Where things stand for a student.
 pub type Step = propose(Proposal) | nobody_suits | arrival_passed | made(MadeOffer)
 
@@ -65,6 +75,19 @@ export query of_student(staff: Staff, db: State, now: Now, id: Text) -> Placemen
   }
 
   Placement { step, line: named(db, places), earlier }
+}
+
+// Gives the student's requests to stay longer, from the newest.
+export query requests(_: Staff, db: State, now: Now, id: Text) -> List<MadeRequest> {
+  made = db.offers.all_with_key(it => it.requests, id).reversed().to_list()
+  made.map(((key, request)) => MadeRequest {
+    id: key,
+    family_name: name_of(db, request.family_id),
+    stay: request.needs.stay,
+    status: request.status_at(now),
+    made_at: request.made_at,
+    expires_at: request.expires_at,
+  })
 }
 
 // Returns the offer's id.

@@ -1,5 +1,6 @@
 // Requests to stay longer. Each scene begins with Maya at Ana's, from April 1 to April 8.
 import calls { Seen }
+import test_tabs { css }
 import server/scenarios { TestClient, move_clock, wait }
 import ../share/nights { Stay }
 import ./account { signed_in }
@@ -221,5 +222,88 @@ test "a request's nights count as offered in a tie, and it doesn't book a turn" 
     if each(true, false) { accept_request(ana) }
     line = office.send(Server.placing.of_student(tom)).line
     expect line.filter(place => place.is_turn_booked).map(place => place.name) == ["bea"]
+  })
+}
+
+// ## Through the page
+
+test "the office asks on the student's page, and the family accepts on its own" with test_tabs {
+  play(() => {
+    Visit { office, ana, maya, .. } = open_visit()
+    (page, list) = (office.open_tab("/students/{maya}"), office.open_tab("/students"))
+    page.click("Staying longer")
+    page.type("New day of leaving", "2027-04-15")
+    page.type("Time to answer", "48")
+    page.click("Ask the family")
+    terms: List<Text> = [
+      "Leaving on Apr 15, 2027 instead of Apr 8, 2027 · 7 extra nights",
+      "The answer is due by Apr 7, 2027, 10:00 AM, Guatemala time.",
+    ]
+    expect page.texts(css(".request p")) == terms and not page.is_visible("Staying longer")
+    wait(3s)
+    expect list.texts(css(".badges .badge")) == ["Staying", "Request to stay longer"]
+
+    tab = ana.open_tab("/turn")
+    expect tab.texts(css("article h2")) == ["Can Maya stay longer?"]
+    expect tab.texts(css("article p")) == [terms[0], "Allergic to cats.", terms[1]]
+    expect tab.count(css(".alert")) == 0  // Its turn isn't booked.
+    tab.click("Accept Maya")
+    expect tab.is_visible("Maya is staying longer with you.") and tab.count(css("article")) == 0
+    expect tab.texts(css(".guest small"))
+      == ["Apr 1 – Apr 15, 2027 · 14 nights", "Allergic to cats."]
+    wait(3s)
+    expect list.texts(css(".badges .badge")) == ["Staying"]
+    expect page.is_visible("Apr 1 – Apr 15, 2027 · 14 nights") and page.is_visible("Staying longer")
+    expect page.texts(css(".requests strong")) == ["Apr 8 – Apr 15, 2027 · 7 nights"]
+  })
+}
+
+test "the student's page lists requests that were declined and withdrawn" with test_tabs {
+  play(() => {
+    Visit { office, ana, maya, .. } = open_visit()
+    _ = ask(office, maya, 9)
+    tab = ana.open_tab("/turn?lang=es")
+    expect tab.is_visible("Saldría el 9 abr 2027 en lugar del 8 abr 2027 · 1 noche más")
+    tab.click("Rechazar Maya")
+    tab.click("Sí, rechazar")
+    _ = ask(office, maya, 15)
+    page = office.open_tab("/students/{maya}")
+    page.click("Withdraw the request")
+    page.click("Yes, withdraw")
+    expect page.texts(css(".requests .badge")) == ["Withdrawn by the office", "Declined"]
+
+    move_clock(24h * 3 + 13h + 55m)  // It's five to midnight on the day of leaving.
+    expect office.open_tab("/students/{maya}").is_visible("Staying longer")
+    move_clock(5m)
+    expect not office.open_tab("/students/{maya}").is_visible("Staying longer")
+  })
+}
+
+test "a refused request gives every reason, in the coordinator's language" with test_tabs {
+  (language, labels, refusal) = each<(Str, List<Text>, Str)>(
+    (
+      "en",
+      ["Staying longer", "New day of leaving", "Ask the family"],
+      "This family is out of the line. Not on the menu: Vegetarian. {unavailable} {taken}",
+    ),
+    (
+      "es",
+      ["Se queda más tiempo", "Nuevo día de salida", "Preguntar a la familia"],
+      "Esta familia está fuera de la fila. No está en el menú: Vegetariana. El cuarto no está disponible todas esas noches. El cuarto está ocupado algunas de esas noches.",
+    ),
+  )
+
+  play(() => {
+    Visit { office, ana, bea, cruz, ids, maya } = open_visit()
+    for other in [bea, cruz] { mark(other, april(12), april(12), :unavailable) }
+    _ = offer(office, enroll(office, "Tom", april(12), april(14)))
+    accept_offer(ana)
+    set_diets(ana, [])
+    office.send(Server.people.set_disabled(ids[0], true))
+    tab = office.open_tab("/students/{maya}?lang={language}")
+    tab.click(labels[0])
+    tab.type(labels[1], "2027-04-15")
+    tab.click(labels[2])
+    expect tab.texts(css(".form-error")) == [refusal]
   })
 }

@@ -28,6 +28,7 @@ pub data Listed {
   diets: List<Diet>,
   stage: Stage,
   family: Text,
+  has_open_request: Bool,
 }
 
 pub Listed is fields.Fields
@@ -64,6 +65,8 @@ fn as_listed(db: State, id: Str, student: Student, now: Moment) -> Listed {
     diets: needs.diets,
     stage: stage_of(offer?.status_at(now), needs.stay, tonight_at(now)),
     family: offer.map(it => account.name_of(db, it.family_id)) else "",
+    has_open_request: offers.open_request(db, id) is some((_, request))
+      and request.status_at(now) is :open,
   }
 }
 

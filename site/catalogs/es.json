@@ -68,6 +68,11 @@
   "site/src/words.Say.has_other_home: Another listing of this student is offered, requested or booked with {family}: {dates}.": "Otra ficha de este estudiante tiene una oferta, una solicitud o una reserva con {family}: {dates}.",
   "site/src/words.Say.was_asked_longer: The office asked if your guest could stay {count, plural, one {# extra night} other {# extra nights}}.": "La oficina preguntó si su huésped podía quedarse {count, plural, one {# noche más} other {# noches más}}.",
   "site/src/words.Say.requested_on: Requested on {time}.": "Solicitud del {time}",
+  "site/src/words.Say.would_leave: Leaving on {asked} instead of {due} · {count, plural, one {# extra night} other {# extra nights}}": "Saldría el {asked} en lugar del {due} · {count, plural, one {# noche más} other {# noches más}}",
+  "site/src/words.Say.ask_withdraw_request: Withdraw the request to {name}?": "¿Retirar la solicitud a {name}?",
+  "site/src/words.Say.can_stay_longer: Can {name} stay longer?": "¿Puede {name} quedarse más tiempo?",
+  "site/src/words.Say.is_staying_longer: {name} is staying longer with you.": "{name} se quedará más tiempo con ustedes.",
+  "site/src/words.Say.ask_decline_longer: Decline the extra nights for {name}?": "¿Rechazar las noches extra de {name}?",
   "document: Host Family Turns": "Turnos de Hospedaje",
   "text: This isn't valid.": "Esto no es válido.",
   "text: Enter a whole number.": "Escriba un número entero.",
@@ -361,5 +366,13 @@
   "text: This family is out of the line.": "Esta familia está fuera de la fila.",
   "text: The room is taken on some of those nights.": "El cuarto está ocupado algunas de esas noches.",
   "text: This stay already has an open request.": "Esta estadía ya tiene una solicitud abierta.",
-  "text: Choose a day after they're due to leave.": "Elija un día después de la salida prevista."
+  "text: Choose a day after they're due to leave.": "Elija un día después de la salida prevista.",
+  "text: Staying longer": "Se queda más tiempo",
+  "text: Make the stay longer": "Alargar la estadía",
+  "text: New day of leaving": "Nuevo día de salida",
+  "text: Ask the family": "Preguntar a la familia",
+  "text: Request to stay longer": "Solicitud para quedarse más",
+  "text: Withdraw the request": "Retirar la solicitud",
+  "text: Past requests to stay longer": "Solicitudes anteriores para quedarse más tiempo",
+  "text: The stay will end as planned, and this costs you nothing.": "La estadía terminará como estaba previsto, y ustedes no pierden nada."
 }

@@ -26,6 +26,15 @@ pub fn school_time(moment: Moment) -> Text {
 
 pub view Deadline(at: Moment) { <p>{say(:answer_by(school_time(at)))}</p> }
 
+pub view HoursField() {
+  <label>
+    {translate("Time to answer")}
+    <select name="hours" value="24">
+      for hours in [2, 6, 24, 48, 72] { <option value="{hours}">{say(:hours(hours))}</option> }
+    </select>
+  </label>
+}
+
 // The server gives these reasons in English. Any other refusal has been translated already.
 pub fn with_reasons_translated(refusal: CallError) -> CallError {
   found = hindrances.from_code(refusal.code else "") else return refusal

@@ -5,17 +5,17 @@ import widgets/dialog
 import ../../src/placing { HoursToAnswer, MadeOffer, NamedPlace, Placement, Proposal }
 import ../../src/stays { Booking }
 import ./line_views { Line }
-import ./offer_views { Deadline, StatusBadge, school_time, with_reasons_translated }
+import ./offer_views { Deadline, HoursField, StatusBadge, school_time, with_reasons_translated }
 import ./stay_forms { StayButtons }
 import ./words { say }
 
-pub view NextStep(placement: Placement) {
+pub view NextStep(placement: Placement, has_open_request: Bool) {
   match placement.step {
     :propose(proposal) => {
       place = placement.line.first_where(it => it.family_id == proposal.family_id) else return
       <OfferForm proposal={proposal} place={place} line={placement.line}/>
     }
-    :made(offer) => <StandingOffer offer={offer}/>
+    :made(offer) => <StandingOffer offer={offer} has_open_request={has_open_request}/>
     :nobody_suits => <p class="alert warning">
       {translate(
         "No family is suitable. Ask one to open its room or to cook this food, or change the dates."
@@ -48,25 +48,23 @@ view OfferForm(proposal: Proposal, place: NamedPlace, line: [NamedPlace]) {
       <p>{why_next(place, line)}</p>
     </hgroup>
     <div class="row form-row">
-      <label>
-        {translate("Time to answer")}
-        <select name="hours" value="24">
-          for hours in [2, 6, 24, 48, 72] { <option value="{hours}">{say(:hours(hours))}</option> }
-        </select>
-      </label>
+      <HoursField/>
       <button class="primary">{translate("Make the offer")}</button>
     </div>
   </form>
 }
 
-view StandingOffer(offer: MadeOffer) {
+view StandingOffer(offer: MadeOffer, has_open_request: Bool) {
   <div class="card stack spotlight">
     <div class="row"><h2>{offer.family_name}</h2><StatusBadge status={offer.status}/></div>
     if offer.status is :open {
       <Deadline at={offer.expires_at}/>
       <div class="row"><WithdrawButton offer={offer}/></div>
     } else if offer.status is :accepted and not offer.is_over {
-      <StayButtons booking={Booking { offer_id: offer.id, stay: offer.stay }}/>
+      <StayButtons
+        booking={Booking { offer_id: offer.id, stay: offer.stay }}
+        has_open_request={has_open_request}
+      />
     }
   </div>
 }

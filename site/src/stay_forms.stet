@@ -4,13 +4,18 @@ import messages { translate }
 import widgets/dialog
 import ../../src/stays { Booking }
 import ./layout { Field }
+import ./request_views { LongerDialog }
 import ./words { stay_text }
 
-pub view StayButtons(booking: Booking) {
+pub view StayButtons(booking: Booking, has_open_request: Bool) {
   live decision = calls.deciding_on(booking)
   var is_shortening = false
+  var is_lengthening = false
 
   <div class="row">
+    if not has_open_request {
+      <button on.click={@is_lengthening = true}>{translate("Staying longer")}</button>
+    }
     <button on.click={@is_shortening = true}>{translate("Leaving early")}</button>
     <button
       on.click={
@@ -27,6 +32,9 @@ pub view StayButtons(booking: Booking) {
       {translate("Cancel the stay")}
     </button>
   </div>
+  if @is_lengthening {
+    <LongerDialog booking={booking} on.close={@is_lengthening = false}/>
+  }
   if @is_shortening {
     <ShortenDialog booking={booking} on.close={@is_shortening = false}/>
   }

@@ -10,6 +10,7 @@ import ./diet_views { DietBadges }
 import ./layout { Heading, Shell }
 import ./line_views { Line, TieNote }
 import ./placement_views { AskAgainButtons, EarlierOffers, NextStep }
+import ./request_views { OpenRequest, PastRequests }
 import ./student_forms { StudentEditor }
 import ./students_screen { StageBadge }
 import ./words { say, stay_text }
@@ -18,6 +19,9 @@ view StudentScreen(id: Text) at "/students/{id}" in Shell {
   live entry = await Server.students.one(id)
   live placement = await Server.placing.of_student(id)
   live linked = await Server.students.linked(id)
+  live requests = await Server.placing.requests(id)
+  live open_request = @requests.first_where(it => it.status is :open)
+  live past_requests = @requests.filter(it => it.status is not :open)
   live details = @entry.details
   live stay = Stay {
     arrival: @details.arrival.day_number(),
@@ -34,7 +38,9 @@ view StudentScreen(id: Text) at "/students/{id}" in Shell {
     <DietBadges chosen={@details.diets}/>
     <p class="notes">{@details.notes}</p>
   </div>
-  <NextStep placement={@placement}/>
+  <NextStep placement={@placement} has_open_request={@open_request is not none}/>
+  if @open_request is some(request) { <OpenRequest request={request} key={request.id}/> }
+  if not @past_requests.is_empty() { <PastRequests past={@past_requests}/> }
   if not @linked.is_empty() { <OtherListings linked={@linked}/> }
   if not @placement.line.is_empty() { <LineSection student_id={id} placement={@placement}/> }
   if not @placement.earlier.is_empty() { <EarlierOffers earlier={@placement.earlier}/> }

@@ -91,7 +91,12 @@ view StudentTable(listed: List<Listed>, order: Str) {
       match field {
         "name" => <a class="row-link" href="/students/{student.id}">{student.name}</a>
         "arrival" => "{locale.date(student.arrival)}"
-        "stage" => <StageBadge stage={student.stage}/>
+        "stage" => <span class="badges">
+          <StageBadge stage={student.stage}/>
+          if student.has_open_request {
+            <span class="badge primary">{translate("Request to stay longer")}</span>
+          }
+        </span>
         "diets" => <DietBadges chosen={student.diets}/>
         else => "{@table.cell_text(student, field)}"
       }

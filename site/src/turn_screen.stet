@@ -10,7 +10,7 @@ import ./diet_views { DietBadges, with_diets_translated }
 import ./layout { Heading, Shell }
 import ./line_views { NamelessLine, TieNote }
 import ./offer_views { Deadline }
-import ./words { say, short_date, stay_text }
+import ./words { extra_nights_text, say, short_date, stay_text }
 
 view TurnScreen() at "/turn" in Shell {
   live wait = await Server.hosting.my_wait()
@@ -25,6 +25,7 @@ view TurnScreen() at "/turn" in Shell {
     )}
   />
   for guest in @guests.offered { <OfferCard guest={guest}/> }
+  for guest in @guests.requested { <OfferCard guest={guest} is_request/> }
   if @wait.free_nights == 0 {
     <div class="alert warning row">
       {translate(
@@ -79,13 +80,18 @@ view NightSky(wait: Wait) {
   </div>
 }
 
-view OfferCard(guest: Guest) {
+view OfferCard(guest: Guest, is_request: Bool = false) {
   live decision = calls.deciding_on(guest)
 
   <article class="card stack spotlight">
     <hgroup>
-      <h2>{say(:will_you_host(guest.name))}</h2>
-      <p>{stay_text(guest.needs.stay)}</p>
+      if is_request {
+        <h2>{say(:can_stay_longer(guest.name))}</h2>
+        <p>{extra_nights_text(guest.needs.stay)}</p>
+      } else {
+        <h2>{say(:will_you_host(guest.name))}</h2>
+        <p>{stay_text(guest.needs.stay)}</p>
+      }
     </hgroup>
     <DietBadges chosen={guest.needs.diets}/>
     if not guest.notes.is_blank() { <p class="notes">{guest.notes}</p> }
@@ -96,23 +102,30 @@ view OfferCard(guest: Guest) {
         aria-label="{translate("Accept")} {guest.name}"
         on.click={
           await Server.hosting.accept(@decision.seen) catch e { fail with_diets_translated(e) }
-          toasts.show(say(:is_booked(guest.name)), kind: :success)
+          toasts.show(
+            say(if is_request { :is_staying_longer(guest.name) } else { :is_booked(guest.name) }),
+            kind: :success,
+          )
         }
       >
         {translate("Accept")}
       </button>
-      <DeclineButton guest={guest}/>
+      <DeclineButton guest={guest} is_request={is_request}/>
     </div>
   </article>
 }
 
-view DeclineButton(guest: Guest) {
+view DeclineButton(guest: Guest, is_request: Bool) {
   <button
     aria-label="{translate("Decline")} {guest.name}"
     on.click={
       is_sure = await dialog.confirm(
-        say(:ask_decline(guest.name)),
-        detail: translate("You'll keep all of your waiting nights."),
+        say(if is_request { :ask_decline_longer(guest.name) } else { :ask_decline(guest.name) }),
+        detail: if is_request {
+          translate("The stay will end as planned, and this costs you nothing.")
+        } else {
+          translate("You'll keep all of your waiting nights.")
+        },
         accept: translate("Yes, decline"),
       )
       if is_sure { await Server.hosting.decline(guest.offer_id) }

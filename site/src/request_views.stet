@@ -1,0 +1,74 @@
+// How the office asks a family to host a student for longer, and what it has asked already.
+import calls
+import messages { translate }
+import widgets/dialog
+import ../../src/placing { MadeRequest }
+import ../../src/stays { Booking }
+import ./layout { Field }
+import ./offer_views { Deadline, HoursField, StatusBadge, school_time, with_reasons_translated }
+import ./words { extra_nights_text, say, stay_text }
+
+pub view LongerDialog(booking: Booking, on.close) {
+  live decision = calls.deciding_on(booking)
+
+  <dialog.Dialog aria-label={translate("Make the stay longer")} on.close={on.close()}>
+    <form
+      on.submit={
+        _ = await Server.stays.ask_longer(@decision.seen, form) catch e {
+          fail with_reasons_translated(e)
+        }
+        on.close()
+      }
+    >
+      <hgroup><h2>{translate("Make the stay longer")}</h2><p>{stay_text(booking.stay)}</p></hgroup>
+      <Field label={translate("New day of leaving")} name="leaves" type="date" required/>
+      <HoursField/>
+      <footer>
+        <button type="button" on.click={on.close()}>{translate("Cancel")}</button>
+        <button class="primary">{translate("Ask the family")}</button>
+      </footer>
+    </form>
+  </dialog.Dialog>
+}
+
+pub view OpenRequest(request: MadeRequest) {
+  <div class="card stack spotlight request">
+    <div class="row">
+      <h2>{translate("Request to stay longer")}</h2><StatusBadge status={request.status}/>
+    </div>
+    <p>{extra_nights_text(request.stay)}</p>
+    <Deadline at={request.expires_at}/>
+    <div class="row">
+      <button
+        on.click={
+          id = request.id
+          if await dialog.confirm(
+            say(:ask_withdraw_request(request.family_name)),
+            accept: translate("Yes, withdraw"),
+          ) {
+            await Server.placing.withdraw(id)
+          }
+        }
+      >
+        {translate("Withdraw the request")}
+      </button>
+    </div>
+  </div>
+}
+
+pub view PastRequests(past: [MadeRequest]) {
+  <section>
+    <h2>{translate("Past requests to stay longer")}</h2>
+    <ul class="list requests">
+      for request in past {
+        <li>
+          <div>
+            <strong>{stay_text(request.stay)}</strong>
+            <small>"{request.family_name} · {school_time(request.made_at)}"</small>
+          </div>
+          <StatusBadge status={request.status}/>
+        </li>
+      }
+    </ul>
+  </section>
+}
