@@ -1,11 +1,12 @@
 import calls { Seen }
 import test_tabs { css }
-import server/scenarios { TestClient }
+import server/scenarios { TestClient, move_clock }
 import ./calendar { march }
 import ./hosting { accept_offer }
 import ./main { play }
 import ./placing
-import ./school { Visit, april, booking_of, offer, open_visit, proposal }
+import ./requests { accept_request, ask, stays_with }
+import ./school { Visit, april, april_stay, booking_of, offer, open_visit, proposal }
 import ./stays
 import ./students { change_student }
 
@@ -85,5 +86,66 @@ test "later listings stay linked and apart once the first has been removed" {
     ) fails e and e.message.ends_with("booked with bea: 2027-04-06 – 2027-04-07.")
     office.send(Server.students.remove(Seen.of(office.send(Server.students.one(third)))))
     expect linked_to(office, second).is_empty()
+  })
+}
+
+// ## Another family for the extra nights
+
+fn list_again(office: TestClient, student_id: Str, day: Int) -> Text {
+  office.send(Server.stays.list_again(booking_of(office, student_id), march(april(day))))
+}
+
+test "a student is listed again for the extra nights, and never has two homes for one"
+    with test_tabs {
+  play(() => {
+    Visit { office, ana, bea, ids, maya, .. } = open_visit()
+    ana.send(Server.hosting.decline(ask(office, maya, 15)))
+    tab = office.open_tab("/students/{maya}")
+    tab.click("Staying longer")
+    tab.type("New day of leaving", "2027-04-15")
+    tab.click("List them again, to find another family for the extra nights")
+    tab.click("List them again")
+    [second] = linked_to(office, maya) else panic("she's listed once more")
+    expect tab.address() == "/students/{second}" and tab.texts(css("h1")) == ["Maya"]
+    for text in [
+      "Apr 8 – Apr 15, 2027 · 7 nights",
+      "Vegetarian",
+      "Allergic to cats.",
+      "Next in turn: bea",
+    ] {
+      expect tab.is_visible(text)
+    }
+
+    expect tab.texts(css(".listings a")) == ["Apr 1 – Apr 8, 2027 · 7 nights"]
+    expect tab.has_text(css(".line .unsuitable"), "This student is moving out of this home.")
+    offer_id = offer(office, second)
+    expect ask(office, maya, 10) fails e and e.message.ends_with("bea: 2027-04-08 – 2027-04-15.")
+    bea.send(Server.hosting.decline(offer_id))
+
+    _ = ask(office, maya, 10)
+    expect offer(office, second) fails e and e.message.ends_with("ana: 2027-04-01 – 2027-04-10.")
+    accept_request(ana)
+    expect offer(office, second) fails e and e.message.ends_with("ana: 2027-04-01 – 2027-04-10.")
+    change_student(office, second, it => it.arrival = march(april(10)))
+    expect proposal(office, second)?.family_id == ids[1]
+    _ = offer(office, second)
+    accept_offer(bea)
+    expect stays_with(ana) == [april_stay(1, 10)] and stays_with(bea) == [april_stay(10, 15)]
+  })
+}
+
+test "a student is only listed again for later nights, with no request open, until the day of leaving" {
+  play(() => {
+    Visit { office, maya, .. } = open_visit()
+    expect list_again(office, maya, each(8, 5 + 367)) fails e and e.field == "leaves"
+    id = ask(office, maya, 10)
+    expect list_again(office, maya, 15) fails e
+      and e.message == "This stay already has an open request."
+    office.send(Server.placing.withdraw(id))
+    move_clock(24h * 3 + 13h + 55m)  // It's five to midnight on April 8.
+    _ = list_again(office, maya, 15)
+    move_clock(5m)
+    expect list_again(office, maya, 15) fails e
+      and e.message == "This stay is over, so it can't be changed."
   })
 }

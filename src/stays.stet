@@ -99,6 +99,22 @@ export mutation ask_longer(
   id
 }
 
+// Lists the student again from the end of this stay until `leaves`, for another family. Returns the
+// new listing's id.
+export mutation list_again(
+  staff: Staff,
+  edit db: State,
+  edit tx: Tx,
+  seen: Seen<Booking>,
+  leaves: Date,
+) -> Text {
+  tonight = tonight_at(tx.now)
+  offer = unfinished(db, staff, seen, tonight)
+  var student = access.student(db, staff, offer.student_id)
+  student.needs = extra_needs(db, offer, leaves, tonight)
+  listings.add_move(edit db, edit tx, offer, student)
+}
+
 // What the student needs from the end of this stay until `leaves`.
 fn extra_needs(db: State, offer: Offer, leaves: Date, tonight: Night) -> Needs {
   if db.offers.count_by(it => it.open_requests, offer.student_id) > 0 {

@@ -374,5 +374,7 @@
   "text: Request to stay longer": "Solicitud para quedarse más",
   "text: Withdraw the request": "Retirar la solicitud",
   "text: Past requests to stay longer": "Solicitudes anteriores para quedarse más tiempo",
-  "text: The stay will end as planned, and this costs you nothing.": "La estadía terminará como estaba previsto, y ustedes no pierden nada."
+  "text: The stay will end as planned, and this costs you nothing.": "La estadía terminará como estaba previsto, y ustedes no pierden nada.",
+  "text: List them again, to find another family for the extra nights": "Volver a ponerle en la lista, para buscar otra familia para las noches extra",
+  "text: List them again": "Volver a poner en la lista"
 }

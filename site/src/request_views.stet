@@ -1,6 +1,7 @@
 // How the office asks a family to host a student for longer, and what it has asked already.
 import calls
 import messages { translate }
+import router
 import widgets/dialog
 import ../../src/placing { MadeRequest }
 import ../../src/stays { Booking }
@@ -10,22 +11,35 @@ import ./words { extra_nights_text, say, stay_text }
 
 pub view LongerDialog(booking: Booking, on.close) {
   live decision = calls.deciding_on(booking)
+  var is_moving = false
 
   <dialog.Dialog aria-label={translate("Make the stay longer")} on.close={on.close()}>
     <form
       on.submit={
-        _ = await Server.stays.ask_longer(@decision.seen, form) catch e {
-          fail with_reasons_translated(e)
+        if @is_moving {
+          id = await Server.stays.list_again(@decision.seen, form)
+          router.push("/students/{id}")
+        } else {
+          _ = await Server.stays.ask_longer(@decision.seen, form) catch e {
+            fail with_reasons_translated(e)
+          }
+
+          on.close()
         }
-        on.close()
       }
     >
       <hgroup><h2>{translate("Make the stay longer")}</h2><p>{stay_text(booking.stay)}</p></hgroup>
       <Field label={translate("New day of leaving")} name="leaves" type="date" required/>
-      <HoursField/>
+      <label>
+        <input type="checkbox" checked={edit @is_moving}/>
+        {translate("List them again, to find another family for the extra nights")}
+      </label>
+      if not @is_moving { <HoursField/> }
       <footer>
         <button type="button" on.click={on.close()}>{translate("Cancel")}</button>
-        <button class="primary">{translate("Ask the family")}</button>
+        <button class="primary">
+          {if @is_moving { translate("List them again") } else { translate("Ask the family") }}
+        </button>
       </footer>
     </form>
   </dialog.Dialog>
