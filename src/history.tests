@@ -314,3 +314,18 @@ test "requests fill the pages of their own family's history, and don't move anot
     expect bea.send(Server.history.mine(none)) == was
   })
 }
+
+test "a family's history links to its home wherever it names a diet" {
+  play(() => {
+    School { office, ana, bea, ana_id, .. } = open_school()
+    _ = offer(office, enroll(office, "Maya", 10, 13, needs: [:vegan]))  // Ana is skipped.
+    _ = offer(office, enroll(office, "Tom", 12, 15))
+    _ = offer(office, enroll(office, "Ida", 20, 21, needs: [:vegan]))  // She's behind Bea as well.
+    expect bea.open_tab("/history").count(css(".turns a")) == 0
+    expect office.open_tab("/families/{ana_id}").count(css(".turns a")) == 0
+    tab = ana.open_tab("/history")
+    expect tab.count(css(".turns a")) == 2 and tab.count(css(".turns li:nth-child(2) a")) == 0
+    tab.click(css(".turns li:first-child a"))
+    expect tab.texts(css("h1")) == ["Our home"]
+  })
+}

@@ -1,7 +1,9 @@
+import calls { Edit }
 import test_tabs { css }
 import server/scenarios { checkpoint, move_clock, wait }
 import ./account { signed_in }
 import ./calendar { days_that_are, march, mark }
+import ./home { Home }
 import ./hosting { accept_offer }
 import ./main { play }
 import ./notices { subjects_to }
@@ -189,5 +191,23 @@ test "a disabled family is told that the guest it's expecting isn't coming" {
     everyone.office.send(Server.stays.cancel(seen))
     wait(5s)
     expect subjects_to("ana", since) == ["Estadía cancelada / Stay canceled"]
+  })
+}
+
+test "a booked student's page has the family's phone and address" with test_tabs {
+  play(() => {
+    School { office, ana, .. } = open_school()
+    maya = enroll(office, "Maya", 7, 14)
+    _ = offer(office, maya)
+    tab = office.open_tab("/students/{maya}")
+    expect not tab.is_visible("This family hasn't entered its phone or address.")
+    accept_offer(ana)
+    wait(3s)
+    expect tab.is_visible("This family hasn't entered its phone or address.")
+    saved = ana.send(Server.home.mine())
+    entered = Home { ..saved, phone: "5555 0101", address: "Calle del Arco 1" }
+    _ = ana.send(Server.home.update(Edit.of(saved, entered)))
+    wait(3s)
+    expect tab.texts(css(".facts span")) == ["5555 0101", "Calle del Arco 1"]
   })
 }

@@ -202,7 +202,7 @@
   "text: Besides ordinary meals, we can cook": "Además de la comida normal, preparamos comida",
   "text: Phone": "Teléfono",
   "text: Address": "Dirección",
-  "text: Only the school's office sees your phone and address.": "Solo la oficina de la escuela ve su teléfono y su dirección.",
+  "text: Only the school's office sees your phone and address here. It sends them to the students that you accept.": "Aquí solo la oficina de la escuela ve su teléfono y su dirección. Se los envía a los estudiantes que ustedes acepten.",
   "text: Save": "Guardar",
   "text: Our turn": "Nuestro turno",
   "text: Students": "Estudiantes",
@@ -376,5 +376,7 @@
   "text: Past requests to stay longer": "Solicitudes anteriores para quedarse más tiempo",
   "text: The stay will end as planned, and this costs you nothing.": "La estadía terminará como estaba previsto, y ustedes no pierden nada.",
   "text: List them again, to find another family for the extra nights": "Volver a ponerle en la lista, para buscar otra familia para las noches extra",
-  "text: List them again": "Volver a poner en la lista"
+  "text: List them again": "Volver a poner en la lista",
+  "text: This family hasn't entered its phone or address.": "Esta familia no ha puesto su teléfono ni su dirección.",
+  "text: Change your diets under “Our home”": "Cambien sus comidas en “Nuestra casa”"
 }

@@ -4,6 +4,7 @@ import messages { translate }
 import extra/data_table
 import ../../src/calendar { MonthOffset }
 import ../../src/families { Listed }
+import ../../src/home { Home }
 import ./calendar_views { Legend, Months, NightStrip }
 import ./diet_views { DietBadges }
 import ./history_screen { Turns }
@@ -68,16 +69,16 @@ view FamilyScreen(
   <Heading title={@profile.name} detail={say(:waiting_nights(@profile.waiting_nights))}/>
   <div class="row facts">
     <span><Icon name={icons.cooking_pot}/><DietBadges chosen={@profile.home.diets}/></span>
-    if not @profile.home.phone.is_blank() {
-      <span><Icon name={icons.phone}/>{@profile.home.phone}</span>
-    }
-    if not @profile.home.address.is_blank() {
-      <span><Icon name={icons.map_pin}/>{@profile.home.address}</span>
-    }
+    <ContactFacts home={@profile.home}/>
   </div>
   <Months calendar={@shown} offset={edit @month}/>
   <section>
     <h2>{translate("What this family has been told")}</h2>
     <Turns shown={@turns}/>
   </section>
+}
+
+pub view ContactFacts(home: Home) {
+  if not home.phone.is_blank() { <span><Icon name={icons.phone}/>{home.phone}</span> }
+  if not home.address.is_blank() { <span><Icon name={icons.map_pin}/>{home.address}</span> }
 }

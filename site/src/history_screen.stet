@@ -16,10 +16,11 @@ view HistoryScreen(before: Text? = none) at "/history" in Shell {
       "Every offer that the office has made, and why it did or didn't come to you."
     )}
   />
-  <Turns shown={@shown}/>
+  <Turns shown={@shown} is_own/>
 }
 
-pub view Turns(shown: History) {
+// The office reads these too, and has no home to link to.
+pub view Turns(shown: History, is_own: Bool = false) {
   if shown.turns.is_empty() {
     <p class="empty">{translate("There are no offers to show.")}</p>
   }
@@ -28,7 +29,7 @@ pub view Turns(shown: History) {
       if turn.request is some(status) {
         <RequestRow turn={turn} status={status}/>
       } else if turn.reason is some(reason) {
-        <TurnRow turn={turn} reason={reason}/>
+        <TurnRow turn={turn} reason={reason} is_own={is_own}/>
       } else {
         <TakenOutRow turn={turn}/>
       }
@@ -37,7 +38,7 @@ pub view Turns(shown: History) {
   if shown.next is some(next) { <a href="?before={next}">{translate("Older offers")}</a> }
 }
 
-view TurnRow(turn: Turn, reason: Reason) {
+view TurnRow(turn: Turn, reason: Reason, is_own: Bool) {
   <li>
     <div>
       <div class="row">
@@ -53,6 +54,9 @@ view TurnRow(turn: Turn, reason: Reason) {
       <p>{explanation(reason)}</p>
       if reason.outcome is not :skipped and not reason.obstacles.is_empty() {
         <p>{say(:also_unsuitable(obstacles_text(reason.obstacles)))}</p>
+      }
+      if is_own and reason.obstacles.any(it => it is :cannot_cook(_)) {
+        <div><a href="/home">{translate("Change your diets under “Our home”")}</a></div>
       }
       <small>
         {say(

@@ -29,7 +29,11 @@ view HomeScreen() at "/home" in Shell {
     />
     <Field label={translate("Phone")} type="tel" autocomplete="tel" value={edit @draft.phone}/>
     <Field label={translate("Address")} autocomplete="street-address" value={edit @draft.address}/>
-    <p class="muted">{translate("Only the school's office sees your phone and address.")}</p>
+    <p class="muted">
+      {translate(
+        "Only the school's office sees your phone and address here. It sends them to the students that you accept."
+      )}
+    </p>
     <footer><button class="primary">{translate("Save")}</button></footer>
   </form>
 }

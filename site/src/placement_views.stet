@@ -2,8 +2,10 @@
 import calls
 import messages { translate }
 import widgets/dialog
+import ../../src/families
 import ../../src/placing { HoursToAnswer, MadeOffer, NamedPlace, Placement, Proposal }
 import ../../src/stays { Booking }
+import ./families_screens { ContactFacts }
 import ./line_views { Line }
 import ./offer_views { Deadline, HoursField, StatusBadge, school_time, with_reasons_translated }
 import ./stay_forms { StayButtons }
@@ -57,6 +59,7 @@ view OfferForm(proposal: Proposal, place: NamedPlace, line: [NamedPlace]) {
 view StandingOffer(offer: MadeOffer, has_open_request: Bool) {
   <div class="card stack spotlight">
     <div class="row"><h2>{offer.family_name}</h2><StatusBadge status={offer.status}/></div>
+    if offer.status is :accepted { <FamilyContact family_id={offer.family_id}/> }
     if offer.status is :open {
       <Deadline at={offer.expires_at}/>
       <div class="row"><WithdrawButton offer={offer}/></div>
@@ -67,6 +70,19 @@ view StandingOffer(offer: MadeOffer, has_open_request: Bool) {
       />
     }
   </div>
+}
+
+// The office sends these to the student.
+view FamilyContact(family_id: Text) {
+  live profile = Server.families.profile(family_id)
+
+  home = @profile?.home else return
+
+  if home.phone.is_blank() and home.address.is_blank() {
+    <p class="muted">{translate("This family hasn't entered its phone or address.")}</p>
+  } else {
+    <div class="row facts"><ContactFacts home={home}/></div>
+  }
 }
 
 view WithdrawButton(offer: MadeOffer) {
