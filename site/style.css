@@ -29,6 +29,11 @@
 .spotlight h2 { font-size: 1.4rem }
 .short-form { max-width: 38rem }
 
+/* The look puts the menu along the bottom at these widths, so a refusal goes above it. */
+@media (max-width: 48rem) {
+  :root:has(.shell) #notices { bottom: calc(4.5rem + env(safe-area-inset-bottom)) }
+}
+
 .porch { max-width: 26rem; margin-inline: auto; padding: 8vh 1rem 2rem }
 .shell .porch > :is(.brand, .button) { display: none }
 .porch .brand {

@@ -257,3 +257,18 @@ test "a family is told in its own language which diets to tick, and where" with 
     expect tab.is_visible(refusal) and tab.is_visible(button)
   })
 }
+
+test "a refusal doesn't cover the menu, which is at the bottom on a phone" with test_tabs {
+  (width, language, button) =
+    each((320, "es", "Aceptar Maya"), (390, "en", "Accept Maya"), (768, "en", "Accept Maya"))
+  play(() => {
+    School { office, bea, .. } = open_school()
+    _ = offer(office, enroll(office, "Maya", 10, 13, needs: [:vegan]))
+    set_diets(bea, [])
+    tab = bea.open_tab("/turn?lang={language}")
+    tab.resize(width, 700)
+    tab.click(button)
+    (refusal, menu) = (tab.bounding_box(css("#notices")), tab.bounding_box(css("nav")))
+    expect refusal.y > 0.0 and refusal.y + refusal.height <= menu.y
+  })
+}
