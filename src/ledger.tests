@@ -29,6 +29,10 @@ pub data Slip {
   reasons: Map<Int, Reason>,  // for each family that was in line
 }
 
+// A request to make an offer's stay end on `leaves` and not on `was_due`. It expires as a slip
+// does.
+pub data Ask { offer: Int, was_due: Int, leaves: Int, due: Int, status: Status = :open }
+
 data Refusal { student: Int, who: Int, wish: Wish, how: Obstacle }
 
 // A family that the student has moved out of.
@@ -38,9 +42,11 @@ pub type Ledger {
   pub hosts: List<Host> = [],
   pub wishes: List<Wish> = [],  // each student's
   pub readonly slips: List<Slip> = [],
+  pub readonly asks: List<Ask> = [],
   pub readonly today: Int = 1,
   refusals: List<Refusal> = [],
   moves: List<Move> = [],
+  came_from: Map<Int, Int> = Map(),  // for each student who was listed again, the listing before
 }
 
 pub fn Ledger.new() -> Ledger { Ledger {} }
@@ -57,8 +63,23 @@ pub fn Ledger.nights_that_are(self, who: Int, status: Status) -> List<Int> {
     .flat_map(slip => slip.wish.nights())
 }
 
-pub fn Ledger.taken(self, who: Int) -> List<Int> {
-  @nights_that_are(who, :open) + @nights_that_are(who, :accepted)
+pub fn Ledger.taken(self, who: Int) -> List<Int> { @nights_held_by(slip => slip.who == who) }
+
+// The nights that are offered, requested or booked on these slips.
+fn Ledger.nights_held_by(self, is_wanted: fn(Slip) -> Bool) -> List<Int> {
+  asked = @asks.filter(ask => ask.status is :open and is_wanted(@slips[ask.offer]))
+  standing = @slips.filter(slip => slip.status is :open | :accepted and is_wanted(slip))
+  standing.flat_map(slip => slip.wish.nights())
+    + asked.flat_map(ask => nights_from(ask.was_due, ask.leaves - ask.was_due))
+}
+
+fn Ledger.person(self, student: Int) -> Int {
+  if @came_from.get(student) is some(earlier) { @person(earlier) } else { student }
+}
+
+pub fn Ledger.has_home_during(self, student: Int, wish: Wish) -> Bool {
+  held = @nights_held_by(slip => @person(slip.student) == @person(student))
+  wish.nights().any(night => held.has(night))
 }
 
 // Each morning, a family adds a mark for an empty night, or rubs them out for a guest.
@@ -137,6 +158,30 @@ pub fn Ledger.may_be_undone(self, offer: Int) -> Bool {
   @slips[offer].status is :accepted and @today <= @slips[offer].wish.departure
 }
 
+pub fn Ledger.extra_wish(self, offer: Int, leaves: Int) -> Wish {
+  Wish { ..@slips[offer].wish, arrival: @slips[offer].wish.departure, departure: leaves }
+}
+
+pub fn Ledger.may_stay_longer(self, offer: Int) -> Bool {
+  @may_be_undone(offer) and not @asks.any(ask => ask.offer == offer and ask.status is :open)
+}
+
+pub fn Ledger.may_ask(self, offer: Int, leaves: Int) -> Bool {
+  (Slip { student, who, .. }, wish) = (@slips[offer], @extra_wish(offer, leaves))
+  @may_stay_longer(offer)
+    and @hosts[who].is_active
+    and @can_be_fed(offer)
+    and wish.nights().all(night => @hosts[who].open.has(night) and not @taken(who).has(night))
+    and not @has_home_during(student, wish)
+}
+
+// From the newest, how many extra nights each request had, and what came of it.
+pub fn Ledger.asks_to(self, who: Int) -> List<(Int, Status)> {
+  @asks.reversed()
+    .filter(ask => @slips[ask.offer].who == who)
+    .map(ask => (ask.leaves - ask.was_due, ask.status))
+}
+
 // From the newest. Every family joins before the first offer, so one that has no reason was out.
 pub fn Ledger.reasons_for(self, who: Int) -> List<Reason?> {
   @slips.reversed().map(slip => {
@@ -155,6 +200,10 @@ pub fn Ledger.pass_night(edit self) {
   @today += 1
   for offer in 0..@slips.size {
     if @slips[offer].status is :open and @slips[offer].due <= @today { @settle(offer, :expired) }
+  }
+
+  for edit ask in @asks {
+    if ask.status is :open and ask.due <= @today { ask.status = :expired }
   }
 }
 
@@ -208,24 +257,44 @@ pub fn Ledger.settle(edit self, offer: Int, status: Status) {
   }
 
   if status is :expired { @refusals.push(Refusal { student, who, wish, how: :missed }) }
+  @withdraw_asks(offer)
   @close_if_gone(who)
 }
 
-pub fn Ledger.shorten(edit self, offer: Int, departure: Int) {
+pub fn Ledger.ask(edit self, offer: Int, leaves: Int, days: Int) {
+  was_due = @slips[offer].wish.departure
+  @asks.push(Ask { offer, was_due, leaves, due: min(@today + days, was_due + 1) })
+}
+
+pub fn Ledger.settle_ask(edit self, ask: Int, status: Status) {
+  @asks[ask].status = status
+  if status is :accepted { @end_on(@asks[ask].offer, @asks[ask].leaves) }
+}
+
+fn Ledger.withdraw_asks(edit self, offer: Int) {
+  for edit ask in @asks {
+    if ask.offer == offer and ask.status is :open { ask.status = :withdrawn }
+  }
+}
+
+// Shortens or lengthens a stay.
+pub fn Ledger.end_on(edit self, offer: Int, departure: Int) {
+  @withdraw_asks(offer)
   @slips[offer].wish.departure = departure
   Slip { student, who, wish, .. } = @slips[offer]
   @wishes[student] = wish
 
-  // If the family once let go of this shorter stay, its last answer to it is now a yes.
+  // If the family once let go of a stay of these dates, its last answer to it is now a yes.
   @refusals.retain(it => not (it.student == student and it.who == who and it.wish == wish))
   @close_if_gone(who)
 }
 
-// Lists the student of this offer again, for the nights that they have left.
+// Lists the student of this offer again, for the nights that they have left or for extra ones.
 pub fn Ledger.move_out(edit self, offer: Int, wish: Wish) {
   (slip, student) = (@slips[offer], @wishes.size)
   earlier = @moves.filter(it => it.student == slip.student).map(it => Move { ..it, student })
   @moves += earlier + [Move { student, who: slip.who }]
+  @came_from[student] = slip.student
   @wishes.push(wish)
 }
 
@@ -239,6 +308,10 @@ pub fn Ledger.set_active(edit self, who: Int, is_active: Bool) {
   if is_active { return }
   for edit slip in @slips {
     if slip.who == who and slip.status is :open { slip.status = :withdrawn }
+  }
+
+  for offer in 0..@slips.size {
+    if @slips[offer].who == who { @withdraw_asks(offer) }
   }
 
   @close_if_gone(who)

@@ -3,7 +3,7 @@
 import calls { Seen }
 import server/scenarios { TestClient, move_clock, wait }
 import ../share/diets { Diet }
-import ../share/nights { Stay }
+import ../share/nights { Stay, date_of }
 import ./account { signed_in }
 import ./calendar { Availability, march, mark }
 import ./families
@@ -41,6 +41,9 @@ type Event =
   | offer_ends(Recent, Ending)  // from the screen that first showed it
   | stay_canceled(Recent)
   | stay_shortened(Recent, Length, Bool)  // The Bool says whether they're moving.
+  | asked_longer(Recent, Length, Answer)
+  | request_ends(Recent, Ending)
+  | listed_again(Recent, Length, Answer)
   | leaves_or_returns(Who)
 
 // Each list is in the same order as the ledger's.
@@ -51,6 +54,7 @@ data Season {
   family_ids: List<Text> = [],
   student_ids: List<Text> = [],
   screens: List<Guest> = [],  // each offer, as its family first saw it
+  request_screens: List<Guest> = [],
 }
 
 const family_names: [Str] = ["ana", "bea", "cruz"]
@@ -64,6 +68,7 @@ test "the server agrees with a tally kept by hand" (events: [Event; 60]) with sc
       season.play_event(event)
       season.check_waits()
       season.check_lines()
+      season.check_guests()
     }
 
     season.check_histories()
@@ -123,6 +128,15 @@ fn Season.play_event(edit self, event: Event) {
     :stay_shortened(recent, length, is_moving) => if @stay(recent) is some(offer) {
       @shorten(offer, length, is_moving)
     }
+    :asked_longer(recent, length, answer) => if @stay(recent) is some(offer) {
+      @ask_longer(offer, length, answer)
+    }
+    :request_ends(recent, ending) => if recent < @request_screens.size {
+      @end_request(@request_screens.size - 1 - recent, ending)
+    }
+    :listed_again(recent, length, answer) => if @stay(recent) is some(offer) {
+      @list_again(offer, length, answer)
+    }
     :leaves_or_returns(who) => @swap_absence(who)
   }
 }
@@ -178,7 +192,10 @@ fn Season.place(edit self, student: Int, answer: Answer) {
   who = @paper.next_for(student) else return
   proposed = proposal(@office, @student_ids[student]) else panic("check_line saw it")
   days = if answer is :ignore_for_two_days { 2 } else { 1 }
-  id = @office.send(Server.placing.make_offer(Seen.of(proposed), 24 * days))
+  var id = ""
+  is_allowed = not @paper.has_home_during(student, @paper.wishes[student])
+  offering = Server.placing.make_offer(Seen.of(proposed), 24 * days)
+  if not works_if(is_allowed, () => id = @office.send(offering)) { return }
   @paper.offer(student, who, days)
 
   offered = @clients[who].send(Server.hosting.my_guests()).offered
@@ -188,16 +205,31 @@ fn Season.place(edit self, student: Int, answer: Answer) {
 }
 
 fn Season.end_offer(edit self, offer: Int, ending: Ending) {
-  (slip, guest) = (@paper.slips[offer], @screens[offer])
-  if not @paper.hosts[slip.who].is_active { return }
+  is_open = @paper.slips[offer].status is :open
+  if @try_ending(offer, @screens[offer], is_open, ending) is some(status) {
+    @paper.settle(offer, status)
+  }
+}
+
+fn Season.end_request(edit self, ask: Int, ending: Ending) {
+  (offer, is_open) = (@paper.asks[ask].offer, @paper.asks[ask].status is :open)
+  if @try_ending(offer, @request_screens[ask], is_open, ending) is some(status) {
+    @paper.settle_ask(ask, status)
+  }
+}
+
+// `guest` is that offer, or a request to lengthen it. Returns its new status, if it has one.
+fn Season.try_ending(self, offer: Int, guest: Guest, is_open: Bool, ending: Ending) -> Status? {
+  who = @paper.slips[offer].who
+  if not @paper.hosts[who].is_active { return none }
   (sender, call, status) = match ending {
-    :accept => (@clients[slip.who], Server.hosting.accept(Seen.of(guest)), Status.accepted)
-    :decline => (@clients[slip.who], Server.hosting.decline(guest.offer_id), Status.declined)
+    :accept => (@clients[who], Server.hosting.accept(Seen.of(guest)), Status.accepted)
+    :decline => (@clients[who], Server.hosting.decline(guest.offer_id), Status.declined)
     :withdraw => (@office, Server.placing.withdraw(guest.offer_id), Status.withdrawn)
   }
 
-  is_allowed = slip.status is :open and (ending is not :accept or @paper.can_be_fed(offer))
-  if works_if(is_allowed, () => sender.send(call)) { @paper.settle(offer, status) }
+  is_allowed = is_open and (ending is not :accept or @paper.can_be_fed(offer))
+  if works_if(is_allowed, () => sender.send(call)) { status } else { none }
 }
 
 fn Season.change_wish(edit self, student: Int, wish: Wish) {
@@ -238,7 +270,7 @@ fn Season.shorten(edit self, offer: Int, length: Length, is_moving: Bool) {
     and (not is_moving or @paper.today < planned.departure)
   shortening = Server.stays.shorten(@booking(offer), march(leaves), is_moving)
   if not works_if(is_allowed, () => @office.send(shortening)) { return }
-  @paper.shorten(offer, leaves)
+  @paper.end_on(offer, leaves)
 
   listed = @office.send(Server.students.list(false)).map(it => it.id)
   @student_ids += listed.filter(id => not @student_ids.has(id))
@@ -247,6 +279,32 @@ fn Season.shorten(edit self, offer: Int, length: Length, is_moving: Bool) {
   }
 
   expect @student_ids.size == @paper.wishes.size
+}
+
+fn Season.ask_longer(edit self, offer: Int, length: Length, answer: Answer) {
+  (who, leaves) = (@paper.slips[offer].who, @paper.slips[offer].wish.departure + length)
+  days = if answer is :ignore_for_two_days { 2 } else { 1 }
+  var id = ""
+  asking = Server.stays.ask_longer(@booking(offer), march(leaves), 24 * days)
+  if not works_if(@paper.may_ask(offer, leaves), () => id = @office.send(asking)) { return }
+  @paper.ask(offer, leaves, days)
+
+  shown = @clients[who].send(Server.hosting.my_guests()).requested
+  @request_screens.push(
+    shown.first_where(it => it.offer_id == id) else panic("it's on their screen")
+  )
+  if answer is :accept { @end_request(@request_screens.size - 1, :accept) }
+  if answer is :decline { @end_request(@request_screens.size - 1, :decline) }
+}
+
+fn Season.list_again(edit self, offer: Int, length: Length, answer: Answer) {
+  leaves = @paper.slips[offer].wish.departure + length
+  var id = ""
+  listing = Server.stays.list_again(@booking(offer), march(leaves))
+  if not works_if(@paper.may_stay_longer(offer), () => id = @office.send(listing)) { return }
+  @student_ids.push(id)
+  @paper.move_out(offer, @paper.extra_wish(offer, leaves))
+  @place(@student_ids.size - 1, answer)
 }
 
 // A family that's away comes back before another leaves, so that there's usually a line to compare.
@@ -269,6 +327,19 @@ fn Season.check_waits(self) {
   }
 }
 
+fn Season.check_guests(self) {
+  for who in @paper.queue() {
+    shown = @clients[who].send(Server.hosting.my_guests())
+    booked = @paper.slips.filter(
+      it => it.who == who and it.status is :accepted and it.wish.departure >= @paper.today
+    )
+    expect shown.booked.map(
+      it => (date_of(it.needs.stay.arrival), date_of(it.needs.stay.departure))
+    ) == booked.map(it => (march(it.wish.arrival), march(it.wish.departure))).sorted()
+    expect shown.requested.size == @paper.asks_to(who).count(((_, status)) => status is :open)
+  }
+}
+
 fn Season.check_lines(self) {
   for student in max(0, @student_ids.size - 2)..@student_ids.size { @check_line(student) }
 }
@@ -286,7 +357,7 @@ fn Season.check_line(self, student: Int) {
 
 fn Season.check_histories(self) {
   for who, host in @paper.hosts {
-    var told = List<Reason?>(), before: Text? = none
+    var told = List<history.Turn>(), before: Text? = none
     loop {
       page = if host.is_active {
         @clients[who].send(Server.history.mine(before))
@@ -294,11 +365,14 @@ fn Season.check_histories(self) {
         @office.send(Server.families.turns(@family_ids[who], before))
       }
 
-      told += page.turns.map(turn => turn.reason.map(on_paper))
+      told += page.turns
       before = page.next else break
     }
 
-    expect told == @paper.reasons_for(who)
+    offered = told.filter(turn => turn.request is none)
+    expect offered.map(turn => turn.reason.map(on_paper)) == @paper.reasons_for(who)
+    expect told.filter_map(turn => turn.request.map(status => (turn.stay.length(), status)))
+      == @paper.asks_to(who)
   }
 }
 
