@@ -3,13 +3,14 @@ import server/access_test { Customer, Exception }
 import server/scenarios { TestClient, anonymous, checkpoint }
 import server/two_worlds
 import ./account { joined, mailed_code, signed_in }
-import ./calendar { mark }
+import ./calendar { march, mark }
 import ./families
 import ./home { Home }
 import ./hosting { accept_offer }
 import ./main { play }
 import ./people { invited }
 import ./school
+import ./stays
 import ./students { Entry, details_for, enroll }
 import ./reset
 
@@ -69,6 +70,23 @@ test "a family can't tell who a student is once it has declined them, or if it w
     student_id = office.send(Server.students.list(false))[0].id
     ana.send(Server.hosting.decline(school.offer(office, student_id)))
     try_office_routes(office, [ana, bea])
+  })
+}
+
+test "a family can't tell how much longer another's guest has asked to stay" with scenarios {
+  set_time_limit(5m)
+  two_worlds.run(play, worlds => {
+    school.Visit { office, bea, maya, .. } = school.open_visit()
+    booking = school.booking_of(office, maya)
+    _ = worlds.secretly_either(
+      owner: office,
+      outsiders: [copy bea],
+      () => office.post_call(Server.stays.ask_longer(booking, march(school.april(10)), 24)),
+      () => office.post_call(Server.stays.ask_longer(booking, march(school.april(15)), 24)),
+    )
+    expect bea.send(Server.stays.list_again(booking, march(school.april(15)))) fails e
+      and e.kind is :forbidden
+    try_office_routes(office, [bea])
   })
 }
 

@@ -9,7 +9,11 @@ import ./hosting { on_screen }
 import ./main { play }
 import ./people { invited }
 import ./placing
-import ./school { School, offer, open_school, proposal }
+import ./requests { ask, request_on_screen, stays_with }
+import ./school {
+  School, Visit, april, april_stay, booking_of, offer, open_school, open_visit, proposal,
+}
+import ./stays
 import ./students { details_for, enroll }
 
 with scenarios
@@ -135,5 +139,45 @@ test "an acceptance at the deadline either counts, or leaves the student for the
     expect if is_accepted { to_spare > 0s } else { reply.contains("This offer has expired.") }
     expect days_that_are(ana, :guest).size == if is_accepted { 3 } else { 0 }
     expect proposal(office, maya)?.family_id == if is_accepted { none } else { some(bea_id) }
+  })
+}
+
+// ## Staying longer
+
+fn asking(office: TestClient, student_id: Str) -> Call {
+  office.new_call(Server.stays.ask_longer(booking_of(office, student_id), march(april(15)), 24))
+}
+
+test "of two coordinators who ask for a longer stay at once, one succeeds" {
+  play(() => {
+    (Visit { office, ana, maya, .. }, (colleague, _)) =
+      (open_visit(), invited("dora", :coordinator))
+    refusal = "already has an open request"
+    _ = first_wins(race(asking(office, maya), asking(colleague, maya)), [refusal, refusal])
+    expect ana.send(Server.hosting.my_guests()).requested.size == 1
+  })
+}
+
+test "if the extra nights are requested just as they're offered elsewhere, one of those succeeds" {
+  play(() => {
+    Visit { office, ana, bea, maya, .. } = open_visit()
+    second = office.send(Server.stays.list_again(booking_of(office, maya), march(april(15))))
+    replies = race(asking(office, maya), offering(office, second))
+    is_requested = first_wins(replies, ["booked with bea", "booked with ana"])
+    expect days_that_are(if is_requested { ana } else { bea }, :offered).size == 7
+    expect days_that_are(if is_requested { bea } else { ana }, :offered).is_empty()
+  })
+}
+
+test "if a family accepts extra nights just as the stay is shortened, one of those succeeds" {
+  play(() => {
+    Visit { office, ana, maya, .. } = open_visit()
+    _ = ask(office, maya, 15)
+    replies = race(
+      ana.new_call(Server.hosting.accept(request_on_screen(ana))),
+      office.new_call(Server.stays.shorten(booking_of(office, maya), march(april(7)), false)),
+    )
+    is_accepted = first_wins(replies, ["taken this request back", "changed_elsewhere"])
+    expect stays_with(ana) == [april_stay(1, if is_accepted { 15 } else { 7 })]
   })
 }

@@ -1,7 +1,7 @@
 // Requests to stay longer. Each scene begins with Maya at Ana's, from April 1 to April 8.
 import calls { Seen }
 import test_tabs { css }
-import server/scenarios { TestClient, move_clock, wait }
+import server/scenarios { TestClient, kill, move_clock, start, wait }
 import ../share/nights { Stay }
 import ./account { signed_in }
 import ./calendar { days_that_are, march, mark }
@@ -12,7 +12,9 @@ import ./listings { move_on }
 import ./main { play }
 import ./people
 import ./placing
-import ./school { Visit, april, april_stay, booking_of, offer, open_visit, proposal }
+import ./school {
+  Visit, april, april_stay, booking_of, half_of_the_faults, offer, open_visit, proposal,
+}
 import ./stays { Booking }
 import ./students { enroll }
 
@@ -222,6 +224,23 @@ test "a request's nights count as offered in a tie, and it doesn't book a turn" 
     if each(true, false) { accept_request(ana) }
     line = office.send(Server.placing.of_student(tom)).line
     expect line.filter(place => place.is_turn_booked).map(place => place.name) == ["bea"]
+  })
+}
+
+test "extra nights are saved whole and once, even if the server crashes or its disk fails" {
+  set_time_limit(2m)
+  play(() => {
+    Visit { office, ana, maya, .. } = open_visit()
+    _ = ask(office, maya, 15)
+    wait(5s)
+    (same_call, accepting) =
+      (ana.with_header("idempotency-key", "k1"), Server.hosting.accept(request_on_screen(ana)))
+    _ = simulate(except: half_of_the_faults(), () => same_call.post_call(accepting))
+    same_call.send(accepting)
+    kill()
+    start([])
+    expect stays_with(ana) == [april_stay(1, 15)]
+    expect office.send(Server.students.one(maya)).details.departure == march(april(15))
   })
 }
 
