@@ -2,11 +2,12 @@
 import calls { Seen }
 import server/backend { Now, Tx, User }
 import ../share/diets { Diet }
-import ../share/nights { Night, Stay, tonight_at }
+import ../share/nights { Night, tonight_at }
 import ./access
 import ./line { Standing }
 import ./offers { Offer }
 import ./room { Hold }
+import ./roster
 import ./state { Needs, State }
 
 // A student who is offered to the family, or whom it has accepted. In a request, `needs` has
@@ -91,14 +92,27 @@ export mutation accept(user: User, edit db: State, edit tx: Tx, seen: Seen<Guest
   offers.check_open(offer, tx.now)
   seen.check_unchanged(guest_of(db, user, id, tx.now) else fail calls.not_found())
   check_cooks(access.own_family(db, user).diets, offer.needs.diets)
+  prove if offer.is_request() {
+    db.offers.all_with_key(it => it.open_requests, offer.student_id).keys().has(id)
+  }
+
   offers.save(edit db, id, Offer { ..offer, status: :accepted })
-  if offer.lengthens is some(stay_id) { lengthen(edit db, user, stay_id, offer.needs.stay, tx.now) }
+  if offer.lengthens is some(stay_id) { lengthen(edit db, user, stay_id, offer, tx.now) }
+
+  // No night that has passed gains a guest, so nobody loses a waiting night.
+  prove every other: Text { roster.keeps_wait(old db, db, other, tonight_at(tx.now)) } by {
+    room.no_new_guest_keeps_the_wait((old db).room_of(other), db.room_of(other), tonight_at(tx.now))
+  }
 }
 
-fn lengthen(edit db: State, user: User, offer_id: Str, extra: Stay, now: Moment) {
-  var offer = access.offer_to(db, user.id, offer_id)
+fn lengthen(edit db: State, user: User, offer_id: Str, request: Offer, now: Moment) {
+  var offer = access.offer_to(db, request.family_id, offer_id)
+  if not request.follows(offer) {
+    panic("the invariants keep an open request in step with its stay")
+  }
+
   var student = access.offered_student(db, user, offer, now) else panic("the stay stands")
-  offer.needs.stay.departure = extra.departure
+  offer.needs.stay.departure = request.needs.stay.departure
   student.needs = offer.needs
   db.put_student(offer.student_id, student)
   offers.save(edit db, offer_id, offer)

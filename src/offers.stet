@@ -96,6 +96,17 @@ pub fn Offer.keeps_terms_of(self, earlier: Offer) -> Bool {
       or @needs.stay == earlier.needs.stay)
 }
 
+// Whether this request is for the nights straight after that accepted stay, with its family.
+pub fn Offer.follows(self, booked: Offer) -> Bool {
+  booked.status is :accepted
+    and not booked.is_request()
+    and booked.student_id == @student_id
+    and booked.link == @link
+    and booked.family_id == @family_id
+    and booked.needs.diets == @needs.diets
+    and booked.needs.stay.departure == @needs.stay.arrival
+}
+
 pub fn check_open(offer: Offer, now: Moment) {
   claim succeeds == (offer.status is :open and now < offer.expires_at)
 
@@ -126,6 +137,13 @@ pub fn standing_offer(db: State, student_id: Str) -> Offer? {
 }
 
 pub fn open_request(db: State, student_id: Str) -> (Text, Offer)? {
+  claim if result is some((id, request)) {
+    db.offers.row(id) == request
+      and request.student_id == student_id
+      and request.is_request()
+      and request.status is :open
+  }
+
   db.offers.all_with_key(it => it.open_requests, student_id).to_list().first()
 }
 

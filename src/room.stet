@@ -156,8 +156,17 @@ pub proof fn no_new_guest_keeps_the_wait(was: Room, now: Room, tonight: Night) {
   }
 
   require every offer_id, hold in now.holds {
-    not hold.is_accepted or was.holds.get(offer_id) == hold
+    not hold.is_accepted
+      or tonight <= hold.stay.arrival
+      or (was.holds.get(offer_id) is some(earlier)
+        and has_no_new_past_night(earlier, hold, tonight))
   }
 
   claim now.waiting_nights(tonight).has_all(was.waiting_nights(tonight))
+}
+
+spec fn has_no_new_past_night(was: Hold, now: Hold, tonight: Night) -> Bool {
+  was.is_accepted
+    and was.stay.arrival == now.stay.arrival
+    and min(now.stay.departure, tonight) <= was.stay.departure
 }

@@ -28,6 +28,7 @@ pub fn follow_account(edit db: State, edit tx: Tx, id: Str) {
 fn retire(edit db: State, id: Str, tonight: Night) {
   for offer_id in db.room_of(id).holds.keys() {
     invariant offers.none_is_new_or_revived(old db, db)
+    invariant every other: Text { is_same_or_withdrawn(old db, db, other) }
     invariant every family_id: Text { only_lost_holds(old db, db, family_id) }
     invariant every family_id: Text { lost_holds_are_withdrawn(old db, db, family_id) }
 
@@ -56,6 +57,14 @@ pub fn close_freed_nights(edit db: State, id: Str, tonight: Night) {
   _ = db.families.update(id, family => {
     if not family.is_active { family.room.close(dates.all_upcoming(tonight)) }
   })
+}
+
+// ## For the proofs about offers
+
+spec fn is_same_or_withdrawn(before: State, after: State, id: Text) -> Bool {
+  was = before.offers.row(id) else return after.offers.row(id) is none
+  after.offers.row(id) == was
+    or (was.status is :open and after.offers.row(id) == Offer { ..was, status: :withdrawn })
 }
 
 // ## For the proof that no change takes away a waiting night

@@ -1,13 +1,13 @@
 // What each rule in `State.rules` and `State.invariants` tests. Each compares the State before a
 // change with the State after it. A row's `was` is none if it's new, and its `now` if it's gone.
-import server/private_rows { Reader }
+import server/private_rows { Private, Reader }
 import ../share/nights { Night, midnight_of, tonight_at }
 import ./dates
 import ./fairness
 import ./line { Round }
 import ./offers { Offer, Status }
 import ./room { Hold }
-import ./state { Family, State }
+import ./state { Family, State, Student }
 
 // ## Families
 
@@ -89,25 +89,26 @@ pub fn links_are_kept(before: State, after: State) -> Bool {
     })
 }
 
-// All that a family can do to a student is give them the dates of a request that it accepts.
+// All that a family can do to a student is give them the dates of a stay that it lengthens.
 pub fn students_only_stay_longer(before: State, after: State, reader: Reader) -> Bool {
   after.students.all_changes(before.students, (id, was, now) => {
-    (some(stored), some(changed)) = (was, now) else return false
-    (some(earlier), some(later)) = (stored.read(reader), changed.read(reader)) else return false
-    later.name == earlier.name
-      and later.notes == earlier.notes
-      and accepted_requests(before, after, id)
-        .any(request => { later.needs.stay.departure == request.needs.stay.departure })
+    stored = was else return false
+    student = stored.read(reader) else return false
+    accepts_request(before, after, id, request => {
+      request.lengthens is some(stay_id)
+        and after.offers.get(stay_id) is some(longer)
+        and now == Private(state.office, Student { ..student, needs: longer.needs })
+    })
   })
 }
 
-// The student's requests that this change accepts, as they were before it.
-fn accepted_requests(before: State, after: State, student_id: Str) -> List<Offer> {
-  before.offers
-    .all_with_key(it => it.open_requests, student_id)
-    .to_list()
-    .filter(((id, _)) => after.offers.get(id)?.status == :accepted)
-    .map(((_, request)) => request)
+// Whether this change accepts an open request of that student which passes the test.
+fn accepts_request(before: State, after: State, student_id: Str, is_it: fn(Offer) -> Bool) -> Bool {
+  before.offers.all_with_key(it => it.open_requests, student_id).keys().any(id => {
+    before.offers.get(id) is some(request)
+      and after.offers.get(id)?.status == :accepted
+      and is_it(request)
+  })
 }
 
 // ## Offers
@@ -256,7 +257,7 @@ pub fn stays_grow_by_requests(before: State, after: State, user_id: Str, time: M
       return after.offers.get(stay_id)?.needs.stay.departure == to
     }
 
-    to <= from or accepted_requests(before, after, earlier.student_id).any(request => {
+    to <= from or accepts_request(before, after, earlier.student_id, request => {
       request.lengthens == id
         and earlier.family_id == user_id
         and time < request.expires_at
@@ -277,13 +278,7 @@ pub fn requests_follow_stays(before: State, after: State) -> Bool {
 }
 
 fn follows_its_stay(db: State, request: Offer) -> Bool {
-  booked = db.offers.get(request.lengthens else return false) else return false
-  booked.status is :accepted
-    and not booked.is_request()
-    and booked.student_id == request.student_id
-    and booked.family_id == request.family_id
-    and booked.needs.diets == request.needs.diets
-    and booked.needs.stay.departure == request.needs.stay.arrival
+  request.lengthens is some(id) and db.offers.get(id) is some(booked) and request.follows(booked)
 }
 
 pub fn one_offer_each(before: State, after: State) -> Bool {

@@ -477,11 +477,7 @@ test "a stay gets longer just when its family accepts a request" {
     "ana",
     db => change_offer(edit db, "more", it => it.status = :accepted),
   ) == rule
-  expect broken_from(before, "ana", db => {
-    lengthen(edit db, 28)
-    change_offer(edit db, "maya", it => it.needs.stay = span(20, each(27, 29)))
-  }) == rule
-
+  expect broken_from(before, "ana", db => lengthen(edit db, each(27, 29))) == rule
   expect broken_from(before, "ana", later: 1h, db => lengthen(edit db, 28))
     == "an expired offer isn't accepted"
 }

@@ -9,6 +9,7 @@ import ./dates
 import ./listings
 import ./offers { Offer }
 import ./placing { HoursToAnswer }
+import ./room
 import ./roster
 import ./state { Family, Needs, State }
 
@@ -19,9 +20,7 @@ pub data Booking { offer_id: Text, stay: Stay }
 export mutation cancel(staff: Staff, edit db: State, edit tx: Tx, seen: Seen<Booking>) {
   tonight = tonight_at(tx.now)
   offer = unfinished(db, staff, seen, tonight)
-  withdraw_request(edit db, offer.student_id)
-  offers.save(edit db, seen.value.offer_id, Offer { ..offer, status: :canceled })
-  roster.close_freed_nights(edit db, offer.family_id, tonight)
+  cut_back(edit db, seen.value.offer_id, Offer { ..offer, status: :canceled }, tonight)
 }
 
 // If the student `is_moving` to another family, they're listed again for the nights that are left,
@@ -47,10 +46,8 @@ export mutation shorten(
   var student = access.student(db, staff, offer.student_id)
   offer.needs.stay = Stay { arrival: planned.arrival, departure }
   student.needs = offer.needs
+  cut_back(edit db, seen.value.offer_id, offer, tonight)
   db.put_student(offer.student_id, student)
-  withdraw_request(edit db, offer.student_id)
-  offers.save(edit db, seen.value.offer_id, offer)
-  roster.close_freed_nights(edit db, offer.family_id, tonight)
 
   if is_moving {
     if tonight >= planned.departure {
@@ -62,9 +59,25 @@ export mutation shorten(
   }
 }
 
-fn withdraw_request(edit db: State, student_id: Str) {
-  (id, request) = offers.open_request(db, student_id) else return
-  offers.save(edit db, id, Offer { ..request, status: :withdrawn })
+// Saves a stay that has been shortened or canceled, and withdraws any request to lengthen it.
+fn cut_back(edit db: State, id: Str, offer: Offer, tonight: Night) {
+  require db.offers.get(id) is some(was)
+    and was.status is :accepted
+    and not was.is_request()
+    and offer.keeps_terms_of(was)
+    and offer.needs.stay.departure <= was.needs.stay.departure
+
+  if offers.open_request(db, offer.student_id) is some((request_id, request)) {
+    offers.save(edit db, request_id, Offer { ..request, status: :withdrawn })
+  }
+
+  offers.save(edit db, id, offer)
+  roster.close_freed_nights(edit db, offer.family_id, tonight)
+
+  // No night gains a guest, so nobody loses a waiting night.
+  prove every other: Text { roster.keeps_wait(old db, db, other, tonight) } by {
+    room.no_new_guest_keeps_the_wait((old db).room_of(other), db.room_of(other), tonight)
+  }
 }
 
 // Asks the student's own family to host them until `leaves`. Returns the request's id.
