@@ -90,7 +90,7 @@ export mutation accept(user: User, edit db: State, edit tx: Tx, seen: Seen<Guest
   id = seen.value.offer_id
   offer = access.offer_to(db, tx.user_id, id)
   offers.check_open(offer, tx.now)
-  seen.check_unchanged(guest_of(db, user, id, tx.now) else fail calls.not_found())
+  check_shown(db, user, seen, tx.now)
   check_cooks(access.own_family(db, user).diets, offer.needs.diets)
   prove if offer.is_request() {
     db.offers.all_with_key(it => it.open_requests, offer.student_id).keys().has(id)
@@ -103,6 +103,15 @@ export mutation accept(user: User, edit db: State, edit tx: Tx, seen: Seen<Guest
   prove every other: Text { roster.keeps_wait(old db, db, other, tonight_at(tx.now)) } by {
     room.no_new_guest_keeps_the_wait((old db).room_of(other), db.room_of(other), tonight_at(tx.now))
   }
+}
+
+// A family only accepts the nights and diets that its screen showed.
+fn check_shown(db: State, user: User, seen: Seen<Guest>, now: Moment) {
+  claim if succeeds {
+    db.offers.row(seen.value.offer_id)?.needs == seen.value.needs
+  }
+
+  seen.check_unchanged(guest_of(db, user, seen.value.offer_id, now) else fail calls.not_found())
 }
 
 fn lengthen(edit db: State, user: User, offer_id: Str, request: Offer, now: Moment) {

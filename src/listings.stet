@@ -28,8 +28,19 @@ pub fn others(db: State, student_id: Str) -> List<Text> {
 
 // The homes that the student already has on any of these nights.
 pub fn other_homes(db: State, student_id: Str, stay: Stay) -> List<Hindrance> {
+  claim result.is_empty() == every id: Text {
+    if db.offers.row(id) is some(offer)
+        and offer.stands()
+        and offer.first_listing() == db.first_listing_of(student_id) {
+      offer.needs.stay.is_apart_from(stay)
+    }
+  }
+
+  homes = db.offers.all_with_key(it => it.homes, db.first_listing_of(student_id)).values()
   var found = List<Hindrance>()
-  for offer in db.offers.all_with_key(it => it.homes, db.first_listing_of(student_id)).values() {
+  for done, offer in homes {
+    invariant found.is_empty() == homes[..done].all(it => it.needs.stay.is_apart_from(stay))
+
     if offer.needs.stay.is_apart_from(stay) { continue }
     found.push_unique(:elsewhere(name_of(db, offer.family_id), held_by(db, offer.student_id)))
   }

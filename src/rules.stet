@@ -294,14 +294,61 @@ pub fn one_offer_each(before: State, after: State) -> Bool {
 }
 
 pub fn one_home_a_night(before: State, after: State) -> Bool {
+  claim if result and before.offers.size() == 0 { homes_are_apart(after) }
+
+  // At a start every row is new, and the proof can only follow that as a walk.
+  if before.offers.size() == 0 { return all_are_only_homes(after) }
+
   after.offers.all_changes(before.offers, (id, _, now) => {
     offer = now else return true
-    homes = after.offers.all_with_key(it => it.homes, offer.first_listing()).to_list()
-    not offer.stands() or homes.all(((other_id, other)) => {
-      other_id == id or other.needs.stay.is_apart_from(offer.needs.stay)
-    })
+    not offer.stands() or is_only_home(after, id, offer)
   })
 }
+
+fn all_are_only_homes(db: State) -> Bool {
+  claim if result { homes_are_apart(db) }
+
+  db.offers.all().to_list().all(((id, offer)) => not offer.stands() or is_only_home(db, id, offer))
+}
+
+fn is_only_home(db: State, id: Str, offer: Offer) -> Bool {
+  claim result == every other_id: Text {
+    if other_id != id
+        and db.offers.row(other_id) is some(other)
+        and other.stands()
+        and other.first_listing() == offer.first_listing() {
+      other.needs.stay.departure <= offer.needs.stay.arrival
+        or offer.needs.stay.departure <= other.needs.stay.arrival
+    }
+  }
+
+  homes = db.offers.all_with_key(it => it.homes, offer.first_listing()).to_list()
+  homes.all(
+    ((other_id, other)) => other_id == id or other.needs.stay.is_apart_from(offer.needs.stay)
+  )
+}
+
+// The same of all the rows, with no index. It doesn't call `stands`, so a slip there would show.
+pub spec fn homes_are_apart(db: State) -> Bool {
+  every id: Text {
+    every other_id: Text {
+      if id != other_id
+          and db.offers.row(id) is some(one)
+          and db.offers.row(other_id) is some(other) {
+        not (is_home(one) and is_home(other))
+          or (one.link else one.student_id) != (other.link else other.student_id)
+          or one.needs.stay.departure <= other.needs.stay.arrival
+          or other.needs.stay.departure <= one.needs.stay.arrival
+      }
+    }
+  }
+}
+
+spec fn is_home(offer: Offer) -> Bool {
+  offer.status is :open or (offer.status is :accepted and offer.lengthens is none)
+}
+
+pub proof fn a_new_school_has_no_two_homes() { claim homes_are_apart(State {}) }
 
 // A Room only holds nights that are available, and never holds one twice. This rule and the next
 // make that true of the offers.

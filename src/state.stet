@@ -238,6 +238,11 @@ pub State is saved_state.Stored {
     kept_longer = tx.keeps_rule("a stay gets longer just when its family accepts a request", longer)
     proved require kept_longer
 
+    // An invariant guards this. It's here so that no mutation or job can be refused by that.
+    if not tx.skips_proof {
+      proved require if rules.homes_are_apart(before) { rules.homes_are_apart(after) }
+    }
+
     same_needs = rules.offers_match_students(before, after, private_rows.read_as(office))
     tx.guard_rule("an offer that stands has its student's dates and diets", same_needs)
   }
@@ -261,5 +266,10 @@ pub State is saved_state.Stored {
     offered = rules.holds_are_offered(before, after)
     kept_offered = checks.keeps_rule("a room's holds only change with its offers", offered)
     proved require kept_offered
+
+    // The guard for one home is enough, even for the rows that a release starts with.
+    proved require if rules.homes_are_apart(before) and checks.have_passed() and one_home {
+      rules.homes_are_apart(after)
+    }
   }
 }

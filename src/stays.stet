@@ -6,6 +6,7 @@ import ../share/hindrances { Hindrance }
 import ../share/nights { Night, Stay, tonight_at }
 import ./access
 import ./dates
+import ./fairness
 import ./listings
 import ./offers { Offer }
 import ./placing { HoursToAnswer }
@@ -144,6 +145,16 @@ fn extra_needs(db: State, offer: Offer, leaves: Date, tonight: Night) -> Needs {
 }
 
 fn hindrances_at(family: Family, needs: Needs) -> List<Hindrance> {
+  claim every hindrance: Hindrance {
+    result.has(hindrance) == match hindrance {
+      :out_of_line => not family.is_active
+      :cannot_cook(named) => fairness.is_obstacle_at_home(:cannot_cook(named), family, needs)
+      :unavailable => fairness.is_obstacle_at_home(:unavailable, family, needs)
+      :taken => fairness.is_obstacle_at_home(:taken, family, needs)
+      :elsewhere(_, _) => false
+    }
+  }
+
   var found = List<Hindrance>()
   if not family.is_active { found.push(:out_of_line) }
   uncooked = needs.diets.filter(diet => not family.diets.has(diet))
