@@ -68,6 +68,22 @@ def offer_students(office):
     return shares
 
 
+def lengthen_stays(office):
+    """Has each family accept its offers, and then keep its last guest for as long as it can."""
+    for number in range(1, FAMILIES + 1):
+        family = signed_in(f"family{number}")
+        for guest in family("hosting/my_guests")["offered"]:
+            family("hosting/accept", seen=guest)
+        booking = {"offer_id": guest["offer_id"], "stay": guest["needs"]["stay"]}
+        office("stays/ask_longer", seen=booking, leaves=day(364), hours=72)
+        [request] = family("hosting/my_guests")["requested"]
+        family("hosting/accept", seen=request)
+        booked = family("hosting/my_guests")["booked"]
+        assert len(booked) == WEEKS // 2
+        assert booked[-1]["needs"]["stay"]["departure"] == request["needs"]["stay"]["departure"]
+        assert family("history/mine")["turns"][0]["request"] == "accepted"
+
+
 with tempfile.TemporaryDirectory() as folder, open(f"{folder}/log", "w") as output:
     settings = {"ADMIN_EMAIL": "admin@example.com", "ADMIN_PASSWORD": PASSWORD, "SMTP": "log"}
     server = subprocess.Popen([os.environ["PROGRAM"]], cwd=folder, env=os.environ | settings,
@@ -84,6 +100,9 @@ with tempfile.TemporaryDirectory() as folder, open(f"{folder}/log", "w") as outp
         assert len(office("families/list")) == FAMILIES
         assert len(office("students/list", have_left=False)) == sum(shares.values())
         print(f"The office's two lists took {time.monotonic() - started:.3f} s.")
+        started = time.monotonic()
+        lengthen_stays(office)
+        print(f"Accepting them, with a longer stay each, took {time.monotonic() - started:.1f} s.")
     finally:
         server.terminate()
         server.wait()
