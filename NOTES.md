@@ -1,5 +1,10 @@
 # Notes
 
+## Open question
+- SPEC.md gives a student only one open offer at a time. Does that count across their linked
+  listings? For now it's one for each listing, as it was for moves. So two listings can each have an
+  open offer or request, though never for the same night.
+
 ## Rules that must always hold
 Who may see and do what:
 - **A visitor** can only sign in, or choose a password by a mailed link. Nobody joins uninvited.
@@ -26,7 +31,7 @@ Turns:
 
 Offers:
 - No offer includes a night when the room is unavailable or taken.
-- A student has only one open offer at a time, and none once a family has accepted them.
+- A student's listing has only one open offer at a time, and none once a family has accepted it.
 - An offer doesn't expire before its deadline, and can't be accepted after it, whatever the screen
   shows.
 - No family accepts a student whose diets it doesn't all cook at that moment.
