@@ -31,7 +31,7 @@
 
 /* The look puts the menu along the bottom at these widths, so a refusal goes above it. */
 @media (max-width: 48rem) {
-  :root:has(.shell) #notices { bottom: calc(4.5rem + env(safe-area-inset-bottom)) }
+  #notices { bottom: calc(4.5rem + env(safe-area-inset-bottom)) }
 }
 
 .porch { max-width: 26rem; margin-inline: auto; padding: 8vh 1rem 2rem }
