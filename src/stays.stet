@@ -12,6 +12,7 @@ import ./offers { Offer }
 import ./placing { HoursToAnswer }
 import ./room
 import ./roster
+import ./rules
 import ./state { Family, Needs, State }
 
 pub data Booking { offer_id: Text, stay: Stay }
@@ -47,7 +48,6 @@ export mutation shorten(
   var student = access.student(db, staff, offer.student_id)
   offer.needs.stay = Stay { arrival: planned.arrival, departure }
   student.needs = offer.needs
-  cut_back(edit db, seen.value.offer_id, offer, tonight)
   db.put_student(offer.student_id, student)
 
   if is_moving {
@@ -58,6 +58,8 @@ export mutation shorten(
     student.needs.stay = Stay { arrival: max(departure, tonight), departure: planned.departure }
     _ = listings.add_move(edit db, edit tx, offer, student)
   }
+
+  cut_back(edit db, seen.value.offer_id, offer, tonight)
 }
 
 // Saves a stay that has been shortened or canceled, and withdraws any request to lengthen it.
@@ -74,6 +76,8 @@ fn cut_back(edit db: State, id: Str, offer: Offer, tonight: Night) {
 
   offers.save(edit db, id, offer)
   roster.close_freed_nights(edit db, offer.family_id, tonight)
+
+  prove every other: Text { rules.holds_follow_offers(old db, db, other) }
 
   // No night gains a guest, so nobody loses a waiting night.
   prove every other: Text { roster.keeps_wait(old db, db, other, tonight) } by {
