@@ -100,6 +100,13 @@ export mutation accept(user: User, edit db: State, edit tx: Tx, seen: Seen<Guest
   if offer.lengthens is some(stay_id) { lengthen(edit db, user, stay_id, offer, tx.now) }
 
   // No night that has passed gains a guest, so nobody loses a waiting night.
+  prove db.families.differs_only_at((old db).families, offer.family_id)
+  prove every held, hold in db.room_of(offer.family_id).holds {
+    held == id
+      or offer.lengthens == held
+      or (old db).room_of(offer.family_id).holds.get(held) == hold
+  }
+
   prove every other: Text { roster.keeps_wait(old db, db, other, tonight_at(tx.now)) } by {
     room.no_new_guest_keeps_the_wait((old db).room_of(other), db.room_of(other), tonight_at(tx.now))
   }
