@@ -1,9 +1,10 @@
 # Notes
 
 ## Open question
-- SPEC.md gives a student only one open offer at a time. Does that count across their linked
-  listings? For now it's one for each listing, as it was for moves. So two listings can each have an
-  open offer or request, though never for the same night.
+- Should "Give more time" bring back an offer or request that has expired? It was asked for any that
+  the family hasn't answered and the office hasn't withdrawn, which would include those. But one
+  that's left to expire never comes back, and SPEC.md says that an old screen can't accept it. So
+  more time can only be given before the deadline. After that the office has to start again.
 
 ## Rules that must always hold
 Who may see and do what:
@@ -13,8 +14,8 @@ Who may see and do what:
   never who they are, or their requests. It sees a student's name and notes only while it has their
   offer, or has accepted it.
 - **A coordinator** sees everything, enters students, makes and withdraws offers and requests,
-  cancels or shortens stays, and invites or disables families. A coordinator can't name the family,
-  answer for one, or make its room available.
+  gives more time to answer them, cancels or shortens stays, and invites or disables families. A
+  coordinator can't name the family, answer for one, or make its room available.
 - **An admin** is a coordinator who also gives out roles.
 
 Turns:
@@ -32,6 +33,10 @@ Turns:
 Offers:
 - No offer includes a night when the room is unavailable or taken.
 - A student's listing has only one open offer at a time, and none once a family has accepted it.
+- A student gets no offer while any of their linked listings has an open one. Requests and accepted
+  stays don't count.
+- Only the office gives more time. That changes only the deadline, and never makes it earlier.
+- A deadline is never more than 72 hours away.
 - An offer doesn't expire before its deadline, and can't be accepted after it, whatever the screen
   shows.
 - No family accepts a student whose diets it doesn't all cook at that moment.
@@ -71,6 +76,11 @@ Staying longer:
 - Dates can be entered up to a year ahead. A night counts however late it was opened.
 - A family has up to 72 hours to answer, as the coordinator chooses, but never past the midnight
   of the student's first night, or of a request's first extra night.
+- Until an open offer's or request's deadline, any coordinator can give more time, with the same
+  choices and the same midnight, counted from now. If that's no later than the present deadline,
+  it's refused with the reason. It can be done again, so an offer may be open for over 72 hours.
+- With more time it's the same offer or request, and no history gains an entry. The family can answer
+  from a screen that shows the earlier deadline. The coordinator who made it still hears how it ends.
 - Declining, or not answering, costs a family no waiting night and no place in line.
 - A family that declined or missed a student is back in line for them if their dates or diets
   change, or if the coordinator asks it again. Withdrawing an offer doesn't skip the family. What
@@ -94,6 +104,9 @@ Staying longer:
   Their dates may overlap, but an offer or request for a night that another of them holds is refused.
   That names the other's family and dates, including any extra nights that are being requested.
   Each listing has its own name, diets and notes, so correcting one leaves the others.
+- While one listing has an open offer, an offer for another is refused, naming the open one's family
+  and dates. Offers that were open together before this rule run their course, and can be given more
+  time.
 - The office sends a booked student their family's phone and address, and "Our home" says so.
 - A student can be removed unless they have an open or accepted offer. Families keep their history.
 - A family that's disabled, or given an office role, leaves the line. Its open offers and requests
@@ -112,7 +125,8 @@ Staying longer:
   declined or expires. If they no longer work in the office when that mail is due to go, every
   enabled coordinator and admin gets it, including one who hasn't yet chosen a password.
 - Requests are mailed as offers are, and the mail says that it's about staying longer.
+- A family that's given more time is mailed that, with the new deadline.
 - A family's mail that has been held up is dropped if it's no longer true. That includes a
-  shortening once the stay ends later again, and a request's withdrawal once a newer one is open or
-  accepted.
+  shortening once the stay ends later again, a request's withdrawal once a newer one is open or
+  accepted, and more time once the offer is no longer open or has been given more still.
 - A sign-in lasts for 30 days.
