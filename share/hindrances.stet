@@ -8,7 +8,8 @@ pub type Hindrance =
   | cannot_cook(List<Diet>)
   | unavailable
   | taken
-  | elsewhere(family: Text, stay: Stay)  // Another listing of the student has some of the nights.
+  | elsewhere(family: Text, stay: Stay)   // Another listing of the student has some of the nights.
+  | open_offer(family: Text, stay: Stay)  // Another listing of the student has one.
 
 pub Hindrance is Json
 

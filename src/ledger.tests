@@ -82,6 +82,10 @@ pub fn Ledger.has_home_during(self, student: Int, wish: Wish) -> Bool {
   wish.nights().any(night => held.has(night))
 }
 
+pub fn Ledger.has_open_offer(self, student: Int) -> Bool {
+  @slips.any(slip => slip.status is :open and @person(slip.student) == @person(student))
+}
+
 // Each morning, a family adds a mark for an empty night, or rubs them out for a guest.
 pub fn Ledger.marks(self, who: Int) -> Int {
   booked = @nights_that_are(who, :accepted)

@@ -1,5 +1,5 @@
 // A student who changes families has a listing for each stay. This keeps them linked, so that the
-// student never has two homes for one night.
+// student never has two homes for one night, or a new offer while one is open.
 import calls
 import server/backend { Tx }
 import server/private_rows { Private }
@@ -24,6 +24,15 @@ pub fn others(db: State, student_id: Str) -> List<Text> {
   first = db.first_listing_of(student_id)
   linked = db.links.all_with_key(it => it.first, first).keys()
   ([first] + linked).filter(id => id != student_id and db.students.has(id))
+}
+
+// The open offers of all the student's listings. Requests don't count.
+pub fn open_offers(db: State, student_id: Str) -> List<Hindrance> {
+  db.offers
+    .all_with_key(it => it.homes, db.first_listing_of(student_id))
+    .values()
+    .filter(offer => offer.status is :open and not offer.is_request())
+    .map(offer => Hindrance.open_offer(name_of(db, offer.family_id), offer.needs.stay))
 }
 
 // The homes that the student already has on any of these nights.
@@ -67,5 +76,6 @@ fn in_english(hindrance: Hindrance) -> Text {
     :unavailable => "The room isn't available on all of those nights."
     :taken => "The room is taken on some of those nights."
     :elsewhere(family, stay) => "Another listing of this student is offered, requested or booked with {family}: {date_of(stay.arrival)} – {date_of(stay.departure)}."
+    :open_offer(family, stay) => "A student can only have one open offer at a time. Another listing of this student has one with {family}: {date_of(stay.arrival)} – {date_of(stay.departure)}."
   }
 }

@@ -1,12 +1,13 @@
 import calls { Seen }
 import test_tabs { css }
-import server/scenarios { TestClient, move_clock }
+import server/scenarios { TestClient, move_clock, wait }
 import ./calendar { march }
-import ./hosting { accept_offer }
+import ./hosting { accept_offer, on_screen }
 import ./main { play }
+import ./offers { Status }
 import ./placing
 import ./requests { accept_request, ask, stays_with }
-import ./school { Visit, april, april_stay, booking_of, offer, open_visit, proposal }
+import ./school { Visit, april, april_stay, booking_of, offer, offer_tom, open_visit, proposal }
 import ./stays
 import ./students { change_student }
 
@@ -91,7 +92,7 @@ test "later listings stay linked and apart once the first has been removed" {
 
 // ## Another family for the extra nights
 
-fn list_again(office: TestClient, student_id: Str, day: Int) -> Text {
+pub fn list_again(office: TestClient, student_id: Str, day: Int) -> Text {
   office.send(Server.stays.list_again(booking_of(office, student_id), march(april(day))))
 }
 
@@ -147,5 +148,83 @@ test "a student is only listed again for later nights, with no request open, unt
     move_clock(5m)
     expect list_again(office, maya, 15) fails e
       and e.message == "This stay is over, so it can't be changed."
+  })
+}
+
+// ## One open offer at a time
+
+// Bea accepts Tom, he's listed again up to April 26, and his stay with her is canceled. Returns his
+// two listings, neither of which has an offer.
+pub fn list_tom_twice(visit: Visit) -> (Text, Text) {
+  (tom, _) = offer_tom(visit.office)
+  accept_offer(visit.bea)
+  second = list_again(visit.office, tom, 26)
+  visit.office.send(Server.stays.cancel(booking_of(visit.office, tom)))
+  (tom, second)
+}
+
+test "a listing isn't offered while another has an open offer, and the refusal names that one"
+    with test_tabs {
+  (language, button, refusal) = each(
+    (
+      "en",
+      "Make the offer",
+      "A student can only have one open offer at a time. Another listing of this student has one with cruz: Apr 19 – Apr 26, 2027 · 7 nights.",
+    ),
+    (
+      "es",
+      "Hacer la oferta",
+      "Un estudiante solo puede tener una oferta abierta a la vez. Otra ficha de este estudiante tiene una con cruz: 19 abr – 26 abr 2027 · 7 noches.",
+    ),
+  )
+
+  play(() => {
+    Visit { office, bea, cruz, .. } = open_visit()
+    (tom, _) = offer_tom(office)
+    accept_offer(bea)
+    _ = offer(office, list_again(office, tom, 26))
+    office.send(Server.stays.cancel(booking_of(office, tom)))
+    tab = office.open_tab("/students/{tom}?lang={language}")
+    tab.click(button)
+    expect tab.texts(css(".form-error")) == [refusal]
+
+    accept_offer(cruz)
+    _ = offer(office, tom)
+    expect on_screen(bea).value.needs.stay == april_stay(12, 19)
+  })
+}
+
+test "a later listing waits for the first one's offer, however that ends" {
+  ending = each(Status.accepted, :declined, :withdrawn, :expired)
+  play(() => {
+    visit = open_visit()
+    (Visit { office, bea, cruz, .. }, (tom, second)) = (visit, list_tom_twice(visit))
+    id = offer(office, tom)
+    expect offer(office, second) fails e
+      and e.message.ends_with("has one with bea: 2027-04-12 – 2027-04-19.")
+    match ending {
+      :accepted => accept_offer(bea)
+      :declined => bea.send(Server.hosting.decline(id))
+      :withdrawn => office.send(Server.placing.withdraw(id))
+      else => move_clock(24h)
+    }
+
+    wait(3s)
+    _ = offer(office, second)
+    expect on_screen(cruz).value.needs.stay == april_stay(19, 26)
+  })
+}
+
+test "a request on one listing and an offer on another can be open together, in either order" {
+  is_request_first = each(true, false)
+  play(() => {
+    Visit { office, ana, bea, maya, .. } = open_visit()
+    second = list_again(office, maya, 15)
+    change_student(office, second, it => it.arrival = march(april(10)))
+    if is_request_first { _ = ask(office, maya, 10) }
+    _ = offer(office, second)
+    if not is_request_first { _ = ask(office, maya, 10) }
+    accept_request(ana)
+    accept_offer(bea)
   })
 }

@@ -108,7 +108,10 @@ export mutation make_offer(
     fail calls.invalid("This student's arrival has passed. Change their dates first.")
   }
 
-  listings.check_unhindered(listings.other_homes(db, student_id, needs.stay))
+  listings.check_unhindered(
+    listings.open_offers(db, student_id) + listings.other_homes(db, student_id, needs.stay)
+  )
+
   places = offers.line_for(db, student_id, needs, tonight)
   family_id =
     line.chosen(places)?.family_id else fail calls.invalid("No family is suitable any more.")

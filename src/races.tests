@@ -6,6 +6,7 @@ import ./account { signed_in }
 import ./calendar { days_that_are, march }
 import ./home { Home }
 import ./hosting { on_screen }
+import ./listings { list_tom_twice }
 import ./main { play }
 import ./people { invited }
 import ./placing
@@ -51,6 +52,17 @@ test "of two coordinators who offer the same student or the same nights at once,
     refusal = if is_same_student { "already has an open offer" } else { "the line has changed" }
     _ = first_wins(race(offering(office, maya), offering(colleague, other)), [refusal, refusal])
     expect scenarios.stored_rows("offers").size == 1
+  })
+}
+
+test "of two coordinators who offer two listings of one student at once, one succeeds" {
+  play(() => {
+    (visit, (colleague, _)) = (open_visit(), invited("dora", :coordinator))
+    (tom, second) = list_tom_twice(visit)
+    replies = race(offering(visit.office, tom), offering(colleague, second))
+    is_first = first_wins(replies, ["has one with cruz", "has one with bea"])
+    expect [visit.bea, visit.cruz].map(it => days_that_are(it, :offered).size)
+      == if is_first { [7, 0] } else { [0, 7] }
   })
 }
 

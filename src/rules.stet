@@ -120,6 +120,18 @@ pub fn offers_start_open(before: State, after: State, is_office: Bool) -> Bool {
   })
 }
 
+// This isn't an invariant, since offers that were open together before the rule may stay so.
+pub fn offers_come_one_at_a_time(before: State, after: State) -> Bool {
+  after.offers.all_changes(before.offers, (id, was, now) => {
+    (none, some(offer)) = (was, now) else return true
+    homes = after.offers.all_with_key(it => it.homes, offer.first_listing()).to_list()
+    offer.is_request()
+      or homes.all(
+        ((other_id, other)) => other_id == id or other.is_request() or other.status is not :open
+      )
+  })
+}
+
 pub fn offers_go_in_turn(before: State, after: State, tonight: Night) -> Bool {
   after.offers.all_changes(before.offers, (_, was, now) => {
     (none, some(offer)) = (was, now) else return true

@@ -79,6 +79,14 @@ pub fn open_visit() -> Visit {
   Visit { office, ana, bea, cruz, ids, maya }
 }
 
+// Adds Tom to the visit, for April 12 to April 19, and offers him to Bea for 24 hours. Returns his
+// id and the offer's.
+pub fn offer_tom(office: TestClient) -> (Text, Text) {
+  tom = office.send(Server.students.add(details_for("Tom", april(12), april(19))))
+  id = offer(office, tom)
+  (tom, id)
+}
+
 pub fn april_stay(from: Int, to: Int) -> Stay {
   Stay { arrival: march(april(from)).day_number(), departure: march(april(to)).day_number() }
 }

@@ -193,7 +193,8 @@ fn Season.place(edit self, student: Int, answer: Answer) {
   proposed = proposal(@office, @student_ids[student]) else panic("check_line saw it")
   days = if answer is :ignore_for_two_days { 2 } else { 1 }
   var id = ""
-  is_allowed = not @paper.has_home_during(student, @paper.wishes[student])
+  is_allowed = not @paper.has_open_offer(student)
+    and not @paper.has_home_during(student, @paper.wishes[student])
   offering = Server.placing.make_offer(Seen.of(proposed), 24 * days)
   if not works_if(is_allowed, () => id = @office.send(offering)) { return }
   @paper.offer(student, who, days)

@@ -179,6 +179,11 @@ pub State is saved_state.Stored {
     kept_starts = tx.keeps_rule("only the office makes an offer, and it starts out open", starts)
     proved require kept_starts
 
+    alone = rules.offers_come_one_at_a_time(before, after)
+    kept_alone =
+      tx.keeps_rule("a student gets no offer while any of their listings has an open one", alone)
+    proved require kept_alone
+
     in_turn = rules.offers_go_in_turn(before, after, tonight)
     kept_in_turn = tx.keeps_rule("an offer goes to the first suitable family in line", in_turn)
     proved require kept_in_turn

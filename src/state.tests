@@ -163,9 +163,11 @@ fn relist_maya(edit db: State, arrival: Night, departure: Night, link: Text? = "
   })
 }
 
-// Returns the rule that an edit by the office breaks, when Bea is the only one to suit Tom.
-fn broken_with_bea_open(make_edit: fn(edit State)) -> Text {
+// Returns the rule that an edit by the office breaks, when Bea is the only one to suit Tom, and
+// Maya's offer has that status.
+fn broken_with_bea_open(maya: Status = :accepted, make_edit: fn(edit State)) -> Text {
   var before = sample_state()
+  change_offer(edit before, "maya", it => it.status = maya)
   edit_room(edit before, "bea", it => it.open(span(10, 40)))
   var after = copy before
   make_edit(edit after)
@@ -185,6 +187,30 @@ test "a listing and its offers stay linked to the first one" {
 test "a student never has two homes for one night" {
   expect broken_with_bea_open(db => relist_maya(edit db, 24, 35))
     == "a student never has two homes for one night"
+}
+
+test "a student gets no offer while any of their listings has an open one" {
+  rule = "a student gets no offer while any of their listings has an open one"
+  expect broken_with_bea_open(maya: :open, db => relist_maya(edit db, each(24, 25), 35)) == rule
+  expect broken_with_bea_open(maya: :open, db => force_offer(edit db, "again", Offer {
+    ..offer_of("maya", 20, 25),
+    family_id: "bea",
+  })) == rule
+}
+
+test "offers that were open together before that rule run their course" {
+  var both = sample_state()
+  edit_room(edit both, "bea", it => it.open(span(10, 40)))
+  relist_maya(edit both, 25, 35)
+  answer = each(Status.accepted, :declined)
+  expect broken_from(both, "bea", db => change_offer(edit db, "tom", it => it.status = answer))
+    == ""
+  expect broken_from(
+    both,
+    "",
+    later: 1h,
+    db => change_offer(edit db, "maya", it => it.status = :expired),
+  ) == ""
 }
 
 test "only the office makes an offer, and it starts out open" {
@@ -398,7 +424,7 @@ test "an offer that stands has its student's dates and diets" {
 }
 
 test "a student has only one open or accepted offer" {
-  var db = sample_state()
+  var db = booked_state()
   edit_room(edit db, "bea", it => it.open(span(10, 30)))
   before = copy db
   force_offer(edit db, "again", Offer { ..offer_of("maya", 20, 25), family_id: "bea" })

@@ -155,7 +155,7 @@ fn hindrances_at(family: Family, needs: Needs) -> List<Hindrance> {
       :cannot_cook(named) => fairness.is_obstacle_at_home(:cannot_cook(named), family, needs)
       :unavailable => fairness.is_obstacle_at_home(:unavailable, family, needs)
       :taken => fairness.is_obstacle_at_home(:taken, family, needs)
-      :elsewhere(_, _) => false
+      :elsewhere(_, _) | :open_offer(_, _) => false
     }
   }
 

@@ -66,6 +66,7 @@
   "site/src/words.Say.ask_retire: Take {name} out of the line?": "¿Sacar de la fila a {name}?",
   "site/src/words.Say.free_nights: {count} of the next {total} nights {count, plural, one {is} other {are}} free": "{count} de las próximas {total} noches {count, plural, one {está libre} other {están libres}}",
   "site/src/words.Say.has_other_home: Another listing of this student is offered, requested or booked with {family}: {dates}.": "Otra ficha de este estudiante tiene una oferta, una solicitud o una reserva con {family}: {dates}.",
+  "site/src/words.Say.has_open_offer: A student can only have one open offer at a time. Another listing of this student has one with {family}: {dates}.": "Un estudiante solo puede tener una oferta abierta a la vez. Otra ficha de este estudiante tiene una con {family}: {dates}.",
   "site/src/words.Say.was_asked_longer: The office asked if your guest could stay {count, plural, one {# extra night} other {# extra nights}}.": "La oficina preguntó si su huésped podía quedarse {count, plural, one {# noche más} other {# noches más}}.",
   "site/src/words.Say.requested_on: Requested on {time}.": "Solicitud del {time}",
   "site/src/words.Say.would_leave: Leaving on {asked} instead of {due} · {count, plural, one {# extra night} other {# extra nights}}": "Saldría el {asked} en lugar del {due} · {count, plural, one {# noche más} other {# noches más}}",

@@ -48,5 +48,6 @@ fn hindrance_text(hindrance: Hindrance) -> Text {
     :unavailable => translate("The room isn't available on all of those nights.")
     :taken => translate("The room is taken on some of those nights.")
     :elsewhere(family, stay) => say(:has_other_home(family, stay_text(stay)))
+    :open_offer(family, stay) => say(:has_open_offer(family, stay_text(stay)))
   }
 }

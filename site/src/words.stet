@@ -39,6 +39,7 @@ pub table Say                                     | text: Literal? {
   ask_retire(name: Text)                          | `Take {name} out of the line?`
   free_nights(count: Int, total: Int)             | `{count} of the next {total} nights {count, plural, one {is} other {are}} free`
   has_other_home(family: Text, dates: Text)       | `Another listing of this student is offered, requested or booked with {family}: {dates}.`
+  has_open_offer(family: Text, dates: Text)       | `A student can only have one open offer at a time. Another listing of this student has one with {family}: {dates}.`
   was_asked_longer(count: Int)                    | `The office asked if your guest could stay {count, plural, one {# extra night} other {# extra nights}}.`
   requested_on(time: Text)                        | `Requested on {time}.`
   would_leave(asked: Text, due: Text, count: Int) | `Leaving on {asked} instead of {due} · {count, plural, one {# extra night} other {# extra nights}}`
