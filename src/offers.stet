@@ -81,7 +81,7 @@ pub fn Offer.hold(self) -> Hold? {
   }
 }
 
-// Only an accepted stay's day of leaving may change.
+// Only an accepted stay's day of leaving may change. The deadline has rules of its own.
 pub fn Offer.keeps_terms_of(self, earlier: Offer) -> Bool {
   @student_id == earlier.student_id
     and @link == earlier.link
@@ -89,7 +89,6 @@ pub fn Offer.keeps_terms_of(self, earlier: Offer) -> Bool {
     and @family_id == earlier.family_id
     and @made_by == earlier.made_by
     and @made_at == earlier.made_at
-    and @expires_at == earlier.expires_at
     and @needs.diets == earlier.needs.diets
     and @needs.stay.arrival == earlier.needs.stay.arrival
     and ((earlier.status is :accepted and not earlier.is_request())

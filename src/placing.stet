@@ -1,7 +1,7 @@
 // How the office finds a student a family.
 import calls { Seen }
 import server/backend { Now, Staff, Tx }
-import ../share/nights { Stay, tonight_at }
+import ../share/nights { Stay, midnight_of, tonight_at }
 import ./access
 import ./account { name_of }
 import ./line { Obstacle, Place, Round }
@@ -145,6 +145,37 @@ export mutation withdraw(staff: Staff, edit db: State, edit tx: Tx, id: Text) {
   offer = access.offer(db, staff, id)
   offers.check_open(offer, tx.now)
   offers.save(edit db, id, Offer { ..offer, status: :withdrawn })
+}
+
+// Moves the deadline of an offer or a request to `hours` from now. One that has expired stays over.
+export mutation give_more_time(
+  staff: Staff,
+  edit db: State,
+  edit tx: Tx,
+  id: Text,
+  hours: HoursToAnswer,
+) {
+  offer = access.offer(db, staff, id)
+  db.offers.put(id, Offer { ..offer, expires_at: later_deadline(offer, tx.now, hours) })
+}
+
+fn later_deadline(offer: Offer, now: Moment, hours: HoursToAnswer) -> Moment {
+  offers.check_open(offer, now)
+  deadline = offers.deadline(now, hours, offer.needs.stay)
+  if deadline > offer.expires_at { return deadline }
+  if offer.expires_at < midnight_of(offer.needs.stay.arrival) {
+    fail calls.invalid(
+      "That's no later than the present deadline, since the time is counted from now."
+    )
+  }
+
+  if offer.is_request() {
+    fail calls.invalid(
+      "The deadline can't be later than the midnight that ends the first extra night."
+    )
+  }
+
+  fail calls.invalid("The deadline can't be later than the midnight that ends the first night.")
 }
 
 // Puts a family back in line for a student that it declined or missed, or who moved out of it.

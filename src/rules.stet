@@ -153,16 +153,34 @@ pub fn lines_are_saved(before: State, after: State, tonight: Night) -> Bool {
 
 pub fn deadlines_are_near(before: State, after: State, time: Moment) -> Bool {
   after.offers.all_changes(before.offers, (_, was, now) => {
-    (none, some(offer)) = (was, now) else return true
-    offer.expires_at <= time + 72h
+    offer = now else return true
+    was?.expires_at == offer.expires_at or offer.expires_at <= time + 72h
   })
 }
 
 pub fn deadlines_leave_time(before: State, after: State, time: Moment) -> Bool {
   after.offers.all_changes(before.offers, (_, was, now) => {
-    (none, some(offer)) = (was, now) else return true
+    offer = now else return true
+    if was?.expires_at == offer.expires_at { return true }
     arrival = offer.needs.stay.arrival
     tonight_at(time) <= arrival and offer.expires_at >= min(time + 1h, midnight_of(arrival))
+  })
+}
+
+pub fn office_gives_more_time(before: State, after: State, is_office: Bool, time: Moment) -> Bool {
+  after.offers.all_changes(before.offers, (_, was, now) => {
+    (some(earlier), some(later)) = (was, now) else return true
+    later.expires_at == earlier.expires_at
+      or (is_office and earlier.status is :open and time < earlier.expires_at)
+  })
+}
+
+pub fn more_time_only_postpones(before: State, after: State) -> Bool {
+  after.offers.all_changes(before.offers, (_, was, now) => {
+    (some(earlier), some(later)) = (was, now) else return true
+    later.expires_at == earlier.expires_at
+      or (later.expires_at > earlier.expires_at
+        and later == Offer { ..earlier, expires_at: later.expires_at })
   })
 }
 

@@ -197,13 +197,23 @@ pub State is saved_state.Stored {
     proved require kept_reasons
 
     deadlines = rules.deadlines_are_near(before, after, tx.now)
-    kept_deadlines = tx.keeps_rule("no offer is open for more than 72 hours", deadlines)
+    kept_deadlines = tx.keeps_rule("a deadline is never more than 72 hours away", deadlines)
     proved require kept_deadlines
 
     time_left = rules.deadlines_leave_time(before, after, tx.now)
     kept_time_left =
       tx.keeps_rule("a family has an hour to answer, or until the first night passes", time_left)
     proved require kept_time_left
+
+    more_time = rules.office_gives_more_time(before, after, is_office, tx.now)
+    kept_more_time =
+      tx.keeps_rule("only the office gives more time, while an offer is open", more_time)
+    proved require kept_more_time
+
+    postponed = rules.more_time_only_postpones(before, after)
+    kept_postponed =
+      tx.keeps_rule("more time changes only the deadline, and never makes it earlier", postponed)
+    proved require kept_postponed
 
     terms = rules.terms_are_kept(before, after)
     kept_terms = tx.keeps_rule("an offer's terms don't change", terms)

@@ -202,6 +202,7 @@ test "offers that were open together before that rule run their course" {
   var both = sample_state()
   edit_room(edit both, "bea", it => it.open(span(10, 40)))
   relist_maya(edit both, 25, 35)
+  expect broken_from(both, "office", db => move_deadline(edit db, "tom", 6h)) == ""
   answer = each(Status.accepted, :declined)
   expect broken_from(both, "bea", db => change_offer(edit db, "tom", it => it.status = answer))
     == ""
@@ -307,23 +308,49 @@ test "the reasons for an offer are never rewritten" {
     == "the reasons for an offer are never rewritten"
 }
 
-test "no offer is open for more than 72 hours" {
+fn move_deadline(edit db: State, id: Str, to: Duration) {
+  change_offer(edit db, id, it => it.expires_at = change_time + to)
+}
+
+test "a deadline is never more than 72 hours away" {
+  rule = "a deadline is never more than 72 hours away"
   tom = Offer { ..offer_of("tom", 15, 18), expires_at: change_time + 72h }
   expect broken_by("office", db => force_offer(edit db, "tom", tom)) == ""
   longer = Offer { ..tom, expires_at: tom.expires_at + 1ms }
-  expect broken_by("office", db => force_offer(edit db, "tom", longer))
-    == "no offer is open for more than 72 hours"
+  expect broken_by("office", db => force_offer(edit db, "tom", longer)) == rule
+  expect broken_by("office", later: 30m, db => move_deadline(edit db, "maya", 72h + 30m)) == ""
+  expect broken_by("office", db => move_deadline(edit db, "maya", 72h + 1ms)) == rule
 }
 
 test "a family has an hour to answer, or until the first night passes" {
+  rule = "a family has an hour to answer, or until the first night passes"
   tom = Offer { ..offer_of("tom", 15, 18), expires_at: change_time + 1h - 1ms }
-  expect broken_by("office", db => force_offer(edit db, "tom", tom))
-    == "a family has an hour to answer, or until the first night passes"
+  expect broken_by("office", db => force_offer(edit db, "tom", tom)) == rule
+  expect broken_by("office", later: 30m, db => move_deadline(edit db, "maya", 89m)) == rule
+}
+
+test "only the office gives more time, while an offer is open" {
+  rule = "only the office gives more time, while an offer is open"
+  expect broken_by("office", later: 1h - 1ms, db => move_deadline(edit db, "maya", 6h)) == ""
+  expect broken_by("office", later: 1h, db => move_deadline(edit db, "maya", 6h)) == rule
+  expect broken_by(each("ana", "bea", ""), db => move_deadline(edit db, "maya", 6h)) == rule
+  expect broken_by("office", db => move_deadline(edit db, "ida", 6h)) == rule
+  expect broken_from(booked_state(), "office", db => move_deadline(edit db, "maya", 6h)) == rule
+}
+
+test "more time changes only the deadline, and never makes it earlier" {
+  rule = "more time changes only the deadline, and never makes it earlier"
+  var before = sample_state()
+  move_deadline(edit before, "maya", 6h)
+  expect broken_from(before, "office", db => move_deadline(edit db, "maya", 6h - 1ms)) == rule
+  expect broken_from(before, "office", db => {
+    move_deadline(edit db, "maya", 7h)
+    change_offer(edit db, "maya", it => it.may_repeat = true)
+  }) == rule
 }
 
 test "an offer's terms don't change" {
   rule = "an offer's terms don't change"
-  expect broken_by("office", db => change_offer(edit db, "maya", it => it.expires_at += 1h)) == rule
   expect broken_by(
     "office",
     db => change_offer(edit db, "maya", it => it.needs.stay = span(20, 26)),

@@ -1,0 +1,125 @@
+// Giving a family more time to answer. Each scene begins on April 5 at 10:00, with Maya at Ana's.
+import zone
+import server/scenarios { TestClient, anonymous, checkpoint, move_clock, wait }
+import ../share/nights { midnight_of, on_school_clock }
+import ./calendar { march, mark }
+import ./hosting { accept_offer, on_screen }
+import ./main { play }
+import ./notices { subjects_to }
+import ./offers { Status }
+import ./people { invited }
+import ./placing
+import ./requests { ask, request_on_screen }
+import ./school { Visit, april, offer_tom, open_visit }
+
+with scenarios
+
+pub fn give(office: TestClient, id: Str, hours: Int) {
+  office.send(Server.placing.give_more_time(id, hours))
+}
+
+// Moves the clock on to this hour of a day in April, and lets the server's jobs run.
+fn skip_to(day: Int, hour: Int) {
+  moment = midnight_of(march(april(day - 1)).day_number()) + 1h * hour
+  move_clock(Duration.from_ms(moment.ms() - checkpoint().at))
+  wait(5s)
+}
+
+// The deadline of the family's first open offer or request.
+fn deadline_of(family: TestClient) -> Text {
+  guests = family.send(Server.hosting.my_guests())
+  zone.format("%m-%d %H:%M", on_school_clock((guests.offered + guests.requested)[0].answer_by))
+}
+
+const no_later = "That's no later than the present deadline, since the time is counted from now."
+
+test "any coordinator gives more time, again and again, up to the midnight of the first night" {
+  play(() => {
+    (Visit { office, bea, .. }, (dora, _)) = (open_visit(), invited("dora", :coordinator))
+    (_, id) = offer_tom(office)
+    skip_to(5, 18)
+    since = checkpoint()
+    expect give(office, id, 6) fails e and e.message == no_later
+    wait(5s)
+    expect deadline_of(bea) == "04-06 10:00" and since.outgoing_calls("MAIL").is_empty()
+    give(office, id, 72)
+    expect deadline_of(bea) == "04-08 18:00"
+    skip_to(8, 12)
+    give(dora, id, 72)
+    expect deadline_of(bea) == "04-11 12:00"
+    skip_to(11, 9)
+    give(office, id, 72)
+    expect on_screen(bea).value.answer_by == midnight_of(march(april(12)).day_number())
+    skip_to(11, 10)
+    expect give(office, id, 72) fails e
+      and e.message == "The deadline can't be later than the midnight that ends the first night."
+  })
+}
+
+test "an offer holds its nights until its new deadline, and its maker hears once that it expired" {
+  play(() => {
+    (Visit { office, bea, .. }, (dora, _)) = (open_visit(), invited("dora", :coordinator))
+    (_, id) = offer_tom(dora)
+    since = checkpoint()
+    give(office, id, 48)
+    skip_to(6, 12)
+    expect mark(bea, april(14), april(14), :unavailable) fails e
+      and e.message.contains("an offer or a guest")
+    skip_to(7, 9)
+    wait(59m)
+    expect subjects_to("dora", since).is_empty()
+    wait(2m)
+    expect subjects_to("dora", since) == ["Oferta vencida / Offer expired"]
+    expect subjects_to("admin", since).is_empty()
+    expect bea.send(Server.hosting.my_wait()).nights == 27
+  })
+}
+
+test "a request's deadline stops at the midnight of its first extra night" {
+  play(() => {
+    Visit { office, ana, maya, .. } = open_visit()
+    id = ask(office, maya, 15, hours: 72)
+    skip_to(7, 10)
+    give(office, id, 48)
+    expect deadline_of(ana) == "04-09 00:00"
+    expect give(office, id, 72) fails e
+      and e.message
+        == "The deadline can't be later than the midnight that ends the first extra night."
+  })
+}
+
+test "only the office gives more time, and no more than 72 hours" {
+  play(() => {
+    Visit { office, bea, cruz, .. } = open_visit()
+    (_, id) = offer_tom(office)
+    for family in [bea, cruz] { expect give(family, id, 48) fails e and e.kind is :forbidden }
+    expect give(anonymous(), id, 48) fails e and e.kind is :signed_out
+    expect give(office, "nothing", 48) fails e and e.kind is :not_found
+    reply = office.post("/_calls/placing/give_more_time", "\{\"id\": \"{id}\", \"hours\": 73}")
+    expect reply.contains("from 1 to 72 hours") and deadline_of(bea) == "04-06 10:00"
+  })
+}
+
+test "an offer that's over gets no more time, even if it only expired" {
+  (ending, refusal) = each(
+    (Status.accepted, "This offer has already been accepted."),
+    (:declined, "This offer has already been declined."),
+    (:withdrawn, "The office has taken this offer back."),
+    (:expired, "This offer has expired."),
+  )
+
+  play(() => {
+    Visit { office, bea, .. } = open_visit()
+    (_, id) = offer_tom(office)
+    match ending {
+      :accepted => accept_offer(bea)
+      :declined => bea.send(Server.hosting.decline(id))
+      :withdrawn => office.send(Server.placing.withdraw(id))
+      else => move_clock(24h)
+    }
+
+    wait(each(0s, 3s))  // The job that marks it as expired may not have run.
+    expect give(office, id, 48) fails e and e.message == refusal
+    expect bea.send(Server.hosting.my_guests()).offered.is_empty()
+  })
+}
