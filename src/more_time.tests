@@ -5,12 +5,12 @@ import ../share/nights { midnight_of, on_school_clock }
 import ./calendar { march, mark }
 import ./hosting { accept_offer, on_screen }
 import ./main { play }
-import ./notices { subjects_to }
+import ./notices { mail_to, subjects_to }
 import ./offers { Status }
 import ./people { invited }
 import ./placing
-import ./requests { ask, request_on_screen }
-import ./school { Visit, april, offer_tom, open_visit }
+import ./requests { accept_request, ask, stays_with }
+import ./school { Visit, april, april_stay, offer_tom, open_visit }
 
 with scenarios
 
@@ -72,6 +72,32 @@ test "an offer holds its nights until its new deadline, and its maker hears once
     expect subjects_to("dora", since) == ["Oferta vencida / Offer expired"]
     expect subjects_to("admin", since).is_empty()
     expect bea.send(Server.hosting.my_wait()).nights == 27
+  })
+}
+
+test "a request gets more time, and its mail says that it's about staying longer" {
+  play(() => {
+    Visit { office, ana, maya, .. } = open_visit()
+    id = ask(office, maya, 15, hours: 6)
+    skip_to(5, 15)
+    since = checkpoint()
+    give(office, id, 24)
+    skip_to(6, 14)
+    [sent] = mail_to("ana", since) else panic("Ana gets one mail")
+    expect sent.lines() == [
+      "Solicitud para quedarse más tiempo: tienen más tiempo para responder / Request to stay longer: you have more time to answer",
+      "",
+      "ana",
+      "Salida original / Original day of leaving: 2027-04-08",
+      "Salida solicitada / Day of leaving asked for: 2027-04-15",
+      "Noches extra / Extra nights: 7",
+      "Responder antes de / Answer by: 2027-04-06 15:00 (Guatemala)",
+      "",
+      "https://app.example/turn",
+    ]
+    expect deadline_of(ana) == "04-06 15:00"
+    accept_request(ana)
+    expect stays_with(ana) == [april_stay(1, 15)]
   })
 }
 

@@ -17,6 +17,7 @@ import ./state { State, database }
 
 table News  | is_for_family: Bool | subject: Str {
   offered   | true                | "Tienen una oferta / You have an offer"
+  more_time | true                | "Tienen más tiempo para responder / You have more time to answer"
   withdrawn | true                | "Oferta retirada / Offer withdrawn"
   shortened | true                | "Estadía acortada / Stay shortened"
   canceled  | true                | "Estadía cancelada / Stay canceled"
@@ -28,6 +29,7 @@ table News  | is_for_family: Bool | subject: Str {
 // A request is never shortened or canceled, since it's over once it has been accepted.
 table request_subject(news: News) -> Str {
   :offered                              => "Solicitud para quedarse más tiempo / Request to stay longer"
+  :more_time                            => "Solicitud para quedarse más tiempo: tienen más tiempo para responder / Request to stay longer: you have more time to answer"
   :withdrawn or :shortened or :canceled => "Solicitud para quedarse más tiempo retirada / Request to stay longer withdrawn"
   :accepted                             => "Solicitud para quedarse más tiempo aceptada / Request to stay longer accepted"
   :declined                             => "Solicitud para quedarse más tiempo rechazada / Request to stay longer declined"
@@ -48,8 +50,15 @@ table news_of(status: Status) -> News {
 }
 
 // A notice has a `stand_in` if it's that account's copy of one for a maker who has left the office.
-// `departure` is the day of leaving when it was queued.
-data Notice { offer_id: Text, news: News, stand_in: Text? = none, departure: Night? = none }
+// `departure` and `deadline` are the offer's when it was queued.
+data Notice {
+  offer_id: Text,
+  news: News,
+  stand_in: Text? = none,
+  departure: Night? = none,
+  deadline: Moment? = none,
+}
+
 Notice is Json { is_saved = true }
 
 data Outbox {}
@@ -67,6 +76,7 @@ pub fn queue(before: State, after: State, edit tx: Tx) {
         offer_id,
         news,
         departure: offer.needs.stay.departure,
+        deadline: offer.expires_at,
       })
     }
 
@@ -76,6 +86,7 @@ pub fn queue(before: State, after: State, edit tx: Tx) {
 
 fn news_between(was: Offer?, now: Offer) -> News? {
   if was?.status != now.status { return news_of(now.status) }
+  if was?.expires_at != now.expires_at { return :more_time }
   if was is some(earlier) and now.needs.stay.departure < earlier.needs.stay.departure {
     :shortened
   } else {
@@ -121,6 +132,7 @@ fn is_overtaken(db: State, offer: Offer, notice: Notice, now: Moment) -> Bool {
   is_same_family = standing?.family_id == offer.family_id
   match notice.news {
     :offered => offer.status_at(now) is not :open
+    :more_time => offer.status_at(now) is not :open or notice.deadline != offer.expires_at
     :shortened => offer.status is not :accepted
       or (notice.departure is some(night) and night < offer.needs.stay.departure)
     :withdrawn if offer.is_request() => is_asked_again(db, notice.offer_id, offer)
@@ -164,7 +176,7 @@ fn text_of(offer: Offer, news: News, site_url: Href) -> Text {
     text += "Llegada / Arrives: {date_of(stay.arrival)}\nSalida / Leaves: {date_of(stay.departure)}\n"
   }
 
-  if news is :offered {
+  if news is :offered | :more_time {
     deadline = zone.format("%Y-%m-%d %H:%M", on_school_clock(offer.expires_at))
     text += "Responder antes de / Answer by: {deadline} (Guatemala)\n"
   }

@@ -7,13 +7,14 @@ import ./calendar { march, mark }
 import ./home { set_diets }
 import ./hosting { accept_offer, on_screen }
 import ./main { play }
+import ./more_time { give }
 import ./people { invited }
 import ./placing
 import ./requests { Undoing, accept_request, ask, undo }
 import ./roles { Role }
 import ./school {
-  School, Trio, Visit, april, booking_of, half_of_the_faults, may, offer, open_school, open_trio,
-  open_visit,
+  School, Trio, Visit, april, booking_of, half_of_the_faults, may, offer, offer_tom, open_school,
+  open_trio, open_visit,
 }
 import ./stays { Booking, book_maya }
 import ./students { enroll }
@@ -439,5 +440,76 @@ test "a family isn't told that a stay was shortened once it has been lengthened 
     })
 
     expect subjects_to("ana", since).is_empty()
+  })
+}
+
+// ## More time
+
+test "only the family is mailed that it has more time, with each new deadline" {
+  play(() => {
+    office = open_visit().office
+    (_, id) = offer_tom(office)
+    wait(5s)
+    for (hours, deadline) in [(48, "2027-04-07 10:00"), (72, "2027-04-08 10:00")] {
+      since = checkpoint()
+      give(office, id, hours)
+      wait(5s)
+      expect since.outgoing_calls("MAIL").size == 1
+      expect mail_to("bea", since)[0].lines() == [
+        "Tienen más tiempo para responder / You have more time to answer",
+        "",
+        "bea",
+        "Llegada / Arrives: 2027-04-12",
+        "Salida / Leaves: 2027-04-19",
+        "Responder antes de / Answer by: {deadline} (Guatemala)",
+        "",
+        "https://app.example/turn",
+      ]
+    }
+  })
+}
+
+test "held-up mail about more time goes once, with the latest deadline, if the offer is still open" {
+  (ending, expected) = each<(Status, List<News>)>(
+    (:open, [:more_time]),
+    (:accepted, []),
+    (:declined, []),
+    (:expired, []),
+    (:withdrawn, [:withdrawn]),
+  )
+
+  play(() => {
+    Visit { office, bea, .. } = open_visit()
+    (_, id) = offer_tom(office)
+    since = hold_up_mail(() => {
+      give(office, id, 48)
+      give(office, id, 72)
+      match ending {
+        :accepted => accept_offer(bea)
+        :declined => bea.send(Server.hosting.decline(id))
+        :expired => move_clock(72h)
+        :withdrawn => office.send(Server.placing.withdraw(id))
+        else => {}
+      }
+    })
+
+    expect subjects_to("bea", since) == expected.map(news => Text(news.subject))
+    expect ending is not :open or mail_to("bea", since)[0].contains("Answer by: 2027-04-08 10:00")
+  })
+}
+
+test "more time is saved once, and mailed, even if the server crashes or its disk fails" {
+  set_time_limit(2m)
+  play(() => {
+    School { office, ana, .. } = open_school()
+    id = offer(office, enroll(office, "Maya", 6, 13), hours: 2)
+    wait(5s)
+    (same_call, giving) =
+      (office.with_header("idempotency-key", "k1"), Server.placing.give_more_time(id, 72))
+    since = checkpoint()
+    _ = simulate(except: half_of_the_faults(), () => same_call.post_call(giving))
+    same_call.send(giving)  // If this were taken for a second call, it would be refused.
+    expect "{on_screen(ana).value.answer_by}" == "2027-03-07T06:00:00.000Z"
+    expect becomes_true(15m, () => subjects_to("ana", since).has(News.more_time.subject))
   })
 }

@@ -102,10 +102,10 @@ pub fn proposal(office: TestClient, student_id: Str) -> Proposal? {
   proposed
 }
 
-// Offers a student to whoever is next, for a day, and returns the offer's id.
-pub fn offer(office: TestClient, student_id: Str) -> Text {
+// Offers a student to whoever is next, and returns the offer's id.
+pub fn offer(office: TestClient, student_id: Str, hours: Int = 24) -> Text {
   proposed = proposal(office, student_id) else panic("there's nobody to offer them to")
-  office.send(Server.placing.make_offer(Seen.of(proposed), 24))
+  office.send(Server.placing.make_offer(Seen.of(proposed), hours))
 }
 
 pub fn waited(family: TestClient) -> List<Int> { days_that_are(family, :waited) }
