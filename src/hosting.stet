@@ -112,13 +112,15 @@ export mutation accept(user: User, edit db: State, edit tx: Tx, seen: Seen<Guest
   }
 }
 
-// A family only accepts the nights and diets that its screen showed.
+// A family only accepts the nights and diets that its screen showed. The deadline isn't compared,
+// since the family may have been given more time.
 fn check_shown(db: State, user: User, seen: Seen<Guest>, now: Moment) {
   claim if succeeds {
     db.offers.row(seen.value.offer_id)?.needs == seen.value.needs
   }
 
-  seen.check_unchanged(guest_of(db, user, seen.value.offer_id, now) else fail calls.not_found())
+  guest = guest_of(db, user, seen.value.offer_id, now) else fail calls.not_found()
+  seen.check_unchanged(Guest { ..guest, answer_by: seen.value.answer_by })
 }
 
 fn lengthen(edit db: State, user: User, offer_id: Str, request: Offer, now: Moment) {

@@ -1,16 +1,18 @@
 // Giving a family more time to answer. Each scene begins on April 5 at 10:00, with Maya at Ana's.
+import test_tabs { css }
 import zone
 import server/scenarios { TestClient, anonymous, checkpoint, move_clock, wait }
 import ../share/nights { midnight_of, on_school_clock }
-import ./calendar { march, mark }
+import ./calendar { days_that_are, march, mark }
 import ./hosting { accept_offer, on_screen }
 import ./main { play }
 import ./notices { mail_to, subjects_to }
 import ./offers { Status }
 import ./people { invited }
 import ./placing
-import ./requests { accept_request, ask, stays_with }
+import ./requests { accept_request, ask, request_on_screen, stays_with }
 import ./school { Visit, april, april_stay, offer_tom, open_visit }
+import ./students { change_student }
 
 with scenarios
 
@@ -147,5 +149,71 @@ test "an offer that's over gets no more time, even if it only expired" {
     wait(each(0s, 3s))  // The job that marks it as expired may not have run.
     expect give(office, id, 48) fails e and e.message == refusal
     expect bea.send(Server.hosting.my_guests()).offered.is_empty()
+  })
+}
+
+// ## Answering from an earlier screen
+
+test "a family answers an offer or a request as it was shown with the earlier deadline" {
+  (is_request, is_accepted) = (each(true, false), each(true, false))
+  play(() => {
+    Visit { office, ana, bea, maya, .. } = open_visit()
+    id = if is_request { ask(office, maya, 15) } else { offer_tom(office).1 }
+    (family, seen) = if is_request { (ana, request_on_screen(ana)) } else { (bea, on_screen(bea)) }
+    give(office, id, 48)
+    skip_to(7, 9)
+    family.send(if is_accepted { Server.hosting.accept(seen) } else { Server.hosting.decline(id) })
+    expect stays_with(family).any(stay => stay.has(march(april(14)).day_number())) == is_accepted
+    expect days_that_are(family, :offered).is_empty()
+  })
+}
+
+test "more time doesn't let an earlier screen accept late, or without seeing a new note" {
+  play(() => {
+    Visit { office, bea, .. } = open_visit()
+    (tom, id) = offer_tom(office)
+    accepting = Server.hosting.accept(on_screen(bea))
+    give(office, id, 48)
+    change_student(office, tom, it => it.notes = "He's bringing his dog.")
+    expect bea.send(accepting) fails e and e.code == "changed_elsewhere"
+    change_student(office, tom, it => it.notes = "")
+    move_clock(48h)
+    expect bea.send(accepting) fails e and e.message == "This offer has expired."
+  })
+}
+
+test "a family's page accepts at the first press, whether or not it has had the new deadline"
+    with test_tabs {
+  is_online = each(true, false)
+  play(() => {
+    Visit { office, bea, .. } = open_visit()
+    (_, id) = offer_tom(office)
+    tab = bea.open_tab("/turn")
+    wait(3s)
+    if not is_online { tab.set_network(:offline) }
+    give(office, id, 48)
+    wait(3s)
+    day = if is_online { 7 } else { 6 }
+    expect tab.is_visible("The answer is due by Apr {day}, 2027, 10:00 AM, Guatemala time.")
+    tab.click("Accept Tom")
+    tab.set_network(:ok)
+    wait(10s)
+    expect stays_with(bea) == [april_stay(12, 19)]
+  })
+}
+
+test "a family's page still stops a press after a new note, though more time came too"
+    with test_tabs {
+  play(() => {
+    Visit { office, bea, .. } = open_visit()
+    (tom, id) = offer_tom(office)
+    tab = bea.open_tab("/turn")
+    give(office, id, 48)
+    change_student(office, tom, it => it.notes = "He's bringing his dog.")
+    wait(3s)
+    tab.click("Accept Tom")
+    expect stays_with(bea).is_empty()
+    tab.click("Accept Tom")
+    expect stays_with(bea) == [april_stay(12, 19)]
   })
 }

@@ -81,7 +81,9 @@ view NightSky(wait: Wait) {
 }
 
 view OfferCard(guest: Guest, is_request: Bool = false) {
-  live decision = calls.deciding_on(guest)
+  // More time isn't a change that should stop the family's next press.
+  var first_deadline = guest.answer_by
+  live decision = calls.deciding_on(Guest { ..guest, answer_by: @first_deadline })
 
   <article class="card stack spotlight">
     <hgroup>
