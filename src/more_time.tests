@@ -4,6 +4,7 @@ import zone
 import server/scenarios { TestClient, anonymous, checkpoint, move_clock, wait }
 import ../share/nights { midnight_of, on_school_clock }
 import ./calendar { days_that_are, march, mark }
+import ./history
 import ./hosting { accept_offer, on_screen }
 import ./main { play }
 import ./notices { mail_to, subjects_to }
@@ -33,7 +34,7 @@ fn deadline_of(family: TestClient) -> Text {
   zone.format("%m-%d %H:%M", on_school_clock((guests.offered + guests.requested)[0].answer_by))
 }
 
-const no_later = "That's no later than the present deadline, since the time is counted from now."
+const no_later = "That would be no later than the present deadline."
 
 test "any coordinator gives more time, again and again, up to the midnight of the first night" {
   play(() => {
@@ -128,7 +129,7 @@ test "only the office gives more time, and no more than 72 hours" {
   })
 }
 
-test "an offer that's over gets no more time, even if it only expired" {
+test "an offer that's over gets no more time, even if it only expired" with test_tabs {
   (ending, refusal) = each(
     (Status.accepted, "This offer has already been accepted."),
     (:declined, "This offer has already been declined."),
@@ -138,7 +139,9 @@ test "an offer that's over gets no more time, even if it only expired" {
 
   play(() => {
     Visit { office, bea, .. } = open_visit()
-    (_, id) = offer_tom(office)
+    (tom, id) = offer_tom(office)
+    page = office.open_tab("/students/{tom}")
+    expect page.is_visible("Give more time")
     match ending {
       :accepted => accept_offer(bea)
       :declined => bea.send(Server.hosting.decline(id))
@@ -149,6 +152,8 @@ test "an offer that's over gets no more time, even if it only expired" {
     wait(each(0s, 3s))  // The job that marks it as expired may not have run.
     expect give(office, id, 48) fails e and e.message == refusal
     expect bea.send(Server.hosting.my_guests()).offered.is_empty()
+    wait(5s)
+    expect not page.is_visible("Give more time")
   })
 }
 
@@ -215,5 +220,97 @@ test "a family's page still stops a press after a new note, though more time cam
     expect stays_with(bea).is_empty()
     tab.click("Accept Tom")
     expect stays_with(bea) == [april_stay(12, 19)]
+  })
+}
+
+// ## The office's page
+
+test "the office gives more time on the student's page, and it's still the same offer"
+    with test_tabs {
+  play(() => {
+    Visit { office, ana, bea, cruz, .. } = open_visit()
+    (tom, id) = offer_tom(office)
+    (page, tab) = (office.open_tab("/students/{tom}"), bea.open_tab("/turn"))
+    skip_to(5, 18)
+    since = checkpoint()
+    page.click("Give more time")
+    page.type("Time to answer", "48 hours")
+    page.click("Save")
+    wait(5s)
+    due = "The answer is due by Apr 7, 2027, 6:00 PM, Guatemala time."
+    expect page.is_visible(due) and tab.is_visible(due)
+    for (day, hour) in [(6, 11), (7, 17)] { skip_to(day, hour) }
+    expect since.outgoing_calls("MAIL").size == 1
+    expect mail_to("bea", since)[0].contains("Answer by: 2027-04-07 18:00")
+
+    tab.click("Accept Tom")
+    expect tab.is_visible("Tom is booked with you.")
+    for (family, waited) in [(ana, 0), (bea, 25), (cruz, 15)] {
+      [for_tom, _for_maya] = family.send(Server.history.mine(none)).turns else panic("no others")
+      expect for_tom.offer_id == id and for_tom.reason?.waiting_nights == waited
+    }
+  })
+}
+
+test "the office gives a request more time, and is told in its language why it can't"
+    with test_tabs {
+  (language, button, field, save, said) = each<(Str, Str, Str, Str, List<Text>)>(
+    (
+      "en",
+      "Give more time",
+      "Time to answer",
+      "Save",
+      [
+        no_later,
+        "The answer is due by Apr 9, 2027, 12:00 AM, Guatemala time.",
+        "The deadline can't be later than the midnight that ends the first extra night.",
+      ],
+    ),
+    (
+      "es",
+      "Dar más tiempo",
+      "Plazo para responder",
+      "Guardar",
+      [
+        "Ese plazo no vencería después del actual.",
+        "Hay que responder antes del 9 abr 2027, 0:00, hora de Guatemala.",
+        "El plazo no puede pasar de la medianoche en que termina la primera noche extra.",
+      ],
+    ),
+  )
+
+  play(() => {
+    Visit { office, ana, maya, .. } = open_visit()
+    skip_to(6, 10)
+    _ = ask(office, maya, 15, hours: 48)
+    page = office.open_tab("/students/{maya}?lang={language}")
+    page.click(button)
+    page.click(save)
+    expect page.texts(css(".form-error")) == [said[0]]
+    page.type(field, "72")
+    page.click(save)
+    expect page.is_visible(said[1]) and not page.is_visible(save)
+    expect ana.open_tab("/turn?lang={language}").is_visible(said[1])
+    page.click(button)
+    page.click(save)
+    expect page.texts(css(".form-error")) == [said[2]]
+    accept_request(ana)
+    wait(3s)
+    expect not page.is_visible(button)
+  })
+}
+
+test "more time is given once, whatever the network does" with test_tabs {
+  play(() => {
+    Visit { office, bea, .. } = open_visit()
+    page = office.open_tab("/students/{offer_tom(office).0}")
+    wait(5s)
+    since = checkpoint()
+    page.click("Give more time")
+    page.type("Time to answer", "48")
+    page.set_network(each(:lost_request(1), :lost_reply(1), :repeat(5s)))
+    page.click("Save")
+    wait(45s)
+    expect mail_to("bea", since).size == 1 and deadline_of(bea) == "04-07 10:00"
   })
 }

@@ -164,9 +164,7 @@ fn later_deadline(offer: Offer, now: Moment, hours: HoursToAnswer) -> Moment {
   deadline = offers.deadline(now, hours, offer.needs.stay)
   if deadline > offer.expires_at { return deadline }
   if offer.expires_at < midnight_of(offer.needs.stay.arrival) {
-    fail calls.invalid(
-      "That's no later than the present deadline, since the time is counted from now."
-    )
+    fail calls.invalid("That would be no later than the present deadline.")
   }
 
   if offer.is_request() {

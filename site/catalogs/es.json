@@ -380,7 +380,10 @@
   "text: List them again": "Volver a poner en la lista",
   "text: This family hasn't entered its phone or address.": "Esta familia no ha puesto su teléfono ni su dirección.",
   "text: Change your diets under “Our home”": "Cambien sus comidas en “Nuestra casa”",
-  "text: That's no later than the present deadline, since the time is counted from now.": "Ese plazo no vence después del actual, porque el tiempo se cuenta desde ahora.",
+  "text: Give more time": "Dar más tiempo",
+  "text: More time to answer": "Más tiempo para responder",
+  "text: The time is counted from now.": "El tiempo se cuenta desde ahora.",
+  "text: That would be no later than the present deadline.": "Ese plazo no vencería después del actual.",
   "text: The deadline can't be later than the midnight that ends the first night.": "El plazo no puede pasar de la medianoche en que termina la primera noche.",
   "text: The deadline can't be later than the midnight that ends the first extra night.": "El plazo no puede pasar de la medianoche en que termina la primera noche extra."
 }

@@ -2,11 +2,13 @@
 import calls { CallError }
 import locale
 import messages { translate }
+import widgets/dialog
 import ../../share/hindrances { Hindrance }
 import ../../share/nights { on_school_clock }
 import ../../src/offers { Status }
 import ./diet_views { diet_name }
 import ./words { say, stay_text }
+import ../../src/placing
 
 pub view StatusBadge(status: Status) {
   match status {
@@ -33,6 +35,31 @@ pub view HoursField() {
       for hours in [2, 6, 24, 48, 72] { <option value="{hours}">{say(:hours(hours))}</option> }
     </select>
   </label>
+}
+
+// The office's button for an open offer or request.
+pub view MoreTimeButton(offer_id: Text, deadline: Moment) {
+  var is_choosing = false
+
+  <button on.click={@is_choosing = true}>{translate("Give more time")}</button>
+  if @is_choosing {
+    <dialog.Dialog aria-label={translate("More time to answer")} on.close={@is_choosing = false}>
+      <form
+        on.submit={
+          await Server.placing.give_more_time(offer_id, form)
+          @is_choosing = false
+        }
+      >
+        <hgroup><h2>{translate("More time to answer")}</h2><Deadline at={deadline}/></hgroup>
+        <HoursField/>
+        <p class="muted">{translate("The time is counted from now.")}</p>
+        <footer>
+          <button type="button" on.click={@is_choosing = false}>{translate("Cancel")}</button>
+          <button class="primary">{translate("Save")}</button>
+        </footer>
+      </form>
+    </dialog.Dialog>
+  }
 }
 
 // The server gives these reasons in English. Any other refusal has been translated already.

@@ -7,7 +7,9 @@ import ../../src/placing { HoursToAnswer, MadeOffer, NamedPlace, Placement, Prop
 import ../../src/stays { Booking }
 import ./families_screens { ContactFacts }
 import ./line_views { Line }
-import ./offer_views { Deadline, HoursField, StatusBadge, school_time, with_reasons_translated }
+import ./offer_views {
+  Deadline, HoursField, MoreTimeButton, StatusBadge, school_time, with_reasons_translated,
+}
 import ./stay_forms { StayButtons }
 import ./words { say }
 
@@ -62,7 +64,10 @@ view StandingOffer(offer: MadeOffer, has_open_request: Bool) {
     if offer.status is :accepted { <FamilyContact family_id={offer.family_id}/> }
     if offer.status is :open {
       <Deadline at={offer.expires_at}/>
-      <div class="row"><WithdrawButton offer={offer}/></div>
+      <div class="row">
+        <MoreTimeButton offer_id={offer.id} deadline={offer.expires_at} key={offer.id}/>
+        <WithdrawButton offer={offer}/>
+      </div>
     } else if offer.status is :accepted and not offer.is_over {
       <StayButtons
         booking={Booking { offer_id: offer.id, stay: offer.stay }}

@@ -6,7 +6,9 @@ import widgets/dialog
 import ../../src/placing { MadeRequest }
 import ../../src/stays { Booking }
 import ./layout { Field }
-import ./offer_views { Deadline, HoursField, StatusBadge, school_time, with_reasons_translated }
+import ./offer_views {
+  Deadline, HoursField, MoreTimeButton, StatusBadge, school_time, with_reasons_translated,
+}
 import ./words { extra_nights_text, say, stay_text }
 
 pub view LongerDialog(booking: Booking, on.close) {
@@ -53,6 +55,7 @@ pub view OpenRequest(request: MadeRequest) {
     <p>{extra_nights_text(request.stay)}</p>
     <Deadline at={request.expires_at}/>
     <div class="row">
+      <MoreTimeButton offer_id={request.id} deadline={request.expires_at}/>
       <button
         on.click={
           id = request.id
