@@ -179,6 +179,19 @@ pub fn Ledger.may_ask(self, offer: Int, leaves: Int) -> Bool {
     and not @has_home_during(student, wish)
 }
 
+// The days on which a family's open offers and requests expire, in order.
+pub fn Ledger.days_due(self, who: Int) -> List<Int> {
+  offered = @slips.filter(slip => slip.who == who and slip.status is :open)
+  asked = @asks.filter(ask => @slips[ask.offer].who == who and ask.status is :open)
+  (offered.map(slip => slip.due) + asked.map(ask => ask.due)).sorted()
+}
+
+// The day that it would be due with this many days from now, if that's later. The same morning is a
+// little later than it was, but the midnight that ends the first night isn't.
+fn Ledger.later_due(self, due: Int, first_night: Int, days: Int) -> Int? {
+  if due > first_night or @today + days < due { none } else { min(@today + days, first_night + 1) }
+}
+
 // From the newest, how many extra nights each request had, and what came of it.
 pub fn Ledger.asks_to(self, who: Int) -> List<(Int, Status)> {
   @asks.reversed()
@@ -273,6 +286,21 @@ pub fn Ledger.ask(edit self, offer: Int, leaves: Int, days: Int) {
 pub fn Ledger.settle_ask(edit self, ask: Int, status: Status) {
   @asks[ask].status = status
   if status is :accepted { @end_on(@asks[ask].offer, @asks[ask].leaves) }
+}
+
+// These two return whether more time could be given.
+pub fn Ledger.postpone(edit self, offer: Int, days: Int) -> Bool {
+  if @slips[offer].status is not :open { return false }
+  due = @later_due(@slips[offer].due, @slips[offer].wish.arrival, days) else return false
+  @slips[offer].due = due
+  true
+}
+
+pub fn Ledger.postpone_ask(edit self, ask: Int, days: Int) -> Bool {
+  if @asks[ask].status is not :open { return false }
+  due = @later_due(@asks[ask].due, @asks[ask].was_due, days) else return false
+  @asks[ask].due = due
+  true
 }
 
 fn Ledger.withdraw_asks(edit self, offer: Int) {

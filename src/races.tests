@@ -193,3 +193,52 @@ test "if a family accepts extra nights just as the stay is shortened, one of tho
     expect stays_with(ana) == [april_stay(1, if is_accepted { 15 } else { 7 })]
   })
 }
+
+// ## More time
+
+test "of two coordinators who give more time at once, the one who gives more sets the deadline" {
+  play(() => {
+    (School { office, ana, .. }, (colleague, _)) = (open_school(), invited("cruz", :coordinator))
+    id = offer(office, enroll(office, "Maya", 10, 13))
+    first_deadline = on_screen(ana).value.answer_by
+    replies = race(
+      office.new_call(Server.placing.give_more_time(id, 72)),
+      colleague.new_call(Server.placing.give_more_time(id, 48)),
+    )
+    expect replies[0].status() == 200
+    expect replies[1].status() == 200 or replies[1].contains("no later than the present deadline")
+    expect 48h < on_screen(ana).value.answer_by - first_deadline < 48h + 1m
+  })
+}
+
+test "a family that accepts just as it's given more time is booked" {
+  play(() => {
+    School { office, ana, .. } = open_school()
+    id = offer(office, enroll(office, "Maya", 10, 13))
+    replies = race(
+      ana.new_call(Server.hosting.accept(on_screen(ana))),
+      office.new_call(Server.placing.give_more_time(id, 48)),
+    )
+    expect replies[0].status() == 200 and days_that_are(ana, :guest) == [10, 11, 12]
+    expect replies[1].status() == 200 or replies[1].contains("already been accepted")
+  })
+}
+
+test "more time at the deadline either keeps the offer open, or leaves it expired" {
+  to_spare = 1ms * each(0..=18)
+  play(() => {
+    School { office, ana, bea_id, .. } = open_school()
+    maya = enroll(office, "Maya", 10, 13)
+    id = offer(office, maya)
+    deadline = on_screen(ana).value.answer_by
+    move_clock(24h - 5s)
+    wait(Duration.from_ms(deadline.ms() - scenarios.checkpoint().at) - to_spare)
+    reply = simulate(only: [], () => office.post_call(Server.placing.give_more_time(id, 24)))
+    wait(3s)
+
+    is_given = reply.status() == 200
+    expect if is_given { to_spare > 0s } else { reply.contains("This offer has expired.") }
+    expect days_that_are(ana, :offered).size == if is_given { 3 } else { 0 }
+    expect proposal(office, maya)?.family_id == if is_given { none } else { some(bea_id) }
+  })
+}

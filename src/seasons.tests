@@ -3,7 +3,7 @@
 import calls { Seen }
 import server/scenarios { TestClient, move_clock, wait }
 import ../share/diets { Diet }
-import ../share/nights { Stay, date_of }
+import ../share/nights { Stay, date_of, tonight_at }
 import ./account { signed_in }
 import ./calendar { Availability, march, mark }
 import ./families
@@ -12,6 +12,7 @@ import ./home { set_diets }
 import ./hosting { Guest }
 import ./ledger { Host, Ledger, Reason, Wish, nights_from }
 import ./main { play }
+import ./more_time { give }
 import ./offers { Status }
 import ./people { invited }
 import ./placing
@@ -24,6 +25,7 @@ type Who = Int where 0 <= it <= 2
 type Recent = Int where 0 <= it <= 1  // The latest student or offer, or the one before.
 type DaysAhead = Int where 0 <= it <= 3
 type Length = Int where 1 <= it <= 4
+type DaysToAnswer = Int where 1 <= it <= 3
 type Menu = ordinary | vegan | vegan_and_halal
 type Answer = accept | decline | ignore_for_a_day | ignore_for_two_days
 type Ending = accept | decline | withdraw
@@ -44,6 +46,7 @@ type Event =
   | asked_longer(Recent, Length, Answer)
   | request_ends(Recent, Ending)
   | listed_again(Recent, Length, Answer)
+  | more_time(Recent, DaysToAnswer)  // for an offer, and then for a request
   | leaves_or_returns(Who)
 
 // Each list is in the same order as the ledger's.
@@ -137,6 +140,7 @@ fn Season.play_event(edit self, event: Event) {
     :listed_again(recent, length, answer) => if @stay(recent) is some(offer) {
       @list_again(offer, length, answer)
     }
+    :more_time(recent, days) => @give_more_time(recent, days)
     :leaves_or_returns(who) => @swap_absence(who)
   }
 }
@@ -231,6 +235,19 @@ fn Season.try_ending(self, offer: Int, guest: Guest, is_open: Bool, ending: Endi
 
   is_allowed = is_open and (ending is not :accept or @paper.can_be_fed(offer))
   if works_if(is_allowed, () => sender.send(call)) { status } else { none }
+}
+
+fn Season.give_more_time(edit self, recent: Recent, days: DaysToAnswer) {
+  (offer, ask) = (@screens.size - 1 - recent, @request_screens.size - 1 - recent)
+  if offer >= 0 {
+    is_allowed = @paper.postpone(offer, days)
+    _ = works_if(is_allowed, () => give(@office, @screens[offer].offer_id, 24 * days))
+  }
+
+  if ask >= 0 {
+    is_allowed = @paper.postpone_ask(ask, days)
+    _ = works_if(is_allowed, () => give(@office, @request_screens[ask].offer_id, 24 * days))
+  }
 }
 
 fn Season.change_wish(edit self, student: Int, wish: Wish) {
@@ -338,6 +355,8 @@ fn Season.check_guests(self) {
       it => (date_of(it.needs.stay.arrival), date_of(it.needs.stay.departure))
     ) == booked.map(it => (march(it.wish.arrival), march(it.wish.departure))).sorted()
     expect shown.requested.size == @paper.asks_to(who).count(((_, status)) => status is :open)
+    expect (shown.offered + shown.requested).map(it => date_of(tonight_at(it.answer_by))).sorted()
+      == @paper.days_due(who).map(day => march(day))
   }
 }
 

@@ -63,7 +63,8 @@ def offer_students(office):
         for _ in range(FAMILIES // 2):
             student = office("students/add", details=details)
             proposal = office("placing/of_student", id=student)["step"]["propose"]
-            office("placing/make_offer", seen=proposal, hours=72)
+            offer = office("placing/make_offer", seen=proposal, hours=2)
+            office("placing/give_more_time", id=offer, hours=72)
             shares[proposal["family_id"]] += 1
     return shares
 
@@ -75,8 +76,10 @@ def lengthen_stays(office):
         for guest in family("hosting/my_guests")["offered"]:
             family("hosting/accept", seen=guest)
         booking = {"offer_id": guest["offer_id"], "stay": guest["needs"]["stay"]}
-        office("stays/ask_longer", seen=booking, leaves=day(364), hours=72)
+        office("stays/ask_longer", seen=booking, leaves=day(364), hours=2)
         [request] = family("hosting/my_guests")["requested"]
+        office("placing/give_more_time", id=request["offer_id"], hours=72)
+        assert family("hosting/my_guests")["requested"][0]["answer_by"] > request["answer_by"]
         family("hosting/accept", seen=request)
         booked = family("hosting/my_guests")["booked"]
         assert len(booked) == WEEKS // 2
@@ -94,7 +97,7 @@ with tempfile.TemporaryDirectory() as folder, open(f"{folder}/log", "w") as outp
         add_families(office, output.name)
         started = time.monotonic()
         shares = offer_students(office)
-        print(f"{sum(shares.values())} offers took {time.monotonic() - started:.1f} s.")
+        print(f"{sum(shares.values())} offers, each given more time, took {time.monotonic() - started:.1f} s.")
         assert list(shares.values()) == [WEEKS // 2] * FAMILIES, shares
         started = time.monotonic()
         assert len(office("families/list")) == FAMILIES
