@@ -28,6 +28,12 @@ pub fn others(db: State, student_id: Str) -> List<Text> {
 
 // The open offers of all the student's listings. Requests don't count.
 pub fn open_offers(db: State, student_id: Str) -> List<Hindrance> {
+  claim result.is_empty() == every id: Text {
+    if db.offers.row(id) is some(offer) and offer.status is :open and offer.lengthens is none {
+      (offer.link else offer.student_id) != db.first_listing_of(student_id)
+    }
+  }
+
   db.offers
     .all_with_key(it => it.homes, db.first_listing_of(student_id))
     .values()

@@ -155,11 +155,25 @@ export mutation give_more_time(
   id: Text,
   hours: HoursToAnswer,
 ) {
+  claim identical(db, State { ..old db, offers: db.offers })
+  claim db.offers.differs_only_at((old db).offers, id)
+  claim if succeeds {
+    (old db).offers.row(id) is some(was)
+      and db.offers.row(id) == Offer {
+        ..was,
+        expires_at: min(tx.now + 1h * hours, midnight_of(was.needs.stay.arrival)),
+      }
+  }
+
   offer = access.offer(db, staff, id)
   db.offers.put(id, Offer { ..offer, expires_at: later_deadline(offer, tx.now, hours) })
 }
 
 fn later_deadline(offer: Offer, now: Moment, hours: HoursToAnswer) -> Moment {
+  spec asked_for = min(now + 1h * hours, midnight_of(offer.needs.stay.arrival))
+  claim succeeds == (offer.status is :open and now < offer.expires_at < asked_for)
+  claim if succeeds { result == asked_for }
+
   offers.check_open(offer, now)
   deadline = offers.deadline(now, hours, offer.needs.stay)
   if deadline > offer.expires_at { return deadline }

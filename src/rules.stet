@@ -124,12 +124,24 @@ pub fn offers_start_open(before: State, after: State, is_office: Bool) -> Bool {
 pub fn offers_come_one_at_a_time(before: State, after: State) -> Bool {
   after.offers.all_changes(before.offers, (id, was, now) => {
     (none, some(offer)) = (was, now) else return true
-    homes = after.offers.all_with_key(it => it.homes, offer.first_listing()).to_list()
-    offer.is_request()
-      or homes.all(
-        ((other_id, other)) => other_id == id or other.is_request() or other.status is not :open
-      )
+    offer.is_request() or is_only_open_offer(after, id, offer)
   })
+}
+
+fn is_only_open_offer(db: State, id: Str, offer: Offer) -> Bool {
+  claim result == every other_id: Text {
+    if other_id != id
+        and db.offers.row(other_id) is some(other)
+        and other.status is :open
+        and other.lengthens is none {
+      (other.link else other.student_id) != (offer.link else offer.student_id)
+    }
+  }
+
+  homes = db.offers.all_with_key(it => it.homes, offer.first_listing()).to_list()
+  homes.all(
+    ((other_id, other)) => other_id == id or other.is_request() or other.status is not :open
+  )
 }
 
 pub fn offers_go_in_turn(before: State, after: State, tonight: Night) -> Bool {

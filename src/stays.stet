@@ -59,6 +59,14 @@ export mutation shorten(
     _ = listings.add_move(edit db, edit tx, offer, student)
   }
 
+  // No wait has changed so far, and cut_back shows that it takes none away.
+  prove every other: Text {
+    identical(
+      db.room_of(other).waiting_nights(tonight),
+      (old db).room_of(other).waiting_nights(tonight),
+    )
+  }
+
   cut_back(edit db, seen.value.offer_id, offer, tonight)
 }
 
