@@ -1,20 +1,22 @@
 # Host Family Turns
 
-A Spanish school's app that offers each arriving student to the suitable host family that has waited through the most empty nights. A booked guest uses up a turn, so students who are placed ahead of time go round the families too. Families mark their dates and diets, answer offers, and see why they were chosen or skipped each time. The coordinator enters students and makes the offers, but the app picks the family. If a student wants to stay longer, the coordinator sends a request to their own family, or lists them again for another. It's in Spanish and English, and fits a phone. NOTES.md has its rules.
+A Spanish school's app that offers each arriving student to the suitable host family that has waited through the most empty nights. A booked guest uses up a turn, so students who are placed ahead of time go round the families too. Families mark their dates and diets, answer offers, and see why they were chosen or skipped each time. The coordinator enters students and makes the offers, but the app picks the family. A family that needs longer to decide can be given more time, until its deadline passes. If a student wants to stay longer, the coordinator sends a request to their own family, or lists them again for another. It's in Spanish and English, and fits a phone. NOTES.md has its rules.
 
     ADMIN_EMAIL=you@example.com ADMIN_PASSWORD=… stet run --watch    # needs Node 22.15 or later
 
 Then sign in at http://127.0.0.1:8081, and invite the families and the coordinator under People. `stet run` prints the mail that it would send. Any admin can demote or disable another.
 
 ## What's proved, and what's only tested
-`stet prove --thorough` proves that no mutation or job can break these rules. The server also checks them at each change. What they say of offers goes for requests to stay longer too, apart from the first and the last, since a request doesn't go by turns.
+`stet prove --thorough` proves that no mutation or job can break these rules. The server also checks them at each change. What they say of offers goes for requests to stay longer too, apart from the first and the last, since a request doesn't go by turns, and those that say otherwise.
 - Each offer goes to the suitable family with the most waiting nights, where a booked turn counts as 0. NOTES.md says when a turn is booked, and how a tie is settled. A family that has left the line isn't suitable, and nor is one that declined or missed the same offer, or that the student is recorded as moving out of, and hasn't been asked again. That a move is recorded, or a listing for extra nights, is only tested.
 - No open offer or accepted stay, lengthened or not, includes a night when the room is unavailable, or one that another of them has.
 - No change takes a waiting night from any family, skipped or not, and none opens or closes a night that has passed.
 - A listing has only one open or accepted offer, not counting requests.
+- A student gets no offer while any of their linked listings has an open one, not counting requests. Offers that were open together before this rule may stay so.
 - A student never has two homes offered, requested or booked for one night, across their linked listings. A link stays for as long as its listing does. That a move or a listing for extra nights makes the link is only tested.
 - A stay gets longer only when its own family accepts an open request before the deadline, and then by just that request's nights. A request is only made to a family that's in line and cooks the diets.
-- An offer's deadline is within 72 hours, and at least an hour away unless the first night passes sooner. It doesn't expire before that, and isn't accepted at or after it. One that's over stays over.
+- Whenever an offer's deadline is set or moved, it's within 72 hours, and at least an hour away unless the first night passes sooner. It's never past the midnight that ends that night. The offer doesn't expire before its deadline, and isn't accepted at or after it. One that's over stays over.
+- Only the office moves a deadline, only to a later time, and only while the offer is open and its deadline hasn't passed. Nothing else about the offer changes with it.
 - No family accepts a student unless it has all of their diets ticked at that moment.
 - Only a family answers its offers, sets its diets and contact details, and opens its room. While it's in line nobody else closes its nights, and once it has left none are opened. Only the office enters students, makes offers, puts a family back in line, and cancels or shortens a stay. All that a family changes about a student is to give them the dates of the stay that it lengthens. Nobody cancels or shortens a stay after the day of leaving.
 - Each offer is saved with the line as it stood and the families that were out of it, and those are never rewritten.
@@ -25,6 +27,8 @@ These are proved of the functions that decide and answer:
 - An entry in a family's history is true to the saved line, and never says "skipped" without a reason, or that no suitable family had waited more when one had. There's an entry for just the offers that were saved with the family in line or out of it. A request's entry has its extra nights and its status, and is made for its own family alone. Gathering the entries into pages for the right family, choosing the sentence for each, and the status beside "chosen", are only tested.
 - A family can only accept the nights and diets that its screen sends back as shown. That the screen draws those is only tested.
 - The reasons found against a request are exactly those that its family has: out of the line, diets, and a room that's unavailable or taken. Their wording, and which other listing a refusal names, are only tested.
+- Giving more time sets that offer's deadline to the chosen hours from now, or to the first night's midnight if that's sooner, and changes no other offer, room, student or saved line. The deadline is refused exactly when the offer is over, or it would be no later. Which reason is given, and that the family can still accept from an earlier screen, are only tested.
+- The check for a student's open offers finds one exactly when one of their listings has one. The family and dates that its refusal names are only tested.
 - Asking again puts back the family that was named, for that student, and no other.
 - A family's list of guests only names students whose offer it has accepted, or whose offer or request it can still accept. It lists each accepted guest through the day of leaving, given that their student hasn't been removed, which is checked as below. That it lists open offers and requests, and drops a guest after that day, is only tested. What it's sent for its name, wait, calendar, home and history, even a refusal, doesn't depend on any student's name or notes, or on anyone else's name, phone or address. That its mutations and its mail give nothing away is only tested.
 
@@ -36,16 +40,16 @@ Three rules are checked at each change, but aren't proved:
 - A family that has left the line has no free nights to come.
 
 The rest is only tested: all that the screens and the mail say, who can call the office's routes, and that fair requests succeed. Run the tests with `stet test --thorough --scripts`.
-- src/seasons.tests plays generated seasons, and compares the waits, lines, guests, refusals and histories with a ledger that's kept by hand.
-- src/shares.tests plays a year at a school of 20 families, and weekly intakes at small ones, and expects equal families to get equal shares. Most students there are placed on the day that they arrive, and some up to eight weeks ahead, or twelve on one day. test/large_school.py books a year for as many through the built server, and lengthens a stay at each, but no night passes there.
-- src/races.tests plays eleven races, each with 19 timings and a few orders for each. That's a sample of the possible orders.
+- src/seasons.tests plays generated seasons, and compares the waits, lines, guests, days of deadlines, refusals and histories with a ledger that's kept by hand.
+- src/shares.tests plays a year at a school of 20 families, and weekly intakes at small ones, and expects equal families to get equal shares. Most students there are placed on the day that they arrive, and some up to eight weeks ahead, or twelve on one day. test/large_school.py books a year for as many through the built server, lengthens a stay at each, and gives more time for every offer and request, but no night passes there.
+- src/races.tests plays fifteen races, each with 19 timings and a few orders for each. That's a sample of the possible orders.
 - src/notices.tests holds up the mail while accounts and offers change, and checks who gets it and that it's still true.
-- Making an offer, accepting one and accepting a request are each tried with every single crash and disk fault that the simulator has. Mailing an answer to the whole office is tried with most of them.
+- Making an offer, giving more time, accepting an offer and accepting a request are each tried with every single crash and disk fault that the simulator has. Mailing an answer to the whole office is tried with most of them.
 - The test that a refusal clears a phone's menu runs in Chromium.
 - src/access.tests tries each route as an outsider. The summary lists `make_offer` as untested by its first test, since the second one tries it.
 
 ## The code
-Start with src/room.stet, which counts the nights, and src/line.stet, which picks the family. A request is saved as an offer of just the extra nights (src/offers.stet), and src/listings.stet links a student's listings. src/state.stet has the saved data and lists the rules, and src/access.stet says who may see what. src/fairness.stet states the main rule apart from the code that picks, and src/privacy.stet has the proof about what's hidden. The page is in site/src/, and its Spanish in site/catalogs/es.json. After changing a saved type, run `stet accept`.
+Start with src/room.stet, which counts the nights, and src/line.stet, which picks the family. A request is saved as an offer of just the extra nights (src/offers.stet), src/placing.stet makes offers and gives more time, and src/listings.stet links a student's listings. src/state.stet has the saved data and lists the rules, and src/access.stet says who may see what. src/fairness.stet states the main rule apart from the code that picks, and src/privacy.stet has the proof about what's hidden. The page is in site/src/, and its Spanish in site/catalogs/es.json. After changing a saved type, run `stet accept`.
 
 The page uses Stet's look, data table, dialogs, menus, tabs, toasts, avatars and icons. The calendar and the line's bars are drawn here, since there's no part for either. Deadlines don't use widgets/relative_time, since a family needs the exact hour. A student's past requests and other listings are plain lists, like their earlier offers, and not tables.
 
