@@ -27,7 +27,7 @@ These are proved of the functions that decide and answer:
 - An entry in a family's history is true to the saved line, and never says "skipped" without a reason, or that no suitable family had waited more when one had. There's an entry for just the offers that were saved with the family in line or out of it. A request's entry has its extra nights and its status, and is made for its own family alone. Gathering the entries into pages for the right family, choosing the sentence for each, and the status beside "chosen", are only tested.
 - A family can only accept the nights and diets that its screen sends back as shown. That the screen draws those is only tested.
 - The reasons found against a request are exactly those that its family has: out of the line, diets, and a room that's unavailable or taken. Their wording, and which other listing a refusal names, are only tested.
-- Giving more time sets that offer's deadline to the chosen hours from now, or to the first night's midnight if that's sooner, and changes no other offer, room, student or saved line. The deadline is refused exactly when the offer is over, or it would be no later. Which reason is given, and that the family can still accept from an earlier screen, are only tested.
+- Giving more time sets that offer's deadline to the chosen hours from now, or to the first night's midnight if that's sooner, and changes no other offer, room, student or saved line. A new deadline is found exactly when the offer is still open and it would be later. Which reason is given, and that the family can still accept from an earlier screen, are only tested.
 - The check for a student's open offers finds one exactly when one of their listings has one. The family and dates that its refusal names are only tested.
 - Asking again puts back the family that was named, for that student, and no other.
 - A family's list of guests only names students whose offer it has accepted, or whose offer or request it can still accept. It lists each accepted guest through the day of leaving, given that their student hasn't been removed, which is checked as below. That it lists open offers and requests, and drops a guest after that day, is only tested. What it's sent for its name, wait, calendar, home and history, even a refusal, doesn't depend on any student's name or notes, or on anyone else's name, phone or address. That its mutations and its mail give nothing away is only tested.
