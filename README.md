@@ -7,39 +7,51 @@ A Spanish school's app that offers each arriving student to the suitable host fa
 Then sign in at http://127.0.0.1:8081, and invite the families and the coordinator under People. `stet run` prints the mail that it would send. Any admin can demote or disable another.
 
 ## What's proved, and what's only tested
-`stet prove --thorough` proves that no mutation or job can break these rules. The server also checks them at each change. What they say of offers goes for requests to stay longer too, apart from the first and the last, since a request doesn't go by turns, and those that say otherwise.
-- Each offer goes to the suitable family with the most waiting nights, where a booked turn counts as 0. NOTES.md says when a turn is booked, and how a tie is settled. A family that has left the line isn't suitable, and nor is one that declined or missed the same offer, or that the student is recorded as moving out of, and hasn't been asked again. That a move is recorded, or a listing for extra nights, is only tested.
-- No open offer or accepted stay, lengthened or not, includes a night when the room is unavailable, or one that another of them has.
-- No change takes a waiting night from any family, skipped or not, and none opens or closes a night that has passed.
-- A listing has only one open or accepted offer, not counting requests.
-- A student gets no offer while any of their linked listings has an open one, not counting requests. Offers that were open together before this rule may stay so.
-- A student never has two homes offered, requested or booked for one night, across their linked listings. A link stays for as long as its listing does. That a move or a listing for extra nights makes the link is only tested.
-- A stay gets longer only when its own family accepts an open request before the deadline, and then by just that request's nights. A request is only made to a family that's in line and cooks the diets.
-- Whenever an offer's deadline is set or moved, it's within 72 hours, and at least an hour away unless the first night passes sooner. It's never past the midnight that ends that night. The offer doesn't expire before its deadline, and isn't accepted at or after it. One that's over stays over.
-- Only the office moves a deadline, only to a later time, and only while the offer is open and its deadline hasn't passed. Nothing else about the offer changes with it.
-- No family accepts a student unless it has all of their diets ticked at that moment.
-- Only a family answers its offers, sets its diets and contact details, and opens its room. While it's in line nobody else closes its nights, and once it has left none are opened. Only the office enters students, makes offers, puts a family back in line, and cancels or shortens a stay. All that a family changes about a student is to give them the dates of the stay that it lengthens. Nobody cancels or shortens a stay after the day of leaving.
+`stet prove --thorough` proves that nothing a user or a timer does can break these rules. The server also checks them at each change. A *listing* is one entry in the office's list of students. A student who moves, or is listed again for extra nights, has several, which are linked. A *request* asks a student's own family for extra nights.
+
+Turns:
+- Each offer goes to the suitable family with the most waiting nights, where a booked turn counts as 0. NOTES.md says when a turn is booked, and how a tie is settled.
+- No offer goes to a family that has left the line. Nor does it go to one that declined or missed the same offer, or that the student is recorded as moving out of, unless the office has asked it again. That's proved for each listing by itself. A decline or a move on one listing can be missed by another (bugs 1 and 2 in REVIEWS.md).
+- No change takes a waiting night from any family, skipped or not. None opens or closes a night that has passed.
 - Each offer is saved with the line as it stood and the families that were out of it, and those are never rewritten.
 
-These are proved of the functions that decide and answer:
-- A family's waiting nights are exactly its available nights that have passed, with no guest then or since.
-- A student's line has every active family, in order, with its real wait, whether its turn is booked, and exactly the obstacles that it has. Someone is chosen if anyone suits. A family whose turn is booked isn't chosen while a suitable one has no nights offered or booked.
-- An entry in a family's history is true to the saved line, and never says "skipped" without a reason, or that no suitable family had waited more when one had. There's an entry for just the offers that were saved with the family in line or out of it. A request's entry has its extra nights and its status, and is made for its own family alone. Gathering the entries into pages for the right family, choosing the sentence for each, and the status beside "chosen", are only tested.
-- A family can only accept the nights and diets that its screen sends back as shown. That the screen draws those is only tested.
-- The reasons found against a request are exactly those that its family has: out of the line, diets, and a room that's unavailable or taken. Their wording, and which other listing a refusal names, are only tested.
-- Giving more time sets that offer's deadline to the chosen hours from now, or to the first night's midnight if that's sooner, and changes no other offer, room, student or saved line. A new deadline is found exactly when the offer is still open and it would be later. Which reason is given, and that the family can still accept from an earlier screen, are only tested.
-- The check for a student's open offers finds one exactly when one of their listings has one. The family and dates that its refusal names are only tested.
-- Asking again puts back the family that was named, for that student, and no other.
-- A family's list of guests only names students whose offer it has accepted, or whose offer or request it can still accept. It lists each accepted guest through the day of leaving, given that their student hasn't been removed, which is checked as below. That it lists open offers and requests, and drops a guest after that day, is only tested. What it's sent for its name, wait, calendar, home and history, even a refusal, doesn't depend on any student's name or notes, or on anyone else's name, phone or address. That its mutations and its mail give nothing away is only tested.
+Rooms and homes:
+- No open offer, open request or accepted stay includes a night when the room is unavailable, or is held for another of them.
+- A listing has only one open or accepted offer.
+- A student gets no offer while any of their linked listings has an open one. Requests don't count, and offers that were open together before this rule may stay so.
+- A student never has two homes offered, requested or booked for one night, across their linked listings. A link stays for as long as its listing does.
+- A stay gets longer only when its own family accepts an open request before the deadline, and then by just that request's nights.
+- A request only goes to a family that's in line and cooks the diets. No family accepts an offer or a request unless it has all of its diets ticked at that moment.
 
-The proofs take the word of Stet's store for how rows are kept and found. They also take it as given which night it is, and which families are active. When midnight is in Guatemala, and that disabling an account takes its family out of the line, are only tested.
+Deadlines, for offers and requests alike:
+- Whenever a deadline is set or moved, it's at most 72 hours away, and never past the midnight that ends the first night. It's at least an hour away, unless that midnight comes sooner.
+- An offer doesn't expire before its deadline, and isn't accepted at or after it. One that was declined, withdrawn, canceled or left to expire never comes back.
+- Only the office moves a deadline, only to a later time, and only while the offer is open and that deadline hasn't passed. Nothing else about the offer changes with it.
+
+Who may change what:
+- Only a family answers its own offers and requests, sets its diets and contact details, and opens its room. While it's in line nobody else closes its nights, and once it has left none are opened.
+- Only the office enters students, makes offers and requests, puts a family back in line, and cancels or shortens a stay. Nobody cancels or shortens a stay after the day of leaving.
+- A family changes nothing about a student, apart from their day of leaving when it accepts a request.
+
+The next rules are proved of the functions that work out each answer. That the app calls those functions, and shows what they return, is only tested.
+- A family's waiting nights are exactly its available nights that have passed, with no guest then or since.
+- A student's line has every family that's in line, in order, with its real wait, whether its turn is booked, and exactly the reasons that it's unsuitable. Someone is chosen if anyone suits. A family whose turn is booked isn't chosen while a suitable one has no nights offered or booked.
+- A family's history has an entry for just the offers that were saved with it in line or out of the line, and for its own requests, with their extra nights. Each reason is true to the saved line. It never says "skipped" without saying why, or that no suitable family had waited more when one had. The status beside an entry, such as "Declined", is only tested.
+- The check on an acceptance passes only if the nights and diets that the family's screen sends back are those of the offer.
+- The check on a request finds exactly the reasons that its family has: it's out of the line, it doesn't cook a diet, or its room is unavailable or taken.
+- More time sets the deadline to the chosen hours from now, or to the first night's midnight if that's sooner, and changes nothing else. There's a new deadline exactly when the offer is still open and it would be later.
+- Asking a family again puts back that family, for that listing, and no other.
+- A family's list of guests only names students whom it has accepted, or can still accept. That it lists all of those, and keeps a guest through the day of leaving and no longer, is only tested.
+- A family's other screens never depend on a student's name or notes, or on anyone else's name, phone or address. That its mail, and the replies to its changes, give nothing away is only tested.
+
+The proofs take the word of Stet's store for how rows are kept and found. They also take it as given which night it is, which families are in line, and which listings are linked. So it's only tested when midnight is in Guatemala, that disabling an account takes its family out of the line, and that listing a student again records the move and the link.
 
 Three rules are checked at each change, but aren't proved:
-- A student's dates and diets match their open offer or accepted stay.
+- A student's dates and diets match their open offer or accepted stay. The proofs above are about the dates and diets on the offer, so they rely on this.
 - A stay has at most one open request, which is to its own family, for the nights straight after it. So shortening or canceling the stay can't leave one open.
 - A family that has left the line has no free nights to come.
 
-The rest is only tested: all that the screens and the mail say, who can call the office's routes, and that fair requests succeed. Run the tests with `stet test --thorough --scripts`.
+The rest is only tested. That includes all that the screens, refusals and mail say, who can read the office's screens, and that what's allowed does succeed, such as accepting from a screen that shows an earlier deadline. Run the tests with `stet test --thorough --scripts`.
 - src/seasons.tests plays generated seasons, and compares the waits, lines, guests, days of deadlines, refusals and histories with a ledger that's kept by hand.
 - src/shares.tests plays a year at a school of 20 families, and weekly intakes at small ones, and expects equal families to get equal shares. Most students there are placed on the day that they arrive, and some up to eight weeks ahead, or twelve on one day. test/large_school.py books a year for as many through the built server, lengthens a stay at each, and gives more time for every offer and request, but no night passes there.
 - src/races.tests plays fifteen races, each with 19 timings and a few orders for each. That's a sample of the possible orders.
