@@ -9,7 +9,7 @@ import ./placing
 import ./requests { accept_request, ask, stays_with }
 import ./school { Visit, april, april_stay, booking_of, offer, offer_tom, open_visit, proposal }
 import ./stays
-import ./students { change_student }
+import ./students { change_student, enroll }
 
 with scenarios
 
@@ -226,5 +226,43 @@ test "a request on one listing and an offer on another can be open together, in 
     if not is_request_first { _ = ask(office, maya, 10) }
     accept_request(ana)
     accept_offer(bea)
+  })
+}
+
+// ## Corrections
+
+// A listing's name and notes.
+fn wording_of(office: TestClient, student_id: Str) -> (Text, Text) {
+  details = office.send(Server.students.one(student_id)).details
+  (details.name, details.notes)
+}
+
+test "a correction to a name or notes reaches the student's other listings, and nobody else"
+    with test_tabs {
+  play(() => {
+    Visit { office, ana, bea, cruz, maya, .. } = open_visit()
+    second = list_again(office, maya, 15)
+    _ = offer(office, second)
+    namesake = enroll(office, "Maya", april(20), april(27))
+    change_student(office, maya, it => it.notes = "Severe peanut allergy.")
+    for family in [copy ana, copy bea] {
+      expect family.open_tab("/").texts(css(".notes")) == ["Severe peanut allergy."]
+    }
+
+    for address in ["/turn", "/history", "/calendar"] {
+      received = cruz.open_tab(address).received_text()
+      expect not received.contains("Maya") and not received.contains("peanut")
+    }
+
+    change_student(office, second, it => it.name = "Maya Roth")
+    for id in [copy maya, copy second] {
+      expect wording_of(office, id) == ("Maya Roth", "Severe peanut allergy.")
+    }
+
+    expect stays_with(ana) == [april_stay(1, 8)]
+    expect on_screen(bea).value.needs.stay == april_stay(8, 15)
+    expect office.send(Server.students.list(false)).map(it => (it.arrival, it.nights))
+      == [(march(april(1)), 7), (march(april(8)), 7), (march(april(20)), 7)]
+    expect wording_of(office, namesake) == ("Maya", "")
   })
 }
