@@ -21,9 +21,19 @@ pub fn add_move(edit db: State, edit tx: Tx, from: Offer, take student: Student)
 
 // The ids of the student's other listings.
 pub fn others(db: State, student_id: Str) -> List<Text> {
+  // The rule about corrections shares this with the code that makes them.
+  claim every id: Text { result.has(id) == is_other(db, id, student_id) }
+
   first = db.first_listing_of(student_id)
   linked = db.links.all_with_key(it => it.first, first).keys()
-  ([first] + linked).filter(id => id != student_id and db.students.has(id))
+  ([first] + linked).filter(id => is_other(db, id, student_id))
+}
+
+// Whether `id` is another listing of that student.
+pub fn is_other(db: State, id: Str, student_id: Str) -> Bool {
+  id != student_id
+    and db.students.has(id)
+    and db.first_listing_of(id) == db.first_listing_of(student_id)
 }
 
 // The open offers of all the student's listings. Requests don't count.

@@ -5,6 +5,7 @@ import ../share/nights { Night, midnight_of, tonight_at }
 import ./dates
 import ./fairness
 import ./line { Round }
+import ./listings
 import ./offers { Offer, Status }
 import ./room { Hold }
 import ./state { Family, State, Student }
@@ -87,6 +88,24 @@ pub fn links_are_kept(before: State, after: State) -> Bool {
       (none, some(offer)) = (was, now) else return true
       offer.link == after.links.get(offer.student_id)
     })
+}
+
+// Listings that were saved with different names or notes may keep them, so this isn't an invariant.
+pub fn corrections_reach_all_listings(before: State, after: State, reader: Reader) -> Bool {
+  after.students.all_changes(before.students, (id, _, _) => {
+    was = student_in(before, id, reader) else return true
+    now = student_in(after, id, reader) else return true
+    listings.others(after, id).all(other_id => {
+      other = student_in(after, other_id, reader) else return true
+      (now.name == was.name or other.name == now.name)
+        and (now.notes == was.notes or other.notes == now.notes)
+    })
+  })
+}
+
+fn student_in(db: State, id: Str, reader: Reader) -> Student? {
+  stored = try db.students.get(id)
+  stored.read(reader)
 }
 
 // All that a family can do to a student is give them the dates of a stay that it lengthens.

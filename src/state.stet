@@ -175,6 +175,11 @@ pub State is saved_state.Stored {
     kept_linked = tx.keeps_rule("a listing and its offers stay linked to the first one", linked)
     proved require kept_linked
 
+    corrected = rules.corrections_reach_all_listings(before, after, private_rows.read_as(office))
+    kept_corrected =
+      tx.keeps_rule("a correction to a name or notes reaches all linked listings", corrected)
+    proved require kept_corrected
+
     starts = rules.offers_start_open(before, after, is_office)
     kept_starts = tx.keeps_rule("only the office makes an offer, and it starts out open", starts)
     proved require kept_starts

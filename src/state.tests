@@ -184,6 +184,22 @@ test "a listing and its offers stay linked to the first one" {
   expect first_broken("office", change_time, linked, sample_state()) == rule
 }
 
+test "a correction to a name or notes reaches all linked listings" {
+  rule = "a correction to a name or notes reaches all linked listings"
+  var before = sample_state()
+  for id in ["ida", "tom"] { before.links.put(id, "maya") }
+  before.put_student("tom", Student { ..student_for(25, 35), name: "Mia", notes: "Loud." })
+  (is_name, left_out) = (each(true, false), each("maya", "ida", "tom", "nobody"))
+  expect broken_from(before, "office", db => {
+    for (id, arrival, departure) in [("maya", 20, 25), ("ida", 12, 15), ("tom", 25, 35)] {
+      var student = student_for(arrival, departure)
+      if id == "tom" { (student.name, student.notes) = ("Mia", "Loud.") }
+      if is_name { student.name = "Maya Roth" } else { student.notes = "No nuts." }
+      if id != left_out { db.put_student(id, student) }
+    }
+  }) == if left_out == "nobody" { "" } else { rule }
+}
+
 test "a student never has two homes for one night" {
   expect broken_with_bea_open(db => relist_maya(edit db, 24, 35))
     == "a student never has two homes for one night"
