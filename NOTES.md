@@ -42,6 +42,7 @@ Offers:
 - No family accepts a student whose diets it doesn't all cook at that moment.
 - An offer that was declined, withdrawn, canceled or left to expire never comes back.
 - A student's dates and diets can't change behind the back of the family that has their offer.
+- A correction to a student's name or notes reaches all of their linked listings.
 
 Staying longer:
 - A *request* asks a student's own family for extra nights, and doesn't go by turns. A stay gets
@@ -103,7 +104,8 @@ Staying longer:
   removed. Moves from before the app linked them aren't, and nor is a student who's entered afresh.
   Their dates may overlap, but an offer or request for a night that another of them holds is refused.
   That names the other's family and dates, including any extra nights that are being requested.
-  Each listing has its own name, diets and notes, so correcting one leaves the others.
+- Each listing has its own dates and diets, and the edit form says so. Listings that were saved with
+  different names or notes keep each until it's next corrected, so a new name leaves their notes.
 - While one listing has an open offer, an offer for another is refused, naming the open one's family
   and dates. Offers that were open together before this rule run their course, and can be given more
   time.

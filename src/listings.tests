@@ -9,7 +9,7 @@ import ./placing
 import ./requests { accept_request, ask, stays_with }
 import ./school { Visit, april, april_stay, booking_of, offer, offer_tom, open_visit, proposal }
 import ./stays
-import ./students { change_student, enroll }
+import ./students { Details, change_student, enroll }
 
 with scenarios
 
@@ -264,5 +264,50 @@ test "a correction to a name or notes reaches the student's other listings, and 
     expect office.send(Server.students.list(false)).map(it => (it.arrival, it.nights))
       == [(march(april(1)), 7), (march(april(8)), 7), (march(april(20)), 7)]
     expect wording_of(office, namesake) == ("Maya", "")
+  })
+}
+
+test "the edit form says what reaches the other listings, and dates and diets don't"
+    with test_tabs {
+  (language, editing, saving, hint) = each(
+    (
+      "en",
+      "Edit",
+      "Save",
+      "A change to the name or notes reaches all of this student's listings. The dates and diets belong to this listing alone.",
+    ),
+    (
+      "es",
+      "Editar",
+      "Guardar",
+      "Un cambio en el nombre o las notas llega a todas las fichas de este estudiante. Las fechas y las dietas son solo de esta ficha.",
+    ),
+  )
+
+  play(() => {
+    Visit { office, maya, .. } = open_visit()
+    (first, second) = (office.send(Server.students.one(maya)).details, list_again(office, maya, 15))
+    change_student(office, second, it => {
+      it.departure = march(april(20))
+      it.diets = [:vegan]
+    })
+
+    tab = office.open_tab("/students/{second}?lang={language}")
+    tab.click(editing)
+    expect tab.is_visible(hint)
+    tab.type(css("textarea"), "")
+    tab.click(saving)
+    expect office.send(Server.students.one(maya)).details == Details { ..first, notes: "" }
+  })
+}
+
+test "a family can't accept from a screen that shows the notes from before a correction" {
+  play(() => {
+    Visit { office, bea, maya, .. } = open_visit()
+    _ = offer(office, list_again(office, maya, 15))
+    seen = on_screen(bea)
+    change_student(office, maya, it => it.notes = "Severe peanut allergy.")
+    expect bea.send(Server.hosting.accept(seen)) fails e and e.code == "changed_elsewhere"
+    accept_offer(bea)
   })
 }

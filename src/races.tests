@@ -15,7 +15,7 @@ import ./school {
   School, Visit, april, april_stay, booking_of, offer, open_school, open_visit, proposal,
 }
 import ./stays
-import ./students { details_for, enroll }
+import ./students { Details, details_for, enroll }
 
 with scenarios
 
@@ -192,6 +192,24 @@ test "if a family accepts extra nights just as the stay is shortened, one of tho
     is_accepted = first_wins(replies, ["taken this request back", "changed_elsewhere"])
     expect stays_with(ana) == [april_stay(1, if is_accepted { 15 } else { 7 })]
   })
+}
+
+test "corrections that are made at once on two listings never leave them different" {
+  play(() => {
+    (Visit { office, maya, .. }, (colleague, _)) = (open_visit(), invited("dora", :coordinator))
+    second = office.send(Server.stays.list_again(booking_of(office, maya), march(april(15))))
+    replies = race(noting(office, maya, "No peanuts."), noting(colleague, second, "No eggs."))
+    is_first = first_wins(replies, ["changed_elsewhere", "changed_elsewhere"])
+    for id in [maya, second] {
+      expect office.send(Server.students.one(id)).details.notes
+        == if is_first { "No peanuts." } else { "No eggs." }
+    }
+  })
+}
+
+fn noting(office: TestClient, student_id: Str, notes: Str) -> Call {
+  was = office.send(Server.students.one(student_id)).details
+  office.new_call(Server.students.update(student_id, Edit.of(was, Details { ..was, notes })))
 }
 
 // ## More time

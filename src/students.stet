@@ -3,6 +3,7 @@ import calls { Edit, Seen }
 import fields
 import time { Date }
 import server/backend { Now, Staff, Tx }
+import server/private_rows { Private }
 import ../share/diets { Diet }
 import ../share/nights { Night, Stay, date_of, tonight_at }
 import ./access
@@ -85,7 +86,8 @@ export query one(staff: Staff, db: State, id: Text) -> Entry {
 
 export mutation add(_: Staff, edit db: State, edit tx: Tx, details: Details) -> Text {
   id = tx.new_id()
-  db.put_student(id, student_from(details, upcoming_stay(details, tonight_at(tx.now))))
+  student = student_from(details, upcoming_stay(details, tonight_at(tx.now)))
+  db.students.insert(id, Private(state.office, student))
   id
 }
 
@@ -105,8 +107,19 @@ export mutation update(
   stay = if has_same_dates { saved.needs.stay } else { upcoming_stay(details, tonight_at(now)) }
   student = student_from(details, stay)
   if student.needs != saved.needs { check_unplaced(db, id) }
+  correct_other_listings(edit db, staff, id, saved, student)
   db.put_student(id, student)
   details_of(student)
+}
+
+// Only what was corrected is passed on, since older listings may each have their own wording.
+fn correct_other_listings(edit db: State, staff: Staff, id: Str, was: Student, now: Student) {
+  for other_id in listings.others(db, id) {
+    var other = access.student(db, staff, other_id)
+    if now.name != was.name { other.name = now.name }
+    if now.notes != was.notes { other.notes = now.notes }
+    db.put_student(other_id, other)
+  }
 }
 
 export mutation remove(staff: Staff, edit db: State, seen: Seen<Entry>) {

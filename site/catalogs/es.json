@@ -282,6 +282,7 @@
   "text: Needs food that is": "Necesita comida",
   "text: Notes for the family": "Notas para la familia",
   "text: Edit student": "Editar estudiante",
+  "text: A change to the name or notes reaches all of this student's listings. The dates and diets belong to this listing alone.": "Un cambio en el nombre o las notas llega a todas las fichas de este estudiante. Las fechas y las dietas son solo de esta ficha.",
   "text: The line when the offer was made": "La fila cuando se hizo la oferta",
   "text: The line today": "La fila de hoy",
   "text: Yes, remove": "Sí, quitar",

@@ -37,7 +37,14 @@ pub view StudentEditor(entry: Entry, on.close) {
         on.close()
       }
     >
-      <h2>{translate("Edit student")}</h2>
+      <hgroup>
+        <h2>{translate("Edit student")}</h2>
+        <p>
+          {translate(
+            "A change to the name or notes reaches all of this student's listings. The dates and diets belong to this listing alone."
+          )}
+        </p>
+      </hgroup>
       <StudentFields student={edit @draft} on.close={on.close()}/>
     </form>
   </dialog.AlertDialog>
