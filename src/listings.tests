@@ -229,6 +229,81 @@ test "a request on one listing and an offer on another can be open together, in 
   })
 }
 
+// ## Moves
+
+// The families whose homes the listing is shown as moving out of, by name.
+fn homes_left(office: TestClient, student_id: Str) -> List<Text> {
+  line = office.send(Server.placing.of_student(student_id)).line
+  line.filter(place => place.obstacles.has(:moved_out)).map(place => place.name).sorted()
+}
+
+test "a move counts on a listing that was made before it, until the office asks again"
+    with test_tabs {
+  play(() => {
+    Visit { office, bea, cruz, maya, .. } = open_visit()
+    extra = list_again(office, maya, 22)
+    with_bea = move_on(office, maya, 5)
+    _ = offer(office, with_bea)
+    accept_offer(bea)
+    move_clock(24h)
+    _ = offer(office, move_on(office, with_bea, 6))
+    accept_offer(cruz)
+
+    expect homes_left(office, extra) == ["ana", "bea"]
+    tab = office.open_tab("/students/{extra}")
+    expect tab.texts(css(".line small"))
+        .count(it => it == "This student is moving out of this home.")
+      == 2
+    expect tab.is_visible("Next in turn: cruz")
+    tab.click("Put bea back in line")
+    expect tab.is_visible("Next in turn: bea")
+  })
+}
+
+test "a move doesn't count on the listing that it was made from" {
+  play(() => {
+    visit = open_visit()
+    (tom, second) = list_tom_twice(visit)
+    expect proposal(visit.office, tom)?.family_id == visit.ids[1]
+    expect proposal(visit.office, second)?.family_id == visit.ids[2]
+  })
+}
+
+test "a move counts on a listing that's made after it, even once its own has been removed" {
+  play(() => {
+    visit = open_visit()
+    (Visit { office, bea, cruz, .. }, (tom, second)) = (visit, list_tom_twice(visit))
+    if each(false, true) {
+      office.send(Server.students.remove(Seen.of(office.send(Server.students.one(second)))))
+    }
+
+    bea.send(Server.hosting.decline(offer(office, tom)))
+    _ = offer(office, tom)
+    accept_offer(cruz)
+    expect homes_left(office, list_again(office, tom, 30)) == ["bea", "cruz"]
+  })
+}
+
+test "a move leaves an offer that the family already has, and ends an earlier asking again" {
+  is_accepted = each(true, false)
+  play(() => {
+    Visit { office, ana, bea, cruz, ids, maya } = open_visit()
+    extra = list_again(office, maya, 15)
+    office.send(Server.placing.ask_again(extra, ids[0]))
+    for family in [bea, cruz] { family.send(Server.hosting.decline(offer(office, extra))) }
+    id = offer(office, extra)
+    _ = move_on(office, maya, 6)
+    expect on_screen(ana).value.offer_id == id
+    if is_accepted {
+      accept_offer(ana)
+      expect stays_with(ana) == [april_stay(1, 6), april_stay(8, 15)]
+    } else {
+      office.send(Server.placing.withdraw(id))
+      expect homes_left(office, extra) == ["ana"]
+    }
+  })
+}
+
 // ## Corrections
 
 // A listing's name and notes.
