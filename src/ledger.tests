@@ -35,8 +35,7 @@ pub data Ask { offer: Int, was_due: Int, leaves: Int, due: Int, status: Status =
 
 data Refusal { student: Int, who: Int, wish: Wish, how: Obstacle }
 
-// A family that the student has moved out of.
-data Move { student: Int, who: Int }
+type Note = moved_out(student: Int, who: Int) | asked_again(student: Int, who: Int) | listed(student: Int)
 
 pub type Ledger {
   pub hosts: List<Host> = [],
@@ -45,7 +44,7 @@ pub type Ledger {
   pub readonly asks: List<Ask> = [],
   pub readonly today: Int = 1,
   refusals: List<Refusal> = [],
-  moves: List<Move> = [],
+  diary: List<Note> = [],
   came_from: Map<Int, Int> = Map(),  // for each student who was listed again, the listing before
 }
 
@@ -136,8 +135,23 @@ pub fn Ledger.obstacles(self, who: Int, student: Int) -> List<Obstacle> {
     }
   }
 
-  if @moves.has(Move { student, who }) { found.push(:moved_out) }
+  if @has_moved_out(student, who) { found.push(:moved_out) }
   found
+}
+
+// Whether they moved out of that family on another listing, and it hasn't been asked again since.
+// Asking counts for one listing, and for those that are later made from it.
+fn Ledger.has_moved_out(self, student: Int, who: Int) -> Bool {
+  var listing = student
+  for note in @diary.reversed() {
+    if note == :asked_again(listing, who) { return false }
+    if note == :listed(listing) { listing = @came_from[listing] }
+    if note is :moved_out(other, family) and family == who and other != student {
+      if @person(other) == @person(student) { return true }
+    }
+  }
+
+  false
 }
 
 pub fn Ledger.is_placed(self, student: Int) -> Bool {
@@ -324,14 +338,13 @@ pub fn Ledger.end_on(edit self, offer: Int, departure: Int) {
 // Lists the student of this offer again, for the nights that they have left or for extra ones.
 pub fn Ledger.move_out(edit self, offer: Int, wish: Wish) {
   (slip, student) = (@slips[offer], @wishes.size)
-  earlier = @moves.filter(it => it.student == slip.student).map(it => Move { ..it, student })
-  @moves += earlier + [Move { student, who: slip.who }]
+  @diary += [:moved_out(slip.student, slip.who), :listed(student)]
   @came_from[student] = slip.student
   @wishes.push(wish)
 }
 
 pub fn Ledger.ask_again(edit self, student: Int, who: Int) {
-  @moves.retain(it => it != Move { student, who })
+  @diary.push(:asked_again(student, who))
   @refusals.retain(it => it.student != student or it.who != who)
 }
 

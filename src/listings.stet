@@ -12,6 +12,16 @@ import ./state { State, Student }
 
 // Lists the student of a stay again, as one who is moving out of its family. Returns the new id.
 pub fn add_move(edit db: State, edit tx: Tx, from: Offer, take student: Student) -> Text {
+  // The move counts on each of the student's other listings, and changes nothing for anyone else's.
+  claim every listing: Text {
+    every family: Text {
+      if (old db).students.has(listing) {
+        is_named = is_other(old db, listing, from.student_id) and family == from.family_id
+        db.moved_out_of(listing).has(family) == ((old db).moved_out_of(listing).has(family) or is_named)
+      }
+    }
+  }
+
   id = tx.new_id()
   db.students.insert(id, Private(state.office, student))
   db.moves.put(id, db.moved_out_of(from.student_id) + [from.family_id])

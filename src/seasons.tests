@@ -78,6 +78,58 @@ test "the server agrees with a tally kept by hand" (events: [Event; 60]) with sc
   })
 }
 
+// A season seldom gives one student many listings, so here all of them are Maya's.
+type Pick = Int where 0 <= it <= 11  // among her listings or her stays
+
+type Step =
+  | moves(Pick)
+  | listed_again(Pick)
+  | canceled(Pick)
+  | offered(Pick, Ending)
+  | asked_again(Pick, Who)
+  | removed(Pick)
+
+test "each of a student's listings agrees with the tally, however they move" (steps: [Step; 30])
+    with scenarios {
+  set_time_limit(5m)
+  play(() => {
+    var season = Season { office: signed_in("admin") }
+    for _ in family_names { season.add_family(:ordinary) }
+    season.add_student(2, 4, :ordinary, :accept)
+    for step in steps {
+      season.play_step(step)
+      for student in season.listings() { season.check_line(student) }
+    }
+  })
+}
+
+fn Season.listings(self) -> List<Int> {
+  @office.send(Server.students.list(false)).filter_map(it => @student_ids.find(it.id))
+}
+
+fn Season.play_step(edit self, step: Step) {
+  listings = @listings()
+  stays = List.filled_by(@screens.size, offer => offer).filter(it => @paper.may_be_undone(it))
+  match step {
+    :moves(pick) => if picked(stays, pick) is some(offer) { @shorten(offer, 1, true) }
+    :listed_again(pick) => if picked(stays, pick) is some(offer) { @list_again(offer, 4, :accept) }
+    :canceled(pick) => if picked(stays, pick) is some(offer) { @cancel(offer) }
+    :offered(pick, ending) => if picked(listings, pick) is some(student) {
+      @place(student, :ignore_for_a_day)
+      @end_offer(@screens.size - 1, ending)
+    }
+    :asked_again(pick, who) => if picked(listings, pick) is some(student) {
+      @ask_again(student, who, :accept)
+    }
+    :removed(pick) => if picked(listings, pick) is some(student) and listings.size > 1 {
+      seen = Seen.of(@office.send(Server.students.one(@student_ids[student])))
+      _ = works_if(not @paper.is_placed(student), () => @office.send(Server.students.remove(seen)))
+    }
+  }
+}
+
+fn picked(choices: [Int], pick: Pick) -> Int? { choices.get(pick % max(choices.size, 1)) }
+
 fn Menu.diets(self) -> List<Diet> {
   match self {
     :ordinary => []
@@ -113,9 +165,7 @@ fn Season.play_event(edit self, event: Event) {
       @place(student, answer)
     }
     :asked_again(recent, who, answer) => if @student(recent) is some(student) {
-      @office.send(Server.placing.ask_again(@student_ids[student], @family_ids[who]))
-      @paper.ask_again(student, who)
-      @place(student, answer)
+      @ask_again(student, who, answer)
     }
     :new_dates(recent, ahead, length) => if @student(recent) is some(student) {
       arrival = today + ahead
@@ -207,6 +257,12 @@ fn Season.place(edit self, student: Int, answer: Answer) {
   @screens.push(offered.first_where(it => it.offer_id == id) else panic("it's on their screen"))
   if answer is :accept { @end_offer(@screens.size - 1, :accept) }
   if answer is :decline { @end_offer(@screens.size - 1, :decline) }
+}
+
+fn Season.ask_again(edit self, student: Int, who: Who, answer: Answer) {
+  @office.send(Server.placing.ask_again(@student_ids[student], @family_ids[who]))
+  @paper.ask_again(student, who)
+  @place(student, answer)
 }
 
 fn Season.end_offer(edit self, offer: Int, ending: Ending) {
