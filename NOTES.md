@@ -43,6 +43,8 @@ Offers:
 - An offer that was declined, withdrawn, canceled or left to expire never comes back.
 - A student's dates and diets can't change behind the back of the family that has their offer.
 - A correction to a student's name or notes reaches all of their linked listings.
+- A move out of a family counts on each of the student's other listings, whenever they were made,
+  unless the coordinator has since asked that family again.
 
 Staying longer:
 - A *request* asks a student's own family for extra nights, and doesn't go by turns. A stay gets
@@ -89,8 +91,11 @@ Staying longer:
 - Only the office can undo an acceptance, up to the day that the student leaves, even if they never
   came. A canceled stay counts as if it had never been booked. One that's shortened counts up to its
   new last night, which may be in the past.
-- A student who moves to another family is listed again for the nights that are left. They aren't
-  offered to a family that they've moved out of, unless the coordinator asks it again.
+- A student who moves to another family is listed again for the nights that are left. The move
+  doesn't count on the listing that it was made from, and leaves alone any offer or stay that the
+  family already has. Moves from before they counted on every listing stay as they were recorded.
+- Asking a family again counts for that listing, and for those that are later made from it. After a
+  move, it lasts until the student next moves out of that family on another listing.
 - The office can ask for a later day of leaving, within a year, up to and including the present one.
   It's refused, with every reason, unless the family is in line, cooks the student's diets, and has
   its room available and free on all the extra nights.

@@ -1,5 +1,6 @@
 // A student who changes families has a listing for each stay. This keeps them linked, so that the
-// student never has two homes for one night, or a new offer while one is open.
+// student never has two homes for one night, a new offer while one is open, or an offer back to a
+// family that they've left.
 import calls
 import server/backend { Tx }
 import server/private_rows { Private }
@@ -17,14 +18,35 @@ pub fn add_move(edit db: State, edit tx: Tx, from: Offer, take student: Student)
     every family: Text {
       if (old db).students.has(listing) {
         is_named = is_other(old db, listing, from.student_id) and family == from.family_id
-        db.moved_out_of(listing).has(family) == ((old db).moved_out_of(listing).has(family) or is_named)
+        db.moved_out_of(listing).has(family)
+          == ((old db).moved_out_of(listing).has(family) or is_named)
       }
     }
   }
 
+  // The new listing starts with this move, and with all that the stay's listing knew of.
+  claim every family: Text {
+    is_own = family == from.family_id or (old db).own_moves_of(from.student_id).has(family)
+    db.own_moves_of(from.student_id).has(family) == is_own
+      and db.moved_out_of(result).has(family)
+        == (is_own or (old db).moved_out_of(from.student_id).has(family))
+  }
+
+  claim db.first_listing_of(result) == (old db).first_listing_of(from.student_id)
+
+  for other in others(db, from.student_id) {
+    var left = db.moved_out_of(other)
+    left.push_unique(from.family_id)
+    db.moves.put(other, left)
+  }
+
+  var own = db.own_moves_of(from.student_id)
+  own.push_unique(from.family_id)
+  db.own_moves.put(from.student_id, own)
+
   id = tx.new_id()
   db.students.insert(id, Private(state.office, student))
-  db.moves.put(id, db.moved_out_of(from.student_id) + [from.family_id])
+  db.moves.put(id, db.moved_out_of(from.student_id) + own)
   db.links.insert(id, db.first_listing_of(from.student_id))
   id
 }

@@ -205,6 +205,8 @@ export mutation ask_again(_: Staff, edit db: State, student_id: Text, family_id:
       is_named = student == student_id and family == family_id
       db.moved_out_of(student).has(family)
         == ((old db).moved_out_of(student).has(family) and not is_named)
+        and db.own_moves_of(student).has(family)
+        == ((old db).own_moves_of(student).has(family) and not is_named)
     }
   }
 
@@ -224,6 +226,7 @@ export mutation ask_again(_: Staff, edit db: State, student_id: Text, family_id:
   }
 
   _ = db.moves.update(student_id, left => left.retain(id => id != family_id))
+  _ = db.own_moves.update(student_id, left => left.retain(id => id != family_id))
 }
 
 fn shown(db: State, id: Str, offer: Offer, now: Moment) -> MadeOffer {

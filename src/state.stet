@@ -45,8 +45,11 @@ pub type State {
   pub offers: store.Table<Text, Offer, store.InMemory, OfferIndexes> = store.Table(),
   pub rounds: store.Table<Text, Round> = store.Table(),  // by offer id
 
-  // By student id, the families that they've moved out of and that haven't been asked again.
+  // By student id, the families that they've moved out of and that haven't been asked again. A move
+  // that was made on this very listing doesn't count on it, so that's in `own_moves`, which is only
+  // kept for the listings that are later made from it.
   pub moves: store.Table<Text, List<Text>> = store.Table(),
+  pub own_moves: store.Table<Text, List<Text>> = store.Table(),
 
   // By the id of a student who was listed again, the id of their first listing.
   pub links: store.Table<Text, Text, store.InMemory, LinkIndexes> = store.Table(),
@@ -79,6 +82,10 @@ pub fn State.moved_out_of(self, student_id: Str) -> List<Text> {
   claim result == (@moves.row(student_id) else [])
 
   @moves.get(student_id) else []
+}
+
+pub fn State.own_moves_of(self, student_id: Str) -> List<Text> {
+  @own_moves.get(student_id) else []
 }
 
 // All of one student's listings have this in common, even once that one has been removed.
@@ -115,7 +122,18 @@ pub State is saved_state.Stored {
   // This runs after every change, whichever mutation, job or sign-up made it. If a rule is broken,
   // nothing is saved.
   fn rules(before: State, after: State, edit tx: saved_state.Tx) {
-    State { names, families: _, contacts: _, students: _, offers: _, rounds, moves, links } = after
+    State {
+      names,
+      families: _,
+      contacts: _,
+      students: _,
+      offers: _,
+      rounds,
+      moves,
+      own_moves,
+      links,
+    } = after
+
     is_office = tx.role >= Role.coordinator.rank()
     tonight = tonight_at(tx.now)
 
@@ -167,6 +185,7 @@ pub State is saved_state.Stored {
     by_office = (is_office
         or rules.students_only_stay_longer(before, after, private_rows.read_as(office)))
       and moves.all_changes(before.moves, (_, _, _) => is_office)
+      and own_moves.all_changes(before.own_moves, (_, _, _) => is_office)
       and links.all_changes(before.links, (_, _, _) => is_office)
     kept_by_office = tx.keeps_rule("only the office enters or moves students", by_office)
     proved require kept_by_office

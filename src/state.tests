@@ -150,6 +150,7 @@ test "only the office enters or moves students" {
   expect broken_by("ana", db => db.put_student("tom", student_for(12, 15))) == rule
   expect broken_by("office", db => db.moves.put("ida", ["bea"])) == ""
   expect broken_by("ana", db => db.moves.put("ida", ["bea"])) == rule
+  expect broken_by("ana", db => db.own_moves.put("ida", ["bea"])) == rule
   expect broken_by("ana", db => db.links.put("tom", "maya")) == rule
 }
 

@@ -128,6 +128,7 @@ export mutation remove(staff: Staff, edit db: State, seen: Seen<Entry>) {
   check_unplaced(db, id)
   db.students.remove(id)
   db.moves.remove(id)
+  db.own_moves.remove(id)
   db.links.remove(id)
 }
 
