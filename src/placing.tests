@@ -7,7 +7,8 @@ import ./hosting { accept_offer }
 import ./main { play }
 import ./notices { mail_to }
 import ./school {
-  School, Trio, half_of_the_faults, may, offer, open_school, open_trio, proposal, waited,
+  School, Trio, Visit, april, half_of_the_faults, may, offer, open_school, open_trio, open_visit,
+  proposal, waited,
 }
 import ./students { change_student, enroll }
 
@@ -218,6 +219,21 @@ test "an open offer uses up a turn until it's declined" {
     book(office, ana, 16)
     reason = ana.send(Server.history.mine(none)).turns[0].reason
     expect reason?.waiting_nights == 30 and reason?.is_turn_booked == false
+  })
+}
+
+test "a second offer books a turn for every student, however far off both are" {
+  play(() => {
+    Visit { office, bea, ids, .. } = open_visit()
+    (october_4, august_30) = (april(12) + 175, april(12) + 140)
+    _ = offer(office, enroll(office, "Ida", october_4, october_4 + 7))
+    accept_offer(bea)
+    tom = enroll(office, "Tom", april(12), april(19))
+    expect proposal(office, tom)?.family_id == ids[1]
+    second = offer(office, enroll(office, "Jon", august_30, august_30 + 7))
+    expect proposal(office, tom)?.family_id == ids[2]
+    bea.send(Server.hosting.decline(second))
+    expect proposal(office, tom)?.family_id == ids[1]
   })
 }
 

@@ -1,4 +1,5 @@
 // How the students are shared out over many weeks, among families that are all alike.
+import test_tabs { css }
 import server/scenarios { move_clock }
 import ./account { signed_in }
 import ./calendar { mark }
@@ -6,7 +7,7 @@ import ./hosting { accept_offer }
 import ./main { play }
 import ./people { invited }
 import ./placing { book }
-import ./school { Trio, offer, open_trio, proposal }
+import ./school { Trio, Visit, april, offer, open_trio, open_visit, proposal }
 import ./students { enroll }
 
 with scenarios
@@ -81,5 +82,27 @@ test "twelve students for twelve weeks, all placed on one day, are shared out eq
     families = [ana, bea, cruz]
     for week in 0..12 { book(office, families[week % 3], 2 + 7 * week) }
     expect families.map(it => it.send(Server.hosting.my_guests()).booked.size) == [4, 4, 4]
+  })
+}
+
+test "six students who are offered from the last to arrive to the first are shared out equally"
+    with test_tabs {
+  play(() => {
+    Visit { office, ana, bea, cruz, .. } = open_visit()
+    for place, family in [copy bea, copy bea, copy cruz, copy cruz, copy ana, copy ana] {
+      arrival = april(12) + 35 * (5 - place)
+      student = enroll(office, "Tom", arrival, arrival + 28)
+      _ = offer(office, student)
+      expect family.send(Server.hosting.my_guests()).offered.size == 1
+      accept_offer(family)
+    }
+
+    third = bea.open_tab("/history").texts(css(".turns li:nth-child(4) :is(strong, .badge, p)"))
+    expect third == [
+      "Jul 26 – Aug 23, 2027 · 28 nights",
+      "Turn booked",
+      "Your turn was booked by another offer, so you counted as having waited 0 nights. You kept your 25 waiting nights.",
+      "It went to a family with 15 waiting nights.",
+    ]
   })
 }
