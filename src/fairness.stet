@@ -3,6 +3,7 @@
 import ../share/nights { Night }
 import ./line { Obstacle, Place }
 import ./offers { Offer, Status }
+import ./room { Room }
 import ./state { Family, Needs, State }
 
 // Whether this family suits the student, and no other that suits goes before it.
@@ -81,6 +82,31 @@ pub fn goes_before(ours: Family, theirs: Family, needs: Needs, tonight: Night) -
   (we_hosted, they_hosted) = (ours.room.hosted_nights(tonight), theirs.room.hosted_nights(tonight))
   if we_hosted != they_hosted { return we_hosted < they_hosted }
   ours.number < theirs.number
+}
+
+// A family with two guests to come gets no third while a suitable one has no nights offered or
+// booked. This doesn't mention booked turns, so it still has to hold if their rule changes.
+pub proof fn no_third_guest_while_a_room_is_empty(
+  db: State,
+  family_id: Str,
+  student_id: Str,
+  needs: Needs,
+  tonight: Night,
+) {
+  require is_in_turn(db, family_id, student_id, needs, tonight)
+
+  spec earlier = db.offers.all_with_key(it => it.student, student_id).values()
+  claim if has_two_guests_to_come(db.room_of(family_id), tonight) {
+    every (id, other) in db.families.entries() {
+      if suits(id, other, needs, earlier, db.moved_out_of(student_id)) {
+        other.room.promised_nights(tonight) > 0
+      }
+    }
+  }
+}
+
+spec fn has_two_guests_to_come(room: Room, tonight: Night) -> Bool {
+  room.holds.count((_, hold) => not hold.is_request and hold.stay.arrival >= tonight) >= 2
 }
 
 // ## The reasons that are saved with an offer

@@ -104,10 +104,11 @@ fn Ledger.hosted(self, who: Int) -> Int {
 }
 
 pub fn Ledger.is_turn_booked(self, who: Int, student: Int) -> Bool {
-  @slips
+  to_come = @slips
     .filter(slip => slip.who == who and slip.status is :open | :accepted)
     .map(slip => slip.wish.arrival)
-    .any(first_night => first_night >= @today and first_night <= @wishes[student].arrival + 28)
+    .filter(first_night => first_night >= @today)
+  to_come.size >= 2 or to_come.any(first_night => first_night <= @wishes[student].arrival + 28)
 }
 
 // The marks that count in a student's line, or with no student, all of them.

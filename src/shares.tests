@@ -85,6 +85,21 @@ test "twelve students for twelve weeks, all placed on one day, are shared out eq
   })
 }
 
+type Week = Int where 0 <= it <= 40
+
+test "in whatever order students are placed, nobody gets a third while another family has none" (
+  weeks: [Week; 3],
+) {
+  play(() => {
+    Trio { office, ana, bea, cruz, .. } = open_trio()
+    for week in weeks {
+      _ = offer(office, enroll(office, "Tom", april(1) + 7 * week, april(8) + 7 * week))
+    }
+
+    expect [ana, bea, cruz].all(it => it.send(Server.hosting.my_guests()).offered.size < 3)
+  })
+}
+
 test "six students who are offered from the last to arrive to the first are shared out equally"
     with test_tabs {
   play(() => {
