@@ -22,7 +22,11 @@ Turns:
 - An offer goes to the suitable family with the most waiting nights, where a booked turn counts as
   0. Waiting nights are those since its last guest when its room was available but empty.
 - For a given student, a family's turn is booked if it has an open or accepted offer whose first
-  night hasn't passed, and whose guest arrives no later than 28 days after this student does.
+  night hasn't passed, and whose guest arrives no later than 28 days after this student does. It's
+  booked for every student while it has two or more open or accepted offers whose first night hasn't
+  passed. Requests don't count.
+- A family with two guests to come gets no third while a suitable family has no nights offered or
+  booked.
 - Offering, booking or skipping takes away no waiting night, and nor does anything else that anyone
   does. Only a night with a guest starts the count again.
 - Nobody can add or remove an available night that has already passed.
@@ -69,6 +73,7 @@ Staying longer:
   family's history, chosen or not, say that its turn was booked and give its real wait.
 - A family's own page, and the office's list of families, show real waits and places. The family's
   page explains booked turns while it has an open or accepted offer whose first night hasn't passed.
+  With two or more, it says that the turn is booked whenever a student arrives.
 - A tie goes to the family with fewer nights already offered or booked, then to the one that hosted
   fewer of the last 365 nights, and then to the one that was invited first. So a new family wins
   ties until it catches up. A booked turn ties with any other, and with a wait of 0 nights.

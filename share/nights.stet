@@ -9,7 +9,7 @@ pub type Night = time.DayNumber
 const behind_utc = 6h
 
 // A guest who arrives up to this many days after a student uses up a family's turn for that
-// student.
+// student. Two guests use it up whenever they arrive.
 pub const booked_turn_days = 28
 
 // What the school's clocks show, as if they were in UTC.

@@ -3,7 +3,7 @@
 import ../share/nights { Night }
 import ./line { Obstacle, Place }
 import ./offers { Offer, Status }
-import ./room { Room }
+import ./room { Hold, Room }
 import ./state { Family, Needs, State }
 
 // Whether this family suits the student, and no other that suits goes before it.
@@ -60,12 +60,14 @@ fn is_same(offer: Offer, family_id: Str, needs: Needs) -> Bool {
 
 // A room has a hold for each offer that's open or accepted, and for each open request.
 pub fn is_turn_booked(family: Family, needs: Needs, tonight: Night) -> Bool {
-  family.room.holds.any((_, hold) => {
-    has_first_night_passed = hold.stay.arrival < tonight
-    not hold.is_request
-      and not has_first_night_passed
-      and hold.stay.arrival - needs.stay.arrival <= 28
-  })
+  holds = family.room.holds.values()
+  holds.count(hold => is_to_come(hold, tonight)) >= 2
+    or holds.any(hold => is_to_come(hold, tonight) and hold.stay.arrival - needs.stay.arrival <= 28)
+}
+
+fn is_to_come(hold: Hold, tonight: Night) -> Bool {
+  has_first_night_passed = hold.stay.arrival < tonight
+  not hold.is_request and not has_first_night_passed
 }
 
 fn counted_wait(family: Family, needs: Needs, tonight: Night) -> Int {
@@ -106,7 +108,7 @@ pub proof fn no_third_guest_while_a_room_is_empty(
 }
 
 spec fn has_two_guests_to_come(room: Room, tonight: Night) -> Bool {
-  room.holds.count((_, hold) => not hold.is_request and hold.stay.arrival >= tonight) >= 2
+  room.holds.values().count(hold => not hold.is_request and hold.stay.arrival >= tonight) >= 2
 }
 
 // ## The reasons that are saved with an offer

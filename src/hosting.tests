@@ -193,6 +193,29 @@ test "a family's page keeps its real place, and explains booked turns until the 
   })
 }
 
+test "a family with two guests to come is told that its turn is booked for every student"
+    with test_tabs {
+  play(() => {
+    Trio { office, ana, .. } = open_trio()
+    _ = offer(office, enroll(office, "Maya", may(20), may(27)))
+    accept_offer(ana)
+    second = offer(office, enroll(office, "Tom", april(1), april(8)))
+    tab = ana.open_tab("/")
+    expect tab.texts(css(".alert")) == [
+      "You have two or more offers or guests coming, so your turn is booked. You count as having waited 0 nights for any other student, whenever they arrive. You can still be chosen, and you keep your waiting nights and the place shown here.",
+    ]
+    expect ana.open_tab("/turn?lang=es", browser: "phone")
+      .has_text(css(".alert"), "llegue cuando llegue")
+
+    ana.send(Server.hosting.decline(second))
+    tab.reload()
+    expect tab.has_text(
+      css(".alert"),
+      "unless they arrive more than 28 days before your next guest",
+    )
+  })
+}
+
 test "a family whose answer arrives too late is told so" with test_tabs {
   play(() => {
     School { office, ana, .. } = open_school()

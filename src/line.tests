@@ -56,6 +56,19 @@ test "a turn is booked by a guest who arrives from tonight up to 28 days after t
   expect line_for([ana])[0].standing.is_turn_booked == is_turn_booked
 }
 
+test "two offers whose first nights haven't passed book a turn, but a request isn't one" {
+  (second, is_turn_booked) = each(
+    (guest(180, 183), true),
+    (Hold { ..guest(180, 183), is_accepted: false }, true),
+    (Hold { ..guest(153, 156), is_accepted: false, is_request: true }, false),
+    (guest(99, 103), false),
+  )
+
+  var ana = waiting("ana", 1, 30)
+  expect ana.family.room.hold("a", guest(150, 153)) and ana.family.room.hold("b", second)
+  expect line_for([ana])[0].standing.is_turn_booked == is_turn_booked
+}
+
 test "nobody is chosen if nobody is suitable" {
   expect chosen(line_for([])) is none
   expect chosen(line_for([Candidate { ..waiting("ana", 1, 3), pass: :declined }])) is none

@@ -204,9 +204,9 @@ export mutation ask_again(_: Staff, edit db: State, student_id: Text, family_id:
     every family: Text {
       is_named = student == student_id and family == family_id
       db.moved_out_of(student).has(family)
-        == ((old db).moved_out_of(student).has(family) and not is_named)
+          == ((old db).moved_out_of(student).has(family) and not is_named)
         and db.own_moves_of(student).has(family)
-        == ((old db).own_moves_of(student).has(family) and not is_named)
+          == ((old db).own_moves_of(student).has(family) and not is_named)
     }
   }
 

@@ -68,13 +68,12 @@ pub fn Room.last_guest_night(self, tonight: Night) -> Night? {
   min(latest.stay.departure, tonight) - 1
 }
 
-// Whether an offer uses up the family's turn for a student who arrives on `arrival`.
+// Whether its offers use up the family's turn for a student who arrives on `arrival`.
 pub fn Room.is_turn_booked(self, arrival: Night, tonight: Night) -> Bool {
   claim if result { @promised_nights(tonight) > 0 }
 
-  @holds.any(
-    (_, hold) => not hold.is_request and tonight <= hold.stay.arrival <= arrival + booked_turn_days
-  )
+  to_come = @holds.values().filter(hold => not hold.is_request and tonight <= hold.stay.arrival)
+  to_come.size >= 2 or to_come.any(hold => hold.stay.arrival <= arrival + booked_turn_days)
 }
 
 // How many nights from tonight on are offered or booked.

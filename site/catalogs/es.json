@@ -189,6 +189,7 @@
   "text: Every offer that the office has made, and why it did or didn't come to you.": "Cada oferta que ha hecho la oficina, y por qué les tocó o no a ustedes.",
   "text: Skipped": "Pasó a otra familia",
   "text: Not your turn yet": "Aún no era su turno",
+  "text: You have two or more offers or guests coming, so your turn is booked. You count as having waited 0 nights for any other student, whenever they arrive. You can still be chosen, and you keep your waiting nights and the place shown here.": "Tienen dos o más ofertas o huéspedes por llegar, así que su turno está reservado. Se les cuentan 0 noches de espera para cualquier otro estudiante, llegue cuando llegue. Aún les puede tocar, y conservan sus noches de espera y el lugar que se ve aquí.",
   "text: Turn booked": "Turno reservado",
   "text: Out of the line": "Fuera de la fila",
   "text: The office had taken you out of the line when it made this offer.": "La oficina los había sacado de la fila cuando hizo esta oferta.",

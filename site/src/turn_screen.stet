@@ -15,8 +15,8 @@ import ./words { extra_nights_text, say, short_date, stay_text }
 view TurnScreen() at "/turn" in Shell {
   live wait = await Server.hosting.my_wait()
   live guests = await Server.hosting.my_guests()
-  live is_expecting =
-    (@guests.offered + @guests.booked).any(guest => guest.needs.stay.arrival >= @guests.tonight)
+  live guests_to_come =
+    (@guests.offered + @guests.booked).count(guest => guest.needs.stay.arrival >= @guests.tonight)
 
   <Heading
     title={translate("Our turn")}
@@ -53,8 +53,14 @@ view TurnScreen() at "/turn" in Shell {
         <p>{say(:place_in_line(@wait.families_ahead + 1, @wait.line.size))}</p>
       </hgroup>
       <NamelessLine waits={@wait.line} own={@wait.families_ahead}/>
-      if @is_expecting {
+      if @guests_to_come == 1 {
         <p class="alert">{say(:booked_turn_rule(booked_turn_days))}</p>
+      } else if @guests_to_come >= 2 {
+        <p class="alert">
+          {translate(
+            "You have two or more offers or guests coming, so your turn is booked. You count as having waited 0 nights for any other student, whenever they arrive. You can still be chosen, and you keep your waiting nights and the place shown here."
+          )}
+        </p>
       }
       <TieNote/>
     </div>
