@@ -513,3 +513,27 @@ test "more time is saved once, and mailed, even if the server crashes or its dis
     expect becomes_true(15m, () => subjects_to("ana", since).has(News.more_time.subject))
   })
 }
+
+// ## Long outages
+
+test "a disabled family is mailed a cancellation once, though mail was down for days" {
+  is_restarted = each(false, true)
+  play(() => {
+    Visit { office, bea, ids, .. } = open_visit()
+    tom = enroll(office, "Tom", april(20), april(27))
+    _ = offer(office, tom)
+    accept_offer(bea)
+    office.send(Server.people.set_disabled(ids[1], true))
+    since = hold_up_mail(() => {
+      cancel_stay(office, tom)
+      wait(if is_restarted { 24h * 5 } else { 74h })
+      if is_restarted {
+        start([])
+        wait(24h * 5)
+      }
+    })
+
+    wait(23h)
+    expect subjects_to("bea", since) == [News.canceled.subject]
+  })
+}
