@@ -1,6 +1,7 @@
 import calls { Seen }
 import server/scenarios {
-  Checkpoint, TestClient, becomes_true, checkpoint, kill, move_clock, set_peer, start, wait,
+  Checkpoint, PeerResponse, TestClient, becomes_true, checkpoint, kill, move_clock, set_peer, start,
+  wait,
 }
 import ../share/nights { date_of }
 import ./calendar { march, mark }
@@ -535,5 +536,33 @@ test "a disabled family is mailed a cancellation once, though mail was down for 
 
     wait(23h)
     expect subjects_to("bea", since) == [News.canceled.subject]
+  })
+}
+
+// A relay with a full mailbox or a sending limit may answer 550, as it does for a bad address.
+test "however the relay fails, true news still goes on the day that the student was to leave" {
+  set_time_limit(2m)
+  (news, days) = (each(News.withdrawn, :shortened, :canceled), each(12, 40, 330))
+  failure = each(PeerResponse.down, :status(451), :status(550))
+  play(() => {
+    Visit { office, bea, .. } = open_visit()
+    (arrival, departure) = (april(days - 2), april(days + 5))
+    tom = enroll(office, "Tom", arrival, departure)
+    id = offer(office, tom)
+    if news is not :withdrawn { accept_offer(bea) }
+    wait(5s)
+    set_peer("smtp", failure)
+    match news {
+      :withdrawn => office.send(Server.placing.withdraw(id))
+      :shortened =>
+        office.send(Server.stays.shorten(booking_of(office, tom), march(arrival + 1), false))
+      else => cancel_stay(office, tom)
+    }
+
+    wait(24h * days + 12h)  // It's 22:00 on the day of leaving.
+    since = checkpoint()
+    set_peer("smtp", :ok, optional: true)
+    wait(1h)
+    expect subjects_to("bea", since) == [news.subject]
   })
 }
