@@ -60,6 +60,10 @@ Staying longer:
 - A student never has two homes offered, requested or booked for one night, counting all of their
   linked listings.
 
+Mail:
+- A family's mail that's still true is sent however long mail was down. README.md gives the limit
+  for mail that the relay refuses.
+
 ## Other rules that a user would notice
 - Dates are Guatemala's. A night has the date of its evening, and has passed at midnight. The day
   that a student leaves isn't one of their nights, so another can arrive that day.
@@ -136,6 +140,7 @@ Staying longer:
   one, even if it has left the line. The coordinator who made an offer is mailed when it's accepted,
   declined or expires. If they no longer work in the office when that mail is due to go, every
   enabled coordinator and admin gets it, including one who hasn't yet chosen a password.
+- The office's mail about answers waits out an outage, as a family's does.
 - Requests are mailed as offers are, and the mail says that it's about staying longer.
 - A family that's given more time is mailed that, with the new deadline.
 - A family's mail that has been held up is dropped if it's no longer true. That includes a

@@ -74,3 +74,5 @@ For a hosting service, run `stet release --verify --target x86_64-linux-gnu` and
 - DATA is the folder that it saves in, which has to be on a disk that lasts. After the first start, set DATA_THERE=1, so that it won't start empty if that disk is missing. Back it up with `out/backup --from FOLDER --to NEW_FOLDER`, and never with cp.
 - ADMIN_EMAIL and ADMIN_PASSWORD add an admin. Use an address that's yours, since its mail can reset the password. If no admin can sign in, a new address adds another.
 - SMTP is the mail relay's HOST:PORT, and SMTP_LOGIN is user:password@HOST if it needs a login. MAIL_FROM is the sender's address, and SITE_URL is where a mail's links lead.
+
+Mail about offers, requests and stays is tried again at least every ten minutes, however long the relay is down. So is mail that the relay refuses, since a full mailbox or a sending limit can look like a bad address. If it's still refused after the day that the student was to leave, it's given up, and the log says so. Mail that was given up in the last 30 days is tried once more at each start. An invitation or a password link is only tried for three days, and is given up at once if its address is refused, so send another.

@@ -7,7 +7,8 @@ import server/backend { Tx }
 import server/jobs
 import server/mail
 import server/members { Member }
-import ../share/nights { Night, date_of, on_school_clock }
+import server/rules
+import ../share/nights { Night, date_of, on_school_clock, tonight_at }
 import ./account { name_of }
 import ./account_mail
 import ./mail_settings { Mailer }
@@ -50,12 +51,14 @@ table news_of(status: Status) -> News {
 }
 
 // A notice has a `stand_in` if it's that account's copy of one for a maker who has left the office.
-// `departure` and `deadline` are the offer's when it was queued.
+// `departure` and `deadline` are the offer's when it was queued, and `earlier_departure` is from
+// just before that.
 data Notice {
   offer_id: Text,
   news: News,
   stand_in: Text? = none,
   departure: Night? = none,
+  earlier_departure: Night? = none,
   deadline: Moment? = none,
 }
 
@@ -76,6 +79,7 @@ pub fn queue(before: State, after: State, edit tx: Tx) {
         offer_id,
         news,
         departure: offer.needs.stay.departure,
+        earlier_departure: was?.needs.stay.departure,
         deadline: offer.expires_at,
       })
     }
@@ -97,7 +101,20 @@ fn news_between(was: Offer?, now: Offer) -> News? {
 // Sends them until the server stops. account_mail logs what's wrong with the settings.
 pub fn send_all() {
   (mailer, site_url) = account_mail.read_settings() catch _ { return }
-  Outbox {}.run(database, :one_peer, job => send(mailer, site_url, job.value), pass_on)
+
+  // An earlier release may have given up on mail that's still true.
+  if database.jobs().count_given_up(Outbox {}) > 0 {
+    database.change(rules.no_caller(), (_, tx) => Outbox {}.retry_all_now(edit tx))
+  }
+
+  options = jobs.Options { give_up: :not_ever }
+  Outbox {}.run(
+    database,
+    :one_peer,
+    job => send(mailer, site_url, job.value),
+    pass_on,
+    options: options,
+  )
 }
 
 // Returns the accounts that should get the notice in its reader's place. If this fails, it's called
@@ -115,7 +132,16 @@ fn send(mailer: Mailer, site_url: Href, notice: Notice) -> List<Text> {
     text: text_of(offer, notice.news, site_url),
   }
 
-  with mail.Transport = mailer.relay { jobs.require_sent(mail.try_send("", message)) }
+  verdict = mail.try_send_smtp(mailer.relay, "", message)
+
+  // A full mailbox or a sending limit can look like a bad address, so a refusal isn't final while
+  // the family may still be keeping its room.
+  was_to_leave = notice.earlier_departure else offer.needs.stay.departure
+  if verdict is :give_up(refusal, _) and was_to_leave < tonight_at(Clock.now()) {
+    fail jobs.give_up(refusal)
+  }
+
+  jobs.require_sent(verdict)
   []
 }
 

@@ -566,3 +566,34 @@ test "however the relay fails, true news still goes on the day that the student 
     expect subjects_to("bea", since) == [news.subject]
   })
 }
+
+test "mail that's still refused after the day of leaving is given up, until the next start" {
+  play(() => {
+    Visit { office, maya, .. } = open_visit()
+    set_peer("smtp", :status(550))
+    cancel_stay(office, maya)
+    wait(24h * 3 + 15h)  // It's 1:00 on April 9.
+    since = checkpoint()
+    set_peer("smtp", :ok, optional: true)
+    wait(1h)
+    expect subjects_to("ana", since).is_empty()
+    start([])
+    wait(1m)
+    expect subjects_to("ana", since) == [News.canceled.subject]
+  })
+}
+
+test "an address that's refused doesn't hold up anyone else's mail" {
+  play(() => {
+    Visit { office, ana, maya, .. } = open_visit()
+    mark(ana, april(12), april(12), :unavailable)  // so that Bea gets Tom
+    set_peer("smtp", :status(550))
+    cancel_stay(office, maya)
+    wait(each(5s, 9m))
+    since = checkpoint()
+    set_peer("smtp", :ok)
+    _ = offer_tom(office)
+    wait(5s)
+    expect subjects_to("bea", since) == [News.offered.subject] and mail_to("ana", since).is_empty()
+  })
+}
