@@ -7,6 +7,7 @@ import ../share/nights { date_of }
 import ./calendar { march, mark }
 import ./home { set_diets }
 import ./hosting { accept_offer, on_screen }
+import ./listings { list_again }
 import ./main { play }
 import ./more_time { give }
 import ./people { invited }
@@ -512,6 +513,55 @@ test "more time is saved once, and mailed, even if the server crashes or its dis
     same_call.send(giving)  // If this were taken for a second call, it would be refused.
     expect "{on_screen(ana).value.answer_by}" == "2027-03-07T06:00:00.000Z"
     expect becomes_true(15m, () => subjects_to("ana", since).has(News.more_time.subject))
+  })
+}
+
+// ## Linked listings
+
+// Offers a student to whoever is next, who accepts if the offer is to be canceled later.
+fn place_for(news: News, office: TestClient, family: TestClient, student_id: Str) -> Text {
+  id = offer(office, student_id)
+  if news is :canceled { accept_offer(family) }
+  id
+}
+
+fn take_back(news: News, office: TestClient, student_id: Str, offer_id: Str) {
+  if news is :canceled {
+    cancel_stay(office, student_id)
+  } else {
+    office.send(Server.placing.withdraw(offer_id))
+  }
+}
+
+test "a family isn't told that a student was taken back once it has them on a new listing" {
+  (news, expected) = each<(News, List<Text>)>((:canceled, []), (:withdrawn, [News.offered.subject]))
+  play(() => {
+    Visit { office, bea, maya, .. } = open_visit()
+    second = list_again(office, maya, 15)
+    id = place_for(news, office, bea, second)
+    since = hold_up_mail(() => {
+      take_back(news, office, second, id)
+      office.send(Server.students.remove(Seen.of(office.send(Server.students.one(second)))))
+      _ = place_for(news, office, bea, list_again(office, maya, 15))
+    })
+
+    expect subjects_to("bea", since) == expected
+  })
+}
+
+test "a family hears that its stay was canceled, though it has another student for those nights" {
+  play(() => {
+    Visit { office, bea, maya, .. } = open_visit()
+    second = list_again(office, maya, 15)
+    _ = offer(office, second)
+    accept_offer(bea)
+    since = hold_up_mail(() => {
+      cancel_stay(office, second)
+      _ = offer(office, enroll(office, "Tom", april(8), april(15)))
+      accept_offer(bea)
+    })
+
+    expect subjects_to("bea", since) == [News.canceled.subject]
   })
 }
 
