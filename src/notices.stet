@@ -154,6 +154,12 @@ fn pass_on(edit _: State, edit tx: Tx, notice: Notice, stand_ins: List<Text>) {
 
 // Mail that has been held up goes out in any order, so old news could pass for the latest.
 fn is_overtaken(db: State, offer: Offer, notice: Notice, now: Moment) -> Bool {
+  claim if notice.news is :canceled { result == is_booked_again(db, offer) }
+  claim if notice.news is :withdrawn {
+    is_untrue = is_booked_again(db, offer) or is_offered_again(db, offer, now)
+    result == (is_untrue or (offer.is_request() and is_asked_again(db, notice.offer_id, offer)))
+  }
+
   standing = offers.standing_offer(db, offer.student_id)
   is_same_family = standing?.family_id == offer.family_id
   match notice.news {
@@ -214,4 +220,29 @@ fn text_of(offer: Offer, news: News, site_url: Href) -> Text {
   }
 
   "{text}\n{link}\n"
+}
+
+// ## What's proved
+
+spec fn is_booked_again(db: State, gone: Offer) -> Bool {
+  any id: Text {
+    db.offers.row(id) is some(offer) and offer.status is :accepted and is_in_place_of(offer, gone)
+  }
+}
+
+spec fn is_offered_again(db: State, gone: Offer, now: Moment) -> Bool {
+  any id: Text {
+    db.offers.row(id) is some(offer)
+      and offer.status is :open
+      and now < offer.expires_at
+      and is_in_place_of(offer, gone)
+  }
+}
+
+// Whether it's an offer of the same student to the same family, for any of the same nights.
+spec fn is_in_place_of(offer: Offer, gone: Offer) -> Bool {
+  offer.lengthens is none
+    and offer.family_id == gone.family_id
+    and (offer.link else offer.student_id) == (gone.link else gone.student_id)
+    and any night: Night { offer.needs.stay.has(night) and gone.needs.stay.has(night) }
 }

@@ -19,7 +19,7 @@ import ./school {
   open_trio, open_visit,
 }
 import ./stays { Booking, book_maya }
-import ./students { enroll }
+import ./students { change_student, enroll }
 
 with scenarios
 
@@ -562,6 +562,45 @@ test "a family hears that its stay was canceled, though it has another student f
     })
 
     expect subjects_to("bea", since) == [News.canceled.subject]
+  })
+}
+
+type Listing = same | linked | someone_else
+
+test "held-up news of what was taken back is sent unless the family has them for one of its nights" {
+  set_time_limit(3m)
+  (news, listing) = (each(News.canceled, :withdrawn), each(Listing.same, :linked, :someone_else))
+  (arrival, departure, shares_a_night) = each((8, 11, true), (14, 20, true), (15, 20, false))
+  (is_same_family, answer) = (each(true, false), each(Status.open, :accepted, :declined))
+  play(() => {
+    Visit { office, bea, cruz, maya, .. } = open_visit()
+    first = list_again(office, maya, 15)
+    next = match listing {
+      :same => copy first
+      :linked => list_again(office, maya, 15)
+      :someone_else => enroll(office, "Maya", april(8), april(15))
+    }
+
+    id = place_for(news, office, bea, first)
+    since = hold_up_mail(() => {
+      take_back(news, office, first, id)
+      change_student(office, next, it => {
+        it.arrival = march(april(arrival))
+        it.departure = march(april(departure))
+      })
+
+      if not is_same_family { mark(bea, april(arrival), april(arrival), :unavailable) }
+      (again, family) = (offer(office, next), if is_same_family { copy bea } else { copy cruz })
+      if answer is :accepted { accept_offer(family) }
+      if answer is :declined { family.send(Server.hosting.decline(again)) }
+    })
+
+    is_untrue = listing is not :someone_else
+      and is_same_family
+      and shares_a_night
+      and (answer is :accepted or (answer is :open and news is :withdrawn))
+    expect subjects_to("bea", since).count(it => it == news.subject)
+      == if is_untrue { 0 } else { 1 }
   })
 }
 
