@@ -63,6 +63,8 @@ Staying longer:
 Mail:
 - A family's mail that's still true is sent however long mail was down. README.md gives the limit
   for mail that the relay refuses.
+- Within that limit, holding up mail never loses a true cancellation, or delivers an untrue one. One
+  is untrue once that family has accepted the student for any of its nights, on any linked listing.
 
 ## Other rules that a user would notice
 - Dates are Guatemala's. A night has the date of its evening, and has passed at midnight. The day
@@ -146,4 +148,7 @@ Mail:
 - A family's mail that has been held up is dropped if it's no longer true. That includes a
   shortening once the stay ends later again, a request's withdrawal once a newer one is open or
   accepted, and more time once the offer is no longer open or has been given more still.
+- The withdrawal of an offer or a request is dropped once that family has an open or accepted offer
+  of the student for any of its nights, on any linked listing. An open request isn't such an offer.
+  News about other nights is still sent, even if it's the same listing with new dates.
 - A sign-in lasts for 30 days.

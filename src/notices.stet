@@ -120,9 +120,9 @@ pub fn send_all() {
 // Returns the accounts that should get the notice in its reader's place. If this fails, it's called
 // again later.
 fn send(mailer: Mailer, site_url: Href, notice: Notice) -> List<Text> {
-  offer = database.state().offers.get(notice.offer_id) else panic("an offer is never removed")
-  if is_overtaken(database.state(), offer, notice, Clock.now()) { return [] }
+  if not is_still_true(notice) { return [] }
 
+  offer = offer_of(notice)
   reader = reader_of(offer, notice) else return stand_ins_for(notice)
   address = smtp.Address.parse_international(reader.name) else return []
   message = smtp.Mail {
@@ -132,7 +132,9 @@ fn send(mailer: Mailer, site_url: Href, notice: Notice) -> List<Text> {
     text: text_of(offer, notice.news, site_url),
   }
 
-  verdict = mail.try_send_smtp(mailer.relay, "", message)
+  // A relay that's slow to answer can hold the mail up too, so it's checked again at the last
+  // moment.
+  verdict = mail.try_send_smtp_if(mailer.relay, "", message, () => is_still_true(notice))
 
   // A full mailbox or a sending limit can look like a bad address, so a refusal isn't final while
   // the family may still be keeping its room.
@@ -143,6 +145,14 @@ fn send(mailer: Mailer, site_url: Href, notice: Notice) -> List<Text> {
 
   jobs.require_sent(verdict)
   []
+}
+
+fn offer_of(notice: Notice) -> Offer {
+  database.state().offers.get(notice.offer_id) else panic("an offer is never removed")
+}
+
+fn is_still_true(notice: Notice) -> Bool {
+  not is_overtaken(database.state(), offer_of(notice), notice, Clock.now())
 }
 
 // Each copy is a job of its own, so that one which fails doesn't lose or repeat the others.
@@ -160,18 +170,28 @@ fn is_overtaken(db: State, offer: Offer, notice: Notice, now: Moment) -> Bool {
     result == (is_untrue or (offer.is_request() and is_asked_again(db, notice.offer_id, offer)))
   }
 
-  standing = offers.standing_offer(db, offer.student_id)
-  is_same_family = standing?.family_id == offer.family_id
   match notice.news {
     :offered => offer.status_at(now) is not :open
     :more_time => offer.status_at(now) is not :open or notice.deadline != offer.expires_at
     :shortened => offer.status is not :accepted
       or (notice.departure is some(night) and night < offer.needs.stay.departure)
-    :withdrawn if offer.is_request() => is_asked_again(db, notice.offer_id, offer)
-    :withdrawn => is_same_family
-    :canceled => is_same_family and standing?.status == :accepted
+    :withdrawn => replacements(db, offer).any(it => it.status_at(now) is :open | :accepted)
+      or (offer.is_request() and is_asked_again(db, notice.offer_id, offer))
+    :canceled => replacements(db, offer).any(it => it.status is :accepted)
     :accepted | :declined | :expired => false
   }
+}
+
+// The family's standing offers for any of the same nights, on any of the student's listings.
+fn replacements(db: State, gone: Offer) -> List<Offer> {
+  db.offers
+    .all_with_key(it => it.homes, gone.first_listing())
+    .values()
+    .filter(
+      it => it.family_id == gone.family_id
+        and not it.is_request()
+        and not it.needs.stay.is_apart_from(gone.needs.stay)
+    )
 }
 
 fn is_asked_again(db: State, id: Text, request: Offer) -> Bool {

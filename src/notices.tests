@@ -604,6 +604,47 @@ test "held-up news of what was taken back is sent unless the family has them for
   })
 }
 
+test "a request's withdrawal isn't mailed late once the family has those nights on another listing" {
+  play(() => {
+    Visit { office, ana, bea, cruz, ids, maya } = open_visit()
+    for family in [bea, cruz] { mark(family, april(8), april(8), :unavailable) }
+    id = ask(office, maya, 15)
+    since = hold_up_mail(() => {
+      office.send(Server.placing.withdraw(id))
+      second = list_again(office, maya, 15)
+      office.send(Server.placing.ask_again(second, ids[0]))
+      _ = offer(office, second)
+      accept_offer(ana)
+    })
+
+    expect subjects_to("ana", since).is_empty()
+  })
+}
+
+test "a cancellation isn't finished if the family accepts again while the relay is slow to answer" {
+  is_accepted_again = each(false, true)
+  play(() => {
+    Visit { office, bea, .. } = open_visit()
+    (tom, _) = offer_tom(office)
+    accept_offer(bea)
+    wait(5s)
+    scenarios.listen_at("relay", 2525)
+    start(["SMTP=127.0.0.1:2525"])
+    cancel_stay(office, tom)
+    for reply in ["220 relay", "250 relay", "250 ok", "250 ok"] {
+      _ = scenarios.write("relay", "{reply}\r\n", 2s)
+    }
+
+    if is_accepted_again {
+      _ = offer(office, tom)
+      accept_offer(bea)
+    }
+
+    sent = scenarios.write("relay", "354 go on\r\n", 2s)
+    expect sent.any(it => it.contains("\r\n.\r\n")) == not is_accepted_again
+  })
+}
+
 // ## Long outages
 
 test "a disabled family is mailed a cancellation once, though mail was down for days" {
