@@ -30,6 +30,8 @@ pub fn contact(db: State, _: Staff, family_id: Str) -> Contact {
 }
 
 pub fn student(db: State, _: Staff, id: Str) -> Student {
+  claim if succeeds { db.students.row(id) == Private(state.office, result) }
+
   stored = db.students.get(id) else fail calls.not_found("That student has been removed.")
   stored.read(private_rows.read_as(state.office)) else panic("the office owns every student")
 }

@@ -35,7 +35,10 @@ pub data Ask { offer: Int, was_due: Int, leaves: Int, due: Int, status: Status =
 
 data Refusal { student: Int, who: Int, wish: Wish, how: Obstacle }
 
-type Note = moved_out(student: Int, who: Int) | asked_again(student: Int, who: Int) | listed(student: Int)
+type Note =
+  | moved_out(student: Int, who: Int)
+  | asked_again(student: Int, who: Int)
+  | listed(student: Int)
 
 pub type Ledger {
   pub hosts: List<Host> = [],

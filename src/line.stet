@@ -150,4 +150,24 @@ pub proof fn the_choice_is_fair(candidates: [Candidate], needs: Needs, tonight: 
       if is_suitable(candidate, needs) { candidate.family.room.promised_nights(tonight) > 0 }
     }
   }
+
+  prove every it in candidates {
+    it.family.room.is_turn_booked(needs.stay.arrival, tonight)
+      == fairness.is_turn_booked(it.family, needs, tonight)
+  } by {
+    booked_turns_agree(it.family, needs, tonight)
+  }
+
+  prove every place in line_up(candidates, needs, tonight) {
+    any it in candidates {
+      it.id == place.family_id
+        and place.standing == Standing(it.family, tonight, arrival: needs.stay.arrival)
+        and place.obstacles.is_empty() == is_suitable(it, needs)
+    }
+  }
+}
+
+proof fn booked_turns_agree(family: Family, needs: Needs, tonight: Night) {
+  claim family.room.is_turn_booked(needs.stay.arrival, tonight)
+    == fairness.is_turn_booked(family, needs, tonight)
 }

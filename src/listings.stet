@@ -13,10 +13,21 @@ import ./state { State, Student }
 
 // Lists the student of a stay again, as one who is moving out of its family. Returns the new id.
 pub fn add_move(edit db: State, edit tx: Tx, from: Offer, take student: Student) -> Text {
+  id = tx.new_id()
+  record_move(edit db, from, id)
+  db.students.insert(id, Private(state.office, student))
+  db.links.insert(id, db.first_listing_of(from.student_id))
+  id
+}
+
+// `new_id` is the listing that the move is about to add.
+fn record_move(edit db: State, from: Offer, new_id: Str) {
+  claim identical(db, State { ..old db, moves: db.moves, own_moves: db.own_moves })
+
   // The move counts on each of the student's other listings, and changes nothing for anyone else's.
   claim every listing: Text {
     every family: Text {
-      if (old db).students.has(listing) {
+      if listing != new_id {
         is_named = is_other(old db, listing, from.student_id) and family == from.family_id
         db.moved_out_of(listing).has(family)
           == ((old db).moved_out_of(listing).has(family) or is_named)
@@ -28,13 +39,21 @@ pub fn add_move(edit db: State, edit tx: Tx, from: Offer, take student: Student)
   claim every family: Text {
     is_own = family == from.family_id or (old db).own_moves_of(from.student_id).has(family)
     db.own_moves_of(from.student_id).has(family) == is_own
-      and db.moved_out_of(result).has(family)
+      and db.moved_out_of(new_id).has(family)
         == (is_own or (old db).moved_out_of(from.student_id).has(family))
   }
 
-  claim db.first_listing_of(result) == (old db).first_listing_of(from.student_id)
+  linked = others(db, from.student_id)
+  for done, other in linked {
+    invariant identical(db, State { ..old db, moves: db.moves })
+    invariant every listing: Text {
+      every family: Text {
+        is_named = linked[..done].has(listing) and family == from.family_id
+        db.moved_out_of(listing).has(family)
+          == ((old db).moved_out_of(listing).has(family) or is_named)
+      }
+    }
 
-  for other in others(db, from.student_id) {
     var left = db.moved_out_of(other)
     left.push_unique(from.family_id)
     db.moves.put(other, left)
@@ -43,12 +62,7 @@ pub fn add_move(edit db: State, edit tx: Tx, from: Offer, take student: Student)
   var own = db.own_moves_of(from.student_id)
   own.push_unique(from.family_id)
   db.own_moves.put(from.student_id, own)
-
-  id = tx.new_id()
-  db.students.insert(id, Private(state.office, student))
-  db.moves.put(id, db.moved_out_of(from.student_id) + own)
-  db.links.insert(id, db.first_listing_of(from.student_id))
-  id
+  db.moves.put(new_id, db.moved_out_of(from.student_id) + own)
 }
 
 // The ids of the student's other listings.

@@ -184,6 +184,16 @@ fn is_overtaken(db: State, offer: Offer, notice: Notice, now: Moment) -> Bool {
 
 // The family's standing offers for any of the same nights, on any of the student's listings.
 fn replacements(db: State, gone: Offer) -> List<Offer> {
+  claim every offer in result {
+    any id: Text { db.offers.row(id) == offer and is_in_place_of(offer, gone) }
+  }
+
+  claim every id: Text {
+    if db.offers.row(id) is some(offer) and offer.stands() and is_in_place_of(offer, gone) {
+      result.has(offer)
+    }
+  }
+
   db.offers
     .all_with_key(it => it.homes, gone.first_listing())
     .values()
@@ -264,5 +274,6 @@ spec fn is_in_place_of(offer: Offer, gone: Offer) -> Bool {
   offer.lengthens is none
     and offer.family_id == gone.family_id
     and (offer.link else offer.student_id) == (gone.link else gone.student_id)
-    and any night: Night { offer.needs.stay.has(night) and gone.needs.stay.has(night) }
+    and offer.needs.stay.arrival < gone.needs.stay.departure
+    and gone.needs.stay.arrival < offer.needs.stay.departure
 }

@@ -92,18 +92,59 @@ pub fn links_are_kept(before: State, after: State) -> Bool {
 
 // Listings that were saved with different names or notes may keep them, so this isn't an invariant.
 pub fn corrections_reach_all_listings(before: State, after: State, reader: Reader) -> Bool {
-  after.students.all_changes(before.students, (id, _, _) => {
-    was = student_in(before, id, reader) else return true
-    now = student_in(after, id, reader) else return true
-    listings.others(after, id).all(other_id => {
-      other = student_in(after, other_id, reader) else return true
-      (now.name == was.name or other.name == now.name)
-        and (now.notes == was.notes or other.notes == now.notes)
-    })
+  after.students.all_changes(before.students, (id, was, now) => {
+    (some(stored), some(changed)) = (was, now) else return true
+    has_same_wording(stored, changed, reader) or is_passed_on(before, after, id, reader)
   })
 }
 
-fn student_in(db: State, id: Str, reader: Reader) -> Student? {
+fn has_same_wording(was: Private<Student>, now: Private<Student>, reader: Reader) -> Bool {
+  // A change's proof can't see inside a private row without this.
+  claim every earlier: Student {
+    every later: Student {
+      if was == Private(state.office, earlier)
+          and now == Private(state.office, later)
+          and reader.owner == state.office {
+        result == (later.name == earlier.name and later.notes == earlier.notes)
+      }
+    }
+  }
+
+  before = was.read(reader) else return true
+  after = now.read(reader) else return true
+  after.name == before.name and after.notes == before.notes
+}
+
+fn is_passed_on(before: State, after: State, id: Str, reader: Reader) -> Bool {
+  claim result == others_have_correction(before, after, id, reader)
+
+  was = student_in(before, id, reader) else return true
+  now = student_in(after, id, reader) else return true
+  listings.others(after, id).all(other_id => {
+    other = student_in(after, other_id, reader) else return true
+    has_correction(other, was, now)
+  })
+}
+
+pub spec fn others_have_correction(before: State, after: State, id: Str, reader: Reader) -> Bool {
+  opaque
+
+  was = student_in(before, id, reader) else return true
+  now = student_in(after, id, reader) else return true
+  every other_id: Text {
+    if listings.is_other(after, other_id, id)
+        and student_in(after, other_id, reader) is some(other) {
+      has_correction(other, was, now)
+    }
+  }
+}
+
+fn has_correction(other: Student, was: Student, now: Student) -> Bool {
+  (now.name == was.name or other.name == now.name)
+    and (now.notes == was.notes or other.notes == now.notes)
+}
+
+pub fn student_in(db: State, id: Str, reader: Reader) -> Student? {
   stored = try db.students.get(id)
   stored.read(reader)
 }

@@ -60,6 +60,7 @@ export mutation shorten(
   }
 
   // No wait has changed so far, and cut_back shows that it takes none away.
+  prove identical(db.families, (old db).families)
   prove every other: Text {
     identical(
       db.room_of(other).waiting_nights(tonight),

@@ -3,7 +3,7 @@ import calls { Edit, Seen }
 import fields
 import time { Date }
 import server/backend { Now, Staff, Tx }
-import server/private_rows { Private }
+import server/private_rows { Private, Reader }
 import ../share/diets { Diet }
 import ../share/nights { Night, Stay, date_of, tonight_at }
 import ./access
@@ -11,6 +11,7 @@ import ./account
 import ./dates
 import ./listings
 import ./offers { Status }
+import ./rules
 import ./state { Needs, Notes, State, Student, UserName }
 
 // A student as the form has them.
@@ -109,12 +110,26 @@ export mutation update(
   if student.needs != saved.needs { check_unplaced(db, id) }
   correct_other_listings(edit db, staff, id, saved, student)
   db.put_student(id, student)
+  proof no_listing_is_missed(old db, db, id, saved, student)
   details_of(student)
 }
 
 // Only what was corrected is passed on, since older listings may each have their own wording.
 fn correct_other_listings(edit db: State, staff: Staff, id: Str, was: Student, now: Student) {
-  for other_id in listings.others(db, id) {
+  claim identical(db, State { ..old db, students: db.students })
+  claim if succeeds {
+    every listing: Text {
+      follows_correction(old db, db, listing, listings.is_other(old db, listing, id), was, now)
+    }
+  }
+
+  linked = listings.others(db, id)
+  for done, other_id in linked {
+    invariant identical(db, State { ..old db, students: db.students })
+    invariant every listing: Text {
+      follows_correction(old db, db, listing, linked[..done].has(listing), was, now)
+    }
+
     var other = access.student(db, staff, other_id)
     if now.name != was.name { other.name = now.name }
     if now.notes != was.notes { other.notes = now.notes }
@@ -159,5 +174,54 @@ fn details_of(student: Student) -> Details {
     departure: date_of(student.needs.stay.departure),
     diets: student.needs.diets,
     notes: student.notes,
+  }
+}
+
+// ## For the proofs about corrections
+
+// Whether a linked listing gained what was corrected and nothing else, or any other is unchanged.
+spec fn follows_correction(
+  before: State,
+  after: State,
+  id: Text,
+  is_linked: Bool,
+  was: Student,
+  now: Student,
+) -> Bool {
+  if not is_linked { return after.students.row(id) == before.students.row(id) }
+  any earlier: Student {
+    before.students.row(id) == Private(state.office, earlier)
+      and after.students.row(id) == Private(state.office, Student {
+        name: if now.name == was.name { earlier.name } else { now.name },
+        notes: if now.notes == was.notes { earlier.notes } else { now.notes },
+        needs: earlier.needs,
+      })
+  }
+}
+
+proof fn no_listing_is_missed(before: State, after: State, id: Text, was: Student, now: Student) {
+  require identical(after.links, before.links)
+  require before.students.row(id) == Private(state.office, was)
+  require after.students.row(id) == Private(state.office, now)
+  require every other: Text {
+    other == id
+      or follows_correction(before, after, other, listings.is_other(before, other, id), was, now)
+  }
+
+  claim every listing: Text {
+    every reader: Reader { rules.others_have_correction(before, after, listing, reader) }
+  }
+
+  prove every other: Text { after.students.has(other) == before.students.has(other) }
+  prove every other: Text {
+    every reader: Reader {
+      if rules.student_in(before, other, reader) is some(earlier)
+          and rules.student_in(after, other, reader) is some(later) {
+        is_linked = before.first_listing_of(other) == before.first_listing_of(id)
+        later.name == (if is_linked and now.name != was.name { now.name } else { earlier.name })
+          and later.notes
+            == (if is_linked and now.notes != was.notes { now.notes } else { earlier.notes })
+      }
+    }
   }
 }
