@@ -6,7 +6,7 @@ src/shares.tests plays a year in which the nights do pass.
 """
 import collections, datetime, json, os, re, subprocess, tempfile, time, urllib.request, uuid
 
-FAMILIES, WEEKS = 20, 50
+FAMILIES, WEEKS, LISTINGS = 20, 50, 200
 URL, PASSWORD = os.environ["URL"].rstrip("/"), "a-long-test-password"
 TOMORROW = datetime.datetime.now(datetime.timezone.utc).date() + datetime.timedelta(1)
 
@@ -87,6 +87,20 @@ def lengthen_stays(office):
         assert family("history/mine")["turns"][0]["request"] == "accepted"
 
 
+def list_again_and_correct(office):
+    """Lists one student again many times, and then corrects them once."""
+    first = office("students/list", have_left=False)[0]["id"]
+    made = office("placing/of_student", id=first)["step"]["made"]
+    for _ in range(LISTINGS):
+        last = office("stays/list_again", seen={"offer_id": made["id"], "stay": made["stay"]},
+                      leaves=day(364))
+    was = office("students/one", id=last)["details"]
+    office("students/update", id=last,
+           change={"was": was, "now": was | {"name": "é" * 100, "notes": "é" * 500}})
+    assert [it["name"] for it in office("students/linked", id=last)] == ["é" * 100] * LISTINGS
+    assert office("students/one", id=first)["details"]["notes"] == "é" * 500
+
+
 with tempfile.TemporaryDirectory() as folder, open(f"{folder}/log", "w") as output:
     settings = {"ADMIN_EMAIL": "admin@example.com", "ADMIN_PASSWORD": PASSWORD, "SMTP": "log"}
     server = subprocess.Popen([os.environ["PROGRAM"]], cwd=folder, env=os.environ | settings,
@@ -106,6 +120,9 @@ with tempfile.TemporaryDirectory() as folder, open(f"{folder}/log", "w") as outp
         started = time.monotonic()
         lengthen_stays(office)
         print(f"Accepting them, with a longer stay each, took {time.monotonic() - started:.1f} s.")
+        started = time.monotonic()
+        list_again_and_correct(office)
+        print(f"{LISTINGS} more listings and a correction took {time.monotonic() - started:.1f} s.")
     finally:
         server.terminate()
         server.wait()
