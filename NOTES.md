@@ -1,10 +1,9 @@
 # Notes
 
 ## Open question
-- Should "Give more time" bring back an offer or request that has expired? It was asked for any that
-  the family hasn't answered and the office hasn't withdrawn, which would include those. But one
-  that's left to expire never comes back, and SPEC.md says that an old screen can't accept it. So
-  more time can only be given before the deadline. After that the office has to start again.
+- Should a held-up "Stay shortened" be dropped once the same family has accepted the student for the
+  freed nights on another listing? It's sent today, since that stay did get shorter, and only
+  cancellations and withdrawals are compared across listings.
 
 ## Rules that must always hold
 Who may see and do what:
@@ -93,6 +92,7 @@ Mail:
 - Until an open offer's or request's deadline, any coordinator can give more time, with the same
   choices and the same midnight, counted from now. If that's no later than the present deadline,
   it's refused with the reason. It can be done again, so an offer may be open for over 72 hours.
+  An offer or request that has expired gets no more time.
 - With more time it's the same offer or request, and no history gains an entry. The family can answer
   from a screen that shows the earlier deadline. The coordinator who made it still hears how it ends.
 - Declining, or not answering, costs a family no waiting night and no place in line.
