@@ -1,9 +1,6 @@
 # Notes
-
-## Open question
-- Should a held-up "Stay shortened" be dropped once the same family has accepted the student for the
-  freed nights on another listing? It's sent today, since that stay did get shorter, and only
-  cancellations and withdrawals are compared across listings.
+README.md explains the words *listing*, *move* and *request*. What's said here of an offer's nights,
+deadline, answer and mail goes for a request too.
 
 ## Rules that must always hold
 Who may see and do what:
@@ -23,132 +20,135 @@ Turns:
 - For a given student, a family's turn is booked if it has an open or accepted offer whose first
   night hasn't passed, and whose guest arrives no later than 28 days after this student does. It's
   booked for every student while it has two or more open or accepted offers whose first night hasn't
-  passed. Requests don't count.
+  passed. Requests don't count, and nor do the nights that they add to a stay.
 - A family with two guests to come gets no third while a suitable family has no nights offered or
   booked.
-- Offering, booking or skipping takes away no waiting night, and nor does anything else that anyone
-  does. Only a night with a guest starts the count again.
+- Nothing that anyone does takes away a waiting night, whether it's offering, booking, skipping,
+  declining or not answering. Only a night with a guest starts the count again.
 - Nobody can add or remove an available night that has already passed.
 - A family that has left the line has no free nights to come.
 - The reasons for each offer are saved with it, and are never rewritten. Each is true: nobody is
   told that no suitable family had waited more when one with a booked turn had.
 
-Offers:
-- No offer includes a night when the room is unavailable or taken.
-- A student's listing has only one open offer at a time, and none once a family has accepted it.
-- A student gets no offer while any of their linked listings has an open one. Requests and accepted
-  stays don't count.
-- Only the office gives more time. That changes only the deadline, and never makes it earlier.
-- A deadline is never more than 72 hours away.
-- An offer doesn't expire before its deadline, and can't be accepted after it, whatever the screen
-  shows.
+Offers and requests:
+- No offer, request or longer stay includes a night when the room is unavailable or taken.
 - No family accepts a student whose diets it doesn't all cook at that moment.
+- A deadline is never more than 72 hours away. Only the office moves one, and that never makes it
+  earlier or changes anything else. An offer doesn't expire before its deadline, and can't be
+  accepted after it, whatever the screen shows.
 - An offer that was declined, withdrawn, canceled or left to expire never comes back.
 - A student's dates and diets can't change behind the back of the family that has their offer.
-- A correction to a student's name or notes reaches all of their linked listings.
-- A move out of a family counts on each of the student's other listings, whenever they were made,
-  unless the coordinator has since asked that family again.
+- A request goes to the student's own family, and not by turns, and a stay has only one open at a
+  time. A stay gets longer only when that family accepts an open request before the deadline, and
+  only by the nights that it was shown.
 
-Staying longer:
-- A *request* asks a student's own family for extra nights, and doesn't go by turns. A stay gets
-  longer only when that family accepts an open request before the deadline, and only by the nights
-  that it was shown.
-- No request or longer stay includes a night when the room is unavailable, or is taken by another
-  student.
-- A stay has only one open request at a time. It's answered by the same rules as an offer.
-- A student never has two homes offered, requested or booked for one night, counting all of their
-  linked listings.
+A student's listings:
+- A listing has only one open offer at a time, and none once a family has accepted it. A student
+  gets no offer while any of their listings has an open one. Requests and accepted stays on other
+  listings don't count.
+- A student never has two homes offered, requested or booked for one night.
+- A correction to a student's name or notes reaches all of their listings.
+- A move out of a family counts on each of the student's other listings, whenever they were made,
+  unless the office has since asked that family again. It doesn't count on the listing that it was
+  made from, and leaves alone any offer or stay that the family already has.
 
 Mail:
-- A family's mail that's still true is sent however long mail was down. README.md gives the limit
-  for mail that the relay refuses.
-- Within that limit, holding up mail never loses a true cancellation, or delivers an untrue one. One
-  is untrue once that family has accepted the student for any of its nights, on any linked listing.
+- Within the limits in README.md, a family's mail that's still true is sent however long it was held
+  up, and mail that's no longer true is dropped. So a true cancellation is never lost, and an untrue
+  one is never delivered. These are no longer true:
+  - an offer, once it isn't open;
+  - more time, once the offer isn't open or has been given more still;
+  - a cancellation, once that family has accepted the student for any of its nights, on any listing;
+  - a withdrawal, in the same way, for which an open offer is enough but an open request isn't;
+  - a request's withdrawal, also once a newer request is open or accepted;
+  - a shortening, once that stay ends later again or is canceled. It's still sent if the family has
+    accepted the student for the freed nights on another listing, since that stay did get shorter.
 
 ## Other rules that a user would notice
+Dates and rooms:
 - Dates are Guatemala's. A night has the date of its evening, and has passed at midnight. The day
   that a student leaves isn't one of their nights, so another can arrive that day.
-- An account has one room, for one student at a time.
+- Dates can be entered up to a year ahead. A night counts however late it was opened.
+- An account has one room, for one student at a time. An open offer holds its nights, so they count
+  as taken, and as offered in a tie.
+
+The line:
 - A family is suitable if it cooks for all of the student's diets, its room is available and free
   on all of their nights, it hasn't already declined or missed the same offer, and the student
-  hasn't moved out of it.
-- An open offer or request holds its nights, so they count as taken, and as offered in a tie. A
-  request doesn't book a turn, and nor do the nights that it adds to a stay.
-- A family whose turn is booked is still suitable. The office's line for that student, and the
-  family's history, chosen or not, say that its turn was booked and give its real wait.
-- A family's own page, and the office's list of families, show real waits and places. The family's
-  page explains booked turns while it has an open or accepted offer whose first night hasn't passed.
-  With two or more, it says that the turn is booked whenever a student arrives.
+  hasn't moved out of it. It's suitable even if its turn is booked.
+- No diet implies another, so a family ticks both vegan and vegetarian if it cooks both.
 - A tie goes to the family with fewer nights already offered or booked, then to the one that hosted
   fewer of the last 365 nights, and then to the one that was invited first. So a new family wins
   ties until it catches up. A booked turn ties with any other, and with a wait of 0 nights.
-- No diet implies another, so a family ticks both vegan and vegetarian if it cooks both.
-- While any of a student's diets is unticked, accepting them is refused, with the names of those
-  diets and where to tick them. The offer stays open until its deadline, and can be declined.
-  Unticking a diet doesn't affect a stay that's already accepted.
-- Dates can be entered up to a year ahead. A night counts however late it was opened.
-- A family has up to 72 hours to answer, as the coordinator chooses, but never past the midnight
-  of the student's first night, or of a request's first extra night.
-- Until an open offer's or request's deadline, any coordinator can give more time, with the same
-  choices and the same midnight, counted from now. If that's no later than the present deadline,
-  it's refused with the reason. It can be done again, so an offer may be open for over 72 hours.
-  An offer or request that has expired gets no more time.
-- With more time it's the same offer or request, and no history gains an entry. The family can answer
-  from a screen that shows the earlier deadline. The coordinator who made it still hears how it ends.
-- Declining, or not answering, costs a family no waiting night and no place in line.
-- A family that declined or missed a student is back in line for them if their dates or diets
-  change, or if the coordinator asks it again. Withdrawing an offer doesn't skip the family. What
-  counts is its last answer for the same dates and diets, so it's skipped again if they change back.
-- Only the office can undo an acceptance, up to the day that the student leaves, even if they never
-  came. A canceled stay counts as if it had never been booked. One that's shortened counts up to its
-  new last night, which may be in the past.
-- A student who moves to another family is listed again for the nights that are left. The move
-  doesn't count on the listing that it was made from, and leaves alone any offer or stay that the
-  family already has. Moves from before they counted on every listing stay as they were recorded.
-- Asking a family again counts for that listing, and for those that are later made from it. After a
-  move, it lasts until the student next moves out of that family on another listing.
-- The office can ask for a later day of leaving, within a year, up to and including the present one.
-  It's refused, with every reason, unless the family is in line, cooks the student's diets, and has
-  its room available and free on all the extra nights.
-- An accepted request makes the same stay end later. That can be lengthened again, and is shortened
-  or canceled as a whole. The request is still listed as accepted after that.
-- A request that's declined, expires or is withdrawn frees its nights, costs the family nothing, and
-  can be made again. Shortening or canceling the stay withdraws an open one.
-- On the same days, if no request is open, the office can list the student again for the extra
-  nights. That listing goes by turns, and counts as a move out of the present family.
-- Listings that come from one student, in that way or by a move, are linked, even once one of them is
-  removed. Moves from before the app linked them aren't, and nor is a student who's entered afresh.
-  Their dates may overlap, but an offer or request for a night that another of them holds is refused.
-  That names the other's family and dates, including any extra nights that are being requested.
-- Each listing has its own dates and diets, and the edit form says so. Listings that were saved with
-  different names or notes keep each until it's next corrected, so a new name leaves their notes.
-- While one listing has an open offer, an offer for another is refused, naming the open one's family
-  and dates. Offers that were open together before this rule run their course, and can be given more
-  time.
-- The office sends a booked student their family's phone and address, and "Our home" says so.
-- A student can be removed unless they have an open or accepted offer. Families keep their history.
+- A family that declined or missed a student keeps its place in line. It's skipped while its last
+  answer for the same dates and diets stands, so it's back if those change, and skipped again if
+  they change back. Withdrawing an offer doesn't skip the family.
+- The office can ask a family again that declined or missed a listing, or that the student moved out
+  of. After a move, that counts for the listing and those that are later made from it, until the
+  student next moves out of that family on another listing.
 - A family that's disabled, or given an office role, leaves the line. Its open offers and requests
   are withdrawn and its free nights are closed, as are any to come that a canceled or shortened stay
   frees later. It keeps its accepted guests and the nights that it has waited. Freed nights that have
   already passed count as waited, as for any family.
-- A family's history lists each offer that was made while it was out of the line, with the dates,
-  and says that the office had taken it out. It leaves out offers from before it was invited as a
-  family or became one, and those from before the app began to record who was out.
-- A family's history also lists its own requests, with the extra nights and what came of each. The
-  entry for the first offer keeps its dates. An entry that names a diet links to "Our home", except
-  where the office reads it.
-- Otherwise the office is trusted. It gives no reason for disabling a family or canceling a stay.
-- A family is mailed when it gets an offer, and when the office withdraws, shortens or cancels
-  one, even if it has left the line. The coordinator who made an offer is mailed when it's accepted,
-  declined or expires. If they no longer work in the office when that mail is due to go, every
-  enabled coordinator and admin gets it, including one who hasn't yet chosen a password.
-- The office's mail about answers waits out an outage, as a family's does.
-- Requests are mailed as offers are, and the mail says that it's about staying longer.
-- A family that's given more time is mailed that, with the new deadline.
-- A family's mail that has been held up is dropped if it's no longer true. That includes a
-  shortening once the stay ends later again, a request's withdrawal once a newer one is open or
-  accepted, and more time once the offer is no longer open or has been given more still.
-- The withdrawal of an offer or a request is dropped once that family has an open or accepted offer
-  of the student for any of its nights, on any linked listing. An open request isn't such an offer.
-  News about other nights is still sent, even if it's the same listing with new dates.
+
+Answering:
+- A family has up to 72 hours to answer, as the coordinator chooses, but never past the midnight of
+  the first night, or of a request's first extra night. Until the deadline, any coordinator can set
+  it again in the same way, counted from now, as often as they like. If that's no later, it's
+  refused with the reason. It's still the same offer, so no history gains an entry, and the family
+  can answer from a screen that shows the earlier deadline.
+- While any of a student's diets is unticked, accepting them is refused, with the names of those
+  diets and where to tick them. The offer stays open until its deadline, and can be declined.
+  Unticking a diet doesn't affect a stay that's already accepted.
+
+Changes of plan:
+- Only the office can undo an acceptance, up to the day that the student leaves, even if they never
+  came. A canceled stay counts as if it had never been booked. One that's shortened counts up to its
+  new last night, which may be in the past. Either withdraws an open request.
+- The office gives no reason for canceling a stay or disabling a family.
+- Up to and including the day of leaving, the office can request a later one, within a year. That's
+  refused, with every reason, unless the family is in line, cooks the student's diets, and has its
+  room available and free on all the extra nights.
+- An accepted request makes the same stay end later. That can be lengthened again, and is shortened
+  or canceled as a whole, and the request is still listed as accepted. One that's declined, expires
+  or is withdrawn frees its nights, costs the family nothing, and can be made again.
+- A student who moves is listed again for the nights that are left. On the days that it could make a
+  request, if none is open, the office can list them again for the extra nights instead, which is a
+  move too. The new listing goes by turns.
+
+Listings:
+- The listings that come from moves are linked as one student's, even once one of them is removed.
+  A student who's entered afresh isn't linked.
+- Each listing has its own dates and diets, and the edit form says so. Their dates may overlap.
+- An offer or a request that's refused for another listing's nights, or its open offer, names that
+  one's family and dates, including any extra nights that are being requested.
+- A listing can be removed unless it has an open or accepted offer. Families keep their history.
+
+What people are shown:
+- Every screen shows real waits. The office's line for a student, and a family's history, chosen or
+  not, also say if its turn was booked. The office's list of families and a family's own page show
+  real places. That page explains booked turns while the family has an open or accepted offer whose
+  first night hasn't passed, and with two or more says that it's booked whenever a student arrives.
+- A family's history has each offer since it was invited as a family or became one. For one that was
+  made while it was out of the line, it gives the dates and says that the office had taken it out.
+  It also has its own requests, with the extra nights and what came of each. An entry keeps the dates
+  that were offered. One that names a diet links to "Our home", except where the office reads it.
+- The office sends a booked student their family's phone and address, and "Our home" says so.
 - A sign-in lasts for 30 days.
+
+Who is mailed:
+- A family is mailed when it gets an offer or more time, with the deadline, and when the office
+  withdraws, shortens or cancels one, even if it has left the line. A request's mail says that it's
+  about staying longer.
+- The coordinator who made an offer is mailed when it's accepted, declined or expires, however late.
+  If they no longer work in the office when that mail is due to go, every enabled coordinator and
+  admin gets it, including one who hasn't yet chosen a password.
+
+Data from earlier releases:
+- Moves from before the app linked listings aren't linked, and those from before a move counted on
+  every listing count only where they were recorded.
+- Linked listings with different names or notes keep each until it's next corrected, so a new name
+  leaves their notes.
+- Offers that were already open together on one student's listings run their course, and can be
+  given more time.
+- A history leaves out offers made while the family was out, from before the app recorded who was.

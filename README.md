@@ -11,7 +11,7 @@ Then sign in at http://127.0.0.1:8081, and invite the families and the coordinat
 
 Turns:
 - Each offer goes to the suitable family with the most waiting nights, where a booked turn counts as 0. NOTES.md says when a turn is booked, and how a tie is settled.
-- No offer goes to a family that has left the line. Nor does it go to one that declined or missed the same offer, or that the student is recorded as moving out of, unless the office has asked it again. That's proved for each listing by itself, from the moves that are recorded on it. A decline on one listing can be missed by another (the first review's bug 2 in REVIEWS.md).
+- No offer goes to a family that has left the line. Nor does it go to one that declined or missed the same offer, or that the student is recorded as moving out of, unless the office has asked it again. That's proved for each listing by itself, from the moves that are recorded on it. A decline on one listing can be missed by another.
 - A family with two guests to come gets no third while a suitable family has no nights offered or booked.
 - No change takes a waiting night from any family, skipped or not. None opens or closes a night that has passed.
 - Each offer is saved with the line as it stood and the families that were out of it, and those are never rewritten.
