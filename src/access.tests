@@ -2,17 +2,19 @@ import calls { Edit, Seen }
 import server/access_test { Customer, Exception }
 import server/scenarios { TestClient, anonymous, checkpoint }
 import server/two_worlds
-import ./account { joined, mailed_code, signed_in }
-import ./calendar { march, mark }
 import ./families
+import ./helpers/accounts { invited, joined, mailed_code, signed_in }
+import ./helpers/days { april, march }
+import ./helpers/family_steps { accept_offer, mark }
+import ./helpers/office_steps { booking_of, details_for, enroll }
+import ./helpers/schools { School, Visit, open_school, open_visit }
 import ./home { Home }
-import ./hosting { accept_offer }
+import ./hosting
 import ./main { play }
-import ./people { invited }
-import ./school
-import ./stays
-import ./students { Entry, details_for, enroll }
+import ./people
 import ./reset
+import ./stays
+import ./students { Entry }
 
 // What the app is meant to share.
 fn shared_routes() -> List<Exception> {
@@ -60,7 +62,7 @@ test "a family can't tell who a student is once it has declined them, or if it w
     with scenarios {
   set_time_limit(5m)
   two_worlds.run(play, worlds => {
-    school.School { office, ana, bea, .. } = school.open_school()
+    School { office, ana, bea, .. } = open_school()
     _ = worlds.secretly_either(
       owner: office,
       outsiders: [copy ana, bea],
@@ -68,7 +70,7 @@ test "a family can't tell who a student is once it has declined them, or if it w
       () => office.post_call(Server.students.add(details_for("Mira", 10, 13))),
     )
     student_id = office.send(Server.students.list(false))[0].id
-    ana.send(Server.hosting.decline(school.offer(office, student_id)))
+    ana.send(Server.hosting.decline(office_steps.offer(office, student_id)))
     try_office_routes(office, [ana, bea])
   })
 }
@@ -76,15 +78,15 @@ test "a family can't tell who a student is once it has declined them, or if it w
 test "a family can't tell how much longer another's guest has asked to stay" with scenarios {
   set_time_limit(5m)
   two_worlds.run(play, worlds => {
-    school.Visit { office, bea, maya, .. } = school.open_visit()
-    booking = school.booking_of(office, maya)
+    Visit { office, bea, maya, .. } = open_visit()
+    booking = booking_of(office, maya)
     _ = worlds.secretly_either(
       owner: office,
       outsiders: [copy bea],
-      () => office.post_call(Server.stays.ask_longer(booking, march(school.april(10)), 24)),
-      () => office.post_call(Server.stays.ask_longer(booking, march(school.april(15)), 24)),
+      () => office.post_call(Server.stays.ask_longer(booking, march(april(10)), 24)),
+      () => office.post_call(Server.stays.ask_longer(booking, march(april(15)), 24)),
     )
-    expect bea.send(Server.stays.list_again(booking, march(school.april(15)))) fails e
+    expect bea.send(Server.stays.list_again(booking, march(april(15)))) fails e
       and e.kind is :forbidden
     try_office_routes(office, [bea])
   })
@@ -102,7 +104,7 @@ test "a family can't tell the name of the one that was chosen" with scenarios {
     )
     anonymous().send(Server.reset.set_password(mailed_code("ana", since), "a-password"))
     mark(signed_in("ana"), 1, 31, :available)
-    _ = school.offer(office, enroll(office, "Maya", 10, 13))
+    _ = office_steps.offer(office, enroll(office, "Maya", 10, 13))
     try_office_routes(office, [bea])
   })
 }
@@ -162,7 +164,7 @@ fn set_up_users(
   mark(user, day, day + 8, :available)
   mark(user, day + 8, day + 8, :unavailable)
   take_turns(admin, user, day)
-  _ = school.offer(admin, enroll(admin, "{name}'s student", day + 5, day + 7))
+  _ = office_steps.offer(admin, enroll(admin, "{name}'s student", day + 5, day + 7))
   Customer {
     people: [user],
     staff: [copy admin, copy clerk],  // They may see every user's data.
@@ -182,9 +184,9 @@ fn set_up_with_one_offer(name: Str) -> Customer {
 // Leaves the family with offers that are accepted and declined, besides the open one.
 fn set_up_with_answers(name: Str) -> Customer {
   set_up_users(name, (office, family, day) => {
-    _ = school.offer(office, enroll(office, "{name}'s guest", day, day + 3))
+    _ = office_steps.offer(office, enroll(office, "{name}'s guest", day, day + 3))
     accept_offer(family)
-    passed = school.offer(office, enroll(office, "{name}'s pass", day + 3, day + 5))
+    passed = office_steps.offer(office, enroll(office, "{name}'s pass", day + 3, day + 5))
     family.send(Server.hosting.decline(passed))
   })
 }

@@ -1,24 +1,11 @@
 import test_tabs { css }
 import server/scenarios { TestClient, move_clock }
-import ./account { joined }
+import ./helpers/accounts { joined }
+import ./helpers/days { march }
+import ./helpers/family_steps { days_that_are, mark }
 import ./main { play }
 
 with scenarios
-
-// A scene starts on March 1, at 3 in the morning in Guatemala. `day` may be past the month's end.
-pub fn march(day: Int) -> Date {
-  (Date.of(2027, 3, 1) else never).plus_days(day - 1) else never
-}
-
-pub fn mark(family: TestClient, first: Int, last: Int, to: Availability) {
-  family.send(Server.calendar.set_nights(march(first), march(last), to))
-}
-
-// The days of this month that are of this kind.
-pub fn days_that_are(family: TestClient, kind: NightKind) -> List<Int> {
-  shown = family.send(Server.calendar.mine(0))
-  shown.months[0].days.filter(day => day.kind == kind).map(day => Int(date_of(day.night).day))
-}
 
 test "a family opens a run of nights, and then taps to change single ones" with test_tabs {
   play(() => {

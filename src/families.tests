@@ -1,11 +1,11 @@
 import calls { Edit }
 import test_tabs { css, role }
 import server/scenarios { move_clock }
-import ./calendar { mark }
-import ./hosting { accept_offer }
+import ./helpers/family_steps { accept_offer, mark }
+import ./helpers/office_steps { enroll, offer }
+import ./helpers/schools { School, open_school }
+import ./home
 import ./main { play }
-import ./school { School, offer, open_school }
-import ./students { enroll }
 
 with scenarios, test_tabs
 

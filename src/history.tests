@@ -1,17 +1,17 @@
 import calls { Seen }
 import test_tabs { css }
 import server/scenarios { TestClient, move_clock, wait }
-import ./account { signed_in }
-import ./calendar { mark }
-import ./home { set_diets }
-import ./hosting { accept_offer }
-import ./main { play }
-import ./people { invited }
-import ./placing { book }
-import ./requests { accept_request, ask }
-import ./school { School, Trio, Visit, may, offer, open_school, open_trio, open_visit }
-import ./students { enroll }
 import ./families
+import ./helpers/accounts { invited, signed_in }
+import ./helpers/days { may }
+import ./helpers/family_steps { accept_offer, accept_request, mark, set_diets }
+import ./helpers/office_steps { ask, book, enroll, offer }
+import ./helpers/schools { School, Trio, Visit, open_school, open_trio, open_visit }
+import ./hosting
+import ./main { play }
+import ./people
+import ./placing
+import ./students
 
 with scenarios, test_tabs
 

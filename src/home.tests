@@ -1,14 +1,9 @@
 import test_tabs
 import server/scenarios { TestClient }
-import ./account { joined, signed_in }
+import ./helpers/accounts { joined, signed_in }
 import ./main { play }
 
 with scenarios
-
-pub fn set_diets(family: TestClient, cooked: List<Diet>) {
-  saved = family.send(Server.home.mine())
-  _ = family.send(Server.home.update(Edit.of(saved, Home { ..saved, diets: cooked })))
-}
 
 test "a family saves its diets and its phone, and nobody else's change" with test_tabs {
   play(() => {

@@ -1,23 +1,15 @@
 import test_tabs { css }
 import server/scenarios { TestClient, anonymous, becomes_true, kill, move_clock, start, wait }
-import ./calendar { days_that_are, mark }
-import ./home { set_diets }
+import ./helpers/accounts { invited }
+import ./helpers/days { april, march, may }
+import ./helpers/family_steps { accept_offer, days_that_are, mark, on_screen, set_diets, waited }
+import ./helpers/faults { half_of_the_faults }
+import ./helpers/office_steps { change_student, enroll, offer, proposal }
+import ./helpers/schools { School, Trio, open_school, open_trio }
 import ./main { play }
-import ./people { invited }
-import ./school {
-  School, Trio, april, half_of_the_faults, may, offer, open_school, open_trio, proposal, waited,
-}
-import ./students { change_student, enroll }
 import ./placing
 
 with scenarios
-
-// The family's first open offer, as its screen would have it.
-pub fn on_screen(family: TestClient) -> Seen<Guest> {
-  Seen.of(family.send(Server.hosting.my_guests()).offered[0])
-}
-
-pub fn accept_offer(family: TestClient) { family.send(Server.hosting.accept(on_screen(family))) }
 
 test "a family that has had a guest goes to the back, and starts to wait again" {
   play(() => {
@@ -39,7 +31,7 @@ test "a family that declines keeps its nights, and isn't asked again unless the 
     maya = enroll(office, "Maya", 10, 13)
     ana.send(Server.hosting.decline(offer(office, maya)))
     expect waited(ana).size == 5 and proposal(office, maya)?.family_id == bea_id
-    change_student(office, maya, it => it.departure = calendar.march(12))
+    change_student(office, maya, it => it.departure = march(12))
     expect proposal(office, maya)?.family_id == ana_id
   })
 }

@@ -1,4 +1,5 @@
-import ./room { Hold, guest, room_open, span }
+import ./helpers/rooms { guest, room_open, span }
+import ./room { Hold }
 
 const tonight = 100
 

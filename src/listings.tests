@@ -1,27 +1,20 @@
 import calls { Seen }
 import test_tabs { css }
 import server/scenarios { TestClient, move_clock, wait }
-import ./calendar { march }
-import ./hosting { accept_offer, on_screen }
+import ./helpers/days { april, april_stay, march }
+import ./helpers/family_steps { accept_offer, accept_request, on_screen, stays_with }
+import ./helpers/office_steps {
+  ask, booking_of, change_student, enroll, linked_to, list_again, move_on, offer, proposal,
+}
+import ./helpers/schools { Visit, list_tom_twice, offer_tom, open_visit }
+import ./hosting
 import ./main { play }
 import ./offers { Status }
 import ./placing
-import ./requests { accept_request, ask, stays_with }
-import ./school { Visit, april, april_stay, booking_of, offer, offer_tom, open_visit, proposal }
 import ./stays
-import ./students { Details, change_student, enroll }
+import ./students { Details }
 
 with scenarios
-
-fn linked_to(office: TestClient, student_id: Str) -> List<Text> {
-  office.send(Server.students.linked(student_id)).map(it => it.id)
-}
-
-// Shortens the stay to that day of April as a move, and returns the new listing's id.
-pub fn move_on(office: TestClient, student_id: Str, day: Int) -> Text {
-  office.send(Server.stays.shorten(booking_of(office, student_id), march(april(day)), true))
-  linked_to(office, student_id).max() else panic("they're listed again")
-}
 
 test "the listings of a student who moves twice all link to each other" with test_tabs {
   play(() => {
@@ -92,10 +85,6 @@ test "later listings stay linked and apart once the first has been removed" {
 
 // ## Another family for the extra nights
 
-pub fn list_again(office: TestClient, student_id: Str, day: Int) -> Text {
-  office.send(Server.stays.list_again(booking_of(office, student_id), march(april(day))))
-}
-
 test "a student is listed again for the extra nights, and never has two homes for one"
     with test_tabs {
   play(() => {
@@ -152,16 +141,6 @@ test "a student is only listed again for later nights, with no request open, unt
 }
 
 // ## One open offer at a time
-
-// Bea accepts Tom, he's listed again up to April 26, and his stay with her is canceled. Returns his
-// two listings, neither of which has an offer.
-pub fn list_tom_twice(visit: Visit) -> (Text, Text) {
-  (tom, _) = offer_tom(visit.office)
-  accept_offer(visit.bea)
-  second = list_again(visit.office, tom, 26)
-  visit.office.send(Server.stays.cancel(booking_of(visit.office, tom)))
-  (tom, second)
-}
 
 test "a listing isn't offered while another has an open offer, and the refusal names that one"
     with test_tabs {

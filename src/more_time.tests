@@ -3,23 +3,21 @@ import test_tabs { css }
 import zone
 import server/scenarios { TestClient, anonymous, checkpoint, move_clock, wait }
 import ../share/nights { midnight_of, on_school_clock }
-import ./calendar { days_that_are, march, mark }
+import ./helpers/accounts { invited }
+import ./helpers/days { april, april_stay, march }
+import ./helpers/family_steps {
+  accept_offer, accept_request, days_that_are, mark, on_screen, request_on_screen, stays_with,
+}
+import ./helpers/inboxes { mail_to, subjects_to }
+import ./helpers/office_steps { ask, change_student, give }
+import ./helpers/schools { Visit, offer_tom, open_visit }
 import ./history
-import ./hosting { accept_offer, on_screen }
+import ./hosting
 import ./main { play }
-import ./notices { mail_to, subjects_to }
 import ./offers { Status }
-import ./people { invited }
 import ./placing
-import ./requests { accept_request, ask, request_on_screen, stays_with }
-import ./school { Visit, april, april_stay, offer_tom, open_visit }
-import ./students { change_student }
 
 with scenarios
-
-pub fn give(office: TestClient, id: Str, hours: Int) {
-  office.send(Server.placing.give_more_time(id, hours))
-}
 
 // Moves the clock on to this hour of a day in April, and lets the server's jobs run.
 fn skip_to(day: Int, hour: Int) {

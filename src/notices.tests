@@ -4,32 +4,26 @@ import server/scenarios {
   wait,
 }
 import ../share/nights { date_of }
-import ./calendar { march, mark }
-import ./home { set_diets }
-import ./hosting { accept_offer, on_screen }
-import ./listings { list_again }
-import ./main { play }
-import ./more_time { give }
-import ./people { invited }
-import ./placing
-import ./requests { Undoing, accept_request, ask, undo }
-import ./roles { Role }
-import ./school {
-  School, Trio, Visit, april, booking_of, half_of_the_faults, may, offer, offer_tom, open_school,
-  open_trio, open_visit,
+import ./helpers/accounts { invited }
+import ./helpers/days { april, march, may }
+import ./helpers/family_steps { accept_offer, accept_request, mark, on_screen, set_diets }
+import ./helpers/faults { half_of_the_faults }
+import ./helpers/inboxes { hold_up_mail, mail_to, subjects_to }
+import ./helpers/office_steps {
+  ask, booking_of, cancel_stay, change_student, enroll, give, list_again, offer,
 }
-import ./stays { Booking, book_maya }
-import ./students { change_student, enroll }
+import ./helpers/schools {
+  School, Trio, Undoing, Visit, book_maya, offer_tom, open_school, open_trio, open_visit, undo,
+}
+import ./hosting
+import ./main { play }
+import ./people
+import ./placing
+import ./roles { Role }
+import ./stays { Booking }
+import ./students
 
 with scenarios
-
-pub fn mail_to(name: Str, since: Checkpoint) -> List<Text> {
-  since.outgoing_calls("MAIL {name}@example.com").map(sent => copy sent.body)
-}
-
-pub fn subjects_to(name: Str, since: Checkpoint) -> List<Text> {
-  mail_to(name, since).map(text => Text(text.lines()[0]))
-}
 
 test "only the chosen family is mailed its offer, and the coordinator hears how each one ends" {
   play(() => {
@@ -98,17 +92,6 @@ fn each_account() -> Account {
 fn change_account(admin: TestClient, id: Str, to: Account) {
   admin.send(Server.people.set_role(id, to.role))
   admin.send(Server.people.set_disabled(id, to.is_disabled))
-}
-
-// Keeps the mail relay down during `changes`, and then gives the mail time to be tried again.
-fn hold_up_mail(changes: fn() fails calls.CallError) -> Checkpoint {
-  wait(5s)
-  set_peer("smtp", :down, optional: true)
-  changes()
-  since = checkpoint()
-  set_peer("smtp", :ok, optional: true)
-  wait(30m)
-  since
 }
 
 test "an answer is mailed to the offer's maker while they work in the office, or else to the rest" {
@@ -242,11 +225,6 @@ test "a family isn't told that an offer was withdrawn once it has been made agai
 
     expect subjects_to("ana", since) == [News.offered.subject]
   })
-}
-
-fn cancel_stay(office: TestClient, student_id: Str) {
-  :made(made) = office.send(Server.placing.of_student(student_id)).step else panic("it's booked")
-  office.send(Server.stays.cancel(Seen.of(Booking { offer_id: made.id, stay: made.stay })))
 }
 
 test "a family hears that its stay was canceled, unless it has accepted that student again" {

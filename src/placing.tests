@@ -1,16 +1,15 @@
 import test_tabs { css }
 import server/scenarios { TestClient, becomes_true, checkpoint, kill, move_clock, start, wait }
-import ./calendar { days_that_are, march, mark }
+import ./helpers/days { april, march, may }
+import ./helpers/family_steps { accept_offer, days_that_are, mark, set_diets, waited }
+import ./helpers/faults { half_of_the_faults }
+import ./helpers/inboxes { mail_to }
+import ./helpers/office_steps { book, change_student, enroll, offer, proposal }
+import ./helpers/schools { School, Trio, Visit, open_school, open_trio, open_visit }
 import ./history
-import ./home { set_diets }
-import ./hosting { accept_offer }
+import ./hosting
 import ./main { play }
-import ./notices { mail_to }
-import ./school {
-  School, Trio, Visit, april, half_of_the_faults, may, offer, open_school, open_trio, open_visit,
-  proposal, waited,
-}
-import ./students { change_student, enroll }
+import ./students
 
 with scenarios
 
@@ -180,12 +179,6 @@ test "a student whose first night has passed can't be offered" {
 fn next_for(trio: Trio, day: Int) -> Int? {
   student_id = enroll(trio.office, "Tom", may(day), may(day + 7))
   trio.ids.find((try proposal(trio.office, student_id)).family_id)
-}
-
-// Offers a student who arrives on this day of May, and expects `family` to be able to accept them.
-pub fn book(office: TestClient, family: TestClient, day: Int, nights: Int = 7) {
-  _ = offer(office, enroll(office, "Maya", may(day), may(day + nights)))
-  accept_offer(family)
 }
 
 test "students who are placed on one day go round the families, which keep their waits" {

@@ -2,20 +2,19 @@
 import calls { Edit, Seen }
 import tasks
 import server/scenarios { Call, Reply, TestClient, move_clock, wait }
-import ./account { signed_in }
-import ./calendar { days_that_are, march }
+import ./calendar
+import ./helpers/accounts { invited, signed_in }
+import ./helpers/days { april, april_stay, march }
+import ./helpers/family_steps { days_that_are, on_screen, request_on_screen, stays_with }
+import ./helpers/office_steps { ask, booking_of, details_for, enroll, offer, proposal }
+import ./helpers/schools { School, Visit, list_tom_twice, open_school, open_visit }
 import ./home { Home }
-import ./hosting { on_screen }
-import ./listings { list_tom_twice }
+import ./hosting
 import ./main { play }
-import ./people { invited }
+import ./people
 import ./placing
-import ./requests { ask, request_on_screen, stays_with }
-import ./school {
-  School, Visit, april, april_stay, booking_of, offer, open_school, open_visit, proposal,
-}
 import ./stays
-import ./students { Details, details_for, enroll }
+import ./students { Details }
 
 with scenarios
 

@@ -3,40 +3,23 @@ import calls { Seen }
 import test_tabs { css }
 import server/scenarios { TestClient, kill, move_clock, start, wait }
 import ../share/nights { Stay }
-import ./account { signed_in }
-import ./calendar { days_that_are, march, mark }
+import ./helpers/accounts { signed_in }
+import ./helpers/days { april, april_stay, march }
+import ./helpers/family_steps {
+  accept_offer, accept_request, days_that_are, mark, request_on_screen, set_diets, stays_with,
+}
+import ./helpers/faults { half_of_the_faults }
+import ./helpers/office_steps { ask, booking_of, enroll, move_on, offer, proposal }
+import ./helpers/schools { Undoing, Visit, open_visit, undo }
 import ./history
-import ./home { set_diets }
-import ./hosting { Guest, accept_offer }
-import ./listings { move_on }
+import ./hosting { Guest }
 import ./main { play }
 import ./people
 import ./placing
-import ./school {
-  Visit, april, april_stay, booking_of, half_of_the_faults, offer, open_visit, proposal,
-}
 import ./stays { Booking }
-import ./students { enroll }
+import ./students
 
 with scenarios
-
-// Asks for that day of April as the new day of leaving, and returns the request's id.
-pub fn ask(office: TestClient, student_id: Str, day: Int, hours: Int = 24) -> Text {
-  office.send(Server.stays.ask_longer(booking_of(office, student_id), march(april(day)), hours))
-}
-
-// The family's first open request, as its screen would have it.
-pub fn request_on_screen(family: TestClient) -> Seen<Guest> {
-  Seen.of(family.send(Server.hosting.my_guests()).requested[0])
-}
-
-pub fn accept_request(family: TestClient) {
-  family.send(Server.hosting.accept(request_on_screen(family)))
-}
-
-pub fn stays_with(family: TestClient) -> List<Stay> {
-  family.send(Server.hosting.my_guests()).booked.map(guest => guest.needs.stay)
-}
 
 fn wait_of(family: TestClient) -> Int { family.send(Server.hosting.my_wait()).nights }
 
@@ -133,18 +116,6 @@ test "a student who has moved stays longer with the new family, and not the old 
     accept_request(bea)
     expect stays_with(bea) == [april_stay(6, 15)] and stays_with(ana) == [april_stay(1, 6)]
   })
-}
-
-pub type Undoing = withdrawing | shortening | canceling | disabling
-
-pub fn undo(visit: Visit, request_id: Str, how: Undoing) {
-  booking = booking_of(visit.office, visit.maya)
-  match how {
-    :withdrawing => visit.office.send(Server.placing.withdraw(request_id))
-    :shortening => visit.office.send(Server.stays.shorten(booking, march(april(7)), false))
-    :canceling => visit.office.send(Server.stays.cancel(booking))
-    :disabling => visit.office.send(Server.people.set_disabled(visit.ids[0], true))
-  }
 }
 
 test "a request is withdrawn by the office, a change of plan or the family's leaving the line" {

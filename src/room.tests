@@ -1,14 +1,4 @@
-pub fn span(arrival: Night, departure: Night) -> Stay { Stay { arrival, departure } }
-
-pub fn room_open(arrival: Night, departure: Night) -> Room {
-  var room = Room()
-  room.open(span(arrival, departure))
-  room
-}
-
-pub fn guest(arrival: Night, departure: Night) -> Hold {
-  Hold { stay: span(arrival, departure), is_accepted: true }
-}
+import ./helpers/rooms { guest, room_open, span }
 
 fn waited(room: Room, tonight: Night) -> List<Night> {
   room.waiting_nights(tonight).keys().sorted()

@@ -1,14 +1,13 @@
 import test_tabs
 import server/scenarios { move_clock }
-import ./account { signed_in }
-import ./calendar { days_that_are, mark }
-import ./hosting { accept_offer }
+import ./families
+import ./helpers/accounts { signed_in }
+import ./helpers/family_steps { accept_offer, days_that_are, mark, waited }
+import ./helpers/office_steps { enroll, offer }
+import ./helpers/schools { School, open_school }
 import ./main { play }
 import ./people
 import ./placing
-import ./school { School, offer, open_school, waited }
-import ./students { enroll }
-import ./families
 
 with scenarios
 

@@ -4,21 +4,21 @@ import calls { Seen }
 import server/scenarios { TestClient, move_clock, wait }
 import ../share/diets { Diet }
 import ../share/nights { Stay, date_of, tonight_at }
-import ./account { signed_in }
-import ./calendar { Availability, march, mark }
+import ./calendar { Availability }
 import ./families
+import ./helpers/accounts { invited, signed_in }
+import ./helpers/days { march }
+import ./helpers/family_steps { mark, set_diets }
+import ./helpers/office_steps { change_student, enroll, give, list_again, proposal }
 import ./history
-import ./home { set_diets }
 import ./hosting { Guest }
 import ./ledger { Host, Ledger, Reason, Wish, nights_from }
 import ./main { play }
-import ./more_time { give }
 import ./offers { Status }
-import ./people { invited }
+import ./people
 import ./placing
-import ./school { proposal }
 import ./stays { Booking }
-import ./students { change_student, enroll }
+import ./students
 
 // There are few of each, so that events often meet.
 type Who = Int where 0 <= it <= 2

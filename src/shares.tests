@@ -1,14 +1,13 @@
 // How the students are shared out over many weeks, among families that are all alike.
 import test_tabs { css }
 import server/scenarios { move_clock }
-import ./account { signed_in }
-import ./calendar { mark }
-import ./hosting { accept_offer }
+import ./helpers/accounts { invited, signed_in }
+import ./helpers/days { april }
+import ./helpers/family_steps { accept_offer, mark }
+import ./helpers/office_steps { book, enroll, offer, proposal }
+import ./helpers/schools { Trio, Visit, open_trio, open_visit }
+import ./hosting
 import ./main { play }
-import ./people { invited }
-import ./placing { book }
-import ./school { Trio, Visit, april, offer, open_trio, open_visit, proposal }
-import ./students { enroll }
 
 with scenarios
 

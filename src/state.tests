@@ -2,8 +2,8 @@
 // would notice if a rule were weakened or removed.
 
 import ../share/nights { Night }
+import ./helpers/rooms { guest, room_open, span }
 import ./offers { Status }
-import ./room { guest, room_open, span }
 
 // Every change is made during night 10.
 const change_time = Moment.epoch() + 24h * 10 + 18h

@@ -1,27 +1,19 @@
 import calls { Edit }
 import test_tabs { css }
 import server/scenarios { checkpoint, move_clock, wait }
-import ./account { signed_in }
-import ./calendar { days_that_are, march, mark }
-import ./home { Home }
-import ./hosting { accept_offer }
-import ./main { play }
-import ./notices { subjects_to }
-import ./people
-import ./school { School, offer, open_school, proposal, waited }
-import ./students { enroll }
+import ./helpers/accounts { signed_in }
+import ./helpers/days { march }
+import ./helpers/family_steps { accept_offer, days_that_are, mark, waited }
+import ./helpers/inboxes { subjects_to }
+import ./helpers/office_steps { enroll, offer, proposal }
+import ./helpers/schools { School, book_maya, open_school }
 import ./history
+import ./home { Home }
+import ./main { play }
+import ./people
+import ./students
 
 with scenarios
-
-// Ana accepts Maya for March 7 to 14. Returns the student's id too.
-pub fn book_maya(everyone: School) -> (Booking, Text) {
-  maya = enroll(everyone.office, "Maya", 7, 14)
-  offer_id = offer(everyone.office, maya)
-  accept_offer(everyone.ana)
-  stay = Stay { arrival: march(7).day_number(), departure: march(14).day_number() }
-  (Booking { offer_id, stay }, maya)
-}
 
 test "a family whose student never came gets its waiting nights back" with test_tabs {
   play(() => {

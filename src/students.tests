@@ -1,29 +1,14 @@
 import test_tabs { css }
 import server/scenarios { TestClient, move_clock }
-import ./account { joined, signed_in }
-import ./calendar { march, mark }
-import ./hosting { accept_offer }
+import ./helpers/accounts { joined, signed_in }
+import ./helpers/days { march }
+import ./helpers/family_steps { accept_offer, mark }
+import ./helpers/office_steps { change_student, enroll, offer }
+import ./helpers/schools { School, open_school }
+import ./hosting
 import ./main { play }
-import ./school { School, offer, open_school }
 
 with scenarios
-
-// The dates are days of March.
-pub fn details_for(name: Str, from: Int, to: Int, needs: List<Diet> = []) -> Details {
-  Details { name, arrival: march(from), departure: march(to), diets: needs, notes: "" }
-}
-
-// Returns the student's id.
-pub fn enroll(office: TestClient, name: Str, from: Int, to: Int, needs: List<Diet> = []) -> Text {
-  office.send(Server.students.add(details_for(name, from, to, needs)))
-}
-
-pub fn change_student(office: TestClient, id: Str, change: fn(edit Details)) {
-  was = office.send(Server.students.one(id)).details
-  var changed = copy was
-  change(edit changed)
-  _ = office.send(Server.students.update(id, Edit.of(was, changed)))
-}
 
 test "the coordinator adds a student, corrects a mistake, edits them and removes them"
     with test_tabs {

@@ -1,16 +1,15 @@
-// The small school that most scenes begin with.
+// The small schools that most scenes begin with, and the stories that several go on to.
 import calls { Seen }
-import sim { FaultKind }
 import server/scenarios { TestClient, move_clock, wait }
-import ../share/nights { Stay }
-import ./account { signed_in }
-import ./calendar { days_that_are, march, mark }
-import ./home { set_diets }
-import ./hosting { accept_offer }
-import ./people { invited }
-import ./placing { Proposal }
-import ./stays { Booking }
-import ./students { Details, details_for }
+import ../../share/nights { Stay }
+import ../people
+import ../placing
+import ../stays { Booking }
+import ../students { Details }
+import ./accounts { invited, signed_in }
+import ./days { april, march }
+import ./family_steps { accept_offer, mark, set_diets }
+import ./office_steps { booking_of, details_for, enroll, list_again, offer }
 
 pub data School { office: TestClient, ana: TestClient, bea: TestClient, ana_id: Text, bea_id: Text }
 
@@ -23,6 +22,15 @@ pub fn open_school() -> School {
   set_diets(bea, [:vegan])
   move_clock(24h * 5)
   School { office: signed_in("admin"), ana, bea, ana_id, bea_id }
+}
+
+// Ana accepts Maya for March 7 to 14. Returns the student's id too.
+pub fn book_maya(everyone: School) -> (Booking, Text) {
+  maya = enroll(everyone.office, "Maya", 7, 14)
+  offer_id = offer(everyone.office, maya)
+  accept_offer(everyone.ana)
+  stay = Stay { arrival: march(7).day_number(), departure: march(14).day_number() }
+  (Booking { offer_id, stay }, maya)
 }
 
 pub data Trio {
@@ -52,10 +60,6 @@ pub fn open_trio() -> Trio {
     ids,
   }
 }
-
-// These give a later date as a day of March, which is what the other helpers take.
-pub fn april(day: Int) -> Int { 31 + day }
-pub fn may(day: Int) -> Int { 61 + day }
 
 pub data Visit {
   office: TestClient,
@@ -87,33 +91,24 @@ pub fn offer_tom(office: TestClient) -> (Text, Text) {
   (tom, id)
 }
 
-pub fn april_stay(from: Int, to: Int) -> Stay {
-  Stay { arrival: march(april(from)).day_number(), departure: march(april(to)).day_number() }
+// Bea accepts Tom, he's listed again up to April 26, and his stay with her is canceled. Returns his
+// two listings, neither of which has an offer.
+pub fn list_tom_twice(visit: Visit) -> (Text, Text) {
+  (tom, _) = offer_tom(visit.office)
+  accept_offer(visit.bea)
+  second = list_again(visit.office, tom, 26)
+  visit.office.send(Server.stays.cancel(booking_of(visit.office, tom)))
+  (tom, second)
 }
 
-// The student's stay, as the office's screen would have it.
-pub fn booking_of(office: TestClient, student_id: Str) -> Seen<Booking> {
-  :made(made) = office.send(Server.placing.of_student(student_id)).step else panic("it's booked")
-  Seen.of(Booking { offer_id: made.id, stay: made.stay })
-}
+pub type Undoing = withdrawing | shortening | canceling | disabling
 
-pub fn proposal(office: TestClient, student_id: Str) -> Proposal? {
-  :propose(proposed) = office.send(Server.placing.of_student(student_id)).step else return none
-  proposed
-}
-
-// Offers a student to whoever is next, and returns the offer's id.
-pub fn offer(office: TestClient, student_id: Str, hours: Int = 24) -> Text {
-  proposed = proposal(office, student_id) else panic("there's nobody to offer them to")
-  office.send(Server.placing.make_offer(Seen.of(proposed), hours))
-}
-
-pub fn waited(family: TestClient) -> List<Int> { days_that_are(family, :waited) }
-
-// One simulation can't try every fault in a scene this long. Leaving out each half in turn does.
-pub fn half_of_the_faults() -> List<FaultKind> {
-  wants_stops = each(true, false)
-  FaultKind.all.filter(
-    kind => wants_stops == (kind is :crash | :process_crash | :power_loss | :torn_power_loss)
-  )
+pub fn undo(visit: Visit, request_id: Str, how: Undoing) {
+  booking = booking_of(visit.office, visit.maya)
+  match how {
+    :withdrawing => visit.office.send(Server.placing.withdraw(request_id))
+    :shortening => visit.office.send(Server.stays.shorten(booking, march(april(7)), false))
+    :canceling => visit.office.send(Server.stays.cancel(booking))
+    :disabling => visit.office.send(Server.people.set_disabled(visit.ids[0], true))
+  }
 }
