@@ -66,8 +66,8 @@ test "a family can't tell who a student is once it has declined them, or if it w
     _ = worlds.secretly_either(
       owner: office,
       outsiders: [copy ana, bea],
-      () => office.post_call(Server.students.add(details_for("Maya", 10, 13))),
-      () => office.post_call(Server.students.add(details_for("Mira", 10, 13))),
+      () => office.post_call(Server.students.add(details_for("Maya", march(10), march(13)))),
+      () => office.post_call(Server.students.add(details_for("Mira", march(10), march(13)))),
     )
     student_id = office.send(Server.students.list(false))[0].id
     ana.send(Server.hosting.decline(office_steps.offer(office, student_id)))
@@ -83,11 +83,10 @@ test "a family can't tell how much longer another's guest has asked to stay" wit
     _ = worlds.secretly_either(
       owner: office,
       outsiders: [copy bea],
-      () => office.post_call(Server.stays.ask_longer(booking, march(april(10)), 24)),
-      () => office.post_call(Server.stays.ask_longer(booking, march(april(15)), 24)),
+      () => office.post_call(Server.stays.ask_longer(booking, april(10), 24)),
+      () => office.post_call(Server.stays.ask_longer(booking, april(15), 24)),
     )
-    expect bea.send(Server.stays.list_again(booking, march(april(15)))) fails e
-      and e.kind is :forbidden
+    expect bea.send(Server.stays.list_again(booking, april(15))) fails e and e.kind is :forbidden
     try_office_routes(office, [bea])
   })
 }
@@ -103,8 +102,8 @@ test "a family can't tell the name of the one that was chosen" with scenarios {
       () => office.post_call(Server.people.invite("Ada", "ana@example.com", :family)),
     )
     anonymous().send(Server.reset.set_password(mailed_code("ana", since), "a-password"))
-    mark(signed_in("ana"), 1, 31, :available)
-    _ = office_steps.offer(office, enroll(office, "Maya", 10, 13))
+    mark(signed_in("ana"), march(1), march(31), :available)
+    _ = office_steps.offer(office, enroll(office, "Maya", march(10), march(13)))
     try_office_routes(office, [bea])
   })
 }
@@ -136,7 +135,7 @@ fn try_office_routes(office: TestClient, outsiders: [TestClient]) {
     }
 
     for student in office.send(Server.students.list(false)) {
-      guess = Entry { id: student.id, details: details_for("Maya", 10, 13) }
+      guess = Entry { id: student.id, details: details_for("Maya", march(10), march(13)) }
       expect outsider.send(Server.students.remove(Seen.of(guess))) fails e and e.kind is :forbidden
     }
   }
@@ -161,10 +160,10 @@ fn set_up_users(
 
   // The two families have different dates, so that neither is offered the other's students.
   day = if name == access_test.names[0] { 10 } else { 20 }
-  mark(user, day, day + 8, :available)
-  mark(user, day + 8, day + 8, :unavailable)
+  mark(user, march(day), march(day + 8), :available)
+  mark(user, march(day + 8), march(day + 8), :unavailable)
   take_turns(admin, user, day)
-  _ = office_steps.offer(admin, enroll(admin, "{name}'s student", day + 5, day + 7))
+  _ = office_steps.offer(admin, enroll(admin, "{name}'s student", march(day + 5), march(day + 7)))
   Customer {
     people: [user],
     staff: [copy admin, copy clerk],  // They may see every user's data.
@@ -184,9 +183,10 @@ fn set_up_with_one_offer(name: Str) -> Customer {
 // Leaves the family with offers that are accepted and declined, besides the open one.
 fn set_up_with_answers(name: Str) -> Customer {
   set_up_users(name, (office, family, day) => {
-    _ = office_steps.offer(office, enroll(office, "{name}'s guest", day, day + 3))
+    _ = office_steps.offer(office, enroll(office, "{name}'s guest", march(day), march(day + 3)))
     accept_offer(family)
-    passed = office_steps.offer(office, enroll(office, "{name}'s pass", day + 3, day + 5))
+    passed =
+      office_steps.offer(office, enroll(office, "{name}'s pass", march(day + 3), march(day + 5)))
     family.send(Server.hosting.decline(passed))
   })
 }

@@ -1,7 +1,7 @@
 import test_tabs { css }
 import server/scenarios { TestClient, move_clock }
 import ./helpers/accounts { joined }
-import ./helpers/days { march }
+import ./helpers/days { calendar_date, days_after, march }
 import ./helpers/family_steps { days_that_are, mark }
 import ./main { play }
 
@@ -39,10 +39,10 @@ test "tonight can be changed until midnight in Guatemala, and then counts as wai
   play(() => {
     ana = joined("ana")
     move_clock(20h)
-    mark(ana, 1, 2, :available)
+    mark(ana, march(1), march(2), :available)
     expect days_that_are(ana, :waited).is_empty()
     move_clock(1h)
-    expect mark(ana, 1, 2, each(:available, :unavailable)) fails e
+    expect mark(ana, march(1), march(2), each(:available, :unavailable)) fails e
       and e.message == "That date has already passed."
     expect days_that_are(ana, :waited) == [1] and days_that_are(ana, :available) == [2]
   })
@@ -51,11 +51,11 @@ test "tonight can be changed until midnight in Guatemala, and then counts as wai
 test "dates that are backward or too far off are refused" {
   play(() => {
     ana = joined("ana")
-    expect mark(ana, 5, 4, :available) fails e
+    expect mark(ana, march(5), march(4), :available) fails e
       and e.message == "The last night can't be before the first."
-    mark(ana, 1, 367, :available)
-    for last in [march(368), Date.of(9999, 12, 31) else never] {
-      expect ana.send(Server.calendar.set_nights(march(1), last, :available)) fails e
+    mark(ana, march(1), days_after(march(1), 366), :available)
+    for last in [days_after(march(1), 367), calendar_date(9999, 12, 31)] {
+      expect mark(ana, march(1), last, :available) fails e
         and e.message == "Choose a date within a year from today."
     }
   })

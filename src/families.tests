@@ -1,6 +1,7 @@
 import calls { Edit }
 import test_tabs { css, role }
 import server/scenarios { move_clock }
+import ./helpers/days { march }
 import ./helpers/family_steps { accept_offer, mark }
 import ./helpers/office_steps { enroll, offer }
 import ./helpers/schools { School, open_school }
@@ -12,13 +13,13 @@ with scenarios, test_tabs
 test "the office sees the families in line, with their waits, guests and free nights" {
   play(() => {
     School { office, ana, bea, .. } = open_school()
-    mark(bea, 20, 20, :unavailable)  // so that Ana gets both
-    for (from, to) in [(7, 9), (20, 24)] {
+    mark(bea, march(20), march(20), :unavailable)  // so that Ana gets both
+    for (from, to) in [(march(7), march(9)), (march(20), march(24))] {
       _ = offer(office, enroll(office, "Maya", from, to))
       accept_offer(ana)
     }
 
-    mark(bea, 20, 20, :available)
+    mark(bea, march(20), march(20), :available)
     move_clock(24h * 4)
     tab = office.open_tab("/families")
     expect tab.texts(css(".row-link")) == ["bea", "ana"]
@@ -38,7 +39,7 @@ test "the office sees a family's phone, calendar and history, and another family
     School { office, ana, bea, ana_id, .. } = open_school()
     saved = ana.send(Server.home.mine())
     _ = ana.send(Server.home.update(Edit.of(saved, Home { ..saved, phone: "5555 0101" })))
-    _ = offer(office, enroll(office, "Maya", 10, 13, needs: [:vegan]))
+    _ = offer(office, enroll(office, "Maya", march(10), march(13), needs: [:vegan]))
     tab = office.open_tab("/families")
     tab.click("ana")
     expect tab.is_visible("5555 0101") and tab.is_visible("5 waiting nights")

@@ -3,7 +3,7 @@ import test_tabs { css }
 import server/scenarios { TestClient, move_clock, wait }
 import ./families
 import ./helpers/accounts { invited, signed_in }
-import ./helpers/days { may }
+import ./helpers/days { april, march, may }
 import ./helpers/family_steps { accept_offer, accept_request, mark, set_diets }
 import ./helpers/office_steps { ask, book, enroll, offer }
 import ./helpers/schools { School, Trio, Visit, open_school, open_trio, open_visit }
@@ -26,8 +26,8 @@ fn booked_with(nights: Int) -> Text {
 test "each family is told why, as things stood when the offer was made" {
   play(() => {
     School { office, ana, bea, .. } = open_school()
-    _ = offer(office, enroll(office, "Maya", 10, 13, needs: [:vegan]))
-    _ = offer(office, enroll(office, "Tom", 12, 15))
+    _ = offer(office, enroll(office, "Maya", march(10), march(13), needs: [:vegan]))
+    _ = offer(office, enroll(office, "Tom", march(12), march(15)))
     set_diets(ana, [:vegan])
     move_clock(48h)
     expect reasons_shown_to(ana) == [
@@ -57,9 +57,9 @@ test "a family reads each reason for a skip, even once the student has been remo
 
   play(() => {
     School { office, ana, .. } = open_school()
-    maya = enroll(office, "Maya", 10, 13)
+    maya = enroll(office, "Maya", march(10), march(13))
     match obstacle {
-      :unavailable => mark(ana, 12, 12, :unavailable)
+      :unavailable => mark(ana, march(12), march(12), :unavailable)
       :declined => ana.send(Server.hosting.decline(offer(office, maya)))
       else => _ = offer(office, maya)
     }
@@ -76,9 +76,9 @@ test "a family that loses a tie is told how it was settled" {
   play(() => {
     office = open_school().office
     (cruz, dora) = (invited("cruz").0, invited("dora").0)
-    for family in [copy cruz, copy dora] { mark(family, 40, 90, :available) }
-    _ = offer(office, enroll(office, "Maya", 80, 83))  // too late to book a turn for Tom
-    _ = offer(office, enroll(office, "Tom", 50, 53))
+    for family in [copy cruz, copy dora] { mark(family, april(9), may(29), :available) }
+    _ = offer(office, enroll(office, "Maya", may(19), may(22)))  // too late to book a turn for Tom
+    _ = offer(office, enroll(office, "Tom", april(19), april(22)))
     expect reasons_shown_to(dora)[1]
       == "Another family also had 0 waiting nights, and it joined the school first."
     expect reasons_shown_to(cruz)[0]
@@ -89,13 +89,13 @@ test "a family that loses a tie is told how it was settled" {
 test "a family that loses a tie for having hosted more is told so" {
   play(() => {
     School { office, ana, bea, .. } = open_school()
-    for (family, arrival) in [(ana, 7), (copy bea, 6)] {
-      _ = offer(office, enroll(office, "Maya", arrival, 9))
+    for (family, arrival) in [(ana, march(7)), (copy bea, march(6))] {
+      _ = offer(office, enroll(office, "Maya", arrival, march(9)))
       accept_offer(family)
     }
 
     move_clock(24h * 4)
-    _ = offer(office, enroll(office, "Tom", 20, 22))
+    _ = offer(office, enroll(office, "Tom", march(20), march(22)))
     expect reasons_shown_to(bea)[0]
       == "Another family also had 1 waiting night, and it had hosted fewer nights in the past year."
   })
@@ -106,10 +106,10 @@ test "a family that loses a tie for having hosted more is told so" {
 test "a family is told when its turn was booked, and never wrongly that nobody had waited more" {
   play(() => {
     Trio { office, ana, bea, cruz, .. } = open_trio()
-    book(office, ana, 2)
-    book(office, bea, 9, nights: 3)
-    book(office, cruz, 16)
-    book(office, bea, 23)
+    book(office, ana, may(2))
+    book(office, bea, may(9), nights: 3)
+    book(office, cruz, may(16))
+    book(office, bea, may(23))
     lost_tie = "Another family also counted as having waited 0 nights, and it had fewer nights offered or booked."
     expect reasons_shown_to(ana) == [
       booked_with(30),
@@ -138,7 +138,7 @@ test "a family is told when its turn was booked, and never wrongly that nobody h
 test "a family whose turn is booked is chosen if no other suits, and those keep their nights" {
   play(() => {
     Trio { office, ana, bea, cruz, .. } = open_trio()
-    book(office, ana, 2)
+    book(office, ana, may(2))
     for family in [copy bea, copy cruz] { set_diets(family, []) }
     _ = offer(office, enroll(office, "Tom", may(9), may(16), needs: [:vegetarian]))
     expect reasons_shown_to(ana)[..2]
@@ -153,7 +153,10 @@ test "a family whose turn is booked is chosen if no other suits, and those keep 
 test "among booked turns, a family is told that it was skipped, or how it lost the tie" {
   play(() => {
     Trio { office, ana, bea, cruz, .. } = open_trio()
-    for (family, day) in [(copy ana, 2), (bea, 9), (copy cruz, 16)] { book(office, family, day) }
+    for (family, day) in [(copy ana, 2), (bea, 9), (copy cruz, 16)] {
+      book(office, family, may(day))
+    }
+
     set_diets(ana, [])
     _ = offer(office, enroll(office, "Tom", may(23), may(30), needs: [:vegetarian]))
     expect reasons_shown_to(ana)[..2] == [booked_with(30), "Not on the menu: Vegetarian."]
@@ -166,18 +169,18 @@ test "among booked turns, a family is told that it was skipped, or how it lost t
 
 test "a family with a guest isn't told that one whose turn was booked had no waiting nights either" {
   (departure, reason) = each(
-    (12, "it had fewer nights offered or booked"),
-    (9, "it had hosted fewer nights in the past year"),
+    (march(12), "it had fewer nights offered or booked"),
+    (march(9), "it had hosted fewer nights in the past year"),
   )
   play(() => {
     School { office, ana, bea, .. } = open_school()
-    for (family, from, to) in [(copy ana, 6, departure), (bea, 15, 17)] {
+    for (family, from, to) in [(copy ana, march(6), departure), (bea, march(15), march(17))] {
       _ = offer(office, enroll(office, "Maya", from, to))
       accept_offer(family)
     }
 
     move_clock(24h)
-    _ = offer(office, enroll(office, "Tom", 20, 22))
+    _ = offer(office, enroll(office, "Tom", march(20), march(22)))
     expect reasons_shown_to(ana)[0]
       == "Another family also counted as having waited 0 nights, and {reason}."
   })
@@ -196,7 +199,7 @@ test "a family learns of an offer that was made while the office had taken it ou
         Server.people.set_role(ids[0], :coordinator)
       }
     )
-    book(office, bea, 2)
+    book(office, bea, may(2))
     office.send(Server.people.set_disabled(ids[0], false))
     office.send(Server.people.set_role(ids[0], :family))
 
@@ -221,7 +224,7 @@ test "a family isn't told of offers from before it joined, even once it has been
   play(() => {
     Trio { office, ana, .. } = open_trio()
     (dora, dora_id) = invited("dora", :coordinator)
-    book(office, ana, 2)
+    book(office, ana, may(2))
     office.send(Server.people.set_role(dora_id, :family))
     (eva, eva_id) = invited("eva")
     for family in [dora, eva] {
@@ -240,7 +243,9 @@ test "older offers are on the next page" {
   play(() => {
     School { office, ana, .. } = open_school()
     for day in 7..=27 {
-      office.send(Server.placing.withdraw(offer(office, enroll(office, "Maya", day, 28))))
+      office.send(
+        Server.placing.withdraw(offer(office, enroll(office, "Maya", march(day), march(28))))
+      )
     }
 
     tab = ana.open_tab("/history")
@@ -253,7 +258,7 @@ test "older offers are on the next page" {
 test "a family can read its reasons, and the server's refusals, in Spanish" {
   play(() => {
     School { office, ana, .. } = open_school()
-    _ = offer(office, enroll(office, "Maya", 10, 13, needs: [:vegan]))
+    _ = offer(office, enroll(office, "Maya", march(10), march(13), needs: [:vegan]))
     tab = ana.open_tab("/account")
     tab.click("Español")
     tab.click("Historial")
@@ -270,14 +275,14 @@ test "a family's history lists each of its requests, and nobody else's gains any
   play(() => {
     Visit { office, ana, bea, cruz, maya, .. } = open_visit()
     others = [bea, cruz].map(it => it.send(Server.history.mine(none)))
-    ana.send(Server.hosting.decline(ask(office, maya, 20)))
-    office.send(Server.placing.withdraw(ask(office, maya, 9)))
-    _ = ask(office, maya, 10, hours: 1)
+    ana.send(Server.hosting.decline(ask(office, maya, april(20))))
+    office.send(Server.placing.withdraw(ask(office, maya, april(9))))
+    _ = ask(office, maya, april(10), hours: 1)
     move_clock(1h)
     wait(3s)
-    _ = ask(office, maya, 15)
+    _ = ask(office, maya, april(15))
     accept_request(ana)
-    _ = ask(office, maya, 17)
+    _ = ask(office, maya, april(17))
 
     tab = ana.open_tab("/history")
     expect tab.texts(css(".turns strong")) == [
@@ -307,7 +312,10 @@ test "requests fill the pages of their own family's history, and don't move anot
   play(() => {
     Visit { office, ana, bea, maya, .. } = open_visit()
     was = bea.send(Server.history.mine(none))
-    for _ in 0..25 { ana.send(Server.hosting.decline(ask(office, maya, 15))) }
+    for _ in 0..25 {
+      ana.send(Server.hosting.decline(ask(office, maya, april(15))))
+    }
+
     first = ana.send(Server.history.mine(none))
     second = ana.send(Server.history.mine(first.next))
     expect (first.turns.size, second.turns.size, second.next) == (20, 6, none)
@@ -318,9 +326,13 @@ test "requests fill the pages of their own family's history, and don't move anot
 test "a family's history links to its home wherever it names a diet" {
   play(() => {
     School { office, ana, bea, ana_id, .. } = open_school()
-    _ = offer(office, enroll(office, "Maya", 10, 13, needs: [:vegan]))  // Ana is skipped.
-    _ = offer(office, enroll(office, "Tom", 12, 15))
-    _ = offer(office, enroll(office, "Ida", 20, 21, needs: [:vegan]))  // She's behind Bea as well.
+
+    // Ana is skipped.
+    _ = offer(office, enroll(office, "Maya", march(10), march(13), needs: [:vegan]))
+    _ = offer(office, enroll(office, "Tom", march(12), march(15)))
+
+    // She's behind Bea as well.
+    _ = offer(office, enroll(office, "Ida", march(20), march(21), needs: [:vegan]))
     expect bea.open_tab("/history").count(css(".turns a")) == 0
     expect office.open_tab("/families/{ana_id}").count(css(".turns a")) == 0
     tab = ana.open_tab("/history")

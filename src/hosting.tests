@@ -14,13 +14,13 @@ with scenarios
 test "a family that has had a guest goes to the back, and starts to wait again" {
   play(() => {
     School { office, ana, bea_id, .. } = open_school()
-    _ = offer(office, enroll(office, "Maya", 7, 9))
+    _ = offer(office, enroll(office, "Maya", march(7), march(9)))
     accept_offer(ana)
     expect waited(ana).size == 5
     move_clock(24h * 5)
     expect waited(ana) == [9, 10] and days_that_are(ana, :guest) == [7, 8]
     expect days_that_are(ana, :spent) == [1, 2, 3, 4, 5, 6]
-    expect proposal(office, enroll(office, "Tom", 20, 22))?.family_id == bea_id
+    expect proposal(office, enroll(office, "Tom", march(20), march(22)))?.family_id == bea_id
     expect ana.send(Server.hosting.my_guests()).booked.is_empty()
   })
 }
@@ -28,7 +28,7 @@ test "a family that has had a guest goes to the back, and starts to wait again" 
 test "a family that declines keeps its nights, and isn't asked again unless the dates change" {
   play(() => {
     School { office, ana, ana_id, bea_id, .. } = open_school()
-    maya = enroll(office, "Maya", 10, 13)
+    maya = enroll(office, "Maya", march(10), march(13))
     ana.send(Server.hosting.decline(offer(office, maya)))
     expect waited(ana).size == 5 and proposal(office, maya)?.family_id == bea_id
     change_student(office, maya, it => it.departure = march(12))
@@ -39,7 +39,7 @@ test "a family that declines keeps its nights, and isn't asked again unless the 
 test "an old screen can't accept an offer that has expired, even once it's been made afresh" {
   play(() => {
     School { office, ana, ana_id, .. } = open_school()
-    maya = enroll(office, "Maya", 10, 13)
+    maya = enroll(office, "Maya", march(10), march(13))
     _ = offer(office, maya)
     accepting = Server.hosting.accept(on_screen(ana))
     move_clock(24h)
@@ -56,7 +56,7 @@ test "an old screen can't accept an offer that has expired, even once it's been 
 test "an offer for tonight expires at midnight, though it was made for a day" {
   play(() => {
     School { office, ana, .. } = open_school()
-    _ = offer(office, enroll(office, "Maya", 6, 9))
+    _ = offer(office, enroll(office, "Maya", march(6), march(9)))
     expect "{on_screen(ana).value.answer_by}" == "2027-03-07T06:00:00.000Z"
   })
 }
@@ -64,7 +64,7 @@ test "an offer for tonight expires at midnight, though it was made for a day" {
 test "nobody else can answer a family's offer" {
   play(() => {
     School { office, ana, bea, .. } = open_school()
-    id = offer(office, enroll(office, "Maya", 10, 13))
+    id = offer(office, enroll(office, "Maya", march(10), march(13)))
     for call in [Server.hosting.accept(on_screen(ana)), Server.hosting.decline(id)] {
       expect bea.send(call) fails e and e.kind is :not_found
       expect office.send(call) fails e and e.kind is :not_found
@@ -76,7 +76,7 @@ test "nobody else can answer a family's offer" {
 test "an acceptance is saved once, even if the server crashes or its disk fails" {
   play(() => {
     School { office, ana, .. } = open_school()
-    _ = offer(office, enroll(office, "Maya", 10, 13))
+    _ = offer(office, enroll(office, "Maya", march(10), march(13)))
     (same_call, accepting) =
       (ana.with_header("idempotency-key", "k1"), Server.hosting.accept(on_screen(ana)))
     _ = simulate(except: half_of_the_faults(), () => same_call.post_call(accepting))
@@ -90,7 +90,7 @@ test "an acceptance is saved once, even if the server crashes or its disk fails"
 test "a family can't accept without having seen a note that was added since" {
   play(() => {
     School { office, ana, .. } = open_school()
-    maya = enroll(office, "Maya", 10, 13)
+    maya = enroll(office, "Maya", march(10), march(13))
     _ = offer(office, maya)
     accepting = Server.hosting.accept(on_screen(ana))
     change_student(office, maya, it => it.notes = "She's bringing her dog.")
@@ -146,11 +146,11 @@ test "offers appear on a family's screen, where it accepts one and declines anot
     with test_tabs {
   play(() => {
     School { office, ana, bea, .. } = open_school()
-    mark(bea, 10, 10, :unavailable)  // so that Ana gets both
+    mark(bea, march(10), march(10), :unavailable)  // so that Ana gets both
     tab = ana.open_tab("/")
     _ = [
-      offer(office, enroll(office, "Tom", 20, 22)),
-      offer(office, enroll(office, "Maya", 10, 13)),
+      offer(office, enroll(office, "Tom", march(20), march(22))),
+      offer(office, enroll(office, "Maya", march(10), march(13))),
     ]
     wait(3s)
     expect tab.texts(css("article h2")) == ["Will you host Maya?", "Will you host Tom?"]
@@ -211,7 +211,7 @@ test "a family with two guests to come is told that its turn is booked for every
 test "a family whose answer arrives too late is told so" with test_tabs {
   play(() => {
     School { office, ana, .. } = open_school()
-    _ = offer(office, enroll(office, "Maya", 10, 13))
+    _ = offer(office, enroll(office, "Maya", march(10), march(13)))
     move_clock(24h - 4s)
     tab = ana.open_tab("/")
     tab.set_network(:offline)
@@ -227,7 +227,7 @@ test "a family whose guest arrives today, and fills its calendar, is asked for m
     with test_tabs {
   play(() => {
     School { office, ana, .. } = open_school()
-    _ = offer(office, enroll(office, "Maya", 6, 32))
+    _ = offer(office, enroll(office, "Maya", march(6), april(1)))
     accept_offer(ana)
     tab = ana.open_tab("/")
     expect tab.is_visible("Staying") and tab.is_visible("Add dates")
@@ -278,7 +278,7 @@ test "a refusal doesn't cover the menu, which is at the bottom on a phone" with 
     each((320, "es", "Aceptar Maya"), (390, "en", "Accept Maya"), (768, "en", "Accept Maya"))
   play(() => {
     School { office, bea, .. } = open_school()
-    _ = offer(office, enroll(office, "Maya", 10, 13, needs: [:vegan]))
+    _ = offer(office, enroll(office, "Maya", march(10), march(13), needs: [:vegan]))
     set_diets(bea, [])
     tab = bea.open_tab("/turn?lang={language}")
     tab.resize(width, 700)

@@ -1,6 +1,6 @@
 // The school's turns as they'd be kept on paper, for seasons.tests to compare the server with. It's
-// written from SPEC.md and NOTES.md, and calls none of the server's code. A night is a day of
-// March, and a family, a student or an offer is a position in its list.
+// written from SPEC.md and NOTES.md, and calls none of the server's code. Nights are numbered
+// from the season's first, and a family, a student or an offer is a position in its list.
 import ../share/diets { Diet }
 import ./history { Outcome }
 import ./line { Obstacle }

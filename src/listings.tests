@@ -1,7 +1,7 @@
 import calls { Seen }
 import test_tabs { css }
 import server/scenarios { TestClient, move_clock, wait }
-import ./helpers/days { april, april_stay, march }
+import ./helpers/days { april, april_stay, days_after }
 import ./helpers/family_steps { accept_offer, accept_request, on_screen, stays_with }
 import ./helpers/office_steps {
   ask, booking_of, change_student, enroll, linked_to, list_again, move_on, offer, proposal,
@@ -20,10 +20,10 @@ test "the listings of a student who moves twice all link to each other" with tes
   play(() => {
     Visit { office, bea, maya, .. } = open_visit()
     expect not office.open_tab("/students/{maya}").is_visible("This student's other listings")
-    second = move_on(office, maya, 6)
+    second = move_on(office, maya, april(6))
     _ = offer(office, second)
     accept_offer(bea)
-    third = move_on(office, second, 7)
+    third = move_on(office, second, april(7))
     expect linked_to(office, maya) == [second, third] and linked_to(office, second) == [maya, third]
 
     tab = office.open_tab("/students/{third}")
@@ -53,12 +53,12 @@ test "a listing isn't offered for a night that another has, and the refusal name
 
   play(() => {
     Visit { office, maya, .. } = open_visit()
-    second = move_on(office, maya, 6)
-    change_student(office, second, it => it.arrival = march(april(5)))
+    second = move_on(office, maya, april(6))
+    change_student(office, second, it => it.arrival = april(5))
     tab = office.open_tab("/students/{second}?lang={language}")
     tab.click(button)
     expect tab.texts(css(".form-error")) == [refusal]
-    change_student(office, second, it => it.arrival = march(april(6)))
+    change_student(office, second, it => it.arrival = april(6))
     _ = offer(office, second)
   })
 }
@@ -66,15 +66,15 @@ test "a listing isn't offered for a night that another has, and the refusal name
 test "later listings stay linked and apart once the first has been removed" {
   play(() => {
     Visit { office, bea, maya, .. } = open_visit()
-    second = move_on(office, maya, 6)
+    second = move_on(office, maya, april(6))
     _ = offer(office, second)
     accept_offer(bea)
-    third = move_on(office, second, 7)
+    third = move_on(office, second, april(7))
     office.send(Server.stays.cancel(booking_of(office, maya)))
     office.send(Server.students.remove(Seen.of(office.send(Server.students.one(maya)))))
     expect linked_to(office, third) == [second]
 
-    change_student(office, third, it => it.arrival = march(april(6)))
+    change_student(office, third, it => it.arrival = april(6))
     expect office.send(
       Server.placing.make_offer(Seen.of(proposal(office, third) else never), 24)
     ) fails e and e.message.ends_with("booked with bea: 2027-04-06 – 2027-04-07.")
@@ -89,7 +89,7 @@ test "a student is listed again for the extra nights, and never has two homes fo
     with test_tabs {
   play(() => {
     Visit { office, ana, bea, ids, maya, .. } = open_visit()
-    ana.send(Server.hosting.decline(ask(office, maya, 15)))
+    ana.send(Server.hosting.decline(ask(office, maya, april(15))))
     tab = office.open_tab("/students/{maya}")
     tab.click("Staying longer")
     tab.type("New day of leaving", "2027-04-15")
@@ -109,14 +109,15 @@ test "a student is listed again for the extra nights, and never has two homes fo
     expect tab.texts(css(".listings a")) == ["Apr 1 – Apr 8, 2027 · 7 nights"]
     expect tab.has_text(css(".line .unsuitable"), "This student is moving out of this home.")
     offer_id = offer(office, second)
-    expect ask(office, maya, 10) fails e and e.message.ends_with("bea: 2027-04-08 – 2027-04-15.")
+    expect ask(office, maya, april(10)) fails e
+      and e.message.ends_with("bea: 2027-04-08 – 2027-04-15.")
     bea.send(Server.hosting.decline(offer_id))
 
-    _ = ask(office, maya, 10)
+    _ = ask(office, maya, april(10))
     expect offer(office, second) fails e and e.message.ends_with("ana: 2027-04-01 – 2027-04-10.")
     accept_request(ana)
     expect offer(office, second) fails e and e.message.ends_with("ana: 2027-04-01 – 2027-04-10.")
-    change_student(office, second, it => it.arrival = march(april(10)))
+    change_student(office, second, it => it.arrival = april(10))
     expect proposal(office, second)?.family_id == ids[1]
     _ = offer(office, second)
     accept_offer(bea)
@@ -127,15 +128,16 @@ test "a student is listed again for the extra nights, and never has two homes fo
 test "a student is only listed again for later nights, with no request open, until the day of leaving" {
   play(() => {
     Visit { office, maya, .. } = open_visit()
-    expect list_again(office, maya, each(8, 5 + 367)) fails e and e.field == "leaves"
-    id = ask(office, maya, 10)
-    expect list_again(office, maya, 15) fails e
+    expect list_again(office, maya, each(april(8), days_after(april(5), 367))) fails e
+      and e.field == "leaves"
+    id = ask(office, maya, april(10))
+    expect list_again(office, maya, april(15)) fails e
       and e.message == "This stay already has an open request."
     office.send(Server.placing.withdraw(id))
     move_clock(24h * 3 + 13h + 55m)  // It's five to midnight on April 8.
-    _ = list_again(office, maya, 15)
+    _ = list_again(office, maya, april(15))
     move_clock(5m)
-    expect list_again(office, maya, 15) fails e
+    expect list_again(office, maya, april(15)) fails e
       and e.message == "This stay is over, so it can't be changed."
   })
 }
@@ -161,7 +163,7 @@ test "a listing isn't offered while another has an open offer, and the refusal n
     Visit { office, bea, cruz, .. } = open_visit()
     (tom, _) = offer_tom(office)
     accept_offer(bea)
-    _ = offer(office, list_again(office, tom, 26))
+    _ = offer(office, list_again(office, tom, april(26)))
     office.send(Server.stays.cancel(booking_of(office, tom)))
     tab = office.open_tab("/students/{tom}?lang={language}")
     tab.click(button)
@@ -198,11 +200,11 @@ test "a request on one listing and an offer on another can be open together, in 
   is_request_first = each(true, false)
   play(() => {
     Visit { office, ana, bea, maya, .. } = open_visit()
-    second = list_again(office, maya, 15)
-    change_student(office, second, it => it.arrival = march(april(10)))
-    if is_request_first { _ = ask(office, maya, 10) }
+    second = list_again(office, maya, april(15))
+    change_student(office, second, it => it.arrival = april(10))
+    if is_request_first { _ = ask(office, maya, april(10)) }
     _ = offer(office, second)
-    if not is_request_first { _ = ask(office, maya, 10) }
+    if not is_request_first { _ = ask(office, maya, april(10)) }
     accept_request(ana)
     accept_offer(bea)
   })
@@ -220,12 +222,12 @@ test "a move counts on a listing that was made before it, until the office asks 
     with test_tabs {
   play(() => {
     Visit { office, bea, cruz, maya, .. } = open_visit()
-    extra = list_again(office, maya, 22)
-    with_bea = move_on(office, maya, 5)
+    extra = list_again(office, maya, april(22))
+    with_bea = move_on(office, maya, april(5))
     _ = offer(office, with_bea)
     accept_offer(bea)
     move_clock(24h)
-    _ = offer(office, move_on(office, with_bea, 6))
+    _ = offer(office, move_on(office, with_bea, april(6)))
     accept_offer(cruz)
 
     expect homes_left(office, extra) == ["ana", "bea"]
@@ -259,7 +261,7 @@ test "a move counts on a listing that's made after it, even once its own has bee
     bea.send(Server.hosting.decline(offer(office, tom)))
     _ = offer(office, tom)
     accept_offer(cruz)
-    expect homes_left(office, list_again(office, tom, 30)) == ["bea", "cruz"]
+    expect homes_left(office, list_again(office, tom, april(30))) == ["bea", "cruz"]
   })
 }
 
@@ -267,11 +269,11 @@ test "a move leaves an offer that the family already has, and ends an earlier as
   is_accepted = each(true, false)
   play(() => {
     Visit { office, ana, bea, cruz, ids, maya } = open_visit()
-    extra = list_again(office, maya, 15)
+    extra = list_again(office, maya, april(15))
     office.send(Server.placing.ask_again(extra, ids[0]))
     for family in [bea, cruz] { family.send(Server.hosting.decline(offer(office, extra))) }
     id = offer(office, extra)
-    _ = move_on(office, maya, 6)
+    _ = move_on(office, maya, april(6))
     expect on_screen(ana).value.offer_id == id
     if is_accepted {
       accept_offer(ana)
@@ -295,7 +297,7 @@ test "a correction to a name or notes reaches the student's other listings, and 
     with test_tabs {
   play(() => {
     Visit { office, ana, bea, cruz, maya, .. } = open_visit()
-    second = list_again(office, maya, 15)
+    second = list_again(office, maya, april(15))
     _ = offer(office, second)
     namesake = enroll(office, "Maya", april(20), april(27))
     change_student(office, maya, it => it.notes = "Severe peanut allergy.")
@@ -316,7 +318,7 @@ test "a correction to a name or notes reaches the student's other listings, and 
     expect stays_with(ana) == [april_stay(1, 8)]
     expect on_screen(bea).value.needs.stay == april_stay(8, 15)
     expect office.send(Server.students.list(false)).map(it => (it.arrival, it.nights))
-      == [(march(april(1)), 7), (march(april(8)), 7), (march(april(20)), 7)]
+      == [(april(1), 7), (april(8), 7), (april(20), 7)]
     expect wording_of(office, namesake) == ("Maya", "")
   })
 }
@@ -340,9 +342,10 @@ test "the edit form says what reaches the other listings, and dates and diets do
 
   play(() => {
     Visit { office, maya, .. } = open_visit()
-    (first, second) = (office.send(Server.students.one(maya)).details, list_again(office, maya, 15))
+    (first, second) =
+      (office.send(Server.students.one(maya)).details, list_again(office, maya, april(15)))
     change_student(office, second, it => {
-      it.departure = march(april(20))
+      it.departure = april(20)
       it.diets = [:vegan]
     })
 
@@ -358,7 +361,7 @@ test "the edit form says what reaches the other listings, and dates and diets do
 test "a family can't accept from a screen that shows the notes from before a correction" {
   play(() => {
     Visit { office, bea, maya, .. } = open_visit()
-    _ = offer(office, list_again(office, maya, 15))
+    _ = offer(office, list_again(office, maya, april(15)))
     seen = on_screen(bea)
     change_student(office, maya, it => it.notes = "Severe peanut allergy.")
     expect bea.send(Server.hosting.accept(seen)) fails e and e.code == "changed_elsewhere"

@@ -1,10 +1,11 @@
 // Giving a family more time to answer. Each scene begins on April 5 at 10:00, with Maya at Ana's.
 import test_tabs { css }
+import time { Date }
 import zone
 import server/scenarios { TestClient, anonymous, checkpoint, move_clock, wait }
 import ../share/nights { midnight_of, on_school_clock }
 import ./helpers/accounts { invited }
-import ./helpers/days { april, april_stay, march }
+import ./helpers/days { april, april_stay }
 import ./helpers/family_steps {
   accept_offer, accept_request, days_that_are, mark, on_screen, request_on_screen, stays_with,
 }
@@ -19,9 +20,9 @@ import ./placing
 
 with scenarios
 
-// Moves the clock on to this hour of a day in April, and lets the server's jobs run.
-fn skip_to(day: Int, hour: Int) {
-  moment = midnight_of(march(april(day - 1)).day_number()) + 1h * hour
+// Moves the clock on to this hour of that day, and lets the server's jobs run.
+fn skip_to(day: Date, hour: Int) {
+  moment = midnight_of(day.day_number() - 1) + 1h * hour
   move_clock(Duration.from_ms(moment.ms() - checkpoint().at))
   wait(5s)
 }
@@ -38,20 +39,20 @@ test "any coordinator gives more time, again and again, up to the midnight of th
   play(() => {
     (Visit { office, bea, .. }, (dora, _)) = (open_visit(), invited("dora", :coordinator))
     (_, id) = offer_tom(office)
-    skip_to(5, 18)
+    skip_to(april(5), 18)
     since = checkpoint()
     expect give(office, id, 6) fails e and e.message == no_later
     wait(5s)
     expect deadline_of(bea) == "04-06 10:00" and since.outgoing_calls("MAIL").is_empty()
     give(office, id, 72)
     expect deadline_of(bea) == "04-08 18:00"
-    skip_to(8, 12)
+    skip_to(april(8), 12)
     give(dora, id, 72)
     expect deadline_of(bea) == "04-11 12:00"
-    skip_to(11, 9)
+    skip_to(april(11), 9)
     give(office, id, 72)
-    expect on_screen(bea).value.answer_by == midnight_of(march(april(12)).day_number())
-    skip_to(11, 10)
+    expect on_screen(bea).value.answer_by == midnight_of(april(12).day_number())
+    skip_to(april(11), 10)
     expect give(office, id, 72) fails e
       and e.message == "The deadline can't be later than the midnight that ends the first night."
   })
@@ -63,10 +64,10 @@ test "an offer holds its nights until its new deadline, and its maker hears once
     (_, id) = offer_tom(dora)
     since = checkpoint()
     give(office, id, 48)
-    skip_to(6, 12)
+    skip_to(april(6), 12)
     expect mark(bea, april(14), april(14), :unavailable) fails e
       and e.message.contains("an offer or a guest")
-    skip_to(7, 9)
+    skip_to(april(7), 9)
     wait(59m)
     expect subjects_to("dora", since).is_empty()
     wait(2m)
@@ -79,11 +80,11 @@ test "an offer holds its nights until its new deadline, and its maker hears once
 test "a request gets more time, and its mail says that it's about staying longer" {
   play(() => {
     Visit { office, ana, maya, .. } = open_visit()
-    id = ask(office, maya, 15, hours: 6)
-    skip_to(5, 15)
+    id = ask(office, maya, april(15), hours: 6)
+    skip_to(april(5), 15)
     since = checkpoint()
     give(office, id, 24)
-    skip_to(6, 14)
+    skip_to(april(6), 14)
     [sent] = mail_to("ana", since) else panic("Ana gets one mail")
     expect sent.lines() == [
       "Solicitud para quedarse más tiempo: tienen más tiempo para responder / Request to stay longer: you have more time to answer",
@@ -105,8 +106,8 @@ test "a request gets more time, and its mail says that it's about staying longer
 test "a request's deadline stops at the midnight of its first extra night" {
   play(() => {
     Visit { office, ana, maya, .. } = open_visit()
-    id = ask(office, maya, 15, hours: 72)
-    skip_to(7, 10)
+    id = ask(office, maya, april(15), hours: 72)
+    skip_to(april(7), 10)
     give(office, id, 48)
     expect deadline_of(ana) == "04-09 00:00"
     expect give(office, id, 72) fails e
@@ -161,12 +162,12 @@ test "a family answers an offer or a request as it was shown with the earlier de
   (is_request, is_accepted) = (each(true, false), each(true, false))
   play(() => {
     Visit { office, ana, bea, maya, .. } = open_visit()
-    id = if is_request { ask(office, maya, 15) } else { offer_tom(office).1 }
+    id = if is_request { ask(office, maya, april(15)) } else { offer_tom(office).1 }
     (family, seen) = if is_request { (ana, request_on_screen(ana)) } else { (bea, on_screen(bea)) }
     give(office, id, 48)
-    skip_to(7, 9)
+    skip_to(april(7), 9)
     family.send(if is_accepted { Server.hosting.accept(seen) } else { Server.hosting.decline(id) })
-    expect stays_with(family).any(stay => stay.has(march(april(14)).day_number())) == is_accepted
+    expect stays_with(family).any(stay => stay.has(april(14).day_number())) == is_accepted
     expect days_that_are(family, :offered).is_empty()
   })
 }
@@ -229,7 +230,7 @@ test "the office gives more time on the student's page, and it's still the same 
     Visit { office, ana, bea, cruz, .. } = open_visit()
     (tom, id) = offer_tom(office)
     (page, tab) = (office.open_tab("/students/{tom}"), bea.open_tab("/turn"))
-    skip_to(5, 18)
+    skip_to(april(5), 18)
     since = checkpoint()
     page.click("Give more time")
     page.type("Time to answer", "48 hours")
@@ -237,7 +238,7 @@ test "the office gives more time on the student's page, and it's still the same 
     wait(5s)
     due = "The answer is due by Apr 7, 2027, 6:00 PM, Guatemala time."
     expect page.is_visible(due) and tab.is_visible(due)
-    for (day, hour) in [(6, 11), (7, 17)] { skip_to(day, hour) }
+    for (day, hour) in [(6, 11), (7, 17)] { skip_to(april(day), hour) }
     expect since.outgoing_calls("MAIL").size == 1
     expect mail_to("bea", since)[0].contains("Answer by: 2027-04-07 18:00")
 
@@ -279,8 +280,8 @@ test "the office gives a request more time, and is told in its language why it c
 
   play(() => {
     Visit { office, ana, maya, .. } = open_visit()
-    skip_to(6, 10)
-    _ = ask(office, maya, 15, hours: 48)
+    skip_to(april(6), 10)
+    _ = ask(office, maya, april(15), hours: 48)
     page = office.open_tab("/students/{maya}?lang={language}")
     page.click(button)
     page.click(save)

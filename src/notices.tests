@@ -5,7 +5,7 @@ import server/scenarios {
 }
 import ../share/nights { date_of }
 import ./helpers/accounts { invited }
-import ./helpers/days { april, march, may }
+import ./helpers/days { april, days_after, march, may }
 import ./helpers/family_steps { accept_offer, accept_request, mark, on_screen, set_diets }
 import ./helpers/faults { half_of_the_faults }
 import ./helpers/inboxes { hold_up_mail, mail_to, subjects_to }
@@ -28,7 +28,7 @@ with scenarios
 test "only the chosen family is mailed its offer, and the coordinator hears how each one ends" {
   play(() => {
     School { office, bea, .. } = open_school()
-    (maya, since) = (enroll(office, "Maya", 10, 13), checkpoint())
+    (maya, since) = (enroll(office, "Maya", march(10), march(13)), checkpoint())
     _ = offer(office, maya)
     wait(5s)
     [sent] = mail_to("ana", since) else panic("Ana gets one mail")
@@ -50,7 +50,7 @@ test "only the chosen family is mailed its offer, and the coordinator hears how 
 test "a withdrawal is mailed to the family, and an answer to the coordinator who made the offer" {
   play(() => {
     (School { office, ana, .. }, (cruz, _)) = (open_school(), invited("cruz", :coordinator))
-    maya = enroll(office, "Maya", 10, 13)
+    maya = enroll(office, "Maya", march(10), march(13))
     id = offer(cruz, maya)
     wait(5s)
     (since, is_declined) = (checkpoint(), each(true, false))
@@ -71,7 +71,7 @@ test "a withdrawal is mailed to the family, and an answer to the coordinator who
 test "a coordinator who has become a family isn't told which family answered their offer" {
   play(() => {
     (School { office, ana, .. }, (cruz, cruz_id)) = (open_school(), invited("cruz", :coordinator))
-    _ = offer(cruz, enroll(office, "Maya", 10, 13))
+    _ = offer(cruz, enroll(office, "Maya", march(10), march(13)))
     office.send(Server.people.set_role(cruz_id, :family))
     since = checkpoint()
     accept_offer(ana)
@@ -98,7 +98,7 @@ test "an answer is mailed to the offer's maker while they work in the office, or
   (account, ending) = (each_account(), each(Status.accepted, :declined, :expired))
   play(() => {
     (School { office, ana, .. }, (cruz, cruz_id)) = (open_school(), invited("cruz", :coordinator))
-    id = offer(cruz, enroll(office, "Maya", 10, 13))
+    id = offer(cruz, enroll(office, "Maya", march(10), march(13)))
     since = hold_up_mail(() => {
       match ending {
         :accepted => accept_offer(ana)
@@ -145,7 +145,7 @@ test "someone who leaves the office while their copy of an answer is held up doe
   play(() => {
     School { office, ana, .. } = open_school()
     ((maker, maker_id), (_, eva_id)) = (invited("dora", :coordinator), invited("eva", :coordinator))
-    _ = offer(maker, enroll(office, "Maya", 10, 13))
+    _ = offer(maker, enroll(office, "Maya", march(10), march(13)))
     office.send(Server.people.set_disabled(maker_id, true))
     since = hold_up_mail(() => {
       accept_offer(ana)
@@ -163,7 +163,7 @@ test "the whole office hears an answer, even if the server crashes or its disk f
   play(() => {
     School { office, ana, .. } = open_school()
     ((maker, maker_id), _) = (invited("dora", :coordinator), invited("eva", :coordinator))
-    _ = offer(maker, enroll(office, "Maya", 10, 13))
+    _ = offer(maker, enroll(office, "Maya", march(10), march(13)))
     office.send(Server.people.set_disabled(maker_id, true))
     wait(5s)
     since = checkpoint()
@@ -184,8 +184,8 @@ test "a family is mailed whatever the office takes back, even if it has left the
   play(() => {
     everyone = open_school()
     (office, booking) = (everyone.office, Seen.of(book_maya(everyone).0))
-    mark(everyone.bea, 20, 20, :unavailable)  // so that Ana gets both
-    open_offer = offer(office, enroll(office, "Tom", 20, 22))
+    mark(everyone.bea, march(20), march(20), :unavailable)  // so that Ana gets both
+    open_offer = offer(office, enroll(office, "Tom", march(20), march(22)))
     since = hold_up_mail(() => {
       office.send(Server.placing.withdraw(open_offer))
       change_account(office, everyone.ana_id, account)
@@ -202,7 +202,7 @@ test "a family is mailed whatever the office takes back, even if it has left the
 test "an offer that expired while the server was down isn't mailed" {
   play(() => {
     office = open_school().office
-    _ = offer(office, enroll(office, "Maya", 10, 13))
+    _ = offer(office, enroll(office, "Maya", march(10), march(13)))
     kill()
     since = checkpoint()
     wait(25h)
@@ -215,7 +215,7 @@ test "an offer that expired while the server was down isn't mailed" {
 test "a family isn't told that an offer was withdrawn once it has been made again" {
   play(() => {
     office = open_school().office
-    maya = enroll(office, "Maya", 10, 13)
+    maya = enroll(office, "Maya", march(10), march(13))
     id = offer(office, maya)
     since = hold_up_mail(() => {
       office.send(Server.placing.withdraw(id))
@@ -315,7 +315,7 @@ test "however long a family's mail is held up, it's true when it arrives, and ha
   set_time_limit(2m)
   play(() => {
     everyone = open_school()
-    maya = enroll(everyone.office, "Maya", 15, 25)
+    maya = enroll(everyone.office, "Maya", march(15), march(25))
     var latest = News.offered
     since = hold_up_mail(() => {
       for _ in 0..each(1..=5) { latest = take_step(everyone, maya) }
@@ -349,7 +349,7 @@ test "a request is mailed to its family, and how it ends to the coordinator who 
     (Visit { ana, maya, .. }, (dora, _)) = (open_visit(), invited("dora", :coordinator))
     move_clock(24h * 3 + 10h)  // It's 20:00 on the day of leaving.
     since = checkpoint()
-    id = ask(dora, maya, 15, hours: 72)
+    id = ask(dora, maya, april(15), hours: 72)
     wait(5s)
     match ending {
       :accepted => accept_request(ana)
@@ -384,7 +384,7 @@ test "a family is mailed that its request was withdrawn, however that came about
 
   play(() => {
     visit = open_visit()
-    id = ask(visit.office, visit.maya, 15)
+    id = ask(visit.office, visit.maya, april(15))
     since = hold_up_mail(() => undo(visit, id, how))
     expect subjects_to("ana", since).sorted()
       == also + ["Solicitud para quedarse más tiempo retirada / Request to stay longer withdrawn"]
@@ -396,12 +396,12 @@ test "a request's withdrawal isn't mailed late if a newer one is open or accepte
     each<(Status, List<News>)>((:open, [:offered]), (:accepted, []), (:declined, [:withdrawn]))
   play(() => {
     Visit { office, ana, maya, .. } = open_visit()
-    _ = ask(office, maya, 9)
+    _ = ask(office, maya, april(9))
     accept_request(ana)
-    id = ask(office, maya, 15)
+    id = ask(office, maya, april(15))
     since = hold_up_mail(() => {
       office.send(Server.placing.withdraw(id))
-      again = ask(office, maya, 12)
+      again = ask(office, maya, april(12))
       if answer is :accepted { accept_request(ana) }
       if answer is :declined { ana.send(Server.hosting.decline(again)) }
     })
@@ -414,8 +414,8 @@ test "a family isn't told that a stay was shortened once it has been lengthened 
   play(() => {
     Visit { office, ana, maya, .. } = open_visit()
     since = hold_up_mail(() => {
-      office.send(Server.stays.shorten(booking_of(office, maya), march(april(7)), false))
-      _ = ask(office, maya, 15)
+      office.send(Server.stays.shorten(booking_of(office, maya), april(7), false))
+      _ = ask(office, maya, april(15))
       accept_request(ana)
     })
 
@@ -482,7 +482,7 @@ test "more time is saved once, and mailed, even if the server crashes or its dis
   set_time_limit(2m)
   play(() => {
     School { office, ana, .. } = open_school()
-    id = offer(office, enroll(office, "Maya", 6, 13), hours: 2)
+    id = offer(office, enroll(office, "Maya", march(6), march(13)), hours: 2)
     wait(5s)
     (same_call, giving) =
       (office.with_header("idempotency-key", "k1"), Server.placing.give_more_time(id, 72))
@@ -515,12 +515,12 @@ test "a family isn't told that a student was taken back once it has them on a ne
   (news, expected) = each<(News, List<Text>)>((:canceled, []), (:withdrawn, [News.offered.subject]))
   play(() => {
     Visit { office, bea, maya, .. } = open_visit()
-    second = list_again(office, maya, 15)
+    second = list_again(office, maya, april(15))
     id = place_for(news, office, bea, second)
     since = hold_up_mail(() => {
       take_back(news, office, second, id)
       office.send(Server.students.remove(Seen.of(office.send(Server.students.one(second)))))
-      _ = place_for(news, office, bea, list_again(office, maya, 15))
+      _ = place_for(news, office, bea, list_again(office, maya, april(15)))
     })
 
     expect subjects_to("bea", since) == expected
@@ -530,7 +530,7 @@ test "a family isn't told that a student was taken back once it has them on a ne
 test "a family hears that its stay was canceled, though it has another student for those nights" {
   play(() => {
     Visit { office, bea, maya, .. } = open_visit()
-    second = list_again(office, maya, 15)
+    second = list_again(office, maya, april(15))
     _ = offer(office, second)
     accept_offer(bea)
     since = hold_up_mail(() => {
@@ -548,14 +548,15 @@ type Listing = same | linked | someone_else
 test "held-up news of what was taken back is sent unless the family has them for one of its nights" {
   set_time_limit(3m)
   (news, listing) = (each(News.canceled, :withdrawn), each(Listing.same, :linked, :someone_else))
-  (arrival, departure, shares_a_night) = each((8, 11, true), (14, 20, true), (15, 20, false))
+  (arrival, departure, shares_a_night) =
+    each((april(8), april(11), true), (april(14), april(20), true), (april(15), april(20), false))
   (is_same_family, answer) = (each(true, false), each(Status.open, :accepted, :declined))
   play(() => {
     Visit { office, bea, cruz, maya, .. } = open_visit()
-    first = list_again(office, maya, 15)
+    first = list_again(office, maya, april(15))
     next = match listing {
       :same => copy first
-      :linked => list_again(office, maya, 15)
+      :linked => list_again(office, maya, april(15))
       :someone_else => enroll(office, "Maya", april(8), april(15))
     }
 
@@ -563,11 +564,11 @@ test "held-up news of what was taken back is sent unless the family has them for
     since = hold_up_mail(() => {
       take_back(news, office, first, id)
       change_student(office, next, it => {
-        it.arrival = march(april(arrival))
-        it.departure = march(april(departure))
+        it.arrival = arrival
+        it.departure = departure
       })
 
-      if not is_same_family { mark(bea, april(arrival), april(arrival), :unavailable) }
+      if not is_same_family { mark(bea, arrival, arrival, :unavailable) }
       (again, family) = (offer(office, next), if is_same_family { copy bea } else { copy cruz })
       if answer is :accepted { accept_offer(family) }
       if answer is :declined { family.send(Server.hosting.decline(again)) }
@@ -586,10 +587,10 @@ test "a request's withdrawal isn't mailed late once the family has those nights 
   play(() => {
     Visit { office, ana, bea, cruz, ids, maya } = open_visit()
     for family in [bea, cruz] { mark(family, april(8), april(8), :unavailable) }
-    id = ask(office, maya, 15)
+    id = ask(office, maya, april(15))
     since = hold_up_mail(() => {
       office.send(Server.placing.withdraw(id))
-      second = list_again(office, maya, 15)
+      second = list_again(office, maya, april(15))
       office.send(Server.placing.ask_again(second, ids[0]))
       _ = offer(office, second)
       accept_offer(ana)
@@ -654,7 +655,7 @@ test "however the relay fails, true news still goes on the day that the student 
   failure = each(PeerResponse.down, :status(451), :status(550))
   play(() => {
     Visit { office, bea, .. } = open_visit()
-    (arrival, departure) = (april(days - 2), april(days + 5))
+    (arrival, departure) = (days_after(april(5), days - 7), days_after(april(5), days))
     tom = enroll(office, "Tom", arrival, departure)
     id = offer(office, tom)
     if news is not :withdrawn { accept_offer(bea) }
@@ -663,7 +664,7 @@ test "however the relay fails, true news still goes on the day that the student 
     match news {
       :withdrawn => office.send(Server.placing.withdraw(id))
       :shortened =>
-        office.send(Server.stays.shorten(booking_of(office, tom), march(arrival + 1), false))
+        office.send(Server.stays.shorten(booking_of(office, tom), days_after(arrival, 1), false))
       else => cancel_stay(office, tom)
     }
 

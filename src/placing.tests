@@ -1,6 +1,7 @@
 import test_tabs { css }
+import time { Date }
 import server/scenarios { TestClient, becomes_true, checkpoint, kill, move_clock, start, wait }
-import ./helpers/days { april, march, may }
+import ./helpers/days { april, august, calendar_date, days_after, march, may, october }
 import ./helpers/family_steps { accept_offer, days_that_are, mark, set_diets, waited }
 import ./helpers/faults { half_of_the_faults }
 import ./helpers/inboxes { mail_to }
@@ -16,22 +17,22 @@ with scenarios
 test "the longest wait gets the offer, and a family that's skipped keeps its nights" {
   play(() => {
     School { office, ana, bea, ana_id, .. } = open_school()
-    _ = offer(office, enroll(office, "Maya", 10, 13, needs: [:vegan]))
+    _ = offer(office, enroll(office, "Maya", march(10), march(13), needs: [:vegan]))
     expect days_that_are(bea, :offered) == [10, 11, 12] and days_that_are(ana, :offered).is_empty()
     expect waited(ana) == [1, 2, 3, 4, 5]
-    expect proposal(office, enroll(office, "Tom", 20, 22))?.family_id == ana_id
+    expect proposal(office, enroll(office, "Tom", march(20), march(22)))?.family_id == ana_id
   })
 }
 
 test "one night that's unavailable or taken is enough to skip a family" {
   play(() => {
     School { office, ana, ana_id, bea_id, .. } = open_school()
-    mark(ana, 12, 12, :unavailable)
-    expect proposal(office, enroll(office, "Ida", 10, 12))?.family_id == ana_id
-    maya = enroll(office, "Maya", 10, 13)
+    mark(ana, march(12), march(12), :unavailable)
+    expect proposal(office, enroll(office, "Ida", march(10), march(12)))?.family_id == ana_id
+    maya = enroll(office, "Maya", march(10), march(13))
     expect proposal(office, maya)?.family_id == bea_id
     _ = offer(office, maya)
-    expect office.send(Server.placing.of_student(enroll(office, "Tom", 12, 15))).step
+    expect office.send(Server.placing.of_student(enroll(office, "Tom", march(12), march(15)))).step
       is :nobody_suits
   })
 }
@@ -39,11 +40,11 @@ test "one night that's unavailable or taken is enough to skip a family" {
 test "the coordinator can't choose the family, even from a screen that's out of date" {
   play(() => {
     School { office, ana, bea_id, .. } = open_school()
-    seen = proposal(office, enroll(office, "Maya", 10, 13)) else never
+    seen = proposal(office, enroll(office, "Maya", march(10), march(13))) else never
     favorite = Seen.of(Proposal { ..seen, family_id: bea_id })
     expect office.send(Server.placing.make_offer(favorite, 24)) fails e
       and e.code == "changed_elsewhere"
-    mark(ana, 11, 11, :unavailable)
+    mark(ana, march(11), march(11), :unavailable)
     expect office.send(Server.placing.make_offer(Seen.of(seen), 24)) fails e
       and e.code == "changed_elsewhere"
   })
@@ -52,7 +53,7 @@ test "the coordinator can't choose the family, even from a screen that's out of 
 test "an offer is saved whole, once, and mailed, even if the server crashes or its disk fails" {
   play(() => {
     School { office, ana, .. } = open_school()
-    seen = Seen.of(proposal(office, enroll(office, "Maya", 10, 13)) else never)
+    seen = Seen.of(proposal(office, enroll(office, "Maya", march(10), march(13))) else never)
     (same_call, offering) =
       (office.with_header("idempotency-key", "k1"), Server.placing.make_offer(seen, 24))
     since = checkpoint()
@@ -67,9 +68,10 @@ test "an offer is saved whole, once, and mailed, even if the server crashes or i
 test "an offer holds its nights and its student's details until it's withdrawn" {
   play(() => {
     School { office, ana, ana_id, .. } = open_school()
-    maya = enroll(office, "Maya", 10, 13)
+    maya = enroll(office, "Maya", march(10), march(13))
     id = offer(office, maya)
-    expect mark(ana, 12, 20, :unavailable) fails e and e.message.contains("an offer or a guest")
+    expect mark(ana, march(12), march(20), :unavailable) fails e
+      and e.message.contains("an offer or a guest")
     expect change_student(office, maya, it => it.departure = march(14)) fails e
       and e.kind is :invalid
     expect change_student(office, maya, it => it.diets = [:vegan]) fails e and e.kind is :invalid
@@ -78,7 +80,7 @@ test "an offer holds its nights and its student's details until it's withdrawn" 
 
     office.send(Server.placing.withdraw(id))
     expect proposal(office, maya)?.family_id == ana_id
-    mark(ana, 12, 20, :unavailable)
+    mark(ana, march(12), march(20), :unavailable)
     office.send(removing)
   })
 }
@@ -86,7 +88,7 @@ test "an offer holds its nights and its student's details until it's withdrawn" 
 test "an offer expires while the server is down, and the family can be asked again" {
   play(() => {
     School { office, ana, ana_id, bea_id, .. } = open_school()
-    maya = enroll(office, "Maya", 10, 13)
+    maya = enroll(office, "Maya", march(10), march(13))
     _ = offer(office, maya)
     kill()
     wait(25h)
@@ -119,7 +121,7 @@ test "a family that's asked again, and lets the student go again, is skipped for
   (first, second) = (each(Obstacle.declined, :missed), each(Obstacle.declined, :missed))
   play(() => {
     School { office, ana, ana_id, bea_id, .. } = open_school()
-    maya = enroll(office, "Maya", 10, 13)
+    maya = enroll(office, "Maya", march(10), march(13))
     let_go(office, ana, maya, first)
     office.send(Server.placing.ask_again(maya, ana_id))
     let_go(office, ana, maya, second)
@@ -133,7 +135,7 @@ test "a family that let a student go is back in line if their diets change, but 
   play(() => {
     School { office, ana, ana_id, bea_id, .. } = open_school()
     set_diets(ana, [:vegan])
-    maya = enroll(office, "Maya", 10, 13)
+    maya = enroll(office, "Maya", march(10), march(13))
     let_go(office, ana, maya, how)
     change_student(office, maya, it => it.name = "Maia")
     expect proposal(office, maya)?.family_id == bea_id
@@ -149,7 +151,8 @@ test "a family that let a student go is back in line if their diets change, but 
 test "asking again puts back only the family that was named, and only for that student" {
   play(() => {
     School { office, ana, bea, bea_id, .. } = open_school()
-    (maya, tom) = (enroll(office, "Maya", 10, 13), enroll(office, "Tom", 10, 13))
+    (maya, tom) =
+      (enroll(office, "Maya", march(10), march(13)), enroll(office, "Tom", march(10), march(13)))
     for student in [copy maya, copy tom] {
       let_go(office, ana, student, :declined)
       let_go(office, bea, student, :declined)
@@ -164,7 +167,7 @@ test "asking again puts back only the family that was named, and only for that s
 test "a student whose first night has passed can't be offered" {
   play(() => {
     office = open_school().office
-    maya = enroll(office, "Maya", 6, 13)
+    maya = enroll(office, "Maya", march(6), march(13))
     seen = Seen.of(proposal(office, maya) else never)
     move_clock(21h)
     expect office.send(Server.placing.of_student(maya)).step is :arrival_passed
@@ -175,19 +178,19 @@ test "a student whose first night has passed can't be offered" {
 
 // ## Booked turns
 
-// Enters a student for a week from this day of May, and returns who's next for them. Ana is 0.
-fn next_for(trio: Trio, day: Int) -> Int? {
-  student_id = enroll(trio.office, "Tom", may(day), may(day + 7))
+// Enters a student for a week from this day, and returns who's next for them. Ana is 0.
+fn next_for(trio: Trio, arrival: Date) -> Int? {
+  student_id = enroll(trio.office, "Tom", arrival, days_after(arrival, 7))
   trio.ids.find((try proposal(trio.office, student_id)).family_id)
 }
 
 test "students who are placed on one day go round the families, which keep their waits" {
   play(() => {
     Trio { office, ana, bea, cruz, .. } = open_trio()
-    book(office, ana, 2)
-    book(office, bea, 9, nights: 3)
-    book(office, cruz, 16)
-    book(office, bea, 23)  // Every turn is booked, and Bea has the fewest nights to come.
+    book(office, ana, may(2))
+    book(office, bea, may(9), nights: 3)
+    book(office, cruz, may(16))
+    book(office, bea, may(23))  // Every turn is booked, and Bea has the fewest nights to come.
     waits = [ana, bea, cruz].map(family => family.send(Server.hosting.my_wait()))
     expect waits.map(it => (it.nights, it.families_ahead)) == [(30, 0), (20, 1), (10, 2)]
   })
@@ -196,8 +199,9 @@ test "students who are placed on one day go round the families, which keep their
 test "a guest only uses up a turn if they arrive no later than 28 days after the student" {
   play(() => {
     trio = open_trio()
-    book(trio.office, trio.ana, 30)
-    expect [1, 2, 200].map(day => next_for(trio, day)) == [some(0), some(1), some(1)]
+    book(trio.office, trio.ana, may(30))
+    arrivals = [may(1), may(2), calendar_date(2027, 11, 16)]
+    expect arrivals.map(arrival => next_for(trio, arrival)) == [some(0), some(1), some(1)]
   })
 }
 
@@ -209,7 +213,7 @@ test "an open offer uses up a turn until it's declined" {
     _ = offer(office, enroll(office, "Ida", may(9), may(16)))
     expect bea.send(Server.hosting.my_guests()).offered.map(it => it.name) == ["Ida"]
     ana.send(Server.hosting.decline(first))
-    book(office, ana, 16)
+    book(office, ana, may(16))
     reason = ana.send(Server.history.mine(none)).turns[0].reason
     expect reason?.waiting_nights == 30 and reason?.is_turn_booked == false
   })
@@ -218,12 +222,11 @@ test "an open offer uses up a turn until it's declined" {
 test "a second offer books a turn for every student, however far off both are" {
   play(() => {
     Visit { office, bea, ids, .. } = open_visit()
-    (october_4, august_30) = (april(12) + 175, april(12) + 140)
-    _ = offer(office, enroll(office, "Ida", october_4, october_4 + 7))
+    _ = offer(office, enroll(office, "Ida", october(4), october(11)))
     accept_offer(bea)
     tom = enroll(office, "Tom", april(12), april(19))
     expect proposal(office, tom)?.family_id == ids[1]
-    second = offer(office, enroll(office, "Jon", august_30, august_30 + 7))
+    second = offer(office, enroll(office, "Jon", august(30), days_after(august(30), 7)))
     expect proposal(office, tom)?.family_id == ids[2]
     bea.send(Server.hosting.decline(second))
     expect proposal(office, tom)?.family_id == ids[1]
@@ -236,7 +239,9 @@ test "the coordinator sees each family's wait and why it's skipped, then offers 
     with test_tabs {
   play(() => {
     office = open_school().office
-    tab = office.open_tab("/students/{enroll(office, "Maya", 10, 13, needs: [:vegan])}")
+    tab = office.open_tab(
+      "/students/{enroll(office, "Maya", march(10), march(13), needs: [:vegan])}"
+    )
     expect tab.texts(css(".line strong")) == ["ana", "bea"]
     expect tab.texts(css(".line .count")) == ["5 nights", "3 nights"]
     expect tab.texts(css(".line small"))
@@ -256,7 +261,7 @@ test "the coordinator sees each family's wait and why it's skipped, then offers 
 test "the coordinator puts back one of two families that declined" with test_tabs {
   play(() => {
     School { office, ana, bea, .. } = open_school()
-    maya = enroll(office, "Maya", 10, 13)
+    maya = enroll(office, "Maya", march(10), march(13))
     for family in [ana, bea] { let_go(office, family, maya, :declined) }
     tab = office.open_tab("/students/{maya}")
     tab.click("Put bea back in line")
@@ -271,7 +276,7 @@ test "the coordinator sees whose turn is booked, each real wait, and truly why a
   play(() => {
     Trio { office, ana, bea, cruz, .. } = open_trio()
     booked = "Turn booked, so its wait counts as 0 nights for this student."
-    book(office, ana, 2)
+    book(office, ana, may(2))
     tab = office.open_tab("/students/{enroll(office, "Tom", may(23), may(30))}")
     expect tab.texts(css(".line strong")) == ["bea", "cruz", "ana"]
     expect tab.texts(css(".line .count")) == ["20 nights", "10 nights", "30 nights"]
@@ -288,8 +293,8 @@ test "the coordinator sees whose turn is booked, each real wait, and truly why a
       "This family has waited 20 empty nights, and no suitable family has waited more."
     )
 
-    book(office, bea, 9, nights: 3)
-    book(office, cruz, 16)
+    book(office, bea, may(9), nights: 3)
+    book(office, cruz, may(16))
     tab.reload()
     expect tab.is_visible("Next in turn: bea") and tab.count(css(".alert")) == 0
     expect tab.is_visible(
@@ -305,7 +310,7 @@ test "the coordinator sees whose turn is booked, each real wait, and truly why a
 test "an offer is made once, whatever the network does" with test_tabs {
   play(() => {
     office = open_school().office
-    tab = office.open_tab("/students/{enroll(office, "Maya", 10, 13)}")
+    tab = office.open_tab("/students/{enroll(office, "Maya", march(10), march(13))}")
     tab.set_network(each(:lost_request(1), :lost_reply(1), :repeat(5s)))
     tab.click("Make the offer")
     wait(45s)

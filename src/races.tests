@@ -46,8 +46,8 @@ test "of two coordinators who offer the same student or the same nights at once,
   is_same_student = each(true, false)
   play(() => {
     (office, (colleague, _)) = (open_school().office, invited("cruz", :coordinator))
-    maya = enroll(office, "Maya", 10, 13)
-    other = if is_same_student { copy maya } else { enroll(office, "Tom", 12, 15) }
+    maya = enroll(office, "Maya", march(10), march(13))
+    other = if is_same_student { copy maya } else { enroll(office, "Tom", march(12), march(15)) }
     refusal = if is_same_student { "already has an open offer" } else { "the line has changed" }
     _ = first_wins(race(offering(office, maya), offering(colleague, other)), [refusal, refusal])
     expect scenarios.stored_rows("offers").size == 1
@@ -68,7 +68,7 @@ test "of two coordinators who offer two listings of one student at once, one suc
 test "if a family accepts just as the office withdraws, one of them succeeds" {
   play(() => {
     School { office, ana, .. } = open_school()
-    id = offer(office, enroll(office, "Maya", 10, 13))
+    id = offer(office, enroll(office, "Maya", march(10), march(13)))
     replies = race(
       ana.new_call(Server.hosting.accept(on_screen(ana))),
       office.new_call(Server.placing.withdraw(id)),
@@ -82,7 +82,7 @@ test "if a family closes a night just as it's offered, one of them succeeds" {
   play(() => {
     School { office, ana, .. } = open_school()
     closing = ana.new_call(Server.calendar.set_nights(march(12), march(12), :unavailable))
-    replies = race(offering(office, enroll(office, "Maya", 10, 13)), closing)
+    replies = race(offering(office, enroll(office, "Maya", march(10), march(13))), closing)
     is_offered = first_wins(replies, ["the line has changed", "an offer or a guest"])
     expect days_that_are(ana, if is_offered { :offered } else { :unavailable }).has(12)
   })
@@ -91,8 +91,11 @@ test "if a family closes a night just as it's offered, one of them succeeds" {
 test "if a student's diets change just as they're offered, one of those succeeds" {
   play(() => {
     School { office, ana, .. } = open_school()
-    maya = enroll(office, "Maya", 10, 13)
-    change = Edit.of(details_for("Maya", 10, 13), details_for("Maya", 10, 13, needs: [:vegan]))
+    maya = enroll(office, "Maya", march(10), march(13))
+    change = Edit.of(
+      details_for("Maya", march(10), march(13)),
+      details_for("Maya", march(10), march(13), needs: [:vegan]),
+    )
     replies = race(offering(office, maya), office.new_call(Server.students.update(maya, change)))
     is_offered = first_wins(replies, ["the line has changed", "counting on this student"])
     expect days_that_are(ana, :offered).size == if is_offered { 3 } else { 0 }
@@ -102,7 +105,7 @@ test "if a student's diets change just as they're offered, one of those succeeds
 test "a family that accepts just as it unticks the diet is booked, or is told to tick it" {
   play(() => {
     School { office, bea, .. } = open_school()
-    _ = offer(office, enroll(office, "Maya", 10, 13, needs: [:vegan]))
+    _ = offer(office, enroll(office, "Maya", march(10), march(13), needs: [:vegan]))
     saved = bea.send(Server.home.mine())
     unticking = bea.new_call(Server.home.update(Edit.of(saved, Home { ..saved, diets: [] })))
     replies = race(bea.new_call(Server.hosting.accept(on_screen(bea))), unticking)
@@ -138,7 +141,7 @@ test "an acceptance at the deadline either counts, or leaves the student for the
   to_spare = 1ms * each(0..=18)
   play(() => {
     School { office, ana, bea_id, .. } = open_school()
-    maya = enroll(office, "Maya", 10, 13)
+    maya = enroll(office, "Maya", march(10), march(13))
     _ = offer(office, maya)
     seen = on_screen(ana)
     move_clock(24h - 5s)
@@ -156,7 +159,7 @@ test "an acceptance at the deadline either counts, or leaves the student for the
 // ## Staying longer
 
 fn asking(office: TestClient, student_id: Str) -> Call {
-  office.new_call(Server.stays.ask_longer(booking_of(office, student_id), march(april(15)), 24))
+  office.new_call(Server.stays.ask_longer(booking_of(office, student_id), april(15), 24))
 }
 
 test "of two coordinators who ask for a longer stay at once, one succeeds" {
@@ -172,7 +175,7 @@ test "of two coordinators who ask for a longer stay at once, one succeeds" {
 test "if the extra nights are requested just as they're offered elsewhere, one of those succeeds" {
   play(() => {
     Visit { office, ana, bea, maya, .. } = open_visit()
-    second = office.send(Server.stays.list_again(booking_of(office, maya), march(april(15))))
+    second = office.send(Server.stays.list_again(booking_of(office, maya), april(15)))
     replies = race(asking(office, maya), offering(office, second))
     is_requested = first_wins(replies, ["booked with bea", "booked with ana"])
     expect days_that_are(if is_requested { ana } else { bea }, :offered).size == 7
@@ -183,10 +186,10 @@ test "if the extra nights are requested just as they're offered elsewhere, one o
 test "if a family accepts extra nights just as the stay is shortened, one of those succeeds" {
   play(() => {
     Visit { office, ana, maya, .. } = open_visit()
-    _ = ask(office, maya, 15)
+    _ = ask(office, maya, april(15))
     replies = race(
       ana.new_call(Server.hosting.accept(request_on_screen(ana))),
-      office.new_call(Server.stays.shorten(booking_of(office, maya), march(april(7)), false)),
+      office.new_call(Server.stays.shorten(booking_of(office, maya), april(7), false)),
     )
     is_accepted = first_wins(replies, ["taken this request back", "changed_elsewhere"])
     expect stays_with(ana) == [april_stay(1, if is_accepted { 15 } else { 7 })]
@@ -196,7 +199,7 @@ test "if a family accepts extra nights just as the stay is shortened, one of tho
 test "corrections that are made at once on two listings never leave them different" {
   play(() => {
     (Visit { office, maya, .. }, (colleague, _)) = (open_visit(), invited("dora", :coordinator))
-    second = office.send(Server.stays.list_again(booking_of(office, maya), march(april(15))))
+    second = office.send(Server.stays.list_again(booking_of(office, maya), april(15)))
     replies = race(noting(office, maya, "No peanuts."), noting(colleague, second, "No eggs."))
     is_first = first_wins(replies, ["changed_elsewhere", "changed_elsewhere"])
     for id in [maya, second] {
@@ -216,7 +219,7 @@ fn noting(office: TestClient, student_id: Str, notes: Str) -> Call {
 test "of two coordinators who give more time at once, the one who gives more sets the deadline" {
   play(() => {
     (School { office, ana, .. }, (colleague, _)) = (open_school(), invited("cruz", :coordinator))
-    id = offer(office, enroll(office, "Maya", 10, 13))
+    id = offer(office, enroll(office, "Maya", march(10), march(13)))
     first_deadline = on_screen(ana).value.answer_by
     replies = race(
       office.new_call(Server.placing.give_more_time(id, 72)),
@@ -231,7 +234,7 @@ test "of two coordinators who give more time at once, the one who gives more set
 test "a family that accepts just as it's given more time is booked" {
   play(() => {
     School { office, ana, .. } = open_school()
-    id = offer(office, enroll(office, "Maya", 10, 13))
+    id = offer(office, enroll(office, "Maya", march(10), march(13)))
     replies = race(
       ana.new_call(Server.hosting.accept(on_screen(ana))),
       office.new_call(Server.placing.give_more_time(id, 48)),
@@ -245,7 +248,7 @@ test "more time at the deadline either keeps the offer open, or leaves it expire
   to_spare = 1ms * each(0..=18)
   play(() => {
     School { office, ana, bea_id, .. } = open_school()
-    maya = enroll(office, "Maya", 10, 13)
+    maya = enroll(office, "Maya", march(10), march(13))
     id = offer(office, maya)
     deadline = on_screen(ana).value.answer_by
     move_clock(24h - 5s)

@@ -4,7 +4,7 @@ import test_tabs { css }
 import server/scenarios { TestClient, kill, move_clock, start, wait }
 import ../share/nights { Stay }
 import ./helpers/accounts { signed_in }
-import ./helpers/days { april, april_stay, march }
+import ./helpers/days { april, april_stay, days_after }
 import ./helpers/family_steps {
   accept_offer, accept_request, days_that_are, mark, request_on_screen, set_diets, stays_with,
 }
@@ -30,12 +30,12 @@ test "an accepted request makes the same stay end later" {
   play(() => {
     Visit { office, ana, bea, cruz, maya, .. } = open_visit()
     expect [ana, bea, cruz].map(it => wait_of(it)) == [0, 25, 15]
-    _ = ask(office, maya, 15)
+    _ = ask(office, maya, april(15))
     expect request_on_screen(ana).value.needs.stay == april_stay(8, 15)
     accept_request(ana)
     expect stays_with(ana) == [april_stay(1, 15)]
     expect office.send(Server.students.list(false)).map(it => (it.arrival, it.nights))
-      == [(march(april(1)), 14)]
+      == [(april(1), 14)]
     move_clock(24h * 12)
     expect wait_of(ana) == 2 and wait_of(bea) == 37
   })
@@ -44,9 +44,10 @@ test "an accepted request makes the same stay end later" {
 test "an open request holds its nights, and one that's declined or missed costs nothing" {
   play(() => {
     Visit { office, ana, ids, maya, .. } = open_visit()
-    id = ask(office, maya, 15)
+    id = ask(office, maya, april(15))
     expect mark(ana, april(10), april(10), :unavailable) fails e and e.kind is :invalid
-    expect ask(office, maya, 10) fails e and e.message == "This stay already has an open request."
+    expect ask(office, maya, april(10)) fails e
+      and e.message == "This stay already has an open request."
     tom = enroll(office, "Tom", april(10), april(12))
     expect proposal(office, tom)?.family_id == ids[1]
     _ = offer(office, tom)
@@ -56,7 +57,7 @@ test "an open request holds its nights, and one that's declined or missed costs 
     ana.send(Server.hosting.decline(id))
     expect stays_with(ana) == [april_stay(1, 8)]
     mark(ana, april(10), april(10), :unavailable)
-    _ = ask(office, maya, 10)
+    _ = ask(office, maya, april(10))
     move_clock(24h * 5)
     wait(3s)
     expect wait_of(ana) == 2 and days_that_are(ana, :waited) == [8, 9]
@@ -75,12 +76,13 @@ test "a request is refused if any extra night is unavailable or taken" {
       accept_offer(ana)
     }
 
-    expect ask(office, maya, 13) fails e
+    expect ask(office, maya, april(13)) fails e
       and e.message == if is_closed { unavailable } else { taken }
-    expect ask(office, maya, 8) fails e and e.message == "Choose a day after they're due to leave."
-    expect ask(office, maya, 5 + 367) fails e
+    expect ask(office, maya, april(8)) fails e
+      and e.message == "Choose a day after they're due to leave."
+    expect ask(office, maya, days_after(april(5), 367)) fails e
       and e.message == "Choose a date within a year from today."
-    _ = ask(office, maya, 12)
+    _ = ask(office, maya, april(12))
     accept_request(ana)
     expect stays_with(ana)[0] == april_stay(1, 12)
   })
@@ -90,14 +92,14 @@ test "a request on the day of leaving expires at midnight" {
   play(() => {
     Visit { office, ana, maya, .. } = open_visit()
     move_clock(24h * 3 + 10h)
-    _ = ask(office, maya, 15, hours: 72)
+    _ = ask(office, maya, april(15), hours: 72)
     seen = request_on_screen(ana)
     expect "{seen.value.answer_by}" == "2027-04-09T06:00:00.000Z"
     move_clock(Duration.from_ms(seen.value.answer_by.ms() - scenarios.checkpoint().at))
     expect ana.send(Server.hosting.accept(seen)) fails e
       and e.message == "This request has expired."
     expect booking_of(office, maya).value.stay == april_stay(1, 8) and wait_of(ana) == 1
-    expect ask(office, maya, 15) fails e
+    expect ask(office, maya, april(15)) fails e
       and e.message == "This stay is over, so it can't be changed."
   })
 }
@@ -105,12 +107,13 @@ test "a request on the day of leaving expires at midnight" {
 test "a student who has moved stays longer with the new family, and not the old one" {
   play(() => {
     Visit { office, ana, bea, maya, .. } = open_visit()
-    second = move_on(office, maya, 6)
+    second = move_on(office, maya, april(6))
     _ = offer(office, second)
     accept_offer(bea)
-    expect ask(office, maya, 7) fails e and e.message.ends_with("bea: 2027-04-06 – 2027-04-08.")
-    _ = ask(office, second, 15)
-    expect ask(office, maya, 10) fails e
+    expect ask(office, maya, april(7)) fails e
+      and e.message.ends_with("bea: 2027-04-06 – 2027-04-08.")
+    _ = ask(office, second, april(15))
+    expect ask(office, maya, april(10)) fails e
       and e.message
         == "Another listing of this student is offered, requested or booked with bea: 2027-04-06 – 2027-04-15."
     accept_request(bea)
@@ -128,7 +131,7 @@ test "a request is withdrawn by the office, a change of plan or the family's lea
 
   play(() => {
     visit = open_visit()
-    id = ask(visit.office, visit.maya, 15)
+    id = ask(visit.office, visit.maya, april(15))
     accepting = Server.hosting.accept(request_on_screen(visit.ana))
     undo(visit, id, how)
     if how is :disabling {
@@ -146,7 +149,7 @@ test "a request is withdrawn by the office, a change of plan or the family's lea
 test "only its own family answers a request, while it cooks the diets" {
   play(() => {
     Visit { office, ana, bea, maya, .. } = open_visit()
-    asking = Server.stays.ask_longer(booking_of(office, maya), march(april(15)), 24)
+    asking = Server.stays.ask_longer(booking_of(office, maya), april(15), 24)
     for family in [ana, bea] { expect family.send(asking) fails e and e.kind is :forbidden }
     id = office.send(asking)
     seen = request_on_screen(ana)
@@ -159,7 +162,7 @@ test "only its own family answers a request, while it cooks the diets" {
     expect ana.send(Server.hosting.accept(seen)) fails e and e.message.ends_with(": vegetarian.")
     set_diets(ana, [:vegetarian])
     ana.send(Server.hosting.accept(seen))
-    office.send(Server.stays.shorten(booking_of(office, maya), march(april(10)), false))
+    office.send(Server.stays.shorten(booking_of(office, maya), april(10), false))
     move_clock(24h * 7)
     expect wait_of(ana) == 2
   })
@@ -168,9 +171,9 @@ test "only its own family answers a request, while it cooks the diets" {
 test "a longer stay can be lengthened again, and is only canceled as a whole" {
   play(() => {
     Visit { office, ana, maya, .. } = open_visit()
-    first = ask(office, maya, 10)
+    first = ask(office, maya, april(10))
     accept_request(ana)
-    _ = ask(office, maya, 15)
+    _ = ask(office, maya, april(15))
     accept_request(ana)
     expect stays_with(ana) == [april_stay(1, 15)]
     part = Seen.of(Booking { offer_id: first, stay: april_stay(8, 10) })
@@ -190,7 +193,7 @@ test "a request's nights count as offered in a tie, and it doesn't book a turn" 
     // Bea's turn is booked, so she ties with Ana. She has 5 nights to come, and Ana has 3.
     tom = enroll(office, "Tom", april(20), april(22))
     expect proposal(office, tom)?.family_id == ids[0]
-    _ = ask(office, maya, 11)
+    _ = ask(office, maya, april(11))
     expect proposal(office, tom)?.family_id == ids[1]
     if each(true, false) { accept_request(ana) }
     line = office.send(Server.placing.of_student(tom)).line
@@ -202,7 +205,7 @@ test "extra nights are saved whole and once, even if the server crashes or its d
   set_time_limit(2m)
   play(() => {
     Visit { office, ana, maya, .. } = open_visit()
-    _ = ask(office, maya, 15)
+    _ = ask(office, maya, april(15))
     wait(5s)
     (same_call, accepting) =
       (ana.with_header("idempotency-key", "k1"), Server.hosting.accept(request_on_screen(ana)))
@@ -211,7 +214,7 @@ test "extra nights are saved whole and once, even if the server crashes or its d
     kill()
     start([])
     expect stays_with(ana) == [april_stay(1, 15)]
-    expect office.send(Server.students.one(maya)).details.departure == march(april(15))
+    expect office.send(Server.students.one(maya)).details.departure == april(15)
   })
 }
 
@@ -251,12 +254,12 @@ test "the office asks on the student's page, and the family accepts on its own" 
 test "the student's page lists requests that were declined and withdrawn" with test_tabs {
   play(() => {
     Visit { office, ana, maya, .. } = open_visit()
-    _ = ask(office, maya, 9)
+    _ = ask(office, maya, april(9))
     tab = ana.open_tab("/turn?lang=es")
     expect tab.is_visible("Saldría el 9 abr 2027 en lugar del 8 abr 2027 · 1 noche más")
     tab.click("Rechazar Maya")
     tab.click("Sí, rechazar")
-    _ = ask(office, maya, 15)
+    _ = ask(office, maya, april(15))
     page = office.open_tab("/students/{maya}")
     page.click("Withdraw the request")
     page.click("Yes, withdraw")

@@ -2,6 +2,7 @@ import test_tabs
 import server/scenarios { move_clock }
 import ./families
 import ./helpers/accounts { signed_in }
+import ./helpers/days { march }
 import ./helpers/family_steps { accept_offer, days_that_are, mark, waited }
 import ./helpers/office_steps { enroll, offer }
 import ./helpers/schools { School, open_school }
@@ -15,10 +16,10 @@ test "a disabled family leaves the line and stops waiting, but keeps its guests 
     with test_tabs {
   play(() => {
     School { office, ana, bea, ana_id, .. } = open_school()
-    mark(bea, 10, 10, :unavailable)  // so that Ana gets both
-    _ = offer(office, enroll(office, "Maya", 20, 22))
+    mark(bea, march(10), march(10), :unavailable)  // so that Ana gets both
+    _ = offer(office, enroll(office, "Maya", march(20), march(22)))
     accept_offer(ana)
-    tom = enroll(office, "Tom", 10, 13)
+    tom = enroll(office, "Tom", march(10), march(13))
     _ = offer(office, tom)
 
     tab = office.open_tab("/people")
@@ -41,7 +42,7 @@ test "a family that becomes a coordinator can't be offered students" {
   play(() => {
     School { office, ana_id, .. } = open_school()
     office.send(Server.people.set_role(ana_id, :coordinator))
-    placement = office.send(Server.placing.of_student(enroll(office, "Tom", 10, 13)))
+    placement = office.send(Server.placing.of_student(enroll(office, "Tom", march(10), march(13))))
     expect placement.line.map(it => it.name) == ["bea"]
   })
 }

@@ -1,13 +1,14 @@
 // Plays generated seasons on the real server, and compares them with the ledger in ledger.tests.
 // Each request has to work if the ledger allows it, and to be refused if it doesn't.
 import calls { Seen }
+import time { Date }
 import server/scenarios { TestClient, move_clock, wait }
 import ../share/diets { Diet }
 import ../share/nights { Stay, date_of, tonight_at }
 import ./calendar { Availability }
 import ./families
 import ./helpers/accounts { invited, signed_in }
-import ./helpers/days { march }
+import ./helpers/days { days_after, march, stay_between }
 import ./helpers/family_steps { mark, set_diets }
 import ./helpers/office_steps { change_student, enroll, give, list_again, proposal }
 import ./history
@@ -61,6 +62,9 @@ data Season {
 }
 
 const family_names: [Str] = ["ana", "bea", "cruz"]
+
+// The ledger numbers the days of a season from 1.
+fn date_on(day: Int) -> Date { days_after(march(1), day - 1) }
 
 test "the server agrees with a tally kept by hand" (events: [Event; 60]) with scenarios {
   set_time_limit(5m)
@@ -140,7 +144,7 @@ fn Menu.diets(self) -> List<Diet> {
 
 fn Season.add_family(edit self, menu: Menu) {
   (client, id) = invited(family_names[@clients.size])
-  mark(client, 1, 70, :available)
+  mark(client, date_on(1), date_on(70), :available)
   set_diets(client, menu.diets())
   @clients.push(client)
   @family_ids.push(id)
@@ -228,7 +232,8 @@ fn Season.pass_night(edit self) {
 fn Season.mark_nights(edit self, who: Who, nights: [Int], to: Availability) {
   if not @paper.hosts[who].is_active { return }
   is_allowed = to is :available or not nights.any(night => @paper.taken(who).has(night))
-  if works_if(is_allowed, () => mark(@clients[who], nights[0], nights[nights.size - 1], to)) {
+  (first, last) = (date_on(nights[0]), date_on(nights[nights.size - 1]))
+  if works_if(is_allowed, () => mark(@clients[who], first, last, to)) {
     edit open = @paper.hosts[who].open
     if to is :available { open.extend(nights) } else { open.remove_all(Set.of(nights)) }
   }
@@ -236,7 +241,9 @@ fn Season.mark_nights(edit self, who: Who, nights: [Int], to: Availability) {
 
 fn Season.add_student(edit self, arrival: Int, length: Length, menu: Menu, answer: Answer) {
   wish = Wish { arrival, departure: arrival + length, diets: menu.diets() }
-  @student_ids.push(enroll(@office, "Maya", wish.arrival, wish.departure, needs: wish.diets))
+  @student_ids.push(
+    enroll(@office, "Maya", date_on(wish.arrival), date_on(wish.departure), needs: wish.diets)
+  )
   @paper.wishes.push(wish)
   @place(@student_ids.size - 1, answer)
 }
@@ -309,8 +316,8 @@ fn Season.give_more_time(edit self, recent: Recent, days: DaysToAnswer) {
 fn Season.change_wish(edit self, student: Int, wish: Wish) {
   is_allowed = wish == @paper.wishes[student] or not @paper.is_placed(student)
   is_changed = works_if(is_allowed, () => change_student(@office, @student_ids[student], it => {
-    it.arrival = march(wish.arrival)
-    it.departure = march(wish.departure)
+    it.arrival = date_on(wish.arrival)
+    it.departure = date_on(wish.departure)
     it.diets = wish.diets
   }))
 
@@ -319,11 +326,7 @@ fn Season.change_wish(edit self, student: Int, wish: Wish) {
 
 fn Season.booking(self, offer: Int) -> Seen<Booking> {
   wish = @paper.slips[offer].wish
-  stay = Stay {
-    arrival: march(wish.arrival).day_number(),
-    departure: march(wish.departure).day_number(),
-  }
-
+  stay = stay_between(date_on(wish.arrival), date_on(wish.departure))
   Seen.of(Booking { offer_id: @screens[offer].offer_id, stay })
 }
 
@@ -342,7 +345,7 @@ fn Season.shorten(edit self, offer: Int, length: Length, is_moving: Bool) {
   is_allowed = @paper.may_be_undone(offer)
     and leaves < planned.departure
     and (not is_moving or @paper.today < planned.departure)
-  shortening = Server.stays.shorten(@booking(offer), march(leaves), is_moving)
+  shortening = Server.stays.shorten(@booking(offer), date_on(leaves), is_moving)
   if not works_if(is_allowed, () => @office.send(shortening)) { return }
   @paper.end_on(offer, leaves)
 
@@ -359,7 +362,7 @@ fn Season.ask_longer(edit self, offer: Int, length: Length, answer: Answer) {
   (who, leaves) = (@paper.slips[offer].who, @paper.slips[offer].wish.departure + length)
   days = if answer is :ignore_for_two_days { 2 } else { 1 }
   var id = ""
-  asking = Server.stays.ask_longer(@booking(offer), march(leaves), 24 * days)
+  asking = Server.stays.ask_longer(@booking(offer), date_on(leaves), 24 * days)
   if not works_if(@paper.may_ask(offer, leaves), () => id = @office.send(asking)) { return }
   @paper.ask(offer, leaves, days)
 
@@ -374,7 +377,7 @@ fn Season.ask_longer(edit self, offer: Int, length: Length, answer: Answer) {
 fn Season.list_again(edit self, offer: Int, length: Length, answer: Answer) {
   leaves = @paper.slips[offer].wish.departure + length
   var id = ""
-  listing = Server.stays.list_again(@booking(offer), march(leaves))
+  listing = Server.stays.list_again(@booking(offer), date_on(leaves))
   if not works_if(@paper.may_stay_longer(offer), () => id = @office.send(listing)) { return }
   @student_ids.push(id)
   @paper.move_out(offer, @paper.extra_wish(offer, leaves))
@@ -409,10 +412,10 @@ fn Season.check_guests(self) {
     )
     expect shown.booked.map(
       it => (date_of(it.needs.stay.arrival), date_of(it.needs.stay.departure))
-    ) == booked.map(it => (march(it.wish.arrival), march(it.wish.departure))).sorted()
+    ) == booked.map(it => (date_on(it.wish.arrival), date_on(it.wish.departure))).sorted()
     expect shown.requested.size == @paper.asks_to(who).count(((_, status)) => status is :open)
     expect (shown.offered + shown.requested).map(it => date_of(tonight_at(it.answer_by))).sorted()
-      == @paper.days_due(who).map(day => march(day))
+      == @paper.days_due(who).map(day => date_on(day))
   }
 }
 

@@ -2,7 +2,7 @@
 import test_tabs { css }
 import server/scenarios { move_clock }
 import ./helpers/accounts { invited, signed_in }
-import ./helpers/days { april }
+import ./helpers/days { april, days_after, end_of_year, march, may }
 import ./helpers/family_steps { accept_offer, mark }
 import ./helpers/office_steps { book, enroll, offer, proposal }
 import ./helpers/schools { Trio, Visit, open_trio, open_visit }
@@ -18,15 +18,16 @@ data Arrivals { times: Int, together: Int, days_apart: Int, nights: Int, notice:
 fn hosts_for(family_count: Int, arrivals: Arrivals) -> List<Int> {
   ids = List.filled_by(family_count, number => {
     (family, id) = invited("family{number}")
-    mark(family, 1, 366, :available)
+    mark(family, march(1), end_of_year(), :available)
     id
   })
 
   var hosts = List<Int>()
   for time in 0..arrivals.times {
-    (office, day) = (signed_in("admin"), 1 + time * arrivals.days_apart + arrivals.notice)
+    office = signed_in("admin")
+    arrival = days_after(march(1), time * arrivals.days_apart + arrivals.notice)
     for _ in 0..arrivals.together {
-      student = enroll(office, "Maya", day, day + arrivals.nights)
+      student = enroll(office, "Maya", arrival, days_after(arrival, arrivals.nights))
       proposed = proposal(office, student) else panic("there are rooms to spare")
       host = ids.find(proposed.family_id) else never
       _ = offer(office, student)
@@ -79,7 +80,10 @@ test "twelve students for twelve weeks, all placed on one day, are shared out eq
   play(() => {
     Trio { office, ana, bea, cruz, .. } = open_trio()
     families = [ana, bea, cruz]
-    for week in 0..12 { book(office, families[week % 3], 2 + 7 * week) }
+    for week in 0..12 {
+      book(office, families[week % 3], days_after(may(2), 7 * week))
+    }
+
     expect families.map(it => it.send(Server.hosting.my_guests()).booked.size) == [4, 4, 4]
   })
 }
@@ -92,7 +96,8 @@ test "in whatever order students are placed, nobody gets a third while another f
   play(() => {
     Trio { office, ana, bea, cruz, .. } = open_trio()
     for week in weeks {
-      _ = offer(office, enroll(office, "Tom", april(1) + 7 * week, april(8) + 7 * week))
+      arrival = days_after(april(1), 7 * week)
+      _ = offer(office, enroll(office, "Tom", arrival, days_after(arrival, 7)))
     }
 
     expect [ana, bea, cruz].all(it => it.send(Server.hosting.my_guests()).offered.size < 3)
@@ -104,8 +109,8 @@ test "six students who are offered from the last to arrive to the first are shar
   play(() => {
     Visit { office, ana, bea, cruz, .. } = open_visit()
     for place, family in [copy bea, copy bea, copy cruz, copy cruz, copy ana, copy ana] {
-      arrival = april(12) + 35 * (5 - place)
-      student = enroll(office, "Tom", arrival, arrival + 28)
+      arrival = days_after(april(12), 35 * (5 - place))
+      student = enroll(office, "Tom", arrival, days_after(arrival, 28))
       _ = offer(office, student)
       expect family.send(Server.hosting.my_guests()).offered.size == 1
       accept_offer(family)

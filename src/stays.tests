@@ -2,7 +2,7 @@ import calls { Edit }
 import test_tabs { css }
 import server/scenarios { checkpoint, move_clock, wait }
 import ./helpers/accounts { signed_in }
-import ./helpers/days { march }
+import ./helpers/days { march, stay_between }
 import ./helpers/family_steps { accept_offer, days_that_are, mark, waited }
 import ./helpers/inboxes { subjects_to }
 import ./helpers/office_steps { enroll, offer, proposal }
@@ -66,7 +66,7 @@ test "a student who is moving to another family isn't offered back to the same o
     expect proposal(office, moving)?.family_id == everyone.bea_id
 
     // Ana's turn is booked, so she'd be behind Bea in any case.
-    mark(everyone.bea, 9, 9, :unavailable)
+    mark(everyone.bea, march(9), march(9), :unavailable)
     expect proposal(office, moving) is none
   })
 }
@@ -84,7 +84,7 @@ test "a student who moves twice is kept from both families, until the office ask
       "You wouldn't have been suitable either. This student is moving out of this home.",
     ]
     accept_offer(bea)
-    stay = Stay { arrival: march(9).day_number(), departure: march(14).day_number() }
+    stay = stay_between(march(9), march(14))
     office.send(Server.stays.shorten(Seen.of(Booking { offer_id, stay }), march(11), true))
 
     tab = office.open_tab("/students/{office.send(Server.students.list(false))[2].id}")
@@ -189,7 +189,7 @@ test "a disabled family is told that the guest it's expecting isn't coming" {
 test "a booked student's page has the family's phone and address" with test_tabs {
   play(() => {
     School { office, ana, .. } = open_school()
-    maya = enroll(office, "Maya", 7, 14)
+    maya = enroll(office, "Maya", march(7), march(14))
     _ = offer(office, maya)
     tab = office.open_tab("/students/{maya}")
     expect not tab.is_visible("This family hasn't entered its phone or address.")

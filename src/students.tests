@@ -40,7 +40,11 @@ test "students are listed by arrival, and move to the past the day after they le
     with test_tabs {
   play(() => {
     office = signed_in("admin")
-    _ = [enroll(office, "Maya", 9, 12), enroll(office, "Tom", 2, 3), enroll(office, "Ida", 1, 2)]
+    _ = [
+      enroll(office, "Maya", march(9), march(12)),
+      enroll(office, "Tom", march(2), march(3)),
+      enroll(office, "Ida", march(1), march(2)),
+    ]
     move_clock(48h)
     tab = office.open_tab("/students")
     expect tab.texts(css(".row-link")) == ["Tom", "Maya"]
@@ -52,9 +56,10 @@ test "students are listed by arrival, and move to the past the day after they le
 test "nobody can be given a date that has passed, but their name can still be corrected" {
   play(() => {
     office = signed_in("admin")
-    maya = enroll(office, "Mya", 1, 9)
+    maya = enroll(office, "Mya", march(1), march(9))
     move_clock(48h)
-    expect enroll(office, "Tom", 2, 9) fails e and e.message == "That date has already passed."
+    expect enroll(office, "Tom", march(2), march(9)) fails e
+      and e.message == "That date has already passed."
     expect change_student(office, maya, it => it.arrival = march(2)) fails e
       and e.field == "arrival"
     change_student(office, maya, it => it.name = "Maya")
@@ -64,23 +69,25 @@ test "nobody can be given a date that has passed, but their name can still be co
 
 test "a family can't read or add students" {
   play(() => {
-    (maya, ana) = (enroll(signed_in("admin"), "Maya", 1, 9), joined("ana"))
+    (maya, ana) = (enroll(signed_in("admin"), "Maya", march(1), march(9)), joined("ana"))
     expect ana.send(Server.students.one(maya)) fails e and e.kind is :forbidden
-    expect enroll(ana, "Tom", 1, 9) fails e and e.kind is :forbidden
+    expect enroll(ana, "Tom", march(1), march(9)) fails e and e.kind is :forbidden
   })
 }
 
 test "the list shows how far each student has got, and with which family" with test_tabs {
   play(() => {
     School { office, ana, bea, .. } = open_school()
-    for day in [8, 10, 20] { mark(bea, day, day, :unavailable) }  // so that Ana gets those
+
+    // so that Ana gets those
+    for day in [8, 10, 20] { mark(bea, march(day), march(day), :unavailable) }
     for (name, from) in [("Ida", 6), ("Jon", 8), ("Kim", 10)] {
-      _ = offer(office, enroll(office, name, from, from + 2))
+      _ = offer(office, enroll(office, name, march(from), march(from + 2)))
       accept_offer(ana)
     }
 
-    _ = offer(office, enroll(office, "Maya", 12, 15, needs: [:vegan]))
-    ana.send(Server.hosting.decline(offer(office, enroll(office, "Tom", 20, 22))))
+    _ = offer(office, enroll(office, "Maya", march(12), march(15), needs: [:vegan]))
+    ana.send(Server.hosting.decline(offer(office, enroll(office, "Tom", march(20), march(22)))))
     tab = office.open_tab("/students")
     expect tab.texts(css(".stats dd")) == ["1", "1", "2", "1"]
     expect tab.texts(css("tbody td:nth-child(2)"))

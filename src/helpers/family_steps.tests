@@ -1,20 +1,20 @@
 // What a family does and sees, by the calls that its page would make.
 import calls { Edit, Seen }
+import time { Date }
 import server/scenarios { TestClient }
 import ../../share/diets { Diet }
 import ../../share/nights { Stay, date_of }
 import ../calendar { Availability, NightKind }
 import ../home { Home }
 import ../hosting { Guest }
-import ./days { march }
 
 // ## Its home
 
-pub fn mark(family: TestClient, first: Int, last: Int, to: Availability) {
-  family.send(Server.calendar.set_nights(march(first), march(last), to))
+pub fn mark(family: TestClient, first: Date, last: Date, to: Availability) {
+  family.send(Server.calendar.set_nights(first, last, to))
 }
 
-// The days of this month that are of this kind.
+// The days that are of this kind, by their number in the month that the scene has reached.
 pub fn days_that_are(family: TestClient, kind: NightKind) -> List<Int> {
   shown = family.send(Server.calendar.mine(0))
   shown.months[0].days.filter(day => day.kind == kind).map(day => Int(date_of(day.night).day))

@@ -1,22 +1,22 @@
 // What the office does and sees, by the calls that its page would make.
 import calls { Edit, Seen }
+import time { Date }
 import server/scenarios { TestClient }
 import ../../share/diets { Diet }
 import ../placing { Proposal }
 import ../stays { Booking }
 import ../students { Details }
-import ./days { april, march, may }
+import ./days { days_after }
 import ./family_steps { accept_offer }
 
 // ## Students
 
-// The dates are days of March.
-pub fn details_for(name: Str, from: Int, to: Int, needs: List<Diet> = []) -> Details {
-  Details { name, arrival: march(from), departure: march(to), diets: needs, notes: "" }
+pub fn details_for(name: Str, from: Date, to: Date, needs: List<Diet> = []) -> Details {
+  Details { name, arrival: from, departure: to, diets: needs, notes: "" }
 }
 
 // Returns the student's id.
-pub fn enroll(office: TestClient, name: Str, from: Int, to: Int, needs: List<Diet> = []) -> Text {
+pub fn enroll(office: TestClient, name: Str, from: Date, to: Date, needs: List<Diet> = []) -> Text {
   office.send(Server.students.add(details_for(name, from, to, needs)))
 }
 
@@ -48,9 +48,9 @@ pub fn give(office: TestClient, id: Str, hours: Int) {
   office.send(Server.placing.give_more_time(id, hours))
 }
 
-// Offers a student who arrives on this day of May, and expects `family` to be able to accept them.
-pub fn book(office: TestClient, family: TestClient, day: Int, nights: Int = 7) {
-  _ = offer(office, enroll(office, "Maya", may(day), may(day + nights)))
+// Offers a student to whoever is next, and expects `family` to be able to accept them.
+pub fn book(office: TestClient, family: TestClient, arrival: Date, nights: Int = 7) {
+  _ = offer(office, enroll(office, "Maya", arrival, days_after(arrival, nights)))
   accept_offer(family)
 }
 
@@ -67,17 +67,18 @@ pub fn cancel_stay(office: TestClient, student_id: Str) {
   office.send(Server.stays.cancel(Seen.of(Booking { offer_id: made.id, stay: made.stay })))
 }
 
-// Shortens the stay to that day of April as a move, and returns the new listing's id.
-pub fn move_on(office: TestClient, student_id: Str, day: Int) -> Text {
-  office.send(Server.stays.shorten(booking_of(office, student_id), march(april(day)), true))
+// Shortens the stay as a move, and returns the new listing's id.
+pub fn move_on(office: TestClient, student_id: Str, leaves: Date) -> Text {
+  office.send(Server.stays.shorten(booking_of(office, student_id), leaves, true))
   linked_to(office, student_id).max() else panic("they're listed again")
 }
 
-pub fn list_again(office: TestClient, student_id: Str, day: Int) -> Text {
-  office.send(Server.stays.list_again(booking_of(office, student_id), march(april(day))))
+// Lists the student again for the nights after their stay, and returns the new listing's id.
+pub fn list_again(office: TestClient, student_id: Str, leaves: Date) -> Text {
+  office.send(Server.stays.list_again(booking_of(office, student_id), leaves))
 }
 
-// Asks for that day of April as the new day of leaving, and returns the request's id.
-pub fn ask(office: TestClient, student_id: Str, day: Int, hours: Int = 24) -> Text {
-  office.send(Server.stays.ask_longer(booking_of(office, student_id), march(april(day)), hours))
+// Asks the student's own family for a longer stay, and returns the request's id.
+pub fn ask(office: TestClient, student_id: Str, leaves: Date, hours: Int = 24) -> Text {
+  office.send(Server.stays.ask_longer(booking_of(office, student_id), leaves, hours))
 }

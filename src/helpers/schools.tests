@@ -1,13 +1,12 @@
 // The small schools that most scenes begin with, and the stories that several go on to.
 import calls { Seen }
 import server/scenarios { TestClient, move_clock, wait }
-import ../../share/nights { Stay }
 import ../people
 import ../placing
 import ../stays { Booking }
 import ../students { Details }
 import ./accounts { invited, signed_in }
-import ./days { april, march }
+import ./days { april, end_of_year, march, stay_between }
 import ./family_steps { accept_offer, mark, set_diets }
 import ./office_steps { booking_of, details_for, enroll, list_again, offer }
 
@@ -17,8 +16,8 @@ pub data School { office: TestClient, ana: TestClient, bea: TestClient, ana_id: 
 // vegans, and has waited 3 nights. Ana doesn't, and has waited 5.
 pub fn open_school() -> School {
   ((bea, bea_id), (ana, ana_id)) = (invited("bea"), invited("ana"))
-  mark(ana, 1, 31, :available)
-  mark(bea, 3, 31, :available)
+  mark(ana, march(1), march(31), :available)
+  mark(bea, march(3), march(31), :available)
   set_diets(bea, [:vegan])
   move_clock(24h * 5)
   School { office: signed_in("admin"), ana, bea, ana_id, bea_id }
@@ -26,11 +25,10 @@ pub fn open_school() -> School {
 
 // Ana accepts Maya for March 7 to 14. Returns the student's id too.
 pub fn book_maya(everyone: School) -> (Booking, Text) {
-  maya = enroll(everyone.office, "Maya", 7, 14)
+  maya = enroll(everyone.office, "Maya", march(7), march(14))
   offer_id = offer(everyone.office, maya)
   accept_offer(everyone.ana)
-  stay = Stay { arrival: march(7).day_number(), departure: march(14).day_number() }
-  (Booking { offer_id, stay }, maya)
+  (Booking { offer_id, stay: stay_between(march(7), march(14)) }, maya)
 }
 
 pub data Trio {
@@ -44,9 +42,9 @@ pub data Trio {
 // It's March 31. Ana, Bea and Cruz have waited 30, 20 and 10 nights, and `ids` is in that order.
 // They've hosted nobody, cook for vegetarians, and are available all year.
 pub fn open_trio() -> Trio {
-  ids = [("ana", 1), ("bea", 11), ("cruz", 21)].map(((name, first)) => {
+  ids = [("ana", march(1)), ("bea", march(11)), ("cruz", march(21))].map(((name, first)) => {
     (family, id) = invited(name)
-    mark(family, first, 366, :available)
+    mark(family, first, end_of_year(), :available)
     set_diets(family, [:vegetarian])
     id
   })
@@ -96,7 +94,7 @@ pub fn offer_tom(office: TestClient) -> (Text, Text) {
 pub fn list_tom_twice(visit: Visit) -> (Text, Text) {
   (tom, _) = offer_tom(visit.office)
   accept_offer(visit.bea)
-  second = list_again(visit.office, tom, 26)
+  second = list_again(visit.office, tom, april(26))
   visit.office.send(Server.stays.cancel(booking_of(visit.office, tom)))
   (tom, second)
 }
@@ -107,7 +105,7 @@ pub fn undo(visit: Visit, request_id: Str, how: Undoing) {
   booking = booking_of(visit.office, visit.maya)
   match how {
     :withdrawing => visit.office.send(Server.placing.withdraw(request_id))
-    :shortening => visit.office.send(Server.stays.shorten(booking, march(april(7)), false))
+    :shortening => visit.office.send(Server.stays.shorten(booking, april(7), false))
     :canceling => visit.office.send(Server.stays.cancel(booking))
     :disabling => visit.office.send(Server.people.set_disabled(visit.ids[0], true))
   }
