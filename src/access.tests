@@ -7,7 +7,7 @@ import ./helpers/accounts { invited, joined, mailed_code, signed_in }
 import ./helpers/days { april, march }
 import ./helpers/family_steps { accept_offer, mark }
 import ./helpers/office_steps { booking_of, details_for, enroll }
-import ./helpers/schools { School, Visit, open_school, open_visit }
+import ./helpers/schools { School, Trio, open_school, open_visit }
 import ./home { Home }
 import ./hosting
 import ./main { play }
@@ -78,7 +78,7 @@ test "a family can't tell who a student is once it has declined them, or if it w
 test "a family can't tell how much longer another's guest has asked to stay" with scenarios {
   set_time_limit(5m)
   two_worlds.run(play, worlds => {
-    Visit { office, bea, maya, .. } = open_visit()
+    (Trio { office, bea, .. }, maya) = open_visit()
     booking = booking_of(office, maya)
     _ = worlds.secretly_either(
       owner: office,

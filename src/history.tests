@@ -6,7 +6,7 @@ import ./helpers/accounts { invited, signed_in }
 import ./helpers/days { april, march, may }
 import ./helpers/family_steps { accept_offer, accept_request, mark, set_diets }
 import ./helpers/office_steps { ask, book, enroll, offer }
-import ./helpers/schools { School, Trio, Visit, open_school, open_trio, open_visit }
+import ./helpers/schools { School, Trio, open_school, open_trio, open_visit }
 import ./hosting
 import ./main { play }
 import ./people
@@ -191,20 +191,20 @@ test "a family with a guest isn't told that one whose turn was booked had no wai
 test "a family learns of an offer that was made while the office had taken it out of the line" {
   is_disabled = each(true, false)
   play(() => {
-    Trio { office, bea, ids, .. } = open_trio()
+    Trio { office, bea, ana_id, bea_id, .. } = open_trio()
     office.send(
       if is_disabled {
-        Server.people.set_disabled(ids[0], true)
+        Server.people.set_disabled(ana_id, true)
       } else {
-        Server.people.set_role(ids[0], :coordinator)
+        Server.people.set_role(ana_id, :coordinator)
       }
     )
     book(office, bea, may(2))
-    office.send(Server.people.set_disabled(ids[0], false))
-    office.send(Server.people.set_role(ids[0], :family))
+    office.send(Server.people.set_disabled(ana_id, false))
+    office.send(Server.people.set_role(ana_id, :family))
 
     ana = signed_in("ana")
-    for tab in [ana.open_tab("/history"), office.open_tab("/families/{ids[0]}")] {
+    for tab in [ana.open_tab("/history"), office.open_tab("/families/{ana_id}")] {
       expect tab.texts(css(".turns :is(strong, .badge, p, small)")) == [
         "May 2 – May 9, 2027 · 7 nights",
         "Out of the line",
@@ -216,7 +216,7 @@ test "a family learns of an offer that was made while the office had taken it ou
     expect ana.open_tab("/history?lang=es")
       .is_visible("La oficina los había sacado de la fila cuando hizo esta oferta.")
     reply = ana.post_call(Server.history.mine(none))
-    expect not (reply.contains("Maya") or reply.contains(`"bea"`) or reply.contains(ids[1]))
+    expect not (reply.contains("Maya") or reply.contains(`"bea"`) or reply.contains(bea_id))
   })
 }
 
@@ -273,7 +273,7 @@ test "a family can read its reasons, and the server's refusals, in Spanish" {
 
 test "a family's history lists each of its requests, and nobody else's gains anything" {
   play(() => {
-    Visit { office, ana, bea, cruz, maya, .. } = open_visit()
+    (Trio { office, ana, bea, cruz, .. }, maya) = open_visit()
     others = [bea, cruz].map(it => it.send(Server.history.mine(none)))
     ana.send(Server.hosting.decline(ask(office, maya, april(20))))
     office.send(Server.placing.withdraw(ask(office, maya, april(9))))
@@ -310,7 +310,7 @@ test "a family's history lists each of its requests, and nobody else's gains any
 
 test "requests fill the pages of their own family's history, and don't move another's" {
   play(() => {
-    Visit { office, ana, bea, maya, .. } = open_visit()
+    (Trio { office, ana, bea, .. }, maya) = open_visit()
     was = bea.send(Server.history.mine(none))
     for _ in 0..25 {
       ana.send(Server.hosting.decline(ask(office, maya, april(15))))

@@ -6,7 +6,7 @@ import ./helpers/family_steps { accept_offer, accept_request, on_screen, stays_w
 import ./helpers/office_steps {
   ask, booking_of, change_student, enroll, linked_to, list_again, move_on, offer, proposal,
 }
-import ./helpers/schools { Visit, list_tom_twice, offer_tom, open_visit }
+import ./helpers/schools { Trio, list_tom_twice, offer_tom, open_visit }
 import ./hosting
 import ./main { play }
 import ./offers { Status }
@@ -18,7 +18,7 @@ with scenarios
 
 test "the listings of a student who moves twice all link to each other" with test_tabs {
   play(() => {
-    Visit { office, bea, maya, .. } = open_visit()
+    (Trio { office, bea, .. }, maya) = open_visit()
     expect not office.open_tab("/students/{maya}").is_visible("This student's other listings")
     second = move_on(office, maya, april(6))
     _ = offer(office, second)
@@ -52,7 +52,7 @@ test "a listing isn't offered for a night that another has, and the refusal name
   )
 
   play(() => {
-    Visit { office, maya, .. } = open_visit()
+    (Trio { office, .. }, maya) = open_visit()
     second = move_on(office, maya, april(6))
     change_student(office, second, it => it.arrival = april(5))
     tab = office.open_tab("/students/{second}?lang={language}")
@@ -65,7 +65,7 @@ test "a listing isn't offered for a night that another has, and the refusal name
 
 test "later listings stay linked and apart once the first has been removed" {
   play(() => {
-    Visit { office, bea, maya, .. } = open_visit()
+    (Trio { office, bea, .. }, maya) = open_visit()
     second = move_on(office, maya, april(6))
     _ = offer(office, second)
     accept_offer(bea)
@@ -88,7 +88,7 @@ test "later listings stay linked and apart once the first has been removed" {
 test "a student is listed again for the extra nights, and never has two homes for one"
     with test_tabs {
   play(() => {
-    Visit { office, ana, bea, ids, maya, .. } = open_visit()
+    (Trio { office, ana, bea, bea_id, .. }, maya) = open_visit()
     ana.send(Server.hosting.decline(ask(office, maya, april(15))))
     tab = office.open_tab("/students/{maya}")
     tab.click("Staying longer")
@@ -118,7 +118,7 @@ test "a student is listed again for the extra nights, and never has two homes fo
     accept_request(ana)
     expect offer(office, second) fails e and e.message.ends_with("ana: 2027-04-01 – 2027-04-10.")
     change_student(office, second, it => it.arrival = april(10))
-    expect proposal(office, second)?.family_id == ids[1]
+    expect proposal(office, second)?.family_id == bea_id
     _ = offer(office, second)
     accept_offer(bea)
     expect stays_with(ana) == [april_stay(1, 10)] and stays_with(bea) == [april_stay(10, 15)]
@@ -127,7 +127,7 @@ test "a student is listed again for the extra nights, and never has two homes fo
 
 test "a student is only listed again for later nights, with no request open, until the day of leaving" {
   play(() => {
-    Visit { office, maya, .. } = open_visit()
+    (Trio { office, .. }, maya) = open_visit()
     expect list_again(office, maya, each(april(8), days_after(april(5), 367))) fails e
       and e.field == "leaves"
     id = ask(office, maya, april(10))
@@ -160,7 +160,7 @@ test "a listing isn't offered while another has an open offer, and the refusal n
   )
 
   play(() => {
-    Visit { office, bea, cruz, .. } = open_visit()
+    (Trio { office, bea, cruz, .. }, _) = open_visit()
     (tom, _) = offer_tom(office)
     accept_offer(bea)
     _ = offer(office, list_again(office, tom, april(26)))
@@ -178,8 +178,9 @@ test "a listing isn't offered while another has an open offer, and the refusal n
 test "a later listing waits for the first one's offer, however that ends" {
   ending = each(Status.accepted, :declined, :withdrawn, :expired)
   play(() => {
-    visit = open_visit()
-    (Visit { office, bea, cruz, .. }, (tom, second)) = (visit, list_tom_twice(visit))
+    (trio, _) = open_visit()
+    Trio { office, bea, cruz, .. } = trio
+    (tom, second) = list_tom_twice(trio)
     id = offer(office, tom)
     expect offer(office, second) fails e
       and e.message.ends_with("has one with bea: 2027-04-12 – 2027-04-19.")
@@ -199,7 +200,7 @@ test "a later listing waits for the first one's offer, however that ends" {
 test "a request on one listing and an offer on another can be open together, in either order" {
   is_request_first = each(true, false)
   play(() => {
-    Visit { office, ana, bea, maya, .. } = open_visit()
+    (Trio { office, ana, bea, .. }, maya) = open_visit()
     second = list_again(office, maya, april(15))
     change_student(office, second, it => it.arrival = april(10))
     if is_request_first { _ = ask(office, maya, april(10)) }
@@ -221,7 +222,7 @@ fn homes_left(office: TestClient, student_id: Str) -> List<Text> {
 test "a move counts on a listing that was made before it, until the office asks again"
     with test_tabs {
   play(() => {
-    Visit { office, bea, cruz, maya, .. } = open_visit()
+    (Trio { office, bea, cruz, .. }, maya) = open_visit()
     extra = list_again(office, maya, april(22))
     with_bea = move_on(office, maya, april(5))
     _ = offer(office, with_bea)
@@ -243,17 +244,18 @@ test "a move counts on a listing that was made before it, until the office asks 
 
 test "a move doesn't count on the listing that it was made from" {
   play(() => {
-    visit = open_visit()
-    (tom, second) = list_tom_twice(visit)
-    expect proposal(visit.office, tom)?.family_id == visit.ids[1]
-    expect proposal(visit.office, second)?.family_id == visit.ids[2]
+    (trio, _) = open_visit()
+    (tom, second) = list_tom_twice(trio)
+    expect proposal(trio.office, tom)?.family_id == trio.bea_id
+    expect proposal(trio.office, second)?.family_id == trio.cruz_id
   })
 }
 
 test "a move counts on a listing that's made after it, even once its own has been removed" {
   play(() => {
-    visit = open_visit()
-    (Visit { office, bea, cruz, .. }, (tom, second)) = (visit, list_tom_twice(visit))
+    (trio, _) = open_visit()
+    Trio { office, bea, cruz, .. } = trio
+    (tom, second) = list_tom_twice(trio)
     if each(false, true) {
       office.send(Server.students.remove(Seen.of(office.send(Server.students.one(second)))))
     }
@@ -268,9 +270,9 @@ test "a move counts on a listing that's made after it, even once its own has bee
 test "a move leaves an offer that the family already has, and ends an earlier asking again" {
   is_accepted = each(true, false)
   play(() => {
-    Visit { office, ana, bea, cruz, ids, maya } = open_visit()
+    (Trio { office, ana, bea, cruz, ana_id, .. }, maya) = open_visit()
     extra = list_again(office, maya, april(15))
-    office.send(Server.placing.ask_again(extra, ids[0]))
+    office.send(Server.placing.ask_again(extra, ana_id))
     for family in [bea, cruz] { family.send(Server.hosting.decline(offer(office, extra))) }
     id = offer(office, extra)
     _ = move_on(office, maya, april(6))
@@ -296,7 +298,7 @@ fn wording_of(office: TestClient, student_id: Str) -> (Text, Text) {
 test "a correction to a name or notes reaches the student's other listings, and nobody else"
     with test_tabs {
   play(() => {
-    Visit { office, ana, bea, cruz, maya, .. } = open_visit()
+    (Trio { office, ana, bea, cruz, .. }, maya) = open_visit()
     second = list_again(office, maya, april(15))
     _ = offer(office, second)
     namesake = enroll(office, "Maya", april(20), april(27))
@@ -341,7 +343,7 @@ test "the edit form says what reaches the other listings, and dates and diets do
   )
 
   play(() => {
-    Visit { office, maya, .. } = open_visit()
+    (Trio { office, .. }, maya) = open_visit()
     (first, second) =
       (office.send(Server.students.one(maya)).details, list_again(office, maya, april(15)))
     change_student(office, second, it => {
@@ -360,7 +362,7 @@ test "the edit form says what reaches the other listings, and dates and diets do
 
 test "a family can't accept from a screen that shows the notes from before a correction" {
   play(() => {
-    Visit { office, bea, maya, .. } = open_visit()
+    (Trio { office, bea, .. }, maya) = open_visit()
     _ = offer(office, list_again(office, maya, april(15)))
     seen = on_screen(bea)
     change_student(office, maya, it => it.notes = "Severe peanut allergy.")

@@ -11,7 +11,7 @@ import ./helpers/family_steps {
 }
 import ./helpers/inboxes { mail_to, subjects_to }
 import ./helpers/office_steps { ask, change_student, give }
-import ./helpers/schools { Visit, offer_tom, open_visit }
+import ./helpers/schools { Trio, offer_tom, open_visit }
 import ./history
 import ./hosting
 import ./main { play }
@@ -37,7 +37,8 @@ const no_later = "That would be no later than the present deadline."
 
 test "any coordinator gives more time, again and again, up to the midnight of the first night" {
   play(() => {
-    (Visit { office, bea, .. }, (dora, _)) = (open_visit(), invited("dora", :coordinator))
+    (Trio { office, bea, .. }, _) = open_visit()
+    (dora, _) = invited("dora", :coordinator)
     (_, id) = offer_tom(office)
     skip_to(april(5), 18)
     since = checkpoint()
@@ -60,7 +61,8 @@ test "any coordinator gives more time, again and again, up to the midnight of th
 
 test "an offer holds its nights until its new deadline, and its maker hears once that it expired" {
   play(() => {
-    (Visit { office, bea, .. }, (dora, _)) = (open_visit(), invited("dora", :coordinator))
+    (Trio { office, bea, .. }, _) = open_visit()
+    (dora, _) = invited("dora", :coordinator)
     (_, id) = offer_tom(dora)
     since = checkpoint()
     give(office, id, 48)
@@ -79,7 +81,7 @@ test "an offer holds its nights until its new deadline, and its maker hears once
 
 test "a request gets more time, and its mail says that it's about staying longer" {
   play(() => {
-    Visit { office, ana, maya, .. } = open_visit()
+    (Trio { office, ana, .. }, maya) = open_visit()
     id = ask(office, maya, april(15), hours: 6)
     skip_to(april(5), 15)
     since = checkpoint()
@@ -105,7 +107,7 @@ test "a request gets more time, and its mail says that it's about staying longer
 
 test "a request's deadline stops at the midnight of its first extra night" {
   play(() => {
-    Visit { office, ana, maya, .. } = open_visit()
+    (Trio { office, ana, .. }, maya) = open_visit()
     id = ask(office, maya, april(15), hours: 72)
     skip_to(april(7), 10)
     give(office, id, 48)
@@ -118,7 +120,7 @@ test "a request's deadline stops at the midnight of its first extra night" {
 
 test "only the office gives more time, and no more than 72 hours" {
   play(() => {
-    Visit { office, bea, cruz, .. } = open_visit()
+    (Trio { office, bea, cruz, .. }, _) = open_visit()
     (_, id) = offer_tom(office)
     for family in [bea, cruz] { expect give(family, id, 48) fails e and e.kind is :forbidden }
     expect give(anonymous(), id, 48) fails e and e.kind is :signed_out
@@ -137,7 +139,7 @@ test "an offer that's over gets no more time, even if it only expired" with test
   )
 
   play(() => {
-    Visit { office, bea, .. } = open_visit()
+    (Trio { office, bea, .. }, _) = open_visit()
     (tom, id) = offer_tom(office)
     page = office.open_tab("/students/{tom}")
     expect page.is_visible("Give more time")
@@ -161,7 +163,7 @@ test "an offer that's over gets no more time, even if it only expired" with test
 test "a family answers an offer or a request as it was shown with the earlier deadline" {
   (is_request, is_accepted) = (each(true, false), each(true, false))
   play(() => {
-    Visit { office, ana, bea, maya, .. } = open_visit()
+    (Trio { office, ana, bea, .. }, maya) = open_visit()
     id = if is_request { ask(office, maya, april(15)) } else { offer_tom(office).1 }
     (family, seen) = if is_request { (ana, request_on_screen(ana)) } else { (bea, on_screen(bea)) }
     give(office, id, 48)
@@ -174,7 +176,7 @@ test "a family answers an offer or a request as it was shown with the earlier de
 
 test "more time doesn't let an earlier screen accept late, or without seeing a new note" {
   play(() => {
-    Visit { office, bea, .. } = open_visit()
+    (Trio { office, bea, .. }, _) = open_visit()
     (tom, id) = offer_tom(office)
     accepting = Server.hosting.accept(on_screen(bea))
     give(office, id, 48)
@@ -190,7 +192,7 @@ test "a family's page accepts at the first press, whether or not it has had the 
     with test_tabs {
   is_online = each(true, false)
   play(() => {
-    Visit { office, bea, .. } = open_visit()
+    (Trio { office, bea, .. }, _) = open_visit()
     (_, id) = offer_tom(office)
     tab = bea.open_tab("/turn")
     wait(3s)
@@ -209,7 +211,7 @@ test "a family's page accepts at the first press, whether or not it has had the 
 test "a family's page still stops a press after a new note, though more time came too"
     with test_tabs {
   play(() => {
-    Visit { office, bea, .. } = open_visit()
+    (Trio { office, bea, .. }, _) = open_visit()
     (tom, id) = offer_tom(office)
     tab = bea.open_tab("/turn")
     give(office, id, 48)
@@ -227,7 +229,7 @@ test "a family's page still stops a press after a new note, though more time cam
 test "the office gives more time on the student's page, and it's still the same offer"
     with test_tabs {
   play(() => {
-    Visit { office, ana, bea, cruz, .. } = open_visit()
+    (Trio { office, ana, bea, cruz, .. }, _) = open_visit()
     (tom, id) = offer_tom(office)
     (page, tab) = (office.open_tab("/students/{tom}"), bea.open_tab("/turn"))
     skip_to(april(5), 18)
@@ -279,7 +281,7 @@ test "the office gives a request more time, and is told in its language why it c
   )
 
   play(() => {
-    Visit { office, ana, maya, .. } = open_visit()
+    (Trio { office, ana, .. }, maya) = open_visit()
     skip_to(april(6), 10)
     _ = ask(office, maya, april(15), hours: 48)
     page = office.open_tab("/students/{maya}?lang={language}")
@@ -301,7 +303,7 @@ test "the office gives a request more time, and is told in its language why it c
 
 test "more time is given once, whatever the network does" with test_tabs {
   play(() => {
-    Visit { office, bea, .. } = open_visit()
+    (Trio { office, bea, .. }, _) = open_visit()
     page = office.open_tab("/students/{offer_tom(office).0}")
     wait(5s)
     since = checkpoint()

@@ -13,7 +13,7 @@ import ./helpers/office_steps {
   ask, booking_of, cancel_stay, change_student, enroll, give, list_again, offer,
 }
 import ./helpers/schools {
-  School, Trio, Undoing, Visit, book_maya, offer_tom, open_school, open_trio, open_visit, undo,
+  School, Trio, Undoing, book_maya, offer_tom, open_school, open_trio, open_visit, undo,
 }
 import ./hosting
 import ./main { play }
@@ -346,7 +346,8 @@ test "a request is mailed to its family, and how it ends to the coordinator who 
   )
 
   play(() => {
-    (Visit { ana, maya, .. }, (dora, _)) = (open_visit(), invited("dora", :coordinator))
+    (Trio { ana, .. }, maya) = open_visit()
+    (dora, _) = invited("dora", :coordinator)
     move_clock(24h * 3 + 10h)  // It's 20:00 on the day of leaving.
     since = checkpoint()
     id = ask(dora, maya, april(15), hours: 72)
@@ -383,9 +384,9 @@ test "a family is mailed that its request was withdrawn, however that came about
   )
 
   play(() => {
-    visit = open_visit()
-    id = ask(visit.office, visit.maya, april(15))
-    since = hold_up_mail(() => undo(visit, id, how))
+    (trio, maya) = open_visit()
+    id = ask(trio.office, maya, april(15))
+    since = hold_up_mail(() => undo(trio, maya, id, how))
     expect subjects_to("ana", since).sorted()
       == also + ["Solicitud para quedarse más tiempo retirada / Request to stay longer withdrawn"]
   })
@@ -395,7 +396,7 @@ test "a request's withdrawal isn't mailed late if a newer one is open or accepte
   (answer, expected) =
     each<(Status, List<News>)>((:open, [:offered]), (:accepted, []), (:declined, [:withdrawn]))
   play(() => {
-    Visit { office, ana, maya, .. } = open_visit()
+    (Trio { office, ana, .. }, maya) = open_visit()
     _ = ask(office, maya, april(9))
     accept_request(ana)
     id = ask(office, maya, april(15))
@@ -412,7 +413,7 @@ test "a request's withdrawal isn't mailed late if a newer one is open or accepte
 
 test "a family isn't told that a stay was shortened once it has been lengthened again" {
   play(() => {
-    Visit { office, ana, maya, .. } = open_visit()
+    (Trio { office, ana, .. }, maya) = open_visit()
     since = hold_up_mail(() => {
       office.send(Server.stays.shorten(booking_of(office, maya), april(7), false))
       _ = ask(office, maya, april(15))
@@ -427,7 +428,7 @@ test "a family isn't told that a stay was shortened once it has been lengthened 
 
 test "only the family is mailed that it has more time, with each new deadline" {
   play(() => {
-    office = open_visit().office
+    (Trio { office, .. }, _) = open_visit()
     (_, id) = offer_tom(office)
     wait(5s)
     for (hours, deadline) in [(48, "2027-04-07 10:00"), (72, "2027-04-08 10:00")] {
@@ -459,7 +460,7 @@ test "held-up mail about more time goes once, with the latest deadline, if the o
   )
 
   play(() => {
-    Visit { office, bea, .. } = open_visit()
+    (Trio { office, bea, .. }, _) = open_visit()
     (_, id) = offer_tom(office)
     since = hold_up_mail(() => {
       give(office, id, 48)
@@ -514,7 +515,7 @@ fn take_back(news: News, office: TestClient, student_id: Str, offer_id: Str) {
 test "a family isn't told that a student was taken back once it has them on a new listing" {
   (news, expected) = each<(News, List<Text>)>((:canceled, []), (:withdrawn, [News.offered.subject]))
   play(() => {
-    Visit { office, bea, maya, .. } = open_visit()
+    (Trio { office, bea, .. }, maya) = open_visit()
     second = list_again(office, maya, april(15))
     id = place_for(news, office, bea, second)
     since = hold_up_mail(() => {
@@ -529,7 +530,7 @@ test "a family isn't told that a student was taken back once it has them on a ne
 
 test "a family hears that its stay was canceled, though it has another student for those nights" {
   play(() => {
-    Visit { office, bea, maya, .. } = open_visit()
+    (Trio { office, bea, .. }, maya) = open_visit()
     second = list_again(office, maya, april(15))
     _ = offer(office, second)
     accept_offer(bea)
@@ -552,7 +553,7 @@ test "held-up news of what was taken back is sent unless the family has them for
     each((april(8), april(11), true), (april(14), april(20), true), (april(15), april(20), false))
   (is_same_family, answer) = (each(true, false), each(Status.open, :accepted, :declined))
   play(() => {
-    Visit { office, bea, cruz, maya, .. } = open_visit()
+    (Trio { office, bea, cruz, .. }, maya) = open_visit()
     first = list_again(office, maya, april(15))
     next = match listing {
       :same => copy first
@@ -585,13 +586,13 @@ test "held-up news of what was taken back is sent unless the family has them for
 
 test "a request's withdrawal isn't mailed late once the family has those nights on another listing" {
   play(() => {
-    Visit { office, ana, bea, cruz, ids, maya } = open_visit()
+    (Trio { office, ana, bea, cruz, ana_id, .. }, maya) = open_visit()
     for family in [bea, cruz] { mark(family, april(8), april(8), :unavailable) }
     id = ask(office, maya, april(15))
     since = hold_up_mail(() => {
       office.send(Server.placing.withdraw(id))
       second = list_again(office, maya, april(15))
-      office.send(Server.placing.ask_again(second, ids[0]))
+      office.send(Server.placing.ask_again(second, ana_id))
       _ = offer(office, second)
       accept_offer(ana)
     })
@@ -603,7 +604,7 @@ test "a request's withdrawal isn't mailed late once the family has those nights 
 test "a cancellation isn't finished if the family accepts again while the relay is slow to answer" {
   is_accepted_again = each(false, true)
   play(() => {
-    Visit { office, bea, .. } = open_visit()
+    (Trio { office, bea, .. }, _) = open_visit()
     (tom, _) = offer_tom(office)
     accept_offer(bea)
     wait(5s)
@@ -629,11 +630,11 @@ test "a cancellation isn't finished if the family accepts again while the relay 
 test "a disabled family is mailed a cancellation once, though mail was down for days" {
   is_restarted = each(false, true)
   play(() => {
-    Visit { office, bea, ids, .. } = open_visit()
+    (Trio { office, bea, bea_id, .. }, _) = open_visit()
     tom = enroll(office, "Tom", april(20), april(27))
     _ = offer(office, tom)
     accept_offer(bea)
-    office.send(Server.people.set_disabled(ids[1], true))
+    office.send(Server.people.set_disabled(bea_id, true))
     since = hold_up_mail(() => {
       cancel_stay(office, tom)
       wait(if is_restarted { 24h * 5 } else { 74h })
@@ -654,7 +655,7 @@ test "however the relay fails, true news still goes on the day that the student 
   (news, days) = (each(News.withdrawn, :shortened, :canceled), each(12, 40, 330))
   failure = each(PeerResponse.down, :status(451), :status(550))
   play(() => {
-    Visit { office, bea, .. } = open_visit()
+    (Trio { office, bea, .. }, _) = open_visit()
     (arrival, departure) = (days_after(april(5), days - 7), days_after(april(5), days))
     tom = enroll(office, "Tom", arrival, departure)
     id = offer(office, tom)
@@ -678,7 +679,7 @@ test "however the relay fails, true news still goes on the day that the student 
 
 test "mail that's still refused after the day of leaving is given up, until the next start" {
   play(() => {
-    Visit { office, maya, .. } = open_visit()
+    (Trio { office, .. }, maya) = open_visit()
     set_peer("smtp", :status(550))
     cancel_stay(office, maya)
     wait(24h * 3 + 15h)  // It's 1:00 on April 9.
@@ -694,7 +695,7 @@ test "mail that's still refused after the day of leaving is given up, until the 
 
 test "an address that's refused doesn't hold up anyone else's mail" {
   play(() => {
-    Visit { office, ana, maya, .. } = open_visit()
+    (Trio { office, ana, .. }, maya) = open_visit()
     mark(ana, april(12), april(12), :unavailable)  // so that Bea gets Tom
     set_peer("smtp", :status(550))
     cancel_stay(office, maya)

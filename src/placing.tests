@@ -6,7 +6,7 @@ import ./helpers/family_steps { accept_offer, days_that_are, mark, set_diets, wa
 import ./helpers/faults { half_of_the_faults }
 import ./helpers/inboxes { mail_to }
 import ./helpers/office_steps { book, change_student, enroll, offer, proposal }
-import ./helpers/schools { School, Trio, Visit, open_school, open_trio, open_visit }
+import ./helpers/schools { School, Trio, open_school, open_trio, open_visit }
 import ./history
 import ./hosting
 import ./main { play }
@@ -178,10 +178,9 @@ test "a student whose first night has passed can't be offered" {
 
 // ## Booked turns
 
-// Enters a student for a week from this day, and returns who's next for them. Ana is 0.
-fn next_for(trio: Trio, arrival: Date) -> Int? {
-  student_id = enroll(trio.office, "Tom", arrival, days_after(arrival, 7))
-  trio.ids.find((try proposal(trio.office, student_id)).family_id)
+// Enters a student for a week from this day, and returns the id of the family that's next.
+fn next_for(office: TestClient, arrival: Date) -> Text? {
+  proposal(office, enroll(office, "Tom", arrival, days_after(arrival, 7)))?.family_id
 }
 
 test "students who are placed on one day go round the families, which keep their waits" {
@@ -198,17 +197,17 @@ test "students who are placed on one day go round the families, which keep their
 
 test "a guest only uses up a turn if they arrive no later than 28 days after the student" {
   play(() => {
-    trio = open_trio()
-    book(trio.office, trio.ana, may(30))
+    Trio { office, ana, ana_id, bea_id, .. } = open_trio()
+    book(office, ana, may(30))
     arrivals = [may(1), may(2), calendar_date(2027, 11, 16)]
-    expect arrivals.map(arrival => next_for(trio, arrival)) == [some(0), some(1), some(1)]
+    expect arrivals.map(arrival => next_for(office, arrival))
+      == [some(ana_id), some(bea_id), some(bea_id)]
   })
 }
 
 test "an open offer uses up a turn until it's declined" {
   play(() => {
-    trio = open_trio()
-    Trio { office, ana, bea, .. } = trio
+    Trio { office, ana, bea, .. } = open_trio()
     first = offer(office, enroll(office, "Maya", may(2), may(9)))
     _ = offer(office, enroll(office, "Ida", may(9), may(16)))
     expect bea.send(Server.hosting.my_guests()).offered.map(it => it.name) == ["Ida"]
@@ -221,15 +220,15 @@ test "an open offer uses up a turn until it's declined" {
 
 test "a second offer books a turn for every student, however far off both are" {
   play(() => {
-    Visit { office, bea, ids, .. } = open_visit()
+    (Trio { office, bea, bea_id, cruz_id, .. }, _) = open_visit()
     _ = offer(office, enroll(office, "Ida", october(4), october(11)))
     accept_offer(bea)
     tom = enroll(office, "Tom", april(12), april(19))
-    expect proposal(office, tom)?.family_id == ids[1]
+    expect proposal(office, tom)?.family_id == bea_id
     second = offer(office, enroll(office, "Jon", august(30), days_after(august(30), 7)))
-    expect proposal(office, tom)?.family_id == ids[2]
+    expect proposal(office, tom)?.family_id == cruz_id
     bea.send(Server.hosting.decline(second))
-    expect proposal(office, tom)?.family_id == ids[1]
+    expect proposal(office, tom)?.family_id == bea_id
   })
 }
 

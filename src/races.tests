@@ -7,7 +7,7 @@ import ./helpers/accounts { invited, signed_in }
 import ./helpers/days { april, april_stay, march }
 import ./helpers/family_steps { days_that_are, on_screen, request_on_screen, stays_with }
 import ./helpers/office_steps { ask, booking_of, details_for, enroll, offer, proposal }
-import ./helpers/schools { School, Visit, list_tom_twice, open_school, open_visit }
+import ./helpers/schools { School, Trio, list_tom_twice, open_school, open_visit }
 import ./home { Home }
 import ./hosting
 import ./main { play }
@@ -56,11 +56,12 @@ test "of two coordinators who offer the same student or the same nights at once,
 
 test "of two coordinators who offer two listings of one student at once, one succeeds" {
   play(() => {
-    (visit, (colleague, _)) = (open_visit(), invited("dora", :coordinator))
-    (tom, second) = list_tom_twice(visit)
-    replies = race(offering(visit.office, tom), offering(colleague, second))
+    (trio, _) = open_visit()
+    (colleague, _) = invited("dora", :coordinator)
+    (tom, second) = list_tom_twice(trio)
+    replies = race(offering(trio.office, tom), offering(colleague, second))
     is_first = first_wins(replies, ["has one with cruz", "has one with bea"])
-    expect [visit.bea, visit.cruz].map(it => days_that_are(it, :offered).size)
+    expect [trio.bea, trio.cruz].map(it => days_that_are(it, :offered).size)
       == if is_first { [7, 0] } else { [0, 7] }
   })
 }
@@ -164,8 +165,8 @@ fn asking(office: TestClient, student_id: Str) -> Call {
 
 test "of two coordinators who ask for a longer stay at once, one succeeds" {
   play(() => {
-    (Visit { office, ana, maya, .. }, (colleague, _)) =
-      (open_visit(), invited("dora", :coordinator))
+    (Trio { office, ana, .. }, maya) = open_visit()
+    (colleague, _) = invited("dora", :coordinator)
     refusal = "already has an open request"
     _ = first_wins(race(asking(office, maya), asking(colleague, maya)), [refusal, refusal])
     expect ana.send(Server.hosting.my_guests()).requested.size == 1
@@ -174,7 +175,7 @@ test "of two coordinators who ask for a longer stay at once, one succeeds" {
 
 test "if the extra nights are requested just as they're offered elsewhere, one of those succeeds" {
   play(() => {
-    Visit { office, ana, bea, maya, .. } = open_visit()
+    (Trio { office, ana, bea, .. }, maya) = open_visit()
     second = office.send(Server.stays.list_again(booking_of(office, maya), april(15)))
     replies = race(asking(office, maya), offering(office, second))
     is_requested = first_wins(replies, ["booked with bea", "booked with ana"])
@@ -185,7 +186,7 @@ test "if the extra nights are requested just as they're offered elsewhere, one o
 
 test "if a family accepts extra nights just as the stay is shortened, one of those succeeds" {
   play(() => {
-    Visit { office, ana, maya, .. } = open_visit()
+    (Trio { office, ana, .. }, maya) = open_visit()
     _ = ask(office, maya, april(15))
     replies = race(
       ana.new_call(Server.hosting.accept(request_on_screen(ana))),
@@ -198,7 +199,8 @@ test "if a family accepts extra nights just as the stay is shortened, one of tho
 
 test "corrections that are made at once on two listings never leave them different" {
   play(() => {
-    (Visit { office, maya, .. }, (colleague, _)) = (open_visit(), invited("dora", :coordinator))
+    (Trio { office, .. }, maya) = open_visit()
+    (colleague, _) = invited("dora", :coordinator)
     second = office.send(Server.stays.list_again(booking_of(office, maya), april(15)))
     replies = race(noting(office, maya, "No peanuts."), noting(colleague, second, "No eggs."))
     is_first = first_wins(replies, ["changed_elsewhere", "changed_elsewhere"])

@@ -10,7 +10,7 @@ import ./helpers/family_steps {
 }
 import ./helpers/faults { half_of_the_faults }
 import ./helpers/office_steps { ask, booking_of, enroll, move_on, offer, proposal }
-import ./helpers/schools { Undoing, Visit, open_visit, undo }
+import ./helpers/schools { Trio, Undoing, open_visit, undo }
 import ./history
 import ./hosting { Guest }
 import ./main { play }
@@ -28,7 +28,7 @@ const taken = "The room is taken on some of those nights."
 
 test "an accepted request makes the same stay end later" {
   play(() => {
-    Visit { office, ana, bea, cruz, maya, .. } = open_visit()
+    (Trio { office, ana, bea, cruz, .. }, maya) = open_visit()
     expect [ana, bea, cruz].map(it => wait_of(it)) == [0, 25, 15]
     _ = ask(office, maya, april(15))
     expect request_on_screen(ana).value.needs.stay == april_stay(8, 15)
@@ -43,13 +43,13 @@ test "an accepted request makes the same stay end later" {
 
 test "an open request holds its nights, and one that's declined or missed costs nothing" {
   play(() => {
-    Visit { office, ana, ids, maya, .. } = open_visit()
+    (Trio { office, ana, bea_id, .. }, maya) = open_visit()
     id = ask(office, maya, april(15))
     expect mark(ana, april(10), april(10), :unavailable) fails e and e.kind is :invalid
     expect ask(office, maya, april(10)) fails e
       and e.message == "This stay already has an open request."
     tom = enroll(office, "Tom", april(10), april(12))
-    expect proposal(office, tom)?.family_id == ids[1]
+    expect proposal(office, tom)?.family_id == bea_id
     _ = offer(office, tom)
     reason = ana.send(Server.history.mine(none)).turns[0].reason else never
     expect reason.obstacles == [:taken] and not reason.is_turn_booked
@@ -67,7 +67,7 @@ test "an open request holds its nights, and one that's declined or missed costs 
 test "a request is refused if any extra night is unavailable or taken" {
   is_closed = each(true, false)
   play(() => {
-    Visit { office, ana, bea, cruz, maya, .. } = open_visit()
+    (Trio { office, ana, bea, cruz, .. }, maya) = open_visit()
     if is_closed {
       mark(ana, april(12), april(12), :unavailable)
     } else {
@@ -90,7 +90,7 @@ test "a request is refused if any extra night is unavailable or taken" {
 
 test "a request on the day of leaving expires at midnight" {
   play(() => {
-    Visit { office, ana, maya, .. } = open_visit()
+    (Trio { office, ana, .. }, maya) = open_visit()
     move_clock(24h * 3 + 10h)
     _ = ask(office, maya, april(15), hours: 72)
     seen = request_on_screen(ana)
@@ -106,7 +106,7 @@ test "a request on the day of leaving expires at midnight" {
 
 test "a student who has moved stays longer with the new family, and not the old one" {
   play(() => {
-    Visit { office, ana, bea, maya, .. } = open_visit()
+    (Trio { office, ana, bea, .. }, maya) = open_visit()
     second = move_on(office, maya, april(6))
     _ = offer(office, second)
     accept_offer(bea)
@@ -130,13 +130,13 @@ test "a request is withdrawn by the office, a change of plan or the family's lea
   )
 
   play(() => {
-    visit = open_visit()
-    id = ask(visit.office, visit.maya, april(15))
-    accepting = Server.hosting.accept(request_on_screen(visit.ana))
-    undo(visit, id, how)
+    (trio, maya) = open_visit()
+    id = ask(trio.office, maya, april(15))
+    accepting = Server.hosting.accept(request_on_screen(trio.ana))
+    undo(trio, maya, id, how)
     if how is :disabling {
-      expect visit.ana.send(accepting) fails e and e.kind is :signed_out
-      visit.office.send(Server.people.set_disabled(visit.ids[0], false))
+      expect trio.ana.send(accepting) fails e and e.kind is :signed_out
+      trio.office.send(Server.people.set_disabled(trio.ana_id, false))
     }
 
     ana = signed_in("ana")
@@ -148,7 +148,7 @@ test "a request is withdrawn by the office, a change of plan or the family's lea
 
 test "only its own family answers a request, while it cooks the diets" {
   play(() => {
-    Visit { office, ana, bea, maya, .. } = open_visit()
+    (Trio { office, ana, bea, .. }, maya) = open_visit()
     asking = Server.stays.ask_longer(booking_of(office, maya), april(15), 24)
     for family in [ana, bea] { expect family.send(asking) fails e and e.kind is :forbidden }
     id = office.send(asking)
@@ -170,7 +170,7 @@ test "only its own family answers a request, while it cooks the diets" {
 
 test "a longer stay can be lengthened again, and is only canceled as a whole" {
   play(() => {
-    Visit { office, ana, maya, .. } = open_visit()
+    (Trio { office, ana, .. }, maya) = open_visit()
     first = ask(office, maya, april(10))
     accept_request(ana)
     _ = ask(office, maya, april(15))
@@ -185,16 +185,16 @@ test "a longer stay can be lengthened again, and is only canceled as a whole" {
 
 test "a request's nights count as offered in a tie, and it doesn't book a turn" {
   play(() => {
-    Visit { office, ana, bea, cruz, ids, maya } = open_visit()
+    (Trio { office, ana, bea, cruz, ana_id, bea_id, .. }, maya) = open_visit()
     mark(cruz, april(20), april(20), :unavailable)
     _ = offer(office, enroll(office, "Ida", april(10), april(15)))
     accept_offer(bea)
 
     // Bea's turn is booked, so she ties with Ana. She has 5 nights to come, and Ana has 3.
     tom = enroll(office, "Tom", april(20), april(22))
-    expect proposal(office, tom)?.family_id == ids[0]
+    expect proposal(office, tom)?.family_id == ana_id
     _ = ask(office, maya, april(11))
-    expect proposal(office, tom)?.family_id == ids[1]
+    expect proposal(office, tom)?.family_id == bea_id
     if each(true, false) { accept_request(ana) }
     line = office.send(Server.placing.of_student(tom)).line
     expect line.filter(place => place.is_turn_booked).map(place => place.name) == ["bea"]
@@ -204,7 +204,7 @@ test "a request's nights count as offered in a tie, and it doesn't book a turn" 
 test "extra nights are saved whole and once, even if the server crashes or its disk fails" {
   set_time_limit(2m)
   play(() => {
-    Visit { office, ana, maya, .. } = open_visit()
+    (Trio { office, ana, .. }, maya) = open_visit()
     _ = ask(office, maya, april(15))
     wait(5s)
     (same_call, accepting) =
@@ -222,7 +222,7 @@ test "extra nights are saved whole and once, even if the server crashes or its d
 
 test "the office asks on the student's page, and the family accepts on its own" with test_tabs {
   play(() => {
-    Visit { office, ana, maya, .. } = open_visit()
+    (Trio { office, ana, .. }, maya) = open_visit()
     (page, list) = (office.open_tab("/students/{maya}"), office.open_tab("/students"))
     page.click("Staying longer")
     page.type("New day of leaving", "2027-04-15")
@@ -253,7 +253,7 @@ test "the office asks on the student's page, and the family accepts on its own" 
 
 test "the student's page lists requests that were declined and withdrawn" with test_tabs {
   play(() => {
-    Visit { office, ana, maya, .. } = open_visit()
+    (Trio { office, ana, .. }, maya) = open_visit()
     _ = ask(office, maya, april(9))
     tab = ana.open_tab("/turn?lang=es")
     expect tab.is_visible("Saldría el 9 abr 2027 en lugar del 8 abr 2027 · 1 noche más")
@@ -287,12 +287,12 @@ test "a refused request gives every reason, in the coordinator's language" with 
   )
 
   play(() => {
-    Visit { office, ana, bea, cruz, ids, maya } = open_visit()
+    (Trio { office, ana, bea, cruz, ana_id, .. }, maya) = open_visit()
     for other in [bea, cruz] { mark(other, april(12), april(12), :unavailable) }
     _ = offer(office, enroll(office, "Tom", april(12), april(14)))
     accept_offer(ana)
     set_diets(ana, [])
-    office.send(Server.people.set_disabled(ids[0], true))
+    office.send(Server.people.set_disabled(ana_id, true))
     tab = office.open_tab("/students/{maya}?lang={language}")
     tab.click(labels[0])
     tab.type(labels[1], "2027-04-15")

@@ -5,7 +5,7 @@ import ./helpers/accounts { invited, signed_in }
 import ./helpers/days { april, days_after, end_of_year, march, may }
 import ./helpers/family_steps { accept_offer, mark }
 import ./helpers/office_steps { book, enroll, offer, proposal }
-import ./helpers/schools { Trio, Visit, open_trio, open_visit }
+import ./helpers/schools { Trio, open_trio, open_visit }
 import ./hosting
 import ./main { play }
 
@@ -107,7 +107,7 @@ test "in whatever order students are placed, nobody gets a third while another f
 test "six students who are offered from the last to arrive to the first are shared out equally"
     with test_tabs {
   play(() => {
-    Visit { office, ana, bea, cruz, .. } = open_visit()
+    (Trio { office, ana, bea, cruz, .. }, _) = open_visit()
     for place, family in [copy bea, copy bea, copy cruz, copy cruz, copy ana, copy ana] {
       arrival = days_after(april(12), 35 * (5 - place))
       student = enroll(office, "Tom", arrival, days_after(arrival, 28))

@@ -1,5 +1,6 @@
 // The small schools that most scenes begin with, and the stories that several go on to.
 import calls { Seen }
+import time { Date }
 import server/scenarios { TestClient, move_clock, wait }
 import ../people
 import ../placing
@@ -36,77 +37,77 @@ pub data Trio {
   ana: TestClient,
   bea: TestClient,
   cruz: TestClient,
-  ids: List<Text>,
+  ana_id: Text,
+  bea_id: Text,
+  cruz_id: Text,
 }
 
-// It's March 31. Ana, Bea and Cruz have waited 30, 20 and 10 nights, and `ids` is in that order.
-// They've hosted nobody, cook for vegetarians, and are available all year.
+// It's March 31. Ana, Bea and Cruz have waited 30, 20 and 10 nights. They've hosted nobody,
+// cook for vegetarians, and are available all year.
 pub fn open_trio() -> Trio {
-  ids = [("ana", march(1)), ("bea", march(11)), ("cruz", march(21))].map(((name, first)) => {
-    (family, id) = invited(name)
-    mark(family, first, end_of_year(), :available)
-    set_diets(family, [:vegetarian])
-    id
-  })
-
+  ana_id = join_trio("ana", march(1))
+  bea_id = join_trio("bea", march(11))
+  cruz_id = join_trio("cruz", march(21))
   move_clock(24h * 30)
   Trio {
     office: signed_in("admin"),
     ana: signed_in("ana"),
     bea: signed_in("bea"),
     cruz: signed_in("cruz"),
-    ids,
+    ana_id,
+    bea_id,
+    cruz_id,
   }
 }
 
-pub data Visit {
-  office: TestClient,
-  ana: TestClient,
-  bea: TestClient,
-  cruz: TestClient,
-  ids: List<Text>,
-  maya: Text,
+fn join_trio(name: Str, first_night: Date) -> Text {
+  (family, id) = invited(name)
+  mark(family, first_night, end_of_year(), :available)
+  set_diets(family, [:vegetarian])
+  id
 }
 
 // It's April 5 at 10:00. Maya, a vegetarian, is staying with Ana from April 1 to April 8. Ana, Bea
-// and Cruz have waited 0, 25 and 15 nights.
-pub fn open_visit() -> Visit {
-  Trio { office, ana, bea, cruz, ids } = open_trio()
+// and Cruz have waited 0, 25 and 15 nights. Returns Maya's id too.
+pub fn open_visit() -> (Trio, Text) {
+  trio = open_trio()
+  Trio { office, ana, .. } = trio
   details = details_for("Maya", april(1), april(8), needs: [:vegetarian])
   maya = office.send(Server.students.add(Details { ..details, notes: "Allergic to cats." }))
   _ = offer(office, maya)
   accept_offer(ana)
   move_clock(24h * 5 + 7h)
   wait(3s)
-  Visit { office, ana, bea, cruz, ids, maya }
+  (trio, maya)
 }
 
 // Adds Tom to the visit, for April 12 to April 19, and offers him to Bea for 24 hours. Returns his
 // id and the offer's.
 pub fn offer_tom(office: TestClient) -> (Text, Text) {
-  tom = office.send(Server.students.add(details_for("Tom", april(12), april(19))))
+  tom = enroll(office, "Tom", april(12), april(19))
   id = offer(office, tom)
   (tom, id)
 }
 
 // Bea accepts Tom, he's listed again up to April 26, and his stay with her is canceled. Returns his
 // two listings, neither of which has an offer.
-pub fn list_tom_twice(visit: Visit) -> (Text, Text) {
-  (tom, _) = offer_tom(visit.office)
-  accept_offer(visit.bea)
-  second = list_again(visit.office, tom, april(26))
-  visit.office.send(Server.stays.cancel(booking_of(visit.office, tom)))
+pub fn list_tom_twice(trio: Trio) -> (Text, Text) {
+  (tom, _) = offer_tom(trio.office)
+  accept_offer(trio.bea)
+  second = list_again(trio.office, tom, april(26))
+  trio.office.send(Server.stays.cancel(booking_of(trio.office, tom)))
   (tom, second)
 }
 
 pub type Undoing = withdrawing | shortening | canceling | disabling
 
-pub fn undo(visit: Visit, request_id: Str, how: Undoing) {
-  booking = booking_of(visit.office, visit.maya)
+// Takes back the open request for Maya's stay, in one of the ways that the office can.
+pub fn undo(trio: Trio, maya: Str, request_id: Str, how: Undoing) {
+  booking = booking_of(trio.office, maya)
   match how {
-    :withdrawing => visit.office.send(Server.placing.withdraw(request_id))
-    :shortening => visit.office.send(Server.stays.shorten(booking, april(7), false))
-    :canceling => visit.office.send(Server.stays.cancel(booking))
-    :disabling => visit.office.send(Server.people.set_disabled(visit.ids[0], true))
+    :withdrawing => trio.office.send(Server.placing.withdraw(request_id))
+    :shortening => trio.office.send(Server.stays.shorten(booking, april(7), false))
+    :canceling => trio.office.send(Server.stays.cancel(booking))
+    :disabling => trio.office.send(Server.people.set_disabled(trio.ana_id, true))
   }
 }
