@@ -5,13 +5,12 @@ import ./families
 import ./helpers/accounts { invited, signed_in }
 import ./helpers/days { april, march, may }
 import ./helpers/family_steps { accept_offer, accept_request, mark, set_diets }
-import ./helpers/office_steps { ask, book, enroll, offer }
+import ./helpers/office_steps { ask, book, enroll, offer, remove_student }
 import ./helpers/schools { School, Trio, open_school, open_trio, open_visit }
 import ./hosting
 import ./main { play }
 import ./people
 import ./placing
-import ./students
 
 with scenarios, test_tabs
 
@@ -67,7 +66,7 @@ test "a family reads each reason for a skip, even once the student has been remo
     move_clock(24h)
     wait(3s)
     office.send(Server.placing.withdraw(offer(office, maya)))
-    office.send(Server.students.remove(Seen.of(office.send(Server.students.one(maya)))))
+    remove_student(office, maya)
     expect reasons_shown_to(ana)[0] == "{words} You kept your 6 waiting nights."
   })
 }

@@ -4,14 +4,14 @@ import server/scenarios { TestClient, move_clock, wait }
 import ./helpers/days { april, april_stay, days_after }
 import ./helpers/family_steps { accept_offer, accept_request, on_screen, stays_with }
 import ./helpers/office_steps {
-  ask, booking_of, change_student, enroll, linked_to, list_again, move_on, offer, proposal,
+  ask, cancel_stay, change_student, enroll, linked_to, list_again, move_on, offer, proposal,
+  remove_student,
 }
 import ./helpers/schools { Trio, list_tom_twice, offer_tom, open_visit }
 import ./hosting
 import ./main { play }
 import ./offers { Status }
 import ./placing
-import ./stays
 import ./students { Details }
 
 with scenarios
@@ -70,15 +70,15 @@ test "later listings stay linked and apart once the first has been removed" {
     _ = offer(office, second)
     accept_offer(bea)
     third = move_on(office, second, april(7))
-    office.send(Server.stays.cancel(booking_of(office, maya)))
-    office.send(Server.students.remove(Seen.of(office.send(Server.students.one(maya)))))
+    cancel_stay(office, maya)
+    remove_student(office, maya)
     expect linked_to(office, third) == [second]
 
     change_student(office, third, it => it.arrival = april(6))
     expect office.send(
       Server.placing.make_offer(Seen.of(proposal(office, third) else never), 24)
     ) fails e and e.message.ends_with("booked with bea: 2027-04-06 – 2027-04-07.")
-    office.send(Server.students.remove(Seen.of(office.send(Server.students.one(third)))))
+    remove_student(office, third)
     expect linked_to(office, second).is_empty()
   })
 }
@@ -164,7 +164,7 @@ test "a listing isn't offered while another has an open offer, and the refusal n
     (tom, _) = offer_tom(office)
     accept_offer(bea)
     _ = offer(office, list_again(office, tom, april(26)))
-    office.send(Server.stays.cancel(booking_of(office, tom)))
+    cancel_stay(office, tom)
     tab = office.open_tab("/students/{tom}?lang={language}")
     tab.click(button)
     expect tab.texts(css(".form-error")) == [refusal]
@@ -256,9 +256,7 @@ test "a move counts on a listing that's made after it, even once its own has bee
     (trio, _) = open_visit()
     Trio { office, bea, cruz, .. } = trio
     (tom, second) = list_tom_twice(trio)
-    if each(false, true) {
-      office.send(Server.students.remove(Seen.of(office.send(Server.students.one(second)))))
-    }
+    if each(false, true) { remove_student(office, second) }
 
     bea.send(Server.hosting.decline(offer(office, tom)))
     _ = offer(office, tom)

@@ -10,7 +10,7 @@ import ./helpers/family_steps { accept_offer, accept_request, mark, on_screen, s
 import ./helpers/faults { half_of_the_faults }
 import ./helpers/inboxes { hold_up_mail, mail_to, subjects_to }
 import ./helpers/office_steps {
-  ask, booking_of, cancel_stay, change_student, enroll, give, list_again, offer,
+  ask, cancel_stay, change_student, enroll, give, list_again, offer, remove_student, shorten_stay,
 }
 import ./helpers/schools {
   School, Trio, Undoing, book_maya, offer_tom, open_school, open_trio, open_visit, undo,
@@ -21,7 +21,6 @@ import ./people
 import ./placing
 import ./roles { Role }
 import ./stays { Booking }
-import ./students
 
 with scenarios
 
@@ -296,14 +295,12 @@ fn take_step(everyone: School, student_id: Str) -> News {
     each(News.shortened, :canceled)
   }
 
-  booking = Seen.of(Booking { offer_id: made.id, stay: made.stay })
   match step {
     :accepted => accept_offer(ana)
     :declined => ana.send(Server.hosting.decline(made.id))
     :withdrawn => office.send(Server.placing.withdraw(made.id))
-    :shortened =>
-      office.send(Server.stays.shorten(booking, date_of(made.stay.departure - 1), false))
-    :canceled => office.send(Server.stays.cancel(booking))
+    :shortened => shorten_stay(office, student_id, date_of(made.stay.departure - 1))
+    :canceled => cancel_stay(office, student_id)
     else => move_clock(24h)
   }
 
@@ -415,7 +412,7 @@ test "a family isn't told that a stay was shortened once it has been lengthened 
   play(() => {
     (Trio { office, ana, .. }, maya) = open_visit()
     since = hold_up_mail(() => {
-      office.send(Server.stays.shorten(booking_of(office, maya), april(7), false))
+      shorten_stay(office, maya, april(7))
       _ = ask(office, maya, april(15))
       accept_request(ana)
     })
@@ -520,7 +517,7 @@ test "a family isn't told that a student was taken back once it has them on a ne
     id = place_for(news, office, bea, second)
     since = hold_up_mail(() => {
       take_back(news, office, second, id)
-      office.send(Server.students.remove(Seen.of(office.send(Server.students.one(second)))))
+      remove_student(office, second)
       _ = place_for(news, office, bea, list_again(office, maya, april(15)))
     })
 
@@ -664,8 +661,7 @@ test "however the relay fails, true news still goes on the day that the student 
     set_peer("smtp", failure)
     match news {
       :withdrawn => office.send(Server.placing.withdraw(id))
-      :shortened =>
-        office.send(Server.stays.shorten(booking_of(office, tom), days_after(arrival, 1), false))
+      :shortened => shorten_stay(office, tom, days_after(arrival, 1))
       else => cancel_stay(office, tom)
     }
 

@@ -5,12 +5,11 @@ import ./helpers/days { april, august, calendar_date, days_after, march, may, oc
 import ./helpers/family_steps { accept_offer, days_that_are, mark, set_diets, waited }
 import ./helpers/faults { half_of_the_faults }
 import ./helpers/inboxes { mail_to }
-import ./helpers/office_steps { book, change_student, enroll, offer, proposal }
+import ./helpers/office_steps { book, change_student, enroll, offer, proposal, remove_student }
 import ./helpers/schools { School, Trio, open_school, open_trio, open_visit }
 import ./history
 import ./hosting
 import ./main { play }
-import ./students
 
 with scenarios
 
@@ -75,13 +74,12 @@ test "an offer holds its nights and its student's details until it's withdrawn" 
     expect change_student(office, maya, it => it.departure = march(14)) fails e
       and e.kind is :invalid
     expect change_student(office, maya, it => it.diets = [:vegan]) fails e and e.kind is :invalid
-    removing = Server.students.remove(Seen.of(office.send(Server.students.one(maya))))
-    expect office.send(removing) fails e and e.message.contains("Withdraw the offer")
+    expect remove_student(office, maya) fails e and e.message.contains("Withdraw the offer")
 
     office.send(Server.placing.withdraw(id))
     expect proposal(office, maya)?.family_id == ana_id
     mark(ana, march(12), march(20), :unavailable)
-    office.send(removing)
+    remove_student(office, maya)
   })
 }
 

@@ -6,7 +6,7 @@ import ./calendar
 import ./helpers/accounts { invited, signed_in }
 import ./helpers/days { april, april_stay, march }
 import ./helpers/family_steps { days_that_are, on_screen, request_on_screen, stays_with }
-import ./helpers/office_steps { ask, booking_of, details_for, enroll, offer, proposal }
+import ./helpers/office_steps { ask, booking_of, details_for, enroll, list_again, offer, proposal }
 import ./helpers/schools { School, Trio, list_tom_twice, open_school, open_visit }
 import ./home { Home }
 import ./hosting
@@ -176,7 +176,7 @@ test "of two coordinators who ask for a longer stay at once, one succeeds" {
 test "if the extra nights are requested just as they're offered elsewhere, one of those succeeds" {
   play(() => {
     (Trio { office, ana, bea, .. }, maya) = open_visit()
-    second = office.send(Server.stays.list_again(booking_of(office, maya), april(15)))
+    second = list_again(office, maya, april(15))
     replies = race(asking(office, maya), offering(office, second))
     is_requested = first_wins(replies, ["booked with bea", "booked with ana"])
     expect days_that_are(if is_requested { ana } else { bea }, :offered).size == 7
@@ -201,7 +201,7 @@ test "corrections that are made at once on two listings never leave them differe
   play(() => {
     (Trio { office, .. }, maya) = open_visit()
     (colleague, _) = invited("dora", :coordinator)
-    second = office.send(Server.stays.list_again(booking_of(office, maya), april(15)))
+    second = list_again(office, maya, april(15))
     replies = race(noting(office, maya, "No peanuts."), noting(colleague, second, "No eggs."))
     is_first = first_wins(replies, ["changed_elsewhere", "changed_elsewhere"])
     for id in [maya, second] {

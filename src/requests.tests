@@ -9,7 +9,9 @@ import ./helpers/family_steps {
   accept_offer, accept_request, days_that_are, mark, request_on_screen, set_diets, stays_with,
 }
 import ./helpers/faults { half_of_the_faults }
-import ./helpers/office_steps { ask, booking_of, enroll, move_on, offer, proposal }
+import ./helpers/office_steps {
+  ask, booking_of, cancel_stay, enroll, move_on, offer, proposal, shorten_stay,
+}
 import ./helpers/schools { Trio, Undoing, open_visit, undo }
 import ./history
 import ./hosting { Guest }
@@ -162,7 +164,7 @@ test "only its own family answers a request, while it cooks the diets" {
     expect ana.send(Server.hosting.accept(seen)) fails e and e.message.ends_with(": vegetarian.")
     set_diets(ana, [:vegetarian])
     ana.send(Server.hosting.accept(seen))
-    office.send(Server.stays.shorten(booking_of(office, maya), april(10), false))
+    shorten_stay(office, maya, april(10))
     move_clock(24h * 7)
     expect wait_of(ana) == 2
   })
@@ -178,7 +180,7 @@ test "a longer stay can be lengthened again, and is only canceled as a whole" {
     expect stays_with(ana) == [april_stay(1, 15)]
     part = Seen.of(Booking { offer_id: first, stay: april_stay(8, 10) })
     expect office.send(Server.stays.cancel(part)) fails e and e.message == "This stay isn't booked."
-    office.send(Server.stays.cancel(booking_of(office, maya)))
+    cancel_stay(office, maya)
     expect days_that_are(ana, :guest).is_empty() and wait_of(ana) == 35
   })
 }

@@ -10,7 +10,7 @@ import ./families
 import ./helpers/accounts { invited, signed_in }
 import ./helpers/days { days_after, march, stay_between }
 import ./helpers/family_steps { mark, set_diets }
-import ./helpers/office_steps { change_student, enroll, give, list_again, proposal }
+import ./helpers/office_steps { change_student, enroll, give, list_again, proposal, remove_student }
 import ./history
 import ./hosting { Guest }
 import ./ledger { Host, Ledger, Reason, Wish, nights_from }
@@ -126,8 +126,10 @@ fn Season.play_step(edit self, step: Step) {
       @ask_again(student, who, :accept)
     }
     :removed(pick) => if picked(listings, pick) is some(student) and listings.size > 1 {
-      seen = Seen.of(@office.send(Server.students.one(@student_ids[student])))
-      _ = works_if(not @paper.is_placed(student), () => @office.send(Server.students.remove(seen)))
+      _ = works_if(
+        not @paper.is_placed(student),
+        () => remove_student(@office, @student_ids[student]),
+      )
     }
   }
 }

@@ -27,6 +27,10 @@ pub fn change_student(office: TestClient, id: Str, change: fn(edit Details)) {
   _ = office.send(Server.students.update(id, Edit.of(was, changed)))
 }
 
+pub fn remove_student(office: TestClient, id: Str) {
+  office.send(Server.students.remove(Seen.of(office.send(Server.students.one(id)))))
+}
+
 pub fn linked_to(office: TestClient, student_id: Str) -> List<Text> {
   office.send(Server.students.linked(student_id)).map(it => it.id)
 }
@@ -63,8 +67,11 @@ pub fn booking_of(office: TestClient, student_id: Str) -> Seen<Booking> {
 }
 
 pub fn cancel_stay(office: TestClient, student_id: Str) {
-  :made(made) = office.send(Server.placing.of_student(student_id)).step else panic("it's booked")
-  office.send(Server.stays.cancel(Seen.of(Booking { offer_id: made.id, stay: made.stay })))
+  office.send(Server.stays.cancel(booking_of(office, student_id)))
+}
+
+pub fn shorten_stay(office: TestClient, student_id: Str, leaves: Date) {
+  office.send(Server.stays.shorten(booking_of(office, student_id), leaves, false))
 }
 
 // Shortens the stay as a move, and returns the new listing's id.

@@ -9,7 +9,7 @@ import ../students { Details }
 import ./accounts { invited, signed_in }
 import ./days { april, end_of_year, march, stay_between }
 import ./family_steps { accept_offer, mark, set_diets }
-import ./office_steps { booking_of, details_for, enroll, list_again, offer }
+import ./office_steps { cancel_stay, details_for, enroll, list_again, offer, shorten_stay }
 
 pub data School { office: TestClient, ana: TestClient, bea: TestClient, ana_id: Text, bea_id: Text }
 
@@ -95,7 +95,7 @@ pub fn list_tom_twice(trio: Trio) -> (Text, Text) {
   (tom, _) = offer_tom(trio.office)
   accept_offer(trio.bea)
   second = list_again(trio.office, tom, april(26))
-  trio.office.send(Server.stays.cancel(booking_of(trio.office, tom)))
+  cancel_stay(trio.office, tom)
   (tom, second)
 }
 
@@ -103,11 +103,10 @@ pub type Undoing = withdrawing | shortening | canceling | disabling
 
 // Takes back the open request for Maya's stay, in one of the ways that the office can.
 pub fn undo(trio: Trio, maya: Str, request_id: Str, how: Undoing) {
-  booking = booking_of(trio.office, maya)
   match how {
     :withdrawing => trio.office.send(Server.placing.withdraw(request_id))
-    :shortening => trio.office.send(Server.stays.shorten(booking, april(7), false))
-    :canceling => trio.office.send(Server.stays.cancel(booking))
+    :shortening => shorten_stay(trio.office, maya, april(7))
+    :canceling => cancel_stay(trio.office, maya)
     :disabling => trio.office.send(Server.people.set_disabled(trio.ana_id, true))
   }
 }
