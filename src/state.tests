@@ -19,6 +19,25 @@ fn sample_state() -> State {
   sample
 }
 
+// The sample, once Ana has accepted Maya for nights 20 to 24.
+fn booked_state() -> State {
+  var booked = sample_state()
+  change_offer(edit booked, "maya", it => it.status = :accepted)
+  booked
+}
+
+// The sample, when Bea is the only one to suit Tom, and Maya's offer has that status.
+fn bea_open_state(maya: Status = :accepted) -> State {
+  var sample = sample_state()
+  change_offer(edit sample, "maya", it => it.status = maya)
+  edit_room(edit sample, "bea", it => it.open(span(10, 40)))
+  sample
+}
+
+fn student_for(arrival: Int, departure: Int) -> Student {
+  Student { name: "Maya", notes: "", needs: Needs { stay: span(arrival, departure), diets: [] } }
+}
+
 fn offer_of(student_id: Str, arrival: Night, departure: Night) -> Offer {
   needs = student_for(arrival, departure).needs
   Offer {
@@ -50,11 +69,15 @@ fn edit_room(edit db: State, family_id: Str, change: fn(edit Room)) {
 }
 
 // Returns the name of the first rule that this edit breaks, or "" if it's allowed.
-fn broken_by(user_id: Str, later: Duration = 0s, make_edit: fn(edit State)) -> Text {
-  before = sample_state()
-  var after = copy before
+fn broken_by(
+  user_id: Str,
+  from: State = sample_state(),
+  later: Duration = 0s,
+  make_edit: fn(edit State),
+) -> Text {
+  var after = copy from
   make_edit(edit after)
-  first_broken(user_id, change_time + later, before, after)
+  first_broken(user_id, change_time + later, from, after)
 }
 
 fn first_broken(user_id: Str, at: Moment, before: State, after: State) -> Text {
@@ -117,10 +140,11 @@ test "only a family closes its nights while it's in line" {
 test "a family that has left the line opens no nights" {
   var before = sample_state()
   before.families.put("bea", Family { number: 2, is_active: false })
-  var after = copy before
-  edit_room(edit after, "bea", it => it.open(span(10, 12)))
-  expect first_broken("bea", change_time, before, after)
-    == "a family that has left the line opens no nights"
+  expect broken_by(
+    "bea",
+    from: before,
+    db => edit_room(edit db, "bea", it => it.open(span(10, 12))),
+  ) == "a family that has left the line opens no nights"
 }
 
 test "a night that has passed isn't opened or closed" {
@@ -138,10 +162,6 @@ test "a family that has left the line has no free nights to come" {
   expect broken_by("office", db => _ = db.families.update("bea", it => it.is_active = false)) == ""
   expect broken_by("office", db => _ = db.families.update("ana", it => it.is_active = false))
     == "a family that has left the line has no free nights to come"
-}
-
-fn student_for(arrival: Int, departure: Int) -> Student {
-  Student { name: "Maya", notes: "", needs: Needs { stay: span(arrival, departure), diets: [] } }
 }
 
 test "only the office enters or moves students" {
@@ -164,21 +184,11 @@ fn relist_maya(edit db: State, arrival: Night, departure: Night, link: Text? = "
   })
 }
 
-// Returns the rule that an edit by the office breaks, when Bea is the only one to suit Tom, and
-// Maya's offer has that status.
-fn broken_with_bea_open(maya: Status = :accepted, make_edit: fn(edit State)) -> Text {
-  var before = sample_state()
-  change_offer(edit before, "maya", it => it.status = maya)
-  edit_room(edit before, "bea", it => it.open(span(10, 40)))
-  var after = copy before
-  make_edit(edit after)
-  first_broken("office", change_time, before, after)
-}
-
 test "a listing and its offers stay linked to the first one" {
   rule = "a listing and its offers stay linked to the first one"
-  expect broken_with_bea_open(db => relist_maya(edit db, 25, 35)) == ""
-  expect broken_with_bea_open(db => relist_maya(edit db, 25, 35, link: none)) == rule
+  expect broken_by("office", from: bea_open_state(), db => relist_maya(edit db, 25, 35)) == ""
+  expect broken_by("office", from: bea_open_state(), db => relist_maya(edit db, 25, 35, link: none))
+    == rule
   expect broken_by("office", db => db.links.put("ida", "maya")) == rule
   var linked = sample_state()
   linked.links.put("ida", "maya")
@@ -191,7 +201,7 @@ test "a correction to a name or notes reaches all linked listings" {
   for id in ["ida", "tom"] { before.links.put(id, "maya") }
   before.put_student("tom", Student { ..student_for(25, 35), name: "Mia", notes: "Loud." })
   (is_name, left_out) = (each(true, false), each("maya", "ida", "tom", "nobody"))
-  expect broken_from(before, "office", db => {
+  expect broken_by("office", from: before, db => {
     for (id, arrival, departure) in [("maya", 20, 25), ("ida", 12, 15), ("tom", 25, 35)] {
       var student = student_for(arrival, departure)
       if id == "tom" { (student.name, student.notes) = ("Mia", "Loud.") }
@@ -202,30 +212,35 @@ test "a correction to a name or notes reaches all linked listings" {
 }
 
 test "a student never has two homes for one night" {
-  expect broken_with_bea_open(db => relist_maya(edit db, 24, 35))
+  expect broken_by("office", from: bea_open_state(), db => relist_maya(edit db, 24, 35))
     == "a student never has two homes for one night"
 }
 
 test "a student gets no offer while any of their listings has an open one" {
   rule = "a student gets no offer while any of their listings has an open one"
-  expect broken_with_bea_open(maya: :open, db => relist_maya(edit db, each(24, 25), 35)) == rule
-  expect broken_with_bea_open(maya: :open, db => force_offer(edit db, "again", Offer {
-    ..offer_of("maya", 20, 25),
-    family_id: "bea",
-  })) == rule
+  expect broken_by(
+    "office",
+    from: bea_open_state(maya: :open),
+    db => relist_maya(edit db, each(24, 25), 35),
+  ) == rule
+  expect broken_by(
+    "office",
+    from: bea_open_state(maya: :open),
+    db => force_offer(edit db, "again", Offer { ..offer_of("maya", 20, 25), family_id: "bea" }),
+  ) == rule
 }
 
 test "offers that were open together before that rule run their course" {
   var both = sample_state()
   edit_room(edit both, "bea", it => it.open(span(10, 40)))
   relist_maya(edit both, 25, 35)
-  expect broken_from(both, "office", db => move_deadline(edit db, "tom", 6h)) == ""
+  expect broken_by("office", from: both, db => move_deadline(edit db, "tom", 6h)) == ""
   answer = each(Status.accepted, :declined)
-  expect broken_from(both, "bea", db => change_offer(edit db, "tom", it => it.status = answer))
+  expect broken_by("bea", from: both, db => change_offer(edit db, "tom", it => it.status = answer))
     == ""
-  expect broken_from(
-    both,
+  expect broken_by(
     "",
+    from: both,
     later: 1h,
     db => change_offer(edit db, "maya", it => it.status = :expired),
   ) == ""
@@ -352,15 +367,15 @@ test "only the office gives more time, while an offer is open" {
   expect broken_by("office", later: 1h, db => move_deadline(edit db, "maya", 6h)) == rule
   expect broken_by(each("ana", "bea", ""), db => move_deadline(edit db, "maya", 6h)) == rule
   expect broken_by("office", db => move_deadline(edit db, "ida", 6h)) == rule
-  expect broken_from(booked_state(), "office", db => move_deadline(edit db, "maya", 6h)) == rule
+  expect broken_by("office", from: booked_state(), db => move_deadline(edit db, "maya", 6h)) == rule
 }
 
 test "more time changes only the deadline, and never makes it earlier" {
   rule = "more time changes only the deadline, and never makes it earlier"
   var before = sample_state()
   move_deadline(edit before, "maya", 6h)
-  expect broken_from(before, "office", db => move_deadline(edit db, "maya", 6h - 1ms)) == rule
-  expect broken_from(before, "office", db => {
+  expect broken_by("office", from: before, db => move_deadline(edit db, "maya", 6h - 1ms)) == rule
+  expect broken_by("office", from: before, db => {
     move_deadline(edit db, "maya", 7h)
     change_offer(edit db, "maya", it => it.may_repeat = true)
   }) == rule
@@ -417,10 +432,11 @@ test "a family only accepts a student whose diets it cooks" {
   force_offer(edit before, "tom", tom)
   cooked = each<List<Diet>>([], [:vegan], [:halal], [:vegan, :halal])
   _ = before.families.update("ana", it => it.diets = cooked)
-  var after = copy before
-  change_offer(edit after, "tom", it => it.status = :accepted)
-  expect first_broken("ana", change_time, before, after)
-    == if cooked.size == 2 { "" } else { "a family only accepts a student whose diets it cooks" }
+  expect broken_by(
+    "ana",
+    from: before,
+    db => change_offer(edit db, "tom", it => it.status = :accepted),
+  ) == if cooked.size == 2 { "" } else { "a family only accepts a student whose diets it cooks" }
 }
 
 test "an offer doesn't expire before its deadline" {
@@ -441,8 +457,7 @@ test "only the office puts a family back in line" {
 
 test "only the office undoes a stay, up to the day of leaving" {
   rule = "only the office undoes a stay, up to the day of leaving"
-  var booked = sample_state()
-  change_offer(edit booked, "maya", it => it.status = :accepted)
+  booked = booked_state()
   var canceled = copy booked, shortened = copy booked
   change_offer(edit canceled, "maya", it => it.status = :canceled)
   change_offer(edit shortened, "maya", it => it.needs.stay = span(20, 24))
@@ -460,11 +475,11 @@ test "an offer that stands has its student's dates and diets" {
   rule = "an offer that stands has its student's dates and diets"
   expect broken_by("office", db => db.put_student("maya", student_for(20, 26))) == rule
   expect broken_by("office", db => db.students.remove("maya")) == rule
-  var booked = sample_state()
-  change_offer(edit booked, "maya", it => it.status = :accepted)
-  var shortened = copy booked
-  change_offer(edit shortened, "maya", it => it.needs.stay = span(20, 24))
-  expect first_broken("office", change_time, booked, shortened) == rule
+  expect broken_by(
+    "office",
+    from: booked_state(),
+    db => change_offer(edit db, "maya", it => it.needs.stay = span(20, 24)),
+  ) == rule
 }
 
 test "a student has only one open or accepted offer" {
@@ -488,26 +503,8 @@ test "the offers and the rooms' holds agree" {
 
 // ## Requests
 
-// The sample, once Ana has accepted Maya for nights 20 to 24.
-fn booked_state() -> State {
-  var booked = sample_state()
-  change_offer(edit booked, "maya", it => it.status = :accepted)
-  booked
-}
-
 fn request_for(arrival: Night, departure: Night) -> Offer {
   Offer { ..offer_of("maya", arrival, departure), lengthens: "maya" }
-}
-
-fn broken_from(
-  before: State,
-  user_id: Str,
-  later: Duration = 0s,
-  make_edit: fn(edit State),
-) -> Text {
-  var after = copy before
-  make_edit(edit after)
-  first_broken(user_id, change_time + later, before, after)
 }
 
 fn requested_state() -> State {
@@ -525,14 +522,14 @@ fn lengthen(edit db: State, departure: Night, status: Status = :accepted) {
 
 test "a request goes to a family that's in line and cooks the diets" {
   var before = booked_state(), request = request_for(25, 28)
-  expect broken_from(before, "office", db => offers.add(edit db, "more", request)) == ""
+  expect broken_by("office", from: before, db => offers.add(edit db, "more", request)) == ""
   if each(true, false) {
     request.needs.diets = [:vegan]
   } else {
     _ = before.families.update("ana", it => it.is_active = false)
   }
 
-  expect broken_from(before, "office", db => {
+  expect broken_by("office", from: before, db => {
     offers.add(edit db, "more", request)
     _ = db.families.update("ana", it => it.is_active = true)
   }) == "a request goes to a family that's in line and cooks the diets"
@@ -540,15 +537,15 @@ test "a request goes to a family that's in line and cooks the diets" {
 
 test "a stay gets longer just when its family accepts a request" {
   (rule, before) = ("a stay gets longer just when its family accepts a request", requested_state())
-  expect broken_from(before, "ana", db => lengthen(edit db, 28)) == ""
-  expect broken_from(before, "office", db => lengthen(edit db, 28, status: :withdrawn)) == rule
-  expect broken_from(
-    before,
+  expect broken_by("ana", from: before, db => lengthen(edit db, 28)) == ""
+  expect broken_by("office", from: before, db => lengthen(edit db, 28, status: :withdrawn)) == rule
+  expect broken_by(
     "ana",
+    from: before,
     db => change_offer(edit db, "more", it => it.status = :accepted),
   ) == rule
-  expect broken_from(before, "ana", db => lengthen(edit db, each(27, 29))) == rule
-  expect broken_from(before, "ana", later: 1h, db => lengthen(edit db, 28))
+  expect broken_by("ana", from: before, db => lengthen(edit db, each(27, 29))) == rule
+  expect broken_by("ana", from: before, later: 1h, db => lengthen(edit db, 28))
     == "an expired offer isn't accepted"
 }
 
@@ -559,7 +556,7 @@ test "a family that accepts a request changes nothing else about the student" {
     Student { ..longer, notes: "Loud." },
     student_for(20, 29),
   )
-  expect broken_from(requested_state(), "ana", db => {
+  expect broken_by("ana", from: requested_state(), db => {
     lengthen(edit db, 28)
     db.put_student("maya", changed)
   }) == "only the office enters or moves students"
@@ -568,37 +565,37 @@ test "a family that accepts a request changes nothing else about the student" {
 test "an accepted request never changes" {
   var before = requested_state()
   lengthen(edit before, 28)
-  expect broken_from(
-    before,
+  expect broken_by(
     "office",
+    from: before,
     db => change_offer(edit db, "more", it => it.status = :canceled),
   ) == "only its family answers an offer, and one that's over stays over"
-  expect broken_from(
-    before,
+  expect broken_by(
     "office",
+    from: before,
     db => change_offer(edit db, "more", it => it.needs.stay = span(25, 27)),
   ) == "an offer's terms don't change"
 }
 
 test "a stay has at most one open request, for the nights after it" {
   rule = "a stay has at most one open request, for the nights after it"
-  expect broken_from(
-    requested_state(),
+  expect broken_by(
     "office",
+    from: requested_state(),
     db => offers.add(edit db, "again", request_for(28, 29)),
   ) == rule
-  expect broken_from(
-    requested_state(),
+  expect broken_by(
     "office",
+    from: requested_state(),
     db => change_offer(edit db, "maya", it => it.status = :canceled),
   ) == rule
-  expect broken_from(
-    sample_state(),
+  expect broken_by(
     "office",
+    from: sample_state(),
     db => offers.add(edit db, "more", request_for(25, 28)),
   ) == rule
   var before = booked_state()
   edit_room(edit before, "bea", it => it.open(span(10, 30)))
   stray = each(request_for(26, 28), Offer { ..request_for(25, 28), family_id: "bea" })
-  expect broken_from(before, "office", db => offers.add(edit db, "more", stray)) == rule
+  expect broken_by("office", from: before, db => offers.add(edit db, "more", stray)) == rule
 }
