@@ -285,6 +285,22 @@ test "a move leaves an offer that the family already has, and ends an earlier as
   })
 }
 
+test "asking a family again counts for the listings that are later made from that one" {
+  is_asked_again = each(true, false)
+  play(() => {
+    (Trio { office, bea, ana_id, .. }, maya) = open_visit()
+    second = move_on(office, maya, april(6))
+    if is_asked_again { office.send(Server.placing.ask_again(second, ana_id)) }
+    _ = offer(office, second)
+    accept_offer(bea)
+    third = list_again(office, second, april(15))
+    line = office.send(Server.placing.of_student(third)).line
+    expect line.map(place => place.name) == ["cruz", "ana", "bea"]
+    left: List<Text> = if is_asked_again { ["bea"] } else { ["ana", "bea"] }
+    expect homes_left(office, third) == left
+  })
+}
+
 // ## Corrections
 
 // A listing's name and notes.
@@ -320,6 +336,24 @@ test "a correction to a name or notes reaches the student's other listings, and 
     expect office.send(Server.students.list(false)).map(it => (it.arrival, it.nights))
       == [(april(1), 7), (april(8), 7), (april(20), 7)]
     expect wording_of(office, namesake) == ("Maya", "")
+  })
+}
+
+test "one edit passes on its notes but not its diets, even once the first listing is removed" {
+  play(() => {
+    (Trio { office, .. }, maya) = open_visit()
+    second = list_again(office, maya, april(15))
+    third = list_again(office, maya, april(22))
+    cancel_stay(office, maya)
+    remove_student(office, maya)
+    change_student(office, third, it => {
+      it.notes = "No peanuts."
+      it.diets = [:vegan]
+    })
+
+    saved = [second, third].map(id => office.send(Server.students.one(id)).details)
+    expect saved.map(it => it.notes) == ["No peanuts.", "No peanuts."]
+    expect saved.map(it => it.diets) == [[:vegetarian], [:vegan]]
   })
 }
 

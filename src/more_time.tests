@@ -6,9 +6,7 @@ import server/scenarios { TestClient, anonymous, checkpoint, move_clock, wait }
 import ../share/nights { midnight_of, on_school_clock }
 import ./helpers/accounts { invited }
 import ./helpers/days { april, april_stay }
-import ./helpers/family_steps {
-  accept_offer, accept_request, days_that_are, mark, on_screen, request_on_screen, stays_with,
-}
+import ./helpers/family_steps { accept_offer, accept_request, days_that_are, mark, on_screen, request_on_screen, stays_with }
 import ./helpers/inboxes { mail_to, subjects_to }
 import ./helpers/office_steps { ask, change_student, give }
 import ./helpers/schools { Trio, offer_tom, open_visit }

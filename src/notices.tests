@@ -5,12 +5,15 @@ import server/scenarios {
 }
 import ../share/nights { date_of }
 import ./helpers/accounts { invited }
-import ./helpers/days { april, days_after, march, may }
-import ./helpers/family_steps { accept_offer, accept_request, mark, on_screen, set_diets }
+import ./helpers/days { april, april_stay, days_after, march, may }
+import ./helpers/family_steps {
+  accept_offer, accept_request, mark, on_screen, set_diets, stays_with,
+}
 import ./helpers/faults { half_of_the_faults }
 import ./helpers/inboxes { hold_up_mail, mail_to, subjects_to }
 import ./helpers/office_steps {
-  ask, cancel_stay, change_student, enroll, give, list_again, offer, remove_student, shorten_stay,
+  ask, cancel_stay, change_student, enroll, give, list_again, move_on, offer, remove_student,
+  shorten_stay,
 }
 import ./helpers/schools {
   School, Trio, Undoing, book_maya, offer_tom, open_school, open_trio, open_visit, undo,
@@ -598,6 +601,43 @@ test "a request's withdrawal isn't mailed late once the family has those nights 
   })
 }
 
+test "a family hears that a stay was shortened, though it has the freed nights on another listing" {
+  play(() => {
+    (Trio { office, ana, bea, cruz, ana_id, .. }, maya) = open_visit()
+    for family in [bea, cruz] { mark(family, april(6), april(6), :unavailable) }
+    since = hold_up_mail(() => {
+      second = move_on(office, maya, april(6))
+      office.send(Server.placing.ask_again(second, ana_id))
+      _ = offer(office, second)
+      accept_offer(ana)
+    })
+
+    expect stays_with(ana) == [april_stay(1, 6), april_stay(6, 8)]
+    expect subjects_to("ana", since) == ["Estadía acortada / Stay shortened"]
+  })
+}
+
+test "a family hears that its offer was withdrawn, though it has a request for the same nights" {
+  play(() => {
+    (Trio { office, bea, cruz, ana_id, .. }, maya) = open_visit()
+    for family in [bea, cruz] { mark(family, april(8), april(8), :unavailable) }
+    (second, at_first) = (list_again(office, maya, april(15)), checkpoint())
+    office.send(Server.placing.ask_again(second, ana_id))
+    id = offer(office, second)
+    wait(5s)
+    expect subjects_to("ana", at_first) == ["Tienen una oferta / You have an offer"]
+    since = hold_up_mail(() => {
+      office.send(Server.placing.withdraw(id))
+      _ = ask(office, maya, april(15))
+    })
+
+    expect subjects_to("ana", since).sorted() == [
+      "Oferta retirada / Offer withdrawn",
+      "Solicitud para quedarse más tiempo / Request to stay longer",
+    ]
+  })
+}
+
 test "a cancellation isn't finished if the family accepts again while the relay is slow to answer" {
   is_accepted_again = each(false, true)
   play(() => {
@@ -643,6 +683,24 @@ test "a disabled family is mailed a cancellation once, though mail was down for 
 
     wait(23h)
     expect subjects_to("bea", since) == [News.canceled.subject]
+  })
+}
+
+test "an offer's maker alone hears it accepted, though mail was down until the student had left" {
+  play(() => {
+    (Trio { bea, .. }, _) = open_visit()
+    ((dora, _), at_first) = (invited("dora", :coordinator), checkpoint())
+    _ = offer_tom(dora)
+    wait(5s)
+    expect subjects_to("bea", at_first) == ["Tienen una oferta / You have an offer"]
+    since = hold_up_mail(() => {
+      accept_offer(bea)
+      wait(24h * 20)
+    })
+
+    wait(30m)  // It's now an hour since mail came back.
+    expect subjects_to("dora", since) == ["Oferta aceptada / Offer accepted"]
+    expect since.outgoing_calls("MAIL").size == 1
   })
 }
 

@@ -4,7 +4,7 @@ import test_tabs { css }
 import server/scenarios { TestClient, kill, move_clock, start, wait }
 import ../share/nights { Stay }
 import ./helpers/accounts { signed_in }
-import ./helpers/days { april, april_stay, days_after }
+import ./helpers/days { april, april_stay, days_after, october }
 import ./helpers/family_steps {
   accept_offer, accept_request, days_that_are, mark, request_on_screen, set_diets, stays_with,
 }
@@ -200,6 +200,23 @@ test "a request's nights count as offered in a tie, and it doesn't book a turn" 
     if each(true, false) { accept_request(ana) }
     line = office.send(Server.placing.of_student(tom)).line
     expect line.filter(place => place.is_turn_booked).map(place => place.name) == ["bea"]
+  })
+}
+
+test "a request isn't a second guest to come, in the line or on the family's page" with test_tabs {
+  is_accepted = each(false, true)
+  play(() => {
+    (Trio { office, bea, bea_id, .. }, _) = open_visit()
+    ida = enroll(office, "Ida", october(4), october(11))
+    _ = offer(office, ida)
+    accept_offer(bea)
+    _ = ask(office, ida, october(18))
+    tom = enroll(office, "Tom", april(12), april(19))
+    if is_accepted { accept_request(bea) }
+    expect proposal(office, tom)?.family_id == bea_id
+    expect bea.open_tab("/turn").texts(css(".alert")) == [
+      "You have an offer or a guest coming, so your turn is booked. You count as having waited 0 nights for any other student, unless they arrive more than 28 days before your next guest. You can still be chosen, and you keep your waiting nights and the place shown here.",
+    ]
   })
 }
 
