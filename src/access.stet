@@ -5,7 +5,7 @@ import server/backend { Staff, User }
 import server/private_rows { Private }
 import ./offers { Offer }
 import ./roles
-import ./state { Contact, Family, State, Student }
+import ./state { Contact, Family, Listing, State }
 
 // `user.role` is from when the request began, and the family may have left the line since.
 pub fn own_family(db: State, user: User) -> Family {
@@ -29,11 +29,11 @@ pub fn contact(db: State, _: Staff, family_id: Str) -> Contact {
   stored.read(private_rows.read_as(family_id)) else panic("a contact is saved under its owner's id")
 }
 
-pub fn student(db: State, _: Staff, id: Str) -> Student {
-  claim if succeeds { db.students.row(id) == Private(state.office, result) }
+pub fn listing(db: State, _: Staff, id: Str) -> Listing {
+  claim if succeeds { db.listings.row(id) == Private(state.office, result) }
 
-  stored = db.students.get(id) else fail calls.not_found("That student has been removed.")
-  stored.read(private_rows.read_as(state.office)) else panic("the office owns every student")
+  stored = db.listings.get(id) else fail calls.not_found("That student has been removed.")
+  stored.read(private_rows.read_as(state.office)) else panic("the office owns every listing")
 }
 
 pub fn offer(db: State, _: Staff, id: Str) -> Offer {
@@ -46,7 +46,7 @@ pub fn offer_to(db: State, family_id: Str, id: Str) -> Offer {
   fail calls.not_found()
 }
 
-pub fn offered_student(db: State, user: User, made: Offer, now: Moment) -> Student? {
+pub fn offered_listing(db: State, user: User, made: Offer, now: Moment) -> Listing? {
   claim if result is not none {
     made.family_id == user.id
       and ((made.status is :accepted and made.lengthens is none)
@@ -54,13 +54,13 @@ pub fn offered_student(db: State, user: User, made: Offer, now: Moment) -> Stude
   }
 
   claim if result is some(shown) {
-    db.students.row(made.student_id) == Private(state.office, shown)
+    db.listings.row(made.listing_id) == Private(state.office, shown)
   }
 
   if made.family_id != user.id or not made.stands() or made.status_at(now) is :expired {
     return none
   }
 
-  stored = try db.students.get(made.student_id)
+  stored = try db.listings.get(made.listing_id)
   stored.read(private_rows.read_as(state.office))
 }

@@ -69,8 +69,8 @@ test "a family can't tell who a student is once it has declined them, or if it w
       () => office.post_call(Server.students.add(details_for("Maya", march(10), march(13)))),
       () => office.post_call(Server.students.add(details_for("Mira", march(10), march(13)))),
     )
-    student_id = office.send(Server.students.list(false))[0].id
-    ana.send(Server.hosting.decline(office_steps.offer(office, student_id)))
+    listing_id = office.send(Server.students.list(false))[0].id
+    ana.send(Server.hosting.decline(office_steps.offer(office, listing_id)))
     try_office_routes(office, [ana, bea])
   })
 }

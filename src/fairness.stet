@@ -10,27 +10,27 @@ import ./state { Family, Needs, State }
 pub fn is_in_turn(
   db: State,
   family_id: Str,
-  student_id: Str,
+  listing_id: Str,
   needs: Needs,
   tonight: Night,
 ) -> Bool {
   chosen = db.families.get(family_id) else return false
-  earlier = db.offers.all_with_key(it => it.student, student_id).values()
-  left = db.moved_out_of(student_id)
+  earlier = db.offers.all_with_key(it => it.listing, listing_id).values()
+  left = db.moved_out_of(listing_id)
   suits(family_id, chosen, needs, earlier, left)
     and db.families.all().to_list().all(((id, other)) => {
       not (suits(id, other, needs, earlier, left) and goes_before(other, chosen, needs, tonight))
     })
 }
 
-pub spec fn nobody_suits(db: State, student_id: Str, needs: Needs) -> Bool {
-  earlier = db.offers.all_with_key(it => it.student, student_id).values()
-  left = db.moved_out_of(student_id)
+pub spec fn nobody_suits(db: State, listing_id: Str, needs: Needs) -> Bool {
+  earlier = db.offers.all_with_key(it => it.listing, listing_id).values()
+  left = db.moved_out_of(listing_id)
   every (id, family) in db.families.entries() { not suits(id, family, needs, earlier, left) }
 }
 
-// `earlier` is the student's offers so far, from the oldest, and `left` is the families that
-// they've moved out of.
+// `earlier` is the listing's offers so far, from the oldest, and `left` is the families that its
+// student has moved out of.
 pub fn suits(family_id: Str, family: Family, needs: Needs, earlier: [Offer], left: [Text]) -> Bool {
   (room, stay) = (family.room, needs.stay)
   family.is_active
@@ -91,16 +91,16 @@ pub fn goes_before(ours: Family, theirs: Family, needs: Needs, tonight: Night) -
 pub proof fn no_third_guest_while_a_room_is_empty(
   db: State,
   family_id: Str,
-  student_id: Str,
+  listing_id: Str,
   needs: Needs,
   tonight: Night,
 ) {
-  require is_in_turn(db, family_id, student_id, needs, tonight)
+  require is_in_turn(db, family_id, listing_id, needs, tonight)
 
-  spec earlier = db.offers.all_with_key(it => it.student, student_id).values()
+  spec earlier = db.offers.all_with_key(it => it.listing, listing_id).values()
   claim if has_two_guests_to_come(db.room_of(family_id), tonight) {
     every (id, other) in db.families.entries() {
-      if suits(id, other, needs, earlier, db.moved_out_of(student_id)) {
+      if suits(id, other, needs, earlier, db.moved_out_of(listing_id)) {
         other.room.promised_nights(tonight) > 0
       }
     }
@@ -117,12 +117,12 @@ spec fn has_two_guests_to_come(room: Room, tonight: Night) -> Bool {
 pub spec fn is_true_place(
   db: State,
   place: Place,
-  student_id: Str,
+  listing_id: Str,
   needs: Needs,
   tonight: Night,
 ) -> Bool {
   family = db.families.row(place.family_id) else return false
-  earlier = db.offers.all_with_key(it => it.student, student_id).values()
+  earlier = db.offers.all_with_key(it => it.listing, listing_id).values()
   family.is_active
     and place.standing.waiting_nights == family.room.waiting_nights(tonight).size
     and place.standing.is_turn_booked == is_turn_booked(family, needs, tonight)
@@ -133,7 +133,7 @@ pub spec fn is_true_place(
       place.obstacles.has(obstacle) == match obstacle {
         :declined => has_let_go(place.family_id, needs, earlier, :declined)
         :missed => has_let_go(place.family_id, needs, earlier, :expired)
-        :moved_out => db.moved_out_of(student_id).has(place.family_id)
+        :moved_out => db.moved_out_of(listing_id).has(place.family_id)
         else => is_obstacle_at_home(obstacle, family, needs)
       }
     }

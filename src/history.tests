@@ -5,7 +5,7 @@ import ./families
 import ./helpers/accounts { invited, signed_in }
 import ./helpers/days { april, march, may }
 import ./helpers/family_steps { accept_offer, accept_request, mark, set_diets }
-import ./helpers/office_steps { ask, book, enroll, offer, remove_student }
+import ./helpers/office_steps { ask, book, enroll, offer, remove_listing }
 import ./helpers/schools { School, Trio, open_school, open_trio, open_visit }
 import ./hosting
 import ./main { play }
@@ -66,7 +66,7 @@ test "a family reads each reason for a skip, even once the student has been remo
     move_clock(24h)
     wait(3s)
     office.send(Server.placing.withdraw(offer(office, maya)))
-    remove_student(office, maya)
+    remove_listing(office, maya)
     expect reasons_shown_to(ana)[0] == "{words} You kept your 6 waiting nights."
   })
 }

@@ -93,7 +93,7 @@ export mutation accept(user: User, edit db: State, edit tx: Tx, seen: Seen<Guest
   check_shown(db, user, seen, tx.now)
   check_cooks(access.own_family(db, user).diets, offer.needs.diets)
   prove if offer.is_request() {
-    db.offers.all_with_key(it => it.open_requests, offer.student_id).keys().has(id)
+    db.offers.all_with_key(it => it.open_requests, offer.listing_id).keys().has(id)
   }
 
   offers.save(edit db, id, Offer { ..offer, status: :accepted })
@@ -129,10 +129,10 @@ fn lengthen(edit db: State, user: User, offer_id: Str, request: Offer, now: Mome
     panic("the invariants keep an open request in step with its stay")
   }
 
-  var student = access.offered_student(db, user, offer, now) else panic("the stay stands")
+  var listing = access.offered_listing(db, user, offer, now) else panic("the stay stands")
   offer.needs.stay.departure = request.needs.stay.departure
-  student.needs = offer.needs
-  db.put_student(offer.student_id, student)
+  listing.needs = offer.needs
+  db.put_listing(offer.listing_id, listing)
   offers.save(edit db, offer_id, offer)
 }
 
@@ -155,11 +155,11 @@ export mutation decline(_: User, edit db: State, edit tx: Tx, id: Text) {
 
 fn guest_of(db: State, user: User, offer_id: Str, now: Moment) -> Guest? {
   offer = access.offer_to(db, user.id, offer_id)
-  student = try access.offered_student(db, user, offer, now)
+  listing = try access.offered_listing(db, user, offer, now)
   Guest {
     offer_id,
-    name: student.name,
-    notes: student.notes,
+    name: listing.name,
+    notes: listing.notes,
     needs: offer.needs,
     answer_by: offer.expires_at,
   }
@@ -168,17 +168,17 @@ fn guest_of(db: State, user: User, offer_id: Str, now: Moment) -> Guest? {
 // Whether this is the student of an offer that the family has accepted, or can still accept.
 spec fn is_own_guest(db: State, user: User, guest: Guest, now: Moment) -> Bool {
   offer = db.offers.row(guest.offer_id) else return false
-  student = access.offered_student(db, user, offer, now) else return false
+  listing = access.offered_listing(db, user, offer, now) else return false
   offer.family_id == user.id
     and (offer.status is :accepted or (offer.status is :open and now < offer.expires_at))
-    and guest.name == student.name
-    and guest.notes == student.notes
+    and guest.name == listing.name
+    and guest.notes == listing.notes
 }
 
-// Whether this is an accepted stay whose day of leaving hasn't passed, and whose student is saved.
+// Whether this is an accepted stay whose day of leaving hasn't passed, and whose listing is saved.
 spec fn is_due_to_show(db: State, user: User, offer_id: Str, hold: Hold, now: Moment) -> Bool {
   offer = db.offers.row(offer_id) else return false
   hold.is_accepted
     and tonight_at(now) <= hold.stay.departure
-    and access.offered_student(db, user, offer, now) is not none
+    and access.offered_listing(db, user, offer, now) is not none
 }

@@ -4,7 +4,7 @@ import ./helpers/accounts { invited }
 import ./helpers/days { april, march, may }
 import ./helpers/family_steps { accept_offer, days_that_are, mark, on_screen, set_diets, waited }
 import ./helpers/faults { half_of_the_faults }
-import ./helpers/office_steps { change_student, enroll, offer, proposal }
+import ./helpers/office_steps { change_listing, enroll, offer, proposal }
 import ./helpers/schools { School, Trio, open_school, open_trio }
 import ./main { play }
 import ./placing
@@ -31,7 +31,7 @@ test "a family that declines keeps its nights, and isn't asked again unless the 
     maya = enroll(office, "Maya", march(10), march(13))
     ana.send(Server.hosting.decline(offer(office, maya)))
     expect waited(ana).size == 5 and proposal(office, maya)?.family_id == bea_id
-    change_student(office, maya, it => it.departure = march(12))
+    change_listing(office, maya, it => it.departure = march(12))
     expect proposal(office, maya)?.family_id == ana_id
   })
 }
@@ -93,7 +93,7 @@ test "a family can't accept without having seen a note that was added since" {
     maya = enroll(office, "Maya", march(10), march(13))
     _ = offer(office, maya)
     accepting = Server.hosting.accept(on_screen(ana))
-    change_student(office, maya, it => it.notes = "She's bringing her dog.")
+    change_listing(office, maya, it => it.notes = "She's bringing her dog.")
     expect ana.send(accepting) fails e and e.code == "changed_elsewhere"
     accept_offer(ana)
   })

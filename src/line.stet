@@ -5,7 +5,7 @@ import ../share/nights { Night, Stay }
 import ./fairness
 import ./state { Family, Needs }
 
-// Why a family doesn't suit a student. The last three are about an earlier offer of that student.
+// Why a family doesn't suit a student. The last three are about an earlier offer or stay.
 pub type Obstacle = cannot_cook(List<Diet>) | unavailable | taken | declined | missed | moved_out
 
 // All that decides where a family stands. `waiting_nights` is its real wait, even if its turn is
@@ -24,7 +24,7 @@ pub data Place { family_id: Text, standing: Standing, obstacles: List<Obstacle> 
 // families that the office had taken out of the line.
 pub data Round { stay: Stay, places: List<Place>, taken_out: List<Text> = [] }
 
-// `pass` is there if the family has already let this student go. `has_moved_out` says whether the
+// `pass` is there if the family has already let this listing go. `has_moved_out` says whether the
 // student is leaving its home.
 pub data Candidate { id: Text, family: Family, pass: Obstacle? = none, has_moved_out: Bool = false }
 

@@ -9,14 +9,14 @@ import ../share/hindrances { Hindrance }
 import ../share/nights { Stay, date_of }
 import ./account { name_of }
 import ./offers { Offer }
-import ./state { State, Student }
+import ./state { Listing, State }
 
 // Lists the student of a stay again, as one who is moving out of its family. Returns the new id.
-pub fn add_move(edit db: State, edit tx: Tx, from: Offer, take student: Student) -> Text {
+pub fn add_move(edit db: State, edit tx: Tx, from: Offer, take listing: Listing) -> Text {
   id = tx.new_id()
   record_move(edit db, from, id)
-  db.students.insert(id, Private(state.office, student))
-  db.links.insert(id, db.first_listing_of(from.student_id))
+  db.listings.insert(id, Private(state.office, listing))
+  db.links.insert(id, db.first_listing_of(from.listing_id))
   id
 }
 
@@ -28,7 +28,7 @@ fn record_move(edit db: State, from: Offer, new_id: Str) {
   claim every listing: Text {
     every family: Text {
       if listing != new_id {
-        is_named = is_other(old db, listing, from.student_id) and family == from.family_id
+        is_named = is_other(old db, listing, from.listing_id) and family == from.family_id
         db.moved_out_of(listing).has(family)
           == ((old db).moved_out_of(listing).has(family) or is_named)
       }
@@ -37,13 +37,13 @@ fn record_move(edit db: State, from: Offer, new_id: Str) {
 
   // The new listing starts with this move, and with all that the stay's listing knew of.
   claim every family: Text {
-    is_own = family == from.family_id or (old db).own_moves_of(from.student_id).has(family)
-    db.own_moves_of(from.student_id).has(family) == is_own
+    is_own = family == from.family_id or (old db).own_moves_of(from.listing_id).has(family)
+    db.own_moves_of(from.listing_id).has(family) == is_own
       and db.moved_out_of(new_id).has(family)
-        == (is_own or (old db).moved_out_of(from.student_id).has(family))
+        == (is_own or (old db).moved_out_of(from.listing_id).has(family))
   }
 
-  linked = others(db, from.student_id)
+  linked = others(db, from.listing_id)
   for done, other in linked {
     invariant identical(db, State { ..old db, moves: db.moves })
     invariant every listing: Text {
@@ -59,70 +59,71 @@ fn record_move(edit db: State, from: Offer, new_id: Str) {
     db.moves.put(other, left)
   }
 
-  var own = db.own_moves_of(from.student_id)
+  var own = db.own_moves_of(from.listing_id)
   own.push_unique(from.family_id)
-  db.own_moves.put(from.student_id, own)
-  db.moves.put(new_id, db.moved_out_of(from.student_id) + own)
+  db.own_moves.put(from.listing_id, own)
+  db.moves.put(new_id, db.moved_out_of(from.listing_id) + own)
 }
 
 // The ids of the student's other listings.
-pub fn others(db: State, student_id: Str) -> List<Text> {
+pub fn others(db: State, listing_id: Str) -> List<Text> {
   // The rule about corrections shares this with the code that makes them.
-  claim every id: Text { result.has(id) == is_other(db, id, student_id) }
+  claim every id: Text { result.has(id) == is_other(db, id, listing_id) }
 
-  first = db.first_listing_of(student_id)
+  first = db.first_listing_of(listing_id)
   linked = db.links.all_with_key(it => it.first, first).keys()
-  ([first] + linked).filter(id => is_other(db, id, student_id))
+  ([first] + linked).filter(id => is_other(db, id, listing_id))
 }
 
-// Whether `id` is another listing of that student.
-pub fn is_other(db: State, id: Str, student_id: Str) -> Bool {
-  id != student_id
-    and db.students.has(id)
-    and db.first_listing_of(id) == db.first_listing_of(student_id)
+// Whether `id` is another listing of the same student.
+pub fn is_other(db: State, id: Str, listing_id: Str) -> Bool {
+  id != listing_id
+    and db.listings.has(id)
+    and db.first_listing_of(id) == db.first_listing_of(listing_id)
 }
 
 // The open offers of all the student's listings. Requests don't count.
-pub fn open_offers(db: State, student_id: Str) -> List<Hindrance> {
+pub fn open_offers(db: State, listing_id: Str) -> List<Hindrance> {
   claim result.is_empty() == every id: Text {
     if db.offers.row(id) is some(offer) and offer.status is :open and offer.lengthens is none {
-      (offer.link else offer.student_id) != db.first_listing_of(student_id)
+      (offer.link else offer.listing_id) != db.first_listing_of(listing_id)
     }
   }
 
   db.offers
-    .all_with_key(it => it.homes, db.first_listing_of(student_id))
+    .all_with_key(it => it.standing_by_student, db.first_listing_of(listing_id))
     .values()
     .filter(offer => offer.status is :open and not offer.is_request())
     .map(offer => Hindrance.open_offer(name_of(db, offer.family_id), offer.needs.stay))
 }
 
-// The homes that the student already has on any of these nights.
-pub fn other_homes(db: State, student_id: Str, stay: Stay) -> List<Hindrance> {
+// The homes that the student already has offered, requested or booked on any of these nights.
+pub fn other_homes(db: State, listing_id: Str, stay: Stay) -> List<Hindrance> {
   claim result.is_empty() == every id: Text {
     if db.offers.row(id) is some(offer)
         and offer.stands()
-        and offer.first_listing() == db.first_listing_of(student_id) {
+        and offer.first_listing() == db.first_listing_of(listing_id) {
       offer.needs.stay.is_apart_from(stay)
     }
   }
 
-  homes = db.offers.all_with_key(it => it.homes, db.first_listing_of(student_id)).values()
+  standing =
+    db.offers.all_with_key(it => it.standing_by_student, db.first_listing_of(listing_id)).values()
   var found = List<Hindrance>()
-  for done, offer in homes {
-    invariant found.is_empty() == homes[..done].all(it => it.needs.stay.is_apart_from(stay))
+  for done, offer in standing {
+    invariant found.is_empty() == standing[..done].all(it => it.needs.stay.is_apart_from(stay))
 
     if offer.needs.stay.is_apart_from(stay) { continue }
-    found.push_unique(:elsewhere(name_of(db, offer.family_id), held_by(db, offer.student_id)))
+    found.push_unique(:elsewhere(name_of(db, offer.family_id), held_by(db, offer.listing_id)))
   }
 
   found
 }
 
 // The nights of a listing's standing offer, with those of any open request.
-fn held_by(db: State, student_id: Str) -> Stay {
-  stay = offers.standing_offer(db, student_id)?.needs.stay else panic("a request is for a stay")
-  (_, request) = offers.open_request(db, student_id) else return stay
+fn held_by(db: State, listing_id: Str) -> Stay {
+  stay = offers.standing_offer(db, listing_id)?.needs.stay else panic("a request is for a stay")
+  (_, request) = offers.open_request(db, listing_id) else return stay
   Stay { ..stay, departure: request.needs.stay.departure }
 }
 

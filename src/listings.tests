@@ -4,8 +4,8 @@ import server/scenarios { TestClient, move_clock, wait }
 import ./helpers/days { april, april_stay, days_after }
 import ./helpers/family_steps { accept_offer, accept_request, on_screen, stays_with }
 import ./helpers/office_steps {
-  ask, cancel_stay, change_student, enroll, linked_to, list_again, move_on, offer, proposal,
-  remove_student,
+  ask, cancel_stay, change_listing, enroll, linked_to, list_again, move_on, offer, proposal,
+  remove_listing,
 }
 import ./helpers/schools { Trio, list_tom_twice, offer_tom, open_visit }
 import ./hosting
@@ -54,11 +54,11 @@ test "a listing isn't offered for a night that another has, and the refusal name
   play(() => {
     (Trio { office, .. }, maya) = open_visit()
     second = move_on(office, maya, april(6))
-    change_student(office, second, it => it.arrival = april(5))
+    change_listing(office, second, it => it.arrival = april(5))
     tab = office.open_tab("/students/{second}?lang={language}")
     tab.click(button)
     expect tab.texts(css(".form-error")) == [refusal]
-    change_student(office, second, it => it.arrival = april(6))
+    change_listing(office, second, it => it.arrival = april(6))
     _ = offer(office, second)
   })
 }
@@ -71,14 +71,14 @@ test "later listings stay linked and apart once the first has been removed" {
     accept_offer(bea)
     third = move_on(office, second, april(7))
     cancel_stay(office, maya)
-    remove_student(office, maya)
+    remove_listing(office, maya)
     expect linked_to(office, third) == [second]
 
-    change_student(office, third, it => it.arrival = april(6))
+    change_listing(office, third, it => it.arrival = april(6))
     expect office.send(
       Server.placing.make_offer(Seen.of(proposal(office, third) else never), 24)
     ) fails e and e.message.ends_with("booked with bea: 2027-04-06 – 2027-04-07.")
-    remove_student(office, third)
+    remove_listing(office, third)
     expect linked_to(office, second).is_empty()
   })
 }
@@ -117,7 +117,7 @@ test "a student is listed again for the extra nights, and never has two homes fo
     expect offer(office, second) fails e and e.message.ends_with("ana: 2027-04-01 – 2027-04-10.")
     accept_request(ana)
     expect offer(office, second) fails e and e.message.ends_with("ana: 2027-04-01 – 2027-04-10.")
-    change_student(office, second, it => it.arrival = april(10))
+    change_listing(office, second, it => it.arrival = april(10))
     expect proposal(office, second)?.family_id == bea_id
     _ = offer(office, second)
     accept_offer(bea)
@@ -202,7 +202,7 @@ test "a request on one listing and an offer on another can be open together, in 
   play(() => {
     (Trio { office, ana, bea, .. }, maya) = open_visit()
     second = list_again(office, maya, april(15))
-    change_student(office, second, it => it.arrival = april(10))
+    change_listing(office, second, it => it.arrival = april(10))
     if is_request_first { _ = ask(office, maya, april(10)) }
     _ = offer(office, second)
     if not is_request_first { _ = ask(office, maya, april(10)) }
@@ -214,8 +214,8 @@ test "a request on one listing and an offer on another can be open together, in 
 // ## Moves
 
 // The families whose homes the listing is shown as moving out of, by name.
-fn homes_left(office: TestClient, student_id: Str) -> List<Text> {
-  line = office.send(Server.placing.of_student(student_id)).line
+fn homes_left(office: TestClient, listing_id: Str) -> List<Text> {
+  line = office.send(Server.placing.of_student(listing_id)).line
   line.filter(place => place.obstacles.has(:moved_out)).map(place => place.name).sorted()
 }
 
@@ -256,7 +256,7 @@ test "a move counts on a listing that's made after it, even once its own has bee
     (trio, _) = open_visit()
     Trio { office, bea, cruz, .. } = trio
     (tom, second) = list_tom_twice(trio)
-    if each(false, true) { remove_student(office, second) }
+    if each(false, true) { remove_listing(office, second) }
 
     bea.send(Server.hosting.decline(offer(office, tom)))
     _ = offer(office, tom)
@@ -304,8 +304,8 @@ test "asking a family again counts for the listings that are later made from tha
 // ## Corrections
 
 // A listing's name and notes.
-fn wording_of(office: TestClient, student_id: Str) -> (Text, Text) {
-  details = office.send(Server.students.one(student_id)).details
+fn wording_of(office: TestClient, listing_id: Str) -> (Text, Text) {
+  details = office.send(Server.students.one(listing_id)).details
   (details.name, details.notes)
 }
 
@@ -316,7 +316,7 @@ test "a correction to a name or notes reaches the student's other listings, and 
     second = list_again(office, maya, april(15))
     _ = offer(office, second)
     namesake = enroll(office, "Maya", april(20), april(27))
-    change_student(office, maya, it => it.notes = "Severe peanut allergy.")
+    change_listing(office, maya, it => it.notes = "Severe peanut allergy.")
     for family in [copy ana, copy bea] {
       expect family.open_tab("/").texts(css(".notes")) == ["Severe peanut allergy."]
     }
@@ -326,7 +326,7 @@ test "a correction to a name or notes reaches the student's other listings, and 
       expect not received.contains("Maya") and not received.contains("peanut")
     }
 
-    change_student(office, second, it => it.name = "Maya Roth")
+    change_listing(office, second, it => it.name = "Maya Roth")
     for id in [copy maya, copy second] {
       expect wording_of(office, id) == ("Maya Roth", "Severe peanut allergy.")
     }
@@ -345,8 +345,8 @@ test "one edit passes on its notes but not its diets, even once the first listin
     second = list_again(office, maya, april(15))
     third = list_again(office, maya, april(22))
     cancel_stay(office, maya)
-    remove_student(office, maya)
-    change_student(office, third, it => {
+    remove_listing(office, maya)
+    change_listing(office, third, it => {
       it.notes = "No peanuts."
       it.diets = [:vegan]
     })
@@ -378,7 +378,7 @@ test "the edit form says what reaches the other listings, and dates and diets do
     (Trio { office, .. }, maya) = open_visit()
     (first, second) =
       (office.send(Server.students.one(maya)).details, list_again(office, maya, april(15)))
-    change_student(office, second, it => {
+    change_listing(office, second, it => {
       it.departure = april(20)
       it.diets = [:vegan]
     })
@@ -397,7 +397,7 @@ test "a family can't accept from a screen that shows the notes from before a cor
     (Trio { office, bea, .. }, maya) = open_visit()
     _ = offer(office, list_again(office, maya, april(15)))
     seen = on_screen(bea)
-    change_student(office, maya, it => it.notes = "Severe peanut allergy.")
+    change_listing(office, maya, it => it.notes = "Severe peanut allergy.")
     expect bea.send(Server.hosting.accept(seen)) fails e and e.code == "changed_elsewhere"
     accept_offer(bea)
   })

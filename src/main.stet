@@ -22,8 +22,8 @@ import ./state { database }
 claim never uses private_rows.read_as except [
   access.own_contact,
   access.contact,
-  access.student,
-  access.offered_student,
+  access.listing,
+  access.offered_listing,
   state.State.rules,
 ]
 

@@ -6,9 +6,11 @@ import server/scenarios { TestClient, anonymous, checkpoint, move_clock, wait }
 import ../share/nights { midnight_of, on_school_clock }
 import ./helpers/accounts { invited }
 import ./helpers/days { april, april_stay }
-import ./helpers/family_steps { accept_offer, accept_request, days_that_are, mark, on_screen, request_on_screen, stays_with }
+import ./helpers/family_steps {
+  accept_offer, accept_request, days_that_are, mark, on_screen, request_on_screen, stays_with,
+}
 import ./helpers/inboxes { mail_to, subjects_to }
-import ./helpers/office_steps { ask, change_student, give }
+import ./helpers/office_steps { ask, change_listing, give }
 import ./helpers/schools { Trio, offer_tom, open_visit }
 import ./history
 import ./hosting
@@ -178,9 +180,9 @@ test "more time doesn't let an earlier screen accept late, or without seeing a n
     (tom, id) = offer_tom(office)
     accepting = Server.hosting.accept(on_screen(bea))
     give(office, id, 48)
-    change_student(office, tom, it => it.notes = "He's bringing his dog.")
+    change_listing(office, tom, it => it.notes = "He's bringing his dog.")
     expect bea.send(accepting) fails e and e.code == "changed_elsewhere"
-    change_student(office, tom, it => it.notes = "")
+    change_listing(office, tom, it => it.notes = "")
     move_clock(48h)
     expect bea.send(accepting) fails e and e.message == "This offer has expired."
   })
@@ -213,7 +215,7 @@ test "a family's page still stops a press after a new note, though more time cam
     (tom, id) = offer_tom(office)
     tab = bea.open_tab("/turn")
     give(office, id, 48)
-    change_student(office, tom, it => it.notes = "He's bringing his dog.")
+    change_listing(office, tom, it => it.notes = "He's bringing his dog.")
     wait(3s)
     tab.click("Accept Tom")
     expect stays_with(bea).is_empty()

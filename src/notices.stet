@@ -195,7 +195,7 @@ fn replacements(db: State, gone: Offer) -> List<Offer> {
   }
 
   db.offers
-    .all_with_key(it => it.homes, gone.first_listing())
+    .all_with_key(it => it.standing_by_student, gone.first_listing())
     .values()
     .filter(
       it => it.family_id == gone.family_id
@@ -205,7 +205,7 @@ fn replacements(db: State, gone: Offer) -> List<Offer> {
 }
 
 fn is_asked_again(db: State, id: Text, request: Offer) -> Bool {
-  later = db.offers.all_with_key(it => it.requests, request.student_id).after(id).values()
+  later = db.offers.all_with_key(it => it.requests, request.listing_id).after(id).values()
   later.any(it => it.lengthens == request.lengthens and it.status is :open | :accepted)
 }
 
@@ -246,7 +246,7 @@ fn text_of(offer: Offer, news: News, site_url: Href) -> Text {
   link: Href = if news.is_for_family {
     "{site_url}/turn"
   } else {
-    "{site_url}/students/{offer.student_id}"
+    "{site_url}/students/{offer.listing_id}"
   }
 
   "{text}\n{link}\n"
@@ -273,7 +273,7 @@ spec fn is_offered_again(db: State, gone: Offer, now: Moment) -> Bool {
 spec fn is_in_place_of(offer: Offer, gone: Offer) -> Bool {
   offer.lengthens is none
     and offer.family_id == gone.family_id
-    and (offer.link else offer.student_id) == (gone.link else gone.student_id)
+    and (offer.link else offer.listing_id) == (gone.link else gone.listing_id)
     and offer.needs.stay.arrival < gone.needs.stay.departure
     and gone.needs.stay.arrival < offer.needs.stay.departure
 }

@@ -12,7 +12,7 @@ import ./helpers/family_steps {
 import ./helpers/faults { half_of_the_faults }
 import ./helpers/inboxes { hold_up_mail, mail_to, subjects_to }
 import ./helpers/office_steps {
-  ask, cancel_stay, change_student, enroll, give, list_again, move_on, offer, remove_student,
+  ask, cancel_stay, change_listing, enroll, give, list_again, move_on, offer, remove_listing,
   shorten_stay,
 }
 import ./helpers/schools {
@@ -284,11 +284,11 @@ table is_true_at(stage: Stage, news: News) -> Bool {
 }
 
 // Moves the student's offer on by each step that it can take, and returns what the step was.
-fn take_step(everyone: School, student_id: Str) -> News {
+fn take_step(everyone: School, listing_id: Str) -> News {
   School { office, ana, ana_id, .. } = everyone
-  :made(made) = office.send(Server.placing.of_student(student_id)).step else {
-    office.send(Server.placing.ask_again(student_id, ana_id))
-    _ = offer(office, student_id)
+  :made(made) = office.send(Server.placing.of_student(listing_id)).step else {
+    office.send(Server.placing.ask_again(listing_id, ana_id))
+    _ = offer(office, listing_id)
     return :offered
   }
 
@@ -302,8 +302,8 @@ fn take_step(everyone: School, student_id: Str) -> News {
     :accepted => accept_offer(ana)
     :declined => ana.send(Server.hosting.decline(made.id))
     :withdrawn => office.send(Server.placing.withdraw(made.id))
-    :shortened => shorten_stay(office, student_id, date_of(made.stay.departure - 1))
-    :canceled => cancel_stay(office, student_id)
+    :shortened => shorten_stay(office, listing_id, date_of(made.stay.departure - 1))
+    :canceled => cancel_stay(office, listing_id)
     else => move_clock(24h)
   }
 
@@ -498,15 +498,15 @@ test "more time is saved once, and mailed, even if the server crashes or its dis
 // ## Linked listings
 
 // Offers a student to whoever is next, who accepts if the offer is to be canceled later.
-fn place_for(news: News, office: TestClient, family: TestClient, student_id: Str) -> Text {
-  id = offer(office, student_id)
+fn place_for(news: News, office: TestClient, family: TestClient, listing_id: Str) -> Text {
+  id = offer(office, listing_id)
   if news is :canceled { accept_offer(family) }
   id
 }
 
-fn take_back(news: News, office: TestClient, student_id: Str, offer_id: Str) {
+fn take_back(news: News, office: TestClient, listing_id: Str, offer_id: Str) {
   if news is :canceled {
-    cancel_stay(office, student_id)
+    cancel_stay(office, listing_id)
   } else {
     office.send(Server.placing.withdraw(offer_id))
   }
@@ -520,7 +520,7 @@ test "a family isn't told that a student was taken back once it has them on a ne
     id = place_for(news, office, bea, second)
     since = hold_up_mail(() => {
       take_back(news, office, second, id)
-      remove_student(office, second)
+      remove_listing(office, second)
       _ = place_for(news, office, bea, list_again(office, maya, april(15)))
     })
 
@@ -564,7 +564,7 @@ test "held-up news of what was taken back is sent unless the family has them for
     id = place_for(news, office, bea, first)
     since = hold_up_mail(() => {
       take_back(news, office, first, id)
-      change_student(office, next, it => {
+      change_listing(office, next, it => {
         it.arrival = arrival
         it.departure = departure
       })

@@ -1,4 +1,4 @@
-// An offer of one student to one family, and how it's saved. A request to stay longer is an offer
+// An offer of one listing to one family, and how it's saved. A request to stay longer is an offer
 // of just the extra nights, to the student's own family.
 import calls
 import server/backend { Tx }
@@ -13,48 +13,54 @@ import ./state { Needs, State }
 pub type Status = open | accepted | declined | expired | withdrawn | canceled
 
 pub data Offer {
-  student_id: Text,
+  listing_id: Text,
   family_id: Text,
   needs: Needs,
   made_by: Text,
   made_at: Moment,
   expires_at: Moment,
   status: Status = :open,
-  may_repeat: Bool = false,  // The office has put this family back in line for the student.
+  may_repeat: Bool = false,  // The office has put this family back in line for the listing.
   link: Text? = none,        // The student's first listing, if this is for a later one.
   lengthens: Text? = none,   // In a request, the id of the offer whose stay would end later.
 } where expires_at <= midnight_of(needs.stay.arrival)
 
-// The first four are by student, and keep the requests apart from the other offers.
+pub Offer is store.Row { listing_id as "student_id" }
+
 pub data OfferIndexes {
-  student: store.Index<Text>,
+  // These four are by listing, and keep the requests apart from the other offers.
+  listing: store.Index<Text>,
   standing: store.Index<Text>,
   requests: store.Index<Text>,
   open_requests: store.Index<Text>,
-  homes: store.Index<Text>,  // all that stand, by the student's first listing
+
+  // The open offers, open requests and accepted stays of all a student's listings, by the first's
+  // id.
+  standing_by_student: store.Index<Text>,
   expiry: store.Due,
 }
 
 pub OfferIndexes is store.Indexes<Text, Offer> {
   fn add_keys(edit self, _id: Text, offer: Offer) {
     if offer.is_request() {
-      @requests.add(offer.student_id)
-      if offer.stands() { @open_requests.add(offer.student_id) }
+      @requests.add(offer.listing_id)
+      if offer.stands() { @open_requests.add(offer.listing_id) }
     } else {
-      @student.add(offer.student_id)
-      if offer.stands() { @standing.add(offer.student_id) }
+      @listing.add(offer.listing_id)
+      if offer.stands() { @standing.add(offer.listing_id) }
     }
 
-    if offer.stands() { @homes.add(offer.first_listing()) }
+    if offer.stands() { @standing_by_student.add(offer.first_listing()) }
     if offer.status is :open { @expiry.add(offer.expires_at) }
   }
 }
 
-pub fn Offer.first_listing(self) -> Text { @link else @student_id }
+pub fn Offer.first_listing(self) -> Text { @link else @listing_id }
 
 pub fn Offer.is_request(self) -> Bool { @lengthens is not none }
 
-// An accepted request doesn't stand, since its nights have become part of the stay.
+// An offer stands while it's open or accepted. An accepted request doesn't, since its nights have
+// become part of the stay.
 pub fn Offer.stands(self) -> Bool {
   // The rules and the code share this and `hold`, so only their claims would notice a mistake.
   claim result
@@ -83,7 +89,7 @@ pub fn Offer.hold(self) -> Hold? {
 
 // Only an accepted stay's day of leaving may change. The deadline has rules of its own.
 pub fn Offer.keeps_terms_of(self, earlier: Offer) -> Bool {
-  @student_id == earlier.student_id
+  @listing_id == earlier.listing_id
     and @link == earlier.link
     and @lengthens == earlier.lengthens
     and @family_id == earlier.family_id
@@ -99,7 +105,7 @@ pub fn Offer.keeps_terms_of(self, earlier: Offer) -> Bool {
 pub fn Offer.follows(self, booked: Offer) -> Bool {
   booked.status is :accepted
     and not booked.is_request()
-    and booked.student_id == @student_id
+    and booked.listing_id == @listing_id
     and booked.link == @link
     and booked.family_id == @family_id
     and booked.needs.diets == @needs.diets
@@ -127,36 +133,36 @@ pub fn deadline(now: Moment, hours: Int, stay: Stay) -> Moment {
   min(now + 1h * hours, midnight_of(stay.arrival))
 }
 
-pub fn has_standing_offer(db: State, student_id: Str) -> Bool {
-  db.offers.count_by(it => it.standing, student_id) > 0
+pub fn has_standing_offer(db: State, listing_id: Str) -> Bool {
+  db.offers.count_by(it => it.standing, listing_id) > 0
 }
 
-pub fn standing_offer(db: State, student_id: Str) -> Offer? {
-  db.offers.all_with_key(it => it.standing, student_id).values().first()
+pub fn standing_offer(db: State, listing_id: Str) -> Offer? {
+  db.offers.all_with_key(it => it.standing, listing_id).values().first()
 }
 
-pub fn open_request(db: State, student_id: Str) -> (Text, Offer)? {
+pub fn open_request(db: State, listing_id: Str) -> (Text, Offer)? {
   claim if result is some((id, request)) {
     db.offers.row(id) == request
-      and request.student_id == student_id
+      and request.listing_id == listing_id
       and request.is_request()
       and request.status is :open
   }
 
-  db.offers.all_with_key(it => it.open_requests, student_id).to_list().first()
+  db.offers.all_with_key(it => it.open_requests, listing_id).to_list().first()
 }
 
-// Every active family's place in line for this student.
-pub fn line_for(db: State, student_id: Str, needs: Needs, tonight: Night) -> List<Place> {
+// Every active family's place in line for this listing.
+pub fn line_for(db: State, listing_id: Str, needs: Needs, tonight: Night) -> List<Place> {
   claim if line.chosen(result) is some(place) {
-    fairness.is_in_turn(db, place.family_id, student_id, needs, tonight)
+    fairness.is_in_turn(db, place.family_id, listing_id, needs, tonight)
   } else {
-    fairness.nobody_suits(db, student_id, needs)
+    fairness.nobody_suits(db, listing_id, needs)
   }
 
   claim line.is_in_order(result)
   claim every place in result {
-    fairness.is_true_place(db, place, student_id, needs, tonight)
+    fairness.is_true_place(db, place, listing_id, needs, tonight)
   }
 
   claim every (id, family) in db.families.entries() {
@@ -167,8 +173,8 @@ pub fn line_for(db: State, student_id: Str, needs: Needs, tonight: Night) -> Lis
 
   claim result.size == db.families.entries().count(((_, family)) => family.is_active)
 
-  earlier = db.offers.all_with_key(it => it.student, student_id).values()
-  left = db.moved_out_of(student_id)
+  earlier = db.offers.all_with_key(it => it.listing, listing_id).values()
+  left = db.moved_out_of(listing_id)
   candidates = db.active_families().map(((id, family)) => Candidate {
     id,
     family,
@@ -195,7 +201,7 @@ pub fn line_for(db: State, student_id: Str, needs: Needs, tonight: Night) -> Lis
   line.line_up(candidates, needs, tonight)
 }
 
-// A family that let a student go is asked again if their dates or diets have changed.
+// A family that let a listing go is asked again if its dates or diets have changed.
 fn pass_by(family_id: Str, needs: Needs, earlier: [Offer]) -> Obstacle? {
   claim (result == :declined) == fairness.has_let_go(family_id, needs, earlier, :declined)
   claim (result == :missed) == fairness.has_let_go(family_id, needs, earlier, :expired)
@@ -247,7 +253,7 @@ pub spec fn none_is_new_or_revived(before: State, after: State) -> Bool {
   every id: Text {
     if after.offers.row(id) is some(now) {
       before.offers.row(id) is some(was)
-        and was.student_id == now.student_id
+        and was.listing_id == now.listing_id
         and (was.stands() or not now.stands())
     }
   }

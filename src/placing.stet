@@ -1,4 +1,4 @@
-// How the office finds a student a family.
+// How the office finds a family for a student's listing.
 import calls { Seen }
 import server/backend { Now, Staff, Tx }
 import ../share/nights { Stay, midnight_of, tonight_at }
@@ -12,7 +12,7 @@ import ./roster
 import ./state { Needs, State }
 
 // The offer that the coordinator is about to make. It's sent back only to be compared, so they
-// can't use it to choose another family.
+// can't use it to choose another family. `student_id` is a listing's id.
 pub data Proposal { student_id: Text, family_id: Text, needs: Needs }
 
 pub data NamedPlace {
@@ -45,7 +45,7 @@ pub data MadeRequest {
   expires_at: Moment,
 }
 
-// Where things stand for a student.
+// Where things stand for a listing.
 pub type Step = propose(Proposal) | nobody_suits | arrival_passed | made(MadeOffer)
 
 // `line` is today's, or the one that the standing offer was made from.
@@ -54,8 +54,8 @@ pub data Placement { step: Step, line: List<NamedPlace>, earlier: List<MadeOffer
 pub type HoursToAnswer = Int where 1 <= it <= 72, "Give the family from 1 to 72 hours."
 
 export query of_student(staff: Staff, db: State, now: Now, id: Text) -> Placement {
-  (needs, tonight) = (access.student(db, staff, id).needs, tonight_at(now))
-  made = db.offers.all_with_key(it => it.student, id).reversed().to_list()
+  (needs, tonight) = (access.listing(db, staff, id).needs, tonight_at(now))
+  made = db.offers.all_with_key(it => it.listing, id).reversed().to_list()
   earlier = made
     .filter(((_, offer)) => not offer.stands())
     .map(((key, offer)) => shown(db, key, offer, now))
@@ -77,7 +77,7 @@ export query of_student(staff: Staff, db: State, now: Now, id: Text) -> Placemen
   Placement { step, line: named(db, places), earlier }
 }
 
-// Gives the student's requests to stay longer, from the newest.
+// Gives the listing's requests to stay longer, from the newest.
 export query requests(_: Staff, db: State, now: Now, id: Text) -> List<MadeRequest> {
   made = db.offers.all_with_key(it => it.requests, id).reversed().to_list()
   made.map(((key, request)) => MadeRequest {
@@ -98,9 +98,9 @@ export mutation make_offer(
   seen: Seen<Proposal>,
   hours: HoursToAnswer,
 ) -> Text {
-  student_id = seen.value.student_id
-  (needs, tonight) = (access.student(db, staff, student_id).needs, tonight_at(tx.now))
-  if offers.has_standing_offer(db, student_id) {
+  listing_id = seen.value.student_id
+  (needs, tonight) = (access.listing(db, staff, listing_id).needs, tonight_at(tx.now))
+  if offers.has_standing_offer(db, listing_id) {
     fail calls.invalid("This student already has an open offer or a family.")
   }
 
@@ -109,27 +109,27 @@ export mutation make_offer(
   }
 
   listings.check_unhindered(
-    listings.open_offers(db, student_id) + listings.other_homes(db, student_id, needs.stay)
+    listings.open_offers(db, listing_id) + listings.other_homes(db, listing_id, needs.stay)
   )
 
-  places = offers.line_for(db, student_id, needs, tonight)
+  places = offers.line_for(db, listing_id, needs, tonight)
   family_id =
     line.chosen(places)?.family_id else fail calls.invalid("No family is suitable any more.")
   seen.check_unchanged(
-    Proposal { student_id, family_id, needs },
+    Proposal { student_id: listing_id, family_id, needs },
     message: "The student or the line has changed. Check whose turn it is, and press again.",
   )
 
   id = tx.new_id()
   db.rounds.insert(id, Round { stay: needs.stay, places, taken_out: db.taken_out() })
   offers.add(edit db, id, Offer {
-    student_id,
+    listing_id,
     family_id,
     needs,
     made_by: tx.user_id,
     made_at: tx.now,
     expires_at: offers.deadline(tx.now, hours, needs.stay),
-    link: db.links.get(student_id),
+    link: db.links.get(listing_id),
   })
 
   // An open offer isn't a guest, so it takes away nobody's waiting nights.
@@ -190,27 +190,28 @@ fn later_deadline(offer: Offer, now: Moment, hours: HoursToAnswer) -> Moment {
   fail calls.invalid("The deadline can't be later than the midnight that ends the first night.")
 }
 
-// Puts a family back in line for a student that it declined or missed, or who moved out of it.
+// Puts a family back in line for a listing that it declined or missed, or whose student moved out
+// of it. `student_id` is the listing's id.
 export mutation ask_again(_: Staff, edit db: State, student_id: Text, family_id: Text) {
   claim every id: Text {
     if (old db).offers.row(id) is some(was) {
       is_named =
-        was.student_id == student_id and was.family_id == family_id and not was.is_request()
+        was.listing_id == student_id and was.family_id == family_id and not was.is_request()
       db.offers.row(id)?.may_repeat == (was.may_repeat or (is_named and not was.stands()))
     }
   }
 
-  claim every student: Text {
+  claim every listing: Text {
     every family: Text {
-      is_named = student == student_id and family == family_id
-      db.moved_out_of(student).has(family)
-          == ((old db).moved_out_of(student).has(family) and not is_named)
-        and db.own_moves_of(student).has(family)
-          == ((old db).own_moves_of(student).has(family) and not is_named)
+      is_named = listing == student_id and family == family_id
+      db.moved_out_of(listing).has(family)
+          == ((old db).moved_out_of(listing).has(family) and not is_named)
+        and db.own_moves_of(listing).has(family)
+          == ((old db).own_moves_of(listing).has(family) and not is_named)
     }
   }
 
-  made = db.offers.all_with_key(it => it.student, student_id).keys()
+  made = db.offers.all_with_key(it => it.listing, student_id).keys()
   for done, id in made {
     invariant offers.none_is_new_or_revived(old db, db)
     invariant every other: Text {

@@ -5,7 +5,7 @@ import ./helpers/days { april, august, calendar_date, days_after, march, may, oc
 import ./helpers/family_steps { accept_offer, days_that_are, mark, set_diets, waited }
 import ./helpers/faults { half_of_the_faults }
 import ./helpers/inboxes { mail_to }
-import ./helpers/office_steps { book, change_student, enroll, offer, proposal, remove_student }
+import ./helpers/office_steps { book, change_listing, enroll, offer, proposal, remove_listing }
 import ./helpers/schools { School, Trio, open_school, open_trio, open_visit }
 import ./history
 import ./hosting
@@ -71,15 +71,15 @@ test "an offer holds its nights and its student's details until it's withdrawn" 
     id = offer(office, maya)
     expect mark(ana, march(12), march(20), :unavailable) fails e
       and e.message.contains("an offer or a guest")
-    expect change_student(office, maya, it => it.departure = march(14)) fails e
+    expect change_listing(office, maya, it => it.departure = march(14)) fails e
       and e.kind is :invalid
-    expect change_student(office, maya, it => it.diets = [:vegan]) fails e and e.kind is :invalid
-    expect remove_student(office, maya) fails e and e.message.contains("Withdraw the offer")
+    expect change_listing(office, maya, it => it.diets = [:vegan]) fails e and e.kind is :invalid
+    expect remove_listing(office, maya) fails e and e.message.contains("Withdraw the offer")
 
     office.send(Server.placing.withdraw(id))
     expect proposal(office, maya)?.family_id == ana_id
     mark(ana, march(12), march(20), :unavailable)
-    remove_student(office, maya)
+    remove_listing(office, maya)
   })
 }
 
@@ -100,8 +100,8 @@ test "an offer expires while the server is down, and the family can be asked aga
 }
 
 // The family that's next declines the student, or lets their offer expire.
-fn let_go(office: TestClient, family: TestClient, student_id: Str, how: Obstacle) {
-  id = offer(office, student_id)
+fn let_go(office: TestClient, family: TestClient, listing_id: Str, how: Obstacle) {
+  id = offer(office, listing_id)
   if how is :declined {
     family.send(Server.hosting.decline(id))
   } else {
@@ -111,8 +111,8 @@ fn let_go(office: TestClient, family: TestClient, student_id: Str, how: Obstacle
 }
 
 // Why each family would be skipped, from the front of the line.
-fn obstacles_for(office: TestClient, student_id: Str) -> List<List<Obstacle>> {
-  office.send(Server.placing.of_student(student_id)).line.map(place => place.obstacles)
+fn obstacles_for(office: TestClient, listing_id: Str) -> List<List<Obstacle>> {
+  office.send(Server.placing.of_student(listing_id)).line.map(place => place.obstacles)
 }
 
 test "a family that's asked again, and lets the student go again, is skipped for its last answer" {
@@ -135,13 +135,13 @@ test "a family that let a student go is back in line if their diets change, but 
     set_diets(ana, [:vegan])
     maya = enroll(office, "Maya", march(10), march(13))
     let_go(office, ana, maya, how)
-    change_student(office, maya, it => it.name = "Maia")
+    change_listing(office, maya, it => it.name = "Maia")
     expect proposal(office, maya)?.family_id == bea_id
-    change_student(office, maya, it => it.diets = [:vegan])
+    change_listing(office, maya, it => it.diets = [:vegan])
     expect proposal(office, maya)?.family_id == ana_id
 
     // Changed back, it's the very offer that Ana let go.
-    change_student(office, maya, it => it.diets = [])
+    change_listing(office, maya, it => it.diets = [])
     expect proposal(office, maya)?.family_id == bea_id
   })
 }

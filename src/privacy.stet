@@ -9,10 +9,10 @@ import ./calendar { Calendar, MonthOffset }
 import ./history { History }
 import ./home { Home }
 import ./hosting { Wait }
-import ./state { Contact, State, Student, UserName }
+import ./state { Contact, Listing, State, UserName }
 
 // Another value for the row that has this id.
-pub type Secret = student(Text, Student) | name(Text, UserName) | contact(Text, Contact)
+pub type Secret = listing(Text, Listing) | name(Text, UserName) | contact(Text, Contact)
 
 // Each query of the saved data that a family can call. Add a case for each new one. This leaves out
 // hosting.my_guests, which does name students, and has its own claim about which.
@@ -39,7 +39,7 @@ pub fn no_reply_depends_on_a_secret(
   if secret is :name(id, _) | :contact(id, _) and id == user.id { return proof_only(true) }
   first = reply_to(db, user, now, query)
   match secret {
-    :student(id, student) => db.put_student(id, student)
+    :listing(id, listing) => db.put_listing(id, listing)
     :name(id, name) => db.names.put(id, name)
     :contact(id, contact) => db.contacts.put(id, Private(id, contact))
   }

@@ -38,8 +38,8 @@ fn first_wins(replies: [Reply], refusals: [Str]) -> Bool {
   loser == 1
 }
 
-fn offering(office: TestClient, student_id: Str) -> Call {
-  office.new_call(Server.placing.make_offer(Seen.of(proposal(office, student_id) else never), 24))
+fn offering(office: TestClient, listing_id: Str) -> Call {
+  office.new_call(Server.placing.make_offer(Seen.of(proposal(office, listing_id) else never), 24))
 }
 
 test "of two coordinators who offer the same student or the same nights at once, one succeeds" {
@@ -159,8 +159,8 @@ test "an acceptance at the deadline either counts, or leaves the student for the
 
 // ## Staying longer
 
-fn asking(office: TestClient, student_id: Str) -> Call {
-  office.new_call(Server.stays.ask_longer(booking_of(office, student_id), april(15), 24))
+fn asking(office: TestClient, listing_id: Str) -> Call {
+  office.new_call(Server.stays.ask_longer(booking_of(office, listing_id), april(15), 24))
 }
 
 test "of two coordinators who ask for a longer stay at once, one succeeds" {
@@ -211,9 +211,9 @@ test "corrections that are made at once on two listings never leave them differe
   })
 }
 
-fn noting(office: TestClient, student_id: Str, notes: Str) -> Call {
-  was = office.send(Server.students.one(student_id)).details
-  office.new_call(Server.students.update(student_id, Edit.of(was, Details { ..was, notes })))
+fn noting(office: TestClient, listing_id: Str, notes: Str) -> Call {
+  was = office.send(Server.students.one(listing_id)).details
+  office.new_call(Server.students.update(listing_id, Edit.of(was, Details { ..was, notes })))
 }
 
 // ## More time

@@ -8,7 +8,7 @@ import ./line { Round }
 import ./listings
 import ./offers { Offer, Status }
 import ./room { Hold }
-import ./state { Family, State, Student }
+import ./state { Family, Listing, State }
 
 // ## Families
 
@@ -82,26 +82,26 @@ pub fn retired_rooms_are_closed(before: State, after: State, tonight: Night) -> 
 // A link comes and goes with its listing, and each new offer has its listing's.
 pub fn links_are_kept(before: State, after: State) -> Bool {
   after.links.all_changes(before.links, (id, _, now) => {
-    if now is none { not after.students.has(id) } else { not before.students.has(id) }
+    if now is none { not after.listings.has(id) } else { not before.listings.has(id) }
   })
     and after.offers.all_changes(before.offers, (_, was, now) => {
       (none, some(offer)) = (was, now) else return true
-      offer.link == after.links.get(offer.student_id)
+      offer.link == after.links.get(offer.listing_id)
     })
 }
 
 // Listings that were saved with different names or notes may keep them, so this isn't an invariant.
 pub fn corrections_reach_all_listings(before: State, after: State, reader: Reader) -> Bool {
-  after.students.all_changes(before.students, (id, was, now) => {
+  after.listings.all_changes(before.listings, (id, was, now) => {
     (some(stored), some(changed)) = (was, now) else return true
     has_same_wording(stored, changed, reader) or is_passed_on(before, after, id, reader)
   })
 }
 
-fn has_same_wording(was: Private<Student>, now: Private<Student>, reader: Reader) -> Bool {
+fn has_same_wording(was: Private<Listing>, now: Private<Listing>, reader: Reader) -> Bool {
   // A change's proof can't see inside a private row without this.
-  claim every earlier: Student {
-    every later: Student {
+  claim every earlier: Listing {
+    every later: Listing {
       if was == Private(state.office, earlier)
           and now == Private(state.office, later)
           and reader.owner == state.office {
@@ -118,10 +118,10 @@ fn has_same_wording(was: Private<Student>, now: Private<Student>, reader: Reader
 fn is_passed_on(before: State, after: State, id: Str, reader: Reader) -> Bool {
   claim result == others_have_correction(before, after, id, reader)
 
-  was = student_in(before, id, reader) else return true
-  now = student_in(after, id, reader) else return true
+  was = listing_in(before, id, reader) else return true
+  now = listing_in(after, id, reader) else return true
   listings.others(after, id).all(other_id => {
-    other = student_in(after, other_id, reader) else return true
+    other = listing_in(after, other_id, reader) else return true
     has_correction(other, was, now)
   })
 }
@@ -129,42 +129,42 @@ fn is_passed_on(before: State, after: State, id: Str, reader: Reader) -> Bool {
 pub spec fn others_have_correction(before: State, after: State, id: Str, reader: Reader) -> Bool {
   opaque
 
-  was = student_in(before, id, reader) else return true
-  now = student_in(after, id, reader) else return true
+  was = listing_in(before, id, reader) else return true
+  now = listing_in(after, id, reader) else return true
   every other_id: Text {
     if listings.is_other(after, other_id, id)
-        and student_in(after, other_id, reader) is some(other) {
+        and listing_in(after, other_id, reader) is some(other) {
       has_correction(other, was, now)
     }
   }
 }
 
-fn has_correction(other: Student, was: Student, now: Student) -> Bool {
+fn has_correction(other: Listing, was: Listing, now: Listing) -> Bool {
   (now.name == was.name or other.name == now.name)
     and (now.notes == was.notes or other.notes == now.notes)
 }
 
-pub fn student_in(db: State, id: Str, reader: Reader) -> Student? {
-  stored = try db.students.get(id)
+pub fn listing_in(db: State, id: Str, reader: Reader) -> Listing? {
+  stored = try db.listings.get(id)
   stored.read(reader)
 }
 
-// All that a family can do to a student is give them the dates of a stay that it lengthens.
-pub fn students_only_stay_longer(before: State, after: State, reader: Reader) -> Bool {
-  after.students.all_changes(before.students, (id, was, now) => {
+// All that a family can do to a listing is give it the dates of a stay that it lengthens.
+pub fn listings_only_stay_longer(before: State, after: State, reader: Reader) -> Bool {
+  after.listings.all_changes(before.listings, (id, was, now) => {
     stored = was else return false
-    student = stored.read(reader) else return false
+    listing = stored.read(reader) else return false
     accepts_request(before, after, id, request => {
       request.lengthens is some(stay_id)
         and after.offers.get(stay_id) is some(longer)
-        and now == Private(state.office, Student { ..student, needs: longer.needs })
+        and now == Private(state.office, Listing { ..listing, needs: longer.needs })
     })
   })
 }
 
-// Whether this change accepts an open request of that student which passes the test.
-fn accepts_request(before: State, after: State, student_id: Str, is_it: fn(Offer) -> Bool) -> Bool {
-  before.offers.all_with_key(it => it.open_requests, student_id).keys().any(id => {
+// Whether this change accepts an open request of that listing which passes the test.
+fn accepts_request(before: State, after: State, listing_id: Str, is_it: fn(Offer) -> Bool) -> Bool {
+  before.offers.all_with_key(it => it.open_requests, listing_id).keys().any(id => {
     before.offers.get(id) is some(request)
       and after.offers.get(id)?.status == :accepted
       and is_it(request)
@@ -194,12 +194,12 @@ fn is_only_open_offer(db: State, id: Str, offer: Offer) -> Bool {
         and db.offers.row(other_id) is some(other)
         and other.status is :open
         and other.lengthens is none {
-      (other.link else other.student_id) != (offer.link else offer.student_id)
+      (other.link else other.listing_id) != (offer.link else offer.listing_id)
     }
   }
 
-  homes = db.offers.all_with_key(it => it.homes, offer.first_listing()).to_list()
-  homes.all(
+  standing = db.offers.all_with_key(it => it.standing_by_student, offer.first_listing()).to_list()
+  standing.all(
     ((other_id, other)) => other_id == id or other.is_request() or other.status is not :open
   )
 }
@@ -208,7 +208,7 @@ pub fn offers_go_in_turn(before: State, after: State, tonight: Night) -> Bool {
   after.offers.all_changes(before.offers, (_, was, now) => {
     (none, some(offer)) = (was, now) else return true
     offer.is_request()
-      or fairness.is_in_turn(before, offer.family_id, offer.student_id, offer.needs, tonight)
+      or fairness.is_in_turn(before, offer.family_id, offer.listing_id, offer.needs, tonight)
   })
 }
 
@@ -216,7 +216,7 @@ pub fn lines_are_saved(before: State, after: State, tonight: Night) -> Bool {
   after.offers.all_changes(before.offers, (id, was, now) => {
     (none, some(offer)) = (was, now) else return true
     if offer.is_request() { return true }
-    places = offers.line_for(before, offer.student_id, offer.needs, tonight)
+    places = offers.line_for(before, offer.listing_id, offer.needs, tonight)
     line.chosen(places)?.family_id == offer.family_id
       and after.rounds.get(id)
         == Round { stay: offer.needs.stay, places, taken_out: before.taken_out() }
@@ -324,19 +324,19 @@ pub fn stays_are_undone_in_time(
   })
 }
 
-pub fn offers_match_students(before: State, after: State, reader: Reader) -> Bool {
+pub fn offers_match_listings(before: State, after: State, reader: Reader) -> Bool {
   after.offers.all_changes(before.offers, (_, _, now) => {
     offer = now else return true
-    not offer.stands() or offer.is_request() or matches_student(after, offer, reader)
+    not offer.stands() or offer.is_request() or matches_listing(after, offer, reader)
   })
-    and after.students.all_changes(before.students, (id, _, _) => {
+    and after.listings.all_changes(before.listings, (id, _, _) => {
       offer = offers.standing_offer(after, id) else return true
-      matches_student(after, offer, reader)
+      matches_listing(after, offer, reader)
     })
 }
 
-fn matches_student(db: State, offer: Offer, reader: Reader) -> Bool {
-  db.students.get(offer.student_id) is some(student) and student.read(reader)?.needs == offer.needs
+fn matches_listing(db: State, offer: Offer, reader: Reader) -> Bool {
+  db.listings.get(offer.listing_id) is some(listing) and listing.read(reader)?.needs == offer.needs
 }
 
 // ## Requests
@@ -359,7 +359,7 @@ pub fn stays_grow_by_requests(before: State, after: State, user_id: Str, time: M
       return after.offers.get(stay_id)?.needs.stay.departure == to
     }
 
-    to <= from or accepts_request(before, after, earlier.student_id, request => {
+    to <= from or accepts_request(before, after, earlier.listing_id, request => {
       request.lengthens == id
         and earlier.family_id == user_id
         and time < request.expires_at
@@ -374,7 +374,7 @@ pub fn stays_grow_by_requests(before: State, after: State, user_id: Str, time: M
 pub fn requests_follow_stays(before: State, after: State) -> Bool {
   after.offers.all_changes(before.offers, (_, _, now) => {
     offer = now else return true
-    open = after.offers.all_with_key(it => it.open_requests, offer.student_id).values()
+    open = after.offers.all_with_key(it => it.open_requests, offer.listing_id).values()
     open.size <= 1 and open.all(request => follows_its_stay(after, request))
   })
 }
@@ -387,11 +387,11 @@ pub fn one_offer_each(before: State, after: State) -> Bool {
   after.offers.all_changes(before.offers, (_, was, now) => {
     offer = now else return true
     stood_already =
-      was is some(earlier) and earlier.stands() and earlier.student_id == offer.student_id
+      was is some(earlier) and earlier.stands() and earlier.listing_id == offer.listing_id
     stood_already
       or not offer.stands()
       or offer.is_request()
-      or after.offers.count_by(it => it.standing, offer.student_id) <= 1
+      or after.offers.count_by(it => it.standing, offer.listing_id) <= 1
   })
 }
 
@@ -424,8 +424,8 @@ fn is_only_home(db: State, id: Str, offer: Offer) -> Bool {
     }
   }
 
-  homes = db.offers.all_with_key(it => it.homes, offer.first_listing()).to_list()
-  homes.all(
+  standing = db.offers.all_with_key(it => it.standing_by_student, offer.first_listing()).to_list()
+  standing.all(
     ((other_id, other)) => other_id == id or other.needs.stay.is_apart_from(offer.needs.stay)
   )
 }
@@ -438,7 +438,7 @@ pub spec fn homes_are_apart(db: State) -> Bool {
           and db.offers.row(id) is some(one)
           and db.offers.row(other_id) is some(other) {
         not (is_home(one) and is_home(other))
-          or (one.link else one.student_id) != (other.link else other.student_id)
+          or (one.link else one.listing_id) != (other.link else other.listing_id)
           or one.needs.stay.departure <= other.needs.stay.arrival
           or other.needs.stay.departure <= one.needs.stay.arrival
       }

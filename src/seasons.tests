@@ -10,7 +10,7 @@ import ./families
 import ./helpers/accounts { invited, signed_in }
 import ./helpers/days { days_after, march, stay_between }
 import ./helpers/family_steps { mark, set_diets }
-import ./helpers/office_steps { change_student, enroll, give, list_again, proposal, remove_student }
+import ./helpers/office_steps { change_listing, enroll, give, list_again, proposal, remove_listing }
 import ./history
 import ./hosting { Guest }
 import ./ledger { Host, Ledger, Reason, Wish, nights_from }
@@ -56,7 +56,7 @@ data Season {
   paper: Ledger = Ledger(),
   clients: List<TestClient> = [],
   family_ids: List<Text> = [],
-  student_ids: List<Text> = [],
+  listing_ids: List<Text> = [],
   screens: List<Guest> = [],  // each offer, as its family first saw it
   request_screens: List<Guest> = [],
 }
@@ -108,7 +108,7 @@ test "each of a student's listings agrees with the tally, however they move" (st
 }
 
 fn Season.listings(self) -> List<Int> {
-  @office.send(Server.students.list(false)).filter_map(it => @student_ids.find(it.id))
+  @office.send(Server.students.list(false)).filter_map(it => @listing_ids.find(it.id))
 }
 
 fn Season.play_step(edit self, step: Step) {
@@ -128,7 +128,7 @@ fn Season.play_step(edit self, step: Step) {
     :removed(pick) => if picked(listings, pick) is some(student) and listings.size > 1 {
       _ = works_if(
         not @paper.is_placed(student),
-        () => remove_student(@office, @student_ids[student]),
+        () => remove_listing(@office, @listing_ids[student]),
       )
     }
   }
@@ -202,7 +202,7 @@ fn Season.play_event(edit self, event: Event) {
 }
 
 fn Season.student(self, recent: Recent) -> Int? {
-  if recent < @student_ids.size { @student_ids.size - 1 - recent } else { none }
+  if recent < @listing_ids.size { @listing_ids.size - 1 - recent } else { none }
 }
 
 // An offer that was accepted, though it may have been canceled since.
@@ -243,17 +243,17 @@ fn Season.mark_nights(edit self, who: Who, nights: [Int], to: Availability) {
 
 fn Season.add_student(edit self, arrival: Int, length: Length, menu: Menu, answer: Answer) {
   wish = Wish { arrival, departure: arrival + length, diets: menu.diets() }
-  @student_ids.push(
+  @listing_ids.push(
     enroll(@office, "Maya", date_on(wish.arrival), date_on(wish.departure), needs: wish.diets)
   )
   @paper.wishes.push(wish)
-  @place(@student_ids.size - 1, answer)
+  @place(@listing_ids.size - 1, answer)
 }
 
 fn Season.place(edit self, student: Int, answer: Answer) {
   @check_line(student)
   who = @paper.next_for(student) else return
-  proposed = proposal(@office, @student_ids[student]) else panic("check_line saw it")
+  proposed = proposal(@office, @listing_ids[student]) else panic("check_line saw it")
   days = if answer is :ignore_for_two_days { 2 } else { 1 }
   var id = ""
   is_allowed = not @paper.has_open_offer(student)
@@ -269,7 +269,7 @@ fn Season.place(edit self, student: Int, answer: Answer) {
 }
 
 fn Season.ask_again(edit self, student: Int, who: Who, answer: Answer) {
-  @office.send(Server.placing.ask_again(@student_ids[student], @family_ids[who]))
+  @office.send(Server.placing.ask_again(@listing_ids[student], @family_ids[who]))
   @paper.ask_again(student, who)
   @place(student, answer)
 }
@@ -317,7 +317,7 @@ fn Season.give_more_time(edit self, recent: Recent, days: DaysToAnswer) {
 
 fn Season.change_wish(edit self, student: Int, wish: Wish) {
   is_allowed = wish == @paper.wishes[student] or not @paper.is_placed(student)
-  is_changed = works_if(is_allowed, () => change_student(@office, @student_ids[student], it => {
+  is_changed = works_if(is_allowed, () => change_listing(@office, @listing_ids[student], it => {
     it.arrival = date_on(wish.arrival)
     it.departure = date_on(wish.departure)
     it.diets = wish.diets
@@ -352,12 +352,12 @@ fn Season.shorten(edit self, offer: Int, length: Length, is_moving: Bool) {
   @paper.end_on(offer, leaves)
 
   listed = @office.send(Server.students.list(false)).map(it => it.id)
-  @student_ids += listed.filter(id => not @student_ids.has(id))
+  @listing_ids += listed.filter(id => not @listing_ids.has(id))
   if is_moving {
     @paper.move_out(offer, Wish { ..planned, arrival: max(leaves, @paper.today) })
   }
 
-  expect @student_ids.size == @paper.wishes.size
+  expect @listing_ids.size == @paper.wishes.size
 }
 
 fn Season.ask_longer(edit self, offer: Int, length: Length, answer: Answer) {
@@ -381,9 +381,9 @@ fn Season.list_again(edit self, offer: Int, length: Length, answer: Answer) {
   var id = ""
   listing = Server.stays.list_again(@booking(offer), date_on(leaves))
   if not works_if(@paper.may_stay_longer(offer), () => id = @office.send(listing)) { return }
-  @student_ids.push(id)
+  @listing_ids.push(id)
   @paper.move_out(offer, @paper.extra_wish(offer, leaves))
-  @place(@student_ids.size - 1, answer)
+  @place(@listing_ids.size - 1, answer)
 }
 
 // A family that's away comes back before another leaves, so that there's usually a line to compare.
@@ -422,11 +422,11 @@ fn Season.check_guests(self) {
 }
 
 fn Season.check_lines(self) {
-  for student in max(0, @student_ids.size - 2)..@student_ids.size { @check_line(student) }
+  for student in max(0, @listing_ids.size - 2)..@listing_ids.size { @check_line(student) }
 }
 
 fn Season.check_line(self, student: Int) {
-  shown = @office.send(Server.placing.of_student(@student_ids[student]))
+  shown = @office.send(Server.placing.of_student(@listing_ids[student]))
   proposed: Text? = if shown.step is :propose(next) { next.family_id } else { none }
   expect proposed == @paper.next_for(student).map(who => @family_ids[who])
   expect (shown.step is :made(_)) == @paper.is_placed(student)

@@ -30,9 +30,12 @@ pub data Contact { phone: Phone = "", address: Address = "" }
 // All that decides which families suit a student.
 pub data Needs { stay: Stay, diets: List<Diet> }
 
-pub data Student { name: UserName, notes: Notes, needs: Needs }
+// One entry in the office's list of students, for one run of nights. A student is the person, who
+// has a listing for each stay (listings.stet). The screens and the routes' names say "student" for
+// both, so a student's id there is always a listing's.
+pub data Listing { name: UserName, notes: Notes, needs: Needs }
 
-// The owner of the students' rows.
+// The owner of the listings' rows.
 pub const office = "office"
 
 pub type State {
@@ -41,21 +44,21 @@ pub type State {
   pub families: store.Table<Text, Family> = store.Table(),
   pub contacts: store.Table<Text, Private<Contact>> = store.Table(),
 
-  pub students: store.Table<Text, Private<Student>> = store.Table(),
+  pub listings: store.Table<Text, Private<Listing>> = store.Table(),
   pub offers: store.Table<Text, Offer, store.InMemory, OfferIndexes> = store.Table(),
   pub rounds: store.Table<Text, Round> = store.Table(),  // by offer id
 
-  // By student id, the families that they've moved out of and that haven't been asked again. A move
+  // By listing id, the families that they've moved out of and that haven't been asked again. A move
   // that was made on this very listing doesn't count on it, so that's in `own_moves`, which is only
   // kept for the listings that are later made from it.
   pub moves: store.Table<Text, List<Text>> = store.Table(),
   pub own_moves: store.Table<Text, List<Text>> = store.Table(),
 
-  // By the id of a student who was listed again, the id of their first listing.
+  // By the id of each listing that was made from another, the id of that student's first one.
   pub links: store.Table<Text, Text, store.InMemory, LinkIndexes> = store.Table(),
 }
 
-pub State is store.Tables
+pub State is store.Tables { listings as "students" }
 
 pub data LinkIndexes { first: store.Index<Text> }
 
@@ -77,24 +80,24 @@ pub fn State.taken_out(self) -> List<Text> {
   @families.all().to_list().filter(((_, family)) => not family.is_active).map(((id, _)) => id)
 }
 
-pub fn State.moved_out_of(self, student_id: Str) -> List<Text> {
+pub fn State.moved_out_of(self, listing_id: Str) -> List<Text> {
   // The rule about turns shares this with the code that picks.
-  claim result == (@moves.row(student_id) else [])
+  claim result == (@moves.row(listing_id) else [])
 
-  @moves.get(student_id) else []
+  @moves.get(listing_id) else []
 }
 
-pub fn State.own_moves_of(self, student_id: Str) -> List<Text> {
-  @own_moves.get(student_id) else []
+pub fn State.own_moves_of(self, listing_id: Str) -> List<Text> {
+  @own_moves.get(listing_id) else []
 }
 
 // All of one student's listings have this in common, even once that one has been removed.
-pub fn State.first_listing_of(self, student_id: Str) -> Text {
-  @links.get(student_id) else student_id
+pub fn State.first_listing_of(self, listing_id: Str) -> Text {
+  @links.get(listing_id) else listing_id
 }
 
-pub fn State.put_student(edit self, id: Str, take student: Student) {
-  @students.put(id, Private(office, student))
+pub fn State.put_listing(edit self, id: Str, take listing: Listing) {
+  @listings.put(id, Private(office, listing))
 }
 
 pub const database = saved_state.Database<State>.new()
@@ -126,7 +129,7 @@ pub State is saved_state.Stored {
       names,
       families: _,
       contacts: _,
-      students: _,
+      listings: _,
       offers: _,
       rounds,
       moves,
@@ -183,7 +186,7 @@ pub State is saved_state.Stored {
     tx.guard_rule("a family that has left the line has no free nights to come", closed)
 
     by_office = (is_office
-        or rules.students_only_stay_longer(before, after, private_rows.read_as(office)))
+        or rules.listings_only_stay_longer(before, after, private_rows.read_as(office)))
       and moves.all_changes(before.moves, (_, _, _) => is_office)
       and own_moves.all_changes(before.own_moves, (_, _, _) => is_office)
       and links.all_changes(before.links, (_, _, _) => is_office)
@@ -282,7 +285,7 @@ pub State is saved_state.Stored {
       proved require if rules.homes_are_apart(before) { rules.homes_are_apart(after) }
     }
 
-    same_needs = rules.offers_match_students(before, after, private_rows.read_as(office))
+    same_needs = rules.offers_match_listings(before, after, private_rows.read_as(office))
     tx.guard_rule("an offer that stands has its student's dates and diets", same_needs)
   }
 

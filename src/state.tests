@@ -34,14 +34,14 @@ fn bea_open_state(maya: Status = :accepted) -> State {
   sample
 }
 
-fn student_for(arrival: Int, departure: Int) -> Student {
-  Student { name: "Maya", notes: "", needs: Needs { stay: span(arrival, departure), diets: [] } }
+fn listing_for(arrival: Int, departure: Int) -> Listing {
+  Listing { name: "Maya", notes: "", needs: Needs { stay: span(arrival, departure), diets: [] } }
 }
 
-fn offer_of(student_id: Str, arrival: Night, departure: Night) -> Offer {
-  needs = student_for(arrival, departure).needs
+fn offer_of(listing_id: Str, arrival: Night, departure: Night) -> Offer {
+  needs = listing_for(arrival, departure).needs
   Offer {
-    student_id,
+    listing_id,
     family_id: "ana",
     needs,
     made_by: "office",
@@ -52,8 +52,8 @@ fn offer_of(student_id: Str, arrival: Night, departure: Night) -> Offer {
 
 // Saves an offer with its student and its line, without any of `make_offer`'s checks.
 fn force_offer(edit db: State, id: Str, offer: Offer) {
-  db.put_student(offer.student_id, Student { name: "Maya", notes: "", needs: offer.needs })
-  places = offers.line_for(db, offer.student_id, offer.needs, 10)
+  db.put_listing(offer.listing_id, Listing { name: "Maya", notes: "", needs: offer.needs })
+  places = offers.line_for(db, offer.listing_id, offer.needs, 10)
   db.rounds.put(id, Round { stay: offer.needs.stay, places, taken_out: db.taken_out() })
   offers.add(edit db, id, offer)
 }
@@ -166,8 +166,8 @@ test "a family that has left the line has no free nights to come" {
 
 test "only the office enters or moves students" {
   rule = "only the office enters or moves students"
-  expect broken_by("office", db => db.put_student("tom", student_for(12, 15))) == ""
-  expect broken_by("ana", db => db.put_student("tom", student_for(12, 15))) == rule
+  expect broken_by("office", db => db.put_listing("tom", listing_for(12, 15))) == ""
+  expect broken_by("ana", db => db.put_listing("tom", listing_for(12, 15))) == rule
   expect broken_by("office", db => db.moves.put("ida", ["bea"])) == ""
   expect broken_by("ana", db => db.moves.put("ida", ["bea"])) == rule
   expect broken_by("ana", db => db.own_moves.put("ida", ["bea"])) == rule
@@ -199,14 +199,14 @@ test "a correction to a name or notes reaches all linked listings" {
   rule = "a correction to a name or notes reaches all linked listings"
   var before = sample_state()
   for id in ["ida", "tom"] { before.links.put(id, "maya") }
-  before.put_student("tom", Student { ..student_for(25, 35), name: "Mia", notes: "Loud." })
+  before.put_listing("tom", Listing { ..listing_for(25, 35), name: "Mia", notes: "Loud." })
   (is_name, left_out) = (each(true, false), each("maya", "ida", "tom", "nobody"))
   expect broken_by("office", from: before, db => {
     for (id, arrival, departure) in [("maya", 20, 25), ("ida", 12, 15), ("tom", 25, 35)] {
-      var student = student_for(arrival, departure)
-      if id == "tom" { (student.name, student.notes) = ("Mia", "Loud.") }
-      if is_name { student.name = "Maya Roth" } else { student.notes = "No nuts." }
-      if id != left_out { db.put_student(id, student) }
+      var listing = listing_for(arrival, departure)
+      if id == "tom" { (listing.name, listing.notes) = ("Mia", "Loud.") }
+      if is_name { listing.name = "Maya Roth" } else { listing.notes = "No nuts." }
+      if id != left_out { db.put_listing(id, listing) }
     }
   }) == if left_out == "nobody" { "" } else { rule }
 }
@@ -463,7 +463,7 @@ test "only the office undoes a stay, up to the day of leaving" {
   change_offer(edit shortened, "maya", it => it.needs.stay = span(20, 24))
   expect first_broken("ana", change_time, booked, shortened) == rule
 
-  shortened.put_student("maya", student_for(20, 24))
+  shortened.put_listing("maya", listing_for(20, 24))
   day_of_leaving = change_time + 24h * 15
   for undone in [canceled, shortened] {
     expect first_broken("office", day_of_leaving, booked, undone) == ""
@@ -473,8 +473,8 @@ test "only the office undoes a stay, up to the day of leaving" {
 
 test "an offer that stands has its student's dates and diets" {
   rule = "an offer that stands has its student's dates and diets"
-  expect broken_by("office", db => db.put_student("maya", student_for(20, 26))) == rule
-  expect broken_by("office", db => db.students.remove("maya")) == rule
+  expect broken_by("office", db => db.put_listing("maya", listing_for(20, 26))) == rule
+  expect broken_by("office", db => db.listings.remove("maya")) == rule
   expect broken_by(
     "office",
     from: booked_state(),
@@ -517,7 +517,7 @@ fn requested_state() -> State {
 fn lengthen(edit db: State, departure: Night, status: Status = :accepted) {
   change_offer(edit db, "more", it => it.status = status)
   change_offer(edit db, "maya", it => it.needs.stay = span(20, departure))
-  db.put_student("maya", student_for(20, departure))
+  db.put_listing("maya", listing_for(20, departure))
 }
 
 test "a request goes to a family that's in line and cooks the diets" {
@@ -550,15 +550,15 @@ test "a stay gets longer just when its family accepts a request" {
 }
 
 test "a family that accepts a request changes nothing else about the student" {
-  longer = student_for(20, 28)
+  longer = listing_for(20, 28)
   changed = each(
-    Student { ..longer, name: "Mia" },
-    Student { ..longer, notes: "Loud." },
-    student_for(20, 29),
+    Listing { ..longer, name: "Mia" },
+    Listing { ..longer, notes: "Loud." },
+    listing_for(20, 29),
   )
   expect broken_by("ana", from: requested_state(), db => {
     lengthen(edit db, 28)
-    db.put_student("maya", changed)
+    db.put_listing("maya", changed)
   }) == "only the office enters or moves students"
 }
 

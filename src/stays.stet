@@ -45,18 +45,18 @@ export mutation shorten(
     )
   }
 
-  var student = access.student(db, staff, offer.student_id)
+  var listing = access.listing(db, staff, offer.listing_id)
   offer.needs.stay = Stay { arrival: planned.arrival, departure }
-  student.needs = offer.needs
-  db.put_student(offer.student_id, student)
+  listing.needs = offer.needs
+  db.put_listing(offer.listing_id, listing)
 
   if is_moving {
     if tonight >= planned.departure {
       fail calls.invalid("They have no nights left for another family.")
     }
 
-    student.needs.stay = Stay { arrival: max(departure, tonight), departure: planned.departure }
-    _ = listings.add_move(edit db, edit tx, offer, student)
+    listing.needs.stay = Stay { arrival: max(departure, tonight), departure: planned.departure }
+    _ = listings.add_move(edit db, edit tx, offer, listing)
   }
 
   // No wait has changed so far, and cut_back shows that it takes none away.
@@ -79,7 +79,7 @@ fn cut_back(edit db: State, id: Str, offer: Offer, tonight: Night) {
     and offer.keeps_terms_of(was)
     and offer.needs.stay.departure <= was.needs.stay.departure
 
-  if offers.open_request(db, offer.student_id) is some((request_id, request)) {
+  if offers.open_request(db, offer.listing_id) is some((request_id, request)) {
     offers.save(edit db, request_id, Offer { ..request, status: :withdrawn })
   }
 
@@ -108,18 +108,18 @@ export mutation ask_longer(
   needs = extra_needs(db, offer, leaves, tonight)
   listings.check_unhindered(
     hindrances_at(access.family(db, staff, offer.family_id), needs)
-      + listings.other_homes(db, offer.student_id, needs.stay)
+      + listings.other_homes(db, offer.listing_id, needs.stay)
   )
 
   id = tx.new_id()
   offers.add(edit db, id, Offer {
-    student_id: offer.student_id,
+    listing_id: offer.listing_id,
     family_id: offer.family_id,
     needs,
     made_by: tx.user_id,
     made_at: tx.now,
     expires_at: offers.deadline(tx.now, hours, needs.stay),
-    link: db.links.get(offer.student_id),
+    link: db.links.get(offer.listing_id),
     lengthens: seen.value.offer_id,
   })
 
@@ -137,14 +137,14 @@ export mutation list_again(
 ) -> Text {
   tonight = tonight_at(tx.now)
   offer = unfinished(db, staff, seen, tonight)
-  var student = access.student(db, staff, offer.student_id)
-  student.needs = extra_needs(db, offer, leaves, tonight)
-  listings.add_move(edit db, edit tx, offer, student)
+  var listing = access.listing(db, staff, offer.listing_id)
+  listing.needs = extra_needs(db, offer, leaves, tonight)
+  listings.add_move(edit db, edit tx, offer, listing)
 }
 
 // What the student needs from the end of this stay until `leaves`.
 fn extra_needs(db: State, offer: Offer, leaves: Date, tonight: Night) -> Needs {
-  if db.offers.count_by(it => it.open_requests, offer.student_id) > 0 {
+  if db.offers.count_by(it => it.open_requests, offer.listing_id) > 0 {
     fail calls.invalid("This stay already has an open request.")
   }
 

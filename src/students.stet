@@ -1,4 +1,4 @@
-// The arriving students, whom the office enters.
+// The office's list of students. Each entry is one listing, and each `id` here is a listing's.
 import calls { Edit, Seen }
 import fields
 import time { Date }
@@ -12,16 +12,16 @@ import ./dates
 import ./listings
 import ./offers { Status }
 import ./rules
-import ./state { Needs, Notes, State, Student, UserName }
+import ./state { Listing, Needs, Notes, State, UserName }
 
-// A student as the form has them.
+// A listing as the form has it.
 pub data Details { name: UserName, arrival: Date, departure: Date, diets: List<Diet>, notes: Notes }
 
 pub data Entry { key id: Text, details: Details }
 
 pub type Stage = unplaced | offered | booked | staying | left
 
-// `family` is the name of the one that has their offer, if any does.
+// `family` is the name of the one that has its offer, if any does.
 pub data Listed {
   key id: Text,
   name: Text,
@@ -35,14 +35,14 @@ pub data Listed {
 
 pub Listed is fields.Fields
 
-// Gives the students who have left, or else all the others.
+// Gives the listings whose day of leaving has passed, or else all the others.
 export query list(staff: Staff, db: State, now: Now, have_left: Bool) -> List<Listed> {
   tonight = tonight_at(now)
   var listed = List<Listed>()
-  for id in db.students.all().keys() {
-    student = access.student(db, staff, id)
-    if student.needs.stay.is_over(tonight) == have_left {
-      listed.push(as_listed(db, id, student, now))
+  for id in db.listings.all().keys() {
+    listing = access.listing(db, staff, id)
+    if listing.needs.stay.is_over(tonight) == have_left {
+      listed.push(as_listed(db, id, listing, now))
     }
   }
 
@@ -52,12 +52,12 @@ export query list(staff: Staff, db: State, now: Now, have_left: Bool) -> List<Li
 // Gives the student's other listings, in order of arrival.
 export query linked(staff: Staff, db: State, now: Now, id: Text) -> List<Listed> {
   listings.others(db, id)
-    .map(other => as_listed(db, other, access.student(db, staff, other), now))
+    .map(other => as_listed(db, other, access.listing(db, staff, other), now))
     .sorted_by(it => it.arrival)
 }
 
-fn as_listed(db: State, id: Str, student: Student, now: Moment) -> Listed {
-  Student { name, needs, .. } = student
+fn as_listed(db: State, id: Str, listing: Listing, now: Moment) -> Listed {
+  Listing { name, needs, .. } = listing
   offer = offers.standing_offer(db, id)
   Listed {
     id,
@@ -82,13 +82,13 @@ fn stage_of(status: Status?, stay: Stay, tonight: Night) -> Stage {
 }
 
 export query one(staff: Staff, db: State, id: Text) -> Entry {
-  Entry { id, details: details_of(access.student(db, staff, id)) }
+  Entry { id, details: details_of(access.listing(db, staff, id)) }
 }
 
 export mutation add(_: Staff, edit db: State, edit tx: Tx, details: Details) -> Text {
   id = tx.new_id()
-  student = student_from(details, upcoming_stay(details, tonight_at(tx.now)))
-  db.students.insert(id, Private(state.office, student))
+  listing = listing_from(details, upcoming_stay(details, tonight_at(tx.now)))
+  db.listings.insert(id, Private(state.office, listing))
   id
 }
 
@@ -99,24 +99,24 @@ export mutation update(
   id: Text,
   change: Edit<Details>,
 ) -> Details {
-  saved = access.student(db, staff, id)
+  saved = access.listing(db, staff, id)
   was = details_of(saved)
   details = change.over(was)
 
   // A name or a note can still be corrected after the student has arrived.
   has_same_dates = (details.arrival, details.departure) == (was.arrival, was.departure)
   stay = if has_same_dates { saved.needs.stay } else { upcoming_stay(details, tonight_at(now)) }
-  student = student_from(details, stay)
-  if student.needs != saved.needs { check_unplaced(db, id) }
-  correct_other_listings(edit db, staff, id, saved, student)
-  db.put_student(id, student)
-  proof no_listing_is_missed(old db, db, id, saved, student)
-  details_of(student)
+  listing = listing_from(details, stay)
+  if listing.needs != saved.needs { check_unplaced(db, id) }
+  correct_other_listings(edit db, staff, id, saved, listing)
+  db.put_listing(id, listing)
+  proof no_listing_is_missed(old db, db, id, saved, listing)
+  details_of(listing)
 }
 
 // Only what was corrected is passed on, since older listings may each have their own wording.
-fn correct_other_listings(edit db: State, staff: Staff, id: Str, was: Student, now: Student) {
-  claim identical(db, State { ..old db, students: db.students })
+fn correct_other_listings(edit db: State, staff: Staff, id: Str, was: Listing, now: Listing) {
+  claim identical(db, State { ..old db, listings: db.listings })
   claim if succeeds {
     every listing: Text {
       follows_correction(old db, db, listing, listings.is_other(old db, listing, id), was, now)
@@ -125,23 +125,23 @@ fn correct_other_listings(edit db: State, staff: Staff, id: Str, was: Student, n
 
   linked = listings.others(db, id)
   for done, other_id in linked {
-    invariant identical(db, State { ..old db, students: db.students })
+    invariant identical(db, State { ..old db, listings: db.listings })
     invariant every listing: Text {
       follows_correction(old db, db, listing, linked[..done].has(listing), was, now)
     }
 
-    var other = access.student(db, staff, other_id)
+    var other = access.listing(db, staff, other_id)
     if now.name != was.name { other.name = now.name }
     if now.notes != was.notes { other.notes = now.notes }
-    db.put_student(other_id, other)
+    db.put_listing(other_id, other)
   }
 }
 
 export mutation remove(staff: Staff, edit db: State, seen: Seen<Entry>) {
   id = seen.value.id
-  seen.check_unchanged(Entry { id, details: details_of(access.student(db, staff, id)) })
+  seen.check_unchanged(Entry { id, details: details_of(access.listing(db, staff, id)) })
   check_unplaced(db, id)
-  db.students.remove(id)
+  db.listings.remove(id)
   db.moves.remove(id)
   db.own_moves.remove(id)
   db.links.remove(id)
@@ -162,18 +162,18 @@ fn upcoming_stay(details: Details, tonight: Night) -> Stay {
   fail calls.invalid("They have to leave after the day that they arrive.", field: "departure")
 }
 
-fn student_from(details: Details, stay: Stay) -> Student {
+fn listing_from(details: Details, stay: Stay) -> Listing {
   needs = Needs { stay, diets: diets.in_order(details.diets) }
-  Student { name: details.name, notes: details.notes, needs }
+  Listing { name: details.name, notes: details.notes, needs }
 }
 
-fn details_of(student: Student) -> Details {
+fn details_of(listing: Listing) -> Details {
   Details {
-    name: student.name,
-    arrival: date_of(student.needs.stay.arrival),
-    departure: date_of(student.needs.stay.departure),
-    diets: student.needs.diets,
-    notes: student.notes,
+    name: listing.name,
+    arrival: date_of(listing.needs.stay.arrival),
+    departure: date_of(listing.needs.stay.departure),
+    diets: listing.needs.diets,
+    notes: listing.notes,
   }
 }
 
@@ -185,13 +185,13 @@ spec fn follows_correction(
   after: State,
   id: Text,
   is_linked: Bool,
-  was: Student,
-  now: Student,
+  was: Listing,
+  now: Listing,
 ) -> Bool {
-  if not is_linked { return after.students.row(id) == before.students.row(id) }
-  any earlier: Student {
-    before.students.row(id) == Private(state.office, earlier)
-      and after.students.row(id) == Private(state.office, Student {
+  if not is_linked { return after.listings.row(id) == before.listings.row(id) }
+  any earlier: Listing {
+    before.listings.row(id) == Private(state.office, earlier)
+      and after.listings.row(id) == Private(state.office, Listing {
         name: if now.name == was.name { earlier.name } else { now.name },
         notes: if now.notes == was.notes { earlier.notes } else { now.notes },
         needs: earlier.needs,
@@ -199,10 +199,10 @@ spec fn follows_correction(
   }
 }
 
-proof fn no_listing_is_missed(before: State, after: State, id: Text, was: Student, now: Student) {
+proof fn no_listing_is_missed(before: State, after: State, id: Text, was: Listing, now: Listing) {
   require identical(after.links, before.links)
-  require before.students.row(id) == Private(state.office, was)
-  require after.students.row(id) == Private(state.office, now)
+  require before.listings.row(id) == Private(state.office, was)
+  require after.listings.row(id) == Private(state.office, now)
   require every other: Text {
     other == id
       or follows_correction(before, after, other, listings.is_other(before, other, id), was, now)
@@ -212,11 +212,11 @@ proof fn no_listing_is_missed(before: State, after: State, id: Text, was: Studen
     every reader: Reader { rules.others_have_correction(before, after, listing, reader) }
   }
 
-  prove every other: Text { after.students.has(other) == before.students.has(other) }
+  prove every other: Text { after.listings.has(other) == before.listings.has(other) }
   prove every other: Text {
     every reader: Reader {
-      if rules.student_in(before, other, reader) is some(earlier)
-          and rules.student_in(after, other, reader) is some(later) {
+      if rules.listing_in(before, other, reader) is some(earlier)
+          and rules.listing_in(after, other, reader) is some(later) {
         is_linked = before.first_listing_of(other) == before.first_listing_of(id)
         later.name == (if is_linked and now.name != was.name { now.name } else { earlier.name })
           and later.notes

@@ -3,7 +3,7 @@ import server/scenarios { TestClient, move_clock }
 import ./helpers/accounts { joined, signed_in }
 import ./helpers/days { march }
 import ./helpers/family_steps { accept_offer, mark }
-import ./helpers/office_steps { change_student, enroll, offer }
+import ./helpers/office_steps { change_listing, enroll, offer }
 import ./helpers/schools { School, open_school }
 import ./hosting
 import ./main { play }
@@ -60,9 +60,9 @@ test "nobody can be given a date that has passed, but their name can still be co
     move_clock(48h)
     expect enroll(office, "Tom", march(2), march(9)) fails e
       and e.message == "That date has already passed."
-    expect change_student(office, maya, it => it.arrival = march(2)) fails e
+    expect change_listing(office, maya, it => it.arrival = march(2)) fails e
       and e.field == "arrival"
-    change_student(office, maya, it => it.name = "Maya")
+    change_listing(office, maya, it => it.name = "Maya")
     expect office.send(Server.students.one(maya)).details.name == "Maya"
   })
 }

@@ -106,15 +106,15 @@ view WithdrawButton(offer: MadeOffer) {
   </button>
 }
 
-// A button for each family that's out of line because of an earlier offer of this student.
-pub view AskAgainButtons(student_id: Str, line: [NamedPlace]) {
+// A button for each family that's out of line because of an earlier offer or stay of this student.
+pub view AskAgainButtons(listing_id: Str, line: [NamedPlace]) {
   live passed =
     line.filter(place => place.obstacles.any(it => it is :declined | :missed | :moved_out))
 
   if not @passed.is_empty() {
     <div class="row">
       for place in @passed {
-        <button on.click={await Server.placing.ask_again(student_id, place.family_id)}>
+        <button on.click={await Server.placing.ask_again(listing_id, place.family_id)}>
           {say(:put_back(place.name))}
         </button>
       }

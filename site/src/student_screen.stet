@@ -1,4 +1,4 @@
-// One student, as the office sees them.
+// One listing of a student, as the office sees it.
 import calls
 import messages { translate }
 import router
@@ -42,7 +42,7 @@ view StudentScreen(id: Text) at "/students/{id}" in Shell {
   if @open_request is some(request) { <OpenRequest request={request} key={request.id}/> }
   if not @past_requests.is_empty() { <PastRequests past={@past_requests}/> }
   if not @linked.is_empty() { <OtherListings linked={@linked}/> }
-  if not @placement.line.is_empty() { <LineSection student_id={id} placement={@placement}/> }
+  if not @placement.line.is_empty() { <LineSection listing_id={id} placement={@placement}/> }
   if not @placement.earlier.is_empty() { <EarlierOffers earlier={@placement.earlier}/> }
   if @is_editing {
     <StudentEditor entry={@entry} on.close={@is_editing = false}/>
@@ -69,7 +69,7 @@ view OtherListings(linked: [Listed]) {
   </section>
 }
 
-view LineSection(student_id: Str, placement: Placement) {
+view LineSection(listing_id: Str, placement: Placement) {
   <section>
     if placement.step is :made(_) {
       <h2>{translate("The line when the offer was made")}</h2>
@@ -77,7 +77,7 @@ view LineSection(student_id: Str, placement: Placement) {
     } else {
       <h2>{translate("The line today")}</h2>
       <Line places={placement.line}/>
-      <AskAgainButtons student_id={student_id} line={placement.line}/>
+      <AskAgainButtons listing_id={listing_id} line={placement.line}/>
     }
     <TieNote/>
   </section>

@@ -24,7 +24,7 @@ pub fn open_school() -> School {
   School { office: signed_in("admin"), ana, bea, ana_id, bea_id }
 }
 
-// Ana accepts Maya for March 7 to 14. Returns the student's id too.
+// Ana accepts Maya for March 7 to 14. Returns her listing's id too.
 pub fn book_maya(everyone: School) -> (Booking, Text) {
   maya = enroll(everyone.office, "Maya", march(7), march(14))
   offer_id = offer(everyone.office, maya)
@@ -68,7 +68,7 @@ fn join_trio(name: Str, first_night: Date) -> Text {
 }
 
 // It's April 5 at 10:00. Maya, a vegetarian, is staying with Ana from April 1 to April 8. Ana, Bea
-// and Cruz have waited 0, 25 and 15 nights. Returns Maya's id too.
+// and Cruz have waited 0, 25 and 15 nights. Returns her listing's id too.
 pub fn open_visit() -> (Trio, Text) {
   trio = open_trio()
   Trio { office, ana, .. } = trio
