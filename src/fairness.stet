@@ -2,6 +2,7 @@
 // which pick the family, so that a slip there can't change the rule too. Keep it that way.
 import ../share/nights { Night }
 import ./line { Obstacle, Place }
+import ./moves
 import ./offers { Offer, Status }
 import ./room { Hold, Room }
 import ./state { Family, Needs, State }
@@ -16,7 +17,7 @@ pub fn is_in_turn(
 ) -> Bool {
   chosen = db.families.get(family_id) else return false
   earlier = db.offers.all_with_key(it => it.listing, listing_id).values()
-  left = db.moved_out_of(listing_id)
+  left = moves.moved_out_of(db, listing_id)
   suits(family_id, chosen, needs, earlier, left)
     and db.families.all().to_list().all(((id, other)) => {
       not (suits(id, other, needs, earlier, left) and goes_before(other, chosen, needs, tonight))
@@ -25,7 +26,7 @@ pub fn is_in_turn(
 
 pub spec fn nobody_suits(db: State, listing_id: Str, needs: Needs) -> Bool {
   earlier = db.offers.all_with_key(it => it.listing, listing_id).values()
-  left = db.moved_out_of(listing_id)
+  left = moves.moved_out_of(db, listing_id)
   every (id, family) in db.families.entries() { not suits(id, family, needs, earlier, left) }
 }
 
@@ -100,7 +101,7 @@ pub proof fn no_third_guest_while_a_room_is_empty(
   spec earlier = db.offers.all_with_key(it => it.listing, listing_id).values()
   claim if has_two_guests_to_come(db.room_of(family_id), tonight) {
     every (id, other) in db.families.entries() {
-      if suits(id, other, needs, earlier, db.moved_out_of(listing_id)) {
+      if suits(id, other, needs, earlier, moves.moved_out_of(db, listing_id)) {
         other.room.promised_nights(tonight) > 0
       }
     }
@@ -133,7 +134,7 @@ pub spec fn is_true_place(
       place.obstacles.has(obstacle) == match obstacle {
         :declined => has_let_go(place.family_id, needs, earlier, :declined)
         :missed => has_let_go(place.family_id, needs, earlier, :expired)
-        :moved_out => db.moved_out_of(listing_id).has(place.family_id)
+        :moved_out => moves.moved_out_of(db, listing_id).has(place.family_id)
         else => is_obstacle_at_home(obstacle, family, needs)
       }
     }

@@ -8,61 +8,23 @@ import ../share/diets
 import ../share/hindrances { Hindrance }
 import ../share/nights { Stay, date_of }
 import ./account { name_of }
+import ./moves
 import ./offers { Offer }
 import ./state { Listing, State }
 
 // Lists the student of a stay again, as one who is moving out of its family. Returns the new id.
 pub fn add_move(edit db: State, edit tx: Tx, from: Offer, take listing: Listing) -> Text {
   id = tx.new_id()
-  record_move(edit db, from, id)
+  moves.record(edit db, from, id)
   db.listings.insert(id, Private(state.office, listing))
   db.links.insert(id, db.first_listing_of(from.listing_id))
   id
 }
 
-// `new_id` is the listing that the move is about to add.
-fn record_move(edit db: State, from: Offer, new_id: Str) {
-  claim identical(db, State { ..old db, moves: db.moves, own_moves: db.own_moves })
-
-  // The move counts on each of the student's other listings, and changes nothing for anyone else's.
-  claim every listing: Text {
-    every family: Text {
-      if listing != new_id {
-        is_named = is_other(old db, listing, from.listing_id) and family == from.family_id
-        db.moved_out_of(listing).has(family)
-          == ((old db).moved_out_of(listing).has(family) or is_named)
-      }
-    }
-  }
-
-  // The new listing starts with this move, and with all that the stay's listing knew of.
-  claim every family: Text {
-    is_own = family == from.family_id or (old db).own_moves_of(from.listing_id).has(family)
-    db.own_moves_of(from.listing_id).has(family) == is_own
-      and db.moved_out_of(new_id).has(family)
-        == (is_own or (old db).moved_out_of(from.listing_id).has(family))
-  }
-
-  linked = others(db, from.listing_id)
-  for done, other in linked {
-    invariant identical(db, State { ..old db, moves: db.moves })
-    invariant every listing: Text {
-      every family: Text {
-        is_named = linked[..done].has(listing) and family == from.family_id
-        db.moved_out_of(listing).has(family)
-          == ((old db).moved_out_of(listing).has(family) or is_named)
-      }
-    }
-
-    var left = db.moved_out_of(other)
-    left.push_unique(from.family_id)
-    db.moves.put(other, left)
-  }
-
-  var own = db.own_moves_of(from.listing_id)
-  own.push_unique(from.family_id)
-  db.own_moves.put(from.listing_id, own)
-  db.moves.put(new_id, db.moved_out_of(from.listing_id) + own)
+pub fn remove(edit db: State, id: Str) {
+  db.listings.remove(id)
+  moves.forget_listing(edit db, id)
+  db.links.remove(id)
 }
 
 // The ids of the student's other listings.

@@ -6,6 +6,7 @@ import server/store
 import ../share/nights { Night, Stay, midnight_of }
 import ./fairness
 import ./line { Candidate, Obstacle, Place }
+import ./moves
 import ./room { Hold }
 import ./state { Needs, State }
 
@@ -174,7 +175,7 @@ pub fn line_for(db: State, listing_id: Str, needs: Needs, tonight: Night) -> Lis
   claim result.size == db.families.entries().count(((_, family)) => family.is_active)
 
   earlier = db.offers.all_with_key(it => it.listing, listing_id).values()
-  left = db.moved_out_of(listing_id)
+  left = moves.moved_out_of(db, listing_id)
   candidates = db.active_families().map(((id, family)) => Candidate {
     id,
     family,

@@ -6,6 +6,7 @@ import ./access
 import ./account { name_of }
 import ./line { Obstacle, Place, Round }
 import ./listings
+import ./moves
 import ./offers { Offer, Status }
 import ./room
 import ./roster
@@ -201,15 +202,7 @@ export mutation ask_again(_: Staff, edit db: State, student_id: Text, family_id:
     }
   }
 
-  claim every listing: Text {
-    every family: Text {
-      is_named = listing == student_id and family == family_id
-      db.moved_out_of(listing).has(family)
-          == ((old db).moved_out_of(listing).has(family) and not is_named)
-        and db.own_moves_of(listing).has(family)
-          == ((old db).own_moves_of(listing).has(family) and not is_named)
-    }
-  }
+  claim moves.only_cleared(old db, db, student_id, family_id)
 
   made = db.offers.all_with_key(it => it.listing, student_id).keys()
   for done, id in made {
@@ -226,8 +219,7 @@ export mutation ask_again(_: Staff, edit db: State, student_id: Text, family_id:
     }
   }
 
-  _ = db.moves.update(student_id, left => left.retain(id => id != family_id))
-  _ = db.own_moves.update(student_id, left => left.retain(id => id != family_id))
+  moves.ask_again(edit db, student_id, family_id)
 }
 
 fn shown(db: State, id: Str, offer: Offer, now: Moment) -> MadeOffer {

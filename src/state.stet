@@ -48,9 +48,7 @@ pub type State {
   pub offers: store.Table<Text, Offer, store.InMemory, OfferIndexes> = store.Table(),
   pub rounds: store.Table<Text, Round> = store.Table(),  // by offer id
 
-  // By listing id, the families that they've moved out of and that haven't been asked again. A move
-  // that was made on this very listing doesn't count on it, so that's in `own_moves`, which is only
-  // kept for the listings that are later made from it.
+  // By listing id, the families that its student has moved out of. moves.stet keeps these two.
   pub moves: store.Table<Text, List<Text>> = store.Table(),
   pub own_moves: store.Table<Text, List<Text>> = store.Table(),
 
@@ -78,17 +76,6 @@ pub fn State.taken_out(self) -> List<Text> {
   claim every id: Text { result.has(id) == (@families.row(id)?.is_active == false) }
 
   @families.all().to_list().filter(((_, family)) => not family.is_active).map(((id, _)) => id)
-}
-
-pub fn State.moved_out_of(self, listing_id: Str) -> List<Text> {
-  // The rule about turns shares this with the code that picks.
-  claim result == (@moves.row(listing_id) else [])
-
-  @moves.get(listing_id) else []
-}
-
-pub fn State.own_moves_of(self, listing_id: Str) -> List<Text> {
-  @own_moves.get(listing_id) else []
 }
 
 // All of one student's listings have this in common, even once that one has been removed.

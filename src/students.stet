@@ -141,10 +141,7 @@ export mutation remove(staff: Staff, edit db: State, seen: Seen<Entry>) {
   id = seen.value.id
   seen.check_unchanged(Entry { id, details: details_of(access.listing(db, staff, id)) })
   check_unplaced(db, id)
-  db.listings.remove(id)
-  db.moves.remove(id)
-  db.own_moves.remove(id)
-  db.links.remove(id)
+  listings.remove(edit db, id)
 }
 
 fn check_unplaced(db: State, id: Str) {
