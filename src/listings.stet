@@ -1,16 +1,20 @@
 // A student who changes families has a listing for each stay. This keeps them linked, so that the
-// student never has two homes for one night, a new offer while one is open, or an offer back to a
-// family that they've left.
+// student never has two homes for one night or a new offer while one is open, and a correction
+// reaches them all. moves.stet keeps the student from a family that they've left.
 import calls
-import server/backend { Tx }
-import server/private_rows { Private }
+import server/backend { Staff, Tx }
+import server/private_rows { Private, Reader }
 import ../share/diets
 import ../share/hindrances { Hindrance }
 import ../share/nights { Stay, date_of }
+import ./access
 import ./account { name_of }
 import ./moves
 import ./offers { Offer }
+import ./rules
 import ./state { Listing, State }
+
+// ## Links
 
 // Lists the student of a stay again, as one who is moving out of its family. Returns the new id.
 pub fn add_move(edit db: State, edit tx: Tx, from: Offer, take listing: Listing) -> Text {
@@ -43,6 +47,42 @@ pub fn is_other(db: State, id: Str, listing_id: Str) -> Bool {
     and db.listings.has(id)
     and db.first_listing_of(id) == db.first_listing_of(listing_id)
 }
+
+// ## Corrections
+
+// Saves an edit of one listing, and passes a corrected name or notes on to the student's others.
+pub fn update(edit db: State, staff: Staff, id: Str, was: Listing, now: Listing) {
+  proved require db.listings.row(id) == Private(state.office, was)
+
+  correct_other_listings(edit db, staff, id, was, now)
+  db.put_listing(id, now)
+  proof no_listing_is_missed(old db, db, id, was, now)
+}
+
+// Only what was corrected is passed on, since older listings may each have their own wording.
+fn correct_other_listings(edit db: State, staff: Staff, id: Str, was: Listing, now: Listing) {
+  claim identical(db, State { ..old db, listings: db.listings })
+  claim if succeeds {
+    every listing: Text {
+      follows_correction(old db, db, listing, is_other(old db, listing, id), was, now)
+    }
+  }
+
+  linked = others(db, id)
+  for done, other_id in linked {
+    invariant identical(db, State { ..old db, listings: db.listings })
+    invariant every listing: Text {
+      follows_correction(old db, db, listing, linked[..done].has(listing), was, now)
+    }
+
+    var other = access.listing(db, staff, other_id)
+    if now.name != was.name { other.name = now.name }
+    if now.notes != was.notes { other.notes = now.notes }
+    db.put_listing(other_id, other)
+  }
+}
+
+// ## What the other listings hold
 
 // The open offers of all the student's listings. Requests don't count.
 pub fn open_offers(db: State, listing_id: Str) -> List<Hindrance> {
@@ -102,5 +142,53 @@ fn in_english(hindrance: Hindrance) -> Text {
     :taken => "The room is taken on some of those nights."
     :elsewhere(family, stay) => "Another listing of this student is offered, requested or booked with {family}: {date_of(stay.arrival)} – {date_of(stay.departure)}."
     :open_offer(family, stay) => "A student can only have one open offer at a time. Another listing of this student has one with {family}: {date_of(stay.arrival)} – {date_of(stay.departure)}."
+  }
+}
+
+// ## For the proofs about corrections
+
+// Whether a linked listing gained what was corrected and nothing else, or any other is unchanged.
+spec fn follows_correction(
+  before: State,
+  after: State,
+  id: Text,
+  is_linked: Bool,
+  was: Listing,
+  now: Listing,
+) -> Bool {
+  if not is_linked { return after.listings.row(id) == before.listings.row(id) }
+  any earlier: Listing {
+    before.listings.row(id) == Private(state.office, earlier)
+      and after.listings.row(id) == Private(state.office, Listing {
+        name: if now.name == was.name { earlier.name } else { now.name },
+        notes: if now.notes == was.notes { earlier.notes } else { now.notes },
+        needs: earlier.needs,
+      })
+  }
+}
+
+proof fn no_listing_is_missed(before: State, after: State, id: Text, was: Listing, now: Listing) {
+  require identical(after.links, before.links)
+  require before.listings.row(id) == Private(state.office, was)
+  require after.listings.row(id) == Private(state.office, now)
+  require every other: Text {
+    other == id or follows_correction(before, after, other, is_other(before, other, id), was, now)
+  }
+
+  claim every listing: Text {
+    every reader: Reader { rules.others_have_correction(before, after, listing, reader) }
+  }
+
+  prove every other: Text { after.listings.has(other) == before.listings.has(other) }
+  prove every other: Text {
+    every reader: Reader {
+      if rules.listing_in(before, other, reader) is some(earlier)
+          and rules.listing_in(after, other, reader) is some(later) {
+        is_linked = before.first_listing_of(other) == before.first_listing_of(id)
+        later.name == (if is_linked and now.name != was.name { now.name } else { earlier.name })
+          and later.notes
+            == (if is_linked and now.notes != was.notes { now.notes } else { earlier.notes })
+      }
+    }
   }
 }

@@ -3,7 +3,7 @@ import calls { Edit, Seen }
 import fields
 import time { Date }
 import server/backend { Now, Staff, Tx }
-import server/private_rows { Private, Reader }
+import server/private_rows { Private }
 import ../share/diets { Diet }
 import ../share/nights { Night, Stay, date_of, tonight_at }
 import ./access
@@ -11,7 +11,6 @@ import ./account
 import ./dates
 import ./listings
 import ./offers { Status }
-import ./rules
 import ./state { Listing, Needs, Notes, State, UserName }
 
 // A listing as the form has it.
@@ -108,33 +107,8 @@ export mutation update(
   stay = if has_same_dates { saved.needs.stay } else { upcoming_stay(details, tonight_at(now)) }
   listing = listing_from(details, stay)
   if listing.needs != saved.needs { check_unplaced(db, id) }
-  correct_other_listings(edit db, staff, id, saved, listing)
-  db.put_listing(id, listing)
-  proof no_listing_is_missed(old db, db, id, saved, listing)
+  listings.update(edit db, staff, id, saved, listing)
   details_of(listing)
-}
-
-// Only what was corrected is passed on, since older listings may each have their own wording.
-fn correct_other_listings(edit db: State, staff: Staff, id: Str, was: Listing, now: Listing) {
-  claim identical(db, State { ..old db, listings: db.listings })
-  claim if succeeds {
-    every listing: Text {
-      follows_correction(old db, db, listing, listings.is_other(old db, listing, id), was, now)
-    }
-  }
-
-  linked = listings.others(db, id)
-  for done, other_id in linked {
-    invariant identical(db, State { ..old db, listings: db.listings })
-    invariant every listing: Text {
-      follows_correction(old db, db, listing, linked[..done].has(listing), was, now)
-    }
-
-    var other = access.listing(db, staff, other_id)
-    if now.name != was.name { other.name = now.name }
-    if now.notes != was.notes { other.notes = now.notes }
-    db.put_listing(other_id, other)
-  }
 }
 
 export mutation remove(staff: Staff, edit db: State, seen: Seen<Entry>) {
@@ -171,54 +145,5 @@ fn details_of(listing: Listing) -> Details {
     departure: date_of(listing.needs.stay.departure),
     diets: listing.needs.diets,
     notes: listing.notes,
-  }
-}
-
-// ## For the proofs about corrections
-
-// Whether a linked listing gained what was corrected and nothing else, or any other is unchanged.
-spec fn follows_correction(
-  before: State,
-  after: State,
-  id: Text,
-  is_linked: Bool,
-  was: Listing,
-  now: Listing,
-) -> Bool {
-  if not is_linked { return after.listings.row(id) == before.listings.row(id) }
-  any earlier: Listing {
-    before.listings.row(id) == Private(state.office, earlier)
-      and after.listings.row(id) == Private(state.office, Listing {
-        name: if now.name == was.name { earlier.name } else { now.name },
-        notes: if now.notes == was.notes { earlier.notes } else { now.notes },
-        needs: earlier.needs,
-      })
-  }
-}
-
-proof fn no_listing_is_missed(before: State, after: State, id: Text, was: Listing, now: Listing) {
-  require identical(after.links, before.links)
-  require before.listings.row(id) == Private(state.office, was)
-  require after.listings.row(id) == Private(state.office, now)
-  require every other: Text {
-    other == id
-      or follows_correction(before, after, other, listings.is_other(before, other, id), was, now)
-  }
-
-  claim every listing: Text {
-    every reader: Reader { rules.others_have_correction(before, after, listing, reader) }
-  }
-
-  prove every other: Text { after.listings.has(other) == before.listings.has(other) }
-  prove every other: Text {
-    every reader: Reader {
-      if rules.listing_in(before, other, reader) is some(earlier)
-          and rules.listing_in(after, other, reader) is some(later) {
-        is_linked = before.first_listing_of(other) == before.first_listing_of(id)
-        later.name == (if is_linked and now.name != was.name { now.name } else { earlier.name })
-          and later.notes
-            == (if is_linked and now.notes != was.notes { now.notes } else { earlier.notes })
-      }
-    }
   }
 }
