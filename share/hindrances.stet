@@ -1,4 +1,4 @@
-// Why the office can't ask a family to host a student.
+// Why an offer or a request can't be made, or can't be accepted.
 import json { Json }
 import ./diets { Diet }
 import ./nights { Stay }
@@ -6,6 +6,7 @@ import ./nights { Stay }
 pub type Hindrance =
   | out_of_line
   | cannot_cook(List<Diet>)
+  | unticked(List<Diet>)  // The same, as it's told to the family that tries to accept.
   | unavailable
   | taken
   | elsewhere(family: Text, stay: Stay)   // Another listing of the student has some of the nights.
@@ -13,8 +14,8 @@ pub type Hindrance =
 
 pub Hindrance is Json
 
-// The code of a refusal for these reasons. A catalog can't translate the dates in a message, so the
-// page reads them back from this.
+// The code of a refusal for these reasons. A catalog can't translate the values in a message, so
+// the page reads them back from this.
 pub fn to_code(found: List<Hindrance>) -> Text { "hindered:" + json.encode(found) }
 
 pub fn from_code(code: Str) -> List<Hindrance>? {

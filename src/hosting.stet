@@ -6,6 +6,7 @@ import ../share/nights { Night, tonight_at }
 import ./access
 import ./line { Standing }
 import ./offers { Offer }
+import ./refusals
 import ./room { Hold }
 import ./roster
 import ./state { Needs, State }
@@ -141,10 +142,7 @@ fn check_cooks(cooked: [Diet], needed: [Diet]) {
   claim succeeds == every diet in needed { cooked.has(diet) }
 
   unticked = needed.filter(diet => not cooked.has(diet))
-  if unticked.is_empty() { return }
-  names = diets.in_english(unticked)
-  fail calls.invalid("To accept this student, first tick these diets under “Our home”: {names}.")
-    .with_code(diets.to_code(unticked))
+  if not unticked.is_empty() { refusals.check_unhindered([:unticked(unticked)]) }
 }
 
 export mutation decline(_: User, edit db: State, edit tx: Tx, id: Text) {

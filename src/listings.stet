@@ -1,12 +1,10 @@
 // A student who changes families has a listing for each stay. This keeps them linked, so that the
 // student never has two homes for one night or a new offer while one is open, and a correction
 // reaches them all. moves.stet keeps the student from a family that they've left.
-import calls
 import server/backend { Staff, Tx }
 import server/private_rows { Private, Reader }
-import ../share/diets
 import ../share/hindrances { Hindrance }
-import ../share/nights { Stay, date_of }
+import ../share/nights { Stay }
 import ./access
 import ./account { name_of }
 import ./moves
@@ -127,22 +125,6 @@ fn held_by(db: State, listing_id: Str) -> Stay {
   stay = offers.standing_offer(db, listing_id)?.needs.stay else panic("a request is for a stay")
   (_, request) = offers.open_request(db, listing_id) else return stay
   Stay { ..stay, departure: request.needs.stay.departure }
-}
-
-pub fn check_unhindered(found: List<Hindrance>) {
-  if found.is_empty() { return }
-  fail calls.invalid(found.map(in_english).join(" ")).with_code(hindrances.to_code(found))
-}
-
-fn in_english(hindrance: Hindrance) -> Text {
-  match hindrance {
-    :out_of_line => "This family is out of the line."
-    :cannot_cook(uncooked) => "Not on the menu: {diets.in_english(uncooked)}."
-    :unavailable => "The room isn't available on all of those nights."
-    :taken => "The room is taken on some of those nights."
-    :elsewhere(family, stay) => "Another listing of this student is offered, requested or booked with {family}: {date_of(stay.arrival)} – {date_of(stay.departure)}."
-    :open_offer(family, stay) => "A student can only have one open offer at a time. Another listing of this student has one with {family}: {date_of(stay.arrival)} – {date_of(stay.departure)}."
-  }
 }
 
 // ## For the proofs about corrections

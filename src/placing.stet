@@ -8,6 +8,7 @@ import ./line { Obstacle, Place, Round }
 import ./listings
 import ./moves
 import ./offers { Offer, Status }
+import ./refusals
 import ./room
 import ./roster
 import ./state { Needs, State }
@@ -109,7 +110,7 @@ export mutation make_offer(
     fail calls.invalid("This student's arrival has passed. Change their dates first.")
   }
 
-  listings.check_unhindered(
+  refusals.check_unhindered(
     listings.open_offers(db, listing_id) + listings.other_homes(db, listing_id, needs.stay)
   )
 

@@ -10,6 +10,7 @@ import ./fairness
 import ./listings
 import ./offers { Offer }
 import ./placing { HoursToAnswer }
+import ./refusals
 import ./room
 import ./roster
 import ./rules
@@ -106,7 +107,7 @@ export mutation ask_longer(
   tonight = tonight_at(tx.now)
   offer = unfinished(db, staff, seen, tonight)
   needs = extra_needs(db, offer, leaves, tonight)
-  listings.check_unhindered(
+  refusals.check_unhindered(
     hindrances_at(access.family(db, staff, offer.family_id), needs)
       + listings.other_homes(db, offer.listing_id, needs.stay)
   )
@@ -164,7 +165,7 @@ fn hindrances_at(family: Family, needs: Needs) -> List<Hindrance> {
       :cannot_cook(named) => fairness.is_obstacle_at_home(:cannot_cook(named), family, needs)
       :unavailable => fairness.is_obstacle_at_home(:unavailable, family, needs)
       :taken => fairness.is_obstacle_at_home(:taken, family, needs)
-      :elsewhere(_, _) | :open_offer(_, _) => false
+      :unticked(_) | :elsewhere(_, _) | :open_offer(_, _) => false
     }
   }
 

@@ -1,10 +1,8 @@
 // Showing and choosing diets.
-import calls { CallError }
 import editing { Draft }
 import locale
 import messages { translate }
 import ../../share/diets { Diet }
-import ./words { say }
 
 pub fn diet_name(diet: Diet) -> Text {
   match diet {
@@ -18,11 +16,7 @@ pub fn diet_name(diet: Diet) -> Text {
   }
 }
 
-// The server names unticked diets in English. Any other refusal has been translated already.
-pub fn with_diets_translated(refusal: CallError) -> CallError {
-  unticked = diets.from_code(refusal.code else "") else return refusal
-  calls.invalid(say(:tick_diets(locale.list(unticked.map(diet_name)))))
-}
+pub fn diets_text(named: [Diet]) -> Text { locale.list(named.map(diet_name)) }
 
 pub view DietChoices(legend: Str, edit chosen: Draft<List<Diet>>) {
   <fieldset class="diet-choices">

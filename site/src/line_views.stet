@@ -1,14 +1,13 @@
 // Draws the line of families, and says why one doesn't suit a student.
-import locale
 import messages { translate }
 import ../../src/line { Obstacle }
 import ../../src/placing { NamedPlace }
-import ./diet_views { diet_name }
+import ./diet_views { diets_text }
 import ./words { say }
 
 fn obstacle_text(obstacle: Obstacle) -> Text {
   match obstacle {
-    :cannot_cook(diets) => say(:cannot_cook(locale.list(diets.map(diet_name))))
+    :cannot_cook(diets) => say(:cannot_cook(diets_text(diets)))
     :unavailable => translate("The room isn't available on all of those nights.")
     :taken => translate("Another student has the room on some of those nights.")
     :declined => translate("This offer was already declined.")

@@ -1,13 +1,10 @@
 // What the office's and the families' screens both show of an offer.
-import calls { CallError }
 import locale
 import messages { translate }
 import widgets/dialog
-import ../../share/hindrances { Hindrance }
 import ../../share/nights { on_school_clock }
 import ../../src/offers { Status }
-import ./diet_views { diet_name }
-import ./words { say, stay_text }
+import ./words { say }
 import ../../src/placing
 
 pub view StatusBadge(status: Status) {
@@ -59,22 +56,5 @@ pub view MoreTimeButton(offer_id: Text, deadline: Moment) {
         </footer>
       </form>
     </dialog.Dialog>
-  }
-}
-
-// The server gives these reasons in English. Any other refusal has been translated already.
-pub fn with_reasons_translated(refusal: CallError) -> CallError {
-  found = hindrances.from_code(refusal.code else "") else return refusal
-  calls.invalid(found.map(hindrance_text).join(" "))
-}
-
-fn hindrance_text(hindrance: Hindrance) -> Text {
-  match hindrance {
-    :out_of_line => translate("This family is out of the line.")
-    :cannot_cook(diets) => say(:cannot_cook(locale.list(diets.map(diet_name))))
-    :unavailable => translate("The room isn't available on all of those nights.")
-    :taken => translate("The room is taken on some of those nights.")
-    :elsewhere(family, stay) => say(:has_other_home(family, stay_text(stay)))
-    :open_offer(family, stay) => say(:has_open_offer(family, stay_text(stay)))
   }
 }

@@ -7,9 +7,8 @@ import ../../src/placing { HoursToAnswer, MadeOffer, NamedPlace, Placement, Prop
 import ../../src/stays { Booking }
 import ./families_screens { ContactFacts }
 import ./line_views { Line }
-import ./offer_views {
-  Deadline, HoursField, MoreTimeButton, StatusBadge, school_time, with_reasons_translated,
-}
+import ./offer_views { Deadline, HoursField, MoreTimeButton, StatusBadge, school_time }
+import ./refusals { with_reasons_translated }
 import ./stay_forms { StayButtons }
 import ./words { say }
 

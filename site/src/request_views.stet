@@ -6,9 +6,8 @@ import widgets/dialog
 import ../../src/placing { MadeRequest }
 import ../../src/stays { Booking }
 import ./layout { Field }
-import ./offer_views {
-  Deadline, HoursField, MoreTimeButton, StatusBadge, school_time, with_reasons_translated,
-}
+import ./offer_views { Deadline, HoursField, MoreTimeButton, StatusBadge, school_time }
+import ./refusals { with_reasons_translated }
 import ./words { extra_nights_text, say, stay_text }
 
 pub view LongerDialog(booking: Booking, on.close) {

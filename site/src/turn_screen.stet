@@ -6,10 +6,11 @@ import widgets/dialog
 import widgets/toasts
 import ../../share/nights { Night, booked_turn_days }
 import ../../src/hosting { Guest, Wait }
-import ./diet_views { DietBadges, with_diets_translated }
+import ./diet_views { DietBadges }
 import ./layout { Heading, Shell }
 import ./line_views { NamelessLine, TieNote }
 import ./offer_views { Deadline }
+import ./refusals { with_reasons_translated }
 import ./words { extra_nights_text, say, short_date, stay_text }
 
 view TurnScreen() at "/turn" in Shell {
@@ -109,7 +110,7 @@ view OfferCard(guest: Guest, is_request: Bool = false) {
         class="primary"
         aria-label="{translate("Accept")} {guest.name}"
         on.click={
-          await Server.hosting.accept(@decision.seen) catch e { fail with_diets_translated(e) }
+          await Server.hosting.accept(@decision.seen) catch e { fail with_reasons_translated(e) }
           toasts.show(
             say(if is_request { :is_staying_longer(guest.name) } else { :is_booked(guest.name) }),
             kind: :success,
