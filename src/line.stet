@@ -69,14 +69,20 @@ fn obstacles(candidate: Candidate, needs: Needs) -> List<Obstacle> {
         or fairness.is_obstacle_at_home(obstacle, candidate.family, needs))
   }
 
-  Family { diets: cooked, room, .. } = candidate.family
+  var found = obstacles_at_home(candidate.family, needs)
+  if candidate.pass is some(pass) { found.push(pass) }
+  if candidate.has_moved_out { found.push(:moved_out) }
+  found
+}
+
+// The obstacles in a family's kitchen or room, which stop a request too.
+pub fn obstacles_at_home(family: Family, needs: Needs) -> List<Obstacle> {
+  Family { diets: cooked, room, .. } = family
   var found = List<Obstacle>()
   uncooked = needs.diets.filter(diet => not cooked.has(diet))
   if not uncooked.is_empty() { found.push(:cannot_cook(uncooked)) }
   if not room.is_available_for(needs.stay) { found.push(:unavailable) }
   if room.is_taken_during(needs.stay) { found.push(:taken) }
-  if candidate.pass is some(pass) { found.push(pass) }
-  if candidate.has_moved_out { found.push(:moved_out) }
   found
 }
 

@@ -7,6 +7,7 @@ import ../share/nights { Night, Stay, tonight_at }
 import ./access
 import ./dates
 import ./fairness
+import ./line { Obstacle }
 import ./listings
 import ./offers { Offer }
 import ./placing { HoursToAnswer }
@@ -171,11 +172,16 @@ fn hindrances_at(family: Family, needs: Needs) -> List<Hindrance> {
 
   var found = List<Hindrance>()
   if not family.is_active { found.push(:out_of_line) }
-  uncooked = needs.diets.filter(diet => not family.diets.has(diet))
-  if not uncooked.is_empty() { found.push(:cannot_cook(uncooked)) }
-  if not family.room.is_available_for(needs.stay) { found.push(:unavailable) }
-  if family.room.is_taken_during(needs.stay) { found.push(:taken) }
-  found
+  found + line.obstacles_at_home(family, needs).map(as_hindrance)
+}
+
+fn as_hindrance(at_home: Obstacle) -> Hindrance {
+  match at_home {
+    :cannot_cook(uncooked) => :cannot_cook(uncooked)
+    :unavailable => :unavailable
+    :taken => :taken
+    :declined | :missed | :moved_out => panic("those aren't obstacles at home")
+  }
 }
 
 fn unfinished(db: State, staff: Staff, seen: Seen<Booking>, tonight: Night) -> Offer {
