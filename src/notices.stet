@@ -1,64 +1,53 @@
 // Mails people when an offer or a request changes, since a family that doesn't look in time would
-// miss its turn. Each mail is in Spanish and English, and leaves out who the student is.
+// miss its turn. This file queues each notice, and tries it until it's sent. Those in notices/
+// decide what it says, who gets it, and whether it's still true.
 import json { Json }
 import smtp
-import zone
 import server/backend { Tx }
 import server/jobs
 import server/mail
-import server/members { Member }
 import server/rules
-import ../share/nights { Night, date_of, on_school_clock, tonight_at }
+import ../share/nights { Night, tonight_at }
 import ./account { name_of }
 import ./account_mail
 import ./mail_settings { Mailer }
+import ./notices/overtaken { is_overtaken }
+import ./notices/readers
+import ./notices/wording
 import ./offers { Offer, Status }
-import ./roles
 import ./state { State, database }
 
-table News  | is_for_family: Bool | subject: Str {
-  offered   | true                | "Tienen una oferta / You have an offer"
-  more_time | true                | "Tienen más tiempo para responder / You have more time to answer"
-  withdrawn | true                | "Oferta retirada / Offer withdrawn"
-  shortened | true                | "Estadía acortada / Stay shortened"
-  canceled  | true                | "Estadía cancelada / Stay canceled"
-  accepted  | false               | "Oferta aceptada / Offer accepted"
-  declined  | false               | "Oferta rechazada / Offer declined"
-  expired   | false               | "Oferta vencida / Offer expired"
+pub table News | is_for_family: Bool {
+  offered      | true
+  more_time    | true
+  withdrawn    | true
+  shortened    | true
+  canceled     | true
+  accepted     | false
+  declined     | false
+  expired      | false
 }
 
-// A request is never shortened or canceled, since it's over once it has been accepted.
-table request_subject(news: News) -> Str {
-  :offered                              => "Solicitud para quedarse más tiempo / Request to stay longer"
-  :more_time                            => "Solicitud para quedarse más tiempo: tienen más tiempo para responder / Request to stay longer: you have more time to answer"
-  :withdrawn or :shortened or :canceled => "Solicitud para quedarse más tiempo retirada / Request to stay longer withdrawn"
-  :accepted                             => "Solicitud para quedarse más tiempo aceptada / Request to stay longer accepted"
-  :declined                             => "Solicitud para quedarse más tiempo rechazada / Request to stay longer declined"
-  :expired                              => "Solicitud para quedarse más tiempo vencida / Request to stay longer expired"
-}
-
-fn subject_of(offer: Offer, news: News) -> Text {
-  if offer.is_request() { request_subject(news) } else { news.subject }
-}
-
-table news_of(status: Status) -> News {
-  :open      => :offered
-  :accepted  => :accepted
-  :declined  => :declined
-  :expired   => :expired
-  :withdrawn => :withdrawn
-  :canceled  => :canceled
-}
-
-// A notice has a `stand_in` if it's that account's copy of one for a maker who has left the office.
-// `departure` and `deadline` are the offer's when it was queued, and `earlier_departure` is from
-// just before that.
-data Notice {
+// A mail that's waiting to go. It's worded from its offer as that is when it's sent, so its dates
+// are only for deciding whether to send it. `queue` saves them for any news, but mail may still be
+// waiting from an earlier release, which didn't.
+pub data Notice {
   offer_id: Text,
   news: News,
+
+  // The account whose copy this is, if it's passed on for a maker who has left the office.
   stand_in: Text? = none,
+
+  // The day of leaving after the change. Only :shortened needs it, to tell if the stay has got
+  // longer since. Older mail that lacks it is taken to be true.
   departure: Night? = none,
+
+  // The day of leaving before the change, until which any news is tried though it's refused.
+  // :offered has none, since its offer was new. That and older mail go by the offer's present one.
   earlier_departure: Night? = none,
+
+  // The deadline after the change. Only :more_time needs it, to tell if still more has been given.
+  // That always has it, since the two came in the same release.
   deadline: Moment? = none,
 }
 
@@ -70,6 +59,8 @@ Outbox is jobs.Queue {
   name = "notices"
   Value = Notice
 }
+
+// ## Queuing
 
 // Queues a mail for each offer that a change has moved on.
 pub fn queue(before: State, after: State, edit tx: Tx) {
@@ -98,6 +89,17 @@ fn news_between(was: Offer?, now: Offer) -> News? {
   }
 }
 
+table news_of(status: Status) -> News {
+  :open      => :offered
+  :accepted  => :accepted
+  :declined  => :declined
+  :expired   => :expired
+  :withdrawn => :withdrawn
+  :canceled  => :canceled
+}
+
+// ## Sending
+
 // Sends them until the server stops. account_mail logs what's wrong with the settings.
 pub fn send_all() {
   (mailer, site_url) = account_mail.read_settings() catch _ { return }
@@ -123,28 +125,32 @@ fn send(mailer: Mailer, site_url: Href, notice: Notice) -> List<Text> {
   if not is_still_true(notice) { return [] }
 
   offer = offer_of(notice)
-  reader = reader_of(offer, notice) else return stand_ins_for(notice)
+  reader = readers.reader_of(offer, notice) else return readers.stand_ins_for(notice)
   address = smtp.Address.parse_international(reader.name) else return []
   message = smtp.Mail {
     sender: smtp.Mailbox { name: "", address: mailer.sender },
     to: [smtp.Mailbox { name: "", address }],
-    subject: subject_of(offer, notice.news),
-    text: text_of(offer, notice.news, site_url),
+    subject: wording.subject_of(offer, notice.news),
+    text: wording.text_of(offer, notice.news, name_of(database.state(), offer.family_id), site_url),
   }
 
   // A relay that's slow to answer can hold the mail up too, so it's checked again at the last
   // moment.
   verdict = mail.try_send_smtp_if(mailer.relay, "", message, () => is_still_true(notice))
 
-  // A full mailbox or a sending limit can look like a bad address, so a refusal isn't final while
-  // the family may still be keeping its room.
-  was_to_leave = notice.earlier_departure else offer.needs.stay.departure
-  if verdict is :give_up(refusal, _) and was_to_leave < tonight_at(Clock.now()) {
+  if verdict is :give_up(refusal, _) and is_refusal_final(offer, notice, Clock.now()) {
     fail jobs.give_up(refusal)
   }
 
   jobs.require_sent(verdict)
   []
+}
+
+// A full mailbox or a sending limit can look like a bad address, so the relay's refusal isn't final
+// while the family may still be keeping its room.
+fn is_refusal_final(offer: Offer, notice: Notice, now: Moment) -> Bool {
+  was_to_leave = notice.earlier_departure else offer.needs.stay.departure
+  was_to_leave < tonight_at(now)
 }
 
 fn offer_of(notice: Notice) -> Offer {
@@ -160,120 +166,4 @@ fn pass_on(edit _: State, edit tx: Tx, notice: Notice, stand_ins: List<Text>) {
   for id in stand_ins {
     Outbox {}.add(edit tx, id, Notice { ..notice, stand_in: id })
   }
-}
-
-// Mail that has been held up goes out in any order, so old news could pass for the latest.
-fn is_overtaken(db: State, offer: Offer, notice: Notice, now: Moment) -> Bool {
-  claim if notice.news is :canceled { result == is_booked_again(db, offer) }
-  claim if notice.news is :withdrawn {
-    is_untrue = is_booked_again(db, offer) or is_offered_again(db, offer, now)
-    result == (is_untrue or (offer.is_request() and is_asked_again(db, notice.offer_id, offer)))
-  }
-
-  match notice.news {
-    :offered => offer.status_at(now) is not :open
-    :more_time => offer.status_at(now) is not :open or notice.deadline != offer.expires_at
-    :shortened => offer.status is not :accepted
-      or (notice.departure is some(night) and night < offer.needs.stay.departure)
-    :withdrawn => replacements(db, offer).any(it => it.status_at(now) is :open | :accepted)
-      or (offer.is_request() and is_asked_again(db, notice.offer_id, offer))
-    :canceled => replacements(db, offer).any(it => it.status is :accepted)
-    :accepted | :declined | :expired => false
-  }
-}
-
-// The family's standing offers for any of the same nights, on any of the student's listings.
-fn replacements(db: State, gone: Offer) -> List<Offer> {
-  claim every offer in result {
-    any id: Text { db.offers.row(id) == offer and is_in_place_of(offer, gone) }
-  }
-
-  claim every id: Text {
-    if db.offers.row(id) is some(offer) and offer.stands() and is_in_place_of(offer, gone) {
-      result.has(offer)
-    }
-  }
-
-  db.offers
-    .all_with_key(it => it.standing_by_student, gone.first_listing())
-    .values()
-    .filter(
-      it => it.family_id == gone.family_id
-        and not it.is_request()
-        and not it.needs.stay.is_apart_from(gone.needs.stay)
-    )
-}
-
-fn is_asked_again(db: State, id: Text, request: Offer) -> Bool {
-  later = db.offers.all_with_key(it => it.requests, request.listing_id).after(id).values()
-  later.any(it => it.lengthens == request.lengthens and it.status is :open | :accepted)
-}
-
-// A disabled family is still mailed, since it keeps its guests and can't sign in to look. An answer
-// names its family, so it only goes to someone who still works in the office.
-fn reader_of(offer: Offer, notice: Notice) -> Member? {
-  if notice.news.is_for_family { return database.members().get(offer.family_id) }
-  member = try database.members().get(notice.stand_in else offer.made_by)
-  if works_in_office(member) { member } else { none }
-}
-
-// The whole office hears an answer in place of a maker who has left. A copy isn't passed on again.
-fn stand_ins_for(notice: Notice) -> List<Text> {
-  if notice.news.is_for_family or notice.stand_in is not none { return [] }
-  database.members().list().items.filter(works_in_office).map(member => member.id)
-}
-
-fn works_in_office(member: Member) -> Bool {
-  not member.disabled and roles.with_rank(member.role) is not :family
-}
-
-fn text_of(offer: Offer, news: News, site_url: Href) -> Text {
-  stay = offer.needs.stay
-  var text = "{subject_of(offer, news)}\n\n{name_of(database.state(), offer.family_id)}\n"
-  if offer.is_request() {
-    text += "Salida original / Original day of leaving: {date_of(stay.arrival)}\n"
-    text += "Salida solicitada / Day of leaving asked for: {date_of(stay.departure)}\n"
-    text += "Noches extra / Extra nights: {stay.length()}\n"
-  } else {
-    text += "Llegada / Arrives: {date_of(stay.arrival)}\nSalida / Leaves: {date_of(stay.departure)}\n"
-  }
-
-  if news is :offered | :more_time {
-    deadline = zone.format("%Y-%m-%d %H:%M", on_school_clock(offer.expires_at))
-    text += "Responder antes de / Answer by: {deadline} (Guatemala)\n"
-  }
-
-  link: Href = if news.is_for_family {
-    "{site_url}/turn"
-  } else {
-    "{site_url}/students/{offer.listing_id}"
-  }
-
-  "{text}\n{link}\n"
-}
-
-// ## What's proved
-
-spec fn is_booked_again(db: State, gone: Offer) -> Bool {
-  any id: Text {
-    db.offers.row(id) is some(offer) and offer.status is :accepted and is_in_place_of(offer, gone)
-  }
-}
-
-spec fn is_offered_again(db: State, gone: Offer, now: Moment) -> Bool {
-  any id: Text {
-    db.offers.row(id) is some(offer)
-      and offer.status is :open
-      and now < offer.expires_at
-      and is_in_place_of(offer, gone)
-  }
-}
-
-// Whether it's an offer of the same student to the same family, for any of the same nights.
-spec fn is_in_place_of(offer: Offer, gone: Offer) -> Bool {
-  offer.lengthens is none
-    and offer.family_id == gone.family_id
-    and (offer.link else offer.listing_id) == (gone.link else gone.listing_id)
-    and offer.needs.stay.arrival < gone.needs.stay.departure
-    and gone.needs.stay.arrival < offer.needs.stay.departure
 }

@@ -20,6 +20,7 @@ import ./helpers/schools {
 }
 import ./hosting
 import ./main { play }
+import ./notices/wording { offer_subject, request_subject }
 import ./people
 import ./placing
 import ./roles { Role }
@@ -112,7 +113,7 @@ test "an answer is mailed to the offer's maker while they work in the office, or
     })
 
     reader = if account.role is :family or account.is_disabled { "admin" } else { "cruz" }
-    expect subjects_to(reader, since) == [news_of(ending).subject]
+    expect subjects_to(reader, since) == [offer_subject(news_of(ending))]
     expect since.outgoing_calls("MAIL").size == 1
   })
 }
@@ -135,7 +136,7 @@ test "once an offer's maker is disabled, each enabled coordinator and admin hear
     wait(5s)
     expect ana.send(Server.hosting.my_guests()).booked.size == 1
     for name in ["admin", "eva", "fito"] {
-      expect subjects_to(name, since) == [News.accepted.subject]
+      expect subjects_to(name, since) == [offer_subject(:accepted)]
     }
 
     expect since.outgoing_calls("MAIL").size == 3
@@ -195,7 +196,7 @@ test "a family is mailed whatever the office takes back, even if it has left the
       if news is :canceled { office.send(Server.stays.cancel(booking)) }
     })
 
-    expect mail_to("ana", since).count(text => text.starts_with(news.subject)) == 1
+    expect mail_to("ana", since).count(text => text.starts_with(offer_subject(news))) == 1
   })
 }
 
@@ -225,14 +226,14 @@ test "a family isn't told that an offer was withdrawn once it has been made agai
       _ = offer(office, maya)
     })
 
-    expect subjects_to("ana", since) == [News.offered.subject]
+    expect subjects_to("ana", since) == [offer_subject(:offered)]
   })
 }
 
 test "a family hears that its stay was canceled, unless it has accepted that student again" {
   (answer, expected) = each<(Status, List<Text>)>(
-    (Status.open, [News.canceled.subject, News.offered.subject]),
-    (:declined, [News.canceled.subject]),
+    (Status.open, [offer_subject(:canceled), offer_subject(:offered)]),
+    (:declined, [offer_subject(:canceled)]),
     (:accepted, []),
   )
 
@@ -268,7 +269,7 @@ test "a family hears that its offer was withdrawn, though the student has gone t
       if each(true, false) { accept_offer(bea) }
     })
 
-    expect subjects_to("ana", since) == [News.withdrawn.subject]
+    expect subjects_to("ana", since) == [offer_subject(:withdrawn)]
   })
 }
 
@@ -327,7 +328,7 @@ test "however long a family's mail is held up, it's true when it arrives, and ha
       else => :apart
     }
 
-    told = News.all.filter(news => subjects_to("ana", since).has(news.subject))
+    told = News.all.filter(news => subjects_to("ana", since).has(offer_subject(news)))
     expect told.filter(news => not is_true_at(stage, news)).is_empty()
     expect told.has(latest) or not latest.is_for_family
   })
@@ -378,8 +379,8 @@ test "a request is mailed to its family, and how it ends to the coordinator who 
 test "a family is mailed that its request was withdrawn, however that came about" {
   (how, also) = each<(Undoing, List<Text>)>(
     (:withdrawing, []),
-    (:shortening, [News.shortened.subject]),
-    (:canceling, [News.canceled.subject]),
+    (:shortening, [offer_subject(:shortened)]),
+    (:canceling, [offer_subject(:canceled)]),
     (:disabling, []),
   )
 
@@ -474,7 +475,7 @@ test "held-up mail about more time goes once, with the latest deadline, if the o
       }
     })
 
-    expect subjects_to("bea", since) == expected.map(news => Text(news.subject))
+    expect subjects_to("bea", since) == expected.map(news => Text(offer_subject(news)))
     expect ending is not :open or mail_to("bea", since)[0].contains("Answer by: 2027-04-08 10:00")
   })
 }
@@ -491,7 +492,7 @@ test "more time is saved once, and mailed, even if the server crashes or its dis
     _ = simulate(except: half_of_the_faults(), () => same_call.post_call(giving))
     same_call.send(giving)  // If this were taken for a second call, it would be refused.
     expect "{on_screen(ana).value.answer_by}" == "2027-03-07T06:00:00.000Z"
-    expect becomes_true(15m, () => subjects_to("ana", since).has(News.more_time.subject))
+    expect becomes_true(15m, () => subjects_to("ana", since).has(offer_subject(:more_time)))
   })
 }
 
@@ -513,7 +514,8 @@ fn take_back(news: News, office: TestClient, listing_id: Str, offer_id: Str) {
 }
 
 test "a family isn't told that a student was taken back once it has them on a new listing" {
-  (news, expected) = each<(News, List<Text>)>((:canceled, []), (:withdrawn, [News.offered.subject]))
+  (news, expected) =
+    each<(News, List<Text>)>((:canceled, []), (:withdrawn, [offer_subject(:offered)]))
   play(() => {
     (Trio { office, bea, .. }, maya) = open_visit()
     second = list_again(office, maya, april(15))
@@ -540,7 +542,7 @@ test "a family hears that its stay was canceled, though it has another student f
       accept_offer(bea)
     })
 
-    expect subjects_to("bea", since) == [News.canceled.subject]
+    expect subjects_to("bea", since) == [offer_subject(:canceled)]
   })
 }
 
@@ -579,7 +581,7 @@ test "held-up news of what was taken back is sent unless the family has them for
       and is_same_family
       and shares_a_night
       and (answer is :accepted or (answer is :open and news is :withdrawn))
-    expect subjects_to("bea", since).count(it => it == news.subject)
+    expect subjects_to("bea", since).count(it => it == offer_subject(news))
       == if is_untrue { 0 } else { 1 }
   })
 }
@@ -682,7 +684,7 @@ test "a disabled family is mailed a cancellation once, though mail was down for 
     })
 
     wait(23h)
-    expect subjects_to("bea", since) == [News.canceled.subject]
+    expect subjects_to("bea", since) == [offer_subject(:canceled)]
   })
 }
 
@@ -727,7 +729,7 @@ test "however the relay fails, true news still goes on the day that the student 
     since = checkpoint()
     set_peer("smtp", :ok, optional: true)
     wait(1h)
-    expect subjects_to("bea", since) == [news.subject]
+    expect subjects_to("bea", since) == [offer_subject(news)]
   })
 }
 
@@ -743,7 +745,7 @@ test "mail that's still refused after the day of leaving is given up, until the 
     expect subjects_to("ana", since).is_empty()
     start([])
     wait(1m)
-    expect subjects_to("ana", since) == [News.canceled.subject]
+    expect subjects_to("ana", since) == [offer_subject(:canceled)]
   })
 }
 
@@ -758,6 +760,7 @@ test "an address that's refused doesn't hold up anyone else's mail" {
     set_peer("smtp", :ok)
     _ = offer_tom(office)
     wait(5s)
-    expect subjects_to("bea", since) == [News.offered.subject] and mail_to("ana", since).is_empty()
+    expect subjects_to("bea", since) == [offer_subject(:offered)]
+      and mail_to("ana", since).is_empty()
   })
 }
