@@ -5,14 +5,14 @@ import ../notices { News }
 import ../offers { Offer }
 
 pub table offer_subject(news: News) -> Str {
-  :offered => "Tienen una oferta / You have an offer"
+  :offered   => "Tienen una oferta / You have an offer"
   :more_time => "Tienen más tiempo para responder / You have more time to answer"
   :withdrawn => "Oferta retirada / Offer withdrawn"
   :shortened => "Estadía acortada / Stay shortened"
-  :canceled => "Estadía cancelada / Stay canceled"
-  :accepted => "Oferta aceptada / Offer accepted"
-  :declined => "Oferta rechazada / Offer declined"
-  :expired => "Oferta vencida / Offer expired"
+  :canceled  => "Estadía cancelada / Stay canceled"
+  :accepted  => "Oferta aceptada / Offer accepted"
+  :declined  => "Oferta rechazada / Offer declined"
+  :expired   => "Oferta vencida / Offer expired"
 }
 
 // A request is never shortened or canceled, since it's over once it has been accepted.
