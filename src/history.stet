@@ -1,5 +1,7 @@
 // Why a family was chosen or skipped, for each offer that the office has made, and what came of its
 // own requests to stay longer.
+import format { Flat }
+import json { Json }
 import server/backend { Now, User }
 import ../share/nights { Stay }
 import ./access
@@ -17,15 +19,19 @@ pub type Outcome =
   | tied_with_more_hosted
   | tied_but_joined_later
 
-// A request has its extra nights and its status. Any other offer has a `reason`, unless the office
-// had taken the family out of the line.
-pub data Turn {
-  key offer_id: Text,
-  made_at: Moment,
-  stay: Stay,
-  reason: Reason?,
-  request: Status? = none,
-}
+// One entry in a family's history. Its kind is flattened, so that `reason` and `request` are sent
+// as the entry's own fields, where open pages and scripts look for them.
+pub data Turn { key offer_id: Text, made_at: Moment, stay: Stay, kind: Flat<TurnKind> }
+
+pub type TurnKind =
+  | in_line(InLine)
+  | taken_out     // The office had taken the family out of the line when it made the offer.
+  | asked(Asked)  // It's one of the family's own requests, and `stay` is the extra nights.
+
+pub TurnKind is Json { tag = :member("kind") }
+
+pub data InLine { reason: Reason }
+pub data Asked { request: Status }
 
 // Where a family stood in line, and what came of it.
 pub data Reason {
@@ -62,7 +68,8 @@ pub fn of_family(db: State, family_id: Str, now: Moment, before: Text?) -> Histo
 fn request_turn(id: Str, request: Offer, family_id: Str, now: Moment) -> Turn? {
   claim (result is not none) == (request.family_id == family_id)
   claim if result is some(turn) {
-    turn.stay == request.needs.stay and turn.request == request.status_at(now)
+    turn.stay == request.needs.stay
+      and turn.kind.value == :asked(Asked { request: request.status_at(now) })
   }
 
   if request.family_id != family_id { return none }
@@ -70,8 +77,7 @@ fn request_turn(id: Str, request: Offer, family_id: Str, now: Moment) -> Turn? {
     offer_id: id,
     made_at: request.made_at,
     stay: request.needs.stay,
-    reason: none,
-    request: request.status_at(now),
+    kind: Flat(TurnKind.asked(Asked { request: request.status_at(now) })),
   }
 }
 
@@ -80,18 +86,16 @@ fn turn_in(offer_id: Str, offer: Offer, round: Round, family_id: Str, now: Momen
   spec was_in_line = any place in round.places { place.family_id == family_id }
   claim (result is not none) == (was_in_line or round.taken_out.has(family_id))
   claim if result is some(turn) {
-    turn.offer_id == offer_id
-      and turn.stay == round.stay
-      and if turn.reason is some(reason) {
-        is_true_reason(reason, round, family_id)
-      } else {
-        not was_in_line
-      }
+    turn.offer_id == offer_id and turn.stay == round.stay and match turn.kind.value {
+      :in_line(InLine { reason }) => is_true_reason(reason, round, family_id)
+      :taken_out => not was_in_line
+      :asked(_) => false
+    }
   }
 
   // No family is told that it was skipped without being told why.
   claim if line.is_in_order(round.places)
-      and result?.reason is some(reason)
+      and result?.kind.value is some(:in_line(InLine { reason }))
       and reason.outcome is :skipped {
     not reason.obstacles.is_empty()
   }
@@ -99,7 +103,7 @@ fn turn_in(offer_id: Str, offer: Offer, round: Round, family_id: Str, now: Momen
   // A family that's told that all those with more nights had booked turns is told the truth. By
   // `line_for`'s claims, a line is saved in order, and each wait is the size of a set.
   claim if line.is_in_order(round.places)
-      and result?.reason is some(reason)
+      and result?.kind.value is some(:in_line(InLine { reason }))
       and reason.waiting_nights >= 0
       and reason.outcome is :chosen_over_booked(_) {
     every place in round.places {
@@ -109,10 +113,13 @@ fn turn_in(offer_id: Str, offer: Offer, round: Round, family_id: Str, now: Momen
     }
   }
 
-  position = round.places.find_where(place => place.family_id == family_id)
-  if position is none and not round.taken_out.has(family_id) { return none }
-  reason = position.map(it => reason_at(round, it, offer.status_at(now)))
-  Turn { offer_id, made_at: offer.made_at, stay: round.stay, reason }
+  kind: TurnKind = match round.places.find_where(place => place.family_id == family_id) {
+    some(position) => :in_line(InLine { reason: reason_at(round, position, offer.status_at(now)) })
+    none if round.taken_out.has(family_id) => :taken_out
+    none => return none
+  }
+
+  Turn { offer_id, made_at: offer.made_at, stay: round.stay, kind: Flat(kind) }
 }
 
 fn reason_at(round: Round, position: Int, status: Status) -> Reason {

@@ -7,7 +7,8 @@ import ../share/nights { midnight_of, on_school_clock }
 import ./helpers/accounts { invited }
 import ./helpers/days { april, april_stay }
 import ./helpers/family_steps {
-  accept_offer, accept_request, days_that_are, mark, on_screen, request_on_screen, stays_with,
+  accept_offer, accept_request, days_that_are, mark, on_screen, reason_in, request_on_screen,
+  stays_with,
 }
 import ./helpers/inboxes { mail_to, subjects_to }
 import ./helpers/office_steps { ask, change_listing, give }
@@ -248,7 +249,7 @@ test "the office gives more time on the student's page, and it's still the same 
     expect tab.is_visible("Tom is booked with you.")
     for (family, waited) in [(ana, 0), (bea, 25), (cruz, 15)] {
       [for_tom, _for_maya] = family.send(Server.history.mine(none)).turns else panic("no others")
-      expect for_tom.offer_id == id and for_tom.reason?.waiting_nights == waited
+      expect for_tom.offer_id == id and reason_in(for_tom)?.waiting_nights == waited
     }
   })
 }

@@ -2,7 +2,7 @@ import test_tabs { css }
 import time { Date }
 import server/scenarios { TestClient, becomes_true, checkpoint, kill, move_clock, start, wait }
 import ./helpers/days { april, august, calendar_date, days_after, march, may, october }
-import ./helpers/family_steps { accept_offer, days_that_are, mark, set_diets, waited }
+import ./helpers/family_steps { accept_offer, days_that_are, mark, reason_in, set_diets, waited }
 import ./helpers/faults { half_of_the_faults }
 import ./helpers/inboxes { mail_to }
 import ./helpers/office_steps { book, change_listing, enroll, offer, proposal, remove_listing }
@@ -211,7 +211,7 @@ test "an open offer uses up a turn until it's declined" {
     expect bea.send(Server.hosting.my_guests()).offered.map(it => it.name) == ["Ida"]
     ana.send(Server.hosting.decline(first))
     book(office, ana, may(16))
-    reason = ana.send(Server.history.mine(none)).turns[0].reason
+    reason = reason_in(ana.send(Server.history.mine(none)).turns[0])
     expect reason?.waiting_nights == 30 and reason?.is_turn_booked == false
   })
 }

@@ -6,7 +6,8 @@ import ../share/nights { Stay }
 import ./helpers/accounts { signed_in }
 import ./helpers/days { april, april_stay, days_after, october }
 import ./helpers/family_steps {
-  accept_offer, accept_request, days_that_are, mark, request_on_screen, set_diets, stays_with,
+  accept_offer, accept_request, days_that_are, mark, reason_in, request_on_screen, set_diets,
+  stays_with,
 }
 import ./helpers/faults { half_of_the_faults }
 import ./helpers/office_steps {
@@ -53,7 +54,7 @@ test "an open request holds its nights, and one that's declined or missed costs 
     tom = enroll(office, "Tom", april(10), april(12))
     expect proposal(office, tom)?.family_id == bea_id
     _ = offer(office, tom)
-    reason = ana.send(Server.history.mine(none)).turns[0].reason else never
+    reason = reason_in(ana.send(Server.history.mine(none)).turns[0]) else never
     expect reason.obstacles == [:taken] and not reason.is_turn_booked
 
     ana.send(Server.hosting.decline(id))

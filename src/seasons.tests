@@ -450,10 +450,17 @@ fn Season.check_histories(self) {
       before = page.next else break
     }
 
-    offered = told.filter(turn => turn.request is none)
-    expect offered.map(turn => turn.reason.map(on_paper)) == @paper.reasons_for(who)
-    expect told.filter_map(turn => turn.request.map(status => (turn.stay.length(), status)))
-      == @paper.asks_to(who)
+    var reasons = List<Reason?>(), asks = List<(Int, Status)>()
+    for turn in told {
+      match turn.kind.value {
+        :in_line(in_line) => reasons.push(on_paper(in_line.reason))
+        :taken_out => reasons.push(none)
+        :asked(asked) => asks.push((turn.stay.length(), asked.request))
+      }
+    }
+
+    expect reasons == @paper.reasons_for(who)
+    expect asks == @paper.asks_to(who)
   }
 }
 

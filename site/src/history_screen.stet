@@ -26,12 +26,10 @@ pub view Turns(shown: History, is_own: Bool = false) {
   }
   <ul class="list turns">
     for turn in shown.turns {
-      if turn.request is some(status) {
-        <RequestRow turn={turn} status={status}/>
-      } else if turn.reason is some(reason) {
-        <TurnRow turn={turn} reason={reason} is_own={is_own}/>
-      } else {
-        <TakenOutRow turn={turn}/>
+      match turn.kind.value {
+        :in_line(in_line) => <TurnRow turn={turn} reason={in_line.reason} is_own={is_own}/>
+        :taken_out => <TakenOutRow turn={turn}/>
+        :asked(asked) => <RequestRow turn={turn} status={asked.request}/>
       }
     }
   </ul>

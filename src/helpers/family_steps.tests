@@ -5,6 +5,7 @@ import server/scenarios { TestClient }
 import ../../share/diets { Diet }
 import ../../share/nights { Stay, date_of }
 import ../calendar { Availability, NightKind }
+import ../history { Reason, Turn }
 import ../home { Home }
 import ../hosting { Guest }
 
@@ -47,4 +48,11 @@ pub fn accept_request(family: TestClient) {
 
 pub fn stays_with(family: TestClient) -> List<Stay> {
   family.send(Server.hosting.my_guests()).booked.map(guest => guest.needs.stay)
+}
+
+// ## Its history
+
+// This is none unless the family was in line for that offer.
+pub fn reason_in(turn: Turn) -> Reason? {
+  if turn.kind.value is :in_line(in_line) { in_line.reason } else { none }
 }
