@@ -9,8 +9,12 @@ pub type Night = time.DayNumber
 const behind_utc = 6h
 
 // A guest who arrives up to this many days after a student uses up a family's turn for that
-// student. Two guests use it up whenever they arrive.
+// student.
 pub const booked_turn_days = 28
+
+// This many guests to come use it up whenever they arrive. A sentence on the family's page has the
+// number in words.
+pub const booked_turn_guests = 2
 
 // What the school's clocks show, as if they were in UTC.
 pub fn on_school_clock(moment: Moment) -> Moment { moment - behind_utc }

@@ -1,6 +1,6 @@
 // A family's room: when it's available, what it's held for, and how long it has waited.
 import server/store
-import ../share/nights { Night, Stay, booked_turn_days }
+import ../share/nights { Night, Stay, booked_turn_days, booked_turn_guests }
 
 // The nights of an offer that's open or accepted, or the extra nights of an open request.
 pub data Hold { stay: Stay, is_accepted: Bool, is_request: Bool = false }
@@ -73,7 +73,8 @@ pub fn Room.is_turn_booked(self, arrival: Night, tonight: Night) -> Bool {
   claim if result { @promised_nights(tonight) > 0 }
 
   to_come = @holds.values().filter(hold => not hold.is_request and tonight <= hold.stay.arrival)
-  to_come.size >= 2 or to_come.any(hold => hold.stay.arrival <= arrival + booked_turn_days)
+  to_come.size >= booked_turn_guests
+    or to_come.any(hold => hold.stay.arrival <= arrival + booked_turn_days)
 }
 
 // How many nights from tonight on are offered or booked.

@@ -91,38 +91,31 @@ view TakenOutRow(turn: Turn) {
   </li>
 }
 
+// A booked turn counts as 0 nights, so a sentence only compares real waits where no such turn
+// decided it. A family whose own turn was booked has been told its real wait just above.
 fn explanation(reason: Reason) -> Text {
-  if explanation_with_booking(reason) is some(text) { return text }
-  nights = reason.waiting_nights
-  say(match reason.outcome {
-    :chosen(_) => :was_chosen(nights)
-    :chosen_over_booked(_) => :was_chosen_over_booked(nights)
-    :skipped => :was_skipped(obstacles_text(reason.obstacles), nights)
-    :waited_less(theirs) => :waited_less(theirs, nights)
-    :tied_with_more_promised => :tied_with_more_promised(nights)
-    :tied_with_more_hosted => :tied_with_more_hosted(nights)
-    :tied_but_joined_later => :tied_but_joined_later(nights)
-  })
-}
-
-// The usual sentences compare real waits, which isn't what was done if this family's turn was
-// booked, or if it tied with one whose turn was.
-fn explanation_with_booking(reason: Reason) -> Text? {
-  if not (reason.is_turn_booked or reason.is_winner_booked) { return none }
+  (nights, is_booked) = (reason.waiting_nights, reason.is_turn_booked)
+  is_either_booked = is_booked or reason.is_winner_booked
   match reason.outcome {
-    :tied_with_more_promised => translate(
+    :chosen(_) | :chosen_over_booked(_) if is_booked =>
+      translate("You were still chosen, since no suitable family stood ahead of you.")
+    :chosen(_) => say(:was_chosen(nights))
+    :chosen_over_booked(_) => say(:was_chosen_over_booked(nights))
+    :skipped if is_booked => obstacles_text(reason.obstacles)
+    :skipped => say(:was_skipped(obstacles_text(reason.obstacles), nights))
+    :waited_less(theirs) if is_booked => say(:went_to(theirs))
+    :waited_less(theirs) => say(:waited_less(theirs, nights))
+    :tied_with_more_promised if is_either_booked => translate(
       "Another family also counted as having waited 0 nights, and it had fewer nights offered or booked."
     )
-    :tied_with_more_hosted => translate(
+    :tied_with_more_promised => say(:tied_with_more_promised(nights))
+    :tied_with_more_hosted if is_either_booked => translate(
       "Another family also counted as having waited 0 nights, and it had hosted fewer nights in the past year."
     )
-    :tied_but_joined_later => translate(
+    :tied_with_more_hosted => say(:tied_with_more_hosted(nights))
+    :tied_but_joined_later if is_either_booked => translate(
       "Another family also counted as having waited 0 nights, and it joined the school first."
     )
-    _ if not reason.is_turn_booked => none
-    :chosen(_) | :chosen_over_booked(_) =>
-      translate("You were still chosen, since no suitable family stood ahead of you.")
-    :skipped => obstacles_text(reason.obstacles)
-    :waited_less(theirs) => say(:went_to(theirs))
+    :tied_but_joined_later => say(:tied_but_joined_later(nights))
   }
 }

@@ -34,7 +34,7 @@ pub view HoursField() {
   </label>
 }
 
-// The office's button for an open offer or request.
+// This and the next are the office's buttons for an open offer or request.
 pub view MoreTimeButton(offer_id: Text, deadline: Moment) {
   var is_choosing = false
 
@@ -57,4 +57,22 @@ pub view MoreTimeButton(offer_id: Text, deadline: Moment) {
       </form>
     </dialog.Dialog>
   }
+}
+
+pub view WithdrawButton(offer_id: Text, family_name: Text, is_request: Bool = false) {
+  <button
+    on.click={
+      id = offer_id  // Another offer may have taken its place by the time that they answer.
+      if await dialog.confirm(
+        say(
+          if is_request { :ask_withdraw_request(family_name) } else { :ask_withdraw(family_name) }
+        ),
+        accept: translate("Yes, withdraw"),
+      ) {
+        await Server.placing.withdraw(id)
+      }
+    }
+  >
+    {if is_request { translate("Withdraw the request") } else { translate("Withdraw the offer") }}
+  </button>
 }

@@ -1,13 +1,14 @@
 // What the office can do next for a student, and what it has tried already.
 import calls
 import messages { translate }
-import widgets/dialog
 import ../../src/families
 import ../../src/placing { HoursToAnswer, MadeOffer, NamedPlace, Placement, Proposal }
 import ../../src/stays { Booking }
 import ./families_screens { ContactFacts }
 import ./line_views { Line }
-import ./offer_views { Deadline, HoursField, MoreTimeButton, StatusBadge, school_time }
+import ./offer_views {
+  Deadline, HoursField, MoreTimeButton, StatusBadge, WithdrawButton, school_time,
+}
 import ./refusals { with_reasons_translated }
 import ./stay_forms { StayButtons }
 import ./words { say }
@@ -65,7 +66,7 @@ view StandingOffer(offer: MadeOffer, has_open_request: Bool) {
       <Deadline at={offer.expires_at}/>
       <div class="row">
         <MoreTimeButton offer_id={offer.id} deadline={offer.expires_at} key={offer.id}/>
-        <WithdrawButton offer={offer}/>
+        <WithdrawButton offer_id={offer.id} family_name={offer.family_name}/>
       </div>
     } else if offer.status is :accepted and not offer.is_over {
       <StayButtons
@@ -87,22 +88,6 @@ view FamilyContact(family_id: Text) {
   } else {
     <div class="row facts"><ContactFacts home={home}/></div>
   }
-}
-
-view WithdrawButton(offer: MadeOffer) {
-  <button
-    on.click={
-      id = offer.id  // Another offer may have taken its place by the time that they answer.
-      if await dialog.confirm(
-        say(:ask_withdraw(offer.family_name)),
-        accept: translate("Yes, withdraw"),
-      ) {
-        await Server.placing.withdraw(id)
-      }
-    }
-  >
-    {translate("Withdraw the offer")}
-  </button>
 }
 
 // A button for each family that's out of line because of an earlier offer or stay of this student.

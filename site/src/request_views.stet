@@ -6,7 +6,9 @@ import widgets/dialog
 import ../../src/placing { MadeRequest }
 import ../../src/stays { Booking }
 import ./layout { Field }
-import ./offer_views { Deadline, HoursField, MoreTimeButton, StatusBadge, school_time }
+import ./offer_views {
+  Deadline, HoursField, MoreTimeButton, StatusBadge, WithdrawButton, school_time,
+}
 import ./refusals { with_reasons_translated }
 import ./words { extra_nights_text, say, stay_text }
 
@@ -55,19 +57,7 @@ pub view OpenRequest(request: MadeRequest) {
     <Deadline at={request.expires_at}/>
     <div class="row">
       <MoreTimeButton offer_id={request.id} deadline={request.expires_at}/>
-      <button
-        on.click={
-          id = request.id
-          if await dialog.confirm(
-            say(:ask_withdraw_request(request.family_name)),
-            accept: translate("Yes, withdraw"),
-          ) {
-            await Server.placing.withdraw(id)
-          }
-        }
-      >
-        {translate("Withdraw the request")}
-      </button>
+      <WithdrawButton offer_id={request.id} family_name={request.family_name} is_request/>
     </div>
   </div>
 }

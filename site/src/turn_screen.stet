@@ -4,7 +4,7 @@ import icons { Icon }
 import messages { translate }
 import widgets/dialog
 import widgets/toasts
-import ../../share/nights { Night, booked_turn_days }
+import ../../share/nights { Night, booked_turn_days, booked_turn_guests }
 import ../../src/hosting { Guest, Wait }
 import ./diet_views { DietBadges }
 import ./layout { Heading, Shell }
@@ -54,14 +54,14 @@ view TurnScreen() at "/turn" in Shell {
         <p>{say(:place_in_line(@wait.families_ahead + 1, @wait.line.size))}</p>
       </hgroup>
       <NamelessLine waits={@wait.line} own={@wait.families_ahead}/>
-      if @guests_to_come == 1 {
-        <p class="alert">{say(:booked_turn_rule(booked_turn_days))}</p>
-      } else if @guests_to_come >= 2 {
+      if @guests_to_come >= booked_turn_guests {
         <p class="alert">
           {translate(
             "You have two or more offers or guests coming, so your turn is booked. You count as having waited 0 nights for any other student, whenever they arrive. You can still be chosen, and you keep your waiting nights and the place shown here."
           )}
         </p>
+      } else if @guests_to_come > 0 {
+        <p class="alert">{say(:booked_turn_rule(booked_turn_days))}</p>
       }
       <TieNote/>
     </div>
