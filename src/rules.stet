@@ -12,6 +12,10 @@ import ./state { Family, Listing, State }
 
 // ## Families
 
+pub fn names_are_own(before: State, after: State, user_id: Str, is_office: Bool) -> Bool {
+  is_office or after.names.all_changes(before.names, (id, _, _) => id == user_id)
+}
+
 pub fn roster_is_kept_by_office(before: State, after: State, is_office: Bool) -> Bool {
   after.families.all_changes(before.families, (_, was, now) => {
     now is not none
@@ -34,6 +38,8 @@ pub fn diets_are_own(before: State, after: State, user_id: Str) -> Bool {
 pub fn contact_is_own(before: State, after: State, user_id: Str) -> Bool {
   after.contacts.all_changes(before.contacts, (id, _, now) => id == user_id and now?.owner == id)
 }
+
+// ## Rooms and waits
 
 pub fn new_nights_are_own(before: State, after: State, user_id: Str) -> Bool {
   after.families.all_changes(before.families, (id, _, _) => {
@@ -77,7 +83,36 @@ pub fn retired_rooms_are_closed(before: State, after: State, tonight: Night) -> 
   })
 }
 
-// ## Students
+// ## Listings
+
+pub fn listings_are_kept_by_office(before: State, after: State, is_office: Bool, reader: Reader) -> Bool {
+  (is_office or listings_only_stay_longer(before, after, reader))
+    and after.moves.all_changes(before.moves, (_, _, _) => is_office)
+    and after.own_moves.all_changes(before.own_moves, (_, _, _) => is_office)
+    and after.links.all_changes(before.links, (_, _, _) => is_office)
+}
+
+// All that a family can do to a listing is give it the dates of a stay that it lengthens.
+fn listings_only_stay_longer(before: State, after: State, reader: Reader) -> Bool {
+  after.listings.all_changes(before.listings, (id, was, now) => {
+    stored = was else return false
+    listing = stored.read(reader) else return false
+    accepts_request(before, after, id, request => {
+      request.lengthens is some(stay_id)
+        and after.offers.get(stay_id) is some(longer)
+        and now == Private(state.office, Listing { ..listing, needs: longer.needs })
+    })
+  })
+}
+
+// Whether this change accepts an open request of that listing which passes the test.
+fn accepts_request(before: State, after: State, listing_id: Str, is_it: fn(Offer) -> Bool) -> Bool {
+  before.offers.all_with_key(it => it.open_requests, listing_id).keys().any(id => {
+    before.offers.get(id) is some(request)
+      and after.offers.get(id)?.status == :accepted
+      and is_it(request)
+  })
+}
 
 // A link comes and goes with its listing, and each new offer has its listing's.
 pub fn links_are_kept(before: State, after: State) -> Bool {
@@ -149,30 +184,8 @@ pub fn listing_in(db: State, id: Str, reader: Reader) -> Listing? {
   stored.read(reader)
 }
 
-// All that a family can do to a listing is give it the dates of a stay that it lengthens.
-pub fn listings_only_stay_longer(before: State, after: State, reader: Reader) -> Bool {
-  after.listings.all_changes(before.listings, (id, was, now) => {
-    stored = was else return false
-    listing = stored.read(reader) else return false
-    accepts_request(before, after, id, request => {
-      request.lengthens is some(stay_id)
-        and after.offers.get(stay_id) is some(longer)
-        and now == Private(state.office, Listing { ..listing, needs: longer.needs })
-    })
-  })
-}
-
-// Whether this change accepts an open request of that listing which passes the test.
-fn accepts_request(before: State, after: State, listing_id: Str, is_it: fn(Offer) -> Bool) -> Bool {
-  before.offers.all_with_key(it => it.open_requests, listing_id).keys().any(id => {
-    before.offers.get(id) is some(request)
-      and after.offers.get(id)?.status == :accepted
-      and is_it(request)
-  })
-}
-
-// ## Offers
-// These cover requests too, except that a request doesn't go by turns.
+// ## Making an offer
+// From here on, a rule about offers covers requests too, except that a request doesn't go by turns.
 
 pub fn offers_start_open(before: State, after: State, is_office: Bool) -> Bool {
   after.offers.all_changes(before.offers, (_, was, now) => {
@@ -223,6 +236,12 @@ pub fn lines_are_saved(before: State, after: State, tonight: Night) -> Bool {
   })
 }
 
+pub fn rounds_are_fixed(before: State, after: State) -> Bool {
+  after.rounds.all_old_rows(before.rounds, _ => false)
+}
+
+// ## Deadlines
+
 pub fn deadlines_are_near(before: State, after: State, time: Moment) -> Bool {
   after.offers.all_changes(before.offers, (_, was, now) => {
     offer = now else return true
@@ -255,6 +274,8 @@ pub fn more_time_only_postpones(before: State, after: State) -> Bool {
         and later == Offer { ..earlier, expires_at: later.expires_at })
   })
 }
+
+// ## What becomes of an offer
 
 pub fn terms_are_kept(before: State, after: State) -> Bool {
   after.offers.all_changes(before.offers, (_, was, now) => {
@@ -324,21 +345,6 @@ pub fn stays_are_undone_in_time(
   })
 }
 
-pub fn offers_match_listings(before: State, after: State, reader: Reader) -> Bool {
-  after.offers.all_changes(before.offers, (_, _, now) => {
-    offer = now else return true
-    not offer.stands() or offer.is_request() or matches_listing(after, offer, reader)
-  })
-    and after.listings.all_changes(before.listings, (id, _, _) => {
-      offer = offers.standing_offer(after, id) else return true
-      matches_listing(after, offer, reader)
-    })
-}
-
-fn matches_listing(db: State, offer: Offer, reader: Reader) -> Bool {
-  db.listings.get(offer.listing_id) is some(listing) and listing.read(reader)?.needs == offer.needs
-}
-
 // ## Requests
 
 pub fn requests_go_to_able_families(before: State, after: State) -> Bool {
@@ -367,6 +373,23 @@ pub fn stays_grow_by_requests(before: State, after: State, user_id: Str, time: M
         and request.needs.stay.departure == to
     })
   })
+}
+
+// ## Offers and their listings
+
+pub fn offers_match_listings(before: State, after: State, reader: Reader) -> Bool {
+  after.offers.all_changes(before.offers, (_, _, now) => {
+    offer = now else return true
+    not offer.stands() or offer.is_request() or matches_listing(after, offer, reader)
+  })
+    and after.listings.all_changes(before.listings, (id, _, _) => {
+      offer = offers.standing_offer(after, id) else return true
+      matches_listing(after, offer, reader)
+    })
+}
+
+fn matches_listing(db: State, offer: Offer, reader: Reader) -> Bool {
+  db.listings.get(offer.listing_id) is some(listing) and listing.read(reader)?.needs == offer.needs
 }
 
 // ## Invariants

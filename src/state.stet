@@ -110,24 +110,27 @@ pub State is saved_state.Stored {
   }
 
   // This runs after every change, whichever mutation, job or sign-up made it. If a rule is broken,
-  // nothing is saved.
+  // nothing is saved. rules.stet has what each one tests, under the same headings.
   fn rules(before: State, after: State, edit tx: saved_state.Tx) {
+    // A new table won't compile until it's listed here, so think what its rules should be.
     State {
-      names,
+      names: _,
       families: _,
       contacts: _,
       listings: _,
       offers: _,
-      rounds,
-      moves,
-      own_moves,
-      links,
+      rounds: _,
+      moves: _,
+      own_moves: _,
+      links: _,
     } = after
 
     is_office = tx.role >= Role.coordinator.rank()
     tonight = tonight_at(tx.now)
 
-    own_name = is_office or names.all_changes(before.names, (id, _, _) => id == tx.user_id)
+    // ## Families
+
+    own_name = rules.names_are_own(before, after, tx.user_id, is_office)
     kept_own_name = tx.keeps_rule("only the office sets someone else's name", own_name)
     proved require kept_own_name
 
@@ -147,6 +150,8 @@ pub State is saved_state.Stored {
     own_contact = rules.contact_is_own(before, after, tx.user_id)
     kept_own_contact = tx.keeps_rule("only a family sets its contact details", own_contact)
     proved require kept_own_contact
+
+    // ## Rooms and waits
 
     own_nights = rules.new_nights_are_own(before, after, tx.user_id)
     kept_own_nights = tx.keeps_rule("only a family makes its room available", own_nights)
@@ -172,11 +177,10 @@ pub State is saved_state.Stored {
     closed = rules.retired_rooms_are_closed(before, after, tonight)
     tx.guard_rule("a family that has left the line has no free nights to come", closed)
 
-    by_office = (is_office
-        or rules.listings_only_stay_longer(before, after, private_rows.read_as(office)))
-      and moves.all_changes(before.moves, (_, _, _) => is_office)
-      and own_moves.all_changes(before.own_moves, (_, _, _) => is_office)
-      and links.all_changes(before.links, (_, _, _) => is_office)
+    // ## Listings
+
+    by_office =
+      rules.listings_are_kept_by_office(before, after, is_office, private_rows.read_as(office))
     kept_by_office = tx.keeps_rule("only the office enters or moves students", by_office)
     proved require kept_by_office
 
@@ -188,6 +192,8 @@ pub State is saved_state.Stored {
     kept_corrected =
       tx.keeps_rule("a correction to a name or notes reaches all linked listings", corrected)
     proved require kept_corrected
+
+    // ## Making an offer
 
     starts = rules.offers_start_open(before, after, is_office)
     kept_starts = tx.keeps_rule("only the office makes an offer, and it starts out open", starts)
@@ -206,9 +212,11 @@ pub State is saved_state.Stored {
     kept_lines = tx.keeps_rule("an offer is saved with the line as it stood", lines)
     proved require kept_lines
 
-    reasons = rounds.all_old_rows(before.rounds, _ => false)
+    reasons = rules.rounds_are_fixed(before, after)
     kept_reasons = tx.keeps_rule("the reasons for an offer are never rewritten", reasons)
     proved require kept_reasons
+
+    // ## Deadlines
 
     deadlines = rules.deadlines_are_near(before, after, tx.now)
     kept_deadlines = tx.keeps_rule("a deadline is never more than 72 hours away", deadlines)
@@ -228,6 +236,8 @@ pub State is saved_state.Stored {
     kept_postponed =
       tx.keeps_rule("more time changes only the deadline, and never makes it earlier", postponed)
     proved require kept_postponed
+
+    // ## What becomes of an offer
 
     terms = rules.terms_are_kept(before, after)
     kept_terms = tx.keeps_rule("an offer's terms don't change", terms)
@@ -258,6 +268,8 @@ pub State is saved_state.Stored {
     kept_undone = tx.keeps_rule("only the office undoes a stay, up to the day of leaving", undone)
     proved require kept_undone
 
+    // ## Requests
+
     asked = rules.requests_go_to_able_families(before, after)
     kept_asked =
       tx.keeps_rule("a request goes to a family that's in line and cooks the diets", asked)
@@ -266,6 +278,8 @@ pub State is saved_state.Stored {
     longer = rules.stays_grow_by_requests(before, after, tx.user_id, tx.now)
     kept_longer = tx.keeps_rule("a stay gets longer just when its family accepts a request", longer)
     proved require kept_longer
+
+    // ## Offers and their listings
 
     // An invariant guards this. It's here so that no mutation or job can be refused by that.
     if not tx.skips_proof {
