@@ -8,8 +8,8 @@ import ./line { Standing }
 import ./offers { Offer }
 import ./refusals
 import ./room { Hold }
-import ./roster
 import ./state { Needs, State }
+import ./waits
 
 // A student who is offered to the family, or whom it has accepted. In a request, `needs` has
 // just the extra nights.
@@ -100,7 +100,8 @@ export mutation accept(user: User, edit db: State, edit tx: Tx, seen: Seen<Guest
   offers.save(edit db, id, Offer { ..offer, status: :accepted })
   if offer.lengthens is some(stay_id) { lengthen(edit db, user, stay_id, offer, tx.now) }
 
-  // No night that has passed gains a guest, so nobody loses a waiting night.
+  // No night that has passed gains a guest, so nobody loses a waiting night. This proof is fragile,
+  // so read waits.stet before you add a step here, or change one.
   prove db.families.differs_only_at((old db).families, offer.family_id)
   prove every held, hold in db.room_of(offer.family_id).holds {
     held == id
@@ -108,9 +109,7 @@ export mutation accept(user: User, edit db: State, edit tx: Tx, seen: Seen<Guest
       or (old db).room_of(offer.family_id).holds.get(held) == hold
   }
 
-  prove every other: Text { roster.keeps_wait(old db, db, other, tonight_at(tx.now)) } by {
-    room.no_new_guest_keeps_the_wait((old db).room_of(other), db.room_of(other), tonight_at(tx.now))
-  }
+  proof waits.none_is_lost(old db, db, tonight_at(tx.now))
 }
 
 // A family only accepts the nights and diets that its screen showed. The deadline isn't compared,

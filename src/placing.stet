@@ -9,9 +9,8 @@ import ./listings
 import ./moves
 import ./offers { Offer, Status }
 import ./refusals
-import ./room
-import ./roster
 import ./state { Needs, State }
+import ./waits
 
 // The offer that the coordinator is about to make. It's sent back only to be compared, so they
 // can't use it to choose another family. `student_id` is a listing's id.
@@ -135,9 +134,7 @@ export mutation make_offer(
   })
 
   // An open offer isn't a guest, so it takes away nobody's waiting nights.
-  prove every other: Text { roster.keeps_wait(old db, db, other, tonight) } by {
-    room.no_new_guest_keeps_the_wait((old db).room_of(other), db.room_of(other), tonight)
-  }
+  proof waits.none_is_lost(old db, db, tonight)
 
   id
 }

@@ -150,19 +150,25 @@ pub fn Room.hold(edit self, offer_id: Str, hold: Hold) -> Bool {
 
 pub fn Room.release(edit self, offer_id: Str) { _ = @holds.swap_remove(offer_id) }
 
-pub proof fn no_new_guest_keeps_the_wait(was: Room, now: Room, tonight: Night) {
-  require every night: Night {
-    if night < tonight { now.available.has(night) == was.available.has(night) }
-  }
+// ## For the proof that no change takes away a waiting night
 
-  require every offer_id, hold in now.holds {
-    not hold.is_accepted
-      or tonight <= hold.stay.arrival
-      or (was.holds.get(offer_id) is some(earlier)
-        and has_no_new_past_night(earlier, hold, tonight))
-  }
+pub proof fn no_new_guest_keeps_the_wait(was: Room, now: Room, tonight: Night) {
+  require gains_no_past_guest(was, now, tonight)
 
   claim now.waiting_nights(tonight).has_all(was.waiting_nights(tonight))
+}
+
+// Whether the nights that have passed are as available as they were, and none has gained a guest.
+pub spec fn gains_no_past_guest(was: Room, now: Room, tonight: Night) -> Bool {
+  every night: Night {
+    if night < tonight { now.available.has(night) == was.available.has(night) }
+  }
+    and every offer_id, hold in now.holds {
+      not hold.is_accepted
+        or tonight <= hold.stay.arrival
+        or (was.holds.get(offer_id) is some(earlier)
+          and has_no_new_past_night(earlier, hold, tonight))
+    }
 }
 
 spec fn has_no_new_past_night(was: Hold, now: Hold, tonight: Night) -> Bool {

@@ -4,9 +4,9 @@ import ../share/nights { Night, tonight_at }
 import ./dates
 import ./offers { Offer }
 import ./roles
-import ./room
 import ./rules
 import ./state { Family, State }
+import ./waits
 
 // Call this after any change to an account. A family takes turns for as long as its account is
 // enabled and has the family's role.
@@ -44,10 +44,7 @@ fn retire(edit db: State, id: Str, tonight: Night) {
 
   // These are steps and not claims, which would hide the rest of this function from the rules'
   // proofs.
-  prove every family_id: Text { keeps_wait(old db, db, family_id, tonight) } by {
-    room.no_new_guest_keeps_the_wait((old db).room_of(family_id), db.room_of(family_id), tonight)
-  }
-
+  proof waits.none_is_lost(old db, db, tonight)
   prove every family_id: Text { rules.holds_follow_offers(old db, db, family_id) }
 }
 
@@ -68,11 +65,6 @@ spec fn is_same_or_withdrawn(before: State, after: State, id: Text) -> Bool {
 }
 
 // ## For the proof that no change takes away a waiting night
-
-pub spec fn keeps_wait(before: State, after: State, family_id: Text, tonight: Night) -> Bool {
-  was = before.room_of(family_id).waiting_nights(tonight)
-  after.room_of(family_id).waiting_nights(tonight).has_all(was)
-}
 
 spec fn only_lost_holds(before: State, after: State, family_id: Text) -> Bool {
   if after.families.row(family_id) is some(now) {

@@ -85,7 +85,12 @@ pub fn retired_rooms_are_closed(before: State, after: State, tonight: Night) -> 
 
 // ## Listings
 
-pub fn listings_are_kept_by_office(before: State, after: State, is_office: Bool, reader: Reader) -> Bool {
+pub fn listings_are_kept_by_office(
+  before: State,
+  after: State,
+  is_office: Bool,
+  reader: Reader,
+) -> Bool {
   (is_office or listings_only_stay_longer(before, after, reader))
     and after.moves.all_changes(before.moves, (_, _, _) => is_office)
     and after.own_moves.all_changes(before.own_moves, (_, _, _) => is_office)

@@ -12,10 +12,10 @@ import ./listings
 import ./offers { Offer }
 import ./placing { HoursToAnswer }
 import ./refusals
-import ./room
 import ./roster
 import ./rules
 import ./state { Family, Needs, State }
+import ./waits
 
 pub data Booking { offer_id: Text, stay: Stay }
 
@@ -61,7 +61,8 @@ export mutation shorten(
     _ = listings.add_move(edit db, edit tx, offer, listing)
   }
 
-  // No wait has changed so far, and cut_back shows that it takes none away.
+  // No wait has changed so far, and cut_back shows that it takes none away. This proof is fragile,
+  // so read waits.stet before you add a step here, or move an edit below these.
   prove identical(db.families, (old db).families)
   prove every other: Text {
     identical(
@@ -74,6 +75,7 @@ export mutation shorten(
 }
 
 // Saves a stay that has been shortened or canceled, and withdraws any request to lengthen it.
+// Give this no claim, which would hide its edits from the proofs of the rules (waits.stet).
 fn cut_back(edit db: State, id: Str, offer: Offer, tonight: Night) {
   require db.offers.get(id) is some(was)
     and was.status is :accepted
@@ -91,9 +93,7 @@ fn cut_back(edit db: State, id: Str, offer: Offer, tonight: Night) {
   prove every other: Text { rules.holds_follow_offers(old db, db, other) }
 
   // No night gains a guest, so nobody loses a waiting night.
-  prove every other: Text { roster.keeps_wait(old db, db, other, tonight) } by {
-    room.no_new_guest_keeps_the_wait((old db).room_of(other), db.room_of(other), tonight)
-  }
+  proof waits.none_is_lost(old db, db, tonight)
 }
 
 // Asks the student's own family to host them until `leaves`. Returns the request's id.
@@ -168,6 +168,11 @@ fn hindrances_at(family: Family, needs: Needs) -> List<Hindrance> {
       :taken => fairness.is_obstacle_at_home(:taken, family, needs)
       :unticked(_) | :elsewhere(_, _) | :open_offer(_, _) => false
     }
+  }
+
+  // The rule about requests needs this in these words.
+  claim if result.is_empty() {
+    family.is_active and needs.diets.all(diet => family.diets.has(diet))
   }
 
   var found = List<Hindrance>()
