@@ -1,74 +1,38 @@
 # Host Family Turns
 
-A Spanish school's app that offers each arriving student to the suitable host family that has waited through the most empty nights. A booked guest uses up a turn, so students who are placed ahead of time go round the families too. Families mark their dates and diets, answer offers, and see why they were chosen or skipped each time. The coordinator enters students and makes the offers, but the app picks the family. A family that needs longer to decide can be given more time, until its deadline passes. If a student wants to stay longer, the coordinator sends a request to their own family, or lists them again for another. It's in Spanish and English, and fits a phone. NOTES.md has its rules.
+This is a web app for a Spanish school in Guatemala that places its students with host families. The families rely on the school for a fair share of its students, so the app offers each one to the suitable family that has waited through the most empty nights.
 
-    ADMIN_EMAIL=you@example.com ADMIN_PASSWORD=… stet run --watch    # needs Node 22.15 or later
+Families mark the nights that their room is available and the diets that they cook, answer offers, and see why they were chosen or skipped each time. The school's office enters students and makes the offers, but the app picks the family. A booked guest uses up a turn, so students who are placed ahead of time go round the families too. The app is in Spanish and English, and fits a phone.
 
-Then sign in at http://127.0.0.1:8081, and invite the families and the coordinator under People. `stet run` prints the mail that it would send. Any admin can demote or disable another.
+Three words come up throughout:
+- A *listing* is one entry in the office's list of students, for one run of nights.
+- A *move* is a student's leaving one family for another. It gives them a new listing, which is linked to their others.
+- A *request* asks a student's own family to host them for extra nights.
 
-## What's proved, and what's only tested
-`stet prove --thorough` proves that nothing a user or a timer does can break these rules. The server also checks them at each change. A *listing* is one entry in the office's list of students. A student who moves, or is listed again for extra nights, has several, which are linked. A *request* asks a student's own family for extra nights.
+NOTES.md has the rules in full.
 
-Turns:
-- Each offer goes to the suitable family with the most waiting nights, where a booked turn counts as 0. NOTES.md says when a turn is booked, and how a tie is settled.
-- No offer goes to a family that has left the line. Nor does it go to one that declined or missed the same offer, or that the student is recorded as moving out of, unless the office has asked it again. That's proved for each listing by itself, from the moves that are recorded on it. A decline on one listing can be missed by another.
-- A family with two guests to come gets no third while a suitable family has no nights offered or booked.
-- No change takes a waiting night from any family, skipped or not. None opens or closes a night that has passed.
-- Each offer is saved with the line as it stood and the families that were out of it, and those are never rewritten.
+## Placing a first student
+You need Stet, and Node 22.15 or later. Start the server from this folder:
 
-Rooms and homes:
-- No open offer, open request or accepted stay includes a night when the room is unavailable, or is held for another of them.
-- A listing has only one open or accepted offer.
-- A student gets no offer while any of their linked listings has an open one. Requests don't count, and offers that were open together before this rule may stay so.
-- A student never has two homes offered, requested or booked for one night, across their linked listings. A link stays for as long as its listing does.
-- When a listing's name or notes are corrected, all of the student's linked listings get the new wording.
-- A stay gets longer only when its own family accepts an open request before the deadline, and then by just that request's nights.
-- A request only goes to a family that's in line and cooks the diets. No family accepts an offer or a request unless it has all of its diets ticked at that moment.
+    ADMIN_EMAIL=you@example.com ADMIN_PASSWORD=try-it-at-home stet run
 
-Deadlines, for offers and requests alike:
-- Whenever a deadline is set or moved, it's at most 72 hours away, and never past the midnight that ends the first night. It's at least an hour away, unless that midnight comes sooner.
-- An offer doesn't expire before its deadline, and isn't accepted at or after it. One that was declined, withdrawn, canceled or left to expire never comes back.
-- Only the office moves a deadline, only to a later time, and only while the offer is open and that deadline hasn't passed. Nothing else about the offer changes with it.
+The first build takes a minute or so, and then it prints that it's listening. It saves its data in the folder data/, and prints each mail in the terminal instead of sending it.
 
-Who may change what:
-- Only a family answers its own offers and requests, sets its diets and contact details, and opens its room. While it's in line nobody else closes its nights, and once it has left none are opened.
-- Only the office enters students, makes offers and requests, puts a family back in line, and cancels or shortens a stay. Nobody cancels or shortens a stay after the day of leaving.
-- A family changes nothing about a student, apart from their day of leaving when it accepts a request.
+1. Open http://127.0.0.1:8080, and sign in as `you@example.com` with the password `try-it-at-home`. You're now the school's office.
+2. Go to **People**. Enter the name `Ana` and the email `ana@example.com`, leave the role as Family, and press **Invite**.
+3. Copy the link from the invitation in the terminal, without its quotes, and open it in a private window, so that the office stays signed in. Enter the password `ana-hosts-too`, and press **Set password**. Then press **Sign in with it**, and sign in as `ana@example.com`.
+4. As Ana, go to **Our dates**. Under "Change many nights at once", choose tomorrow as the first night and a date a month later as the last, and press **Save these nights**.
+5. As the office, go to **Students** and press **Add a student**. Enter the name `Maya`, have her arrive tomorrow and leave the day after, and press **Save**.
+6. Maya's page says "Next in turn: Ana". Press **Make the offer**.
+7. As Ana, go to **Our turn**, which asks "Will you host Maya?", and press **Accept**. Maya is now listed under "Our guests", and the office sees her as booked.
 
-The next rules are proved of the functions that work out each answer. That the app calls those functions, and shows what they return, is only tested.
-- A family's waiting nights are exactly its available nights that have passed, with no guest then or since.
-- A student's line has every family that's in line, in order, with its real wait, whether its turn is booked, and exactly the reasons that it's unsuitable. Someone is chosen if anyone suits. A family whose turn is booked isn't chosen while a suitable one has no nights offered or booked.
-- A family's history has an entry for just the offers that were saved with it in line or out of the line, and for its own requests, with their extra nights. Each reason is true to the saved line. It never says "skipped" without saying why, or that no suitable family had waited more when one had. The status beside an entry, such as "Declined", is only tested.
-- The check on an acceptance passes only if the nights and diets that the family's screen sends back are those of the offer.
-- The check on a request finds exactly the reasons that its family has: it's out of the line, it doesn't cook a diet, or its room is unavailable or taken.
-- More time sets the deadline to the chosen hours from now, or to the first night's midnight if that's sooner, and changes nothing else. There's a new deadline exactly when the offer is still open and it would be later.
-- Recording a move adds that family to each of the student's other listings, and to nobody else's. The new listing starts with that move, and with every other that's recorded on the listing it was made from.
-- Asking a family again puts back that family, for that listing, and no other.
-- Passing on a correction changes only the name or notes that were corrected, and only on the student's linked listings.
-- A held-up cancellation is judged untrue exactly when that family has an accepted stay of the student for any of its nights, on any linked listing. So is a withdrawal, for which an open offer is enough. A request's withdrawal is also dropped for a newer request, and finding that one is only tested.
-- A family's list of guests only names students whom it has accepted, or can still accept. That it lists all of those, and keeps a guest through the day of leaving and no longer, is only tested.
-- A family's other screens never depend on a student's name or notes, or on anyone else's name, phone or address. That its mail, and the replies to its changes, give nothing away is only tested.
+From a student's page, the office can also give a family more time to answer, withdraw an offer, and cancel, shorten or ask to lengthen a stay. Invite the rest of the families and the coordinators under People. Any admin can demote or disable another.
 
-The proofs take the word of Stet's store for how rows are kept and found. They also take it as given which night it is, which families are in line, and which listings are linked. So it's only tested when midnight is in Guatemala, that disabling an account takes its family out of the line, and that moving a student or listing them again records the move and the link.
+Stop the server with Ctrl-C, and delete data/ to start afresh.
 
-Three rules are checked at each change, but aren't proved:
-- A student's dates and diets match their open offer or accepted stay. The proofs above are about the dates and diets on the offer, so they rely on this.
-- A stay has at most one open request, which is to its own family, for the nights straight after it. So shortening or canceling the stay can't leave one open.
-- A family that has left the line has no free nights to come.
-
-The rest is only tested. That includes all that the screens, refusals and mail say, who can read the office's screens, and that what's allowed does succeed, such as accepting from a screen that shows an earlier deadline. Run the tests with `stet test --thorough --scripts`.
-- src/seasons.tests plays generated seasons, and compares the waits, lines, guests, days of deadlines, refusals and histories with a ledger that's kept by hand. It also gives one student many listings, by moves, cancellations and removals, and compares each listing's line.
-- src/shares.tests plays a year at a school of 20 families, and weekly intakes at small ones, and expects equal families to get equal shares. Most students there are placed on the day that they arrive, and some up to eight weeks ahead, or twelve on one day, or a few in any order. test/large_school.py books a year for as many through the built server, lengthens a stay at each, gives more time for every offer and request, and corrects a student who has 200 more listings, but no night passes there.
-- src/races.tests plays sixteen races, each with 19 timings and a few orders for each. That's a sample of the possible orders.
-- src/notices.tests holds up the mail while accounts and offers change, and checks who gets it and that it's still true. It also has the relay fail for up to 330 days. That mail is tried until it's sent is only tested.
-- Making an offer, giving more time, accepting an offer and accepting a request are each tried with every single crash and disk fault that the simulator has. Mailing an answer to the whole office is tried with most of them.
-- The test that a refusal clears a phone's menu runs in Chromium.
-- src/access.tests tries each route as an outsider. The summary lists `make_offer` as untested by its first test, since the second one tries it.
-
-## The code
-Start with src/room.stet, which counts the nights, and src/line.stet, which picks the family. A request is saved as an offer of just the extra nights (src/offers.stet), src/placing.stet makes offers and gives more time, and src/listings.stet links a student's listings and records their moves. src/state.stet has the saved data and lists the rules, and src/access.stet says who may see what. src/fairness.stet states the main rule apart from the code that picks, and src/privacy.stet has the proof about what's hidden. The page is in site/src/, and its Spanish in site/catalogs/es.json. After changing a saved type, run `stet accept`.
-
-The page uses Stet's look, data table, dialogs, menus, tabs, toasts, avatars and icons. The calendar and the line's bars are drawn here, since there's no part for either. Deadlines don't use widgets/relative_time, since a family needs the exact hour. A student's past requests and other listings are plain lists, like their earlier offers, and not tables.
+## Known limits
+- A family that declined or missed one listing can be offered the same nights on another linked listing.
+- "You don't have permission to do that." and "There's nothing here." are in English on the Spanish screens.
 
 ## Putting it online
 Stet's pages are experimental, and `stet doc KNOWN.pages` lists their known bugs.
@@ -77,7 +41,36 @@ For a hosting service, run `stet release --verify --target x86_64-linux-gnu` and
 - HOST=0.0.0.0 serves other machines, and PORT is 8080 by default. HOSTS lists the names that people call it by, separated by commas, such as notes.example.com or a router's nas.lan or nas.fritz.box. The server refuses any other, apart from an address or a local name such as localhost.
 - STET_BEHIND_PROXY=https says that a proxy in front of it handles TLS. With no proxy, as on a local network, set it to `none`. Passwords and cookies then travel unencrypted.
 - DATA is the folder that it saves in, which has to be on a disk that lasts. After the first start, set DATA_THERE=1, so that it won't start empty if that disk is missing. Back it up with `out/backup --from FOLDER --to NEW_FOLDER`, and never with cp.
-- ADMIN_EMAIL and ADMIN_PASSWORD add an admin. Use an address that's yours, since its mail can reset the password. If no admin can sign in, a new address adds another.
+- ADMIN_EMAIL and ADMIN_PASSWORD add an admin, whose password needs at least 8 characters. Use an address that's yours, since its mail can reset the password. If no admin can sign in, a new address adds another.
 - SMTP is the mail relay's HOST:PORT, and SMTP_LOGIN is user:password@HOST if it needs a login. MAIL_FROM is the sender's address, and SITE_URL is where a mail's links lead.
 
+### Limits on mail
 Mail about offers, requests and stays is tried again, about every ten minutes, however long the relay is down. So is mail that the relay refuses, since a full mailbox or a sending limit can look like a bad address. If it's still refused after the day that the student was to leave, it's given up, and the log says so. Mail that was given up in the last 30 days is tried once more at each start. An invitation or a password link is only tried for three days, and is given up at once if its address is refused, so send another.
+
+## What's proved, and what's only tested
+`stet prove --thorough` proves that nothing a user or a timer does can break these rules, and the server also checks them at each change.
+- **Turns.** Each offer goes to the suitable family in line with the most waiting nights, where a booked turn counts as 0. That goes by the declines and moves that are recorded on its own listing. A family with two guests to come gets no third while a suitable one has no nights offered or booked. No change takes away a waiting night, or opens or closes a night that has passed. Each offer is saved with the line as it stood, which is never rewritten.
+- **Rooms.** No open offer, open request or stay includes a night when the room is unavailable or taken. A request only goes to a family that's in line and cooks the diets, and no family accepts a student whose diets it doesn't have ticked.
+- **Students.** A student gets no offer while they have an open one, and never has two homes for one night. A corrected name or note reaches all of their listings. A stay gets longer only when its own family accepts a request.
+- **Deadlines.** A deadline is at most 72 hours away, and only the office moves one, to a later time. An offer doesn't expire early, isn't accepted late, and never comes back once it's over.
+- **Who may change what.** Only a family answers its offers, opens its room, and sets its diets and contact details. Only the office enters students, makes offers and requests, and cancels or shortens a stay.
+
+Some answers are proved of the functions that work them out. That the app calls those functions, and shows what they return, is only tested.
+- A family's waiting nights, its place in a student's line, and the reasons that it's skipped or can't be sent a request are exact. The reasons in its history are true to the saved line.
+- A move is recorded on each of the student's other listings, and asking a family again puts back just that family.
+- A held-up cancellation or withdrawal is judged untrue as NOTES.md says. For a request's withdrawal, finding the newer request is only tested.
+- A family's list of guests only names students whom it has accepted or can still accept. Its other screens never depend on a student's name or notes, or on anyone else's name, phone or address.
+
+The proofs take the word of Stet's store for how rows are kept. They also take it as given which night it is, which families are in line, and which listings are linked, so keeping those right is only tested. Three more rules are checked at each change, but aren't proved. A listing's dates and diets match its open offer or stay, which the proofs above rely on. A stay has at most one open request, for the nights straight after it. A family that has left the line has no free nights to come.
+
+Everything else is only tested, by `stet test --thorough --scripts`. That includes what the screens, refusals and mail say, that mail is tried until it's sent, who can read the office's screens, and that what's allowed does succeed. The tests compare generated seasons with a ledger that's kept by hand, and play a year at a school of 20 families. They also try each route as an outsider, and a sample of races, crashes, disk faults and mail outages. Their summary lists `make_offer` as untested by the first test in src/access.tests, since the second one tries it.
+
+## The code
+The server is in src/, the page is in site/src/, and share/ has what both use. While you work, `stet run --watch` takes the same settings as above, and serves each edit at http://127.0.0.1:8081. AGENTS.md has the conventions.
+- Start with src/room.stet, which counts the nights, and src/line.stet, which picks the family.
+- src/placing.stet makes offers, src/hosting.stet answers them, and src/stays.stet changes a stay. A request is saved as an offer of just the extra nights.
+- src/listings.stet links a student's listings, and src/moves.stet says when a move counts.
+- src/notices.stet queues and sends the mail about offers, with the help of the files in src/notices/.
+- src/state.stet has the saved data and lists its rules, and src/access.stet says who may see what.
+
+The page uses Stet's look, data table, dialogs, menus, tabs, toasts, avatars and icons. The calendar and the line's bars are drawn here, since there's no part for either. Deadlines don't use widgets/relative_time, since a family needs the exact hour. A student's past requests and other listings are plain lists, like their earlier offers, and not tables.
