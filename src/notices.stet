@@ -39,7 +39,7 @@ pub data Notice {
   stand_in: Text? = none,
 
   // The day of leaving after the change. Only :shortened needs it, to tell if the stay has got
-  // longer since. Older mail that lacks it is taken to be true.
+  // longer since. Older mail that lacks it is judged as if the stay hadn't.
   departure: Night? = none,
 
   // The day of leaving before the change, until which any news is tried though it's refused.
@@ -100,7 +100,7 @@ table news_of(status: Status) -> News {
 
 // ## Sending
 
-// Sends them until the server stops. account_mail logs what's wrong with the settings.
+// Sends the notices until the server stops. account_mail logs what's wrong with the settings.
 pub fn send_all() {
   (mailer, site_url) = account_mail.read_settings() catch _ { return }
 

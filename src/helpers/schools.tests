@@ -82,7 +82,7 @@ pub fn open_visit() -> (Trio, Text) {
 }
 
 // Adds Tom to the visit, for April 12 to April 19, and offers him to Bea for 24 hours. Returns his
-// id and the offer's.
+// listing's id and the offer's.
 pub fn offer_tom(office: TestClient) -> (Text, Text) {
   tom = enroll(office, "Tom", april(12), april(19))
   id = offer(office, tom)
